@@ -1,0 +1,87 @@
+// Reads the lists of summits and viewpoints, which are CSV files.
+import csv
+import unicode
+import ./units { Position }
+
+pub data Viewpoint { name: Text, position: Position }
+
+// `height` is in meters, and is none if the list leaves it to the grid.
+pub data Summit { name: Text, position: Position, height: F64? = none }
+
+pub data BadList { message: Text }
+
+data PlaceRow { name: Text, x: F64, y: F64 }
+PlaceRow is csv.Csv
+
+data HeightRow { height: F64? }
+HeightRow is csv.Csv
+
+const row_options = csv.RecordOptions { allow_missing: ["height"], trim_cells: true }
+
+pub fn read_viewpoints(text: Str) -> List<Viewpoint> {
+  read_rows(text, reader => {
+    (name, position) = read_place(reader)
+    Viewpoint { name, position }
+  })
+}
+
+pub fn read_summits(text: Str) -> List<Summit> {
+  read_rows(text, reader => {
+    (name, position) = read_place(reader)
+    height = reader.decode<HeightRow>(row_options).height
+    if height is some(listed) and not units.is_height_on_earth(listed) {
+      fail bad_row(reader, "{listed} m isn't a height on Earth")
+    }
+
+    Summit { name, position, height }
+  })
+}
+
+fn read_rows<T: Owned>(
+  text: Str,
+  read_row: fn(csv.Reader) -> T fails BadList | csv.RecordError,
+) -> List<T> {
+  var rows = List<T>()
+  {
+    var reader = csv.named_reader(text, csv.guess_separator(text))
+    reader.rename_columns(heading => column_name(heading))
+    for column in ["name", "x", "y"] {
+      if not reader.names.any(name => name == column) {
+        fail BadList { message: "the first line has no column called {column}" }
+      }
+    }
+
+    while reader.next() { rows.push(read_row(reader)) }
+  } catch e {
+    match e {
+      BadList(problem) => fail problem
+      csv.ParseError(problem) => fail BadList { message: "{problem}" }
+      csv.RecordError(problem) => fail BadList { message: "{problem}" }
+    }
+  }
+
+  rows
+}
+
+fn column_name(heading: Str) -> Text {
+  name = heading.trim().lower_ascii()
+  match name {
+    "easting" => "x"
+    "northing" => "y"
+    "elevation" | "ele" => "height"
+    else => name
+  }
+}
+
+fn read_place(reader: csv.Reader) -> (Text, Position) {
+  row = reader.decode<PlaceRow>(row_options)
+  name = unicode.trim(row.name)
+  if name.is_empty() { fail bad_row(reader, "the name is blank") }
+  x = units.coordinate(row.x) else fail bad_row(reader, "x is too large to be in meters")
+  y = units.coordinate(row.y) else fail bad_row(reader, "y is too large to be in meters")
+  (name, Position { x, y })
+}
+
+fn bad_row(reader: csv.Reader, problem: Str) -> BadList {
+  BadList { message: "line {reader.line}: {problem}" }
+}

@@ -1,0 +1,38 @@
+fn refusal(text: Str) -> Text {
+  _ = read_summits(text) catch e { return e.message }
+  "accepted"
+}
+
+test "a summit's height is optional" {
+  expect read_summits("name,x,y,height\n\"Tor, Great\",1.5,-2,900.5\nKnoll,3,4,\n") == [
+    Summit { name: "Tor, Great", position: Position { x: 1500, y: -2000 }, height: 900.5 },
+    Summit { name: "Knoll", position: Position { x: 3000, y: 4000 } },
+  ]
+  expect read_summits("name,x,y\nKnoll,3,4\n")[0].height is none
+}
+
+test "a spreadsheet's headings, separator and extra columns are understood" {
+  text = "\u{feff}ID;Northing; Easting ;NAME;Ele\r\n7;4;3; Mönch ;4110\r\n"
+  expect read_summits(text)
+    == [Summit { name: "Mönch", position: Position { x: 3000, y: 4000 }, height: 4110.0 }]
+}
+
+test "a viewpoint's height column is ignored" {
+  expect read_viewpoints("name,x,y,height\nBench,1,2,high\n")
+    == [Viewpoint { name: "Bench", position: Position { x: 1000, y: 2000 } }]
+}
+
+test "a list may be empty, but needs its headings" {
+  expect read_summits("name,x,y\n").is_empty()
+  expect refusal("") == "the first line has no column called name"
+  expect refusal("name,lat,lon\nTor,46,8\n") == "the first line has no column called x"
+}
+
+test "a bad row is refused with its line" {
+  expect refusal("name,x,y\nTor,1,2\n ,1,2\n") == "line 3: the name is blank"
+  expect refusal("name,x,y\nTor,1e9,2\n") == "line 2: x is too large to be in meters"
+  expect refusal("name,x,y\nTor,1,-1e9\n") == "line 2: y is too large to be in meters"
+  expect refusal("name,x,y,height\nTor,1,2,14505\n") == "line 2: 14505 m isn't a height on Earth"
+  row = each("Tor,east,2,3", "Tor,1,,3", "Tor,1", "\"Tor,1,2,3", "Tor,nan,2,3", "Tor,1,2,nan")
+  expect refusal("name,x,y,height\n{row}\n").contains("line 2")
+}
