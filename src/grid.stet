@@ -1,0 +1,97 @@
+// A grid of ground heights, and the surface that they describe.
+import ./units { Position }
+
+pub type Extent = Int where 1 <= it <= Size.largest()
+
+// In meters. No survey of the ground is finer than a centimeter.
+pub type CellSize = F64 where 0.01 <= it <= units.max_coordinate_meters
+
+// Columns count from the west and rows from the south. A cell may be outside the grid.
+pub data Cell { column: Int, row: Int }
+
+pub const steps_per_cell = 1024
+
+// A point on or off the grid, in steps from its south-west corner. Steps are whole numbers, so
+// that there's no doubt about which cells a line touches.
+pub data Spot { x: Int, y: Int }
+
+pub type Grid {
+  pub readonly columns: Extent,
+  pub readonly rows: Extent,
+  pub readonly cell_size: CellSize,
+  south_west: Position,
+  // Row by row from the north, as the files have them. A missing height is NaN.
+  heights: List<F32>,
+} where heights.size == columns * rows
+
+pub fn Grid.new(
+  columns: Extent,
+  rows: Extent,
+  cell_size: CellSize,
+  south_west: Position,
+  take heights: List<F32>,
+) -> Grid {
+  require heights.size == columns * rows
+
+  Grid { columns, rows, cell_size, south_west, heights }
+}
+
+pub fn Grid.contains(self, cell: Cell) -> Bool {
+  0 <= cell.column < @columns and 0 <= cell.row < @rows
+}
+
+// Returns none if the cell's height is missing, or the cell is outside the grid.
+pub fn Grid.height(self, cell: Cell) -> F64? {
+  if not @contains(cell) { return none }
+  height = @heights[(@rows - 1 - cell.row) * @columns + cell.column]
+  if height.is_nan() { none } else { F64(height) }
+}
+
+pub fn Grid.spot(self, position: Position) -> Spot {
+  Spot { x: @steps(position.x - @south_west.x), y: @steps(position.y - @south_west.y) }
+}
+
+fn Grid.steps(self, millimeters: Int) -> Int {
+  (units.meters(millimeters) / @cell_size * F64(steps_per_cell)).round().to_int()
+    else panic("the ranges of coordinates and cell sizes keep this within an Int")
+}
+
+// A spot on the border between two cells is in the one to its east or north.
+pub fn Spot.cell(self) -> Cell {
+  Cell { column: @x.floor_div(steps_per_cell), row: @y.floor_div(steps_per_cell) }
+}
+
+// The spot's distance from the grid's south-west corner, east and north, in cells.
+pub fn Spot.in_cells(self) -> (F64, F64) {
+  (F64(@x) / F64(steps_per_cell), F64(@y) / F64(steps_per_cell))
+}
+
+// Returns the height of the ground at a point that's measured in cells, or none if the cell that
+// it's in has no height.
+//
+// Each height stands at its cell's center, and the ground is bilinear between four centers. If
+// some of those are missing, the others share their weight.
+pub fn Grid.ground(self, point: (F64, F64)) -> F64? {
+  (x, y) = point
+  _ = try @height(Cell { column: try x.floor().to_int(), row: try y.floor().to_int() })
+  (west, east_share) = center_before(x)
+  (south, north_share) = center_before(y)
+
+  var total = 0.0, total_weight = 0.0
+  for (row, row_weight) in [(south, 1.0 - north_share), (south + 1, north_share)] {
+    for (column, column_weight) in [(west, 1.0 - east_share), (west + 1, east_share)] {
+      height = @height(Cell { column, row }) else continue
+      total += height * row_weight * column_weight
+      total_weight += row_weight * column_weight
+    }
+  }
+
+  // The point's own cell has a height, so the weights add up to a quarter at least.
+  total / total_weight
+}
+
+// Returns the last cell whose center isn't past `at`, and how far `at` is toward the next center.
+fn center_before(at: F64) -> (Int, F64) {
+  cell = (at - 0.5).floor()
+  (cell.to_int() else panic("the point is on the grid"), at - 0.5 - cell)
+}

@@ -1,0 +1,33 @@
+import ./fixtures { at, grid_by, missing, strip }
+
+test "the first heights are the northern row" {
+  grid = Grid.new(2, 2, 10.0, at(0.0, 0.0), [1.0, 2.0, 3.0, 4.0])
+  expect grid.height(Cell { column: 1, row: 1 }) == 2.0
+  expect grid.height(Cell { column: 0, row: 0 }) == 3.0
+  expect grid.height(Cell { column: each(-1, 2), row: 0 }) is none
+  expect grid.height(Cell { column: 0, row: each(-1, 2) }) is none
+}
+
+test "a position is measured from the south-west corner" {
+  grid = Grid.new(1, 1, 10.0, at(500.0, 700.0), [0.0])
+  expect grid.spot(at(505.0, 697.5)) == Spot { x: 512, y: -256 }
+  expect grid.spot(at(505.0, 697.5)).cell() == Cell { column: 0, row: -1 }
+}
+
+test "any position has a spot" (corner: Position, position: Position) {
+  _ = Grid.new(1, 1, 0.01, corner, [0.0]).spot(position)
+}
+
+test "the ground slopes evenly between centers, and is level beyond the last one" {
+  grid = grid_by(2, 2, 10.0, (column, row) => F64(100 * column + 10 * row))
+  expect grid.ground((0.5, 1.5)) == 10.0
+  expect grid.ground((0.75, 1.0)) == 30.0
+  expect grid.ground((1.75, 1.75)) == 110.0
+  expect grid.ground((-0.1, 1.0)) is none and grid.ground((1.0, 2.0)) is none
+}
+
+test "a cell that's missing has no ground, and doesn't pull its neighbor down" {
+  grid = strip(10.0, [80.0, missing])
+  expect grid.ground((0.75, 0.5)) == 80.0
+  expect grid.ground((1.01, 0.5)) is none
+}
