@@ -1,4 +1,4 @@
-// peaks VIEWPOINTS
+// peaks GRID SUMMITS VIEWPOINTS
 //
 // Loads a map's files, and shows which of its summits can be seen from which viewpoints.
 import cli
@@ -8,15 +8,22 @@ import system
 import terminal
 import extra/term_ui as ui
 import ./app { App }
+import ./ascii_grid
+import ./atlas { Atlas }
+import ./grid { Grid }
 import ./places
 import ./view
 
 // Shows which summits can be seen from a trail's viewpoints.
 data Options {
+  grid: cli.File,        // ground heights, as an Esri ASCII grid in meters
+  summits: cli.File,     // a CSV file with the columns name, x, y and, if you like, height
   viewpoints: cli.File,  // a CSV file with the columns name, x and y
 }
 
-Options is cli.Cli { viewpoints as "VIEWPOINTS" }
+Options is cli.Cli {
+  grid as "GRID", summits as "SUMMITS", viewpoints as "VIEWPOINTS"
+}
 
 type LoadFailure { message: LogLine }
 
@@ -30,6 +37,26 @@ fn damaged(file: cli.File, problem: Str) -> LoadFailure {
 fn load_list<T: Owned>(file: cli.File, parse: fn(Str) -> List<T> fails places.BadList) -> List<T> {
   text = io.read_text(file.path()) catch e { fail LoadFailure { message: "{e}" } }
   parse(text) catch e { fail damaged(file, e.message) }
+}
+
+fn load_grid(file: cli.File) -> Grid {
+  {
+    var parser = ascii_grid.Parser.new()
+    io.reader(file.path()).each_line(line => parser.add_line(line))
+    parser.finish()
+  } catch e {
+    match e {
+      ascii_grid.BadGrid(problem) => fail damaged(file, problem.message)
+      io.Error(problem) => fail LoadFailure { message: "{problem}" }
+    }
+  }
+}
+
+// The lists come first, so that a mistake in one is reported without the wait for a large grid.
+fn load(options: Options) -> Atlas {
+  summits = load_list(options.summits, text => places.read_summits(text))
+  viewpoints = load_list(options.viewpoints, text => places.read_viewpoints(text))
+  Atlas { grid: load_grid(options.grid), summits, viewpoints }
 }
 
 // Takes over the terminal, runs the view until it ends, and then puts the terminal back.
@@ -47,11 +74,9 @@ fn run_on_screen(edit app: App) -> ui.Ending {
 
 fn main() -> u8 {
   options = cli.read<Options>("peaks") catch e { return cli.report(e) }
-  viewpoints = load_list(options.viewpoints, text => places.read_viewpoints(text)) catch e {
-    return io.report(1, "peaks: {e.message}")
-  }
+  atlas = load(options) catch e { return io.report(1, "peaks: {e.message}") }
 
-  var app = App { viewpoints }
+  var app = App { viewpoints: atlas.viewpoints }
   ending = run_on_screen(edit app) catch e {
     return io.report(1, "peaks: can't use the terminal: {e}")
   }

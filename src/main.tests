@@ -6,10 +6,13 @@ import unix { FakeTerminal }
 fn disk_with_map() -> FakeDisk {
   var disk = FakeDisk.new()
   disk.files["viewpoints.csv"] = copy "name,x,y\nBench,5,5\n".bytes
+  disk.files["summits.csv"] = copy "name,x,y,height\nTor,250,50,41\n".bytes
+  disk.files["ground.asc"] =
+    copy "ncols 3\nnrows 1\nxllcorner 0\nyllcorner 0\ncellsize 100\n10 20 40\n".bytes
   disk
 }
 
-with Env = FakeEnv { arguments: ["viewpoints.csv"] },
+with Env = FakeEnv { arguments: ["ground.asc", "summits.csv", "viewpoints.csv"] },
   Fs, Disk, FileInfo, FileControl = disk_with_map(),
   Log = FakeLog.new(),
   Signals = FakeSignals.new(),
@@ -51,4 +54,10 @@ test "a damaged list is refused by its name and line" {
 test "a file that's missing is named" {
   _ = Fs.files.swap_remove("viewpoints.csv")
   expect main() == 1 and Log.lines == ["peaks: \"viewpoints.csv\": no such file or folder"]
+}
+
+test "a damaged grid is refused before the screen opens" {
+  Fs.files["ground.asc"] = copy "ncols three\n".bytes
+  expect main() == 1 and Log.lines == [`peaks: ground.asc: line 1: "three" isn't a number`]
+  expect Stdout.out.is_empty()
 }

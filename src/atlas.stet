@@ -1,0 +1,5 @@
+// Everything that was loaded. It doesn't change while the program runs.
+import ./grid { Grid }
+import ./places { Summit, Viewpoint }
+
+pub data Atlas { grid: Grid, summits: List<Summit>, viewpoints: List<Viewpoint> }
