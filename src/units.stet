@@ -19,6 +19,11 @@ pub fn meters(millimeters: Int) -> F64 { F64(millimeters) / 1000.0 }
 // missing data, and taking it for a pit would let sight lines through.
 pub fn is_height_on_earth(height: F64) -> Bool { -11_000.0 <= height <= 9000.0 }
 
+// In meters, on the map.
+pub fn distance(from: Position, to: Position) -> F64 {
+  meters(to.x - from.x).hypot(meters(to.y - from.y))
+}
+
 expect coordinate(-12.3456) == -12_346
 expect coordinate(max_coordinate_meters) == 100_000_000_000
 expect coordinate(max_coordinate_meters + 1.0) is none

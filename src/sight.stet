@@ -1,0 +1,154 @@
+// The line of sight from one viewpoint to one summit, and whether the summit can be seen.
+//
+// The line is straight, and the Earth's curve lifts the ground between its ends. A place on it is
+// given as `along`, which runs from 0 at the viewpoint to 1 at the summit. Heights are in meters.
+import ./gaps
+import ./grid { Cell, Grid, Spot }
+import ./places { Summit, Viewpoint }
+import ./units
+
+const earth_radius = 6_371_000.0
+
+// In meters above the ground. It may be a tower's or an aircraft's.
+pub type EyeHeight = F64 where 0.0 <= it <= 10_000.0
+
+pub data Line {
+  from: Spot,
+  to: Spot,
+  length: F64,
+  // The heights of the two ends, if they're known.
+  eye: F64?,
+  top: F64?,
+  // Past here the ground is the summit's own, and can't hide it. A listed position is seldom just
+  // where the grid is highest, so without this many summits would hide behind themselves.
+  own_slope: F64,
+}
+
+pub data Sample { along: F64, ground: F64? }
+
+// `rise` is how far the ground stands above the line.
+pub data Ridge { along: F64, ground: F64, rise: F64 }
+
+// Where a height is missing.
+pub type Doubt = at_viewpoint | at_summit | on_the_way(along: F64)
+
+pub type Verdict = visible | hidden(Ridge) | unknown(Doubt)
+
+pub fn Line.new(grid: Grid, viewpoint: Viewpoint, summit: Summit, eye_height: EyeHeight) -> Line {
+  from = grid.spot(viewpoint.position)
+  length = units.distance(viewpoint.position, summit.position)
+  Line {
+    from,
+    to: grid.spot(summit.position),
+    length,
+    eye: grid.ground(from.in_cells()).map(ground => ground + eye_height),
+    top: top_of(grid, summit),
+    own_slope: if length > grid.cell_size { 1.0 - grid.cell_size / length } else { 0.0 },
+  }
+}
+
+// A grid tends to blunt a sharp peak, and a listed height that's below the grid's would bury it,
+// so this takes the higher of the two.
+pub fn top_of(grid: Grid, summit: Summit) -> F64? {
+  ground = grid.height(grid.spot(summit.position).cell()) else return summit.height
+  max(ground, summit.height else ground)
+}
+
+pub fn Line.verdict(self, grid: Grid) -> Verdict {
+  claim if result is :visible { gaps.is_covered(grid, @from, @to) }
+  claim (result is :hidden(_)) == @samples(grid).any(sample => @ridge_at(sample) is not none)
+
+  if @eye is none { return :unknown(:at_viewpoint) }
+  if @top is none { return :unknown(:at_summit) }
+
+  // Known ground in the way settles it, whatever is missing elsewhere.
+  ridges = @samples(grid).filter_map(sample => @ridge_at(sample))
+  if ridges.max_by(ridge => ridge.rise) is some(ridge) { return :hidden(ridge) }
+
+  gap = gaps.find_gap(grid, @from, @to) else return :visible
+  :unknown(if gap == @to.cell() { :at_summit } else { :on_the_way(@nearest_to(gap)) })
+}
+
+// Returns the ground at this sample if it's in the way. Ground that only grazes the line isn't.
+pub fn Line.ridge_at(self, sample: Sample) -> Ridge? {
+  rise = try @rise(sample)
+  if rise > 0.0 and sample.along <= @own_slope {
+    Ridge { along: sample.along, ground: try sample.ground, rise }
+  } else {
+    none
+  }
+}
+
+fn Line.rise(self, sample: Sample) -> F64? {
+  (try sample.ground) + @bulge(sample.along) - (try @height(sample.along))
+}
+
+// How far the Earth's curve lifts the ground here, compared with the two ends.
+pub fn Line.bulge(self, along: F64) -> F64 {
+  along * (1.0 - along) * @length * @length / (2.0 * earth_radius)
+}
+
+pub fn Line.height(self, along: F64) -> F64? { between(try @eye, try @top, along) }
+
+pub fn Line.sample(self, grid: Grid, along: F64) -> Sample {
+  ((from_x, from_y), (to_x, to_y)) = (@from.in_cells(), @to.in_cells())
+  Sample {
+    along,
+    ground: grid.ground((between(from_x, to_x, along), between(from_y, to_y, along))),
+  }
+}
+
+// Returns the ground at every place where it could come highest against the line, in order.
+//
+// The ground can only fold where the line crosses a row or a column of cell centers. Between two
+// of those crossings it's a parabola, which may have a crest of its own.
+pub fn Line.samples(self, grid: Grid) -> List<Sample> {
+  ((from_x, from_y), (to_x, to_y)) = (@from.in_cells(), @to.in_cells())
+  var stops = crossings(from_x, to_x, grid.columns) + crossings(from_y, to_y, grid.rows)
+  stops.extend([@own_slope, 1.0])
+  stops.sort_by(along => along)
+
+  var previous = @sample(grid, 0.0)
+  var samples: List<Sample> = [previous]
+  for along in stops {
+    if along == previous.along { continue }
+    next = @sample(grid, along)
+    if @crest(grid, previous, next) is some(crest) { samples.push(@sample(grid, crest)) }
+    samples.push(next)
+    previous = next
+  }
+
+  samples
+}
+
+// Fits a parabola to the ground's rise between two samples, and returns its top if that's between
+// them.
+fn Line.crest(self, grid: Grid, near: Sample, far: Sample) -> F64? {
+  (first, last) = (try @rise(near), try @rise(far))
+  middle = try @rise(@sample(grid, between(near.along, far.along, 0.5)))
+  hump = 4.0 * middle - 2.0 * (first + last)
+  if (last - first).abs() >= hump { return none }
+  between(near.along, far.along, 0.5 + (last - first) / (2.0 * hump))
+}
+
+// Returns where a line crosses the centers of `count` columns, or rows, in order.
+fn crossings(from: F64, to: F64, count: Size) -> List<F64> {
+  // Clamping leaves out the part of the line that's off the grid.
+  first = (min(from, to) + 0.5).floor().to_int_clamped(0, count)
+  end = (max(from, to) - 0.5).ceil().to_int_clamped(0, count)
+  var found = List<F64>()
+  for band in first..end { found.push((F64(band) + 0.5 - from) / (to - from)) }
+  if to < from { found.reverse() }
+  found
+}
+
+// Returns the place on the line that's nearest to a cell's center.
+fn Line.nearest_to(self, cell: Cell) -> F64 {
+  if @from == @to { return 0.0 }
+  ((from_x, from_y), (to_x, to_y)) = (@from.in_cells(), @to.in_cells())
+  (east, north) = (to_x - from_x, to_y - from_y)
+  ahead = (F64(cell.column) + 0.5 - from_x) * east + (F64(cell.row) + 0.5 - from_y) * north
+  (ahead / (east * east + north * north)).clamp(0.0, 1.0)
+}
+
+fn between(from: F64, to: F64, share: F64) -> F64 { from + (to - from) * share }
