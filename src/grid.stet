@@ -47,6 +47,8 @@ pub fn Grid.height(self, cell: Cell) -> F64? {
   if height.is_nan() { none } else { F64(height) }
 }
 
+pub fn Grid.is_missing(self, cell: Cell) -> Bool { @contains(cell) and @height(cell) is none }
+
 pub fn Grid.spot(self, position: Position) -> Spot {
   Spot { x: @steps(position.x - @south_west.x), y: @steps(position.y - @south_west.y) }
 }
@@ -66,28 +68,30 @@ pub fn Spot.in_cells(self) -> (F64, F64) {
   (F64(@x) / F64(steps_per_cell), F64(@y) / F64(steps_per_cell))
 }
 
-// Returns the height of the ground at a point that's measured in cells, or none if the cell that
-// it's in has no height.
+// Rounding can put a point a hair to the wrong side of a row of centers, which mustn't make it
+// depend on the cells there.
+const negligible_weight = 1e-9
+
+// Returns the height of the ground at a point that's measured in cells. It's none if the point is
+// off the grid, or depends on a missing height.
 //
-// Each height stands at its cell's center, and the ground is bilinear between four centers. If
-// some of those are missing, the others share their weight.
+// Each height stands at its cell's center, and the ground is bilinear between four centers. So a
+// height shapes the ground for half a cell beyond its own. Past the last center, it's level.
 pub fn Grid.ground(self, point: (F64, F64)) -> F64? {
   (x, y) = point
-  _ = try @height(Cell { column: try x.floor().to_int(), row: try y.floor().to_int() })
-  (west, east_share) = center_before(x)
-  (south, north_share) = center_before(y)
+  if not (0.0 <= x < F64(@columns) and 0.0 <= y < F64(@rows)) { return none }
+  (west, east_share) = center_before(x.clamp(0.5, F64(@columns) - 0.5))
+  (south, north_share) = center_before(y.clamp(0.5, F64(@rows) - 0.5))
 
-  var total = 0.0, total_weight = 0.0
+  var total = 0.0
   for (row, row_weight) in [(south, 1.0 - north_share), (south + 1, north_share)] {
     for (column, column_weight) in [(west, 1.0 - east_share), (west + 1, east_share)] {
-      height = @height(Cell { column, row }) else continue
-      total += height * row_weight * column_weight
-      total_weight += row_weight * column_weight
+      weight = row_weight * column_weight
+      if weight > negligible_weight { total += weight * (try @height(Cell { column, row })) }
     }
   }
 
-  // The point's own cell has a height, so the weights add up to a quarter at least.
-  total / total_weight
+  total
 }
 
 // Returns the last cell whose center isn't past `at`, and how far `at` is toward the next center.

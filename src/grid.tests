@@ -26,8 +26,9 @@ test "the ground slopes evenly between centers, and is level beyond the last one
   expect grid.ground((-0.1, 1.0)) is none and grid.ground((1.0, 2.0)) is none
 }
 
-test "a cell that's missing has no ground, and doesn't pull its neighbor down" {
+test "the ground is unknown as soon as it slopes toward a missing height" {
   grid = strip(10.0, [80.0, missing])
-  expect grid.ground((0.75, 0.5)) == 80.0
-  expect grid.ground((1.01, 0.5)) is none
+  expect grid.ground((each(0.25, 0.5, 0.5 + 1e-15), 0.5)) is some(height)
+    and height.is_near(80.0, 1e-9)
+  expect grid.ground((each(0.501, 1.01), 0.5)) is none
 }

@@ -1,3 +1,4 @@
+import random
 import ./fixtures { at, grid_by, missing, strip }
 import ./units { Position }
 
@@ -71,4 +72,123 @@ test "a summit far off the grid is unknown, without a walk all the way there" {
   grid = strip(0.01, [0.0, 0.0])
   far = line(grid, at(0.005, 0.005), at(99_000_000.0, 99_000_000.0), 10_000.0, 9000.0)
   expect far.verdict(grid) == :unknown(:at_summit) and far.samples(grid).size < 10
+}
+
+// A slow model, which shares nothing with the code. It puts the ground on a true sphere, and walks
+// the line in tiny steps. Cells are 1,024 m, so that whole meters are exact spots.
+const model_cells = 8
+const model_cell_size = 1024.0
+const model_steps = 4000
+
+fn model_ground(heights: [F64], x: F64, y: F64) -> F64? {
+  var total = 0.0, total_weight = 0.0
+  for i, height in heights {
+    across = (x / model_cell_size - F64(i % model_cells) - 0.5).abs()
+    up = (y / model_cell_size - F64(i / model_cells) - 0.5).abs()
+    if max(across, up) >= 1.0 - 1e-12 { continue }
+    if height.is_nan() { return none }
+    total += height * (1.0 - across) * (1.0 - up)
+    total_weight += (1.0 - across) * (1.0 - up)
+  }
+
+  total / total_weight
+}
+
+// Returns how far known ground rises above the line at most, and whether any ground is missing.
+fn model_look(heights: [F64], from: (F64, F64), to: (F64, F64), eye: F64, top: F64) -> (F64, Bool) {
+  radius = 6_371_000.0
+  length = (to.0 - from.0).hypot(to.1 - from.1)
+  angle = length / radius
+  near = radius + (model_ground(heights, from.0, from.1) else panic("it has a height")) + eye
+  far = radius + top
+  var highest = -F64.infinity(), has_gap = false
+
+  // Between two gaps, the only known ground may be on a row of centers, which has no width.
+  var shares = List.filled_by(model_steps + 1, step => F64(step) / F64(model_steps))
+  for cell in 0..model_cells {
+    center = (F64(cell) + 0.5) * model_cell_size
+    shares.extend([(center - from.0) / (to.0 - from.0), (center - from.1) / (to.1 - from.1)])
+  }
+
+  for share in shares.filter(share => 0.0 <= share <= 1.0) {
+    (x, y) = (from.0 + (to.0 - from.0) * share, from.1 + (to.1 - from.1) * share)
+    ground = model_ground(heights, x, y) else {
+      has_gap = true
+      continue
+    }
+
+    if (1.0 - share) * length < model_cell_size { continue }
+    chord = near * far * angle.sin()
+      / (near * (angle * share).sin() + far * (angle * (1.0 - share)).sin())
+    highest = max(highest, radius + ground - chord)
+  }
+
+  (highest, has_gap)
+}
+
+// Half are on a cell's center, where lines run exactly along rows and through corners.
+fn random_meters(edit rng: random.Rng) -> F64 {
+  F64(rng.below(model_cells) * 1024 + if rng.below(2) == 0 { 512 } else { 1 + rng.below(1023) })
+}
+
+test "verdicts agree with a slow walk over a sphere" {
+  set_time_limit(120s)
+  hole_percent = each(0, 8)
+  var rng = random.new(1), seen = Map<Text, Int>()
+  for _ in 0..2000 {
+    heights = List.filled_by(model_cells * model_cells, _ => {
+      if rng.below(100) < hole_percent { missing } else { F64(rng.below(40)) }
+    })
+
+    grid =
+      grid_by(model_cells, model_cells, model_cell_size, (x, y) => heights[y * model_cells + x])
+    from = (random_meters(edit rng), random_meters(edit rng))
+    to = (random_meters(edit rng), random_meters(edit rng))
+    (eye, top) = (F64(rng.below(20)), F64(40 + rng.below(20)))
+    verdict = line(grid, at(from.0, from.1), at(to.0, to.1), eye, top).verdict(grid)
+    if model_ground(heights, from.0, from.1) is none {
+      expect verdict == :unknown(:at_viewpoint)
+      continue
+    }
+
+    // One of the model's steps can pass over 15 cm of ground.
+    (rise, has_gap) = model_look(heights, from, to, eye, top)
+    match verdict {
+      :visible => {
+        expect rise < 0.001 and not has_gap
+        seen.increment("visible")
+      }
+      :hidden(ridge) => {
+        expect rise - 0.001 < ridge.rise < rise + 0.15
+        seen.increment("hidden")
+      }
+      :unknown(_) => expect hole_percent > 0 and rise < 0.001
+    }
+  }
+
+  expect seen.size == 2 and seen.all((_, count) => count > 150)
+}
+
+test "no height that's put in a gap changes a visible or a hidden verdict" {
+  var rng = random.new(2)
+  for _ in 0..5000 {
+    heights = List.filled_by(model_cells * model_cells, _ => {
+      if rng.below(100) < 8 { missing } else { F64(rng.below(40)) }
+    })
+
+    from = at(random_meters(edit rng), random_meters(edit rng))
+    to = at(random_meters(edit rng), random_meters(edit rng))
+    verdicts = [missing, -5000.0, 5000.0].map(filling => {
+      grid = grid_by(model_cells, model_cells, model_cell_size, (x, y) => {
+        height = heights[y * model_cells + x]
+        if height.is_nan() { filling } else { height }
+      })
+
+      // The summit keeps its listed height, even if its own cell was filled.
+      Line { ..line(grid, from, to, 2.0), top: 45.0 }.verdict(grid)
+    })
+
+    if verdicts[0] is :visible { expect verdicts.all(verdict => verdict is :visible) }
+    if verdicts[0] is :hidden(_) { expect verdicts.all(verdict => verdict is :hidden(_)) }
+  }
 }
