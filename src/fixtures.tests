@@ -1,5 +1,7 @@
 // Small maps for the tests.
+import ./atlas { Atlas }
 import ./grid { CellSize, Extent, Grid }
+import ./places { Summit, Viewpoint }
 import ./units { Position }
 
 pub const missing = F64.nan()
@@ -26,4 +28,29 @@ pub fn grid_by(
 // A grid of one row.
 pub fn strip(cell_size: CellSize, heights: [F64]) -> Grid {
   grid_by(heights.size, 1, cell_size, (column, _) => heights[column])
+}
+
+// A plain at 100 m that's 2.1 km square. Bench is in the middle, with a wall to its east and a
+// hole in the grid to its west. Cairn is beyond the wall.
+pub fn valley() -> Atlas {
+  Atlas {
+    grid: grid_by(21, 21, 100.0, (column, row) => match (column, row) {
+      (14, 8..=12) => 300.0
+      (6, 10) => missing
+      else => 100.0
+    }),
+    summits: [
+      Summit { name: "Right Horn", position: at(1250.0, 1950.0), height: 420.0 },
+      Summit { name: "Shy Tor", position: at(1950.0, 1050.0), height: 350.0 },
+      Summit { name: "Left Horn", position: at(850.0, 1950.0), height: 400.0 },
+      Summit { name: "Misty Fell", position: at(150.0, 1050.0), height: 250.0 },
+      Summit { name: "Far Pike", position: at(1050.0, -9000.0) },
+      Summit { name: "Mönch", position: at(1050.0, 500_000.0), height: 4110.0 },
+    ],
+    viewpoints: [
+      Viewpoint { name: "Bench", position: at(1050.0, 1050.0) },
+      Viewpoint { name: "Cairn", position: at(1750.0, 1050.0) },
+      Viewpoint { name: "Car park", position: at(-500.0, 50.0) },
+    ],
+  }
 }
