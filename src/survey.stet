@@ -1,5 +1,6 @@
 // Sorts the sight lines from one viewpoint, or to one summit, into visible, hidden and unknown.
 import ./atlas { Atlas }
+import ./gaps
 import ./panorama { Bearing }
 import ./sight { EyeHeight, Line, Verdict }
 
@@ -14,23 +15,93 @@ pub data Sight { viewpoint: Size, summit: Size, distance: F64, bearing: Bearing,
 
 pub data Survey { visible: List<Sight>, hidden: List<Sight>, unknown: List<Sight> }
 
+// How many times this viewpoint and summit appear, in all three lists together.
+spec fn Survey.times_listed(self, viewpoint: Int, summit: Int) -> Int {
+  times_in(@visible, viewpoint, summit)
+    + times_in(@hidden, viewpoint, summit)
+    + times_in(@unknown, viewpoint, summit)
+}
+
+spec fn times_in(sights: [Sight], viewpoint: Int, summit: Int) -> Int {
+  sights.count(seen => seen.viewpoint == viewpoint and seen.summit == summit)
+}
+
+spec fn is_no_farther(atlas: Atlas, viewpoint: Int, summit: Int, range: Range) -> Bool {
+  east = atlas.summits[summit].position.x - atlas.viewpoints[viewpoint].position.x
+  north = atlas.summits[summit].position.y - atlas.viewpoints[viewpoint].position.y
+  east * east + north * north <= range.units * range.units * 1_000_000
+}
+
+spec fn has_ground_all_the_way(atlas: Atlas, seen: Sight) -> Bool {
+  seen.viewpoint < atlas.viewpoints.size
+    and seen.summit < atlas.summits.size
+    and gaps.is_covered(
+      atlas.grid,
+      atlas.grid.spot(atlas.viewpoints[seen.viewpoint].position),
+      atlas.grid.spot(atlas.summits[seen.summit].position),
+    )
+}
+
+spec fn is_clockwise_from(edge: Bearing, sights: [Sight]) -> Bool {
+  every i in 1..sights.size {
+    (sights[i - 1].bearing - edge).floor_mod(360_000_000)
+      <= (sights[i].bearing - edge).floor_mod(360_000_000)
+  }
+}
+
 // Lists the summits that are in range of a viewpoint, from left to right.
 pub fn from_viewpoint(atlas: Atlas, viewpoint: Size, settings: Settings) -> Survey {
   require viewpoint < atlas.viewpoints.size
 
+  claim every summit in 0..atlas.summits.size {
+    result.times_listed(viewpoint, summit)
+      == if is_no_farther(atlas, viewpoint, summit, settings.range) { 1 } else { 0 }
+  }
+
+  claim every seen in result.visible { has_ground_all_the_way(atlas, seen) }
+  claim any edge: Bearing { is_clockwise_from(edge, result.visible) }
+
   var sights = List<Sight>()
   for summit in 0..atlas.summits.size {
+    invariant every other in 0..atlas.summits.size {
+      times_in(sights, viewpoint, other)
+        == if other < summit and is_no_farther(atlas, viewpoint, other, settings.range) {
+          1
+        } else {
+          0
+        }
+    }
+
+    invariant every seen in sights {
+      if seen.verdict is :visible { has_ground_all_the_way(atlas, seen) }
+    }
+
     if is_in_range(atlas, viewpoint, summit, settings.range) {
       sights.push(look(atlas, viewpoint, summit, settings.eye_height))
     }
   }
 
   edge = panorama.left_edge(sights.filter_map(seen => seen.place_on_horizon()))
-  sights.sort_by(seen => (panorama.from_left(seen.bearing, edge), seen.distance))
-  by_verdict(sights)
+
+  // The next sort keeps this order for peaks in one direction.
+  sights.sort_by(seen => seen.distance)
+  sights.sort_by(seen => panorama.from_left(seen.bearing, edge))
+  survey = by_verdict(sights)
+  prove is_clockwise_from(edge, survey.visible)
+  survey
 }
 
 fn by_verdict(sights: [Sight]) -> Survey {
+  claim every viewpoint: Size {
+    every summit: Size {
+      result.times_listed(viewpoint, summit) == times_in(sights, viewpoint, summit)
+    }
+  }
+
+  claim every seen in result.visible { seen.verdict is :visible }
+  claim every seen in result.hidden { seen.verdict is :hidden(_) }
+  claim every seen in result.unknown { seen.verdict is :unknown(_) }
+
   Survey {
     visible: sights.filter(seen => seen.verdict is :visible),
     hidden: sights.filter(seen => seen.verdict is :hidden(_)),
@@ -44,12 +115,19 @@ fn Sight.place_on_horizon(self) -> Bearing? {
 }
 
 fn is_in_range(atlas: Atlas, viewpoint: Size, summit: Size, range: Range) -> Bool {
+  require viewpoint < atlas.viewpoints.size, summit < atlas.summits.size
+
+  claim result == is_no_farther(atlas, viewpoint, summit, range)
+
   (from, to) = (atlas.viewpoints[viewpoint].position, atlas.summits[summit].position)
   (east, north, limit) = (i128(to.x - from.x), i128(to.y - from.y), i128(range.units * 1000))
   east * east + north * north <= limit * limit
 }
 
 fn look(atlas: Atlas, viewpoint: Size, summit: Size, eye_height: EyeHeight) -> Sight {
+  claim result.viewpoint == viewpoint and result.summit == summit
+  claim if result.verdict is :visible { has_ground_all_the_way(atlas, result) }
+
   (from, to) = (atlas.viewpoints[viewpoint], atlas.summits[summit])
   line = Line.new(atlas.grid, from, to, eye_height)
   Sight {
