@@ -12,6 +12,7 @@ import ./ascii_grid
 import ./atlas { Atlas }
 import ./grid { Grid }
 import ./places
+import ./survey { Settings }
 import ./view
 
 // Shows which summits can be seen from a trail's viewpoints.
@@ -76,7 +77,7 @@ fn main() -> u8 {
   options = cli.read<Options>("peaks") catch e { return cli.report(e) }
   atlas = load(options) catch e { return io.report(1, "peaks: {e.message}") }
 
-  var app = App { viewpoints: atlas.viewpoints }
+  var app = App.new(atlas, Settings {})
   ending = run_on_screen(edit app) catch e {
     return io.report(1, "peaks: can't use the terminal: {e}")
   }

@@ -2,7 +2,7 @@
 import ./units { Position }
 
 // Millionths of a degree, clockwise from the grid's north.
-const per_degree = 1_000_000
+pub const per_degree = 1_000_000
 const full_circle = 360 * per_degree
 pub type Bearing = Int where 0 <= it < full_circle
 

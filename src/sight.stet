@@ -90,6 +90,13 @@ pub fn Line.bulge(self, along: F64) -> F64 {
 
 pub fn Line.height(self, along: F64) -> F64? { between(try @eye, try @top, along) }
 
+// How far above the level the summit appears, in degrees. It's none for one that's underfoot.
+pub fn Line.angle(self) -> F64? {
+  if @length == 0.0 { return none }
+  drop = @length * @length / (2.0 * earth_radius)
+  ((try @top) - drop - (try @eye)).atan2(@length).to_degrees()
+}
+
 pub fn Line.sample(self, grid: Grid, along: F64) -> Sample {
   ((from_x, from_y), (to_x, to_y)) = (@from.in_cells(), @to.in_cells())
   Sample {

@@ -34,6 +34,12 @@ test "a summit sinks below the sea's horizon at 40.75 km" {
   expect line(grid, at(500.0, 500.0), at(41_300.0, 500.0), 2.0, 100.0).verdict(grid) is :hidden(_)
 }
 
+test "a summit at the eye's height appears below the level, by half the arc between them" {
+  grid = grid_by(112, 1, 1000.0, (_, _) => 0.0)
+  one_degree = line(grid, at(500.0, 500.0), at(111_695.0, 500.0), 2.0, 2.0)
+  expect one_degree.angle() is some(angle) and angle.is_near(-0.5, 0.001)
+}
+
 test "a thin diagonal ridge can't be seen through" {
   grid = grid_by(6, 6, 10.0, (column, row) => if column == row { 20.0 } else { 0.0 })
   expect line(grid, at(5.0, 55.0), at(55.0, 5.0), 2.0, 2.0).verdict(grid) is :hidden(ridge)

@@ -1,10 +1,61 @@
 // A Session runs the view with no terminal.
-import ./places
+import extra/tui { Frame }
+import ./fixtures { valley }
 
-test "the arrow keys choose a viewpoint" {
-  var app = App { viewpoints: places.read_viewpoints("name,x,y\nBench,1,2\nCairn,3,4\n") }
-  var session = ui.Session.new((40, 10))
-  session.send_keys("\x1b[B")
-  frame = session.render((edit provider) => with ui.View = edit provider { show(edit app) })
-  expect frame.text().contains("Bench") and ui.highlighted_text(frame).trim() == "Cairn"
+const down = "\x1b[B"
+const right = "\x1b[C"
+const enter = "\r"
+const escape = "\x1b"
+
+fn render(edit session: ui.Session, edit app: App) -> Frame {
+  session.render((edit provider) => with ui.View = edit provider { show(edit app) })
+}
+
+fn frame_after(keys: [Str], atlas: Atlas = valley()) -> Frame {
+  var app = App.new(atlas, Settings {}), session = ui.Session.new((80, 24))
+  for key in keys {
+    session.send_keys(key)
+    _ = render(edit session, edit app)
+  }
+
+  render(edit session, edit app)
+}
+
+// The screen's words, without its borders and padding.
+fn screen_after(keys: [Str], atlas: Atlas = valley()) -> Text {
+  frame_after(keys, atlas).text().replace("│", " ").words().map(word => copy word).join(" ")
+}
+
+test "the viewpoints are listed with the ground under them" {
+  expect screen_after([])
+    .contains("Bench 1050 1050 100 m Cairn 1750 1050 100 m Car park -500 50 off the grid")
+}
+
+test "choosing a viewpoint lists its visible peaks from left to right" {
+  screen = screen_after([enter])
+  expect screen.contains("From Bench") and screen.contains("Visible 2 Hidden 1 Unknown 2")
+  expect screen.contains(
+    "Left Horn 347.5° NNW 0.92 km 400 m +17.93° Right Horn 12.5° NNE 0.92 km 420 m +19.04°"
+  )
+}
+
+test "the hidden and unknown lists say why" {
+  expect screen_after([enter, right]).contains("Shy Tor 90.0° E 0.90 km 350 m ground at 0.40 km")
+  expect screen_after([enter, right, right]).contains(
+    "Far Pike 180.0° S 10.05 km ? no data at summit "
+      + "Misty Fell 270.0° W 0.90 km 250 m no data at 0.40 km"
+  )
+}
+
+test "an empty list says so, and still leads to the others" {
+  expect screen_after([down, down, enter]).contains("Nothing in range is visible.")
+  expect screen_after([down, down, enter, right, right]).contains("no data at viewpoint")
+}
+
+test "Esc goes back to the viewpoint that was chosen" {
+  expect ui.highlighted_text(frame_after([down, enter, escape])).contains("Cairn")
+}
+
+test "with no viewpoints, there's nothing to choose" {
+  expect screen_after([enter], Atlas { ..valley(), viewpoints: [] }).contains("Choose a viewpoint")
 }

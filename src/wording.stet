@@ -1,0 +1,49 @@
+// How numbers and verdicts are written on the screen.
+import ./panorama { Bearing }
+import ./sight { Verdict }
+import ./survey { Settings }
+
+const compass_points = [
+  "N", "NNE", "NE", "ENE", "E", "ESE", "SE", "SSE", "S", "SSW", "SW", "WSW", "W", "WNW", "NW",
+  "NNW",
+]
+
+// Distances are always in kilometers and heights in meters, so that neither passes for the other.
+pub fn distance(meters: F64) -> Text { "{(meters / 1000.0).to_fixed(2)} km" }
+
+pub fn height(meters: F64) -> Text {
+  whole = meters.round().to_int() else panic("a height is finite")
+  "{whole.with_commas()} m"
+}
+
+// The point of the compass is padded, so that the degrees line up in a column.
+pub fn bearing(direction: Bearing) -> Text {
+  tenths = (direction * 10 + panorama.per_degree / 2) / panorama.per_degree % 3600
+  "{tenths / 10}.{tenths % 10}° {compass_points[(tenths * 16 + 1800) / 3600 % 16].pad_end(3)}"
+}
+
+pub fn angle(degrees: F64) -> Text {
+  "{if degrees < 0.0 { "-" } else { "+" }}{degrees.abs().to_fixed(2)}°"
+}
+
+pub fn settings(chosen: Settings) -> Text {
+  "eye {chosen.eye_height} m · range {chosen.range.text().without_trailing_zeros()} km"
+}
+
+// A few words for a table's cell, about a line of this length.
+pub fn reason(verdict: Verdict, length: F64) -> Text {
+  match verdict {
+    :visible => "clear"
+    :hidden(ridge) => "ground at {distance(ridge.along * length)}"
+    :unknown(:at_viewpoint) => "no data at viewpoint"
+    :unknown(:at_summit) => "no data at summit"
+    :unknown(:on_the_way(along)) => "no data at {distance(along * length)}"
+  }
+}
+
+expect bearing(359_960_000) == "0.0° N  "
+expect bearing(347_540_000) == "347.5° NNW"
+expect bearing(90_000_000) == "90.0° E  "
+expect height(-0.2) == "0 m" and height(4109.6) == "4,110 m"
+expect angle(-1.234) == "-1.23°"
+expect settings(Settings {}) == "eye 1.7 m · range 100 km"
