@@ -1,0 +1,182 @@
+// Draws the ground under a line of sight, from the viewpoint at the left to the summit at the
+// right.
+import extra/tui { Color, Frame, Style }
+import ./grid { Grid }
+import ./sight { Line, Sample, Verdict }
+import ./wording
+
+const ground_color: Color = :green
+pub const ground_style = Style { color: ground_color }
+pub const ridge_style = Style { color: :red }
+pub const gap_style = Style { color: :yellow, dim: true }
+pub const line_style = Style { color: :cyan, bold: true }
+const axis_style = Style { dim: true }
+
+// The room around the plot: heights at the left, a ridge's mark above, and distances below.
+const left_margin = 10
+const top_margin = 1
+const bottom_margin = 2
+
+const eighths = ["▁", "▂", "▃", "▄", "▅", "▆", "▇", "█"]
+
+// The bits of a braille character's dots, for its left and right sides, from the bottom up.
+const braille_dots = [[0x40, 0x04, 0x02, 0x01], [0x80, 0x20, 0x10, 0x08]]
+
+// One column of the plot. `ground` includes the Earth's curve.
+data Slice { ground: F64? = none, is_in_the_way: Bool = false, has_gap: Bool = false }
+
+// The plot's size in cells, and the heights at its bottom and its top.
+data Plot { columns: Int, rows: Int, low: F64, high: F64 }
+
+pub fn draw(edit frame: Frame, grid: Grid, line: Line, verdict: Verdict) {
+  (columns, rows) = (frame.columns - left_margin - 1, frame.rows - top_margin - bottom_margin)
+  if columns < 8 or rows < 2 { return frame.put(0, 0, "No room to draw", axis_style) }
+
+  slices = slice_up(grid, line, verdict, columns)
+  plot = fit(slices, line, columns, rows)
+  plot.draw_heights(edit frame)
+  plot.draw_distances(edit frame, line.length)
+  for column, slice in slices {
+    plot.draw_ground(edit frame, line, column, slice)
+    plot.draw_line(edit frame, line, column, slice)
+  }
+
+  if line.eye is some(eye) { plot.put(edit frame, 0, plot.row_of(eye), "●", line_style) }
+  if line.top is some(top) {
+    plot.put(edit frame, columns - 1, plot.row_of(top), "▲", line_style)
+  }
+
+  if verdict is :hidden(ridge) {
+    above = plot.row_of(ridge.ground + line.bulge(ridge.along)) + 1
+    plot.put(edit frame, column_of(ridge.along, columns), above, "▼", ridge_style)
+  }
+}
+
+fn column_of(along: F64, columns: Int) -> Int {
+  (along * F64(columns)).to_int_clamped(0, columns - 1)
+}
+
+// A column shows the ground at its middle. A crest, a gap or ground that's in the way takes over
+// its column, so that it's seen however narrow it is.
+fn slice_up(grid: Grid, line: Line, verdict: Verdict, columns: Int) -> List<Slice> {
+  var slices = List.filled(columns, Slice {})
+  for column, edit slice in slices {
+    slice.include(line, line.sample(grid, (F64(column) + 0.5) / F64(columns)))
+  }
+
+  samples = line.samples(grid)
+  for i, sample in samples {
+    edit slice = slices[column_of(sample.along, columns)]
+    is_in_the_way = line.ridge_at(sample) is not none
+    if is_in_the_way or sample.ground is none or is_crest(samples, i) {
+      slice.include(line, sample)
+    }
+
+    if is_in_the_way { slice.is_in_the_way = true }
+  }
+
+  if verdict is :unknown(:on_the_way(along)) { slices[column_of(along, columns)].has_gap = true }
+  slices
+}
+
+fn is_crest(samples: [Sample], i: Size) -> Bool {
+  ground = samples[i].ground else return false
+  [i - 1, i + 1].all(beside => not (samples.get(beside)?.ground is some(other) and other > ground))
+}
+
+fn Slice.include(edit self, line: Line, sample: Sample) {
+  if sample.ground is some(ground) {
+    lifted = ground + line.bulge(sample.along)
+    @ground = max(lifted, @ground else lifted)
+  } else {
+    @has_gap = true
+  }
+}
+
+// Leaves some ground under the lowest point, and doesn't blow a few meters up into mountains.
+fn fit(slices: [Slice], line: Line, columns: Int, rows: Int) -> Plot {
+  heights = slices.filter_map(slice => slice.ground) + [line.eye, line.top].filter_map(end => end)
+  lowest = heights.min_by(height => height) else 0.0
+  span = max((heights.max_by(height => height) else lowest) - lowest, 10.0)
+  Plot { columns, rows, low: lowest - 0.08 * span, high: lowest + 1.02 * span }
+}
+
+// How many rows above the bottom of the plot a height is.
+fn Plot.level(self, height: F64) -> F64 { (height - @low) / (@high - @low) * F64(@rows) }
+
+fn Plot.row_of(self, height: F64) -> Int { @level(height).to_int_clamped(0, @rows - 1) }
+
+// Rows count up from the bottom of the plot.
+fn Plot.put(self, edit frame: Frame, column: Int, row: Int, text: Str, style: Style) {
+  frame.put(left_margin + column, top_margin + @rows - 1 - row, text, style)
+}
+
+fn Plot.line_row(self, line: Line, column: Int) -> Int? {
+  @row_of(try line.height((F64(column) + 0.5) / F64(@columns)))
+}
+
+fn Plot.draw_ground(self, edit frame: Frame, line: Line, column: Int, slice: Slice) {
+  if slice.has_gap {
+    for row in 0..@rows { @put(edit frame, column, row, "░", gap_style) }
+  }
+
+  ground = slice.ground else return
+  surface = (@level(ground) * 8.0).to_int_clamped(0, @rows * 8 - 1)
+  line_row = @line_row(line, column) else @rows
+  for row in 0..=surface / 8 {
+    is_surface = row == surface / 8
+    style = if slice.is_in_the_way and (is_surface or row > line_row) {
+      ridge_style
+    } else {
+      ground_style
+    }
+
+    @put(edit frame, column, row, eighths[if is_surface { surface % 8 } else { 7 }], style)
+  }
+}
+
+// The line is dotted, with two dots to a column. It gives way to the ground's surface.
+fn Plot.draw_line(self, edit frame: Frame, line: Line, column: Int, slice: Slice) {
+  row = @line_row(line, column) else return
+  surface_row = slice.ground.map(ground => @row_of(ground)) else -1
+  if row == surface_row { return }
+
+  var dots = 0
+  for side, bits in braille_dots {
+    height = line.height((F64(column) + 0.25 + 0.5 * F64(side)) / F64(@columns)) else return
+    dots += bits[((@level(height) - F64(row)) * 4.0).to_int_clamped(0, 3)]
+  }
+
+  character = Char.of(u32(0x2800 + dots)) else panic("it's in the braille block")
+  style = if row < surface_row { Style { color: ground_color, reverse: true } } else { line_style }
+  @put(edit frame, column, row, "{character}", style)
+}
+
+fn Plot.draw_heights(self, edit frame: Frame) {
+  for row in 0..@rows { @put(edit frame, -1, row, "│", axis_style) }
+  for height in ticks(@low, @high, min(max(@rows / 2, 2), 8)) {
+    label = "{wording.height(height)} ┤".pad_start(left_margin)
+    @put(edit frame, -left_margin, @row_of(height), label, axis_style)
+  }
+}
+
+fn Plot.draw_distances(self, edit frame: Frame, length: F64) {
+  @put(edit frame, -1, -1, "└{"─".repeat(@columns)}", axis_style)
+  if length == 0.0 { return }
+  for distance in ticks(0.0, length, max(@columns / 9, 1)) {
+    column = column_of(distance / length, @columns)
+    label = "{distance / 1000.0} km"
+    @put(edit frame, column, -1, "┬", axis_style)
+    @put(edit frame, min(column - label.size / 2, @columns + 1 - label.size), -2, label, axis_style)
+  }
+}
+
+// Returns round numbers of whole meters from `low` to `high`, with no more than `steps` between
+// them.
+fn ticks(low: F64, high: F64, steps: Int) -> List<F64> {
+  least = max((high - low) / F64(steps), 1.0)
+  power = 10.0.pow(least.log10().floor()).round()
+  step = [power, 2.0 * power, 5.0 * power].first_where(size => size >= least) else (10.0 * power)
+  first = (low / step).ceil()
+  List.filled_by(steps + 1, i => (first + F64(i)) * step).filter(tick => tick <= high)
+}
