@@ -109,6 +109,10 @@ fn by_verdict(sights: [Sight]) -> Survey {
   }
 }
 
+pub fn Sight.line(self, atlas: Atlas, settings: Settings) -> Line {
+  Line.new(atlas.grid, atlas.viewpoints[@viewpoint], atlas.summits[@summit], settings.eye_height)
+}
+
 // A summit that's underfoot has no direction, so it has no say in where the panorama begins.
 fn Sight.place_on_horizon(self) -> Bearing? {
   if @verdict is :visible and @distance > 0.0 { @bearing } else { none }

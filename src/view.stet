@@ -3,11 +3,12 @@
 // The view runs again after every key, so it changes the state only inside a handler, or to follow
 // a list's selection.
 import extra/term_ui as ui
-import extra/tui { Style }
+import extra/tui { Run, Style }
 import ./app { App, Group, Results }
 import ./atlas { Atlas }
+import ./chart
 import ./grid { Grid }
-import ./sight
+import ./sight { Line, Verdict }
 import ./survey { Settings, Sight }
 import ./units { Position }
 import ./wording
@@ -21,9 +22,15 @@ pub fn show(edit app: App) {
   })
 
   if edit app.results is some(results) {
-    ui.panel("From {app.atlas.viewpoints[app.place].name}, left to right", height: :fill, () => {
-      sight_lists(app.atlas.value, app.settings, edit results)
-    })
+    if results.is_open {
+      profile(app.atlas.value, app.settings, edit results)
+    } else {
+      ui.panel("From {app.atlas.viewpoints[app.place].name}, left to right", height: :fill, () => {
+        sight_lists(app.atlas.value, app.settings, edit results)
+      })
+
+      if ui.is_pressed(:enter, help: "profile") { results.open() }
+    }
 
     if ui.is_pressed(:escape, help: "back") { app.go_back() }
   } else {
@@ -31,7 +38,21 @@ pub fn show(edit app: App) {
   }
 
   if ui.is_pressed(:char('q'), help: "quit") { ui.quit() }
-  ui.key_help()
+  ui.row(gap: 2, () => {
+    if app.results is some(results) {
+      if results.is_open { arrow_help("↑↓", "next") } else { arrow_help("←→", "lists") }
+    }
+
+    ui.key_help()
+  })
+}
+
+// `key_help` leaves out the widgets' own keys.
+fn arrow_help(arrows: Str, help: Str) {
+  ui.styled_text(
+    [Run { text: arrows, style: Style { bold: true } }, Run { text: " {help}", style: muted }],
+    wraps: false,
+  )
 }
 
 fn number_column(title: Str, width: Size) -> ui.TableColumn {
@@ -97,8 +118,8 @@ fn sight_lists(atlas: Atlas, settings: Settings, edit results: Results) {
 }
 
 fn sight_cell(atlas: Atlas, settings: Settings, seen: Sight, column: Size) -> Text {
-  (viewpoint, summit) = (atlas.viewpoints[seen.viewpoint], atlas.summits[seen.summit])
-  line = sight.Line.new(atlas.grid, viewpoint, summit, settings.eye_height)
+  summit = atlas.summits[seen.summit]
+  line = seen.line(atlas, settings)
   match column {
     0 => summit.name
     1 => if seen.distance == 0.0 { "here" } else { wording.bearing(seen.bearing) }
@@ -107,4 +128,53 @@ fn sight_cell(atlas: Atlas, settings: Settings, seen: Sight, column: Size) -> Te
     _ if seen.verdict is :visible => line.angle().map(angle => wording.angle(angle)) else ""
     else => wording.reason(seen.verdict, seen.distance)
   }
+}
+
+fn profile(atlas: Atlas, settings: Settings, edit results: Results) {
+  seen = results.selected() else panic("only a selected row is opened")
+  line = seen.line(atlas, settings)
+  ends = "{atlas.viewpoints[seen.viewpoint].name} → {atlas.summits[seen.summit].name}"
+  place = "{results.row + 1} of {results.list(results.group).size} {results.group.name}"
+  ui.panel("{ends} ({place})", height: :fill, padding: (1, 0), () => {
+    ui.text(wording.explanation(seen.verdict, seen.distance), style: verdict_style(seen.verdict))
+    ui.text(profile_facts(seen, line), style: muted)
+    ui.canvas((edit frame) => chart.draw(edit frame, atlas.grid, line, seen.verdict))
+    legend(line)
+  })
+
+  if ui.is_pressed(:up) { results.move_by(-1) }
+  if ui.is_pressed(:down) { results.move_by(1) }
+}
+
+table verdict_style(verdict: Verdict) -> Style {
+  :visible    => Style { color: :green, bold: true }
+  :hidden(_)  => Style { color: :red, bold: true }
+  :unknown(_) => Style { color: :yellow, bold: true }
+}
+
+fn profile_facts(seen: Sight, line: Line) -> Text {
+  var facts: List<Text> = [wording.distance(seen.distance)]
+  if seen.distance > 0.0 { facts.push(wording.bearing(seen.bearing).trim()) }
+  if line.angle() is some(angle) { facts.push("angle {wording.angle(angle)}") }
+  if line.eye is some(eye) { facts.push("eye at {wording.height(eye)}") }
+  if line.top is some(top) { facts.push("top at {wording.height(top)}") }
+  facts.join(" · ")
+}
+
+fn legend(line: Line) {
+  marks: List<(Str, Style, Text)> = [
+    ("●", chart.line_style, "eye"),
+    ("▲", chart.line_style, "summit"),
+    ("▼", chart.ridge_style, "in the way"),
+    ("░", chart.gap_style, "no data"),
+    ("█", chart.ground_style, "ground + curve ({wording.height(line.bulge(0.5))})"),
+  ]
+
+  var runs = List<Run>()
+  for (mark, style, meaning) in marks {
+    runs.push(Run { text: mark, style })
+    runs.push(Run { text: " {meaning}  ", style: muted })
+  }
+
+  ui.styled_text(runs, wraps: false)
 }

@@ -2,6 +2,7 @@
 import extra/tui { Frame }
 import ./fixtures { valley }
 
+const up = "\x1b[A"
 const down = "\x1b[B"
 const right = "\x1b[C"
 const enter = "\r"
@@ -58,4 +59,27 @@ test "Esc goes back to the viewpoint that was chosen" {
 
 test "with no viewpoints, there's nothing to choose" {
   expect screen_after([enter], Atlas { ..valley(), viewpoints: [] }).contains("Choose a viewpoint")
+}
+
+test "opening a hidden peak draws the ridge that hides it" {
+  screen = screen_after([enter, right, enter])
+  expect screen.contains("Bench → Shy Tor (1 of 1 hidden)")
+  expect screen.contains("Hidden. Ground at 0.40 km, 300 m high, stands 88.0 m above the line.")
+  expect screen.count("▼") == 2  // One is in the legend.
+}
+
+test "opening an unknown peak shows where the heights are missing" {
+  screen = screen_after([enter, right, right, down, enter])
+  expect screen.contains("Unknown. The line crosses missing heights near 0.40 km.")
+  expect screen.contains("░░░░")
+}
+
+test "the arrows step through a list's profiles, and Esc closes on the last one shown" {
+  expect screen_after([enter, enter, up]).contains("Bench → Left Horn (1 of 2 visible)")
+  expect screen_after([enter, enter, down, down]).contains("Bench → Right Horn (2 of 2 visible)")
+  expect ui.highlighted_text(frame_after([enter, enter, down, escape])).contains("Right Horn")
+}
+
+test "an empty list has nothing to open" {
+  expect screen_after([down, down, enter, enter]).contains("Nothing in range is visible.")
 }

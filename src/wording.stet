@@ -41,6 +41,22 @@ pub fn reason(verdict: Verdict, length: F64) -> Text {
   }
 }
 
+// A sentence for a profile, about a line of this length.
+pub fn explanation(verdict: Verdict, length: F64) -> Text {
+  match verdict {
+    :visible => "Visible. The line clears the ground all the way."
+    :hidden(ridge) => {
+      rise = if ridge.rise < 0.1 { "just" } else { "{ridge.rise.to_fixed(1)} m" }
+      "Hidden. Ground at {distance(ridge.along * length)}, {height(ridge.ground)} high, "
+        + "stands {rise} above the line."
+    }
+    :unknown(:at_viewpoint) => "Unknown. The grid has no height for the ground at the viewpoint."
+    :unknown(:at_summit) => "Unknown. The grid has no height for the ground at the summit."
+    :unknown(:on_the_way(along)) =>
+      "Unknown. The line crosses missing heights near {distance(along * length)}."
+  }
+}
+
 expect bearing(359_960_000) == "0.0° N  "
 expect bearing(347_540_000) == "347.5° NNW"
 expect bearing(90_000_000) == "90.0° E  "
