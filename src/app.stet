@@ -3,6 +3,12 @@
 import ./atlas { Atlas }
 import ./survey { Settings, Sight, Survey }
 
+// The kind of place that the user starts from. The lists hold the other kind.
+pub table Side | noun: Str   | title: Str {
+  viewpoints   | "viewpoint" | "Viewpoints"
+  summits      | "summit"    | "Summits"
+}
+
 pub table Group | title: Str {
   visible       | "Visible"
   hidden        | "Hidden"
@@ -22,7 +28,8 @@ pub data Results {
 pub data App {
   atlas: Frozen<Atlas>,
   settings: Settings,
-  // A position in the atlas's viewpoints.
+  side: Side = :viewpoints,
+  // A position in the atlas's list for that side.
   place: Size = 0,
   // None while a place is being chosen.
   results: Results? = none,
@@ -33,8 +40,31 @@ pub fn App.new(take atlas: Atlas, settings: Settings) -> App {
 }
 
 pub fn App.choose_place(edit self) {
-  if @place >= @atlas.viewpoints.size { return }
-  @results = Results { survey: Frozen.of(survey.from_viewpoint(@atlas.value, @place, @settings)) }
+  if @place < @side.count(@atlas.value) { @results = @survey_place() }
+}
+
+fn App.survey_place(self) -> Results {
+  found = match @side {
+    :viewpoints => survey.from_viewpoint(@atlas.value, @place, @settings)
+    :summits => survey.to_summit(@atlas.value, @place, @settings)
+  }
+
+  Results { survey: Frozen.of(found) }
+}
+
+pub fn App.show_side(edit self, side: Side) {
+  if side != @side { (@side, @place) = (side, 0) }
+}
+
+// Asks the question from the other end of the selected sight line, and keeps that line selected.
+pub fn App.turn_around(edit self) {
+  results = @results else return @show_side(@side.opposite())
+  seen = results.selected() else return
+  @side = @side.opposite()
+  @place = @side.end_of(seen)
+  var turned = @survey_place()
+  turned.select(seen)
+  @results = turned
 }
 
 // Closes the profile if it's open, and otherwise the lists.
@@ -57,9 +87,36 @@ pub fn Results.show_group(edit self, group: Group) {
 
 pub fn Results.selected(self) -> Sight? { @list(@group).get(@row) }
 
+// Selects the line between the same two places, in whichever list it's in.
+fn Results.select(edit self, wanted: Sight) {
+  for group in Group.all {
+    row = @list(group)
+        .find_where(seen => seen.viewpoint == wanted.viewpoint and seen.summit == wanted.summit)
+      else continue
+    (@group, @row) = (group, row)
+  }
+}
+
 pub fn Results.open(edit self) { @is_open = @selected() is not none }
 
 // Selects the row that's so many below this one, if there is one.
 pub fn Results.move_by(edit self, rows: Int) {
   if 0 <= @row + rows < @list(@group).size { @row += rows }
+}
+
+pub fn Side.opposite(self) -> Side {
+  if self is :viewpoints { :summits } else { :viewpoints }
+}
+
+pub fn Side.count(self, atlas: Atlas) -> Size {
+  if self is :viewpoints { atlas.viewpoints.size } else { atlas.summits.size }
+}
+
+pub fn Side.place_name(self, atlas: Atlas, place: Size) -> Str {
+  if self is :viewpoints { atlas.viewpoints[place].name } else { atlas.summits[place].name }
+}
+
+// The place at this side's end of a sight line.
+pub fn Side.end_of(self, seen: Sight) -> Size {
+  if self is :viewpoints { seen.viewpoint } else { seen.summit }
 }

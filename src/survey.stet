@@ -91,6 +91,42 @@ pub fn from_viewpoint(atlas: Atlas, viewpoint: Size, settings: Settings) -> Surv
   survey
 }
 
+// Lists the viewpoints that have a summit in range, nearest first. Each line is still judged from
+// the viewpoint's end.
+pub fn to_summit(atlas: Atlas, summit: Size, settings: Settings) -> Survey {
+  require summit < atlas.summits.size
+
+  claim every viewpoint in 0..atlas.viewpoints.size {
+    result.times_listed(viewpoint, summit)
+      == if is_no_farther(atlas, viewpoint, summit, settings.range) { 1 } else { 0 }
+  }
+
+  claim every seen in result.visible { has_ground_all_the_way(atlas, seen) }
+
+  var sights = List<Sight>()
+  for viewpoint in 0..atlas.viewpoints.size {
+    invariant every other in 0..atlas.viewpoints.size {
+      times_in(sights, other, summit)
+        == if other < viewpoint and is_no_farther(atlas, other, summit, settings.range) {
+          1
+        } else {
+          0
+        }
+    }
+
+    invariant every seen in sights {
+      if seen.verdict is :visible { has_ground_all_the_way(atlas, seen) }
+    }
+
+    if is_in_range(atlas, viewpoint, summit, settings.range) {
+      sights.push(look(atlas, viewpoint, summit, settings.eye_height))
+    }
+  }
+
+  sights.sort_by(seen => seen.distance)
+  by_verdict(sights)
+}
+
 fn by_verdict(sights: [Sight]) -> Survey {
   claim every viewpoint: Size {
     every summit: Size {

@@ -1,5 +1,6 @@
-import ./fixtures { at, valley }
-import ./places { Summit }
+import random
+import ./fixtures { at, grid_by, missing, valley }
+import ./places { Summit, Viewpoint }
 
 // The names in the visible, hidden and unknown lists.
 fn peaks(atlas: Atlas, viewpoint: Size, settings: Settings = Settings {}) -> List<Text> {
@@ -36,4 +37,46 @@ test "summits in one direction come nearest first, and twins are both listed" {
   })
 
   expect peaks(atlas, 0)[0] == "Twin, Twin, Far"
+}
+
+test "a summit's viewpoints are listed nearest first" {
+  found = to_summit(valley(), 0, Settings {})
+  expect found.visible.map(seen => seen.viewpoint) == [0, 1]
+  expect found.hidden.is_empty() and found.unknown.map(seen => seen.viewpoint) == [2]
+  expect to_summit(valley(), 1, Settings { eye_height: 200.0 }).visible.map(seen => seen.viewpoint)
+    == [1, 0]
+}
+
+fn random_atlas(seed: u64) -> Atlas {
+  var rng = random.new(seed)
+  grid =
+    grid_by(12, 12, 100.0, (_, _) => if rng.below(50) == 0 { missing } else { F64(rng.below(30)) })
+  positions =
+    List.filled_by(16, _ => at(F64(rng.below(27) * 50 - 50), F64(rng.below(27) * 50 - 50)))
+  Atlas {
+    grid,
+    summits: positions[..10].map(position => Summit { name: "Tor", position, height: 60.0 }),
+    viewpoints: positions[9..].map(position => Viewpoint { name: "Bench", position }),
+  }
+}
+
+// Each sight in some surveys, with the number of the list that it's in.
+fn all_listed(surveys: [Survey]) -> List<(Int, Sight)> {
+  var listed = List<(Int, Sight)>()
+  for found in surveys {
+    for number, list in [found.visible, found.hidden, found.unknown] {
+      for seen in list { listed.push((number, seen)) }
+    }
+  }
+
+  listed.sorted_by(((_, seen)) => (seen.viewpoint, seen.summit))
+}
+
+test "the answers are the same from either end" (seed: u64, eye_height: u8) {
+  atlas = random_atlas(seed)
+  settings = Settings { eye_height: F64(eye_height), range: 1 }
+  outward =
+    List.filled_by(atlas.viewpoints.size, viewpoint => from_viewpoint(atlas, viewpoint, settings))
+  inward = List.filled_by(atlas.summits.size, summit => to_summit(atlas, summit, settings))
+  expect not all_listed(outward).is_empty() and all_listed(outward) == all_listed(inward)
 }

@@ -4,13 +4,12 @@
 // a list's selection.
 import extra/term_ui as ui
 import extra/tui { Run, Style }
-import ./app { App, Group, Results }
+import ./app { App, Group, Results, Side }
 import ./atlas { Atlas }
 import ./chart
-import ./grid { Grid }
 import ./sight { Line, Verdict }
 import ./survey { Settings, Sight }
-import ./units { Position }
+import ./units
 import ./wording
 
 const muted = Style { dim: true }
@@ -25,8 +24,8 @@ pub fn show(edit app: App) {
     if results.is_open {
       profile(app.atlas.value, app.settings, edit results)
     } else {
-      ui.panel("From {app.atlas.viewpoints[app.place].name}, left to right", height: :fill, () => {
-        sight_lists(app.atlas.value, app.settings, edit results)
+      ui.panel(question(app.atlas.value, app.side, app.place), height: :fill, () => {
+        sight_lists(app.atlas.value, app.settings, app.side.opposite(), edit results)
       })
 
       if ui.is_pressed(:enter, help: "profile") { results.open() }
@@ -37,14 +36,19 @@ pub fn show(edit app: App) {
     place_list(edit app)
   }
 
+  if ui.is_pressed(:char('t'), help: "turn around") { app.turn_around() }
   if ui.is_pressed(:char('q'), help: "quit") { ui.quit() }
   ui.row(gap: 2, () => {
-    if app.results is some(results) {
-      if results.is_open { arrow_help("↑↓", "next") } else { arrow_help("←→", "lists") }
-    }
-
+    if app.results?.is_open == true { arrow_help("↑↓", "next") } else { arrow_help("←→", "lists") }
     ui.key_help()
   })
+}
+
+fn question(atlas: Atlas, side: Side, place: Size) -> Text {
+  match side {
+    :viewpoints => "Peaks from {side.place_name(atlas, place)}, left to right"
+    :summits => "Viewpoints for {side.place_name(atlas, place)}, nearest first"
+  }
 }
 
 // `key_help` leaves out the widgets' own keys.
@@ -67,37 +71,57 @@ fn place_list(edit app: App) {
     number_column("Height", 12),
   ]
 
-  ui.panel("Choose a viewpoint", height: :fill, () => {
-    places = app.atlas.viewpoints
-    app.place = ui.table_list("places", columns, places.size, app.place, (row, column) => {
-      place = places[row]
-      text = match column {
-        0 => copy place.name
-        1 => units.meters(place.position.x).to_fixed(0)
-        2 => units.meters(place.position.y).to_fixed(0)
-        else => ground_text(app.atlas.grid, place.position)
-      }
-
-      ui.label(text, align: columns[column].align)
+  ui.panel("Choose a {app.side.noun}", height: :fill, () => {
+    titles = Side.all.map(side => "{side.title} {side.count(app.atlas.value)}")
+    app.show_side(Side.all[tabs("sides", titles, Int(app.side))])
+    count = app.side.count(app.atlas.value)
+    app.place = ui.table_list(app.side.name, columns, count, app.place, (row, column) => {
+      ui.label(place_cell(app.atlas.value, app.side, row, column), align: columns[column].align)
     })
   })
 
   if ui.is_pressed(:enter, help: "choose") { app.choose_place() }
 }
 
-// If a list and the grid have different coordinate systems, this is where the user finds out.
-fn ground_text(grid: Grid, position: Position) -> Text {
-  spot = grid.spot(position)
-  if grid.ground(spot.in_cells()) is some(height) { return wording.height(height) }
-  if grid.contains(spot.cell()) { "no data" } else { "off the grid" }
+// Returns the tab that's selected.
+fn tabs(name: Str, titles: [Text], selected: Size) -> Size {
+  var tab = selected
+  ui.tabs(name, titles.map(title => title[..]), edit tab, takes_focus: false)
+  ui.separator()
+  tab
 }
 
-fn sight_lists(atlas: Atlas, settings: Settings, edit results: Results) {
+fn place_cell(atlas: Atlas, side: Side, place: Size, column: Size) -> Text {
+  position = if side is :viewpoints {
+    atlas.viewpoints[place].position
+  } else {
+    atlas.summits[place].position
+  }
+
+  match column {
+    0 => side.place_name(atlas, place)
+    1 => units.meters(position.x).to_fixed(0)
+    2 => units.meters(position.y).to_fixed(0)
+    // If a list and the grid have different coordinate systems, this is where the user finds out.
+    _ if not atlas.grid.contains(atlas.grid.spot(position).cell()) => "off the grid"
+    else => height_text(atlas, side, place) else "no data"
+  }
+}
+
+// A summit's label has its listed height, even if the grid's is higher.
+fn height_text(atlas: Atlas, side: Side, place: Size) -> Text? {
+  height = match side {
+    :viewpoints => atlas.grid.ground(atlas.grid.spot(atlas.viewpoints[place].position).in_cells())
+    :summits => atlas.summits[place].height else sight.top_of(atlas.grid, atlas.summits[place])
+  }
+
+  wording.height(try height)
+}
+
+// `listed` is the kind of place that the rows name.
+fn sight_lists(atlas: Atlas, settings: Settings, listed: Side, edit results: Results) {
   titles = Group.all.map(group => "{group.title} {results.list(group).size}")
-  var tab: Size = Int(results.group)
-  ui.tabs("groups", titles.map(title => title[..]), edit tab, takes_focus: false)
-  results.show_group(Group.all[tab])
-  ui.separator()
+  results.show_group(Group.all[tabs("groups", titles, Int(results.group))])
 
   sights = results.list(results.group)
   if sights.is_empty() {
@@ -105,27 +129,26 @@ fn sight_lists(atlas: Atlas, settings: Settings, edit results: Results) {
   }
 
   columns = [
-    ui.TableColumn { title: "Summit" },
-    number_column("Bearing", 10),
+    ui.TableColumn { title: "Name" },
+    number_column(if listed is :summits { "Bearing" } else { "Look to" }, 10),
     number_column("Distance", 9),
     number_column("Height", 8),
     if results.group is :visible { number_column("Angle", 8) } else { number_column("Why", 21) },
   ]
 
   results.row = ui.table_list("sights", columns, sights.size, results.row, (row, column) => {
-    ui.label(sight_cell(atlas, settings, sights[row], column), align: columns[column].align)
+    ui.label(sight_cell(atlas, settings, listed, sights[row], column), align: columns[column].align)
   })
 }
 
-fn sight_cell(atlas: Atlas, settings: Settings, seen: Sight, column: Size) -> Text {
-  summit = atlas.summits[seen.summit]
-  line = seen.line(atlas, settings)
+fn sight_cell(atlas: Atlas, settings: Settings, listed: Side, seen: Sight, column: Size) -> Text {
   match column {
-    0 => summit.name
+    0 => listed.place_name(atlas, listed.end_of(seen))
     1 => if seen.distance == 0.0 { "here" } else { wording.bearing(seen.bearing) }
     2 => wording.distance(seen.distance)
-    3 => (summit.height else line.top).map(height => wording.height(height)) else "?"
-    _ if seen.verdict is :visible => line.angle().map(angle => wording.angle(angle)) else ""
+    3 => height_text(atlas, listed, listed.end_of(seen)) else "?"
+    _ if seen.verdict is :visible =>
+      seen.line(atlas, settings).angle().map(angle => wording.angle(angle)) else ""
     else => wording.reason(seen.verdict, seen.distance)
   }
 }

@@ -34,7 +34,7 @@ test "the viewpoints are listed with the ground under them" {
 
 test "choosing a viewpoint lists its visible peaks from left to right" {
   screen = screen_after([enter])
-  expect screen.contains("From Bench") and screen.contains("Visible 2 Hidden 1 Unknown 2")
+  expect screen.contains("Peaks from Bench") and screen.contains("Visible 2 Hidden 1 Unknown 2")
   expect screen.contains(
     "Left Horn 347.5° NNW 0.92 km 400 m +17.93° Right Horn 12.5° NNE 0.92 km 420 m +19.04°"
   )
@@ -82,4 +82,21 @@ test "the arrows step through a list's profiles, and Esc closes on the last one 
 
 test "an empty list has nothing to open" {
   expect screen_after([down, down, enter, enter]).contains("Nothing in range is visible.")
+}
+
+test "choosing a summit lists its viewpoints" {
+  turn = each("t", right)
+  expect screen_after([turn]).contains("Far Pike 1050 -9000 off the grid")
+  screen = screen_after([turn, down, enter])
+  expect screen.contains("Viewpoints for Shy Tor")
+    and screen.contains("Visible 1 Hidden 1 Unknown 1")
+  expect screen.contains("Cairn 90.0° E 0.20 km 100 m")
+}
+
+test "t turns the selected line around, and back again" {
+  turned = [enter, right, "t"]
+  expect screen_after(turned).contains("Viewpoints for Shy Tor")
+  expect screen_after(turned).contains("Bench 90.0° E 0.90 km 100 m ground at 0.40 km")
+  expect screen_after([enter, down, "t", "t"]) == screen_after([enter, down])
+  expect ui.highlighted_text(frame_after([enter, down, "t", "t"])).contains("Right Horn")
 }
