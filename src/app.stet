@@ -1,7 +1,8 @@
 // The state of the interface, and what the user can do to it. This module knows nothing about the
 // screen.
 import ./atlas { Atlas }
-import ./survey { Settings, Sight, Survey }
+import ./sight { EyeHeight }
+import ./survey { Kilometers, Range, Settings, Sight, Survey }
 
 // The kind of place that the user starts from. The lists hold the other kind.
 pub table Side | noun: Str   | title: Str {
@@ -25,6 +26,14 @@ pub data Results {
   is_open: Bool = false,
 }
 
+pub table Setting | title: Str                    | hint: Str {
+  eye_height      | "Eye height above the ground" | "Type meters, from 0 to 10000."
+  range           | "Range"                       | "Type kilometers, from 0.001 to 20000."
+}
+
+// A new value that's being typed.
+pub data Prompt { setting: Setting, typed: Text = "", was_refused: Bool = false }
+
 pub data App {
   atlas: Frozen<Atlas>,
   settings: Settings,
@@ -33,6 +42,7 @@ pub data App {
   place: Size = 0,
   // None while a place is being chosen.
   results: Results? = none,
+  prompt: Prompt? = none,
 }
 
 pub fn App.new(take atlas: Atlas, settings: Settings) -> App {
@@ -63,8 +73,37 @@ pub fn App.turn_around(edit self) {
   @side = @side.opposite()
   @place = @side.end_of(seen)
   var turned = @survey_place()
-  turned.select(seen)
+  if not turned.select(seen) { panic("a line is in range from both of its ends") }
   @results = turned
+}
+
+pub fn App.submit_prompt(edit self) {
+  edit prompt = @prompt else return
+  settings = prompt.applied_to(@settings) else {
+    prompt.was_refused = true
+    return
+  }
+
+  (@settings, @prompt) = (settings, none)
+  @refresh()
+}
+
+fn Prompt.applied_to(self, settings: Settings) -> Settings? {
+  typed = @typed.trim()
+  match @setting {
+    :eye_height => Settings { ..settings, eye_height: try EyeHeight.of(try typed.to_float()) }
+    :range => Settings { ..settings, range: try Range.of(try Kilometers.read(typed)) }
+  }
+}
+
+// Works the lists out again. An open profile follows its line into whichever list it's now in, and
+// closes if that's out of range. Otherwise the same list stays on the screen.
+fn App.refresh(edit self) {
+  before = @results else return
+  var after = @survey_place()
+  if before.selected() is some(seen) and after.select(seen) { after.is_open = before.is_open }
+  if not after.is_open { after.show_group(before.group) }
+  @results = after
 }
 
 // Closes the profile if it's open, and otherwise the lists.
@@ -87,14 +126,18 @@ pub fn Results.show_group(edit self, group: Group) {
 
 pub fn Results.selected(self) -> Sight? { @list(@group).get(@row) }
 
-// Selects the line between the same two places, in whichever list it's in.
-fn Results.select(edit self, wanted: Sight) {
+// Selects the line between the same two places, in whichever list it's in. Returns false if it's
+// in none.
+fn Results.select(edit self, wanted: Sight) -> Bool {
   for group in Group.all {
     row = @list(group)
         .find_where(seen => seen.viewpoint == wanted.viewpoint and seen.summit == wanted.summit)
       else continue
     (@group, @row) = (group, row)
+    return true
   }
+
+  false
 }
 
 pub fn Results.open(edit self) { @is_open = @selected() is not none }

@@ -12,14 +12,17 @@ import ./ascii_grid
 import ./atlas { Atlas }
 import ./grid { Grid }
 import ./places
-import ./survey { Settings }
+import ./sight { EyeHeight }
+import ./survey { Range, Settings }
 import ./view
 
 // Shows which summits can be seen from a trail's viewpoints.
 data Options {
-  grid: cli.File,        // ground heights, as an Esri ASCII grid in meters
-  summits: cli.File,     // a CSV file with the columns name, x, y and, if you like, height
+  grid: cli.File,  // ground heights, as an Esri ASCII grid in meters
+  summits: cli.File,  // a CSV file with the columns name, x, y and, if you like, height
   viewpoints: cli.File,  // a CSV file with the columns name, x and y
+  eye: EyeHeight = survey.usual_eye_height,  // the eye's height above the ground, in meters
+  range: Range = survey.usual_range,  // leave out summits that are farther than this, in kilometers
 }
 
 Options is cli.Cli {
@@ -77,7 +80,7 @@ fn main() -> u8 {
   options = cli.read<Options>("peaks") catch e { return cli.report(e) }
   atlas = load(options) catch e { return io.report(1, "peaks: {e.message}") }
 
-  var app = App.new(atlas, Settings {})
+  var app = App.new(atlas, Settings { eye_height: options.eye, range: options.range })
   ending = run_on_screen(edit app) catch e {
     return io.report(1, "peaks: can't use the terminal: {e}")
   }

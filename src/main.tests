@@ -61,3 +61,15 @@ test "a damaged grid is refused before the screen opens" {
   expect main() == 1 and Log.lines == [`peaks: ground.asc: line 1: "three" isn't a number`]
   expect Stdout.out.is_empty()
 }
+
+test "the eye height and the range can be given" {
+  run_as_written()
+  Env.arguments = Env.arguments + ["--eye", "12.5", "--range", "0.75"]
+  Stdin.after(1s, "q")
+  expect main() == 0 and Stdout.out.contains("eye 12.5 m · range 0.75 km")
+}
+
+test "a setting that's out of range is refused" {
+  Env.arguments = Env.arguments + [each("--eye=-1", "--eye=nan", "--range=0", "--range=far")]
+  expect main() == 2
+}

@@ -10,7 +10,7 @@ import ./units
 const earth_radius = 6_371_000.0
 
 // In meters above the ground. It may be a tower's or an aircraft's.
-pub type EyeHeight = F64 where 0.0 <= it <= 10_000.0
+pub type EyeHeight = F64 where 0.0 <= it <= 10_000.0, "has to be from 0 to 10000 m"
 
 pub data Line {
   from: Spot,

@@ -6,9 +6,12 @@ import ./sight { EyeHeight, Line, Verdict }
 
 // In kilometers, up to the far side of the Earth.
 pub type Kilometers = Decimal(3)
-pub type Range = Kilometers where 0.001 <= it <= 20_000
+pub type Range = Kilometers where 0.001 <= it <= 20_000, "has to be from 0.001 to 20000 km"
 
-pub data Settings { eye_height: EyeHeight = 1.7, range: Range = 100 }
+pub const usual_eye_height: EyeHeight = 1.7
+pub const usual_range: Range = 100
+
+pub data Settings { eye_height: EyeHeight = usual_eye_height, range: Range = usual_range }
 
 // `viewpoint` and `summit` are positions in the atlas's lists. The bearing is from the viewpoint.
 pub data Sight { viewpoint: Size, summit: Size, distance: F64, bearing: Bearing, verdict: Verdict }

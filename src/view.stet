@@ -4,7 +4,7 @@
 // a list's selection.
 import extra/term_ui as ui
 import extra/tui { Run, Style }
-import ./app { App, Group, Results, Side }
+import ./app { App, Group, Prompt, Results, Side }
 import ./atlas { Atlas }
 import ./chart
 import ./sight { Line, Verdict }
@@ -37,11 +37,29 @@ pub fn show(edit app: App) {
   }
 
   if ui.is_pressed(:char('t'), help: "turn around") { app.turn_around() }
+  if ui.is_pressed(:char('e'), help: "eye") { app.prompt = Prompt { setting: :eye_height } }
+  if ui.is_pressed(:char('r'), help: "range") { app.prompt = Prompt { setting: :range } }
   if ui.is_pressed(:char('q'), help: "quit") { ui.quit() }
   ui.row(gap: 2, () => {
     if app.results?.is_open == true { arrow_help("↑↓", "next") } else { arrow_help("←→", "lists") }
     ui.key_help()
   })
+
+  prompt_dialog(edit app)
+}
+
+fn prompt_dialog(edit app: App) {
+  edit prompt = app.prompt else return
+  var is_submitted = false, is_canceled = false
+  ui.dialog("prompt", prompt.setting.title, () => {
+    is_submitted = ui.text_input("value", edit prompt.typed)
+    is_canceled = ui.is_pressed(:escape, help: "cancel")
+    if prompt.was_refused { ui.text("That won't do.", style: ui.theme().error) }
+    ui.text(prompt.setting.hint, style: muted)
+  })
+
+  if is_submitted { app.submit_prompt() }
+  if is_canceled { app.prompt = none }
 }
 
 fn question(atlas: Atlas, side: Side, place: Size) -> Text {

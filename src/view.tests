@@ -100,3 +100,20 @@ test "t turns the selected line around, and back again" {
   expect screen_after([enter, down, "t", "t"]) == screen_after([enter, down])
   expect ui.highlighted_text(frame_after([enter, down, "t", "t"])).contains("Right Horn")
 }
+
+test "a new eye height moves peaks between the lists" {
+  screen = screen_after([enter, "e200", enter])
+  expect screen.contains("eye 200 m") and screen.contains("Visible 3 Hidden 0 Unknown 2")
+  expect screen_after([enter, right, "e200", enter]).contains("Nothing in range is hidden.")
+}
+
+test "an open profile follows its peak, until that's out of range" {
+  expect screen_after([enter, right, enter, "e200", enter]).contains("Shy Tor (3 of 3 visible)")
+  expect screen_after([enter, right, enter, "r0.5", enter]).contains("Nothing in range is hidden.")
+}
+
+test "a setting that's refused or canceled changes nothing" {
+  typed = each("e-1", "eq", "e", "e10001", "r0", "r0.0001", "r1e99")
+  expect screen_after([enter, typed, enter]).contains("That won't do.")
+  expect screen_after([enter, typed, enter, escape]) == screen_after([enter])
+}
