@@ -1,5 +1,6 @@
 // The state of the interface, and what the user can do to it. This module knows nothing about the
 // screen.
+import unicode
 import ./atlas { Atlas }
 import ./sight { EyeHeight }
 import ./survey { Kilometers, Range, Settings, Sight, Survey }
@@ -26,13 +27,10 @@ pub data Results {
   is_open: Bool = false,
 }
 
-pub table Setting | title: Str                    | hint: Str {
-  eye_height      | "Eye height above the ground" | "Type meters, from 0 to 10000."
-  range           | "Range"                       | "Type kilometers, from 0.001 to 20000."
-}
+pub type Question = eye_height | range | name_to_find
 
-// A new value that's being typed.
-pub data Prompt { setting: Setting, typed: Text = "", was_refused: Bool = false }
+// An answer that's being typed.
+pub data Prompt { question: Question, typed: Text = "", was_refused: Bool = false }
 
 pub data App {
   atlas: Frozen<Atlas>,
@@ -43,6 +41,7 @@ pub data App {
   // None while a place is being chosen.
   results: Results? = none,
   prompt: Prompt? = none,
+  last_search: Text = "",
 }
 
 pub fn App.new(take atlas: Atlas, settings: Settings) -> App {
@@ -78,22 +77,56 @@ pub fn App.turn_around(edit self) {
 }
 
 pub fn App.submit_prompt(edit self) {
-  edit prompt = @prompt else return
-  settings = prompt.applied_to(@settings) else {
-    prompt.was_refused = true
-    return
-  }
-
-  (@settings, @prompt) = (settings, none)
-  @refresh()
+  prompt = @prompt else return
+  is_accepted = @answer(prompt.question, unicode.trim(prompt.typed))
+  @prompt = if is_accepted { none } else { Prompt { ..prompt, was_refused: true } }
 }
 
-fn Prompt.applied_to(self, settings: Settings) -> Settings? {
-  typed = @typed.trim()
-  match @setting {
-    :eye_height => Settings { ..settings, eye_height: try EyeHeight.of(try typed.to_float()) }
-    :range => Settings { ..settings, range: try Range.of(try Kilometers.read(typed)) }
+// Returns false if the answer is refused.
+fn App.answer(edit self, question: Question, typed: Str) -> Bool {
+  match question {
+    :name_to_find => return @find(typed)
+    :eye_height => {
+      meters = typed.to_float() else return false
+      @settings.eye_height = EyeHeight.of(meters) else return false
+    }
+    :range => {
+      kilometers = Kilometers.read(typed) else return false
+      @settings.range = Range.of(kilometers) else return false
+    }
   }
+
+  @refresh()
+  true
+}
+
+// Selects the next place whose name contains this text, or the last search's if it's empty. In the
+// results, it looks through all three lists.
+fn App.find(edit self, typed: Str) -> Bool {
+  if not typed.is_empty() { @last_search = unicode.name_key(typed) }
+  if edit @results is some(results) {
+    listed = @side.opposite()
+    sights = Group.all.flat_map(group => copy results.list(group))
+    selected = Group.all[..Int(results.group)].sum(group => results.list(group).size) + results.row
+    start = if results.selected() is none { selected } else { selected + 1 }
+    names = sights.map(seen => listed.place_name(@atlas.value, listed.end_of(seen)))
+    found = find_name(names, @last_search, start) else return false
+    return results.select(sights[found])
+  }
+
+  names = List.filled_by(@side.count(@atlas.value), place => @side.place_name(@atlas.value, place))
+  @place = find_name(names, @last_search, @place + 1) else return false
+  true
+}
+
+// Looks from `start` to the end, and then from the top.
+fn find_name(names: [Str], key: Str, start: Size) -> Size? {
+  for step in 0..names.size {
+    at = (start + step) % names.size
+    if unicode.name_key(names[at]).contains(key) { return at }
+  }
+
+  none
 }
 
 // Works the lists out again. An open profile follows its line into whichever list it's now in, and

@@ -4,7 +4,7 @@
 // a list's selection.
 import extra/term_ui as ui
 import extra/tui { Run, Style }
-import ./app { App, Group, Prompt, Results, Side }
+import ./app { App, Group, Prompt, Question, Results, Side }
 import ./atlas { Atlas }
 import ./chart
 import ./sight { Line, Verdict }
@@ -24,11 +24,11 @@ pub fn show(edit app: App) {
     if results.is_open {
       profile(app.atlas.value, app.settings, edit results)
     } else {
-      ui.panel(question(app.atlas.value, app.side, app.place), height: :fill, () => {
+      ui.panel(lists_title(app.atlas.value, app.side, app.place), height: :fill, () => {
         sight_lists(app.atlas.value, app.settings, app.side.opposite(), edit results)
       })
 
-      if ui.is_pressed(:enter, help: "profile") { results.open() }
+      if ui.is_pressed(:enter, help: "open") { results.open() }
     }
 
     if ui.is_pressed(:escape, help: "back") { app.go_back() }
@@ -37,8 +37,9 @@ pub fn show(edit app: App) {
   }
 
   if ui.is_pressed(:char('t'), help: "turn around") { app.turn_around() }
-  if ui.is_pressed(:char('e'), help: "eye") { app.prompt = Prompt { setting: :eye_height } }
-  if ui.is_pressed(:char('r'), help: "range") { app.prompt = Prompt { setting: :range } }
+  if ui.is_pressed(:char('/'), help: "find") { app.prompt = Prompt { question: :name_to_find } }
+  if ui.is_pressed(:char('e'), help: "eye") { app.prompt = Prompt { question: :eye_height } }
+  if ui.is_pressed(:char('r'), help: "range") { app.prompt = Prompt { question: :range } }
   if ui.is_pressed(:char('q'), help: "quit") { ui.quit() }
   ui.row(gap: 2, () => {
     if app.results?.is_open == true { arrow_help("↑↓", "next") } else { arrow_help("←→", "lists") }
@@ -48,21 +49,29 @@ pub fn show(edit app: App) {
   prompt_dialog(edit app)
 }
 
+// A title, a hint, and what to say if the answer is refused.
+table prompt_words(question: Question) -> (Str, Str, Str) {
+  :eye_height   => ("Eye height", "Meters above the ground.", "Type a number from 0 to 10000.")
+  :range        => ("Range", "In kilometers.", "Type a number from 0.001 to 20000.")
+  :name_to_find => ("Find", "Part of a name, or Enter for the next match.", "No name has that.")
+}
+
 fn prompt_dialog(edit app: App) {
   edit prompt = app.prompt else return
+  (title, hint, refusal) = prompt_words(prompt.question)
   var is_submitted = false, is_canceled = false
-  ui.dialog("prompt", prompt.setting.title, () => {
+  ui.dialog("prompt", title, () => {
     is_submitted = ui.text_input("value", edit prompt.typed)
     is_canceled = ui.is_pressed(:escape, help: "cancel")
-    if prompt.was_refused { ui.text("That won't do.", style: ui.theme().error) }
-    ui.text(prompt.setting.hint, style: muted)
+    if prompt.was_refused { ui.text(refusal, style: ui.theme().error) }
+    ui.text(hint, style: muted)
   })
 
   if is_submitted { app.submit_prompt() }
   if is_canceled { app.prompt = none }
 }
 
-fn question(atlas: Atlas, side: Side, place: Size) -> Text {
+fn lists_title(atlas: Atlas, side: Side, place: Size) -> Text {
   match side {
     :viewpoints => "Peaks from {side.place_name(atlas, place)}, left to right"
     :summits => "Viewpoints for {side.place_name(atlas, place)}, nearest first"

@@ -114,6 +114,64 @@ test "an open profile follows its peak, until that's out of range" {
 
 test "a setting that's refused or canceled changes nothing" {
   typed = each("e-1", "eq", "e", "e10001", "r0", "r0.0001", "r1e99")
-  expect screen_after([enter, typed, enter]).contains("That won't do.")
+  expect screen_after([enter, typed, enter]).contains("Type a number from")
   expect screen_after([enter, typed, enter, escape]) == screen_after([enter])
+}
+
+fn selection_after(keys: [Str]) -> Text { ui.highlighted_text(frame_after(keys)) }
+
+test "/ finds a place by part of its name, in any case, and then the next" {
+  expect selection_after(["t/MÖN", enter]).contains("Mönch")
+  expect selection_after(["t/horn", enter]).contains("Left Horn")
+  expect selection_after(["t/horn", enter, "/", enter]).contains("Right Horn")
+  expect screen_after(["/horn", enter]).contains("No name has that.")
+}
+
+test "/ looks through all three lists" {
+  expect screen_after([enter, "/misty", enter, enter]).contains("Misty Fell (2 of 2 unknown)")
+  expect screen_after([enter, right, right, "/shy", enter, enter])
+    .contains("Shy Tor (1 of 1 hidden)")
+  expect screen_after([down, down, enter, "/", enter, enter])
+    .contains("Misty Fell (1 of 5 unknown)")
+}
+
+test "all the keys' help fits in 80 columns" { expect screen_after([enter]).ends_with("q quit") }
+
+const wandering_keys: List<Text> = [
+  up,
+  down,
+  "\x1b[D",
+  right,
+  enter,
+  enter,
+  escape,
+  "\t",
+  "t",
+  "\x1b[F",
+  "e300\r",
+  "e0\r",
+  "r0.9\r",
+  "r999\r",
+  "/or\r",
+  "/",
+]
+
+test "no keys, at any size, leave lists on the screen that are out of date" (
+  choices: List<u8>,
+  columns: u8,
+  rows: u8,
+) {
+  var app = App.new(valley(), Settings {})
+  var session = ui.Session.new((Int(columns) / 2, Int(rows) / 6))
+  for choice in choices.first_items(40) {
+    session.send_keys(wandering_keys[choice % wandering_keys.size])
+    _ = render(edit session, edit app)
+    results = app.results else continue
+    expect results.survey.value == match app.side {
+      :viewpoints => survey.from_viewpoint(valley(), app.place, app.settings)
+      :summits => survey.to_summit(valley(), app.place, app.settings)
+    }
+
+    expect results.selected() is not none or not results.is_open
+  }
 }
