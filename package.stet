@@ -4,3 +4,9 @@ stet 55 sha384:26ddffcae810c9e652173bd82c143449b901fbec22662ef3d37be99e9c436ea6b
 limits src/main.stet
   may read args
   only src/main may use files
+
+// The script writes its own map, and runs the built program on it.
+limits test/large_map.stet
+  may edit ground.asc, summits.csv, viewpoints.csv
+  may run $PROGRAM *
+  only test/large_map may use files
