@@ -34,6 +34,9 @@ type LoadFailure { message: LogLine }
 // How long the program has to finish after a signal such as SIGTERM.
 const time_to_stop = 5s
 
+// Keys pile up while a large map is surveyed, and Esc and then q mustn't be read as Alt-Q.
+const screen_options = ui.Options { uses_alt: false }
+
 fn damaged(file: cli.File, problem: Str) -> LoadFailure {
   LoadFailure { message: "{file}: {system.unquoted_line(problem)}" }
 }
@@ -66,7 +69,7 @@ fn load(options: Options) -> Atlas {
 // Takes over the terminal, runs the view until it ends, and then puts the terminal back.
 fn run_on_screen(edit app: App) -> ui.Ending {
   (ending, received) = terminal.full_screen(time_to_stop, screen => with ScreenIo = screen.io() {
-    ui.run(edit app, (edit draft, edit provider) => with ui.View = edit provider {
+    ui.run(edit app, screen_options, (edit draft, edit provider) => with ui.View = edit provider {
       view.show(edit draft)
     })
   })

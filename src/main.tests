@@ -73,3 +73,10 @@ test "a setting that's out of range is refused" {
   Env.arguments = Env.arguments + [each("--eye=-1", "--eye=nan", "--range=0", "--range=far")]
   expect main() == 2
 }
+
+test "Esc and a key that's typed right after it are two keys" {
+  run_as_written()
+  Stdin.after(1s, "\r\x1bq")
+  Stdin.after(2s, "\x03")
+  expect main() == 0
+}
