@@ -19,4 +19,27 @@
    curve of the Earth, and never called hidden unless there's known ground to show for it.
 4. Visible peaks are listed from left to right.
 5. I get the same answer whether I ask from the viewpoint or from the summit.
-6. A damaged file is refused, with the place of the damage. It's never read as different ground.
+6. A file that doesn't make sense, such as a grid with too few, too many or impossible heights, is
+   refused, and I'm told what's wrong with it.
+
+## Other rules
+- Ground that only grazes the line doesn't hide a summit.
+- The ridge that's named is the ground that stands highest above the line. It may not be the nearest.
+- A summit that's off the grid, or in a missing cell, is never visible. It's hidden if its height is
+  listed and known ground blocks the line, and otherwise unknown.
+- From a viewpoint whose ground isn't known, everything in range is unknown.
+- Range is measured on the map, and a summit at exactly the range is in it.
+- Summits in the same direction are listed nearest first. The hidden and unknown lists begin at the
+  same bearing as the visible one, which is north if nothing is visible.
+- A summit at the viewpoint's own position has the bearing "here", and is sorted as if due north.
+- A list shows a summit's listed height, even where the grid's higher one was used for the line.
+- Two places may have the same name, and both are listed. A blank name is refused.
+- A viewpoint stands on the grid's ground, so a height column in that list is ignored.
+- Heights have to be from -11,000 to 9,000 m, coordinates within 100,000 km of the origin, and cells
+  square and at least 1 cm wide. Eye height is from 0 to 10,000 m, and range from 1 m to 20,000 km.
+- A grid whose cells are under 0.1 and whose corner could be a longitude and a latitude is taken to
+  be in degrees, and refused.
+- After a new eye height or range, an open profile follows its line into whichever list it's now in,
+  and closes if that line is out of range.
+- It exits with 0 after q, 1 if a file or the terminal can't be used, 2 for a wrong command line and
+  130 after Ctrl-C.
