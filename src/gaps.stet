@@ -57,10 +57,6 @@ pub fn find_gap(grid: Grid, from: Spot, to: Spot) -> Cell? {
     }
   } by {
     prove if is_near_line(from, to, part, whole, cell) {
-      first_column <= cell.column <= last_column
-    }
-
-    prove if is_near_line(from, to, part, whole, cell) {
       is_column_covered(grid, from, to, cell.column)
     }
   }
