@@ -75,7 +75,7 @@ the bearings, and where the order begins, is only tested.
 - Whether ground is in the way, with eye height and the Earth's curve. This is compared with known
   horizons, and with a slow model on a true sphere.
 - That a line is only unknown when a height is missing, and that no height in a gap could change a
-  visible or hidden verdict.
+  visible or hidden verdict, as long as the summit's own height stays the same.
 - That the answer is the same from either end.
 - Reading the files, the screens and the drawing.
 - A map of 3,601 by 3,601 cells with 5,000 summits. It loaded in a quarter of a second and 55 MB, and

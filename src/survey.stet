@@ -18,6 +18,8 @@ pub data Sight { viewpoint: Size, summit: Size, distance: F64, bearing: Bearing,
 
 pub data Survey { visible: List<Sight>, hidden: List<Sight>, unknown: List<Sight> }
 
+spec fn Survey.everything(self) -> [Sight] { @visible + @hidden + @unknown }
+
 // How many times this viewpoint and summit appear, in all three lists together.
 spec fn Survey.times_listed(self, viewpoint: Int, summit: Int) -> Int {
   times_in(@visible, viewpoint, summit)
@@ -61,6 +63,10 @@ pub fn from_viewpoint(atlas: Atlas, viewpoint: Size, settings: Settings) -> Surv
       == if is_no_farther(atlas, viewpoint, summit, settings.range) { 1 } else { 0 }
   }
 
+  claim every seen in result.everything() {
+    seen.viewpoint == viewpoint and seen.summit < atlas.summits.size
+  }
+
   claim every seen in result.visible { has_ground_all_the_way(atlas, seen) }
   claim any edge: Bearing { is_clockwise_from(edge, result.visible) }
 
@@ -75,6 +81,7 @@ pub fn from_viewpoint(atlas: Atlas, viewpoint: Size, settings: Settings) -> Surv
         }
     }
 
+    invariant every seen in sights { seen.viewpoint == viewpoint and seen.summit < summit }
     invariant every seen in sights {
       if seen.verdict is :visible { has_ground_all_the_way(atlas, seen) }
     }
@@ -89,6 +96,10 @@ pub fn from_viewpoint(atlas: Atlas, viewpoint: Size, settings: Settings) -> Surv
   // The next sort keeps this order for peaks in one direction.
   sights.sort_by(seen => seen.distance)
   sights.sort_by(seen => panorama.from_left(seen.bearing, edge))
+  prove every seen in sights {
+    seen.viewpoint == viewpoint and seen.summit < atlas.summits.size
+  }
+
   survey = by_verdict(sights)
   prove is_clockwise_from(edge, survey.visible)
   survey
@@ -104,6 +115,10 @@ pub fn to_summit(atlas: Atlas, summit: Size, settings: Settings) -> Survey {
       == if is_no_farther(atlas, viewpoint, summit, settings.range) { 1 } else { 0 }
   }
 
+  claim every seen in result.everything() {
+    seen.summit == summit and seen.viewpoint < atlas.viewpoints.size
+  }
+
   claim every seen in result.visible { has_ground_all_the_way(atlas, seen) }
 
   var sights = List<Sight>()
@@ -117,6 +132,7 @@ pub fn to_summit(atlas: Atlas, summit: Size, settings: Settings) -> Survey {
         }
     }
 
+    invariant every seen in sights { seen.summit == summit and seen.viewpoint < viewpoint }
     invariant every seen in sights {
       if seen.verdict is :visible { has_ground_all_the_way(atlas, seen) }
     }
@@ -137,6 +153,7 @@ fn by_verdict(sights: [Sight]) -> Survey {
     }
   }
 
+  claim every seen in result.everything() { sights.any(given => identical(given, seen)) }
   claim every seen in result.visible { seen.verdict is :visible }
   claim every seen in result.hidden { seen.verdict is :hidden(_) }
   claim every seen in result.unknown { seen.verdict is :unknown(_) }
