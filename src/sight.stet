@@ -108,10 +108,12 @@ pub fn Line.sample(self, grid: Grid, along: F64) -> Sample {
 // Returns the ground at every place where it could come highest against the line, in order.
 //
 // The ground can only fold where the line crosses a row or a column of cell centers. Between two
-// of those crossings it's a parabola, which may have a crest of its own.
+// of those crossings it's a parabola, which may have a crest of its own. It ends at the grid's
+// edge.
 pub fn Line.samples(self, grid: Grid) -> List<Sample> {
   ((from_x, from_y), (to_x, to_y)) = (@from.in_cells(), @to.in_cells())
   var stops = crossings(from_x, to_x, grid.columns) + crossings(from_y, to_y, grid.rows)
+  stops.extend(edges(from_x, to_x, grid.columns) + edges(from_y, to_y, grid.rows))
   stops.extend([@own_slope, 1.0])
   stops.sort_by(along => along)
 
@@ -147,6 +149,16 @@ fn crossings(from: F64, to: F64, count: Size) -> List<F64> {
   for band in first..end { found.push((F64(band) + 0.5 - from) / (to - from)) }
   if to < from { found.reverse() }
   found
+}
+
+// In cells. The edge itself may be off the grid, or be rounded off it.
+const inside_edge = 1e-8
+
+// Returns where a line crosses the two outer edges of `count` columns, or rows.
+fn edges(from: F64, to: F64, count: Size) -> List<F64> {
+  [inside_edge, F64(count) - inside_edge]
+    .filter(edge => min(from, to) < edge < max(from, to))
+    .map(edge => (edge - from) / (to - from))
 }
 
 // Returns the place on the line that's nearest to a cell's center.

@@ -1,5 +1,6 @@
 import random
 import ./fixtures { at, grid_by, missing, strip }
+import ./model { Scene }
 import ./units { Position }
 
 fn line(grid: Grid, from: Position, to: Position, eye: EyeHeight, listed: F64? = none) -> Line {
@@ -74,63 +75,28 @@ test "known ground hides a summit whatever is missing, if both ends' heights are
   expect look_along([0.0, 90.0, 0.0, missing]) == :unknown(:at_summit)
 }
 
+test "the last half cell of the grid can hide a summit that's beyond it" {
+  grid = grid_by(5, 5, 10.0, (column, row) => match (column, row) {
+    (2, 2) => 100.0
+    else => 50.0
+  })
+
+  (x, y) = each((75.0, 25.0), (-25.0, 25.0), (25.0, 75.0), (25.0, -25.0))
+  expect line(grid, at(25.0, 25.0), at(x, y), 2.0, -8.0).verdict(grid) is :hidden(ridge)
+    and ridge.along.is_near(0.5, 0.001)
+    and ridge.rise.is_near(3.0, 0.001)
+}
+
 test "a summit far off the grid is unknown, without a walk all the way there" {
   grid = strip(0.01, [0.0, 0.0])
   far = line(grid, at(0.005, 0.005), at(99_000_000.0, 99_000_000.0), 10_000.0, 9000.0)
   expect far.verdict(grid) == :unknown(:at_summit) and far.samples(grid).size < 10
 }
 
-// A slow model, which shares nothing with the code. It puts the ground on a true sphere, and walks
-// the line in tiny steps. Cells are 1,024 m, so that whole meters are exact spots.
+// Cells are 1,024 m, so that whole meters are exact spots.
 const model_cells = 8
 const model_cell_size = 1024.0
 const model_steps = 4000
-
-fn model_ground(heights: [F64], x: F64, y: F64) -> F64? {
-  var total = 0.0, total_weight = 0.0
-  for i, height in heights {
-    across = (x / model_cell_size - F64(i % model_cells) - 0.5).abs()
-    up = (y / model_cell_size - F64(i / model_cells) - 0.5).abs()
-    if max(across, up) >= 1.0 - 1e-12 { continue }
-    if height.is_nan() { return none }
-    total += height * (1.0 - across) * (1.0 - up)
-    total_weight += (1.0 - across) * (1.0 - up)
-  }
-
-  total / total_weight
-}
-
-// Returns how far known ground rises above the line at most, and whether any ground is missing.
-fn model_look(heights: [F64], from: (F64, F64), to: (F64, F64), eye: F64, top: F64) -> (F64, Bool) {
-  radius = 6_371_000.0
-  length = (to.0 - from.0).hypot(to.1 - from.1)
-  angle = length / radius
-  near = radius + (model_ground(heights, from.0, from.1) else panic("it has a height")) + eye
-  far = radius + top
-  var highest = -F64.infinity(), has_gap = false
-
-  // Between two gaps, the only known ground may be on a row of centers, which has no width.
-  var shares = List.filled_by(model_steps + 1, step => F64(step) / F64(model_steps))
-  for cell in 0..model_cells {
-    center = (F64(cell) + 0.5) * model_cell_size
-    shares.extend([(center - from.0) / (to.0 - from.0), (center - from.1) / (to.1 - from.1)])
-  }
-
-  for share in shares.filter(share => 0.0 <= share <= 1.0) {
-    (x, y) = (from.0 + (to.0 - from.0) * share, from.1 + (to.1 - from.1) * share)
-    ground = model_ground(heights, x, y) else {
-      has_gap = true
-      continue
-    }
-
-    if (1.0 - share) * length < model_cell_size { continue }
-    chord = near * far * angle.sin()
-      / (near * (angle * share).sin() + far * (angle * (1.0 - share)).sin())
-    highest = max(highest, radius + ground - chord)
-  }
-
-  (highest, has_gap)
-}
 
 // Half are on a cell's center, where lines run exactly along rows and through corners.
 fn random_meters(edit rng: random.Rng) -> F64 {
@@ -146,19 +112,29 @@ test "verdicts agree with a slow walk over a sphere" {
       if rng.below(100) < hole_percent { missing } else { F64(rng.below(40)) }
     })
 
-    grid =
-      grid_by(model_cells, model_cells, model_cell_size, (x, y) => heights[y * model_cells + x])
-    from = (random_meters(edit rng), random_meters(edit rng))
-    to = (random_meters(edit rng), random_meters(edit rng))
-    (eye, top) = (F64(rng.below(20)), F64(40 + rng.below(20)))
-    verdict = line(grid, at(from.0, from.1), at(to.0, to.1), eye, top).verdict(grid)
-    if model_ground(heights, from.0, from.1) is none {
+    from = (random_meters(edit rng) / model_cell_size, random_meters(edit rng) / model_cell_size)
+    to = (random_meters(edit rng) / model_cell_size, random_meters(edit rng) / model_cell_size)
+    (eye_height, top) = (F64(rng.below(20)), F64(40 + rng.below(20)))
+    scene = Scene {
+      columns: model_cells,
+      rows: model_cells,
+      cell_size: model_cell_size,
+      heights,
+      from,
+      to,
+      eye_height,
+      listed: top,
+    }
+
+    grid = scene.grid()
+    verdict = scene.line(grid).verdict(grid)
+    eye = scene.eye() else {
       expect verdict == :unknown(:at_viewpoint)
       continue
     }
 
     // One of the model's steps can pass over 15 cm of ground.
-    (rise, has_gap) = model_look(heights, from, to, eye, top)
+    (rise, has_gap) = scene.walk(eye, top, model_steps)
     match verdict {
       :visible => {
         expect rise < 0.001 and not has_gap
@@ -173,6 +149,83 @@ test "verdicts agree with a slow walk over a sphere" {
   }
 
   expect seen.size == 2 and seen.all((_, count) => count > 150)
+}
+
+// How far the parabola that stands for the Earth's curve may be from a sphere, in meters. These are
+// the next terms of the series: for ends at different heights, for a line that's above the sea, and
+// for a wide arc.
+fn curve_error(length: F64, eye: F64, top: F64) -> F64 {
+  bulge = length * length / (8.0 * model.radius)
+  0.001 + ((top - eye).powi(2) / 4.0 + bulge * (max(eye.abs(), top.abs()) + bulge)) / model.radius
+}
+
+// Checks all that a verdict says against the model, and returns it.
+fn checked_verdict(scene: Scene) -> Verdict {
+  grid = scene.grid()
+  verdict = scene.line(grid).verdict(grid)
+  (some(eye), some(top)) = (scene.eye(), scene.top()) else {
+    expect verdict == :unknown(if scene.eye() is none { :at_viewpoint } else { :at_summit })
+    return verdict
+  }
+
+  (rise, has_gap) = scene.walk(eye, top, 600)
+  error = curve_error(scene.length(), eye, top)
+  match verdict {
+    :visible => expect rise < error and not has_gap
+    :hidden(ridge) => {
+      // The ridge is really there, it's in the way, and no ground is more so.
+      expect scene.ground(scene.point(ridge.along)) is some(ground)
+        and (ground - ridge.ground).abs() < 0.001
+      expect (ridge.ground - scene.chord(eye, top, ridge.along) - ridge.rise).abs() < error
+      expect (1.0 - ridge.along) * scene.length() > scene.cell_size - 0.001
+      expect ridge.rise > 0.0 and ridge.rise > rise - error
+    }
+    :unknown(doubt) => {
+      expect rise < error and has_gap
+      expect match doubt {
+        :at_viewpoint => false
+        :at_summit => scene.cell_height(scene.to) is none
+        :on_the_way(along) => scene.is_near_gap(scene.point(along))
+      }
+    }
+  }
+
+  verdict
+}
+
+test "verdicts agree with the slow walk on any map" (seed: u64) {
+  var rng = random.new(seed)
+  _ = checked_verdict(model.random_scene(edit rng))
+}
+
+test "verdicts agree with the slow walk for every kind of summit, and over long lines" {
+  set_time_limit(120s)
+  var rng = random.new(3), seen = Map<(Text, Text), Int>()
+  for _ in 0..20_000 {
+    scene = model.random_scene(edit rng)
+    outcome = match checked_verdict(scene) {
+      :visible => "visible"
+      :hidden(_) => "hidden"
+      :unknown(_) => "unknown"
+    }
+
+    cell = scene.cell_height(scene.to)
+    kinds = [
+      ("height from the grid", scene.listed is none and cell is not none),
+      ("listed below the grid", scene.listed is some(top) and top < (cell else top)),
+      ("off the grid", not scene.has(scene.to)),
+      ("lower than the eye", scene.top() is some(top) and top < (scene.eye() else top)),
+      ("lifted 100 m by the curve", scene.length() > 71_400.0),
+    ]
+
+    for (kind, applies) in kinds {
+      if applies { seen.increment((kind, outcome)) }
+    }
+  }
+
+  // Each kind is met with each verdict, but a summit that's off the grid is never visible.
+  expect not seen.has(("off the grid", "visible"))
+  expect seen.size == 14 and seen.all((_, count) => count >= 20)
 }
 
 test "no height that's put in a gap changes a visible or a hidden verdict" {

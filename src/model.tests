@@ -1,0 +1,175 @@
+// A slow model of a sight line, which shares nothing with the code. It puts the ground on a true
+// sphere, and walks the line in small steps.
+import random
+import ./fixtures { at, missing }
+import ./grid { Grid }
+import ./places { Summit, Viewpoint }
+import ./sight { Line }
+import ./units { Position }
+
+pub const radius = 6_371_000.0
+
+// A map with one line on it. The ends are in cells, east and north of the map's corner.
+pub data Scene {
+  columns: Int,
+  rows: Int,
+  cell_size: F64,
+  corner: (F64, F64) = (0.0, 0.0),
+  // Row by row from the south.
+  heights: List<F64>,
+  from: (F64, F64),
+  to: (F64, F64),
+  eye_height: F64,
+  listed: F64?,
+}
+
+// The scene as the program would have loaded it.
+pub fn Scene.grid(self) -> Grid {
+  from_north = @heights.chunks(@columns).list().reversed().flat_map(row => row.map(h => F32(h)))
+  Grid.new(@columns, @rows, @cell_size, at(@corner.0, @corner.1), from_north)
+}
+
+pub fn Scene.line(self, grid: Grid) -> Line {
+  viewpoint = Viewpoint { name: "Bench", position: @position(@from) }
+  summit = Summit { name: "Tor", position: @position(@to), height: @listed }
+  Line.new(grid, viewpoint, summit, @eye_height)
+}
+
+fn Scene.position(self, point: (F64, F64)) -> Position {
+  at(@corner.0 + point.0 * @cell_size, @corner.1 + point.1 * @cell_size)
+}
+
+pub fn Scene.length(self) -> F64 {
+  (from, to) = (@position(@from), @position(@to))
+  F64(to.x - from.x).hypot(F64(to.y - from.y)) / 1000.0
+}
+
+// The point that's this share of the way from the viewpoint to the summit.
+pub fn Scene.point(self, share: F64) -> (F64, F64) {
+  (@from.0 + (@to.0 - @from.0) * share, @from.1 + (@to.1 - @from.1) * share)
+}
+
+pub fn Scene.has(self, point: (F64, F64)) -> Bool {
+  0.0 <= point.0 < F64(@columns) and 0.0 <= point.1 < F64(@rows)
+}
+
+pub fn Scene.cell_height(self, point: (F64, F64)) -> F64? {
+  if not @has(point) { return none }
+  height = @heights[whole(point.1) * @columns + whole(point.0)]
+  if height.is_nan() { none } else { height }
+}
+
+// The mean of the heights whose centers are less than a cell away, with the nearer counting more.
+pub fn Scene.ground(self, point: (F64, F64)) -> F64? {
+  if not @has(point) { return none }
+  var total = 0.0, total_weight = 0.0
+  for row in max(whole(point.1) - 1, 0)..min(whole(point.1) + 2, @rows) {
+    for column in max(whole(point.0) - 1, 0)..min(whole(point.0) + 2, @columns) {
+      (across, up) = ((point.0 - F64(column) - 0.5).abs(), (point.1 - F64(row) - 0.5).abs())
+      if max(across, up) >= 1.0 - 1e-12 { continue }
+      height = @heights[row * @columns + column]
+      if height.is_nan() { return none }
+      total += height * (1.0 - across) * (1.0 - up)
+      total_weight += (1.0 - across) * (1.0 - up)
+    }
+  }
+
+  total / total_weight
+}
+
+pub fn Scene.eye(self) -> F64? { (try @ground(@from)) + @eye_height }
+
+pub fn Scene.top(self) -> F64? {
+  [@listed, @cell_height(@to)].filter_map(height => height).max_by(height => height)
+}
+
+// How high a straight line from `eye` to `top` is above the sea, this share of the way along.
+pub fn Scene.chord(self, eye: F64, top: F64, share: F64) -> F64 {
+  (near, far, angle) = (radius + eye, radius + top, @length() / radius)
+  near * far * angle.sin() / (near * (angle * share).sin() + far * (angle * (1.0 - share)).sin())
+    - radius
+}
+
+// The places where a walk of so many steps looks at the ground, in order.
+pub fn Scene.shares(self, steps: Size) -> List<F64> {
+  // Between two gaps, the only known ground may be on a row of centers, which has no width.
+  centers = List.filled_by(@columns, i => (F64(i) + 0.5 - @from.0) / (@to.0 - @from.0))
+    + List.filled_by(@rows, i => (F64(i) + 0.5 - @from.1) / (@to.1 - @from.1))
+  marks = centers.filter(share => 0.0 <= share <= 1.0).sorted_by(share => share)
+
+  // And between two of those, the line may just clip the corner of a gap.
+  var shares = List.filled_by(steps + 1, step => F64(step) / F64(steps)) + marks
+  for i in 1..marks.size { shares.push((marks[i - 1] + marks[i]) / 2.0) }
+  shares.sorted_by(share => share)
+}
+
+// Returns how far known ground rises above the line at most, and whether any ground is missing.
+pub fn Scene.walk(self, eye: F64, top: F64, steps: Size) -> (F64, Bool) {
+  length = @length()
+  var highest = -F64.infinity(), has_gap = false
+  for share in @shares(steps) {
+    ground = @ground(@point(share)) else {
+      has_gap = true
+      continue
+    }
+
+    if (1.0 - share) * length < @cell_size { continue }
+    highest = max(highest, ground - @chord(eye, top, share))
+  }
+
+  (highest, has_gap)
+}
+
+// Whether a point is within a cell's diagonal of the center of a missing cell.
+pub fn Scene.is_near_gap(self, point: (F64, F64)) -> Bool {
+  for i, height in @heights {
+    (x, y) = (F64(i % @columns) + 0.5, F64(i / @columns) + 0.5)
+    if height.is_nan() and (point.0 - x).hypot(point.1 - y) < 1.415 { return true }
+  }
+
+  false
+}
+
+fn whole(cells: F64) -> Int { cells.floor().to_int() else panic("it's on the map") }
+
+// A map of any shape, anywhere, that's from 2 m to 300 km long. Either end may be off it.
+pub fn random_scene(edit rng: random.Rng) -> Scene {
+  (columns, rows) = pick(edit rng, [(9, 9), (60, 4), (4, 60), (30, 1), (1, 30), (3, 3)])
+  (width, depth) = (rng.between(1, columns), rng.between(1, rows))
+  base = pick(edit rng, [-400, 0, 1500, 4000])
+  relief = pick(edit rng, [1, 40, 600])
+  hole_percent = pick(edit rng, [0, 0, 2, 8])
+  scene = Scene {
+    columns: width,
+    rows: depth,
+    cell_size: pick(edit rng, [2.0, 30.0, 92.6, 1024.0, 5000.0]),
+    corner: (F64(rng.between(-900_000, 900_000)) / 4.0, F64(rng.between(-9_000_000, 9_000_000))),
+    heights: List.filled_by(width * depth, _ => {
+      if rng.below(100) < hole_percent { missing } else { F64(base + rng.below(relief)) }
+    }),
+    from: random_point(edit rng, width, depth, if rng.chance(0.1) { 2 } else { 0 }),
+    to: random_point(edit rng, width, depth, if rng.chance(0.3) { 4 } else { 0 }),
+    eye_height: pick(edit rng, [0.0, 1.7, 12.0, 300.0]),
+    listed: none,
+  }
+
+  if rng.chance(0.3) { return scene }
+
+  // It may be in a pit, or high enough to be seen over the horizon.
+  highest = 3.0 * F64(relief) + scene.length() * scene.length() / radius
+  Scene { ..scene, listed: min(F64(base - relief / 2) + rng.float() * highest, 9000.0) }
+}
+
+// It's up to `margin` cells off the map, and on one of the 1,024 steps that a cell is divided into.
+// Centers and borders are common, so that lines run exactly along rows and through corners.
+fn random_point(edit rng: random.Rng, columns: Int, rows: Int, margin: Int) -> (F64, F64) {
+  point = [columns, rows].map(count => {
+    step = rng.below(1024)
+    F64(rng.between(-margin, count + margin - 1))
+      + F64(pick(edit rng, [0, 512, 512, step, step, step])) / 1024.0
+  })
+
+  (point[0], point[1])
+}
+
+fn pick<T: Copy>(edit rng: random.Rng, choices: [T]) -> T { choices[rng.below(choices.size)] }
