@@ -47,8 +47,8 @@ pub fn draw(edit frame: Frame, grid: Grid, line: Line, verdict: Verdict) {
   }
 
   if verdict is :hidden(ridge) {
-    above = plot.row_of(ridge.ground + line.bulge(ridge.along)) + 1
-    plot.put(edit frame, column_of(ridge.along, columns), above, "▼", ridge_style)
+    column = column_of(ridge.along, columns)
+    plot.draw_arrow(edit frame, line, column, slices[column])
   }
 }
 
@@ -116,8 +116,9 @@ fn Plot.line_row(self, line: Line, column: Int) -> Int? {
 }
 
 fn Plot.draw_ground(self, edit frame: Frame, line: Line, column: Int, slice: Slice) {
+  // It reaches into the margin, since ground in the same column may cover all the rest.
   if slice.has_gap {
-    for row in 0..@rows { @put(edit frame, column, row, "░", gap_style) }
+    for row in 0..@rows + top_margin { @put(edit frame, column, row, "░", gap_style) }
   }
 
   ground = slice.ground else return
@@ -150,6 +151,14 @@ fn Plot.draw_line(self, edit frame: Frame, line: Line, column: Int, slice: Slice
   character = Char.of(u32(0x2800 + dots)) else panic("it's in the braille block")
   style = if row < surface_row { Style { color: ground_color, reverse: true } } else { line_style }
   @put(edit frame, column, row, "{character}", style)
+}
+
+// The arrow stands on the ridge's column, or on an end of the line if that's in its place.
+fn Plot.draw_arrow(self, edit frame: Frame, line: Line, column: Int, slice: Slice) {
+  above = @row_of(slice.ground else panic("a ridge is known ground")) + 1
+  end = if column == 0 { line.eye } else if column == @columns - 1 { line.top } else { none }
+  is_taken = end is some(height) and @row_of(height) == above
+  @put(edit frame, column, if is_taken { above + 1 } else { above }, "▼", ridge_style)
 }
 
 fn Plot.draw_heights(self, edit frame: Frame) {
