@@ -1,5 +1,7 @@
 // Decides whether a straight line crosses missing heights. It works in whole numbers and doesn't
 // sample the line, so it can't step over the corner of a cell.
+part proofs/gaps
+
 import ./grid { Cell, Grid, Spot, steps_per_cell }
 
 // A cell's height shapes the ground this far beyond its borders.
@@ -21,6 +23,12 @@ spec fn is_near_line(from: Spot, to: Spot, part: Int, whole: Int, cell: Cell) ->
     and is_within(from.y, to.y, part, whole, cell.row)
 }
 
+spec fn is_passed(from: Spot, to: Spot, cell: Cell) -> Bool {
+  any part: Int {
+    any whole: Int { is_near_line(from, to, part, whole, cell) }
+  }
+}
+
 // Whether the line stays on the grid, and every cell that any point of it is in or beside has a
 // height.
 pub spec fn is_covered(grid: Grid, from: Spot, to: Spot) -> Bool {
@@ -35,8 +43,11 @@ pub spec fn is_covered(grid: Grid, from: Spot, to: Spot) -> Bool {
 
 // Returns a cell that has no height and that the ground under the line depends on, if there is one.
 pub fn find_gap(grid: Grid, from: Spot, to: Spot) -> Cell? {
-  claim if result is none { is_covered(grid, from, to) }
+  claim (result is none) == is_covered(grid, from, to)
   claim if result is some(cell) { grid.height(cell) is none }
+  claim if result is some(cell) {
+    cell == from.cell() or cell == to.cell() or is_passed(from, to, cell)
+  }
 
   // Once both ends are on the grid, its size bounds the walk and the products in it.
   if not grid.contains(from.cell()) { return from.cell() }
@@ -77,16 +88,24 @@ spec fn is_column_covered(grid: Grid, from: Spot, to: Spot, column: Int) -> Bool
 }
 
 fn gap_in_column(grid: Grid, from: Spot, to: Spot, column: Int) -> Cell? {
+  proved require is_on_a_grid(from) and is_on_a_grid(to) and spans(from.x, to.x, column)
+
   claim if result is none { is_column_covered(grid, from, to, column) }
   claim if result is some(cell) { grid.height(cell) is none }
+  claim if result is some(cell) { grid.is_missing(cell) and is_passed(from, to, cell) }
 
-  (first_row, last_row) = bands(from.y, to.y, stretch_in(from.x, to.x, column))
+  stretch = stretch_in(from.x, to.x, column)
+  (first_row, last_row) = bands(from.y, to.y, stretch)
   for row in first_row..last_row + 1 {
     invariant every cell: Cell {
       if cell.column == column and first_row <= cell.row < row { not grid.is_missing(cell) }
     }
 
-    if grid.is_missing(Cell { column, row }) { return Cell { column, row } }
+    cell = Cell { column, row }
+    if grid.is_missing(cell) {
+      proof line_passes(from, to, cell, stretch)
+      return cell
+    }
   }
 
   none
@@ -107,6 +126,8 @@ fn stretch_in(from: Int, to: Int, column: Int) -> Stretch {
     }
   }
 
+  claim if spans(from, to, column) { result.is_inside(from, to, column) }
+
   west = column * steps_per_cell - reach
   east = (column + 1) * steps_per_cell + reach
   if from == to { return Stretch { enter: 0, leave: 1, whole: 1 } }
@@ -126,6 +147,8 @@ fn bands(from: Int, to: Int, stretch: Stretch) -> (Int, Int) {
       }
     }
   }
+
+  claim every band in result.0..result.1 + 1 { stretch.meets(from, to, band) }
 
   start = from * stretch.whole + (to - from) * stretch.enter
   end = from * stretch.whole + (to - from) * stretch.leave
