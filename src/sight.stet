@@ -35,6 +35,12 @@ pub type Doubt = at_viewpoint | at_summit | on_the_way(along: F64)
 pub type Verdict = visible | hidden(Ridge) | unknown(Doubt)
 
 pub fn Line.new(grid: Grid, viewpoint: Viewpoint, summit: Summit, eye_height: EyeHeight) -> Line {
+  claim result.from == grid.spot(viewpoint.position) and result.to == grid.spot(summit.position)
+  claim match grid.ground(result.from.in_cells()) {
+    some(ground) => identical(result.eye, some(ground + eye_height))
+    none => result.eye is none
+  }
+
   from = grid.spot(viewpoint.position)
   length = units.distance(viewpoint.position, summit.position)
   Line {
@@ -54,9 +60,30 @@ pub fn top_of(grid: Grid, summit: Summit) -> F64? {
   max(ground, summit.height else ground)
 }
 
+pub spec fn Line.lacks_a_height(self, grid: Grid) -> Bool {
+  @eye is none or @top is none or not gaps.is_covered(grid, @from, @to)
+}
+
+// Whether the grid has this ground at this place, and the line is below it there.
+pub spec fn Line.runs_under(self, grid: Grid, ridge: Ridge) -> Bool {
+  identical(@sample(grid, ridge.along).ground, some(ridge.ground))
+    and ridge.along <= @own_slope
+    and @height(ridge.along) is some(height)
+    and ridge.ground + @bulge(ridge.along) - height > 0.0
+}
+
 pub fn Line.verdict(self, grid: Grid) -> Verdict {
   claim if result is :visible { gaps.is_covered(grid, @from, @to) }
   claim (result is :hidden(_)) == @samples(grid).any(sample => @ridge_at(sample) is not none)
+  claim (result is :unknown(_)) == (not (result is :hidden(_)) and @lacks_a_height(grid))
+
+  // There's known ground to show for a hidden summit, and no sample stands higher above the line.
+  claim if result is :hidden(ridge) { @runs_under(grid, ridge) }
+  claim if result is :hidden(ridge) {
+    every sample in @samples(grid) {
+      if @ridge_at(sample) is some(other) { other.rise <= ridge.rise }
+    }
+  }
 
   if @eye is none { return :unknown(:at_viewpoint) }
   if @top is none { return :unknown(:at_summit) }
@@ -111,6 +138,8 @@ pub fn Line.sample(self, grid: Grid, along: F64) -> Sample {
 // of those crossings it's a parabola, which may have a crest of its own. It ends at the grid's
 // edge.
 pub fn Line.samples(self, grid: Grid) -> List<Sample> {
+  claim every sample in result { identical(sample, @sample(grid, sample.along)) }
+
   ((from_x, from_y), (to_x, to_y)) = (@from.in_cells(), @to.in_cells())
   var stops = crossings(from_x, to_x, grid.columns) + crossings(from_y, to_y, grid.rows)
   stops.extend(edges(from_x, to_x, grid.columns) + edges(from_y, to_y, grid.rows))
