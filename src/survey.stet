@@ -3,6 +3,7 @@ import ./atlas { Atlas }
 import ./gaps
 import ./panorama { Bearing }
 import ./sight { EyeHeight, Line, Verdict }
+import ./units
 
 // In kilometers, up to the far side of the Earth.
 pub type Kilometers = Decimal(3)
@@ -47,6 +48,22 @@ spec fn has_ground_all_the_way(atlas: Atlas, seen: Sight) -> Bool {
     )
 }
 
+// Whether a row has the verdict, the bearing and the distance of the line between its own two
+// places, at this eye height.
+spec fn is_true_to_its_line(atlas: Atlas, eye_height: EyeHeight, seen: Sight) -> Bool {
+  viewpoint = atlas.viewpoints.get(seen.viewpoint) else return false
+  summit = atlas.summits.get(seen.summit) else return false
+  identical(seen.verdict, Line.new(atlas.grid, viewpoint, summit, eye_height).verdict(atlas.grid))
+    and seen.bearing == panorama.bearing(viewpoint.position, summit.position)
+    and identical(seen.distance, units.distance(viewpoint.position, summit.position))
+}
+
+spec fn Survey.is_split_by_verdict(self) -> Bool {
+  @visible.all(seen => seen.verdict is :visible)
+    and @hidden.all(seen => seen.verdict is :hidden(_))
+    and @unknown.all(seen => seen.verdict is :unknown(_))
+}
+
 spec fn is_clockwise_from(edge: Bearing, sights: [Sight]) -> Bool {
   every i in 1..sights.size {
     (sights[i - 1].bearing - edge).floor_mod(360_000_000)
@@ -67,6 +84,8 @@ pub fn from_viewpoint(atlas: Atlas, viewpoint: Size, settings: Settings) -> Surv
     seen.viewpoint == viewpoint and seen.summit < atlas.summits.size
   }
 
+  claim every seen in result.everything() { is_true_to_its_line(atlas, settings.eye_height, seen) }
+  claim result.is_split_by_verdict()
   claim every seen in result.visible { has_ground_all_the_way(atlas, seen) }
   claim any edge: Bearing { is_clockwise_from(edge, result.visible) }
 
@@ -82,6 +101,7 @@ pub fn from_viewpoint(atlas: Atlas, viewpoint: Size, settings: Settings) -> Surv
     }
 
     invariant every seen in sights { seen.viewpoint == viewpoint and seen.summit < summit }
+    invariant every seen in sights { is_true_to_its_line(atlas, settings.eye_height, seen) }
     invariant every seen in sights {
       if seen.verdict is :visible { has_ground_all_the_way(atlas, seen) }
     }
@@ -119,6 +139,8 @@ pub fn to_summit(atlas: Atlas, summit: Size, settings: Settings) -> Survey {
     seen.summit == summit and seen.viewpoint < atlas.viewpoints.size
   }
 
+  claim every seen in result.everything() { is_true_to_its_line(atlas, settings.eye_height, seen) }
+  claim result.is_split_by_verdict()
   claim every seen in result.visible { has_ground_all_the_way(atlas, seen) }
 
   var sights = List<Sight>()
@@ -133,6 +155,7 @@ pub fn to_summit(atlas: Atlas, summit: Size, settings: Settings) -> Survey {
     }
 
     invariant every seen in sights { seen.summit == summit and seen.viewpoint < viewpoint }
+    invariant every seen in sights { is_true_to_its_line(atlas, settings.eye_height, seen) }
     invariant every seen in sights {
       if seen.verdict is :visible { has_ground_all_the_way(atlas, seen) }
     }
@@ -146,6 +169,21 @@ pub fn to_summit(atlas: Atlas, summit: Size, settings: Settings) -> Survey {
   by_verdict(sights)
 }
 
+// A line is in the same list, with the same facts, whichever end it's asked from.
+pub proof fn ends_agree(atlas: Atlas, viewpoint: Size, summit: Size, settings: Settings) {
+  require viewpoint < atlas.viewpoints.size, summit < atlas.summits.size
+
+  claim if from_viewpoint(atlas, viewpoint, settings) returns outward
+      and to_summit(atlas, summit, settings) returns inward {
+    outward.times_listed(viewpoint, summit) == inward.times_listed(viewpoint, summit)
+      and every there in outward.everything() {
+        every back in inward.everything() {
+          if there.summit == summit and back.viewpoint == viewpoint { identical(there, back) }
+        }
+      }
+  }
+}
+
 fn by_verdict(sights: [Sight]) -> Survey {
   claim every viewpoint: Size {
     every summit: Size {
@@ -154,9 +192,7 @@ fn by_verdict(sights: [Sight]) -> Survey {
   }
 
   claim every seen in result.everything() { sights.any(given => identical(given, seen)) }
-  claim every seen in result.visible { seen.verdict is :visible }
-  claim every seen in result.hidden { seen.verdict is :hidden(_) }
-  claim every seen in result.unknown { seen.verdict is :unknown(_) }
+  claim result.is_split_by_verdict()
 
   Survey {
     visible: sights.filter(seen => seen.verdict is :visible),
@@ -186,6 +222,7 @@ fn is_in_range(atlas: Atlas, viewpoint: Size, summit: Size, range: Range) -> Boo
 
 fn look(atlas: Atlas, viewpoint: Size, summit: Size, eye_height: EyeHeight) -> Sight {
   claim result.viewpoint == viewpoint and result.summit == summit
+  claim is_true_to_its_line(atlas, eye_height, result)
   claim if result.verdict is :visible { has_ground_all_the_way(atlas, result) }
 
   (from, to) = (atlas.viewpoints[viewpoint], atlas.summits[summit])
