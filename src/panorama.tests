@@ -10,6 +10,20 @@ test "bearings run clockwise from north" {
   expect bearing(at(1.0, 2.0), at(1.0 + x, 2.0 + y)) == degrees * per_degree
 }
 
+test "walking along a bearing leads to the place" (from: Position, to: Position) {
+  (east, north) = (F64(to.x - from.x), F64(to.y - from.y))
+  (angle, length) = ((F64(bearing(from, to)) / 1e6).to_radians(), east.hypot(north))
+
+  // Half a millionth of a degree is 0.87e-8 of the way walked.
+  expect (length * angle.sin() - east).hypot(length * angle.cos() - north) <= 0.9e-8 * length
+}
+
+test "places in one direction have one bearing" (east: i16, north: i16, times: u16) {
+  near = Position { x: east, y: north }
+  far = Position { x: Int(east) * (Int(times) + 1), y: Int(north) * (Int(times) + 1) }
+  expect bearing(at(0.0, 0.0), near) == bearing(at(0.0, 0.0), far)
+}
+
 test "the horizon is cut where it's emptiest" {
   expect edge_in_degrees([10, 350, 0]) == 180
   expect edge_in_degrees([200, 100, 150]) == 330

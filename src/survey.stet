@@ -64,11 +64,45 @@ spec fn Survey.is_split_by_verdict(self) -> Bool {
     and @unknown.all(seen => seen.verdict is :unknown(_))
 }
 
-spec fn is_clockwise_from(edge: Bearing, sights: [Sight]) -> Bool {
-  every i in 1..sights.size {
-    (sights[i - 1].bearing - edge).floor_mod(360_000_000)
-      <= (sights[i].bearing - edge).floor_mod(360_000_000)
+// The square of a row's length on the map, from its two places.
+spec fn span(atlas: Atlas, seen: Sight) -> Int {
+  viewpoint = atlas.viewpoints.get(seen.viewpoint) else return 0
+  summit = atlas.summits.get(seen.summit) else return 0
+  east = summit.position.x - viewpoint.position.x
+  north = summit.position.y - viewpoint.position.y
+  east * east + north * north
+}
+
+spec fn is_nearest_first(atlas: Atlas, sights: [Sight]) -> Bool {
+  every j in 0..sights.size {
+    every i in 0..j { span(atlas, sights[i]) <= span(atlas, sights[j]) }
   }
+}
+
+spec fn turn_from(edge: Bearing, seen: Sight) -> Int {
+  if seen.bearing >= edge { seen.bearing - edge } else { seen.bearing - edge + 360_000_000 }
+}
+
+// Summits in one direction come nearest first.
+spec fn is_clockwise_from(edge: Bearing, atlas: Atlas, sights: [Sight]) -> Bool {
+  every j in 0..sights.size {
+    every i in 0..j {
+      (first, second) = (turn_from(edge, sights[i]), turn_from(edge, sights[j]))
+      first < second or (first == second and span(atlas, sights[i]) <= span(atlas, sights[j]))
+    }
+  }
+}
+
+spec fn Survey.is_clockwise_from(self, edge: Bearing, atlas: Atlas) -> Bool {
+  is_clockwise_from(edge, atlas, @visible)
+    and is_clockwise_from(edge, atlas, @hidden)
+    and is_clockwise_from(edge, atlas, @unknown)
+}
+
+spec fn Survey.is_nearest_first(self, atlas: Atlas) -> Bool {
+  is_nearest_first(atlas, @visible)
+    and is_nearest_first(atlas, @hidden)
+    and is_nearest_first(atlas, @unknown)
 }
 
 // Lists the summits that are in range of a viewpoint, from left to right.
@@ -87,7 +121,7 @@ pub fn from_viewpoint(atlas: Atlas, viewpoint: Size, settings: Settings) -> Surv
   claim every seen in result.everything() { is_true_to_its_line(atlas, settings.eye_height, seen) }
   claim result.is_split_by_verdict()
   claim every seen in result.visible { has_ground_all_the_way(atlas, seen) }
-  claim any edge: Bearing { is_clockwise_from(edge, result.visible) }
+  claim any edge: Bearing { result.is_clockwise_from(edge, atlas) }
 
   var sights = List<Sight>()
   for summit in 0..atlas.summits.size {
@@ -112,16 +146,13 @@ pub fn from_viewpoint(atlas: Atlas, viewpoint: Size, settings: Settings) -> Surv
   }
 
   edge = panorama.left_edge(sights.filter_map(seen => seen.place_on_horizon()))
-
-  // The next sort keeps this order for peaks in one direction.
-  sights.sort_by(seen => seen.distance)
-  sights.sort_by(seen => panorama.from_left(seen.bearing, edge))
+  sort_clockwise(edit sights, edge, atlas)
   prove every seen in sights {
     seen.viewpoint == viewpoint and seen.summit < atlas.summits.size
   }
 
   survey = by_verdict(sights)
-  prove is_clockwise_from(edge, survey.visible)
+  prove survey.is_clockwise_from(edge, atlas)
   survey
 }
 
@@ -142,6 +173,7 @@ pub fn to_summit(atlas: Atlas, summit: Size, settings: Settings) -> Survey {
   claim every seen in result.everything() { is_true_to_its_line(atlas, settings.eye_height, seen) }
   claim result.is_split_by_verdict()
   claim every seen in result.visible { has_ground_all_the_way(atlas, seen) }
+  claim result.is_nearest_first(atlas)
 
   var sights = List<Sight>()
   for viewpoint in 0..atlas.viewpoints.size {
@@ -165,7 +197,7 @@ pub fn to_summit(atlas: Atlas, summit: Size, settings: Settings) -> Survey {
     }
   }
 
-  sights.sort_by(seen => seen.distance)
+  sort_nearest_first(edit sights, atlas)
   by_verdict(sights)
 }
 
@@ -184,6 +216,18 @@ pub proof fn ends_agree(atlas: Atlas, viewpoint: Size, summit: Size, settings: S
   }
 }
 
+fn sort_clockwise(edit sights: List<Sight>, edge: Bearing, atlas: Atlas) {
+  claim is_permutation(sights, old sights) and is_clockwise_from(edge, atlas, sights)
+
+  sights.sort_by(seen => (panorama.from_left(seen.bearing, edge), seen.squared_distance(atlas)))
+}
+
+fn sort_nearest_first(edit sights: List<Sight>, atlas: Atlas) {
+  claim is_permutation(sights, old sights) and is_nearest_first(atlas, sights)
+
+  sights.sort_by(seen => seen.squared_distance(atlas))
+}
+
 fn by_verdict(sights: [Sight]) -> Survey {
   claim every viewpoint: Size {
     every summit: Size {
@@ -193,6 +237,15 @@ fn by_verdict(sights: [Sight]) -> Survey {
 
   claim every seen in result.everything() { sights.any(given => identical(given, seen)) }
   claim result.is_split_by_verdict()
+  claim every atlas: Atlas {
+    if is_nearest_first(atlas, sights) { result.is_nearest_first(atlas) }
+  }
+
+  claim every atlas: Atlas {
+    every edge: Bearing {
+      if is_clockwise_from(edge, atlas, sights) { result.is_clockwise_from(edge, atlas) }
+    }
+  }
 
   Survey {
     visible: sights.filter(seen => seen.verdict is :visible),
@@ -203,6 +256,12 @@ fn by_verdict(sights: [Sight]) -> Survey {
 
 pub fn Sight.line(self, atlas: Atlas, settings: Settings) -> Line {
   Line.new(atlas.grid, atlas.viewpoints[@viewpoint], atlas.summits[@summit], settings.eye_height)
+}
+
+fn Sight.squared_distance(self, atlas: Atlas) -> i128 {
+  claim result == span(atlas, self)
+
+  units.squared_distance(atlas.viewpoints[@viewpoint].position, atlas.summits[@summit].position)
 }
 
 // A summit that's underfoot has no direction, so it has no say in where the panorama begins.
@@ -216,8 +275,8 @@ fn is_in_range(atlas: Atlas, viewpoint: Size, summit: Size, range: Range) -> Boo
   claim result == is_no_farther(atlas, viewpoint, summit, range)
 
   (from, to) = (atlas.viewpoints[viewpoint].position, atlas.summits[summit].position)
-  (east, north, limit) = (i128(to.x - from.x), i128(to.y - from.y), i128(range.units * 1000))
-  east * east + north * north <= limit * limit
+  limit = i128(range.units * 1000)
+  units.squared_distance(from, to) <= limit * limit
 }
 
 fn look(atlas: Atlas, viewpoint: Size, summit: Size, eye_height: EyeHeight) -> Sight {

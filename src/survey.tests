@@ -39,6 +39,20 @@ test "summits in one direction come nearest first, and twins are both listed" {
   expect peaks(atlas, 0)[0] == "Twin, Twin, Far"
 }
 
+test "a summit that's underfoot is sorted as if due north, and doesn't move the cut" {
+  var atlas = valley()
+  places = [
+    ("W", 750.0, 1120.0),
+    ("S", 1050.0, 750.0),
+    ("E", 1350.0, 1150.0),
+    ("Here", 1050.0, 1050.0),
+  ]
+  atlas.summits = places.map(((name, x, y)) => Summit { name, position: at(x, y), height: 500.0 })
+
+  // A peak to the north would split the widest stretch, and the list would begin with S.
+  expect peaks(atlas, 0)[0] == "Here, E, S, W"
+}
+
 test "a summit's viewpoints are listed nearest first" {
   found = to_summit(valley(), 0, Settings {})
   expect found.visible.map(seen => seen.viewpoint) == [0, 1]

@@ -24,6 +24,12 @@ pub fn distance(from: Position, to: Position) -> F64 {
   meters(to.x - from.x).hypot(meters(to.y - from.y))
 }
 
+// In square millimeters. It's exact, so it can say which of two places is nearer, or that they tie.
+pub fn squared_distance(from: Position, to: Position) -> i128 {
+  (east, north) = (i128(to.x - from.x), i128(to.y - from.y))
+  east * east + north * north
+}
+
 expect coordinate(-12.3456) == -12_346
 expect coordinate(max_coordinate_meters) == 100_000_000_000
 expect coordinate(max_coordinate_meters + 1.0) is none
