@@ -17,13 +17,43 @@ pub fn from_left(direction: Bearing, edge: Bearing) -> Bearing {
   (direction - edge).floor_mod(full_circle)
 }
 
+// The angle between two directions, the short way around.
+pub spec fn apart(one: Bearing, other: Bearing) -> Int {
+  min((one - other).abs(), 360_000_000 - (one - other).abs())
+}
+
+pub spec fn is_clear(direction: Bearing, margin: Int, peaks: [Bearing]) -> Bool {
+  every peak in peaks { apart(direction, peak) >= margin }
+}
+
 // Returns where to cut the circle of the horizon, to unroll it: in the middle of the widest stretch
 // that has no peak. If the one through north ties with another, it's that one.
 pub fn left_edge(peaks: [Bearing]) -> Bearing {
+  // No direction is farther from its nearest peak.
+  claim every direction: Bearing {
+    every margin: Int {
+      if is_clear(direction, margin, peaks) { is_clear(result, margin, peaks) }
+    }
+  }
+
+  claim if peaks.is_empty() { result == 0 }
+
   in_order = peaks.sorted()
   last = in_order.last() else return 0
   var previous = Int(last) - full_circle, widest = 0, middle = 0
-  for peak in in_order {
+  for i, peak in in_order {
+    invariant previous == if i == 0 { last - full_circle } else { in_order[i - 1] }
+    invariant 0 <= widest <= full_circle
+    invariant widest == 0 or last - full_circle + widest / 2 <= middle <= previous - widest / 2
+    invariant widest == 0 or every other in in_order {
+      (middle - other).abs() >= widest / 2 and (middle + full_circle - other).abs() >= widest / 2
+    }
+
+    invariant every direction in last - full_circle + 1..previous + 1 {
+      direction - (last - full_circle) <= widest / 2
+        or any other in in_order { (direction - other).abs() <= widest / 2 }
+    }
+
     if peak - previous > widest {
       widest = peak - previous
       middle = previous + widest / 2

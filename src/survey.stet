@@ -99,6 +99,23 @@ spec fn Survey.is_clockwise_from(self, edge: Bearing, atlas: Atlas) -> Bool {
     and is_clockwise_from(edge, atlas, @unknown)
 }
 
+spec fn is_clear_of_peaks(direction: Bearing, margin: Int, sights: [Sight]) -> Bool {
+  every seen in sights {
+    if seen.verdict is :visible and seen.distance > 0.0 {
+      panorama.apart(direction, seen.bearing) >= margin
+    }
+  }
+}
+
+// Whether no direction is farther from its nearest visible peak.
+spec fn is_emptiest(edge: Bearing, sights: [Sight]) -> Bool {
+  every direction: Bearing {
+    every margin: Int {
+      if is_clear_of_peaks(direction, margin, sights) { is_clear_of_peaks(edge, margin, sights) }
+    }
+  }
+}
+
 spec fn Survey.is_nearest_first(self, atlas: Atlas) -> Bool {
   is_nearest_first(atlas, @visible)
     and is_nearest_first(atlas, @hidden)
@@ -121,7 +138,9 @@ pub fn from_viewpoint(atlas: Atlas, viewpoint: Size, settings: Settings) -> Surv
   claim every seen in result.everything() { is_true_to_its_line(atlas, settings.eye_height, seen) }
   claim result.is_split_by_verdict()
   claim every seen in result.visible { has_ground_all_the_way(atlas, seen) }
-  claim any edge: Bearing { result.is_clockwise_from(edge, atlas) }
+  claim any edge: Bearing {
+    result.is_clockwise_from(edge, atlas) and is_emptiest(edge, result.visible)
+  }
 
   var sights = List<Sight>()
   for summit in 0..atlas.summits.size {
@@ -145,13 +164,15 @@ pub fn from_viewpoint(atlas: Atlas, viewpoint: Size, settings: Settings) -> Surv
     }
   }
 
-  edge = panorama.left_edge(sights.filter_map(seen => seen.place_on_horizon()))
+  edge = left_edge(sights)
+  spec unsorted = sights
   sort_clockwise(edit sights, edge, atlas)
   prove every seen in sights {
     seen.viewpoint == viewpoint and seen.summit < atlas.summits.size
   }
 
   survey = by_verdict(sights)
+  proof same_peaks_same_edge(edge, unsorted, survey.visible)
   prove survey.is_clockwise_from(edge, atlas)
   survey
 }
@@ -213,6 +234,31 @@ pub proof fn ends_agree(atlas: Atlas, viewpoint: Size, summit: Size, settings: S
           if there.summit == summit and back.viewpoint == viewpoint { identical(there, back) }
         }
       }
+  }
+}
+
+fn left_edge(sights: [Sight]) -> Bearing {
+  claim is_emptiest(result, sights)
+
+  peaks = sights.filter_map(seen => seen.place_on_horizon())
+  prove every direction: Bearing {
+    every margin: Int {
+      is_clear_of_peaks(direction, margin, sights) == panorama.is_clear(direction, margin, peaks)
+    }
+  }
+
+  panorama.left_edge(peaks)
+}
+
+proof fn same_peaks_same_edge(edge: Bearing, sights: [Sight], visible: [Sight]) {
+  require is_permutation(visible, sights.filter(seen => seen.verdict is :visible))
+
+  claim if is_emptiest(edge, sights) { is_emptiest(edge, visible) }
+
+  prove every direction: Bearing {
+    every margin: Int {
+      is_clear_of_peaks(direction, margin, sights) == is_clear_of_peaks(direction, margin, visible)
+    }
   }
 }
 
