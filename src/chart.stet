@@ -59,6 +59,19 @@ fn column_of(along: F64, columns: Int) -> Int {
 // A column shows the ground at its middle. A crest, a gap or ground that's in the way takes over
 // its column, so that it's seen however narrow it is.
 fn slice_up(grid: Grid, line: Line, verdict: Verdict, columns: Int) -> List<Slice> {
+  require columns > 0
+
+  claim result.size == columns
+
+  // Ground is only marked as in the way if the summit is hidden, and then its ridge is.
+  claim if result.any(slice => slice.is_in_the_way) { line.verdict(grid) is :hidden(_) }
+  claim if line.verdict(grid) is :hidden(ridge) {
+    slice = result[column_of(ridge.along, columns)]
+    slice.is_in_the_way and slice.ground is not none
+  }
+
+  claim if verdict is :unknown(:on_the_way(along)) { result[column_of(along, columns)].has_gap }
+
   var slices = List.filled(columns, Slice {})
   for column, edit slice in slices {
     slice.include(line, line.sample(grid, (F64(column) + 0.5) / F64(columns)))
@@ -66,6 +79,18 @@ fn slice_up(grid: Grid, line: Line, verdict: Verdict, columns: Int) -> List<Slic
 
   samples = line.samples(grid)
   for i, sample in samples {
+    invariant slices.size == columns
+    invariant every slice in slices {
+      if slice.is_in_the_way { samples.any(other => line.ridge_at(other) is not none) }
+    }
+
+    invariant every done in samples[..i] {
+      if line.ridge_at(done) is not none {
+        slice = slices[column_of(done.along, columns)]
+        slice.is_in_the_way and slice.ground is not none
+      }
+    }
+
     edit slice = slices[column_of(sample.along, columns)]
     is_in_the_way = line.ridge_at(sample) is not none
     if is_in_the_way or sample.ground is none or is_crest(samples, i) {

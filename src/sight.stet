@@ -80,6 +80,10 @@ pub fn Line.verdict(self, grid: Grid) -> Verdict {
   // There's known ground to show for a hidden summit, and no sample stands higher above the line.
   claim if result is :hidden(ridge) { @runs_under(grid, ridge) }
   claim if result is :hidden(ridge) {
+    any sample in @samples(grid) { identical(@ridge_at(sample), some(ridge)) }
+  }
+
+  claim if result is :hidden(ridge) {
     every sample in @samples(grid) {
       if @ridge_at(sample) is some(other) { other.rise <= ridge.rise }
     }
