@@ -1,6 +1,6 @@
 // Reads an Esri ASCII grid (.asc): a few lines such as `ncols 300`, and then the heights, row by
 // row from the north.
-import ./grid { CellSize, Extent, Grid }
+import ./grid { Cell, CellSize, Extent, Grid }
 import ./units { Coordinate, Position }
 
 pub data BadGrid { message: Text }
@@ -13,6 +13,7 @@ const usual_no_data = -9999.0
 
 // Takes a file a line at a time, so that a large one's text is never all in memory.
 pub type Parser { line_number: Size = 0, header: Map<Key, F64> = Map(), heights: List<F32> = [] }
+  claim every height in @heights { height.is_nan() or -11_000.0 <= height <= 9000.0 }
 
 pub fn Parser.new() -> Parser { Parser {} }
 
@@ -50,6 +51,19 @@ fn Parser.add_header_line(edit self, line: [u8]) {
 }
 
 pub fn Parser.finish(take self) -> Grid {
+  // A grid that's accepted has the header's shape, and no impossible height.
+  claim if succeeds {
+    (old @header).get(:ncols) == F64(result.columns)
+      and (old @header).get(:nrows) == F64(result.rows)
+      and (old @heights).size == result.columns * result.rows
+  }
+
+  claim if succeeds {
+    every cell: Cell {
+      if result.height(cell) is some(height) { -11_000.0 <= height <= 9000.0 }
+    }
+  }
+
   columns = @extent(:ncols)
   rows = @extent(:nrows)
   size = @required(:cellsize)

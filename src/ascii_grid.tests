@@ -1,5 +1,5 @@
 import ./fixtures { at }
-import ./grid { Cell, Spot }
+import ./grid { Spot }
 
 const header = "ncols 2\nnrows 2\nxllcorner 100\nyllcorner 200\ncellsize 10\n"
 
@@ -54,6 +54,40 @@ test "damaged heights are refused" {
   expect refusal(header + "1 2\n3 4 5\n") == "expected 2 by 2 heights, but found 5"
   expect refusal(header + "1 2\n3 4,5\n") == `line 7: "4,5" isn't a number`
   expect refusal(header + "1 2\nncols 4\n") == `line 7: "ncols" isn't a number`
+}
+
+type Side = Int where 1 <= it <= 6
+type Meters = Int where -11_000 <= it <= 9000
+
+fn file_of(columns: Int, rows: Int, words: [Text]) -> Text {
+  "ncols {columns}\nnrows {rows}\nxllcorner -700\nyllcorner 5000\ncellsize 30\n"
+    + words.chunks(columns).map(row => row.join(" ")).join("\n")
+}
+
+test "a grid of any shape is read back, but not with a height too few or too many" (
+  columns: Side,
+  rows: Side,
+  heights: [Meters?; 37],
+) {
+  words = heights[..].map(height => "{height else -9999}")
+  count = columns * rows
+  grid = parse(file_of(columns, rows, words[..count]))
+  for i, height in heights[..count] {
+    center = at(-685.0 + 30.0 * F64(i % columns), 4985.0 + 30.0 * F64(rows - i / columns))
+    expect grid.height(grid.spot(center).cell())
+      == if height is some(known) and known != -9999 { some(F64(known)) } else { none }
+  }
+
+  for found in [count - 1, count + 1] {
+    expect refusal(file_of(columns, rows, words[..found]))
+      == "expected {columns} by {rows} heights, but found {found}"
+  }
+}
+
+test "heights run from -11,000 to 9,000 m" {
+  expect heights(parse(header + "-11000 9000 0 0")) == [-11_000.0, 9000.0, 0.0, 0.0]
+  word = each("-11000.01", "9000.01", "inf", "-inf")
+  expect refusal(header + "1 2 3 {word}").starts_with("line 6: \"{word}\" isn't a height on Earth")
 }
 
 test "a damaged header is refused" {

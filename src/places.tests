@@ -36,3 +36,10 @@ test "a bad row is refused with its line" {
   row = each("Tor,east,2,3", "Tor,1,,3", "Tor,1", "\"Tor,1,2,3", "Tor,nan,2,3", "Tor,1,2,nan")
   expect refusal("name,x,y,height\n{row}\n").contains("line 2")
 }
+
+test "a row is never read from the wrong columns" {
+  expect refusal("name,x,y,height\n{each("Tor,1,2,1,234", "Tor,1,2")}\n")
+    == "a row has a different number of cells than the header, on line 2"
+  expect refusal("name,x,y,height,{each("easting", "ele")}\nTor,1,2,3,4\n")
+    == "two columns have the same name, on line 1"
+}
