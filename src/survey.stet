@@ -301,6 +301,11 @@ fn by_verdict(sights: [Sight]) -> Survey {
 }
 
 pub fn Sight.line(self, atlas: Atlas, settings: Settings) -> Line {
+  // A profile is drawn from the line that was judged.
+  claim if is_true_to_its_line(atlas, settings.eye_height, self) {
+    identical(result.verdict(atlas.grid), @verdict)
+  }
+
   Line.new(atlas.grid, atlas.viewpoints[@viewpoint], atlas.summits[@summit], settings.eye_height)
 }
 

@@ -1,6 +1,7 @@
 // A Session runs the view with no terminal.
 import extra/tui { Frame }
-import ./fixtures { valley }
+import ./fixtures { at, valley }
+import ./places { Summit }
 
 const up = "\x1b[A"
 const down = "\x1b[B"
@@ -110,6 +111,35 @@ test "a new eye height moves peaks between the lists" {
 test "an open profile follows its peak, until that's out of range" {
   expect screen_after([enter, right, enter, "e200", enter]).contains("Shy Tor (3 of 3 visible)")
   expect screen_after([enter, right, enter, "r0.5", enter]).contains("Nothing in range is hidden.")
+}
+
+test "the angles and the profile are worked out from the chosen eye height" {
+  expect screen_after([enter, "e200", enter]).contains("Shy Tor 90.0° E 0.90 km 350 m +3.18°")
+  screen = screen_after([enter, right, enter, "e200", enter])
+  expect screen.contains("Visible. The line clears the ground all the way.")
+  expect screen.contains("0.90 km · 90.0° E · angle +3.18° · eye at 300 m · top at 350 m")
+  expect screen.count("▼") == 1 and screen.count("░") == 1  // Those are in the legend.
+}
+
+test "a summit that's underfoot has no direction, and keeps its listed height in the list" {
+  atlas = Atlas {
+    ..valley(),
+    summits: [Summit { name: "Tor", position: at(1050.0, 1050.0), height: 90.0 }],
+  }
+
+  expect screen_after([enter], atlas).contains("Tor here 0.00 km 90 m")
+  expect screen_after([enter, enter], atlas).contains("0.00 km · eye at 102 m · top at 100 m")
+}
+
+test "a profile says which end has no height" {
+  expect screen_after([enter, right, right, enter])
+    .contains("no height for the ground at the summit.")
+  expect screen_after([down, down, enter, right, right, enter])
+    .contains("no height for the ground at the viewpoint.")
+}
+
+test "an empty list has no line to turn around" {
+  expect screen_after([down, down, enter, "t"]) == screen_after([down, down, enter])
 }
 
 test "a setting that's refused or canceled changes nothing" {
