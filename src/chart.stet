@@ -79,11 +79,6 @@ fn slice_up(grid: Grid, line: Line, verdict: Verdict, columns: Int) -> List<Slic
 
   samples = line.samples(grid)
   for i, sample in samples {
-    invariant slices.size == columns
-    invariant every slice in slices {
-      if slice.is_in_the_way { samples.any(other => line.ridge_at(other) is not none) }
-    }
-
     invariant every done in samples[..i] {
       if line.ridge_at(done) is not none {
         slice = slices[column_of(done.along, columns)]

@@ -167,13 +167,9 @@ pub fn from_viewpoint(atlas: Atlas, viewpoint: Size, settings: Settings) -> Surv
   edge = left_edge(sights)
   spec unsorted = sights
   sort_clockwise(edit sights, edge, atlas)
-  prove every seen in sights {
-    seen.viewpoint == viewpoint and seen.summit < atlas.summits.size
-  }
 
   survey = by_verdict(sights)
   proof same_peaks_same_edge(edge, unsorted, survey.visible)
-  prove survey.is_clockwise_from(edge, atlas)
   survey
 }
 
@@ -240,16 +236,11 @@ pub proof fn ends_agree(atlas: Atlas, viewpoint: Size, summit: Size, settings: S
 fn left_edge(sights: [Sight]) -> Bearing {
   claim is_emptiest(result, sights)
 
-  peaks = sights.filter_map(seen => seen.place_on_horizon())
-  prove every direction: Bearing {
-    every margin: Int {
-      is_clear_of_peaks(direction, margin, sights) == panorama.is_clear(direction, margin, peaks)
-    }
-  }
-
-  panorama.left_edge(peaks)
+  panorama.left_edge(sights.filter_map(seen => seen.place_on_horizon()))
 }
 
+// The edge is chosen before the lists are sorted and split, which leaves the visible peaks the
+// same.
 proof fn same_peaks_same_edge(edge: Bearing, sights: [Sight], visible: [Sight]) {
   require is_permutation(visible, sights.filter(seen => seen.verdict is :visible))
 

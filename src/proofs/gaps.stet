@@ -74,6 +74,8 @@ proof fn line_passes(from: Spot, to: Spot, cell: Cell, stretch: Stretch) {
   if from.y == to.y {
     middle = Fraction { part: stretch.enter + stretch.leave, whole: 2 * stretch.whole }
     inner_point_is_within(from.x, to.x, cell.column, stretch, middle)
+
+    // A line that runs along the row is within its reach everywhere.
     prove is_near_line(from, to, middle.part, middle.whole, cell)
   } else {
     whole = (to.y - from.y).abs()
