@@ -41,6 +41,8 @@ pub fn Line.new(grid: Grid, viewpoint: Viewpoint, summit: Summit, eye_height: Ey
     none => result.eye is none
   }
 
+  claim (result.top is none) == (summit.height is none and grid.height(result.to.cell()) is none)
+
   from = grid.spot(viewpoint.position)
   length = units.distance(viewpoint.position, summit.position)
   Line {
@@ -102,6 +104,16 @@ pub fn Line.verdict(self, grid: Grid) -> Verdict {
 
 // Returns the ground at this sample if it's in the way. Ground that only grazes the line isn't.
 pub fn Line.ridge_at(self, sample: Sample) -> Ridge? {
+  claim if sample.ground is some(ground) and @height(sample.along) is some(height) {
+    above = ground + @bulge(sample.along) - height
+    match result {
+      some(ridge) => above > 0.0 and identical(ridge.rise, above)
+      none => not (above > 0.0 and sample.along <= @own_slope)
+    }
+  } else {
+    result is none
+  }
+
   rise = try @rise(sample)
   if rise > 0.0 and sample.along <= @own_slope {
     Ridge { along: sample.along, ground: try sample.ground, rise }
