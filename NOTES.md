@@ -6,6 +6,9 @@
 - **Should the air's bending of light count?** SPEC.md names only eye height and the curve of the
   Earth, so it doesn't. Ordinary refraction would lift a summit by about 1 m at 10 km and 25 m at
   50 km, so a far summit that's only just hidden may be seen on some days.
+- **Is a parabola close enough to the Earth's curve?** It's taken to be, since a grid's own errors
+  are usually larger. It's a little too kind to a steep line: a summit 4,000 m above the eye and
+  100 km away may be called visible with ground 0.8 m in the way.
 - **What is a line that crosses missing heights and is also blocked by known ground?** SPEC.md only
   rules out visible. It's called hidden, since no missing height could bring the summit into view.
 - **Where does a full circle's "left to right" begin?** In the middle of the widest stretch of
@@ -27,6 +30,8 @@
 - The ridge that's named is the ground that stands highest above the line. It may not be the nearest.
 - A summit that's off the grid, or in a missing cell, is never visible. It's hidden if its height is
   listed and known ground blocks the line, and otherwise unknown.
+- Places are put on the grid to the nearest 1/1024 of a cell, which decides one that's that close to
+  a cell's border or the grid's edge.
 - From a viewpoint whose ground isn't known, everything in range is unknown.
 - Range is measured on the map, and a summit at exactly the range is in it.
 - Summits in the same direction are listed nearest first. The hidden and unknown lists begin at the
@@ -39,6 +44,8 @@
   square and at least 1 cm wide. Eye height is from 0 to 10,000 m, and range from 1 m to 20,000 km.
 - A grid whose cells are under 0.1 and whose corner could be a longitude and a latitude is taken to
   be in degrees, and refused.
+- In a profile, a gap's shading rises above all the ground, and the ridge's arrow stands on top of
+  its column. The arrow never covers the eye or the summit.
 - After a new eye height or range, an open profile follows its line into whichever list it's now in,
   and closes if that line is out of range.
 - It exits with 0 after q, 1 if a file or the terminal can't be used, 2 for a wrong command line and

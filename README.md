@@ -55,6 +55,8 @@ The headings `easting`, `northing`, `elevation` and `ele` work too, and other co
 ## How a line is judged
 - The ground slopes evenly between the centers of the cells, on an Earth with a radius of 6,371 km.
   Refraction is left out.
+- The curve is the usual parabola. For a line of up to 100 km, between ends from 0 to 4,000 m high,
+  that's within 1 m of a true sphere. It's less exact for longer lines, and for higher ends.
 - The line runs from the eye to the summit's listed height or its cell's, whichever is higher.
 - The summit is **hidden** if known ground stands above the line. Ground within one cell's width of
   the summit is its own slope, and doesn't count.
@@ -62,22 +64,51 @@ The headings `easting`, `northing`, `elevation` and `ele` work too, and other co
   one, and **visible** if it doesn't.
 
 ## What's proved
-These hold for every map, both for a viewpoint's summits and for a summit's viewpoints.
-- Everything in range is in exactly one of the three lists, once, and nothing out of range is.
-- A line in the visible list has both ends on the grid, and no point of it is in a missing cell or
-  within half a cell of one. Placing its ends on the grid, to 1/1024 of a cell, and looking up a
-  cell's height are only tested.
+These hold for every map, whenever the program gives an answer. That it never panics isn't proved.
 
-A viewpoint's visible peaks are also proved to be in clockwise order of their bearings. Working out
-the bearings, and where the order begins, is only tested.
+**The lists,** both a viewpoint's summits and a summit's viewpoints:
+- Everything in range is in exactly one of the three lists, once, and nothing out of range is.
+- Each row has the verdict of the line between its own two places, at the chosen eye height, and is
+  in that verdict's list. Its bearing and its distance are that line's too.
+- A line is in the same list, with the same verdict, whichever end it's asked from.
+- A viewpoint's three lists all run clockwise from one direction, and summits with the same bearing
+  come nearest first. No direction is farther from its nearest visible peak than that one is.
+- A summit's three lists each come nearest first.
+
+The formulas for a bearing, and for the distance that's shown, are only tested.
+
+**A verdict:**
+- A visible line has both ends on the grid, and no point of it is in a missing cell or within half a
+  cell of one.
+- A line is hidden exactly when it runs under one of its samples of the ground, short of the
+  summit's own slope. The ridge that's named is the sample that stands highest above the line, and
+  is the grid's known ground at that place.
+- Any other line is unknown if an end's height isn't known, or if it leaves the grid or passes
+  within half a cell of a missing one. Otherwise it's visible.
+
+These proofs stop at the geometry. That the samples include the highest ground is only tested. So
+are the heights of the ground between cells, of the Earth's curve, of the summit and of the line
+between its ends, and so are the width of the summit's own slope, looking up a cell, and placing the
+ends on the grid, to 1/1024 of a cell.
+
+**A profile** marks ground as in the way only if the peak is hidden, and then marks the ridge's
+column. It marks the column of a gap that the verdict names on the way. Choosing a place's column,
+and turning those marks into characters on the screen, are only tested.
+
+**A grid that's loaded** has as many heights as its header says, and each is missing or from -11,000
+to 9,000 m. That a good file is accepted and read right, and what's said of a bad one, is only
+tested.
 
 ## What's only tested
-- Whether ground is in the way, with eye height and the Earth's curve. This is compared with known
-  horizons, and with a slow model on a true sphere.
-- That a line is only unknown when a height is missing, and that no height in a gap could change a
-  visible or hidden verdict, as long as the summit's own height stays the same.
-- That the answer is the same from either end.
-- Reading the files, the screens and the drawing.
+- The geometry, against known horizons and a slow model on a true sphere. The model tries maps of
+  many shapes with cells from 2 m to 5 km, lines of up to 300 km, ends off the grid, and summits
+  whose height is listed or the grid's. It allows for the error of the curve that's described above.
+- That no height in a gap could change a visible or hidden verdict, as long as the summit's own
+  height stays the same.
+- That a profile shows its verdict, its two ends and the ground. 4,000 pictures of many sizes are
+  read back and compared with the model.
+- Reading the lists, the screens and the keys, and that the lists on the screen are never out of
+  date.
 - A map of 3,601 by 3,601 cells with 5,000 summits. It loaded in a quarter of a second and 55 MB, and
   a viewpoint took under a second.
 
@@ -87,7 +118,10 @@ the bearings, and where the order begins, is only tested.
 | ascii_grid, places | The file formats |
 | units, grid, atlas | The map, and the ground between its heights |
 | gaps, sight | One line: whether it crosses missing heights, and whether it's blocked |
+| proofs/gaps | The lemmas that show a gap to be really under its line |
 | panorama, survey | The three lists, and their order |
 | app | The state of the interface |
 | view, chart, wording | The screens and their keys |
 | main | The command line, loading and the terminal |
+
+The slow model is in src/model.tests.
