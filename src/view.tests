@@ -131,6 +131,13 @@ test "a summit that's underfoot has no direction, and keeps its listed height in
   expect screen_after([enter, enter], atlas).contains("0.00 km · eye at 102 m · top at 100 m")
 }
 
+test "a summit that's off the grid and listed at -9999 is unknown, and has no height" {
+  summits = places.read_summits("name,x,y,height\nFar Pike,1050,-9000,-9999\n")
+  screen = screen_after([enter, right, right], Atlas { ..valley(), summits })
+  expect screen.contains("Visible 0 Hidden 0 Unknown 1")
+  expect screen.contains("Far Pike 180.0° S 10.05 km ? no data at summit")
+}
+
 test "a profile says which end has no height" {
   expect screen_after([enter, right, right, enter])
     .contains("no height for the ground at the summit.")
