@@ -1,3 +1,6 @@
+import ./ascii_grid
+import ./grid { Cell }
+
 fn refusal(text: Str) -> Text {
   _ = read_summits(text) catch e { return e.message }
   "accepted"
@@ -42,4 +45,30 @@ test "a row is never read from the wrong columns" {
     == "a row has a different number of cells than the header, on line 2"
   expect refusal("name,x,y,height,{each("easting", "ele")}\nTor,1,2,3,4\n")
     == "two columns have the same name, on line 1"
+}
+
+// The height that a grid of one cell reads from this word. It's none if the grid is refused.
+fn height_in_a_grid(word: Str) -> F64? {
+  var parser = ascii_grid.Parser.new()
+  {
+    for line in ["ncols 1", "nrows 1", "xllcorner 0", "yllcorner 0", "cellsize 1", word] {
+      parser.add_line(line)
+    }
+
+    parser.finish().height(Cell { column: 0, row: 0 })
+  } catch _ {
+    none
+  }
+}
+
+fn height_in_a_list(word: Str) -> F64? {
+  read_summits("name,x,y,height\nTor,1,2,{word}\n")[0].height catch _ { none }
+}
+
+test "a number is a height in a list just when it's one in a grid" {
+  ending = each("", ".0", ".5", "e0")
+  for meters in -11_100..=9100 {
+    word = "{meters}{ending}"
+    expect height_in_a_list(word) == height_in_a_grid(word)
+  }
 }
