@@ -48,6 +48,7 @@ grid. The program can't tell if heights are in feet, or if the projection is Web
 
 - **The ground** is an Esri ASCII grid. A height is missing if it's the `NODATA_value`, -9999 or NaN.
 - **The summits** are a UTF-8 CSV file with the columns `name`, `x`, `y` and, if you like, `height`.
+  A height that's blank or -9999 is left to the grid.
 - **The viewpoints** are one with `name`, `x` and `y`.
 
 The headings `easting`, `northing`, `elevation` and `ele` work too, and other columns are ignored.

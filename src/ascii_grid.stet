@@ -1,15 +1,11 @@
 // Reads an Esri ASCII grid (.asc): a few lines such as `ncols 300`, and then the heights, row by
 // row from the north.
 import ./grid { Cell, CellSize, Extent, Grid }
-import ./units { Coordinate, Position }
+import ./units { Coordinate, Position, usual_no_data }
 
 pub data BadGrid { message: Text }
 
 type Key = ncols | nrows | xllcorner | yllcorner | xllcenter | yllcenter | cellsize | nodata_value
-
-// The format's default. It counts as missing even if the header names another value, since files
-// that were merged can have both.
-const usual_no_data = -9999.0
 
 // Takes a file a line at a time, so that a large one's text is never all in memory.
 pub type Parser { line_number: Size = 0, header: Map<Key, F64> = Map(), heights: List<F32> = [] }
@@ -119,7 +115,8 @@ fn looks_like_degrees(cell_size: F64, west: Coordinate, south: Coordinate) -> Bo
   0.0 < cell_size < 0.1 and units.meters(west).abs() <= 361.0 and units.meters(south).abs() <= 91.0
 }
 
-// A header and its cells may print the same 32-bit float with different numbers of digits.
+// The usual mark counts even if the header names another, since files that were merged can have
+// both. A header and its cells may print the same 32-bit float with different numbers of digits.
 fn is_missing(value: F64, no_data: F64) -> Bool {
   value.is_nan() or value == usual_no_data or F32(value) == F32(no_data)
 }

@@ -28,12 +28,7 @@ pub fn read_viewpoints(text: Str) -> List<Viewpoint> {
 pub fn read_summits(text: Str) -> List<Summit> {
   read_rows(text, reader => {
     (name, position) = read_place(reader)
-    height = reader.decode<HeightRow>(row_options).height
-    if height is some(listed) and not units.is_height_on_earth(listed) {
-      fail bad_row(reader, "{listed} m isn't a height on Earth")
-    }
-
-    Summit { name, position, height }
+    Summit { name, position, height: read_height(reader) }
   })
 }
 
@@ -80,6 +75,16 @@ fn read_place(reader: csv.Reader) -> (Text, Position) {
   x = units.coordinate(row.x) else fail bad_row(reader, "x is too large to be in meters")
   y = units.coordinate(row.y) else fail bad_row(reader, "y is too large to be in meters")
   (name, Position { x, y })
+}
+
+fn read_height(reader: csv.Reader) -> F64? {
+  height = try reader.decode<HeightRow>(row_options).height
+  if height == units.usual_no_data { return none }
+  if not units.is_height_on_earth(height) {
+    fail bad_row(reader, "{height} m isn't a height on Earth")
+  }
+
+  height
 }
 
 fn bad_row(reader: csv.Reader, problem: Str) -> BadList {

@@ -19,6 +19,9 @@ pub fn meters(millimeters: Int) -> F64 { F64(millimeters) / 1000.0 }
 // missing data, and taking it for a pit would let sight lines through.
 pub fn is_height_on_earth(height: F64) -> Bool { -11_000.0 <= height <= 9000.0 }
 
+// What GIS tools write for a height that they don't have, in a grid or in a list.
+pub const usual_no_data = -9999.0
+
 // In meters, on the map.
 pub fn distance(from: Position, to: Position) -> F64 {
   meters(to.x - from.x).hypot(meters(to.y - from.y))
