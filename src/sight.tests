@@ -59,6 +59,13 @@ test "a summit that's listed a little behind its top isn't hidden by itself" {
   expect line(grid, at(5.0, 5.0), at(46.0, 5.0), 2.0).verdict(grid) is :hidden(_)
 }
 
+test "a summit that's listed a little short of its top is seen up an open slope" {
+  // The top is at 615 m, and the cell before it ends at 600 m.
+  grid = grid_by(22, 1, 30.0, (column, _) => F64(300 - 15 * (column - 20).abs()))
+  (x, listed) = (each(585.0, 599.0, 601.0), each(none, some(280.0)))
+  expect line(grid, at(15.0, 15.0), at(x, 15.0), 1.7, listed).verdict(grid) is :visible
+}
+
 test "a summit can be seen from its own top" {
   expect look_along([70.0], eye: each(0.0, 2.0)) is :visible
 }
