@@ -43,6 +43,12 @@ pub fn Line.new(grid: Grid, viewpoint: Viewpoint, summit: Summit, eye_height: Ey
 
   claim (result.top is none) == (summit.height is none and grid.height(result.to.cell()) is none)
 
+  // The line doesn't end underground.
+  claim if grid.height(result.to.cell()) is not none
+      and grid.ground(result.to.in_cells()) is some(ground) {
+    result.top is some(top) and not (top < ground)
+  }
+
   from = grid.spot(viewpoint.position)
   length = units.distance(viewpoint.position, summit.position)
   Line {
