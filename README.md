@@ -58,7 +58,8 @@ The headings `easting`, `northing`, `elevation` and `ele` work too, and other co
   Refraction is left out.
 - The curve is the usual parabola. For a line of up to 100 km, between ends from 0 to 4,000 m high,
   that's within 1 m of a true sphere. It's less exact for longer lines, and for higher ends.
-- The line runs from the eye to the summit's listed height or its cell's, whichever is higher.
+- The line runs from the eye to the summit's top. That's its listed height, its cell's or the
+  ground's at that spot, whichever is highest.
 - The summit is **hidden** if known ground stands above the line. Ground within one cell's width of
   the summit is its own slope, and doesn't count.
 - Otherwise it's **unknown** if the line leaves the grid or passes within half a cell of a missing

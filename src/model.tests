@@ -80,7 +80,7 @@ pub fn Scene.ground(self, point: (F64, F64)) -> F64? {
 pub fn Scene.eye(self) -> F64? { (try @ground(@from)) + @eye_height }
 
 pub fn Scene.top(self) -> F64? {
-  [@listed, @cell_height(@to)].filter_map(height => height).max_by(height => height)
+  [@listed, @cell_height(@to), @ground(@to)].filter_map(height => height).max_by(height => height)
 }
 
 // How high a straight line from `eye` to `top` is above the sea, this share of the way along.

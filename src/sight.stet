@@ -61,10 +61,12 @@ pub fn Line.new(grid: Grid, viewpoint: Viewpoint, summit: Summit, eye_height: Ey
   }
 }
 
-// A grid tends to blunt a sharp peak, and a listed height that's below the grid's would bury it,
-// so this takes the higher of the two.
+// A grid tends to blunt a sharp peak, and a height that's below the grid's would bury it, so this
+// takes the highest that's known. Beside a higher cell, the ground is above the summit's own cell.
 pub fn top_of(grid: Grid, summit: Summit) -> F64? {
-  ground = grid.height(grid.spot(summit.position).cell()) else return summit.height
+  spot = grid.spot(summit.position)
+  cell = grid.height(spot.cell()) else return summit.height
+  ground = max(cell, grid.ground(spot.in_cells()) else cell)
   max(ground, summit.height else ground)
 }
 
