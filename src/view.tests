@@ -1,7 +1,7 @@
 // A Session runs the view with no terminal.
 import extra/tui { Frame }
-import ./fixtures { at, valley }
-import ./places { Summit }
+import ./fixtures { at, strip, valley }
+import ./places { Summit, Viewpoint }
 
 const up = "\x1b[A"
 const down = "\x1b[B"
@@ -67,6 +67,17 @@ test "opening a hidden peak draws the ridge that hides it" {
   expect screen.contains("Bench → Shy Tor (1 of 1 hidden)")
   expect screen.contains("Hidden. Ground at 0.40 km, 300 m high, stands 88.0 m above the line.")
   expect screen.count("▼") == 2  // One is in the legend.
+}
+
+test "a profile says so if the line runs through the summit's own slope" {
+  atlas = Atlas {
+    grid: strip(1000.0, [0.0, 500.0, 0.0]),
+    summits: [Summit { name: "Tor", position: at(2000.0, 500.0) }],
+    viewpoints: [Viewpoint { name: "Bench", position: at(1000.0, 500.0) }],
+  }
+
+  expect screen_after([enter, enter], atlas)
+    .contains("Visible, but the summit's own slope stands 249.2 m above the line.")
 }
 
 test "opening an unknown peak shows where the heights are missing" {
