@@ -1,13 +1,14 @@
 // A slow model of a sight line, which shares nothing with the code. It puts the ground on a true
 // sphere, and walks the line in small steps.
 import random
+import ./atlas { Atlas }
 import ./fixtures { at, missing }
 import ./grid { Grid }
 import ./places { Summit, Viewpoint }
 import ./sight { Line }
 import ./units { Position }
 
-pub const radius = 6_371_000.0
+const radius = 6_371_000.0
 
 // A map with one line on it. The ends are in cells, east and north of the map's corner.
 pub data Scene {
@@ -29,10 +30,16 @@ pub fn Scene.grid(self) -> Grid {
   Grid.new(@columns, @rows, @cell_size, at(@corner.0, @corner.1), from_north)
 }
 
-pub fn Scene.line(self, grid: Grid) -> Line {
-  viewpoint = Viewpoint { name: "Bench", position: @position(@from) }
-  summit = Summit { name: "Tor", position: @position(@to), height: @listed }
-  Line.new(grid, viewpoint, summit, @eye_height)
+pub fn Scene.atlas(self) -> Atlas {
+  Atlas { grid: @grid(), summits: [@summit()], viewpoints: [@viewpoint()] }
+}
+
+pub fn Scene.line(self, grid: Grid) -> Line { Line.new(grid, @viewpoint(), @summit(), @eye_height) }
+
+fn Scene.viewpoint(self) -> Viewpoint { Viewpoint { name: "Bench", position: @position(@from) } }
+
+fn Scene.summit(self) -> Summit {
+  Summit { name: "Tor", position: @position(@to), height: @listed }
 }
 
 fn Scene.position(self, point: (F64, F64)) -> Position {
@@ -88,6 +95,14 @@ pub fn Scene.chord(self, eye: F64, top: F64, share: F64) -> F64 {
   (near, far, angle) = (radius + eye, radius + top, @length() / radius)
   near * far * angle.sin() / (near * (angle * share).sin() + far * (angle * (1.0 - share)).sin())
     - radius
+}
+
+// How far the parabola that stands for the Earth's curve may be from a sphere, in meters. These are
+// the next terms of the series: for ends at different heights, for a line that's above the sea, and
+// for a wide arc.
+pub fn curve_error(length: F64, eye: F64, top: F64) -> F64 {
+  bulge = length * length / (8.0 * radius)
+  0.001 + ((top - eye).powi(2) / 4.0 + bulge * (max(eye.abs(), top.abs()) + bulge)) / radius
 }
 
 // The places where a walk of so many steps looks at the ground, in order.

@@ -158,14 +158,6 @@ test "verdicts agree with a slow walk over a sphere" {
   expect seen.size == 2 and seen.all((_, count) => count > 150)
 }
 
-// How far the parabola that stands for the Earth's curve may be from a sphere, in meters. These are
-// the next terms of the series: for ends at different heights, for a line that's above the sea, and
-// for a wide arc.
-fn curve_error(length: F64, eye: F64, top: F64) -> F64 {
-  bulge = length * length / (8.0 * model.radius)
-  0.001 + ((top - eye).powi(2) / 4.0 + bulge * (max(eye.abs(), top.abs()) + bulge)) / model.radius
-}
-
 // Checks all that a verdict says against the model, and returns it.
 fn checked_verdict(scene: Scene) -> Verdict {
   grid = scene.grid()
@@ -176,7 +168,7 @@ fn checked_verdict(scene: Scene) -> Verdict {
   }
 
   (rise, has_gap) = scene.walk(eye, top, 600)
-  error = curve_error(scene.length(), eye, top)
+  error = model.curve_error(scene.length(), eye, top)
   match verdict {
     :visible => expect rise < error and not has_gap
     :hidden(ridge) => {
