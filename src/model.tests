@@ -1,7 +1,6 @@
 // A slow model of a sight line, which shares nothing with the code. It puts the ground on a true
 // sphere, and walks the line in small steps.
 import random
-import ./atlas { Atlas }
 import ./fixtures { at, missing }
 import ./grid { Grid }
 import ./places { Summit, Viewpoint }
@@ -30,16 +29,10 @@ pub fn Scene.grid(self) -> Grid {
   Grid.new(@columns, @rows, @cell_size, at(@corner.0, @corner.1), from_north)
 }
 
-pub fn Scene.atlas(self) -> Atlas {
-  Atlas { grid: @grid(), summits: [@summit()], viewpoints: [@viewpoint()] }
-}
-
-pub fn Scene.line(self, grid: Grid) -> Line { Line.new(grid, @viewpoint(), @summit(), @eye_height) }
-
-fn Scene.viewpoint(self) -> Viewpoint { Viewpoint { name: "Bench", position: @position(@from) } }
-
-fn Scene.summit(self) -> Summit {
-  Summit { name: "Tor", position: @position(@to), height: @listed }
+pub fn Scene.line(self, grid: Grid) -> Line {
+  viewpoint = Viewpoint { name: "Bench", position: @position(@from) }
+  summit = Summit { name: "Tor", position: @position(@to), height: @listed }
+  Line.new(grid, viewpoint, summit, @eye_height)
 }
 
 fn Scene.position(self, point: (F64, F64)) -> Position {

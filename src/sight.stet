@@ -130,6 +130,18 @@ pub fn Line.ridge_at(self, sample: Sample) -> Ridge? {
   }
 }
 
+// In meters. Rounding can put a line that ends on the ground a hair below it.
+const negligible_rise = 1e-6
+
+// How far the summit's own slope stands above the line, if it does.
+pub fn Line.own_slope_rise(self, grid: Grid) -> F64? {
+  @samples(grid)
+    .filter(sample => sample.along > @own_slope)
+    .filter_map(sample => @rise(sample))
+    .filter(rise => rise > negligible_rise)
+    .max_by(rise => rise)
+}
+
 fn Line.rise(self, sample: Sample) -> F64? {
   (try sample.ground) + @bulge(sample.along) - (try @height(sample.along))
 }

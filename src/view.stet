@@ -186,7 +186,7 @@ fn profile(atlas: Atlas, settings: Settings, edit results: Results) {
   ends = "{atlas.viewpoints[seen.viewpoint].name} → {atlas.summits[seen.summit].name}"
   place = "{results.row + 1} of {results.list(results.group).size} {results.group.name}"
   ui.panel("{ends} ({place})", height: :fill, padding: (1, 0), () => {
-    ui.text(wording.explanation(seen.verdict, seen.distance), style: verdict_style(seen.verdict))
+    ui.text(wording.explanation(atlas.grid, line, seen.verdict), style: verdict_style(seen.verdict))
     ui.text(profile_facts(seen, line), style: muted)
     ui.canvas((edit frame) => chart.draw(edit frame, atlas.grid, line, seen.verdict))
     legend(line)

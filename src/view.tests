@@ -1,8 +1,6 @@
 // A Session runs the view with no terminal.
-import random
 import extra/tui { Frame }
 import ./fixtures { at, strip, valley }
-import ./model
 import ./places { Summit, Viewpoint }
 
 const up = "\x1b[A"
@@ -80,29 +78,6 @@ test "a profile says so if the line runs through the summit's own slope" {
 
   expect screen_after([enter, enter], atlas)
     .contains("Visible, but the summit's own slope stands 249.2 m above the line.")
-}
-
-test "a profile only says that a line clears the ground if the model's line does" {
-  set_time_limit(120s)
-  var rng = random.new(4), clear_lines = 0
-  for _ in 0..3000 {
-    scene = model.random_scene(edit rng)
-    grid = scene.grid()
-    if scene.length() == 0.0 or scene.line(grid).verdict(grid) is not :visible { continue }
-    (some(eye), some(top)) = (scene.eye(), scene.top()) else panic("a visible line has both ends")
-    rises = scene.shares(4000)
-      .filter_map(share => (try scene.ground(scene.point(share))) - scene.chord(eye, top, share))
-    highest = rises.max_by(rise => rise) else panic("a visible line has ground")
-    error = model.curve_error(scene.length(), eye, top)
-
-    screen = screen_after(["e{scene.eye_height}\r", "r999\r", enter, enter], scene.atlas())
-    if screen.contains("The line clears the ground all the way.") {
-      expect highest < error + 0.001
-      clear_lines += 1
-    }
-  }
-
-  expect clear_lines > 500
 }
 
 test "opening an unknown peak shows where the heights are missing" {

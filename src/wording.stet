@@ -1,6 +1,7 @@
 // How numbers and verdicts are written on the screen.
+import ./grid { Grid }
 import ./panorama { Bearing }
-import ./sight { Verdict }
+import ./sight { Line, Verdict }
 import ./survey { Settings }
 
 const compass_points = [
@@ -41,20 +42,25 @@ pub fn reason(verdict: Verdict, length: F64) -> Text {
   }
 }
 
-// A sentence for a profile, about a line of this length.
-pub fn explanation(verdict: Verdict, length: F64) -> Text {
+// A sentence for a profile.
+pub fn explanation(grid: Grid, line: Line, verdict: Verdict) -> Text {
   match verdict {
-    :visible => "Visible. The line clears the ground all the way."
-    :hidden(ridge) => {
-      rise = if ridge.rise < 0.1 { "just" } else { "{ridge.rise.to_fixed(1)} m" }
-      "Hidden. Ground at {distance(ridge.along * length)}, {height(ridge.ground)} high, "
-        + "stands {rise} above the line."
+    :visible => match line.own_slope_rise(grid) {
+      some(rise) => "Visible, but the summit's own slope {stands_above(rise)}."
+      none => "Visible. The line clears the ground all the way."
     }
+    :hidden(ridge) =>
+      "Hidden. Ground at {distance(ridge.along * line.length)}, {height(ridge.ground)} high, "
+        + "{stands_above(ridge.rise)}."
     :unknown(:at_viewpoint) => "Unknown. The grid has no height for the ground at the viewpoint."
     :unknown(:at_summit) => "Unknown. The grid has no height for the ground at the summit."
     :unknown(:on_the_way(along)) =>
-      "Unknown. The line crosses missing heights near {distance(along * length)}."
+      "Unknown. The line crosses missing heights near {distance(along * line.length)}."
   }
+}
+
+fn stands_above(rise: F64) -> Text {
+  "stands {if rise < 0.1 { "just" } else { "{rise.to_fixed(1)} m" }} above the line"
 }
 
 expect bearing(359_960_000) == "0.0° N  "
