@@ -25,6 +25,11 @@ test "a viewpoint's height column is ignored" {
     == [Viewpoint { name: "Bench", position: Position { x: 1000, y: 2000 } }]
 }
 
+test "a viewpoint may have both an elevation and a height, as a tower does" {
+  expect read_viewpoints("name,x,y,ele,height\nTower,1,2,870,25\n")
+    == [Viewpoint { name: "Tower", position: Position { x: 1000, y: 2000 } }]
+}
+
 test "a list may be empty, but needs its headings" {
   expect read_summits("name,x,y\n").is_empty()
   expect refusal("") == "the first line has no column called name"
