@@ -30,6 +30,34 @@ test "a viewpoint may have both an elevation and a height, as a tower does" {
     == [Viewpoint { name: "Tower", position: Position { x: 1000, y: 2000 } }]
 }
 
+// Puts each extra column into a list's heading and rows, at a position that it chooses.
+fn with_columns(rows: [[Str]], extras: [(u8, u8)], headings: [Str]) -> Text {
+  var table_rows = rows.map(row => copy row)
+  for (position, heading) in extras {
+    for i, edit row in table_rows {
+      row.insert(
+        position % (row.size + 1),
+        if i == 0 { headings[heading % headings.size] } else { "7" },
+      )
+    }
+  }
+
+  table_rows.map(row => row.join(",")).join("\n")
+}
+
+test "columns that aren't read make no difference" (extras: List<(u8, u8)>) {
+  others: List<Str> = ["note", " Note", "", "1", "\"two\nlines\""]
+  summits = with_columns([["name", "x", "y", "ele"], ["Tor", "1", "2", "3"]], extras, others)
+  expect read_summits(summits) == read_summits("name,x,y,ele\nTor,1,2,3")
+  viewpoints =
+    with_columns([["name", "x", "y"], ["Bench", "1", "2"]], extras, others + ["ele", "height"])
+  expect read_viewpoints(viewpoints) == read_viewpoints("name,x,y\nBench,1,2")
+
+  // A mistake is still reported on its own line.
+  damaged = with_columns([["name", "x", "y"], [" ", "1", "2"]], extras, others)
+  expect refusal(damaged) == "line {damaged.lines().size}: the name is blank"
+}
+
 test "a list may be empty, but needs its headings" {
   expect read_summits("name,x,y\n").is_empty()
   expect refusal("") == "the first line has no column called name"
