@@ -16,17 +16,18 @@ PlaceRow is csv.Csv
 data HeightRow { height: F64? }
 HeightRow is csv.Csv
 
+const place_columns = ["name", "x", "y"]
 const row_options = csv.RecordOptions { allow_missing: ["height"], trim_cells: true }
 
 pub fn read_viewpoints(text: Str) -> List<Viewpoint> {
-  read_rows(text, reader => {
+  read_rows(text, [], reader => {
     (name, position) = read_place(reader)
     Viewpoint { name, position }
   })
 }
 
 pub fn read_summits(text: Str) -> List<Summit> {
-  read_rows(text, reader => {
+  read_rows(text, ["height"], reader => {
     (name, position) = read_place(reader)
     Summit { name, position, height: read_height(reader) }
   })
@@ -34,13 +35,15 @@ pub fn read_summits(text: Str) -> List<Summit> {
 
 fn read_rows<T: Owned>(
   text: Str,
+  optional_columns: [Str],
   read_row: fn(csv.Reader) -> T fails BadList | csv.RecordError,
 ) -> List<T> {
   var rows = List<T>()
   {
-    var reader = csv.named_reader(text, csv.guess_separator(text))
-    reader.rename_columns(heading => column_name(heading))
-    for column in ["name", "x", "y"] {
+    separator = csv.guess_separator(text)
+    renamed = rename_headings(text, separator, place_columns + optional_columns)
+    var reader = csv.named_reader(renamed, separator)
+    for column in place_columns {
       if not reader.names.any(name => name == column) {
         fail BadList { message: "the first line has no column called {column}" }
       }
@@ -56,6 +59,22 @@ fn read_rows<T: Owned>(
   }
 
   rows
+}
+
+// A reader refuses any two columns with one name, so those that aren't `wanted` are numbered. They
+// keep their words, since a line break in one counts toward the line numbers.
+fn rename_headings(text: Str, separator: csv.Separator, wanted: [Str]) -> Text {
+  var header = csv.reader(text, separator), changes = List<csv.Change>()
+  _ = header.next()
+  for column, heading in header.row {
+    name = column_name(heading)
+    renamed = if wanted.has(name) { name } else { "{column} {heading}" }
+    changes.push(:set(header.row_number, column, renamed))
+  }
+
+  csv.with_changes(text, csv.Writer.for_programs(separator), changes) catch csv.MissingRow(_) {
+    panic("the header was just read")
+  }
 }
 
 fn column_name(heading: Str) -> Text {
