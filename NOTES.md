@@ -3,6 +3,18 @@
 ## Open questions about the spec
 - **Which files does she have?** SPEC.md names no format. The program reads an Esri ASCII grid and
   two CSV lists, all in one projected coordinate system, in meters.
+- **Should ground within one cell of a summit be able to hide it?** It can't, since a listed
+  position is seldom just where the grid is highest. But on a coarse grid that may be a real hill,
+  and nothing hides a summit from a viewpoint that's within a cell of it. Such a summit is in the
+  visible list with no mark, and only its profile says how far that ground stands above the line.
+  It could be marked in the list, or called unknown.
+- **Do her files mark a missing height in some other way?** In a list, only a blank or -9999 is
+  missing. A 0 or a -999 is a real height, which can make a summit that's off the grid hidden in
+  place of unknown. In a grid, they're real heights unless they're the `NODATA_value`.
+- **Should a list with no height column bring a warning?** It doesn't. So a column that's headed
+  `z` or `Height (m)` is ignored, and the grid's heights are used, which are often lower.
+- **Does she have lists with decimal commas?** They're refused. So is a number such as 914.400 in a
+  list with semicolons, since its point may mark thousands.
 - **Should the air's bending of light count?** SPEC.md names only eye height and the curve of the
   Earth, so it doesn't. Ordinary refraction would lift a summit by about 1 m at 10 km and 25 m at
   50 km, so a far summit that's only just hidden may be seen on some days.
@@ -10,7 +22,8 @@
   are usually larger. It's a little too kind to a steep line: a summit 4,000 m above the eye and
   100 km away may be called visible with ground 0.8 m in the way.
 - **What is a line that crosses missing heights and is also blocked by known ground?** SPEC.md only
-  rules out visible. It's called hidden, since no missing height could bring the summit into view.
+  rules out visible. It's called hidden, since no missing height on the way could bring the summit
+  into view. A gap at the summit itself may conceal a higher top than the one that's used.
 - **Where does a full circle's "left to right" begin?** In the middle of the widest stretch of
   horizon that has no visible peak, so that a view to the north isn't cut in two.
 - **How far is "in range"?** 100 km unless she chooses otherwise.
@@ -18,8 +31,9 @@
 ## Rules that must always hold
 1. A sight line that crosses missing heights is never called visible.
 2. Every summit in range is in exactly one of the visible, hidden and unknown lists.
-3. A peak is never called visible when ground stands in the way, allowing for my eye height and the
-   curve of the Earth, and never called hidden unless there's known ground to show for it.
+3. A peak is never called visible when ground other than its own slope stands in the way, allowing
+   for my eye height and the curve of the Earth, and never called hidden unless there's known
+   ground to show for it.
 4. Visible peaks are listed from left to right.
 5. I get the same answer whether I ask from the viewpoint or from the summit.
 6. A file that doesn't make sense, such as a grid with too few, too many or impossible heights, is
@@ -40,6 +54,9 @@
 - A list shows a summit's listed height, even where the grid's higher one was used for the line.
 - Two places may have the same name, and both are listed. A blank name is refused.
 - A viewpoint stands on the grid's ground, so a height column in that list is ignored.
+- A list with two columns for one thing, such as a summit's `ele` and `height`, is refused. So is a
+  row of empty cells.
+- A grid needn't end with a line break, so one that's cut short within its last height is accepted.
 - Heights have to be from -11,000 to 9,000 m, coordinates within 100,000 km of the origin, and cells
   square and at least 1 cm wide. Eye height is from 0 to 10,000 m, and range from 1 m to 20,000 km.
 - A grid whose cells are under 0.1 and whose corner could be a longitude and a latitude is taken to

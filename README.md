@@ -88,11 +88,13 @@ The formulas for a bearing, and for the distance that's shown, are only tested.
   is the grid's known ground at that place.
 - Any other line is unknown if an end's height isn't known, or if it leaves the grid or passes
   within half a cell of a missing one. Otherwise it's visible.
+- A line doesn't end underground, if the grid has the summit's cell and the ground at that spot.
 
-These proofs stop at the geometry. That the samples include the highest ground is only tested. So
-are the heights of the ground between cells, of the Earth's curve, of the summit and of the line
-between its ends, and so are the width of the summit's own slope, looking up a cell, and placing the
-ends on the grid, to 1/1024 of a cell.
+These proofs stop at the geometry, which is only tested:
+- that the samples include the highest ground
+- the heights of the ground between cells, of the Earth's curve and of the line between its ends
+- which height is taken for the summit's top, and the width of its own slope
+- looking up a cell, and placing the ends on the grid, to 1/1024 of a cell
 
 **A profile** marks ground as in the way only if the peak is hidden, and then marks the ridge's
 column. It marks the column of a gap that the verdict names on the way. Choosing a place's column,
@@ -110,6 +112,7 @@ tested.
   height stays the same.
 - That a profile shows its verdict, its two ends and the ground. 4,000 pictures of many sizes are
   read back and compared with the model.
+- What a profile says of the summit's own slope, against the same model.
 - Reading the lists, the screens and the keys, and that the lists on the screen are never out of
   date.
 - A map of 3,601 by 3,601 cells with 5,000 summits. It loaded in a quarter of a second and 55 MB, and
