@@ -1,32 +1,6 @@
-// A Session runs the view with no terminal.
-import extra/tui { Frame }
 import ./fixtures { at, strip, valley }
 import ./places { Summit, Viewpoint }
-
-const up = "\x1b[A"
-const down = "\x1b[B"
-const right = "\x1b[C"
-const enter = "\r"
-const escape = "\x1b"
-
-fn render(edit session: ui.Session, edit app: App) -> Frame {
-  session.render((edit provider) => with ui.View = edit provider { show(edit app) })
-}
-
-fn frame_after(keys: [Str], atlas: Atlas = valley()) -> Frame {
-  var app = App.new(atlas, Settings {}), session = ui.Session.new((80, 24))
-  for key in keys {
-    session.send_keys(key)
-    _ = render(edit session, edit app)
-  }
-
-  render(edit session, edit app)
-}
-
-// The screen's words, without its borders and padding.
-fn screen_after(keys: [Str], atlas: Atlas = valley()) -> Text {
-  frame_after(keys, atlas).text().replace("│", " ").words().map(word => copy word).join(" ")
-}
+import ./screens { down, enter, escape, frame_after, render, right, screen_after, up }
 
 test "the viewpoints are listed with the ground under them" {
   expect screen_after([])

@@ -1,0 +1,33 @@
+// Types into the view and reads the screen back. A Session runs it with no terminal.
+import extra/term_ui as ui
+import extra/tui { Frame }
+import ./app { App }
+import ./atlas { Atlas }
+import ./fixtures { valley }
+import ./survey { Settings }
+import ./view
+
+pub const up = "\x1b[A"
+pub const down = "\x1b[B"
+pub const right = "\x1b[C"
+pub const enter = "\r"
+pub const escape = "\x1b"
+
+pub fn render(edit session: ui.Session, edit app: App) -> Frame {
+  session.render((edit provider) => with ui.View = edit provider { view.show(edit app) })
+}
+
+pub fn frame_after(keys: [Str], atlas: Atlas = valley(), size: (Int, Int) = (80, 24)) -> Frame {
+  var app = App.new(atlas, Settings {}), session = ui.Session.new(size)
+  for key in keys {
+    session.send_keys(key)
+    _ = render(edit session, edit app)
+  }
+
+  render(edit session, edit app)
+}
+
+// The screen's words, without its borders and padding.
+pub fn screen_after(keys: [Str], atlas: Atlas = valley()) -> Text {
+  frame_after(keys, atlas).text().replace("│", " ").words().map(word => copy word).join(" ")
+}
