@@ -2,6 +2,7 @@
 import sockets { FakeSignals }
 import system { FakeDisk, FakeEnv, FakeLog, FakeStdin, FakeStdout }
 import unix { FakeTerminal }
+import ./screens { enter, right, screen_after }
 
 fn disk_with_map() -> FakeDisk {
   var disk = FakeDisk.new()
@@ -79,4 +80,35 @@ test "Esc and a key that's typed right after it are two keys" {
   Stdin.after(1s, "\r\x1bq")
   Stdin.after(2s, "\x03")
   expect main() == 0
+}
+
+// Loads this file of summits with a row of five 1,000 m cells, as main would.
+fn load_with_summits(text: Str) -> Atlas {
+  Fs.files["summits.csv"] = copy text.bytes
+  Fs.files["viewpoints.csv"] = copy "name,x,y\nBench,500,500\nBend,2900,500\n".bytes
+  Fs.files["ground.asc"] =
+    copy "ncols 5\nnrows 1\nxllcorner 0\nyllcorner 0\ncellsize 1000\n0 0 0 300 100\n".bytes
+  load(cli.read<Options>("peaks"))
+}
+
+const height_notice = "Summit heights come from the grid: the list has no column called height."
+
+test "summits with no height column are judged by the grid, and both tabs say so" {
+  atlas =
+    load_with_summits(each("name,x,y,Height (m)\nTor,4500,500,500\n", "name,x,y\nTor,4500,500\n"))
+  expect screen_after([enter, right], atlas).contains("Tor 90.0° E 4.00 km 100 m ground at 3.00 km")
+  expect screen_after([], atlas).contains(height_notice)
+  expect screen_after([right], atlas).contains(height_notice)
+}
+
+test "a height column brings no notice" {
+  atlas = load_with_summits("name,x,y,{each("height", "Ele")}\nTor,4500,500,500\n")
+  expect not screen_after([each("", right)], atlas).contains("Summit heights")
+  expect screen_after([enter], atlas).contains("Tor 90.0° E 4.00 km 500 m +7.08° ╰")
+}
+
+test "a height column that's blank brings no notice" {
+  atlas = load_with_summits("name,x,y,height\nTor,4500,500,\n")
+  expect not screen_after([each("", right)], atlas).contains("Summit heights")
+  expect screen_after([enter], atlas).contains("Visible 0 Hidden 1 Unknown 0")
 }
