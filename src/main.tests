@@ -2,7 +2,7 @@
 import sockets { FakeSignals }
 import system { FakeDisk, FakeEnv, FakeLog, FakeStdin, FakeStdout }
 import unix { FakeTerminal }
-import ./screens { enter, right, screen_after }
+import ./screens { enter, escape, frame_after, right, screen_after }
 
 fn disk_with_map() -> FakeDisk {
   var disk = FakeDisk.new()
@@ -111,4 +111,24 @@ test "a height column that's blank brings no notice" {
   atlas = load_with_summits("name,x,y,height\nTor,4500,500,\n")
   expect not screen_after([each("", right)], atlas).contains("Summit heights")
   expect screen_after([enter], atlas).contains("Visible 0 Hidden 1 Unknown 0")
+}
+
+// Whether the heading is read is found out from what its column does to a summit's height.
+test "I'm told just when a column's heights aren't used, however many summits there are" (
+  count: u8,
+  extra_columns: u8,
+  extra_rows: u8,
+) {
+  heading = each("height", " ELEVATION ", "\"Ele\"", "Height (m)", "heights", "z", "Höhe", "")
+  separator = each(",", ";")
+  header = "{["name", heading, "x", "y"].join(separator)}\n"
+  row = "{["Tor", "777", "4500", "500"].join(separator)}\n"
+  is_used = screen_after([right], load_with_summits(header + row)).contains("Tor 4500 500 777 m")
+
+  atlas = load_with_summits(header + row.repeat(count % 40))
+  size = (80 + extra_columns % 40, 4 + extra_rows % 40)
+  tabs: List<List<Str>> = [[], [right], [enter, escape], [right, "\x1b[F"]]
+  for keys in tabs {
+    expect frame_after(keys, atlas, size).text().contains(height_notice) == not is_used
+  }
 }
