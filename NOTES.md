@@ -11,8 +11,6 @@
 - **Do her files mark a missing height in some other way?** In a list, only a blank or -9999 is
   missing. A 0 or a -999 is a real height, which can make a summit that's off the grid hidden in
   place of unknown. In a grid, they're real heights unless they're the `NODATA_value`.
-- **Should a list with no height column bring a warning?** It doesn't. So a column that's headed
-  `z` or `Height (m)` is ignored, and the grid's heights are used, which are often lower.
 - **Does she have lists with decimal commas?** They're refused. So is a number such as 914.400 in a
   list with semicolons, since its point may mark thousands.
 - **Should the air's bending of light count?** SPEC.md names only eye height and the curve of the
@@ -38,6 +36,7 @@
 5. I get the same answer whether I ask from the viewpoint or from the summit.
 6. A file that doesn't make sense, such as a grid with too few, too many or impossible heights, is
    refused, and I'm told what's wrong with it.
+7. I'm always told when my summits' file has no height column that's read.
 
 ## Other rules
 - Ground that only grazes the line doesn't hide a summit.
@@ -54,6 +53,8 @@
 - A list shows a summit's listed height, even where the grid's higher one was used for the line.
 - Two places may have the same name, and both are listed. A blank name is refused.
 - A viewpoint stands on the grid's ground, so a height column in that list is ignored.
+- Headings aren't guessed at, so a column that's headed `z` or `Height (m)` isn't a height column.
+  One that's headed `height` is, even if it's blank or the list is empty.
 - A list with two columns for one thing, such as a summit's `ele` and `height`, is refused. So is a
   row of empty cells.
 - A grid needn't end with a line break, so one that's cut short within its last height is accepted.

@@ -48,7 +48,8 @@ grid. The program can't tell if heights are in feet, or if the projection is Web
 
 - **The ground** is an Esri ASCII grid. A height is missing if it's the `NODATA_value`, -9999 or NaN.
 - **The summits** are a UTF-8 CSV file with the columns `name`, `x`, `y` and, if you like, `height`.
-  A height that's blank or -9999 is left to the grid.
+  A height that's blank or -9999 is left to the grid. If there's no height column, they all are, and
+  the screen for choosing a place says so.
 - **The viewpoints** are one with `name`, `x` and `y`.
 
 The headings `easting`, `northing`, `elevation` and `ele` work too, and other columns are ignored.

@@ -52,5 +52,6 @@ pub fn valley() -> Atlas {
       Viewpoint { name: "Cairn", position: at(1750.0, 1050.0) },
       Viewpoint { name: "Car park", position: at(-500.0, 50.0) },
     ],
+    has_height_column: true,
   }
 }

@@ -11,7 +11,7 @@ import ./app { App }
 import ./ascii_grid
 import ./atlas { Atlas }
 import ./grid { Grid }
-import ./places
+import ./places { SummitList }
 import ./sight { EyeHeight }
 import ./survey { Range, Settings }
 import ./view
@@ -41,7 +41,7 @@ fn damaged(file: cli.File, problem: Str) -> LoadFailure {
   LoadFailure { message: "{file}: {system.unquoted_line(problem)}" }
 }
 
-fn load_list<T: Owned>(file: cli.File, parse: fn(Str) -> List<T> fails places.BadList) -> List<T> {
+fn load_list<T: Owned>(file: cli.File, parse: fn(Str) -> T fails places.BadList) -> T {
   text = io.read_text(file.path()) catch e { fail LoadFailure { message: "{e}" } }
   parse(text) catch e { fail damaged(file, e.message) }
 }
@@ -61,9 +61,10 @@ fn load_grid(file: cli.File) -> Grid {
 
 // The lists come first, so that a mistake in one is reported without the wait for a large grid.
 fn load(options: Options) -> Atlas {
-  summits = load_list(options.summits, text => places.read_summits(text))
+  SummitList { summits, has_height_column } =
+    load_list(options.summits, text => places.read_summits(text))
   viewpoints = load_list(options.viewpoints, text => places.read_viewpoints(text))
-  Atlas { grid: load_grid(options.grid), summits, viewpoints }
+  Atlas { grid: load_grid(options.grid), summits, viewpoints, has_height_column }
 }
 
 // Takes over the terminal, runs the view until it ends, and then puts the terminal back.

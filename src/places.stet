@@ -8,6 +8,8 @@ pub data Viewpoint { name: Text, position: Position }
 // `height` is in meters, and is none if the list leaves it to the grid.
 pub data Summit { name: Text, position: Position, height: F64? = none }
 
+pub data SummitList { summits: List<Summit>, has_height_column: Bool }
+
 pub data BadList { message: Text }
 
 data PlaceRow { name: Text, x: F64, y: F64 }
@@ -20,25 +22,29 @@ const place_columns = ["name", "x", "y"]
 const row_options = csv.RecordOptions { allow_missing: ["height"], trim_cells: true }
 
 pub fn read_viewpoints(text: Str) -> List<Viewpoint> {
-  read_rows(text, [], reader => {
+  (viewpoints, _) = read_rows(text, [], reader => {
     (name, position) = read_place(reader)
     Viewpoint { name, position }
   })
+
+  viewpoints
 }
 
-pub fn read_summits(text: Str) -> List<Summit> {
-  read_rows(text, ["height"], reader => {
+pub fn read_summits(text: Str) -> SummitList {
+  (summits, columns) = read_rows(text, ["height"], reader => {
     (name, position) = read_place(reader)
     Summit { name, position, height: read_height(reader) }
   })
+
+  SummitList { summits, has_height_column: columns.has("height") }
 }
 
+// Returns the rows, and the names that the columns were read by.
 fn read_rows<T: Owned>(
   text: Str,
   optional_columns: [Str],
   read_row: fn(csv.Reader) -> T fails BadList | csv.RecordError,
-) -> List<T> {
-  var rows = List<T>()
+) -> (List<T>, List<Text>) {
   {
     separator = csv.guess_separator(text)
     renamed = rename_headings(text, separator, place_columns + optional_columns)
@@ -49,7 +55,9 @@ fn read_rows<T: Owned>(
       }
     }
 
+    var rows = List<T>()
     while reader.next() { rows.push(read_row(reader)) }
+    (rows, reader.names)
   } catch e {
     match e {
       BadList(problem) => fail problem
@@ -57,8 +65,6 @@ fn read_rows<T: Owned>(
       csv.RecordError(problem) => fail BadList { message: "{problem}" }
     }
   }
-
-  rows
 }
 
 // A reader refuses any two columns with one name, so those that aren't `wanted` are numbered. They

@@ -7,16 +7,16 @@ fn refusal(text: Str) -> Text {
 }
 
 test "a summit's height is optional" {
-  expect read_summits("name,x,y,height\n\"Tor, Great\",1.5,-2,900.5\nKnoll,3,4,\n") == [
+  expect read_summits("name,x,y,height\n\"Tor, Great\",1.5,-2,900.5\nKnoll,3,4,\n").summits == [
     Summit { name: "Tor, Great", position: Position { x: 1500, y: -2000 }, height: 900.5 },
     Summit { name: "Knoll", position: Position { x: 3000, y: 4000 } },
   ]
-  expect read_summits("name,x,y\nKnoll,3,4\n")[0].height is none
+  expect read_summits("name,x,y\nKnoll,3,4\n").summits[0].height is none
 }
 
 test "a spreadsheet's headings, separator and extra columns are understood" {
   text = "\u{feff}ID;Northing; Easting ;NAME;Ele\r\n7;4;3; Mönch ;4110\r\n"
-  expect read_summits(text)
+  expect read_summits(text).summits
     == [Summit { name: "Mönch", position: Position { x: 3000, y: 4000 }, height: 4110.0 }]
 }
 
@@ -59,7 +59,7 @@ test "columns that aren't read make no difference" (extras: List<(u8, u8)>) {
 }
 
 test "a list may be empty, but needs its headings" {
-  expect read_summits("name,x,y\n").is_empty()
+  expect read_summits("name,x,y\n").summits.is_empty()
   expect refusal("") == "the first line has no column called name"
   expect refusal("name,lat,lon\nTor,46,8\n") == "the first line has no column called x"
 }
@@ -95,7 +95,7 @@ fn height_in_a_grid(word: Str) -> F64? {
 }
 
 fn height_in_a_list(word: Str) -> F64? {
-  read_summits("name,x,y,height\nTor,1,2,{word}\n")[0].height catch _ { none }
+  read_summits("name,x,y,height\nTor,1,2,{word}\n").summits[0].height catch _ { none }
 }
 
 test "a number is a height in a list just when it's one in a grid" {

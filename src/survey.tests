@@ -71,6 +71,7 @@ fn random_atlas(seed: u64) -> Atlas {
     grid,
     summits: positions[..10].map(position => Summit { name: "Tor", position, height: 60.0 }),
     viewpoints: positions[9..].map(position => Viewpoint { name: "Bench", position }),
+    has_height_column: true,
   }
 }
 

@@ -13,6 +13,7 @@ import ./units
 import ./wording
 
 const muted = Style { dim: true }
+const caution = Style { color: :yellow }
 
 pub fn show(edit app: App) {
   ui.row(gap: 2, padding: (1, 0), () => {
@@ -97,6 +98,10 @@ fn place_list(edit app: App) {
     number_column("y", 10),
     number_column("Height", 12),
   ]
+
+  if not app.atlas.has_height_column {
+    ui.text("Summit heights come from the grid: the list has no column called height.", caution)
+  }
 
   ui.panel("Choose a {app.side.noun}", height: :fill, () => {
     titles = Side.all.map(side => "{side.title} {side.count(app.atlas.value)}")

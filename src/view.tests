@@ -48,6 +48,7 @@ test "a profile says so if the line runs through the summit's own slope" {
     grid: strip(1000.0, [0.0, 500.0, 0.0]),
     summits: [Summit { name: "Tor", position: at(2000.0, 500.0) }],
     viewpoints: [Viewpoint { name: "Bench", position: at(1000.0, 500.0) }],
+    has_height_column: true,
   }
 
   expect screen_after([enter, enter], atlas)
@@ -117,7 +118,7 @@ test "a summit that's underfoot has no direction, and keeps its listed height in
 }
 
 test "a summit that's off the grid and listed at -9999 is unknown, and has no height" {
-  summits = places.read_summits("name,x,y,height\nFar Pike,1050,-9000,-9999\n")
+  summits = places.read_summits("name,x,y,height\nFar Pike,1050,-9000,-9999\n").summits
   screen = screen_after([enter, right, right], Atlas { ..valley(), summits })
   expect screen.contains("Visible 0 Hidden 0 Unknown 1")
   expect screen.contains("Far Pike 180.0° S 10.05 km ? no data at summit")
