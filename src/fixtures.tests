@@ -55,3 +55,17 @@ pub fn valley() -> Atlas {
     has_height_column: true,
   }
 }
+
+// A row of five 1,000 m cells, with a 300 m hill in the fourth. Each summit has a name, an x and a
+// listed height.
+pub fn hillside(summits: [(Str, F64, F64?)]) -> Atlas {
+  Atlas {
+    grid: strip(1000.0, [0.0, 0.0, 0.0, 300.0, 100.0]),
+    summits: summits.map(((name, x, height)) => Summit { name, position: at(x, 500.0), height }),
+    viewpoints: [
+      Viewpoint { name: "Bench", position: at(500.0, 500.0) },
+      Viewpoint { name: "Bend", position: at(2900.0, 500.0) },
+    ],
+    has_height_column: true,
+  }
+}

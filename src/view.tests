@@ -1,4 +1,4 @@
-import ./fixtures { at, strip, valley }
+import ./fixtures { at, hillside, strip, valley }
 import ./places { Summit, Viewpoint }
 import ./screens { down, enter, escape, frame_after, render, right, screen_after, up }
 
@@ -53,6 +53,36 @@ test "a profile says so if the line runs through the summit's own slope" {
 
   expect screen_after([enter, enter], atlas)
     .contains("Visible, but the summit's own slope stands 249.2 m above the line.")
+}
+
+const mark_note = "* The summit's own slope stands above the line."
+
+fn nub_and_tor() -> Atlas { hillside([("Nub", 4100.0, 260.0), ("Tor", 4500.0, 500.0)]) }
+
+test "a peak is marked if its own slope stands above the line, and the numbers still line up" {
+  lines = frame_after([enter], nub_and_tor()).text().lines().map(line => copy line)
+  expect lines[4..7] == [
+    "│Name                                    Bearing  Distance   Height    Angle   │",
+    "│Nub                                   90.0° E     3.60 km    260 m   +4.09° * │",
+    "│Tor                                   90.0° E     4.00 km    500 m   +7.08°   │",
+  ]
+  expect screen_after([enter], nub_and_tor()).contains(mark_note)
+  expect screen_after([enter, enter], nub_and_tor())
+    .contains("Visible, but the summit's own slope stands 83.2 m above the line.")
+}
+
+test "a summit's viewpoints are marked too, but not one that it's hidden from" {
+  visible = screen_after([enter, "t"], nub_and_tor())
+  expect visible.contains("Bench 90.0° E 3.60 km 0 m +4.09° *") and visible.contains(mark_note)
+  hidden = screen_after([enter, "t", right], nub_and_tor())
+  expect hidden.contains("Bend 90.0° E 1.20 km") and not hidden.contains("*")
+}
+
+test "the mark and its note follow the eye height" {
+  high = screen_after([enter, "e1000", enter], nub_and_tor())
+  expect high.contains("Nub 90.0° E 3.60 km 260 m -11.63°") and not high.contains("*")
+  low = screen_after([enter, "e1000", enter, "e1.7", enter], nub_and_tor())
+  expect low.contains("Nub 90.0° E 3.60 km 260 m +4.09° * Tor") and low.contains(mark_note)
 }
 
 test "opening an unknown peak shows where the heights are missing" {
