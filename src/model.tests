@@ -1,6 +1,7 @@
 // A slow model of a sight line, which shares nothing with the code. It puts the ground on a true
 // sphere, and walks the line in small steps.
 import random
+import ./atlas { Atlas }
 import ./fixtures { at, missing }
 import ./grid { Grid }
 import ./places { Summit, Viewpoint }
@@ -29,10 +30,16 @@ pub fn Scene.grid(self) -> Grid {
   Grid.new(@columns, @rows, @cell_size, at(@corner.0, @corner.1), from_north)
 }
 
-pub fn Scene.line(self, grid: Grid) -> Line {
-  viewpoint = Viewpoint { name: "Bench", position: @position(@from) }
-  summit = Summit { name: "Tor", position: @position(@to), height: @listed }
-  Line.new(grid, viewpoint, summit, @eye_height)
+pub fn Scene.atlas(self) -> Atlas {
+  Atlas { grid: @grid(), summits: [@summit()], viewpoints: [@viewpoint()], has_height_column: true }
+}
+
+pub fn Scene.line(self, grid: Grid) -> Line { Line.new(grid, @viewpoint(), @summit(), @eye_height) }
+
+fn Scene.viewpoint(self) -> Viewpoint { Viewpoint { name: "Bench", position: @position(@from) } }
+
+fn Scene.summit(self) -> Summit {
+  Summit { name: "Tor", position: @position(@to), height: @listed }
 }
 
 fn Scene.position(self, point: (F64, F64)) -> Position {
@@ -126,6 +133,14 @@ pub fn Scene.walk(self, eye: F64, top: F64, steps: Size) -> (F64, Bool) {
   }
 
   (highest, has_gap)
+}
+
+// How far ground rises above a visible line at most, including the summit's own slope.
+pub fn Scene.highest_rise(self, eye: F64, top: F64) -> F64 {
+  @shares(4000)
+      .filter_map(share => (try @ground(@point(share))) - @chord(eye, top, share))
+      .max_by(rise => rise)
+    else panic("a visible line has ground")
 }
 
 // Whether a point is within a cell's diagonal of the center of a missing cell.

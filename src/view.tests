@@ -1,4 +1,6 @@
+import random
 import ./fixtures { at, hillside, strip, valley }
+import ./model
 import ./places { Summit, Viewpoint }
 import ./screens { down, enter, escape, frame_after, render, right, screen_after, up }
 
@@ -226,5 +228,65 @@ test "no keys, at any size, leave lists on the screen that are out of date" (
     }
 
     expect results.selected() is not none or not results.is_open
+  }
+}
+
+fn is_marked(row: Str) -> Bool { row.contains(" *") }
+
+test "from either end, a row is marked as its profile says, and unmarked only if it's all clear" {
+  set_time_limit(120s)
+  side = each(Side.all)
+  var rng = random.new(5), marked = 0, unmarked = 0
+  for _ in 0..1000 {
+    scene = model.random_scene(edit rng)
+    if scene.length() == 0.0 { continue }
+    settings = Settings { eye_height: scene.eye_height, range: 1000 }
+    var app = App { ..App.new(scene.atlas(), settings), side }, session = ui.Session.new((80, 12))
+    session.send_keys("\r/\r")  // An empty search goes to whichever list has the line.
+    list = render(edit session, edit app).text()
+    if app.results?.group != :visible {
+      expect not list.contains("*")
+      continue
+    }
+
+    session.send_keys(enter)
+    has_mark = render(edit session, edit app).text().contains("own slope stands")
+    expect list.lines().any(row => is_marked(row)) == has_mark
+    expect list.contains(mark_note) == has_mark
+    if has_mark {
+      marked += 1
+    } else {
+      (some(eye), some(top)) = (scene.eye(), scene.top()) else panic("a visible line has both ends")
+      expect scene.highest_rise(eye, top) < model.curve_error(scene.length(), eye, top) + 0.001
+      unmarked += 1
+    }
+  }
+
+  expect marked > 20 and unmarked > 100
+}
+
+test "no keys, at any size, part a row from its mark or a mark from its note" (
+  choices: List<u8>,
+  columns: u8,
+  rows: u8,
+) {
+  // Nub is marked at the usual eye height, and is in the middle of a list that has to scroll.
+  summits = List.filled_by(21, i => if i == 10 {
+    ("Nub", 4100.0, some(260.0))
+  } else {
+    ("Tor", 3600.0 + 50.0 * F64(i), some(900.0))
+  })
+
+  var app = App.new(hillside(summits), Settings {})
+  var session = ui.Session.new((50 + columns % 50, 5 + rows % 25))
+  keys: List<Str> = [up, down, right, "\x1b[F", "\x1b[H", "t", "e", "e-1\r", escape, enter]
+  for key in ["\r/Nub\r"[..]] + choices.first_items(20).map(choice => keys[choice % keys.size]) {
+    session.send_keys(key)
+    screen = render(edit session, edit app).text()
+    for row in screen.lines() {
+      is_nub_from_bench = row.starts_with("│Nub") and row.contains("3.60 km")
+      if is_nub_from_bench { expect is_marked(row) }
+      if is_marked(row) { expect screen.contains(mark_note) }
+    }
   }
 }

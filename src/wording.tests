@@ -10,9 +10,7 @@ test "a visible line's profile says how far the model's ground stands above it, 
     line = scene.line(grid)
     if scene.length() == 0.0 or line.verdict(grid) is not :visible { continue }
     (some(eye), some(top)) = (scene.eye(), scene.top()) else panic("a visible line has both ends")
-    rises = scene.shares(4000)
-      .filter_map(share => (try scene.ground(scene.point(share))) - scene.chord(eye, top, share))
-    highest = rises.max_by(rise => rise) else panic("a visible line has ground")
+    highest = scene.highest_rise(eye, top)
     error = model.curve_error(scene.length(), eye, top)
 
     words = explanation(grid, line, :visible)
