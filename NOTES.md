@@ -3,11 +3,6 @@
 ## Open questions about the spec
 - **Which files does she have?** SPEC.md names no format. The program reads an Esri ASCII grid and
   two CSV lists, all in one projected coordinate system, in meters.
-- **Should ground within one cell of a summit be able to hide it?** It can't, since a listed
-  position is seldom just where the grid is highest. But on a coarse grid that may be a real hill,
-  and nothing hides a summit from a viewpoint that's within a cell of it. Such a summit is in the
-  visible list with no mark, and only its profile says how far that ground stands above the line.
-  It could be marked in the list, or called unknown.
 - **Do her files mark a missing height in some other way?** In a list, only a blank or -9999 is
   missing. A 0 or a -999 is a real height, which can make a summit that's off the grid hidden in
   place of unknown. In a grid, they're real heights unless they're the `NODATA_value`.
@@ -37,9 +32,13 @@
 6. A file that doesn't make sense, such as a grid with too few, too many or impossible heights, is
    refused, and I'm told what's wrong with it.
 7. I'm always told when my summits' file has no height column that's read.
+8. A visible row is unmarked only if its line clears all of the ground, whichever end I ask from.
 
 ## Other rules
 - Ground that only grazes the line doesn't hide a summit.
+- A visible row ends with `*` exactly when its profile says that the summit's own slope stands above
+  the line. A line that explains the mark is shown under any list that has one, even if that row is
+  scrolled out of sight. Hidden and unknown rows are never marked.
 - The ridge that's named is the ground that stands highest above the line. It may not be the nearest.
 - A summit that's off the grid, or in a missing cell, is never visible. It's hidden if its height is
   listed and known ground blocks the line, and otherwise unknown.

@@ -62,8 +62,8 @@ The headings `easting`, `northing`, `elevation` and `ele` work too, and other co
 - The line runs from the eye to the summit's top. That's its listed height, its cell's or the
   ground's at that spot, whichever is highest.
 - The summit is **hidden** if known ground stands above the line. Ground within one cell's width of
-  the summit is its own slope, and doesn't count. If that stands above a visible line, the profile
-  says by how much.
+  the summit is its own slope, and doesn't count. If that stands above a visible line, the row ends
+  with `*`, and the profile says by how much.
 - Otherwise it's **unknown** if the line leaves the grid or passes within half a cell of a missing
   one, and **visible** if it doesn't.
 

@@ -126,7 +126,7 @@ fn check_verdict_is_drawn(scene: Scene, verdict: Verdict, seen: Reading) {
   has_red = seen.marks.any(mark => mark.style == ridge_style)
   gaps = seen.all_of('░').map(mark => mark.column)
   match verdict {
-    :visible => expect not has_red and gaps.is_empty()
+    :visible(_) => expect not has_red and gaps.is_empty()
     :hidden(ridge) => {
       expect seen.all_of('▼').size == 1
       arrow = seen.all_of('▼')[0]
@@ -209,7 +209,7 @@ test "a profile shows its verdict, its two ends and the model's ground" {
     verdicts.push(checked_picture(model.random_scene(edit rng), size))
   }
 
-  expect verdicts.count(verdict => verdict is :visible) > 500
+  expect verdicts.count(verdict => verdict is :visible(_)) > 500
   expect verdicts.count(verdict => verdict is :hidden(_)) > 500
   expect verdicts.count(verdict => verdict is :unknown(:on_the_way(_))) > 50
 }

@@ -32,7 +32,8 @@ pub data Ridge { along: F64, ground: F64, rise: F64 }
 // Where a height is missing.
 pub type Doubt = at_viewpoint | at_summit | on_the_way(along: F64)
 
-pub type Verdict = visible | hidden(Ridge) | unknown(Doubt)
+// `own_slope_rise` is how far the summit's own slope stands above a visible line, if it does.
+pub type Verdict = visible(own_slope_rise: F64?) | hidden(Ridge) | unknown(Doubt)
 
 pub fn Line.new(grid: Grid, viewpoint: Viewpoint, summit: Summit, eye_height: EyeHeight) -> Line {
   claim result.from == grid.spot(viewpoint.position) and result.to == grid.spot(summit.position)
@@ -83,7 +84,7 @@ pub spec fn Line.runs_under(self, grid: Grid, ridge: Ridge) -> Bool {
 }
 
 pub fn Line.verdict(self, grid: Grid) -> Verdict {
-  claim if result is :visible { gaps.is_covered(grid, @from, @to) }
+  claim if result is :visible(_) { gaps.is_covered(grid, @from, @to) }
   claim (result is :hidden(_)) == @samples(grid).any(sample => @ridge_at(sample) is not none)
   claim (result is :unknown(_)) == (not (result is :hidden(_)) and @lacks_a_height(grid))
 
@@ -103,10 +104,11 @@ pub fn Line.verdict(self, grid: Grid) -> Verdict {
   if @top is none { return :unknown(:at_summit) }
 
   // Known ground in the way settles it, whatever is missing elsewhere.
-  ridges = @samples(grid).filter_map(sample => @ridge_at(sample))
+  samples = @samples(grid)
+  ridges = samples.filter_map(sample => @ridge_at(sample))
   if ridges.max_by(ridge => ridge.rise) is some(ridge) { return :hidden(ridge) }
 
-  gap = gaps.find_gap(grid, @from, @to) else return :visible
+  gap = gaps.find_gap(grid, @from, @to) else return :visible(@own_slope_rise(samples))
   :unknown(if gap == @to.cell() { :at_summit } else { :on_the_way(@nearest_to(gap)) })
 }
 
@@ -133,9 +135,8 @@ pub fn Line.ridge_at(self, sample: Sample) -> Ridge? {
 // In meters. Rounding can put a line that ends on the ground a hair below it.
 const negligible_rise = 1e-6
 
-// How far the summit's own slope stands above the line, if it does.
-pub fn Line.own_slope_rise(self, grid: Grid) -> F64? {
-  @samples(grid)
+fn Line.own_slope_rise(self, samples: [Sample]) -> F64? {
+  samples
     .filter(sample => sample.along > @own_slope)
     .filter_map(sample => @rise(sample))
     .filter(rise => rise > negligible_rise)

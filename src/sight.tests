@@ -21,7 +21,7 @@ test "a ridge hides a summit until the eye is high enough" {
     and ridge.ground == 30.0
     and ridge.rise.is_near(4.0, 0.001)
   expect look_along(heights, eye: 9.9) is :hidden(_)
-  expect look_along(heights, eye: 10.1) is :visible
+  expect look_along(heights, eye: 10.1) is :visible(_)
 }
 
 test "the ridge that's reported is the one that stands highest above the line" {
@@ -31,7 +31,7 @@ test "the ridge that's reported is the one that stands highest above the line" {
 // An eye at 2 m has its horizon at 5.05 km, and a top at 100 m has one at 35.70 km.
 test "a summit sinks below the sea's horizon at 40.75 km" {
   grid = grid_by(50, 1, 1000.0, (_, _) => 0.0)
-  expect line(grid, at(500.0, 500.0), at(41_200.0, 500.0), 2.0, 100.0).verdict(grid) is :visible
+  expect line(grid, at(500.0, 500.0), at(41_200.0, 500.0), 2.0, 100.0).verdict(grid) is :visible(_)
   expect line(grid, at(500.0, 500.0), at(41_300.0, 500.0), 2.0, 100.0).verdict(grid) is :hidden(_)
 }
 
@@ -49,13 +49,13 @@ test "a thin diagonal ridge can't be seen through" {
 
 test "the summit's height is the higher of the list's and the grid's" {
   heights = [0.0, 0.0, 30.0, 0.0, 50.0]
-  expect look_along(heights, listed: 59.0) is :visible
-  expect look_along(heights, eye: 11.0, listed: 1.0) is :visible
+  expect look_along(heights, listed: 59.0) is :visible(_)
+  expect look_along(heights, eye: 11.0, listed: 1.0) is :visible(_)
 }
 
 test "a summit that's listed a little behind its top isn't hidden by itself" {
   grid = strip(10.0, [0.0, 0.0, 0.0, 50.0, 0.0])
-  expect line(grid, at(5.0, 5.0), at(39.0, 5.0), 2.0).verdict(grid) is :visible
+  expect line(grid, at(5.0, 5.0), at(39.0, 5.0), 2.0).verdict(grid) is :visible(_)
   expect line(grid, at(5.0, 5.0), at(46.0, 5.0), 2.0).verdict(grid) is :hidden(_)
 }
 
@@ -63,11 +63,11 @@ test "a summit that's listed a little short of its top is seen up an open slope"
   // The top is at 615 m, and the cell before it ends at 600 m.
   grid = grid_by(22, 1, 30.0, (column, _) => F64(300 - 15 * (column - 20).abs()))
   (x, listed) = (each(585.0, 599.0, 601.0), each(none, some(280.0)))
-  expect line(grid, at(15.0, 15.0), at(x, 15.0), 1.7, listed).verdict(grid) is :visible
+  expect line(grid, at(15.0, 15.0), at(x, 15.0), 1.7, listed).verdict(grid) is :visible(_)
 }
 
 test "a summit can be seen from its own top" {
-  expect look_along([70.0], eye: each(0.0, 2.0)) is :visible
+  expect look_along([70.0], eye: each(0.0, 2.0)) is :visible(_)
 }
 
 test "a missing height makes a clear line unknown" {
@@ -143,7 +143,7 @@ test "verdicts agree with a slow walk over a sphere" {
     // One of the model's steps can pass over 15 cm of ground.
     (rise, has_gap) = scene.walk(eye, top, model_steps)
     match verdict {
-      :visible => {
+      :visible(_) => {
         expect rise < 0.001 and not has_gap
         seen.increment("visible")
       }
@@ -170,7 +170,7 @@ fn checked_verdict(scene: Scene) -> Verdict {
   (rise, has_gap) = scene.walk(eye, top, 600)
   error = model.curve_error(scene.length(), eye, top)
   match verdict {
-    :visible => expect rise < error and not has_gap
+    :visible(_) => expect rise < error and not has_gap
     :hidden(ridge) => {
       // The ridge is really there, it's in the way, and no ground is more so.
       expect scene.ground(scene.point(ridge.along)) is some(ground)
@@ -203,7 +203,7 @@ test "verdicts agree with the slow walk for every kind of summit, and over long 
   for _ in 0..20_000 {
     scene = model.random_scene(edit rng)
     outcome = match checked_verdict(scene) {
-      :visible => "visible"
+      :visible(_) => "visible"
       :hidden(_) => "hidden"
       :unknown(_) => "unknown"
     }
@@ -246,7 +246,7 @@ test "no height that's put in a gap changes a visible or a hidden verdict" {
       Line { ..line(grid, from, to, 2.0), top: 45.0 }.verdict(grid)
     })
 
-    if verdicts[0] is :visible { expect verdicts.all(verdict => verdict is :visible) }
+    if verdicts[0] is :visible(_) { expect verdicts.all(verdict => verdict is :visible(_)) }
     if verdicts[0] is :hidden(_) { expect verdicts.all(verdict => verdict is :hidden(_)) }
   }
 }

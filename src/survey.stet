@@ -59,7 +59,7 @@ spec fn is_true_to_its_line(atlas: Atlas, eye_height: EyeHeight, seen: Sight) ->
 }
 
 spec fn Survey.is_split_by_verdict(self) -> Bool {
-  @visible.all(seen => seen.verdict is :visible)
+  @visible.all(seen => seen.verdict is :visible(_))
     and @hidden.all(seen => seen.verdict is :hidden(_))
     and @unknown.all(seen => seen.verdict is :unknown(_))
 }
@@ -101,7 +101,7 @@ spec fn Survey.is_clockwise_from(self, edge: Bearing, atlas: Atlas) -> Bool {
 
 spec fn is_clear_of_peaks(direction: Bearing, margin: Int, sights: [Sight]) -> Bool {
   every seen in sights {
-    if seen.verdict is :visible and seen.distance > 0.0 {
+    if seen.verdict is :visible(_) and seen.distance > 0.0 {
       panorama.apart(direction, seen.bearing) >= margin
     }
   }
@@ -156,7 +156,7 @@ pub fn from_viewpoint(atlas: Atlas, viewpoint: Size, settings: Settings) -> Surv
     invariant every seen in sights { seen.viewpoint == viewpoint and seen.summit < summit }
     invariant every seen in sights { is_true_to_its_line(atlas, settings.eye_height, seen) }
     invariant every seen in sights {
-      if seen.verdict is :visible { has_ground_all_the_way(atlas, seen) }
+      if seen.verdict is :visible(_) { has_ground_all_the_way(atlas, seen) }
     }
 
     if is_in_range(atlas, viewpoint, summit, settings.range) {
@@ -206,7 +206,7 @@ pub fn to_summit(atlas: Atlas, summit: Size, settings: Settings) -> Survey {
     invariant every seen in sights { seen.summit == summit and seen.viewpoint < viewpoint }
     invariant every seen in sights { is_true_to_its_line(atlas, settings.eye_height, seen) }
     invariant every seen in sights {
-      if seen.verdict is :visible { has_ground_all_the_way(atlas, seen) }
+      if seen.verdict is :visible(_) { has_ground_all_the_way(atlas, seen) }
     }
 
     if is_in_range(atlas, viewpoint, summit, settings.range) {
@@ -242,7 +242,7 @@ fn left_edge(sights: [Sight]) -> Bearing {
 // The edge is chosen before the lists are sorted and split, which leaves the visible peaks the
 // same.
 proof fn same_peaks_same_edge(edge: Bearing, sights: [Sight], visible: [Sight]) {
-  require is_permutation(visible, sights.filter(seen => seen.verdict is :visible))
+  require is_permutation(visible, sights.filter(seen => seen.verdict is :visible(_)))
 
   claim if is_emptiest(edge, sights) { is_emptiest(edge, visible) }
 
@@ -285,7 +285,7 @@ fn by_verdict(sights: [Sight]) -> Survey {
   }
 
   Survey {
-    visible: sights.filter(seen => seen.verdict is :visible),
+    visible: sights.filter(seen => seen.verdict is :visible(_)),
     hidden: sights.filter(seen => seen.verdict is :hidden(_)),
     unknown: sights.filter(seen => seen.verdict is :unknown(_)),
   }
@@ -308,7 +308,7 @@ fn Sight.squared_distance(self, atlas: Atlas) -> i128 {
 
 // A summit that's underfoot has no direction, so it has no say in where the panorama begins.
 fn Sight.place_on_horizon(self) -> Bearing? {
-  if @verdict is :visible and @distance > 0.0 { @bearing } else { none }
+  if @verdict is :visible(_) and @distance > 0.0 { @bearing } else { none }
 }
 
 fn is_in_range(atlas: Atlas, viewpoint: Size, summit: Size, range: Range) -> Bool {
@@ -324,7 +324,7 @@ fn is_in_range(atlas: Atlas, viewpoint: Size, summit: Size, range: Range) -> Boo
 fn look(atlas: Atlas, viewpoint: Size, summit: Size, eye_height: EyeHeight) -> Sight {
   claim result.viewpoint == viewpoint and result.summit == summit
   claim is_true_to_its_line(atlas, eye_height, result)
-  claim if result.verdict is :visible { has_ground_all_the_way(atlas, result) }
+  claim if result.verdict is :visible(_) { has_ground_all_the_way(atlas, result) }
 
   (from, to) = (atlas.viewpoints[viewpoint], atlas.summits[summit])
   line = Line.new(atlas.grid, from, to, eye_height)

@@ -29,6 +29,10 @@ pub fn show(edit app: App) {
         sight_lists(app.atlas.value, app.settings, app.side.opposite(), edit results)
       })
 
+      if has_marks(results.list(results.group)) {
+        ui.text("* The summit's own slope stands above the line.", caution)
+      }
+
       if ui.is_pressed(:enter, help: "open") { results.open() }
     }
 
@@ -160,13 +164,15 @@ fn sight_lists(atlas: Atlas, settings: Settings, listed: Side, edit results: Res
     return ui.text("Nothing in range is {results.group.name}.", style: muted)
   }
 
-  columns = [
+  var columns: List<ui.TableColumn> = [
     ui.TableColumn { title: "Name" },
     number_column(if listed is :summits { "Bearing" } else { "Look to" }, 10),
     number_column("Distance", 9),
     number_column("Height", 8),
     if results.group is :visible { number_column("Angle", 8) } else { number_column("Why", 21) },
   ]
+
+  if has_marks(sights) { columns.push(ui.TableColumn { title: "", width: :fixed(1) }) }
 
   results.row = ui.table_list("sights", columns, sights.size, results.row, (row, column) => {
     ui.label(sight_cell(atlas, settings, listed, sights[row], column), align: columns[column].align)
@@ -179,11 +185,16 @@ fn sight_cell(atlas: Atlas, settings: Settings, listed: Side, seen: Sight, colum
     1 => if seen.distance == 0.0 { "here" } else { wording.bearing(seen.bearing) }
     2 => wording.distance(seen.distance)
     3 => height_text(atlas, listed, listed.end_of(seen)) else "?"
-    _ if seen.verdict is :visible =>
+    4 if seen.verdict is :visible(_) =>
       seen.line(atlas, settings).angle().map(angle => wording.angle(angle)) else ""
-    else => wording.reason(seen.verdict, seen.distance)
+    4 => wording.reason(seen.verdict, seen.distance)
+    else => if needs_mark(seen) { "*" } else { "" }
   }
 }
+
+fn needs_mark(seen: Sight) -> Bool { seen.verdict is :visible(some(_)) }
+
+fn has_marks(sights: [Sight]) -> Bool { sights.any(seen => needs_mark(seen)) }
 
 fn profile(atlas: Atlas, settings: Settings, edit results: Results) {
   seen = results.selected() else panic("only a selected row is opened")
@@ -191,7 +202,7 @@ fn profile(atlas: Atlas, settings: Settings, edit results: Results) {
   ends = "{atlas.viewpoints[seen.viewpoint].name} → {atlas.summits[seen.summit].name}"
   place = "{results.row + 1} of {results.list(results.group).size} {results.group.name}"
   ui.panel("{ends} ({place})", height: :fill, padding: (1, 0), () => {
-    ui.text(wording.explanation(atlas.grid, line, seen.verdict), style: verdict_style(seen.verdict))
+    ui.text(wording.explanation(line, seen.verdict), style: verdict_style(seen.verdict))
     ui.text(profile_facts(seen, line), style: muted)
     ui.canvas((edit frame) => chart.draw(edit frame, atlas.grid, line, seen.verdict))
     legend(line)
@@ -202,7 +213,7 @@ fn profile(atlas: Atlas, settings: Settings, edit results: Results) {
 }
 
 table verdict_style(verdict: Verdict) -> Style {
-  :visible    => Style { color: :green, bold: true }
+  :visible(_) => Style { color: :green, bold: true }
   :hidden(_)  => Style { color: :red, bold: true }
   :unknown(_) => Style { color: :yellow, bold: true }
 }

@@ -237,7 +237,7 @@ test "from either end, a row is marked as its profile says, and unmarked only if
   set_time_limit(120s)
   side = each(Side.all)
   var rng = random.new(5), marked = 0, unmarked = 0
-  for _ in 0..1000 {
+  for _ in 0..2000 {
     scene = model.random_scene(edit rng)
     if scene.length() == 0.0 { continue }
     settings = Settings { eye_height: scene.eye_height, range: 1000 }

@@ -1,5 +1,4 @@
 // How numbers and verdicts are written on the screen.
-import ./grid { Grid }
 import ./panorama { Bearing }
 import ./sight { Line, Verdict }
 import ./survey { Settings }
@@ -34,7 +33,7 @@ pub fn settings(chosen: Settings) -> Text {
 // A few words for a table's cell, about a line of this length.
 pub fn reason(verdict: Verdict, length: F64) -> Text {
   match verdict {
-    :visible => "clear"
+    :visible(_) => "clear"
     :hidden(ridge) => "ground at {distance(ridge.along * length)}"
     :unknown(:at_viewpoint) => "no data at viewpoint"
     :unknown(:at_summit) => "no data at summit"
@@ -43,12 +42,10 @@ pub fn reason(verdict: Verdict, length: F64) -> Text {
 }
 
 // A sentence for a profile.
-pub fn explanation(grid: Grid, line: Line, verdict: Verdict) -> Text {
+pub fn explanation(line: Line, verdict: Verdict) -> Text {
   match verdict {
-    :visible => match line.own_slope_rise(grid) {
-      some(rise) => "Visible, but the summit's own slope {stands_above(rise)}."
-      none => "Visible. The line clears the ground all the way."
-    }
+    :visible(none) => "Visible. The line clears the ground all the way."
+    :visible(some(rise)) => "Visible, but the summit's own slope {stands_above(rise)}."
     :hidden(ridge) =>
       "Hidden. Ground at {distance(ridge.along * line.length)}, {height(ridge.ground)} high, "
         + "{stands_above(ridge.rise)}."

@@ -8,12 +8,13 @@ test "a visible line's profile says how far the model's ground stands above it, 
     scene = model.random_scene(edit rng)
     grid = scene.grid()
     line = scene.line(grid)
-    if scene.length() == 0.0 or line.verdict(grid) is not :visible { continue }
+    verdict = line.verdict(grid)
+    if scene.length() == 0.0 or verdict is not :visible(_) { continue }
     (some(eye), some(top)) = (scene.eye(), scene.top()) else panic("a visible line has both ends")
     highest = scene.highest_rise(eye, top)
     error = model.curve_error(scene.length(), eye, top)
 
-    words = explanation(grid, line, :visible)
+    words = explanation(line, verdict)
     if words == "Visible. The line clears the ground all the way." {
       expect highest < error + 0.001
       clear_lines += 1
