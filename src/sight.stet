@@ -100,6 +100,20 @@ pub fn Line.verdict(self, grid: Grid) -> Verdict {
     }
   }
 
+  // A visible line with no rise is under none of its samples, by more than a micrometer. If it has
+  // one, that's the most that any sample stands above it.
+  claim if result is :visible(reported) {
+    every sample in @samples(grid) {
+      if sample.ground is some(ground) and @height(sample.along) is some(height) {
+        not (ground + @bulge(sample.along) - height > (reported else 1e-6))
+      }
+    }
+  }
+
+  claim if result is :visible(some(rise)) {
+    rise > 0.0 and any sample in @samples(grid) { identical(@rise(sample), some(rise)) }
+  }
+
   if @eye is none { return :unknown(:at_viewpoint) }
   if @top is none { return :unknown(:at_summit) }
 
@@ -135,9 +149,9 @@ pub fn Line.ridge_at(self, sample: Sample) -> Ridge? {
 // In meters. Rounding can put a line that ends on the ground a hair below it.
 const negligible_rise = 1e-6
 
+// On a line that isn't hidden, any ground that stands above it is the summit's own slope.
 fn Line.own_slope_rise(self, samples: [Sample]) -> F64? {
   samples
-    .filter(sample => sample.along > @own_slope)
     .filter_map(sample => @rise(sample))
     .filter(rise => rise > negligible_rise)
     .max_by(rise => rise)
