@@ -132,3 +132,15 @@ test "I'm told just when a column's heights aren't used, however many summits th
     expect frame_after(keys, atlas, size).text().contains(height_notice) == not is_used
   }
 }
+
+test "a point that could mark thousands is refused, with advice that I can follow" {
+  Fs.files["summits.csv"] = copy "name;x;y;height\nTor;4500;500;914.400\n".bytes
+  expect main() == 1
+    and Log.lines == [
+      "peaks: summits.csv: line 2: height has a point that could mark thousands. "
+        + "If it's a decimal point, put commas between the columns",
+    ]
+
+  atlas = load_with_summits("name,x,y,height\nTor,4500,500,914.400\n")
+  expect screen_after([right], atlas).contains("Tor 4500 500 914 m")
+}
