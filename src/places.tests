@@ -105,3 +105,62 @@ test "a number is a height in a list just when it's one in a grid" {
     expect height_in_a_list(word) == height_in_a_grid(word)
   }
 }
+
+// All the words that a refusal may have, apart from numbers and the file's own headings. Before
+// adding one, ask whether it means anything to someone who only knows her file.
+const plain_words = """
+  a after an and any be between blank but by called cell cell's cells closed closing column columns
+  commas contains could cr crlf decimal different double doubled earth empty end first followed has
+  have headed header height if in infinity inside is isn't it it's large lf line m mark meters must
+  name nan no number of on or point put quote quoted quotes row same text than that the there's
+  thousands to too two unquoted whole x y
+  """
+
+test "whatever is wrong with a list, its refusal is in plain words" {
+  separator = each(",", ";", "\t", "|")
+  damage = each(
+    "",
+    "east",
+    "914.400",
+    "-1.500",
+    "914,4",
+    "1.234,5",
+    "1.234.567",
+    "1e999",
+    "1e9",
+    "nan",
+    "inf",
+    "\"",
+    "1\"",
+    "\"1\"2",
+    "1\r2",
+    "1\n2",
+    "1;2",
+    "x",
+    "height",
+  )
+  var cells: List<List<Str>> = [["name", "x", "y", "height", "note"], ["Tor", "1", "2", "3", "4"]]
+  cells[each(0..2)][each(0..5)] = damage
+  message = refusal(cells.map(row => row.join(separator)).join("\n"))
+  if message == "accepted" { return }
+  for word in message.lower_ascii().words().map(word => word.trim_chars(ascii_set(".,:()"))) {
+    expect plain_words.words().has(word) or word.to_float() is not none
+  }
+}
+
+test "a point that could mark thousands is named by its line and column, and commas mend it" {
+  (column, heading, called) = each(
+    (1, "x", "x"),
+    (2, "Northing", "y (headed Northing)"),
+    (3, "height", "height"),
+    (3, " Ele ", "height (headed Ele)"),
+  )
+  (number, good_rows) = (each("914.400", "1.000", " -12.345"), each(0, 2))
+  var header: List<Str> = ["name", "x", "y", "height"], row: List<Str> = ["Tor", "1", "2", "3"]
+  (header[column], row[column]) = (heading, number)
+  text = "{header.join(";")}\n{"Knoll;1.5;2.25;1234.567\n".repeat(good_rows)}{row.join(";")}\n"
+  expect refusal(text)
+    == "line {good_rows + 2}: {called} has a point that could mark thousands. "
+      + "If it's a decimal point, put commas between the columns"
+  expect refusal(text.replace(";", ",")) == "accepted"
+}
