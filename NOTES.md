@@ -6,8 +6,6 @@
 - **Do her files mark a missing height in some other way?** In a list, only a blank or -9999 is
   missing. A 0 or a -999 is a real height, which can make a summit that's off the grid hidden in
   place of unknown. In a grid, they're real heights unless they're the `NODATA_value`.
-- **Does she have lists with decimal commas?** They're refused. So is a number such as 914.400 in a
-  list with semicolons, since its point may mark thousands.
 - **Should the air's bending of light count?** SPEC.md names only eye height and the curve of the
   Earth, so it doesn't. Ordinary refraction would lift a summit by about 1 m at 10 km and 25 m at
   50 km, so a far summit that's only just hidden may be seen on some days.
@@ -30,7 +28,7 @@
 4. Visible peaks are listed from left to right.
 5. I get the same answer whether I ask from the viewpoint or from the summit.
 6. A file that doesn't make sense, such as a grid with too few, too many or impossible heights, is
-   refused, and I'm told what's wrong with it.
+   refused, and I'm told what's wrong with it. No refusal names anything from inside the program.
 7. I'm always told when my summits' file has no height column that's read.
 8. A visible row is unmarked only if its line clears all of the ground, whichever end I ask from.
 

@@ -54,6 +54,10 @@ grid. The program can't tell if heights are in feet, or if the projection is Web
 
 The headings `easting`, `northing`, `elevation` and `ele` work too, and other columns are ignored.
 
+Numbers need a decimal point, and a decimal comma is refused. So is a number such as 914.400 in a
+list with semicolons, since its point could mark thousands. If it's a decimal point, put commas
+between the columns.
+
 ## How a line is judged
 - The ground slopes evenly between the centers of the cells, on an Earth with a radius of 6,371 km.
   Refraction is left out.

@@ -47,7 +47,9 @@ fn read_rows<T: Owned>(
 ) -> (List<T>, List<Text>) {
   {
     separator = csv.guess_separator(text)
-    renamed = rename_headings(text, separator, place_columns + optional_columns)
+    var header = csv.reader(text, separator)
+    _ = header.next()
+    renamed = rename_headings(text, separator, header, place_columns + optional_columns)
     var reader = csv.named_reader(renamed, separator)
     for column in place_columns {
       if not reader.names.any(name => name == column) {
@@ -56,22 +58,24 @@ fn read_rows<T: Owned>(
     }
 
     var rows = List<T>()
-    while reader.next() { rows.push(read_row(reader)) }
+    while reader.next() {
+      row = read_row(reader) catch csv.RecordError(problem) { fail bad_cell(problem, header.row) }
+      rows.push(row)
+    }
+
     (rows, reader.names)
   } catch e {
     match e {
       BadList(problem) => fail problem
       csv.ParseError(problem) => fail BadList { message: "{problem}" }
-      csv.RecordError(problem) => fail BadList { message: "{problem}" }
     }
   }
 }
 
 // A reader refuses any two columns with one name, so those that aren't `wanted` are numbered. They
 // keep their words, since a line break in one counts toward the line numbers.
-fn rename_headings(text: Str, separator: csv.Separator, wanted: [Str]) -> Text {
-  var header = csv.reader(text, separator), changes = List<csv.Change>()
-  _ = header.next()
+fn rename_headings(text: Str, separator: csv.Separator, header: csv.Reader, wanted: [Str]) -> Text {
+  var changes = List<csv.Change>()
   for column, heading in header.row {
     name = column_name(heading)
     renamed = if wanted.has(name) { name } else { "{column} {heading}" }
@@ -114,4 +118,19 @@ fn read_height(reader: csv.Reader) -> F64? {
 
 fn bad_row(reader: csv.Reader, problem: Str) -> BadList {
   BadList { message: "line {reader.line}: {problem}" }
+}
+
+// The library's advice about a number such as 1.500 between semicolons is meant for a programmer.
+// Only its words tell that problem from the others.
+fn bad_cell(problem: csv.RecordError, headings: [Text]) -> BadList {
+  if not "{problem.message}".contains("thousands") { return BadList { message: "{problem}" } }
+
+  name = problem.column
+  heading = headings.first_where(written => column_name(written) == name)
+    else panic("a column that's read has a heading")
+  column = if heading.trim() == name { name } else { "{name} (headed {heading.trim()})" }
+  BadList {
+    message: "line {problem.line}: {column} has a point that could mark thousands. "
+      + "If it's a decimal point, put commas between the columns",
+  }
 }
