@@ -290,3 +290,11 @@ test "no keys, at any size, part a row from its mark or a mark from its note" (
     }
   }
 }
+
+test "a distance of 1,000 km or more keeps its unit" {
+  atlas = hillside([("Far", 1_200_500.0, 160.0), ("Farther", 12_000_500.0, 160.0)])
+  screen = screen_after(["r20000", enter, enter, right], atlas)
+  expect screen.contains("Visible 0 Hidden 2 Unknown 0")
+  expect screen.contains("Far 90.0° E 1200.00 km 160 m")
+  expect screen.contains("Farther 90.0° E 12000.00 km 160 m")
+}
