@@ -68,6 +68,18 @@ test "any ground can be drawn at any size" (
   _ = picture(grid, (Int(columns), Int(rows)), if is_listed { 9000.0 } else { none })
 }
 
+test "each distance under a profile is whole, and apart from the next" {
+  (columns, step) = (each(19, 40, 76, 77, 100), each(1.0, 10.0, 1000.0, 10_000.0, 100_000.0))
+  for steps in 1..=200 {
+    axis =
+      picture(strip(F64(steps) * step, [0.0, 0.0]), (columns, 5)).text().lines()[4].words().list()
+    expect axis.size >= 2
+    for label in axis.chunks(2) {
+      expect label is [number, "km"] and number.to_float() is not none
+    }
+  }
+}
+
 // One character of a picture. The plot's columns count from its left, and rows from its bottom.
 data Mark { column: Int, row: Int, shape: Char, style: Style }
 

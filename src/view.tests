@@ -1,5 +1,5 @@
 import random
-import ./fixtures { at, hillside, strip, valley }
+import ./fixtures { at, hillside, missing, strip, valley }
 import ./model
 import ./places { Summit, Viewpoint }
 import ./screens { down, enter, escape, frame_after, render, right, screen_after, up }
@@ -297,4 +297,33 @@ test "a distance of 1,000 km or more keeps its unit" {
   expect screen.contains("Visible 0 Hidden 2 Unknown 0")
   expect screen.contains("Far 90.0° E 1200.00 km 160 m")
   expect screen.contains("Farther 90.0° E 12000.00 km 160 m")
+}
+
+test "at 80 columns or more, a list shows any distance whole, in the Why column too" {
+  (kilometers, shown, half) = each(
+    (0.02, "0.02", "0.01"),
+    (999.98, "999.98", "499.99"),
+    (999.996, "1000.00", "500.00"),
+    (9999.996, "10000.00", "5000.00"),
+    (20_000.0, "20000.00", "10000.00"),
+  )
+  (middle, why) = each((9000.0, "ground"), (missing, "no data"))
+  cell = kilometers * 500.0
+  atlas = Atlas {
+    grid: strip(cell, [0.0, middle, 0.0]),
+    summits: [Summit { name: "Tor".repeat(50), position: at(cell * 2.5, 1.0) }],
+    viewpoints: [Viewpoint { name: "Bench".repeat(30), position: at(cell * 0.5, 1.0) }],
+    has_height_column: true,
+  }
+
+  keys = ["r20000", enter, each("", "t"), enter, "/", enter]
+  expect frame_after(keys, atlas, (each(80, 81, 200), 24)).text().lines().any(row => {
+    row.contains(" {shown} km ") and row.contains(" {why} at {half} km ")
+  })
+}
+
+test "a list of short lines leaves as much room for names at any range" {
+  name = "Piz Twenty-Five Letters I"
+  keys = [each("r100", "r20000"), enter, enter, right]
+  expect screen_after(keys, hillside([(name, 4500.0, none)])).contains("{name} 90.0° E 4.00 km")
 }
