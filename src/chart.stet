@@ -192,11 +192,18 @@ fn Plot.draw_heights(self, edit frame: Frame) {
 fn Plot.draw_distances(self, edit frame: Frame, length: F64) {
   @put(edit frame, -1, -1, "└{"─".repeat(@columns)}", axis_style)
   if length == 0.0 { return }
+
+  var first_free = -left_margin
   for distance in ticks(0.0, length, max(@columns / 9, 1)) {
     column = column_of(distance / length, @columns)
     label = "{distance / 1000.0} km"
     @put(edit frame, column, -1, "┬", axis_style)
-    @put(edit frame, min(column - label.size / 2, @columns + 1 - label.size), -2, label, axis_style)
+
+    // The last label is moved left to fit, and is left out if it would run into the one before.
+    start = min(column - label.size / 2, @columns + 1 - label.size)
+    if start < first_free { continue }
+    @put(edit frame, start, -2, label, axis_style)
+    first_free = start + label.size + 1
   }
 }
 

@@ -160,16 +160,21 @@ fn sight_lists(atlas: Atlas, settings: Settings, listed: Side, edit results: Res
   results.show_group(Group.all[tabs("groups", titles, Int(results.group))])
 
   sights = results.list(results.group)
-  if sights.is_empty() {
-    return ui.text("Nothing in range is {results.group.name}.", style: muted)
-  }
+  farthest = sights.max_by(seen => seen.distance)
+    else return ui.text("Nothing in range is {results.group.name}.", style: muted)
 
+  // Distances only take room from the names in a list that has a line of 1,000 km or more.
+  distance_width = max(wording.distance(farthest.distance).size, "999.99 km".size)
   var columns: List<ui.TableColumn> = [
     ui.TableColumn { title: "Name" },
     number_column(if listed is :summits { "Bearing" } else { "Look to" }, 10),
-    number_column("Distance", 9),
+    number_column("Distance", distance_width),
     number_column("Height", 8),
-    if results.group is :visible { number_column("Angle", 8) } else { number_column("Why", 21) },
+    if results.group is :visible {
+      number_column("Angle", 8)
+    } else {
+      number_column("Why", 12 + distance_width)
+    },
   ]
 
   if has_marks(sights) { columns.push(ui.TableColumn { title: "", width: :fixed(1) }) }
