@@ -149,6 +149,22 @@ test "a summit that's underfoot has no direction, and keeps its listed height in
   expect screen_after([enter, enter], atlas).contains("0.00 km · eye at 102 m · top at 100 m")
 }
 
+test "a viewpoint's height is the ground at its spot, and not its cell's" {
+  atlas = hillside([("Knoll", 4100.0, none)])
+  expect screen_after([], atlas).contains("Bend 2900 500 120 m")
+  expect screen_after([right, enter, right], atlas).contains("Bend 90.0° E 1.20 km 120 m")
+}
+
+test "a summit with no listed height is shown at the top that its line uses" {
+  atlas = hillside([("Knoll", 4100.0, none), ("Brow", 3100.0, none)])
+
+  // Knoll's cell is 100 m high. Brow's is 300 m, and the ground under both is 180 m.
+  expect screen_after([right], atlas).contains("Knoll 4100 500 180 m Brow 3100 500 300 m")
+  expect screen_after([enter, right], atlas).contains("Knoll 90.0° E 3.60 km 180 m")
+  expect screen_after([enter, right, enter], atlas).contains("top at 180 m")
+  expect screen_after([enter, enter], atlas).contains("top at 300 m")
+}
+
 test "a summit that's off the grid and listed at -9999 is unknown, and has no height" {
   summits = places.read_summits("name,x,y,height\nFar Pike,1050,-9000,-9999\n").summits
   screen = screen_after([enter, right, right], Atlas { ..valley(), summits })
