@@ -78,6 +78,7 @@ fn main() {
   terminal = Exec.stream(child, :input) else panic("it has no terminal")
   var screen = tui.Pane.new(80, 24, 0)
   wait_for(terminal, edit screen, "Choose a viewpoint")
+  wait_for(terminal, edit screen, "the list has no column called height.")
 
   terminal.add("\r".bytes)
   wait_for(terminal, edit screen, "Bearing")
