@@ -1,23 +1,7 @@
 # Notes
 
 ## Open questions about the spec
-- **Which files does she have?** SPEC.md names no format. The program reads an Esri ASCII grid and
-  two CSV lists, all in one projected coordinate system, in meters.
-- **Do her files mark a missing height in some other way?** In a list, only a blank or -9999 is
-  missing. A 0 or a -999 is a real height, which can make a summit that's off the grid hidden in
-  place of unknown. In a grid, they're real heights unless they're the `NODATA_value`.
-- **Should the air's bending of light count?** SPEC.md names only eye height and the curve of the
-  Earth, so it doesn't. Ordinary refraction would lift a summit by about 1 m at 10 km and 25 m at
-  50 km, so a far summit that's only just hidden may be seen on some days.
-- **Is a parabola close enough to the Earth's curve?** It's taken to be, since a grid's own errors
-  are usually larger. It's a little too kind to a steep line: a summit 4,000 m above the eye and
-  100 km away may be called visible with ground 0.8 m in the way.
-- **What is a line that crosses missing heights and is also blocked by known ground?** SPEC.md only
-  rules out visible. It's called hidden, since no missing height on the way could bring the summit
-  into view. A gap at the summit itself may conceal a higher top than the one that's used.
-- **Where does a full circle's "left to right" begin?** In the middle of the widest stretch of
-  horizon that has no visible peak, so that a view to the north isn't cut in two.
-- **How far is "in range"?** 100 km unless she chooses otherwise.
+There are none.
 
 ## Rules that must always hold
 1. A sight line that crosses missing heights is never called visible.
@@ -33,6 +17,22 @@
 8. A visible row is unmarked only if its line clears all of the ground, whichever end I ask from.
 
 ## Other rules
+- The files are an Esri ASCII grid and two CSV lists, all in one projected coordinate system, in
+  meters.
+- In a list, only a blank or -9999 is a missing height. A 0 or a -999 is a real one, which can make a
+  summit that's off the grid hidden in place of unknown. In a grid, they're real heights unless
+  they're the `NODATA_value`.
+- Decimal commas are refused. So is a number such as 914.400 in a list with semicolons, and I'm told
+  its file, its line and its column.
+- The air's bending of light doesn't count. It would lift a summit by about 1 m at 10 km and 25 m at
+  50 km, so a far summit that's only just hidden may be seen on some days.
+- The Earth's curve is a parabola. That's a little too kind to a steep line: a summit 4,000 m above
+  the eye and 100 km away may be called visible with ground 0.8 m in the way.
+- A line that's blocked by known ground is hidden, even if it also crosses missing heights. A gap at
+  the summit itself may conceal a higher top than the one that's used.
+- "Left to right" begins in the middle of the widest stretch of horizon that has no visible peak, so
+  that a view to the north isn't cut in two.
+- The range is 100 km unless I choose another.
 - Ground that only grazes the line doesn't hide a summit.
 - A visible row ends with `*` exactly when its profile says that the summit's own slope stands above
   the line. A line that explains the mark is shown under any list that has one, even if that row is
@@ -47,7 +47,8 @@
 - Summits in the same direction are listed nearest first. The hidden and unknown lists begin at the
   same bearing as the visible one, which is north if nothing is visible.
 - A summit at the viewpoint's own position has the bearing "here", and is sorted as if due north.
-- A list shows a summit's listed height, even where the grid's higher one was used for the line.
+- A list shows a summit's listed height, even where the grid's higher one was used for the line. If
+  none is listed, it shows the top that the line uses. A viewpoint's height is the ground at its spot.
 - Two places may have the same name, and both are listed. A blank name is refused.
 - A viewpoint stands on the grid's ground, so a height column in that list is ignored.
 - Headings aren't guessed at, so a column that's headed `z` or `Height (m)` isn't a height column.

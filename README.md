@@ -40,11 +40,13 @@ Otherwise they're 1.7 m and 100 km.
 | q | Quit |
 
 Bearings are from the viewpoint toward the summit, clockwise from the grid's north. The angle is how
-far above the level the summit appears.
+far above the level the summit appears. A `*` ends a visible row if the summit's own slope stands
+above its line.
 
 ## The files
 All three have to be in meters, in one projection that keeps distances, such as UTM or a national
-grid. The program can't tell if heights are in feet, or if the projection is Web Mercator.
+grid. The program can't tell if heights are in feet, or if the projection is Web Mercator. A grid
+in degrees is only noticed, and refused, when its cells are under 0.1.
 
 - **The ground** is an Esri ASCII grid. A height is missing if it's the `NODATA_value`, -9999 or NaN.
 - **The summits** are a UTF-8 CSV file with the columns `name`, `x`, `y` and, if you like, `height`.
@@ -54,9 +56,9 @@ grid. The program can't tell if heights are in feet, or if the projection is Web
 
 The headings `easting`, `northing`, `elevation` and `ele` work too, and other columns are ignored.
 
-Numbers need a decimal point, and a decimal comma is refused. So is a number such as 914.400 in a
-list with semicolons, since its point could mark thousands. If it's a decimal point, put commas
-between the columns.
+Numbers need a decimal point, as in 914.4, and not a decimal comma. In a list with semicolons, a
+number such as 914.400 is refused too, since its point could mark thousands. If it's a decimal
+point, put commas between the columns.
 
 ## How a line is judged
 - The ground slopes evenly between the centers of the cells, on an Earth with a radius of 6,371 km.
@@ -93,6 +95,9 @@ The formulas for a bearing, and for the distance that's shown, are only tested.
   is the grid's known ground at that place.
 - Any other line is unknown if an end's height isn't known, or if it leaves the grid or passes
   within half a cell of a missing one. Otherwise it's visible.
+- A visible verdict says that ground stands above the line if any of its samples does by more than a
+  micrometer, and says how far the highest does. It never says so if none does. That's part of the
+  verdict, so it's the same from either end. Turning it into a row's `*` is only tested.
 - A line doesn't end underground, if the grid has the summit's cell and the ground at that spot.
 
 These proofs stop at the geometry, which is only tested:
@@ -117,7 +122,10 @@ tested.
   height stays the same.
 - That a profile shows its verdict, its two ends and the ground. 4,000 pictures of many sizes are
   read back and compared with the model.
-- What a profile says of the summit's own slope, against the same model.
+- What a profile says of the summit's own slope, and which rows are marked from either end, against
+  the same model.
+- That the first screen says so just when no height column is read, that a list's refusals are in
+  plain words, and that distances are shown whole.
 - Reading the lists, the screens and the keys, and that the lists on the screen are never out of
   date.
 - A map of 3,601 by 3,601 cells with 5,000 summits. It loaded in a quarter of a second and 55 MB, and
