@@ -19,8 +19,8 @@ There are none.
 ## Other rules
 - The files are an Esri ASCII grid and two CSV lists, all in one projected coordinate system, in
   meters.
-- In a list, only a blank or -9999 is a missing height. A 0 or a -999 is a real one, which can make a
-  summit that's off the grid hidden in place of unknown. In a grid, they're real heights unless
+- In a list, only a blank or -9999 is a missing height. A 0 or a -999 is a real one, which can make
+  a summit that's off the grid hidden in place of unknown. In a grid, they're real heights unless
   they're the `NODATA_value`.
 - Decimal commas are refused. So is a number such as 914.400 in a list with semicolons, and I'm told
   its file, its line and its column.
@@ -48,7 +48,8 @@ There are none.
   same bearing as the visible one, which is north if nothing is visible.
 - A summit at the viewpoint's own position has the bearing "here", and is sorted as if due north.
 - A list shows a summit's listed height, even where the grid's higher one was used for the line. If
-  none is listed, it shows the top that the line uses. A viewpoint's height is the ground at its spot.
+  none is listed, it shows the top that the line uses. A viewpoint's height is the ground at its
+  spot.
 - Two places may have the same name, and both are listed. A blank name is refused.
 - A viewpoint stands on the grid's ground, so a height column in that list is ignored.
 - Headings aren't guessed at, so a column that's headed `z` or `Height (m)` isn't a height column.

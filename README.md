@@ -95,9 +95,9 @@ The formulas for a bearing, and for the distance that's shown, are only tested.
   is the grid's known ground at that place.
 - Any other line is unknown if an end's height isn't known, or if it leaves the grid or passes
   within half a cell of a missing one. Otherwise it's visible.
-- A visible verdict says that ground stands above the line if any of its samples does by more than a
-  micrometer, and says how far the highest does. It never says so if none does. That's part of the
-  verdict, so it's the same from either end. Turning it into a row's `*` is only tested.
+- If a sample of the ground stands more than a micrometer above a visible line, the verdict says
+  how far the highest does. If no sample is above the line, it says that it's clear. That's the same
+  from either end. Turning it into a row's `*` is only tested.
 - A line doesn't end underground, if the grid has the summit's cell and the ground at that spot.
 
 These proofs stop at the geometry, which is only tested:
