@@ -111,7 +111,11 @@ pub fn Line.verdict(self, grid: Grid) -> Verdict {
   }
 
   claim if result is :visible(some(rise)) {
-    rise > 0.0 and any sample in @samples(grid) { identical(@rise(sample), some(rise)) }
+    rise > 0.0 and any sample in @samples(grid) {
+      sample.ground is some(ground)
+        and @height(sample.along) is some(height)
+        and identical(rise, ground + @bulge(sample.along) - height)
+    }
   }
 
   if @eye is none { return :unknown(:at_viewpoint) }
