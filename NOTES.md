@@ -15,6 +15,10 @@ There are none.
    refused, and I'm told what's wrong with it. No refusal names anything from inside the program.
 7. I'm always told when my summits' file has no height column that's read.
 8. A visible row is unmarked only if its line clears all of the ground, whichever end I ask from.
+9. On the screen and in both files, a panorama's peaks are exactly the visible list's in that frame,
+   but for "here", each once, from left to right.
+10. The skyline is never drawn as certain across missing heights.
+11. Saving never changes a file that's already there, or leaves half of one.
 
 ## Other rules
 - The files are an Esri ASCII grid and two CSV lists, all in one projected coordinate system, in
@@ -69,3 +73,30 @@ There are none.
   and closes if that line is out of range.
 - It exits with 0 after q, 1 if a file or the terminal can't be used, 2 for a wrong command line and
   130 after Ctrl-C.
+
+## The panorama
+- The skyline in a direction is the greatest angle of any known ground within the range, by the same
+  ground, eye and curve as a sight line. If there's none but the ground underfoot, as when I look
+  out from the grid's very edge, it's at -90°.
+- A direction is doubtful if it passes within half a cell of a missing one, within the range, even
+  behind a ridge or just off the grid. The grid's edge only ends the ground.
+- A column on the screen, or a step of up to 0.1° in a drawing, is doubtful if any direction in it
+  is. So a gap is shown however narrow it is.
+- A frame runs clockwise and includes both edges. It goes by a peak's bearing to a millionth of a
+  degree, so a peak at 26.57°, which is listed as 26.6°, isn't in the frame `26.6 90`.
+- The frame lasts until I leave the viewpoint, by Esc from its lists or by `t`. Until I choose one,
+  it begins where the lists do, even when a new eye height or range moves that.
+- The panorama opens on the list's selected peak. That stays selected through a new frame, eye
+  height or range. If it isn't in the panorama, the leftmost peak is selected.
+- In a profile that's opened from the panorama, ↑ and ↓ step through the panorama's peaks. `t` and
+  `/` work in that profile, and not in the panorama itself.
+- On the screen, the selected peak is named first, and then the others by their row's Height,
+  highest first, or from the left if they tie. One that has no room left near its mark is passed
+  over. A name that's wider than the picture is cut short, and keeps its `*`.
+- A file's name has to end in `.svg` or `.csv`, in small letters. One with a slash is refused, and
+  so is one that anything in the folder already has.
+- If a save fails, a folder that was made for it is removed, though not any that were made above it.
+- A saved `.csv` is UTF-8 with LF line endings. Names are written just as they're listed, so a
+  spreadsheet may take one that begins with `=` for a formula.
+- A drawing's labels stand upright in one row above the skyline. If they don't fit over the frame,
+  the page is made wider.
