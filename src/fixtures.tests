@@ -1,6 +1,7 @@
 // Small maps for the tests.
 import ./atlas { Atlas }
 import ./grid { CellSize, Extent, Grid }
+import ./panorama { Arc }
 import ./places { Summit, Viewpoint }
 import ./units { Position }
 
@@ -69,3 +70,37 @@ pub fn hillside(summits: [(Str, F64, F64?)]) -> Atlas {
     has_height_column: true,
   }
 }
+
+// Nine by nine cells of 1,000 m. Bench is in the middle, and Bog is in the one missing cell.
+pub fn moor() -> Atlas {
+  Atlas {
+    grid: grid_by(9, 9, 1000.0, (column, row) => match (column, row) {
+      (4, 8) => 1200.0
+      (1, 7) => 600.0
+      (6, 8) | (0, 4) => 500.0
+      (8, 4) => 400.0
+      (4, 6) | (6, 4) | (4, 1) => 300.0
+      (1, 4) => missing
+      else => 0.0
+    }),
+    summits: [
+      Summit { name: "Horn", position: at(4500.0, 8500.0), height: 1200.0 },
+      Summit { name: "Knoll", position: at(4500.0, 6500.0), height: 280.0 },
+      Summit { name: "Pike", position: at(6500.0, 8500.0) },
+      Summit { name: "Shy", position: at(8500.0, 4500.0), height: 400.0 },
+      Summit { name: "Nub", position: at(4500.0, 900.0), height: 260.0 },
+      Summit { name: "Veil", position: at(500.0, 4500.0), height: 500.0 },
+      Summit { name: cow, position: at(1500.0, 7500.0), height: 600.0 },
+      Summit { name: "Cairn", position: at(4500.0, 4500.0), height: 2.0 },
+    ],
+    viewpoints: [
+      Viewpoint { name: "Bench", position: at(4500.0, 4500.0) },
+      Viewpoint { name: "Bog", position: at(1500.0, 4500.0) },
+    ],
+    has_height_column: true,
+  }
+}
+
+pub const cow = "Cow & Calf, West"
+
+pub fn arc(text: Str) -> Arc { Arc.read(text) else panic("it's two bearings") }

@@ -3,7 +3,7 @@ import ./units { Position }
 
 // Millionths of a degree, clockwise from the grid's north.
 pub const per_degree = 1_000_000
-const full_circle = 360 * per_degree
+pub const full_circle = 360 * per_degree
 pub type Bearing = Int where 0 <= it < full_circle
 
 pub fn bearing(from: Position, to: Position) -> Bearing {
@@ -15,6 +15,47 @@ pub fn bearing(from: Position, to: Position) -> Bearing {
 // How far one has to turn to the right from `edge` to face `direction`.
 pub fn from_left(direction: Bearing, edge: Bearing) -> Bearing {
   (direction - edge).floor_mod(full_circle)
+}
+
+// An angle that's measured to the right, from an arc's left edge.
+pub type Turn = Int where 0 <= it <= full_circle
+
+// A stretch of the horizon, which runs clockwise from `left`.
+pub data Arc { left: Bearing, width: Turn } where width > 0
+
+// The same direction twice is the whole circle.
+pub fn Arc.between(left: Bearing, right: Bearing) -> Arc {
+  claim result.left == left and result.right() == right
+
+  Arc { left, width: if left == right { full_circle } else { from_left(right, left) } }
+}
+
+// Reads a left and a right bearing in degrees, such as "300 42.5".
+pub fn Arc.read(text: Str) -> Arc? {
+  [left, right] = text.words().list() else return none
+  Arc.between(try read_bearing(left), try read_bearing(right))
+}
+
+fn read_bearing(text: Str) -> Bearing? {
+  degrees = try text.to_float()
+  if not (0.0 <= degrees <= 360.0) { return none }
+  (try (degrees * F64(per_degree)).round().to_int()) % full_circle
+}
+
+pub fn Arc.bearing_at(self, turn: Turn) -> Bearing { (@left + turn) % full_circle }
+
+pub fn Arc.right(self) -> Bearing { @bearing_at(@width) }
+
+// An arc includes both of its edges.
+pub fn Arc.has(self, direction: Bearing) -> Bool {
+  claim result
+    == if @left < @right() {
+      @left <= direction <= @right()
+    } else {
+      direction >= @left or direction <= @right()
+    }
+
+  from_left(direction, @left) <= @width
 }
 
 // The angle between two directions, the short way around.

@@ -37,3 +37,20 @@ test "peaks that fit in one glance are in order from its left" (left: Bearing, t
   places = turns.sorted().map(turn => from_left((left + Int(turn) * 700_000) % full_circle, edge))
   expect places.is_sorted()
 }
+
+test "a frame runs clockwise, and the same direction twice is the whole circle" {
+  (typed, left, width) = each(
+    ("300 42.5", 300_000_000, 102_500_000),
+    (" 10   20 ", 10_000_000, 10_000_000),
+    ("315 360", 315_000_000, 45_000_000),
+    ("90 90.0", 90_000_000, 360_000_000),
+    ("0 360", 0, 360_000_000),
+    ("360 0", 0, 360_000_000),
+  )
+  expect Arc.read(typed) == Arc { left, width }
+}
+
+test "a frame is two bearings from 0 to 360, and nothing else" {
+  typed = each("90", "10 361", "-5 20", "N E", "1 2 3", "10,20", "nan 5", "5 inf", "0 360.0000001")
+  expect Arc.read(typed) is none
+}

@@ -1,7 +1,7 @@
 // Sorts the sight lines from one viewpoint, or to one summit, into visible, hidden and unknown.
 import ./atlas { Atlas }
 import ./gaps
-import ./panorama { Bearing }
+import ./panorama { Arc, Bearing }
 import ./sight { EyeHeight, Line, Verdict }
 import ./units
 
@@ -231,6 +231,29 @@ pub proof fn ends_agree(atlas: Atlas, viewpoint: Size, summit: Size, settings: S
         }
       }
   }
+}
+
+// The whole circle, beginning where a viewpoint's lists do.
+pub fn Survey.whole_circle(self) -> Arc {
+  claim is_emptiest(result.left, @visible) and result.width == 360_000_000
+
+  edge = left_edge(@visible)
+  Arc.between(edge, edge)
+}
+
+// Whether a row is in a panorama with this frame. One that's "here" has no direction.
+pub spec fn is_framed(seen: Sight, frame: Arc) -> Bool {
+  seen.distance > 0.0 and turn_from(frame.left, seen) <= frame.width
+}
+
+// Returns a viewpoint's visible peaks that are in a frame, from its left edge.
+pub fn Survey.peaks_in(self, frame: Arc, atlas: Atlas) -> List<Sight> {
+  claim is_permutation(result, @visible.filter(seen => is_framed(seen, frame)))
+  claim is_clockwise_from(frame.left, atlas, result)
+
+  var peaks = @visible.filter(seen => seen.distance > 0.0 and frame.has(seen.bearing))
+  sort_clockwise(edit peaks, frame.left, atlas)
+  peaks
 }
 
 fn left_edge(sights: [Sight]) -> Bearing {

@@ -95,3 +95,23 @@ test "the answers are the same from either end" (seed: u64, eye_height: u8) {
   inward = List.filled_by(atlas.summits.size, summit => to_summit(atlas, summit, settings))
   expect not all_listed(outward).is_empty() and all_listed(outward) == all_listed(inward)
 }
+
+fn names_in(frame: Arc) -> List<Text> {
+  atlas = fixtures.moor()
+  from_viewpoint(atlas, 0, Settings {})
+    .peaks_in(frame, atlas)
+    .map(seen => copy atlas.summits[seen.summit].name)
+}
+
+test "the whole circle begins where the lists do, and leaves out the summit that's here" {
+  frame = from_viewpoint(fixtures.moor(), 0, Settings {}).whole_circle()
+  expect frame.left / 1000 == 103_282
+  expect names_in(frame) == ["Nub", fixtures.cow, "Knoll", "Horn", "Pike"]
+}
+
+test "a frame has the peaks on both of its edges, once each, and nearest first" {
+  expect names_in(fixtures.arc("315 0")) == [fixtures.cow, "Knoll", "Horn"]
+  expect names_in(fixtures.arc(each("0 315", "0 360")))
+    == ["Knoll", "Horn", "Pike", "Nub", fixtures.cow]
+  expect names_in(fixtures.arc(each("60 120", "26.6 90"))).is_empty()
+}
