@@ -6,6 +6,7 @@ import ./fixtures { at, missing }
 import ./grid { Grid }
 import ./places { Summit, Viewpoint }
 import ./sight { Line }
+import ./survey { Range }
 import ./units { Position }
 
 const radius = 6_371_000.0
@@ -143,6 +144,36 @@ pub fn Scene.highest_rise(self, eye: F64, top: F64) -> F64 {
     else panic("a visible line has ground")
 }
 
+// The same scene, with its line running so many meters in a direction, in millionths of a degree.
+fn Scene.toward(self, direction: Int, length: F64) -> Scene {
+  angle = (F64(direction) / 1e6).to_radians()
+  (east, north) = ((angle.sin() * 1e14).round() / 1e14, (angle.cos() * 1e14).round() / 1e14)
+  cells = length / @cell_size
+  Scene { ..self, to: (@from.0 + east * cells, @from.1 + north * cells) }
+}
+
+// The greatest angle of any known ground in a direction, in degrees. Like a sight line's angle, it
+// takes the Earth's curve for a parabola.
+pub fn Scene.skyline(self, direction: Int, range: F64) -> F64 {
+  eye = @eye() else panic("the viewpoint's ground is known")
+  length = min(range, F64(@columns + @rows) * @cell_size)
+  ray = @toward(direction, length)
+
+  // Angles change quickly near the eye, and the ground may be highest just where the map ends.
+  edges = [0.0, F64(@columns)].map(x => (x - @from.0) / (ray.to.0 - @from.0) * (1.0 - 1e-9))
+    + [0.0, F64(@rows)].map(y => (y - @from.1) / (ray.to.1 - @from.1) * (1.0 - 1e-9))
+  var highest = -90.0
+  for share in ray.shares(2000) + edges + List.filled_by(3000, i => 0.994.powi(i)) {
+    if not (0.0 < share <= 1.0) { continue }
+    ground = ray.ground(ray.point(share)) else continue
+    distance = share * length
+    rise = ground - distance * distance / (2.0 * radius) - eye
+    highest = max(highest, rise.atan2(distance).to_degrees())
+  }
+
+  highest
+}
+
 // Whether a point is within a cell's diagonal of the center of a missing cell.
 pub fn Scene.is_near_gap(self, point: (F64, F64)) -> Bool {
   for i, height in @heights {
@@ -193,6 +224,17 @@ fn random_point(edit rng: random.Rng, columns: Int, rows: Int, margin: Int) -> (
   })
 
   (point[0], point[1])
+}
+
+// Directions along the rows, the columns and the diagonals are common.
+pub fn random_direction(edit rng: random.Rng) -> Int {
+  if rng.chance(0.4) { rng.below(8) * 45_000_000 } else { rng.below(360_000_000) }
+}
+
+// It often ends on the map.
+pub fn random_range(edit rng: random.Rng, scene: Scene) -> Range {
+  across = whole(scene.cell_size * F64(max(scene.columns, scene.rows)))
+  Range.units(if rng.chance(0.3) { 20_000_000 } else { rng.between(1, across) })
 }
 
 fn pick<T: Copy>(edit rng: random.Rng, choices: [T]) -> T { choices[rng.below(choices.size)] }

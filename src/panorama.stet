@@ -12,6 +12,13 @@ pub fn bearing(from: Position, to: Position) -> Bearing {
   turn.floor_mod(full_circle)
 }
 
+// How far east and north a step of 1 in this direction goes. It's exact along a row or a column.
+pub fn heading(direction: Bearing) -> (F64, F64) {
+  angle = (F64(direction) / F64(per_degree)).to_radians()
+  (east, north) = (angle.sin(), angle.cos())
+  if direction % (90 * per_degree) == 0 { (east.round(), north.round()) } else { (east, north) }
+}
+
 // How far one has to turn to the right from `edge` to face `direction`.
 pub fn from_left(direction: Bearing, edge: Bearing) -> Bearing {
   (direction - edge).floor_mod(full_circle)

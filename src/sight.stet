@@ -175,9 +175,11 @@ pub fn Line.height(self, along: F64) -> F64? { between(try @eye, try @top, along
 // How far above the level the summit appears, in degrees. It's none for one that's underfoot.
 pub fn Line.angle(self) -> F64? {
   if @length == 0.0 { return none }
-  drop = @length * @length / (2.0 * earth_radius)
-  ((try @top) - drop - (try @eye)).atan2(@length).to_degrees()
+  ((try @top) - drop(@length) - (try @eye)).atan2(@length).to_degrees()
 }
+
+// How far the Earth has curved away below the level, at this distance.
+pub fn drop(distance: F64) -> F64 { distance * distance / (2.0 * earth_radius) }
 
 pub fn Line.sample(self, grid: Grid, along: F64) -> Sample {
   ((from_x, from_y), (to_x, to_y)) = (@from.in_cells(), @to.in_cells())
@@ -225,7 +227,7 @@ fn Line.crest(self, grid: Grid, near: Sample, far: Sample) -> F64? {
 }
 
 // Returns where a line crosses the centers of `count` columns, or rows, in order.
-fn crossings(from: F64, to: F64, count: Size) -> List<F64> {
+pub fn crossings(from: F64, to: F64, count: Size) -> List<F64> {
   // Clamping leaves out the part of the line that's off the grid.
   first = (min(from, to) + 0.5).floor().to_int_clamped(0, count)
   end = (max(from, to) - 0.5).ceil().to_int_clamped(0, count)
@@ -236,7 +238,7 @@ fn crossings(from: F64, to: F64, count: Size) -> List<F64> {
 }
 
 // In cells. The edge itself may be off the grid, or be rounded off it.
-const inside_edge = 1e-8
+pub const inside_edge = 1e-8
 
 // Returns where a line crosses the two outer edges of `count` columns, or rows.
 fn edges(from: F64, to: F64, count: Size) -> List<F64> {

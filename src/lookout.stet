@@ -1,0 +1,103 @@
+// How high the ground appears from a viewpoint, in one direction. It has the same ground, eye and
+// curve as a sight line. Distances and heights are in meters, and angles in degrees.
+import ./grid { Grid, Spot }
+import ./panorama { Bearing }
+import ./places { Viewpoint }
+import ./sight
+import ./survey { Settings }
+
+// An eye over known ground. `eye` is its height above the sea.
+pub data Lookout { spot: Spot, eye: F64, range: F64 }
+
+// The distances that divide the ground into layers, out past the longest range.
+pub const depths: List<F64> = [1e1, 1e2, 1e3, 1e4, 1e5, 1e6, 1e7].flat_map(
+  power => [1.0, 1.5, 2.0, 3.0, 5.0, 7.0].map(factor => factor * power)
+)
+
+// The greatest angle of any known ground within each of the depths, up to the one in which the
+// grid or the range ends.
+pub data Layers { angles: List<F64> } where not angles.is_empty()
+
+pub fn Layers.skyline(self) -> F64 { @angles[@angles.size - 1] }
+
+// Returns none if the viewpoint's ground isn't known.
+pub fn Lookout.new(grid: Grid, viewpoint: Viewpoint, settings: Settings) -> Lookout? {
+  spot = grid.spot(viewpoint.position)
+  Lookout {
+    spot,
+    eye: (try grid.ground(spot.in_cells())) + settings.eye_height,
+    range: F64(settings.range.units),
+  }
+}
+
+// `start` is in cells, and `pace` in cells for each meter, east and north.
+data Ray { start: (F64, F64), pace: (F64, F64), eye: F64 }
+
+// `rise` is how far the ground stands above the eye's level, if it's known.
+data Stop { distance: F64, rise: F64? }
+
+pub fn Lookout.layers(self, grid: Grid, direction: Bearing) -> Layers {
+  (east, north) = panorama.heading(direction)
+  pace = (east / grid.cell_size, north / grid.cell_size)
+  ray = Ray { start: @spot.in_cells(), pace, eye: @eye }
+
+  // The ground underfoot is straight down.
+  var steepest = -F64.infinity(), near = ray.stop(grid, 0.0), angles = List<F64>()
+  for distance in ray.folds(grid, @range) {
+    if distance == near.distance { continue }
+    if distance > depths[angles.size] { angles.push(steepest.atan().to_degrees()) }
+    far = ray.stop(grid, distance)
+    if far.rise is some(rise) { steepest = max(steepest, rise / distance) }
+    if ray.slope_of_brow(grid, near, far) is some(slope) { steepest = max(steepest, slope) }
+    near = far
+  }
+
+  angles.push(steepest.atan().to_degrees())
+  Layers { angles }
+}
+
+fn Ray.point(self, distance: F64) -> (F64, F64) {
+  (@start.0 + @pace.0 * distance, @start.1 + @pace.1 * distance)
+}
+
+fn Ray.stop(self, grid: Grid, distance: F64) -> Stop {
+  Stop {
+    distance,
+    rise: grid.ground(@point(distance)).map(ground => ground - sight.drop(distance) - @eye),
+  }
+}
+
+// Returns the distances at which the ground can fold, a layer ends or the ray does, in order.
+fn Ray.folds(self, grid: Grid, range: F64) -> List<F64> {
+  length =
+    min(range, min(exit(@start.0, @pace.0, grid.columns), exit(@start.1, @pace.1, grid.rows)))
+  (x, y) = @point(length)
+  crossings = sight.crossings(@start.0, x, grid.columns) + sight.crossings(@start.1, y, grid.rows)
+  var folds = crossings.map(along => along * length) + depths.filter(depth => depth < length)
+  folds.push(length)
+  folds.sort_by(distance => distance)
+  folds
+}
+
+// Returns the distance at which a ray leaves `count` columns, or rows.
+fn exit(start: F64, pace: F64, count: Size) -> F64 {
+  if pace == 0.0 { return F64.infinity() }
+  edge = if pace > 0.0 { F64(count) - sight.inside_edge } else { sight.inside_edge }
+  max((edge - start) / pace, 0.0)
+}
+
+// Between two folds, the ground's rise is a parabola. If a line from the eye grazes its brow there,
+// this returns that line's slope.
+fn Ray.slope_of_brow(self, grid: Grid, near: Stop, far: Stop) -> F64? {
+  (first, last, span) = (try near.rise, try far.rise, far.distance - near.distance)
+  middle = try @stop(grid, near.distance + span / 2.0).rise
+  bend = (2.0 * (first + last) - 4.0 * middle) / (span * span)
+  slope = (last - first) / span - bend * span
+  squared = near.distance * near.distance + (first - slope * near.distance) / bend
+  if not (bend < 0.0 and near.distance.powi(2) <= squared < far.distance.powi(2)) { return none }
+
+  // An eye that's on the ground looks along it.
+  if squared == 0.0 { return slope }
+  past_near = squared.sqrt() - near.distance
+  (first + (slope + bend * past_near) * past_near) / squared.sqrt()
+}
