@@ -5,7 +5,7 @@ part proofs/gaps
 import ./grid { Cell, Grid, Spot, steps_per_cell }
 
 // A cell's height shapes the ground this far beyond its borders.
-const reach = steps_per_cell / 2
+pub const reach = steps_per_cell / 2
 
 // Whether the point that's `part / whole` of the way from `from` to `to`, along one axis, is in
 // this column or row, or less than half a cell from it.

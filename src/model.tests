@@ -174,6 +174,31 @@ pub fn Scene.skyline(self, direction: Int, range: F64) -> F64 {
   highest
 }
 
+// Whether a direction passes within half a cell of a missing one, within the range.
+pub fn Scene.passes_a_gap(self, direction: Int, range: F64) -> Bool {
+  to = @toward(direction, range).to
+  for i, height in @heights {
+    if not height.is_nan() { continue }
+    (enter_column, leave_column) = while_near(@from.0, to.0, F64(i % @columns) + 0.5)
+    (enter_row, leave_row) = while_near(@from.1, to.1, F64(i / @columns) + 0.5)
+    (enter, leave) =
+      (max(max(enter_column, enter_row), 0.0), min(min(leave_column, leave_row), 1.0))
+    if leave > enter * (1.0 + 1e-12) { return true }
+  }
+
+  false
+}
+
+// The shares of a line between which it's less than a cell from a center, along one axis.
+fn while_near(from: F64, to: F64, center: F64) -> (F64, F64) {
+  if from == to {
+    return (0.0, if (from - center).abs() < 1.0 { 1.0 } else { 0.0 })
+  }
+
+  (one, other) = ((center - 1.0 - from) / (to - from), (center + 1.0 - from) / (to - from))
+  (min(one, other), max(one, other))
+}
+
 // Whether a point is within a cell's diagonal of the center of a missing cell.
 pub fn Scene.is_near_gap(self, point: (F64, F64)) -> Bool {
   for i, height in @heights {
