@@ -4,6 +4,7 @@ import unicode
 import ./atlas { Atlas }
 import ./sight { EyeHeight }
 import ./survey { Kilometers, Range, Settings, Sight, Survey }
+import ./vista { Vista }
 
 // The kind of place that the user starts from. The lists hold the other kind.
 pub table Side | noun: Str   | title: Str {
@@ -25,7 +26,12 @@ pub data Results {
   row: Size = 0,
   // Whether the selected sight line is opened into its profile.
   is_open: Bool = false,
+  // It's shown in place of the lists.
+  panorama: Panorama? = none,
 }
+
+// `vista` is none if the viewpoint's ground isn't known.
+pub data Panorama { vista: Frozen<Vista>? }
 
 pub type Question = eye_height | range | name_to_find
 
@@ -59,6 +65,14 @@ fn App.survey_place(self) -> Results {
   }
 
   Results { survey: Frozen.of(found) }
+}
+
+pub fn App.open_panorama(edit self) {
+  require @side is :viewpoints
+
+  edit results = @results else return
+  found = Vista.new(@atlas.value, @place, @settings, results.survey.whole_circle())
+  results.panorama = Panorama { vista: found.map(vista => Frozen.of(vista)) }
 }
 
 pub fn App.show_side(edit self, side: Side) {
@@ -137,12 +151,19 @@ fn App.refresh(edit self) {
   if before.selected() is some(seen) and after.select(seen) { after.is_open = before.is_open }
   if not after.is_open { after.show_group(before.group) }
   @results = after
+  if before.panorama is not none { @open_panorama() }
 }
 
-// Closes the profile if it's open, and otherwise the lists.
+// Closes the profile if it's open, or else the panorama, or else the lists.
 pub fn App.go_back(edit self) {
   edit results = @results else return
-  if results.is_open { results.is_open = false } else { @results = none }
+  if results.is_open {
+    results.is_open = false
+  } else if results.panorama is not none {
+    results.panorama = none
+  } else {
+    @results = none
+  }
 }
 
 pub fn Results.list(self, group: Group) -> [Sight] {

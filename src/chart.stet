@@ -10,7 +10,7 @@ pub const ground_style = Style { color: ground_color }
 pub const ridge_style = Style { color: :red }
 pub const gap_style = Style { color: :yellow, dim: true }
 pub const line_style = Style { color: :cyan, bold: true }
-const axis_style = Style { dim: true }
+pub const axis_style = Style { dim: true }
 
 // The room around the plot: heights at the left, a ridge's mark above, and distances below.
 const left_margin = 10
@@ -207,9 +207,8 @@ fn Plot.draw_distances(self, edit frame: Frame, length: F64) {
   }
 }
 
-// Returns round numbers of whole meters from `low` to `high`, with no more than `steps` between
-// them.
-fn ticks(low: F64, high: F64, steps: Int) -> List<F64> {
+// Returns round whole numbers from `low` to `high`, with no more than `steps` between them.
+pub fn ticks(low: F64, high: F64, steps: Int) -> List<F64> {
   least = max((high - low) / F64(steps), 1.0)
   power = 10.0.pow(least.log10().floor()).round()
   step = [power, 2.0 * power, 5.0 * power].first_where(size => size >= least) else (10.0 * power)

@@ -1,5 +1,4 @@
 // The skyline across a frame, and which stretches of it are doubtful.
-import parallel
 import ./blind_spots
 import ./grid { Grid }
 import ./lookout { Layers, Lookout }
@@ -33,7 +32,7 @@ pub fn Skyline.trace(
 
   turns.sort()
   turns.dedup()
-  layers = parallel.map(turns, turn => lookout.layers(grid, frame.bearing_at(turn)))
+  layers = turns.map(turn => lookout.layers(grid, frame.bearing_at(turn)))
   is_doubtful = doubts(frame, turns, blind_spots.find(grid, lookout))
   Skyline { frame, turns, layers, is_doubtful }
 }

@@ -4,12 +4,13 @@
 // a list's selection.
 import extra/term_ui as ui
 import extra/tui { Run, Style }
-import ./app { App, Group, Prompt, Question, Results, Side }
+import ./app { App, Group, Panorama, Prompt, Question, Results, Side }
 import ./atlas { Atlas }
 import ./chart
 import ./sight { Line, Verdict }
 import ./survey { Settings, Sight }
 import ./units
+import ./vista_chart
 import ./wording
 
 const muted = Style { dim: true }
@@ -24,6 +25,8 @@ pub fn show(edit app: App) {
   if edit app.results is some(results) {
     if results.is_open {
       profile(app.atlas.value, app.settings, edit results)
+    } else if results.panorama is some(panorama) {
+      panorama_screen(app.atlas.viewpoints[app.place].name, panorama)
     } else {
       ui.panel(lists_title(app.atlas.value, app.side, app.place), height: :fill, () => {
         sight_lists(app.atlas.value, app.settings, app.side.opposite(), edit results)
@@ -34,6 +37,7 @@ pub fn show(edit app: App) {
       }
 
       if ui.is_pressed(:enter, help: "open") { results.open() }
+      if app.side is :viewpoints and ui.is_pressed(:char('p')) { app.open_panorama() }
     }
 
     if ui.is_pressed(:escape, help: "back") { app.go_back() }
@@ -41,13 +45,23 @@ pub fn show(edit app: App) {
     place_list(edit app)
   }
 
-  if ui.is_pressed(:char('t'), help: "turn around") { app.turn_around() }
-  if ui.is_pressed(:char('/'), help: "find") { app.prompt = Prompt { question: :name_to_find } }
+  shows_panorama =
+    app.results is some(results) and results.panorama is not none and not results.is_open
+  if not shows_panorama {
+    if ui.is_pressed(:char('t'), help: "turn around") { app.turn_around() }
+    if ui.is_pressed(:char('/'), help: "find") { app.prompt = Prompt { question: :name_to_find } }
+  }
+
   if ui.is_pressed(:char('e'), help: "eye") { app.prompt = Prompt { question: :eye_height } }
   if ui.is_pressed(:char('r'), help: "range") { app.prompt = Prompt { question: :range } }
   if ui.is_pressed(:char('q'), help: "quit") { ui.quit() }
   ui.row(gap: 2, () => {
-    if app.results?.is_open == true { arrow_help("↑↓", "next") } else { arrow_help("←→", "lists") }
+    if app.results?.is_open == true {
+      key_hint("↑↓", "next")
+    } else if not shows_panorama {
+      key_hint("←→", "lists")
+    }
+
     ui.key_help()
   })
 
@@ -83,10 +97,10 @@ fn lists_title(atlas: Atlas, side: Side, place: Size) -> Text {
   }
 }
 
-// `key_help` leaves out the widgets' own keys.
-fn arrow_help(arrows: Str, help: Str) {
+// For a key that `key_help` leaves out, as it does the widgets' own.
+fn key_hint(key: Str, help: Str) {
   ui.styled_text(
-    [Run { text: arrows, style: Style { bold: true } }, Run { text: " {help}", style: muted }],
+    [Run { text: key, style: Style { bold: true } }, Run { text: " {help}", style: muted }],
     wraps: false,
   )
 }
@@ -120,9 +134,18 @@ fn place_list(edit app: App) {
 }
 
 // Returns the tab that's selected.
-fn tabs(name: Str, titles: [Text], selected: Size) -> Size {
+fn tabs(name: Str, titles: [Text], selected: Size, offers_panorama: Bool = false) -> Size {
   var tab = selected
-  ui.tabs(name, titles.map(title => title[..]), edit tab, takes_focus: false)
+  ui.row(() => {
+    ui.tabs(name, titles.map(title => title[..]), edit tab, takes_focus: false)
+
+    // At 80 columns, the last row has no room for another key.
+    if offers_panorama {
+      ui.spacer()
+      key_hint("p", "panorama ")
+    }
+  })
+
   ui.separator()
   tab
 }
@@ -157,7 +180,7 @@ fn height_text(atlas: Atlas, side: Side, place: Size) -> Text? {
 // `listed` is the kind of place that the rows name.
 fn sight_lists(atlas: Atlas, settings: Settings, listed: Side, edit results: Results) {
   titles = Group.all.map(group => "{group.title} {results.list(group).size}")
-  results.show_group(Group.all[tabs("groups", titles, Int(results.group))])
+  results.show_group(Group.all[tabs("groups", titles, Int(results.group), listed is :summits)])
 
   sights = results.list(results.group)
   farthest = sights.max_by(seen => seen.distance)
@@ -200,6 +223,14 @@ fn sight_cell(atlas: Atlas, settings: Settings, listed: Side, seen: Sight, colum
 fn needs_mark(seen: Sight) -> Bool { seen.verdict is :visible(some(_)) }
 
 fn has_marks(sights: [Sight]) -> Bool { sights.any(seen => needs_mark(seen)) }
+
+fn panorama_screen(viewpoint: Str, panorama: Panorama) {
+  ui.panel("Panorama from {viewpoint}", height: :fill, padding: (1, 0), () => {
+    vista = panorama.vista
+      else return ui.text("The grid has no height for the ground at the viewpoint.", caution)
+    ui.canvas((edit frame) => vista_chart.draw(edit frame, vista.value))
+  })
+}
 
 fn profile(atlas: Atlas, settings: Settings, edit results: Results) {
   seen = results.selected() else panic("only a selected row is opened")

@@ -1,5 +1,5 @@
 import random
-import ./fixtures { at, hillside, missing, strip, valley }
+import ./fixtures { at, hillside, missing, moor, strip, valley }
 import ./model
 import ./places { Summit, Viewpoint }
 import ./screens { down, enter, escape, frame_after, render, right, screen_after, up }
@@ -342,4 +342,28 @@ test "a list of short lines leaves as much room for names at any range" {
   name = "Piz Twenty-Five Letters I"
   keys = [each("r100", "r20000"), enter, enter, right]
   expect screen_after(keys, hillside([(name, 4500.0, none)])).contains("{name} 90.0° E 4.00 km")
+}
+
+test "p opens a viewpoint's panorama, and Esc goes back to its lists" {
+  expect screen_after([enter], moor()).contains("p panorama")
+  screen = screen_after([enter, "p"], moor())
+  expect screen.contains("Panorama from Bench") and screen.contains("The whole circle from 103.3°")
+  expect screen_after([enter, down, "p", escape], moor()) == screen_after([enter, down], moor())
+}
+
+test "p does nothing in a summit's lists" {
+  lists = screen_after([right, enter], moor())
+  expect lists.contains("Viewpoints for Horn") and not lists.contains("panorama")
+  expect screen_after([right, enter, "p"], moor()) == lists
+}
+
+test "a viewpoint whose ground isn't known has nothing to draw" {
+  expect screen_after([down, enter, "p"], moor())
+    .contains("╮ The grid has no height for the ground at the viewpoint. ╰")
+}
+
+test "the panorama follows the range, and has a legend for any doubt" {
+  expect screen_after([enter, "p"], moor()).contains("? doubtful (no data)")
+  near = screen_after([enter, "p", "r1.5", enter], moor())
+  expect near.contains("Panorama from Bench") and not near.contains("?")
 }

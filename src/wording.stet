@@ -1,5 +1,5 @@
 // How numbers and verdicts are written on the screen.
-import ./panorama { Bearing }
+import ./panorama { Arc, Bearing }
 import ./sight { Line, Verdict }
 import ./survey { Settings }
 
@@ -18,12 +18,35 @@ pub fn height(meters: F64) -> Text {
 
 // The point of the compass is padded, so that the degrees line up in a column.
 pub fn bearing(direction: Bearing) -> Text {
-  tenths = (direction * 10 + panorama.per_degree / 2) / panorama.per_degree % 3600
-  "{tenths / 10}.{tenths % 10}° {compass_points[(tenths * 16 + 1800) / 3600 % 16].pad_end(3)}"
+  point = compass_points[(tenths(direction) * 16 + 1800) / 3600 % 16]
+  "{bearing_number(direction)}° {point.pad_end(3)}"
 }
 
-pub fn angle(degrees: F64) -> Text {
-  "{if degrees < 0.0 { "-" } else { "+" }}{degrees.abs().to_fixed(2)}°"
+pub fn bearing_number(direction: Bearing) -> Text {
+  "{tenths(direction) / 10}.{tenths(direction) % 10}"
+}
+
+fn tenths(direction: Bearing) -> Int {
+  (direction * 10 + panorama.per_degree / 2) / panorama.per_degree % 3600
+}
+
+type ExactDegrees = Decimal(6)
+
+// A bearing with as many places as it needs.
+pub fn degrees(direction: Bearing) -> Text {
+  "{ExactDegrees.units(direction).text().without_trailing_zeros()}°"
+}
+
+pub fn frame(arc: Arc) -> Text {
+  if arc.left == arc.right() {
+    "The whole circle from {bearing_number(arc.left)}°"
+  } else {
+    "From {degrees(arc.left)} to {degrees(arc.right())}"
+  }
+}
+
+pub fn angle(above_level: F64) -> Text {
+  "{if above_level < 0.0 { "-" } else { "+" }}{above_level.abs().to_fixed(2)}°"
 }
 
 pub fn settings(chosen: Settings) -> Text {

@@ -1,0 +1,188 @@
+// Draws a panorama on the screen, with bearings across and angles up.
+import extra/tui { Frame, Run, Style }
+import ./chart { axis_style, ground_style }
+import ./lookout { depths }
+import ./panorama { Arc, Turn, per_degree }
+import ./skyline { Skyline }
+import ./vista { Vista }
+import ./wording
+
+// The room around the plot: angles at the left, a caption above, and bearings and a legend below.
+const left_margin = 9
+const top_margin = 1
+const bottom_margin = 3
+
+// From the nearest ground to the farthest. They can be told apart without color.
+const shades = ["█", "▓", "▒", "░"]
+const doubt_mark = "?"
+const doubt_style = Style { color: :yellow, bold: true }
+
+// One column of the plot. It has the greatest angle of each layer, in any of its directions.
+data Slice { angles: List<F64> = [], is_doubtful: Bool = false }
+
+// The plot's size in cells, and the angles at its bottom and its top.
+data Plot { arc: Arc, columns: Int, rows: Int, low: F64, high: F64 }
+
+pub fn draw(edit frame: Frame, vista: Vista) {
+  (columns, rows) = (frame.columns - left_margin, frame.rows - top_margin - bottom_margin)
+  if columns < 8 or rows < 4 { return frame.put(0, 0, "No room to draw", axis_style) }
+
+  slices = slice_up(vista.skyline, columns)
+  plot = fit(vista, slices, rows)
+  frame.put(0, 0, wording.frame(vista.frame), axis_style)
+  plot.draw_angles(edit frame)
+  plot.draw_bearings(edit frame)
+  plot.draw_ground(edit frame, slices, vista.lookout.range)
+}
+
+// The right edge is in the last column.
+fn column_of(turn: Turn, arc: Arc, columns: Int) -> Int {
+  min(turn * columns / arc.width, columns - 1)
+}
+
+fn slice_up(skyline: Skyline, columns: Int) -> List<Slice> {
+  var slices = List.filled(columns, Slice {})
+  for i, turn in skyline.turns {
+    first = column_of(turn, skyline.frame, columns)
+    slices[first].include(skyline.layers[i].angles)
+    next = skyline.turns.get(i + 1) else break
+    for column in first..=column_of(next - 1, skyline.frame, columns) {
+      edit slice = slices[column]
+      if skyline.is_doubtful[i] { slice.is_doubtful = true }
+
+      // On a very wide screen, a column may have no point of its own.
+      if column < column_of(next, skyline.frame, columns) and column > first {
+        slice.include(skyline.layers[i].angles)
+      }
+    }
+  }
+
+  slices
+}
+
+// Past the end of the ground, a direction's layers are all as high as its last.
+fn Slice.include(edit self, angles: [F64]) {
+  @angles.grow_to(max(@angles.size, angles.size), @angles.last() else -90.0)
+  for layer, edit angle in @angles { angle = max(angle, angles[min(layer, angles.size - 1)]) }
+}
+
+fn Slice.skyline(self) -> F64 { @angles.last() else panic("every column has a direction") }
+
+// Reaches down to the level at least, to show the ridges in front of a high skyline, and doesn't
+// blow a plain up into mountains.
+fn fit(vista: Vista, slices: [Slice], rows: Int) -> Plot {
+  angles = slices.map(slice => slice.skyline())
+  (some(lowest), some(highest)) =
+    (angles.min_by(angle => angle), angles.max_by(angle => angle)) else panic("there are columns")
+  low = min(lowest - max(0.1 * (highest - lowest), 0.5), 0.0)
+  Plot { arc: vista.frame, columns: slices.size, rows, low, high: highest + 0.1 * (highest - low) }
+}
+
+// Rows count up from the bottom of the plot.
+fn Plot.row_of(self, angle: F64) -> Int {
+  ((angle - @low) / (@high - @low) * F64(@rows)).to_int_clamped(0, @rows - 1)
+}
+
+fn Plot.put(self, edit frame: Frame, column: Int, row: Int, text: Str, style: Style) {
+  frame.put(left_margin + column, top_margin + @rows - 1 - row, text, style)
+}
+
+// Returns the layer that's seen in the middle of each of a column's cells, from the bottom up.
+fn Plot.layers_seen(self, slice: Slice) -> List<Size> {
+  List.filled_by(@row_of(slice.skyline()) + 1, row => {
+    middle = min(@low + (F64(row) + 0.5) / F64(@rows) * (@high - @low), slice.skyline())
+    slice.angles.find_where(angle => angle >= middle) else panic("the last layer is the skyline")
+  })
+}
+
+// Returns the last layer that each shade has. Neighbors that cover the fewest cells share a shade,
+// so a view in a valley has as many shades as one from a summit.
+fn share_shades(cells: [Size]) -> List<Size> {
+  var groups = List.filled_by(depths.size, layer => (layer, cells.count(seen => seen == layer)))
+  groups.retain(((_, count)) => count > 0)
+  while groups.size > shades.size {
+    pairs = List.filled_by(groups.size - 1, i => groups[i].1 + groups[i + 1].1)
+    nearer = pairs.find_min_by(count => count) else panic("there are several groups")
+    groups[nearer + 1].1 = pairs[nearer]
+    _ = groups.remove(nearer)
+  }
+
+  groups.map(((last, _)) => last)
+}
+
+fn Plot.draw_ground(self, edit frame: Frame, slices: [Slice], range: F64) {
+  seen = slices.map(slice => @layers_seen(slice))
+  last_layers = share_shades(seen.flatten())
+  for column, slice in slices {
+    for row, layer in seen[column] {
+      @put(edit frame, column, row, shades[last_layers.count(last => last < layer)], ground_style)
+    }
+
+    // It's on the scale too, where nothing can cover it.
+    if slice.is_doubtful {
+      @put(edit frame, column, @row_of(slice.skyline()), doubt_mark, doubt_style)
+      @put(edit frame, column, -1, doubt_mark, doubt_style)
+    }
+  }
+
+  limits = last_layers.map(layer => min(depths[layer], range))
+  draw_legend(edit frame, limits, slices.any(slice => slice.is_doubtful))
+}
+
+// `limits` has the distance at which each shade ends.
+fn draw_legend(edit frame: Frame, limits: [F64], has_doubts: Bool) {
+  var runs = List<Run>()
+  if has_doubts {
+    runs.push(Run { text: doubt_mark, style: doubt_style })
+    runs.push(Run { text: " doubtful (no data)  ", style: axis_style })
+  }
+
+  for shade, limit in limits {
+    runs.push(Run { text: shades[shade], style: ground_style })
+    runs.push(Run { text: " to {limit / 1000.0} km  ", style: axis_style })
+  }
+
+  frame.put_row(0, frame.rows - 1, runs)
+}
+
+fn Plot.draw_angles(self, edit frame: Frame) {
+  for row in 0..@rows { @put(edit frame, -1, row, "│", axis_style) }
+  for hundredths in chart.ticks(
+    max(@low, -90.0) * 100.0,
+    min(@high, 90.0) * 100.0,
+    max(@rows / 2, 3),
+  ) {
+    label = "{if hundredths > 0.0 { "+" } else { "" }}{hundredths / 100.0}° ┤"
+    @put(
+      edit frame,
+      -left_margin,
+      @row_of(hundredths / 100.0),
+      label.pad_start(left_margin),
+      axis_style,
+    )
+  }
+}
+
+// Round numbers, in millionths of a degree, that all go into the whole circle.
+const bearing_steps: List<Int> = [1, 10, 100, 1000, 10_000, 100_000, per_degree].flat_map(
+  power => [1, 2, 5].map(factor => factor * power)
+) + [10, 15, 30, 45, 90, 180, 360].map(degrees => degrees * per_degree)
+
+fn Plot.draw_bearings(self, edit frame: Frame) {
+  @put(edit frame, -1, -1, "└{"─".repeat(@columns)}", axis_style)
+  step = bearing_steps.first_where(size => size * @columns >= 7 * @arc.width)
+    else panic("a plot is 8 columns wide at least")
+
+  var first_free = -left_margin
+  for turn in (-@arc.left).floor_mod(step)..=@arc.width by step {
+    column = column_of(turn, @arc, @columns)
+    label = wording.degrees(@arc.bearing_at(turn))
+    @put(edit frame, column, -1, "┬", axis_style)
+
+    // A label is left out if it would run into the one before.
+    start = min(column - (label.char_count() - 1) / 2, @columns - label.char_count())
+    if start < first_free { continue }
+    @put(edit frame, start, -2, label, axis_style)
+    first_free = start + label.char_count() + 1
+  }
+}
