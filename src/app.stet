@@ -4,7 +4,7 @@ import unicode
 import ./atlas { Atlas }
 import ./sight { EyeHeight }
 import ./survey { Kilometers, Range, Settings, Sight, Survey }
-import ./vista { Vista }
+import ./vista { Peak, Vista }
 
 // The kind of place that the user starts from. The lists hold the other kind.
 pub table Side | noun: Str   | title: Str {
@@ -26,12 +26,12 @@ pub data Results {
   row: Size = 0,
   // Whether the selected sight line is opened into its profile.
   is_open: Bool = false,
-  // It's shown in place of the lists.
+  // It's shown in place of the lists, unless a profile is open.
   panorama: Panorama? = none,
 }
 
-// `vista` is none if the viewpoint's ground isn't known.
-pub data Panorama { vista: Frozen<Vista>? }
+// `vista` is none if the viewpoint's ground isn't known. `peak` is the one that's selected.
+pub data Panorama { vista: Frozen<Vista>?, peak: Size = 0 }
 
 pub type Question = eye_height | range | name_to_find
 
@@ -67,12 +67,18 @@ fn App.survey_place(self) -> Results {
   Results { survey: Frozen.of(found) }
 }
 
-pub fn App.open_panorama(edit self) {
+pub fn App.open_panorama(edit self) { @work_out_panorama(@results?.selected()) }
+
+// Selects the wanted line's peak if the panorama has it, and otherwise the leftmost.
+fn App.work_out_panorama(edit self, wanted: Sight?) {
   require @side is :viewpoints
 
   edit results = @results else return
-  found = Vista.new(@atlas.value, @place, @settings, results.survey.whole_circle())
-  results.panorama = Panorama { vista: found.map(vista => Frozen.of(vista)) }
+  frame = results.survey.whole_circle()
+  found = Vista.new(@atlas.value, @place, @settings, results.survey.value, frame)
+  var panorama = Panorama { vista: found.map(vista => Frozen.of(vista)) }
+  if wanted is some(seen) { panorama.select(seen) }
+  results.panorama = panorama
 }
 
 pub fn App.show_side(edit self, side: Side) {
@@ -151,7 +157,7 @@ fn App.refresh(edit self) {
   if before.selected() is some(seen) and after.select(seen) { after.is_open = before.is_open }
   if not after.is_open { after.show_group(before.group) }
   @results = after
-  if before.panorama is not none { @open_panorama() }
+  if before.panorama is some(panorama) { @work_out_panorama(panorama.selected()?.seen) }
 }
 
 // Closes the profile if it's open, or else the panorama, or else the lists.
@@ -159,6 +165,7 @@ pub fn App.go_back(edit self) {
   edit results = @results else return
   if results.is_open {
     results.is_open = false
+    results.follow_profile()
   } else if results.panorama is not none {
     results.panorama = none
   } else {
@@ -194,11 +201,43 @@ fn Results.select(edit self, wanted: Sight) -> Bool {
   false
 }
 
-pub fn Results.open(edit self) { @is_open = @selected() is not none }
+// Opens the selected peak of the panorama, if that's shown, and otherwise the selected row.
+pub fn Results.open(edit self) {
+  if @panorama is some(panorama) {
+    peak = panorama.selected() else return
+    if not @select(peak.seen) { panic("a panorama's peaks are in the visible list") }
+  }
 
-// Selects the row that's so many below this one, if there is one.
+  @is_open = @selected() is not none
+}
+
+// Goes to the profile that's so many after this one, in the panorama or the list, if there is one.
 pub fn Results.move_by(edit self, rows: Int) {
-  if 0 <= @row + rows < @list(@group).size { @row += rows }
+  @follow_profile()
+  if edit @panorama is some(panorama) {
+    panorama.move_by(rows)
+    @open()
+  } else if 0 <= @row + rows < @list(@group).size {
+    @row += rows
+  }
+}
+
+// A search can take an open profile to another of the panorama's peaks.
+fn Results.follow_profile(edit self) {
+  if @selected() is some(seen) and edit @panorama is some(panorama) { panorama.select(seen) }
+}
+
+pub fn Panorama.selected(self) -> Peak? { (try @vista).peaks.get(@peak) }
+
+// Selects the peak that's so many to the right of this one, if there is one.
+pub fn Panorama.move_by(edit self, peaks: Int) {
+  vista = @vista else return
+  if 0 <= @peak + peaks < vista.peaks.size { @peak += peaks }
+}
+
+fn Panorama.select(edit self, wanted: Sight) {
+  vista = @vista else return
+  @peak = vista.peaks.find_where(peak => peak.seen.summit == wanted.summit) else return
 }
 
 pub fn Side.opposite(self) -> Side {

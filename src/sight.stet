@@ -71,6 +71,9 @@ pub fn top_of(grid: Grid, summit: Summit) -> F64? {
   max(ground, summit.height else ground)
 }
 
+// A summit's label has its listed height, even if the grid's is higher.
+pub fn shown_height(grid: Grid, summit: Summit) -> F64? { summit.height else top_of(grid, summit) }
+
 pub spec fn Line.lacks_a_height(self, grid: Grid) -> Bool {
   @eye is none or @top is none or not gaps.is_covered(grid, @from, @to)
 }

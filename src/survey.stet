@@ -323,6 +323,9 @@ pub fn Sight.line(self, atlas: Atlas, settings: Settings) -> Line {
   Line.new(atlas.grid, atlas.viewpoints[@viewpoint], atlas.summits[@summit], settings.eye_height)
 }
 
+// Whether its row ends with `*`.
+pub fn Sight.is_starred(self) -> Bool { @verdict is :visible(some(_)) }
+
 fn Sight.squared_distance(self, atlas: Atlas) -> i128 {
   claim result == span(atlas, self)
 

@@ -10,6 +10,7 @@ import ./chart
 import ./sight { Line, Verdict }
 import ./survey { Settings, Sight }
 import ./units
+import ./vista { Peak }
 import ./vista_chart
 import ./wording
 
@@ -25,17 +26,14 @@ pub fn show(edit app: App) {
   if edit app.results is some(results) {
     if results.is_open {
       profile(app.atlas.value, app.settings, edit results)
-    } else if results.panorama is some(panorama) {
-      panorama_screen(app.atlas.viewpoints[app.place].name, panorama)
+    } else if results.panorama is not none {
+      panorama_screen(edit app)
     } else {
       ui.panel(lists_title(app.atlas.value, app.side, app.place), height: :fill, () => {
         sight_lists(app.atlas.value, app.settings, app.side.opposite(), edit results)
       })
 
-      if has_marks(results.list(results.group)) {
-        ui.text("* The summit's own slope stands above the line.", caution)
-      }
-
+      if has_marks(results.list(results.group)) { ui.text(wording.star_note, caution) }
       if ui.is_pressed(:enter, help: "open") { results.open() }
       if app.side is :viewpoints and ui.is_pressed(:char('p')) { app.open_panorama() }
     }
@@ -60,6 +58,8 @@ pub fn show(edit app: App) {
       key_hint("↑↓", "next")
     } else if not shows_panorama {
       key_hint("←→", "lists")
+    } else if app.results?.panorama?.vista is not none {
+      key_hint("←→", "peaks")
     }
 
     ui.key_help()
@@ -167,11 +167,10 @@ fn place_cell(atlas: Atlas, side: Side, place: Size, column: Size) -> Text {
   }
 }
 
-// A summit's label has its listed height, even if the grid's is higher.
 fn height_text(atlas: Atlas, side: Side, place: Size) -> Text? {
   height = match side {
     :viewpoints => atlas.grid.ground(atlas.grid.spot(atlas.viewpoints[place].position).in_cells())
-    :summits => atlas.summits[place].height else sight.top_of(atlas.grid, atlas.summits[place])
+    :summits => sight.shown_height(atlas.grid, atlas.summits[place])
   }
 
   wording.height(try height)
@@ -216,20 +215,44 @@ fn sight_cell(atlas: Atlas, settings: Settings, listed: Side, seen: Sight, colum
     4 if seen.verdict is :visible(_) =>
       seen.line(atlas, settings).angle().map(angle => wording.angle(angle)) else ""
     4 => wording.reason(seen.verdict, seen.distance)
-    else => if needs_mark(seen) { "*" } else { "" }
+    else => if seen.is_starred() { "*" } else { "" }
   }
 }
 
-fn needs_mark(seen: Sight) -> Bool { seen.verdict is :visible(some(_)) }
+fn has_marks(sights: [Sight]) -> Bool { sights.any(seen => seen.is_starred()) }
 
-fn has_marks(sights: [Sight]) -> Bool { sights.any(seen => needs_mark(seen)) }
-
-fn panorama_screen(viewpoint: Str, panorama: Panorama) {
-  ui.panel("Panorama from {viewpoint}", height: :fill, padding: (1, 0), () => {
-    vista = panorama.vista
-      else return ui.text("The grid has no height for the ground at the viewpoint.", caution)
-    ui.canvas((edit frame) => vista_chart.draw(edit frame, vista.value))
+fn panorama_screen(edit app: App) {
+  edit results = app.results else return
+  edit panorama = results.panorama else return
+  title = "Panorama from {app.atlas.viewpoints[app.place].name}"
+  vista = panorama.vista else return ui.panel(title, height: :fill, padding: (1, 0), () => {
+    ui.text("The grid has no height for the ground at the viewpoint.", caution)
   })
+
+  ui.panel(title, height: :fill, padding: (1, 0), () => {
+    ui.canvas((edit frame) => vista_chart.draw(edit frame, vista.value, panorama.peak))
+    if panorama.selected() is some(peak) {
+      ui.with_size(height: :fixed(1), (columns, _) => peak_facts(peak, columns))
+    } else {
+      ui.label("No peak in this frame is visible.", style: muted)
+    }
+  })
+
+  if vista.has_stars() { ui.text(wording.star_note, caution) }
+  if ui.is_pressed(:left) { panorama.move_by(-1) }
+  if ui.is_pressed(:right) { panorama.move_by(1) }
+  if ui.is_pressed(:enter, help: "open") { results.open() }
+}
+
+// A long name gives way to the numbers.
+fn peak_facts(peak: Peak, columns: Size) {
+  facts = " · {wording.bearing(peak.seen.bearing).trim()} · {wording.distance(peak.seen.distance)}"
+    + " · {wording.height(peak.height)} · {wording.angle(peak.angle)}"
+  name = vista_chart.name_within(peak, columns - facts.char_count())
+  ui.styled_text(
+    [Run { text: name, style: Style { bold: true } }, Run { text: facts }],
+    wraps: false,
+  )
 }
 
 fn profile(atlas: Atlas, settings: Settings, edit results: Results) {

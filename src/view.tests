@@ -2,7 +2,7 @@ import random
 import ./fixtures { at, hillside, missing, moor, strip, valley }
 import ./model
 import ./places { Summit, Viewpoint }
-import ./screens { down, enter, escape, frame_after, render, right, screen_after, up }
+import ./screens { down, enter, escape, frame_after, left, render, right, screen_after, up }
 
 test "the viewpoints are listed with the ground under them" {
   expect screen_after([])
@@ -366,4 +366,57 @@ test "the panorama follows the range, and has a legend for any doubt" {
   expect screen_after([enter, "p"], moor()).contains("? doubtful (no data)")
   near = screen_after([enter, "p", "r1.5", enter], moor())
   expect near.contains("Panorama from Bench") and not near.contains("?")
+}
+
+fn panorama_after(keys: [Str]) -> Text { screen_after([enter[..], "p"] + keys, moor()) }
+
+const bench_peaks = [
+  "Nub * · 180.0° S · 3.60 km · 260 m · +4.09°",
+  "Cow & Calf, West · 315.0° NW · 4.24 km · 600 m · +8.01°",
+  "Knoll · 0.0° N · 2.00 km · 280 m · +8.47°",
+  "Horn · 0.0° N · 4.00 km · 1,200 m · +16.66°",
+  "Pike · 26.6° NNE · 4.47 km · 500 m · +6.34°",
+]
+
+test "the arrows go through the panorama's peaks from left to right, and stop at the ends" {
+  steps = each(0..7)
+  screen = panorama_after([right.repeat(steps)])
+  expect screen.contains(bench_peaks[min(steps, 4)]) and screen.contains(mark_note)
+  expect screen.count("▲") == 4 and screen.count("◆") == 1
+  expect not ["Shy", "Veil", "Cairn"].any(name => screen.contains(name))
+  expect panorama_after([right.repeat(9), left.repeat(steps)])
+    .contains(bench_peaks[max(4 - steps, 0)])
+}
+
+test "Enter opens the selected peak's profile, and Esc returns to the panorama" {
+  expect panorama_after([right.repeat(4), enter]).contains("Bench → Pike")
+  expect panorama_after([right.repeat(4), enter, escape]) == panorama_after([right.repeat(4)])
+}
+
+test "a profile that's opened from the panorama steps through its peaks, and not to one that's here" {
+  expect panorama_after([right, enter, down]).contains("Bench → Knoll")
+  expect panorama_after([right, enter, down, escape]).contains(bench_peaks[2])
+  expect panorama_after([enter, "/horn", enter, escape]).contains(bench_peaks[3])
+  expect panorama_after([enter, "/horn", enter, down]).contains("Bench → Pike")
+  expect panorama_after([right, enter, "/shy", enter, escape]).contains(bench_peaks[1])
+}
+
+test "the panorama opens on the list's selected peak, or else on the leftmost" {
+  expect screen_after([enter, "/horn", enter, "p"], moor()).contains(bench_peaks[3])
+  expect screen_after([enter, each("/cairn", "/shy"), enter, "p"], moor()).contains(bench_peaks[0])
+}
+
+test "the peaks follow the range, and the selected one stays selected while it can" {
+  only_knoll = panorama_after(["r3", enter])
+  expect only_knoll.contains(bench_peaks[2]) and not only_knoll.contains("▲")
+  expect not only_knoll.contains("*")
+  expect panorama_after(["r3", enter, "r100", enter]).contains(bench_peaks[2])
+  expect panorama_after(["r1.5", enter]).contains("No peak in this frame is visible.")
+  expect panorama_after(["r1.5", enter, enter, right]) == panorama_after(["r1.5", enter])
+}
+
+test "a long name leaves room for its star and its facts" {
+  name = "Nub".repeat(40)
+  expect screen_after([enter, "p"], hillside([(name, 4100.0, 260.0)]))
+    .contains("… * · 90.0° E · 3.60 km · 260 m · +4.09°")
 }

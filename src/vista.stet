@@ -1,21 +1,59 @@
 // All that a viewpoint's panorama shows in one frame. It's worked out once, and not for each key.
 import ./atlas { Atlas }
 import ./lookout { Lookout }
-import ./panorama { Arc, per_degree }
+import ./panorama { Arc, Turn, per_degree }
+import ./sight
 import ./skyline { Skyline, Step }
-import ./survey { Settings }
+import ./survey { Settings, Sight, Survey }
+
+// A visible summit, with its row's facts.
+pub data Peak { seen: Sight, name: Text, height: F64, angle: F64 }
 
 pub type Vista {
   pub readonly frame: Arc,
   pub readonly lookout: Lookout,
   pub readonly skyline: Skyline,
+  // From left to right.
+  pub readonly peaks: List<Peak>,
 }
 
-// Returns none if the viewpoint's ground isn't known.
-pub fn Vista.new(atlas: Atlas, viewpoint: Size, settings: Settings, frame: Arc) -> Vista? {
+// `survey` has the viewpoint's lists. Returns none if its ground isn't known.
+pub fn Vista.new(
+  atlas: Atlas,
+  viewpoint: Size,
+  settings: Settings,
+  survey: Survey,
+  frame: Arc,
+) -> Vista? {
   lookout = try Lookout.new(atlas.grid, atlas.viewpoints[viewpoint], settings)
-  Vista { frame, lookout, skyline: Skyline.trace(atlas.grid, lookout, frame, step_across(frame)) }
+  Vista {
+    frame,
+    lookout,
+    skyline: Skyline.trace(atlas.grid, lookout, frame, step_across(frame)),
+    peaks: survey.peaks_in(frame, atlas).map(seen => Peak.new(atlas, settings, seen)),
+  }
 }
+
+fn Peak.new(atlas: Atlas, settings: Settings, seen: Sight) -> Peak {
+  summit = atlas.summits[seen.summit]
+  Peak {
+    seen,
+    name: summit.name,
+    height: sight.shown_height(atlas.grid, summit) else panic("a visible summit has a top"),
+    angle: seen.line(atlas, settings).angle() else panic("a visible line has both ends"),
+  }
+}
+
+// What follows its name.
+pub fn Peak.star(self) -> Str {
+  if @seen.is_starred() { " *" } else { "" }
+}
+
+pub fn Vista.turn_to(self, peak: Peak) -> Turn {
+  panorama.from_left(peak.seen.bearing, @frame.left)
+}
+
+pub fn Vista.has_stars(self) -> Bool { @peaks.any(peak => peak.seen.is_starred()) }
 
 // It's 0.1°, or less if a narrow frame needs that to fill a wide screen.
 fn step_across(frame: Arc) -> Step {

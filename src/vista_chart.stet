@@ -1,10 +1,11 @@
 // Draws a panorama on the screen, with bearings across and angles up.
 import extra/tui { Frame, Run, Style }
 import ./chart { axis_style, ground_style }
+import ./grid { Cell }
 import ./lookout { depths }
 import ./panorama { Arc, Turn, per_degree }
 import ./skyline { Skyline }
-import ./vista { Vista }
+import ./vista { Peak, Vista }
 import ./wording
 
 // The room around the plot: angles at the left, a caption above, and bearings and a legend below.
@@ -16,6 +17,8 @@ const bottom_margin = 3
 const shades = ["█", "▓", "▒", "░"]
 const doubt_mark = "?"
 const doubt_style = Style { color: :yellow, bold: true }
+const peak_style = Style { color: :cyan, bold: true }
+const selected_style = Style { bold: true, reverse: true }
 
 // One column of the plot. It has the greatest angle of each layer, in any of its directions.
 data Slice { angles: List<F64> = [], is_doubtful: Bool = false }
@@ -23,7 +26,8 @@ data Slice { angles: List<F64> = [], is_doubtful: Bool = false }
 // The plot's size in cells, and the angles at its bottom and its top.
 data Plot { arc: Arc, columns: Int, rows: Int, low: F64, high: F64 }
 
-pub fn draw(edit frame: Frame, vista: Vista) {
+// `selected` is a position among the peaks, if there are any.
+pub fn draw(edit frame: Frame, vista: Vista, selected: Size) {
   (columns, rows) = (frame.columns - left_margin, frame.rows - top_margin - bottom_margin)
   if columns < 8 or rows < 4 { return frame.put(0, 0, "No room to draw", axis_style) }
 
@@ -33,6 +37,12 @@ pub fn draw(edit frame: Frame, vista: Vista) {
   plot.draw_angles(edit frame)
   plot.draw_bearings(edit frame)
   plot.draw_ground(edit frame, slices, vista.lookout.range)
+  if not vista.peaks.is_empty() { plot.draw_peaks(edit frame, vista, selected) }
+}
+
+// The peak's name, cut short if need be, but never without its `*`.
+pub fn name_within(peak: Peak, columns: Int) -> Text {
+  tui.truncate(peak.name, max(columns - peak.star().size, 1)) + peak.star()
 }
 
 // The right edge is in the last column.
@@ -71,7 +81,7 @@ fn Slice.skyline(self) -> F64 { @angles.last() else panic("every column has a di
 // Reaches down to the level at least, to show the ridges in front of a high skyline, and doesn't
 // blow a plain up into mountains.
 fn fit(vista: Vista, slices: [Slice], rows: Int) -> Plot {
-  angles = slices.map(slice => slice.skyline())
+  angles = slices.map(slice => slice.skyline()) + vista.peaks.map(peak => peak.angle)
   (some(lowest), some(highest)) =
     (angles.min_by(angle => angle), angles.max_by(angle => angle)) else panic("there are columns")
   low = min(lowest - max(0.1 * (highest - lowest), 0.5), 0.0)
@@ -143,6 +153,16 @@ fn draw_legend(edit frame: Frame, limits: [F64], has_doubts: Bool) {
   }
 
   frame.put_row(0, frame.rows - 1, runs)
+}
+
+fn Plot.draw_peaks(self, edit frame: Frame, vista: Vista, selected: Size) {
+  marks = vista.peaks.map(peak => Cell {
+    column: column_of(vista.turn_to(peak), @arc, @columns),
+    row: @row_of(peak.angle),
+  })
+
+  for mark in marks { @put(edit frame, mark.column, mark.row, "▲", peak_style) }
+  @put(edit frame, marks[selected].column, marks[selected].row, "◆", selected_style)
 }
 
 fn Plot.draw_angles(self, edit frame: Frame) {

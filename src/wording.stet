@@ -8,6 +8,8 @@ const compass_points = [
   "NNW",
 ]
 
+pub const star_note = "* The summit's own slope stands above the line."
+
 // Distances are always in kilometers and heights in meters, so that neither passes for the other.
 pub fn distance(meters: F64) -> Text { "{(meters / 1000.0).to_fixed(2)} km" }
 
