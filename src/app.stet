@@ -2,6 +2,7 @@
 // screen.
 import unicode
 import ./atlas { Atlas }
+import ./panorama { Arc }
 import ./sight { EyeHeight }
 import ./survey { Kilometers, Range, Settings, Sight, Survey }
 import ./vista { Peak, Vista }
@@ -26,6 +27,8 @@ pub data Results {
   row: Size = 0,
   // Whether the selected sight line is opened into its profile.
   is_open: Bool = false,
+  // The panorama's frame, if one has been chosen.
+  frame: Arc? = none,
   // It's shown in place of the lists, unless a profile is open.
   panorama: Panorama? = none,
 }
@@ -33,7 +36,7 @@ pub data Results {
 // `vista` is none if the viewpoint's ground isn't known. `peak` is the one that's selected.
 pub data Panorama { vista: Frozen<Vista>?, peak: Size = 0 }
 
-pub type Question = eye_height | range | name_to_find
+pub type Question = eye_height | range | name_to_find | frame
 
 // An answer that's being typed.
 pub data Prompt { question: Question, typed: Text = "", was_refused: Bool = false }
@@ -74,7 +77,7 @@ fn App.work_out_panorama(edit self, wanted: Sight?) {
   require @side is :viewpoints
 
   edit results = @results else return
-  frame = results.survey.whole_circle()
+  frame = results.frame else results.survey.whole_circle()
   found = Vista.new(@atlas.value, @place, @settings, results.survey.value, frame)
   var panorama = Panorama { vista: found.map(vista => Frozen.of(vista)) }
   if wanted is some(seen) { panorama.select(seen) }
@@ -106,6 +109,7 @@ pub fn App.submit_prompt(edit self) {
 fn App.answer(edit self, question: Question, typed: Str) -> Bool {
   match question {
     :name_to_find => return @find(typed)
+    :frame => return @choose_frame(typed)
     :eye_height => {
       meters = typed.to_float() else return false
       @settings.eye_height = EyeHeight.of(meters) else return false
@@ -117,6 +121,16 @@ fn App.answer(edit self, question: Question, typed: Str) -> Bool {
   }
 
   @refresh()
+  true
+}
+
+// A blank answer goes back to the whole circle.
+fn App.choose_frame(edit self, typed: Str) -> Bool {
+  frame = Arc.read(typed)
+  if frame is none and not typed.is_empty() { return false }
+  edit results = @results else panic("a frame is asked for in a panorama")
+  results.frame = frame
+  @work_out_panorama(results.panorama?.selected()?.seen)
   true
 }
 
@@ -153,7 +167,7 @@ fn find_name(names: [Str], key: Str, start: Size) -> Size? {
 // closes if that's out of range. Otherwise the same list stays on the screen.
 fn App.refresh(edit self) {
   before = @results else return
-  var after = @survey_place()
+  var after = Results { ..@survey_place(), frame: before.frame }
   if before.selected() is some(seen) and after.select(seen) { after.is_open = before.is_open }
   if not after.is_open { after.show_group(before.group) }
   @results = after

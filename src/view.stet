@@ -68,11 +68,15 @@ pub fn show(edit app: App) {
   prompt_dialog(edit app)
 }
 
+const frame_hint =
+  "Left and right bearings, such as 300 42.5.\nLeave it blank for the whole circle."
+
 // A title, a hint, and what to say if the answer is refused.
 table prompt_words(question: Question) -> (Str, Str, Str) {
   :eye_height   => ("Eye height", "Meters above the ground.", "Type a number from 0 to 10000.")
   :range        => ("Range", "In kilometers.", "Type a number from 0.001 to 20000.")
   :name_to_find => ("Find", "Part of a name, or Enter for the next match.", "No name has that.")
+  :frame        => ("Frame", frame_hint, "Type two bearings, each from 0 to 360.")
 }
 
 fn prompt_dialog(edit app: App) {
@@ -242,6 +246,7 @@ fn panorama_screen(edit app: App) {
   if ui.is_pressed(:left) { panorama.move_by(-1) }
   if ui.is_pressed(:right) { panorama.move_by(1) }
   if ui.is_pressed(:enter, help: "open") { results.open() }
+  if ui.is_pressed(:char('f'), help: "frame") { app.prompt = Prompt { question: :frame } }
 }
 
 // A long name gives way to the numbers.

@@ -420,3 +420,50 @@ test "a long name leaves room for its star and its facts" {
   expect screen_after([enter, "p"], hillside([(name, 4100.0, 260.0)]))
     .contains("… * · 90.0° E · 3.60 km · 260 m · +4.09°")
 }
+
+test "f chooses a frame, whose peaks run from its left edge" {
+  (typed, caption, order) = each(
+    ("315 0", "From 315° to 0°", [1, 2, 3].list()),
+    ("0 315", "From 0° to 315°", [2, 3, 4, 0, 1].list()),
+    ("0 360", "The whole circle from 0.0°", [2, 3, 4, 0, 1].list()),
+    ("300 42.5", "From 300° to 42.5°", [1, 2, 3, 4].list()),
+  )
+  for steps in 0..=order.size {
+    screen = panorama_after(["f", typed, enter, left.repeat(5), right.repeat(steps)])
+    expect screen.contains(caption)
+      and screen.contains(bench_peaks[order[min(steps, order.size - 1)]])
+  }
+}
+
+test "a frame never changes the lists, and lasts until I leave the viewpoint" {
+  framed = panorama_after(["f0 360", enter])
+  expect panorama_after(["f0 360", enter, escape]) == screen_after([enter], moor())
+  expect panorama_after(["f0 360", enter, escape, "p"]) == framed
+  expect panorama_after(["f0 360", enter, escape, "r50", enter, "r100", enter, "p"]) == framed
+  expect panorama_after(["f0 360", enter, escape, escape, enter, "p"]) == panorama_after([])
+  expect panorama_after(["f0 360", enter, escape, "tt", "p"]) == panorama_after([])
+}
+
+test "a blank answer brings back the whole circle, which begins where the lists do" {
+  expect panorama_after(["f0 315", enter, "f", each("", "  "), enter]) == panorama_after([])
+  expect panorama_after(["f0 315", enter, "f", enter, "r3", enter]).contains("circle from 180.0°")
+}
+
+test "a frame that's refused leaves the frame as it was" {
+  keys: List<Str> = ["f315 0", enter, "f", each("90", "10 361", "-5 20", "N E"), enter]
+  expect panorama_after(keys).contains("Type two bearings, each from 0 to 360.")
+  expect panorama_after(keys + [escape]) == panorama_after(["f315 0", enter])
+}
+
+test "a frame with no peaks has a skyline, and stays when the eye height changes" {
+  empty = panorama_after(["f60 120", enter])
+  expect empty.contains("No peak in this frame is visible.") and empty.contains("▓▓▓")
+  expect panorama_after(["f60 120", enter, enter]) == empty
+  high = panorama_after(["f60 120", enter, "e1000", enter])
+  expect high.contains("From 60° to 120°")
+    and high.contains("Shy · 90.0° E · 4.00 km · 400 m · -8.55°")
+}
+
+test "a frame can be as narrow as a millionth of a degree" {
+  expect panorama_after(["f359.999999 0", enter, right]).contains(bench_peaks[3])
+}

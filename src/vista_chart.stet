@@ -51,23 +51,28 @@ fn column_of(turn: Turn, arc: Arc, columns: Int) -> Int {
 }
 
 fn slice_up(skyline: Skyline, columns: Int) -> List<Slice> {
-  var slices = List.filled(columns, Slice {})
+  var slices = doubtful_columns(skyline, columns).map(is_doubtful => Slice { is_doubtful })
   for i, turn in skyline.turns {
+    // A column that has no point of its own takes the one before.
     first = column_of(turn, skyline.frame, columns)
-    slices[first].include(skyline.layers[i].angles)
-    next = skyline.turns.get(i + 1) else break
-    for column in first..=column_of(next - 1, skyline.frame, columns) {
-      edit slice = slices[column]
-      if skyline.is_doubtful[i] { slice.is_doubtful = true }
-
-      // On a very wide screen, a column may have no point of its own.
-      if column < column_of(next, skyline.frame, columns) and column > first {
-        slice.include(skyline.layers[i].angles)
-      }
-    }
+    end = column_of(skyline.turns.get(i + 1) else turn, skyline.frame, columns)
+    for column in first..max(end, first + 1) { slices[column].include(skyline.layers[i].angles) }
   }
 
   slices
+}
+
+// A column is doubtful if any part of a doubtful stretch is in it.
+fn doubtful_columns(skyline: Skyline, columns: Int) -> List<Bool> {
+  var found = List.filled(columns, false)
+  for i, is_doubtful in skyline.is_doubtful {
+    if not is_doubtful { continue }
+    first = column_of(skyline.turns[i], skyline.frame, columns)
+    end = (skyline.turns[i + 1] * columns).ceil_div(skyline.frame.width)
+    found[first..end].fill(true)
+  }
+
+  found
 }
 
 // Past the end of the ground, a direction's layers are all as high as its last.
