@@ -1,4 +1,5 @@
 // Small maps for the tests.
+import random
 import ./atlas { Atlas }
 import ./grid { CellSize, Extent, Grid }
 import ./panorama { Arc }
@@ -111,4 +112,25 @@ pub fn arc(text: Str) -> Arc { Arc.read(text) else panic("it's two bearings") }
 pub fn vista_of(atlas: Atlas, frame: Str, settings: Settings = Settings {}) -> Vista {
   Vista.new(atlas, 0, settings, survey.from_viewpoint(atlas, 0, settings), arc(frame))
     else panic("its ground is known")
+}
+
+// The moor with other summits, which often share a direction, a place or a height. Their names are
+// such as "P7mmZ", so that none is a part of another.
+pub fn crowded_moor(edit rng: random.Rng, count: Size) -> Atlas {
+  spacing = if rng.chance(0.5) { 500 } else { 1 }
+  summits = List.filled_by(count, i => Summit {
+    name: "P{i}{"m".repeat(rng.below(12))}Z",
+    position: at(
+      F64(rng.below(9000 / spacing) * spacing),
+      F64(rng.below(9000 / spacing) * spacing),
+    ),
+    height: if rng.chance(0.2) { none } else { F64(rng.below(15) * 100) },
+  })
+
+  Atlas { ..moor(), summits }
+}
+
+pub fn random_frame(edit rng: random.Rng) -> Text {
+  (left, width) = (rng.below(24) * 15, if rng.chance(0.3) { 0 } else { rng.below(24) * 15 })
+  "{left} {(left + width) % 360}"
 }

@@ -383,6 +383,7 @@ test "the arrows go through the panorama's peaks from left to right, and stop at
   screen = panorama_after([right.repeat(steps)])
   expect screen.contains(bench_peaks[min(steps, 4)]) and screen.contains(mark_note)
   expect screen.count("▲") == 4 and screen.count("◆") == 1
+  expect screen.contains("5 of 5 named")
   expect not ["Shy", "Veil", "Cairn"].any(name => screen.contains(name))
   expect panorama_after([right.repeat(9), left.repeat(steps)])
     .contains(bench_peaks[max(4 - steps, 0)])

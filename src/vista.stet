@@ -15,6 +15,8 @@ pub type Vista {
   pub readonly skyline: Skyline,
   // From left to right.
   pub readonly peaks: List<Peak>,
+  // Positions among the peaks. Those of one height come from left to right.
+  pub readonly highest_first: List<Size>,
 }
 
 // `survey` has the viewpoint's lists. Returns none if its ground isn't known.
@@ -26,11 +28,13 @@ pub fn Vista.new(
   frame: Arc,
 ) -> Vista? {
   lookout = try Lookout.new(atlas.grid, atlas.viewpoints[viewpoint], settings)
+  peaks = survey.peaks_in(frame, atlas).map(seen => Peak.new(atlas, settings, seen))
   Vista {
     frame,
     lookout,
     skyline: Skyline.trace(atlas.grid, lookout, frame, step_across(frame)),
-    peaks: survey.peaks_in(frame, atlas).map(seen => Peak.new(atlas, settings, seen)),
+    highest_first: List.filled_by(peaks.size, i => Size(i)).sorted_by(i => -peaks[i].height),
+    peaks,
   }
 }
 

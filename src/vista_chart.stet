@@ -3,6 +3,7 @@ import extra/tui { Frame, Run, Style }
 import ./chart { axis_style, ground_style }
 import ./grid { Cell }
 import ./lookout { depths }
+import ./name_layout { Layout, Place }
 import ./panorama { Arc, Turn, per_degree }
 import ./skyline { Skyline }
 import ./vista { Peak, Vista }
@@ -18,6 +19,7 @@ const shades = ["█", "▓", "▒", "░"]
 const doubt_mark = "?"
 const doubt_style = Style { color: :yellow, bold: true }
 const peak_style = Style { color: :cyan, bold: true }
+const selected_mark = "◆"
 const selected_style = Style { bold: true, reverse: true }
 
 // One column of the plot. It has the greatest angle of each layer, in any of its directions.
@@ -37,7 +39,7 @@ pub fn draw(edit frame: Frame, vista: Vista, selected: Size) {
   plot.draw_angles(edit frame)
   plot.draw_bearings(edit frame)
   plot.draw_ground(edit frame, slices, vista.lookout.range)
-  if not vista.peaks.is_empty() { plot.draw_peaks(edit frame, vista, selected) }
+  if not vista.peaks.is_empty() { plot.draw_peaks(edit frame, vista, selected, slices) }
 }
 
 // The peak's name, cut short if need be, but never without its `*`.
@@ -84,13 +86,15 @@ fn Slice.include(edit self, angles: [F64]) {
 fn Slice.skyline(self) -> F64 { @angles.last() else panic("every column has a direction") }
 
 // Reaches down to the level at least, to show the ridges in front of a high skyline, and doesn't
-// blow a plain up into mountains.
+// blow a plain up into mountains. With two rows of sky, the selected peak can always be named.
 fn fit(vista: Vista, slices: [Slice], rows: Int) -> Plot {
   angles = slices.map(slice => slice.skyline()) + vista.peaks.map(peak => peak.angle)
   (some(lowest), some(highest)) =
     (angles.min_by(angle => angle), angles.max_by(angle => angle)) else panic("there are columns")
   low = min(lowest - max(0.1 * (highest - lowest), 0.5), 0.0)
-  Plot { arc: vista.frame, columns: slices.size, rows, low, high: highest + 0.1 * (highest - low) }
+  sky_rows = if vista.peaks.is_empty() { 1 } else { max(rows / 4, 2) }
+  high = low + (highest - low) * F64(rows) / (F64(rows - sky_rows) - 0.5)
+  Plot { arc: vista.frame, columns: slices.size, rows, low, high }
 }
 
 // Rows count up from the bottom of the plot.
@@ -160,14 +164,60 @@ fn draw_legend(edit frame: Frame, limits: [F64], has_doubts: Bool) {
   frame.put_row(0, frame.rows - 1, runs)
 }
 
-fn Plot.draw_peaks(self, edit frame: Frame, vista: Vista, selected: Size) {
+fn Plot.draw_peaks(self, edit frame: Frame, vista: Vista, selected: Size, slices: [Slice]) {
   marks = vista.peaks.map(peak => Cell {
     column: column_of(vista.turn_to(peak), @arc, @columns),
     row: @row_of(peak.angle),
   })
 
   for mark in marks { @put(edit frame, mark.column, mark.row, "▲", peak_style) }
-  @put(edit frame, marks[selected].column, marks[selected].row, "◆", selected_style)
+
+  // It stops at the first name that has no room, so that no peak is named before a higher one.
+  var layout = Layout.new(slices.map(slice => @row_of(slice.skyline()) + 1), @rows, marks)
+  var named = 0
+  for peak in [selected] + vista.highest_first.filter(other => other != selected) {
+    name = name_within(vista.peaks[peak], @columns - name_layout.key_width)
+    place = layout.place(marks[peak], max(tui.display_width(name), 1)) else break
+    @draw_name(
+      edit frame,
+      name,
+      place,
+      is_selected: peak == selected,
+      shares_selected_mark: marks[peak] == marks[selected],
+    )
+    named += 1
+  }
+
+  @put(edit frame, marks[selected].column, marks[selected].row, selected_mark, selected_style)
+  count = " {named} of {marks.size} named"
+  frame.put(frame.columns - count.size, 0, count, axis_style)
+}
+
+fn Plot.draw_name(
+  self,
+  edit frame: Frame,
+  name: Str,
+  place: Place,
+  is_selected: Bool,
+  shares_selected_mark: Bool,
+) {
+  Place { mark, start, tie } = place
+  var column = start.column
+  match tie {
+    :from_below => for row in mark.row + 1..start.row {
+      @put(edit frame, mark.column, row, "│", peak_style)
+    }
+    :from_side =>
+      @put(edit frame, mark.column + (start.column - mark.column).sign(), mark.row, "─", peak_style)
+    :by_key(letter) => {
+      key = if shares_selected_mark { "{selected_mark}" } else { "{letter}" }
+      @put(edit frame, mark.column, mark.row, key, peak_style)
+      @put(edit frame, column, start.row, "{key}:", peak_style)
+      column += name_layout.key_width
+    }
+  }
+
+  @put(edit frame, column, start.row, name, if is_selected { selected_style } else { Style {} })
 }
 
 fn Plot.draw_angles(self, edit frame: Frame) {

@@ -1,3 +1,5 @@
+import random
+import extra/term_ui as ui
 import ./fixtures { at, grid_by, missing, moor }
 import ./atlas { Atlas }
 import ./places { Viewpoint }
@@ -74,4 +76,90 @@ test "each peak is marked at its bearing and its angle, and the selected one dif
     and ten < knoll < five
     and pike.find('▲') is some(row)
     and knoll < row <= five
+}
+
+fn char_at(lines: [List<Char>], column: Int, row: Int) -> Char {
+  lines.get(row)?.get(column) else ' '
+}
+
+// Follows a name to the marks that a reader could take for its own. Each is a column and a row of
+// the screen.
+fn marks_of(lines: [List<Char>], first: Int, end: Int, row: Int) -> List<(Int, Int)> {
+  var found = List<(Int, Int)>()
+  if char_at(lines, first - 1, row) == '─' { found.push((first - 2, row)) }
+  if char_at(lines, end, row) == '─' { found.push((end + 1, row)) }
+  for column in first..end {
+    var below = row + 1
+    while char_at(lines, column, below) == '│' { below += 1 }
+    if below > row + 1 { found.push((column, below)) }
+  }
+
+  if char_at(lines, first - 2, row) != ':' { return found }
+  key = char_at(lines, first - 3, row)
+  for at_row in top_margin..lines.size - bottom_margin {
+    var is_in_a_name = false
+    for column, shown in lines[at_row] {
+      if shown == 'P' { is_in_a_name = true }
+      is_key = char_at(lines, column + 1, at_row) == ':'
+      if shown == key and not is_in_a_name and not is_key { found.push((column, at_row)) }
+      if shown == 'Z' { is_in_a_name = false }
+    }
+  }
+
+  found
+}
+
+test "every name is whole and leads to its own mark, and the selected and highest are named" {
+  set_time_limit(120s)
+  var rng = random.new(14), all_named = 0, some_named = 0
+  for _ in 0..300 {
+    vista = fixtures.vista_of(
+      fixtures.crowded_moor(edit rng, rng.below(90)),
+      fixtures.random_frame(edit rng),
+    )
+    if vista.peaks.is_empty() { continue }
+    (columns, rows, selected) =
+      (rng.between(25, 110), rng.between(4, 20), rng.below(vista.peaks.size))
+    var frame = Frame.new((left_margin + columns, top_margin + rows + bottom_margin))
+    draw(edit frame, vista, selected)
+    text = frame.text()
+    lines = text.lines().map(line => line.char_list())
+    plot = fit(vista, slice_up(vista.skyline, columns), rows)
+
+    var named = List<Peak>(), unnamed = List<Peak>(), marks = Set<(Int, Int)>()
+    for i, peak in vista.peaks {
+      turn = (peak.seen.bearing - vista.frame.left).floor_mod(360_000_000)
+      mark = (
+        left_margin + min(turn * columns / vista.frame.width, columns - 1),
+        top_margin + rows - 1 - plot.row_of(peak.angle),
+      )
+      marks.add(mark)
+      expect char_at(lines, mark.0, mark.1) is '▲' | '◆' | 'a'..='z' | 'A'..='Z'
+      if i == selected { expect char_at(lines, mark.0, mark.1) == '◆' }
+      row = text.lines().find_where(line => line.contains(peak.name)) else {
+        expect i != selected
+        unnamed.push(peak)
+        continue
+      }
+
+      name = "{peak.name}{if peak.seen.verdict is :visible(some(_)) { " *" } else { "" }}"
+      (before, some(after)) = text.lines()[row].cut_text(name) else panic("it keeps its star")
+      expect text.count(peak.name) == 1 and not after.starts_with(" *")
+      expect marks_of(lines, before.char_count(), before.char_count() + name.size, row) == [mark]
+      if i != selected { named.push(peak) }
+    }
+
+    expect text.count("▲") <= marks.size - 1
+    expect text.contains(" {named.size + 1} of {vista.peaks.size} named")
+    expect named.all(peak => unnamed.all(other => other.height <= peak.height))
+    if unnamed.is_empty() { all_named += 1 } else { some_named += 1 }
+  }
+
+  expect all_named > 50 and some_named > 30
+}
+
+test "the selected peak's name stands out, and is cut short only if it's wider than the picture" {
+  (name, shown) = each(("Nub", "Nub *"), ("山".repeat(50), "{"山".repeat(32)}… *"))
+  frame = picture(fixtures.hillside([(name, 4100.0, 260.0)]), "0 0")
+  expect ui.highlighted_text(frame).lines() == [shown[..], "◆"]
 }
