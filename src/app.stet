@@ -3,6 +3,7 @@
 import unicode
 import ./atlas { Atlas }
 import ./panorama { Arc }
+import ./saving { Stored }
 import ./sight { EyeHeight }
 import ./survey { Kilometers, Range, Settings, Sight, Survey }
 import ./vista { Peak, Vista }
@@ -34,12 +35,16 @@ pub data Results {
 }
 
 // `vista` is none if the viewpoint's ground isn't known. `peak` is the one that's selected.
-pub data Panorama { vista: Frozen<Vista>?, peak: Size = 0 }
+// `last_save` is kept for as long as the panorama is the one that was saved.
+pub data Panorama { vista: Frozen<Vista>?, peak: Size = 0, last_save: Stored? = none }
 
-pub type Question = eye_height | range | name_to_find | frame
+pub type Question = eye_height | range | name_to_find | frame | file_name
+
+// Only a file's name is refused for more than one reason.
+pub type Refusal = unusable | has_slash | name_taken
 
 // An answer that's being typed.
-pub data Prompt { question: Question, typed: Text = "", was_refused: Bool = false }
+pub data Prompt { question: Question, typed: Text = "", refusal: Refusal? = none }
 
 pub data App {
   atlas: Frozen<Atlas>,
@@ -99,29 +104,49 @@ pub fn App.turn_around(edit self) {
   @results = turned
 }
 
-pub fn App.submit_prompt(edit self) {
+// `store` is given a new file's name and its contents.
+pub fn App.submit_prompt(edit self, store: fn(Str, Str) -> Stored) {
   prompt = @prompt else return
-  is_accepted = @answer(prompt.question, unicode.trim(prompt.typed))
-  @prompt = if is_accepted { none } else { Prompt { ..prompt, was_refused: true } }
+  refusal = @answer(prompt.question, unicode.trim(prompt.typed), store)
+  @prompt = if refusal is none { none } else { Prompt { ..prompt, refusal } }
 }
 
-// Returns false if the answer is refused.
-fn App.answer(edit self, question: Question, typed: Str) -> Bool {
+// Returns why the answer is refused, if it is.
+fn App.answer(
+  edit self,
+  question: Question,
+  typed: Str,
+  store: fn(Str, Str) -> Stored,
+) -> Refusal? {
   match question {
-    :name_to_find => return @find(typed)
-    :frame => return @choose_frame(typed)
+    :name_to_find => if not @find(typed) { return :unusable }
+    :frame => if not @choose_frame(typed) { return :unusable }
+    :file_name => return @save_panorama(typed, store)
     :eye_height => {
-      meters = typed.to_float() else return false
-      @settings.eye_height = EyeHeight.of(meters) else return false
+      meters = typed.to_float() else return :unusable
+      @settings.eye_height = EyeHeight.of(meters) else return :unusable
+      @refresh()
     }
     :range => {
-      kilometers = Kilometers.read(typed) else return false
-      @settings.range = Range.of(kilometers) else return false
+      kilometers = Kilometers.read(typed) else return :unusable
+      @settings.range = Range.of(kilometers) else return :unusable
+      @refresh()
     }
   }
 
-  @refresh()
-  true
+  none
+}
+
+fn App.save_panorama(edit self, name: Str, store: fn(Str, Str) -> Stored) -> Refusal? {
+  edit results = @results else panic("a file's name is asked for in a panorama")
+  edit panorama = results.panorama else panic("a file's name is asked for in a panorama")
+  vista = panorama.vista else panic("a panorama with nothing drawn can't be saved")
+  panorama.last_save = none
+  if name.has('/') { return :has_slash }
+  stored = store(name, saving.contents(name, vista.value) else return :unusable)
+  if stored is :name_taken { return :name_taken }
+  panorama.last_save = stored
+  none
 }
 
 // A blank answer goes back to the whole circle.

@@ -12,6 +12,7 @@ import ./ascii_grid
 import ./atlas { Atlas }
 import ./grid { Grid }
 import ./places { SummitList }
+import ./saving { Stored }
 import ./sight { EyeHeight }
 import ./survey { Range, Settings }
 import ./view
@@ -23,6 +24,7 @@ data Options {
   viewpoints: cli.File,  // a CSV file with the columns name, x and y
   eye: EyeHeight = survey.usual_eye_height,  // the eye's height above the ground, in meters
   range: Range = survey.usual_range,  // leave out summits that are farther than this, in kilometers
+  out: cli.File?,  // the folder to save panoramas in, which is otherwise panoramas
 }
 
 Options is cli.Cli {
@@ -67,11 +69,30 @@ fn load(options: Options) -> Atlas {
   Atlas { grid: load_grid(options.grid), summits, viewpoints, has_height_column }
 }
 
+// Makes the folder if need be, and removes it again if the file can't be saved.
+fn store(folder: Path, name: Str, contents: Str) -> Stored {
+  had_folder = io.exists(folder) catch e { return :failed(e.unquoted()) }
+  io.make_folders(folder) catch e { return :failed(e.unquoted()) }
+  path: Path = "{folder}/{name}"
+  io.save_new(path, contents.bytes) catch e {
+    if e.reason is :exists { return :name_taken }
+
+    // The failure to report is the first one.
+    if not had_folder {
+      _ = io.remove_folder_if_empty(folder) catch _ { false }
+    }
+
+    return :failed(e.unquoted())
+  }
+
+  :saved(path.display().replace("//", "/"))  // The folder may be given with a slash at its end.
+}
+
 // Takes over the terminal, runs the view until it ends, and then puts the terminal back.
-fn run_on_screen(edit app: App) -> ui.Ending {
+fn run_on_screen(edit app: App, folder: Path) -> ui.Ending {
   (ending, received) = terminal.full_screen(time_to_stop, screen => with ScreenIo = screen.io() {
     ui.run(edit app, screen_options, (edit draft, edit provider) => with ui.View = edit provider {
-      view.show(edit draft)
+      view.show(edit draft, (name, contents) => store(folder, name, contents))
     })
   })
 
@@ -85,7 +106,8 @@ fn main() -> u8 {
   atlas = load(options) catch e { return io.report(1, "peaks: {e.message}") }
 
   var app = App.new(atlas, Settings { eye_height: options.eye, range: options.range })
-  ending = run_on_screen(edit app) catch e {
+  folder: Path = if options.out is some(out) { out.path() } else { "panoramas" }
+  ending = run_on_screen(edit app, folder) catch e {
     return io.report(1, "peaks: can't use the terminal: {e}")
   }
 

@@ -15,7 +15,9 @@ pub const enter = "\r"
 pub const escape = "\x1b"
 
 pub fn render(edit session: ui.Session, edit app: App) -> Frame {
-  session.render((edit provider) => with ui.View = edit provider { view.show(edit app) })
+  session.render((edit provider) => with ui.View = edit provider {
+    view.show(edit app, (_, _) => :failed("without a disk"))
+  })
 }
 
 pub fn frame_after(keys: [Str], atlas: Atlas = valley(), size: (Int, Int) = (80, 24)) -> Frame {

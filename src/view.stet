@@ -7,6 +7,7 @@ import extra/tui { Run, Style }
 import ./app { App, Group, Panorama, Prompt, Question, Results, Side }
 import ./atlas { Atlas }
 import ./chart
+import ./saving { Stored }
 import ./sight { Line, Verdict }
 import ./survey { Settings, Sight }
 import ./units
@@ -17,7 +18,8 @@ import ./wording
 const muted = Style { dim: true }
 const caution = Style { color: :yellow }
 
-pub fn show(edit app: App) {
+// `store` is given a new file's name and its contents.
+pub fn show(edit app: App, store: fn(Str, Str) -> Stored) {
   ui.row(gap: 2, padding: (1, 0), () => {
     ui.label("Peaks Seen From Here", style: Style { bold: true }, width: :fill)
     ui.label(wording.settings(app.settings), style: muted)
@@ -65,32 +67,41 @@ pub fn show(edit app: App) {
     ui.key_help()
   })
 
-  prompt_dialog(edit app)
+  prompt_dialog(edit app, store)
 }
 
 const frame_hint =
   "Left and right bearings, such as 300 42.5.\nLeave it blank for the whole circle."
 
-// A title, a hint, and what to say if the answer is refused.
+const file_hint = "A file's name, ending in .csv for the peaks."
+
+// A title, a hint, and what to say if the answer is unusable.
 table prompt_words(question: Question) -> (Str, Str, Str) {
   :eye_height   => ("Eye height", "Meters above the ground.", "Type a number from 0 to 10000.")
   :range        => ("Range", "In kilometers.", "Type a number from 0.001 to 20000.")
   :name_to_find => ("Find", "Part of a name, or Enter for the next match.", "No name has that.")
   :frame        => ("Frame", frame_hint, "Type two bearings, each from 0 to 360.")
+  :file_name    => ("Save", file_hint, "The name has to end in .csv.")
 }
 
-fn prompt_dialog(edit app: App) {
+fn prompt_dialog(edit app: App, store: fn(Str, Str) -> Stored) {
   edit prompt = app.prompt else return
-  (title, hint, refusal) = prompt_words(prompt.question)
+  (title, hint, advice) = prompt_words(prompt.question)
   var is_submitted = false, is_canceled = false
   ui.dialog("prompt", title, () => {
     is_submitted = ui.text_input("value", edit prompt.typed)
     is_canceled = ui.is_pressed(:escape, help: "cancel")
-    if prompt.was_refused { ui.text(refusal, style: ui.theme().error) }
+    match prompt.refusal {
+      none => {}
+      some(:unusable) => ui.text(advice, style: ui.theme().error)
+      some(:has_slash) => ui.text("The name can't have a slash.", style: ui.theme().error)
+      some(:name_taken) => ui.text("That name is taken.", style: ui.theme().error)
+    }
+
     ui.text(hint, style: muted)
   })
 
-  if is_submitted { app.submit_prompt() }
+  if is_submitted { app.submit_prompt(store) }
   if is_canceled { app.prompt = none }
 }
 
@@ -243,10 +254,19 @@ fn panorama_screen(edit app: App) {
   })
 
   if vista.has_stars() { ui.text(wording.star_note, caution) }
+  if panorama.last_save is some(:saved(path)) {
+    ui.text("Saved {path} with {vista.peaks.size.with_noun("peak", "peaks")}.", Style {
+      color: :green,
+    })
+  } else if panorama.last_save is some(:failed(reason)) {
+    ui.text("Couldn't save it. {reason}.", ui.theme().error)
+  }
+
   if ui.is_pressed(:left) { panorama.move_by(-1) }
   if ui.is_pressed(:right) { panorama.move_by(1) }
   if ui.is_pressed(:enter, help: "open") { results.open() }
   if ui.is_pressed(:char('f'), help: "frame") { app.prompt = Prompt { question: :frame } }
+  if ui.is_pressed(:char('s'), help: "save") { app.prompt = Prompt { question: :file_name } }
 }
 
 // A long name gives way to the numbers.

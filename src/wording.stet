@@ -11,12 +11,13 @@ const compass_points = [
 pub const star_note = "* The summit's own slope stands above the line."
 
 // Distances are always in kilometers and heights in meters, so that neither passes for the other.
-pub fn distance(meters: F64) -> Text { "{(meters / 1000.0).to_fixed(2)} km" }
+pub fn distance(meters: F64) -> Text { "{kilometers(meters)} km" }
 
-pub fn height(meters: F64) -> Text {
-  whole = meters.round().to_int() else panic("a height is finite")
-  "{whole.with_commas()} m"
-}
+pub fn kilometers(meters: F64) -> Text { (meters / 1000.0).to_fixed(2) }
+
+pub fn height(meters: F64) -> Text { "{whole_meters(meters).with_commas()} m" }
+
+pub fn whole_meters(meters: F64) -> Int { meters.round().to_int() else panic("a height is finite") }
 
 // The point of the compass is padded, so that the degrees line up in a column.
 pub fn bearing(direction: Bearing) -> Text {
@@ -48,7 +49,11 @@ pub fn frame(arc: Arc) -> Text {
 }
 
 pub fn angle(above_level: F64) -> Text {
-  "{if above_level < 0.0 { "-" } else { "+" }}{above_level.abs().to_fixed(2)}°"
+  "{if above_level < 0.0 { "" } else { "+" }}{angle_number(above_level)}°"
+}
+
+pub fn angle_number(above_level: F64) -> Text {
+  "{if above_level < 0.0 { "-" } else { "" }}{above_level.abs().to_fixed(2)}"
 }
 
 pub fn settings(chosen: Settings) -> Text {

@@ -1,0 +1,30 @@
+// What's in a saved panorama's file. This module doesn't write it.
+import csv
+import ./vista { Peak, Vista }
+import ./wording
+
+// What came of writing a new file. `path` says where it is.
+pub type Stored = saved(path: Text) | name_taken | failed(reason: Text)
+
+// Returns none if the name's ending isn't one that can be saved.
+pub fn contents(name: Str, vista: Vista) -> Text? {
+  if name.ends_with(".csv") { peak_table(vista) } else { none }
+}
+
+fn peak_table(vista: Vista) -> Text {
+  var writer = csv.Writer.for_programs(',', line_ending: :lf)
+  writer.write_row(["name", "bearing", "angle", "distance_km", "height_m", "note"])
+  for peak in vista.peaks { writer.write_row(cells(peak)) }
+  writer.take_text()
+}
+
+fn cells(peak: Peak) -> List<Text> {
+  [
+    peak.name,
+    wording.bearing_number(peak.seen.bearing),
+    wording.angle_number(peak.angle),
+    wording.kilometers(peak.seen.distance),
+    "{wording.whole_meters(peak.height)}",
+    if peak.seen.is_starred() { "own slope" } else { "" },
+  ]
+}
