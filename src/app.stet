@@ -143,7 +143,7 @@ fn App.save_panorama(edit self, name: Str, store: fn(Str, Str) -> Stored) -> Ref
   vista = panorama.vista else panic("a panorama with nothing drawn can't be saved")
   panorama.last_save = none
   if name.has('/') { return :has_slash }
-  stored = store(name, saving.contents(name, vista.value) else return :unusable)
+  stored = store(name, saving.contents(name, @atlas.grid, vista.value) else return :unusable)
   if stored is :name_taken { return :name_taken }
   panorama.last_save = stored
   none

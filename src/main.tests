@@ -274,3 +274,11 @@ test "a run that saves nothing makes no folder" {
   Stdin.after(1s, "\rpstor.png\r\x1bq")
   expect main() == 0 and Fs.changes_tried == 0
 }
+
+test "a drawing is the same file whatever the terminal's size" {
+  keys: List<Str> = [enter, "p", "f315 0\r", "snorth.svg\r"]
+  expect saving_screen(keys).contains("Saved panoramas/north.svg with 3 peaks.")
+  _ = saving_screen(keys + [right], "wide", (200, 60))
+  expect io.read_text("panoramas/north.svg") == io.read_text("wide/north.svg")
+  expect io.read_text("wide/north.svg").contains(">Horn · 1,200 m</text>")
+}

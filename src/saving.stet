@@ -1,5 +1,7 @@
 // What's in a saved panorama's file. This module doesn't write it.
 import csv
+import ./drawing
+import ./grid { Grid }
 import ./vista { Peak, Vista }
 import ./wording
 
@@ -7,8 +9,10 @@ import ./wording
 pub type Stored = saved(path: Text) | name_taken | failed(reason: Text)
 
 // Returns none if the name's ending isn't one that can be saved.
-pub fn contents(name: Str, vista: Vista) -> Text? {
-  if name.ends_with(".csv") { peak_table(vista) } else { none }
+pub fn contents(name: Str, grid: Grid, vista: Vista) -> Text? {
+  if name.ends_with(".svg") { return drawing.svg(grid, vista) }
+  if name.ends_with(".csv") { return peak_table(vista) }
+  none
 }
 
 fn peak_table(vista: Vista) -> Text {

@@ -8,8 +8,8 @@ import ./survey { Settings }
 const headings = "name,bearing,angle,distance_km,height_m,note\n"
 
 test "a table has the frame's peaks, or only its headings" {
-  expect contents("a.csv", vista_of(moor(), "60 120")) == headings
-  expect contents("a.csv", vista_of(moor(), "60 120", Settings { eye_height: 1000.0 }))
+  expect contents("a.csv", moor().grid, vista_of(moor(), "60 120")) == headings
+  expect contents("a.csv", moor().grid, vista_of(moor(), "60 120", Settings { eye_height: 1000.0 }))
     == "{headings}Shy,90.0,-8.55,4.00,400,\n"
 }
 

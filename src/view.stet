@@ -73,7 +73,7 @@ pub fn show(edit app: App, store: fn(Str, Str) -> Stored) {
 const frame_hint =
   "Left and right bearings, such as 300 42.5.\nLeave it blank for the whole circle."
 
-const file_hint = "A file's name, ending in .csv for the peaks."
+const file_hint = "A file's name, ending in .svg for a drawing or .csv for a table of the peaks."
 
 // A title, a hint, and what to say if the answer is unusable.
 table prompt_words(question: Question) -> (Str, Str, Str) {
@@ -81,7 +81,7 @@ table prompt_words(question: Question) -> (Str, Str, Str) {
   :range        => ("Range", "In kilometers.", "Type a number from 0.001 to 20000.")
   :name_to_find => ("Find", "Part of a name, or Enter for the next match.", "No name has that.")
   :frame        => ("Frame", frame_hint, "Type two bearings, each from 0 to 360.")
-  :file_name    => ("Save", file_hint, "The name has to end in .csv.")
+  :file_name    => ("Save", file_hint, "The name has to end in .svg or .csv.")
 }
 
 fn prompt_dialog(edit app: App, store: fn(Str, Str) -> Stored) {

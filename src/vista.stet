@@ -10,6 +10,8 @@ import ./survey { Settings, Sight, Survey }
 pub data Peak { seen: Sight, name: Text, height: F64, angle: F64 }
 
 pub type Vista {
+  pub readonly viewpoint_name: Text,
+  pub readonly settings: Settings,
   pub readonly frame: Arc,
   pub readonly lookout: Lookout,
   pub readonly skyline: Skyline,
@@ -30,6 +32,8 @@ pub fn Vista.new(
   lookout = try Lookout.new(atlas.grid, atlas.viewpoints[viewpoint], settings)
   peaks = survey.peaks_in(frame, atlas).map(seen => Peak.new(atlas, settings, seen))
   Vista {
+    viewpoint_name: atlas.viewpoints[viewpoint].name,
+    settings,
     frame,
     lookout,
     skyline: Skyline.trace(atlas.grid, lookout, frame, step_across(frame)),

@@ -1,0 +1,208 @@
+// A panorama as an SVG drawing. Lengths are in the drawing's units, and y grows downward.
+import markup
+import unicode
+import ./grid { Grid }
+import ./panorama { per_degree }
+import ./skyline { Skyline }
+import ./vista { Peak, Vista }
+import ./wording
+
+const units_per_degree = 20.0
+const margin = 60.0
+const title_size = 18.0
+const text_size = 12.0
+const line_height = 18.0
+
+// The room between the labels and the top of the plot, in which their lines fan out.
+const fan_height = 40.0
+
+// From one upright label to the next, in millionths of a degree. It's 16 units.
+const label_pitch = 800_000
+
+const numbering_step = 5 * per_degree
+
+// Where the plot's left edge and its top are on the page, and the whole degrees that it spans.
+data Plot { left: F64, top: F64, highest: Int, lowest: Int }
+
+pub fn svg(grid: Grid, vista: Vista) -> Text {
+  bearings = vista.peaks.map(peak => peak.seen.bearing)
+  skyline = Skyline.trace(grid, vista.lookout, vista.frame, per_degree / 10, bearings)
+  title = "Panorama from {vista.viewpoint_name}"
+  notes = notes_for(vista, skyline)
+
+  // If the labels don't fit over the frame, they hang over both of its edges.
+  overhang =
+    max(((vista.peaks.size - 1) * label_pitch - vista.frame.width).ceil_div(2), label_pitch)
+  places = spread(
+    vista.peaks.map(peak => Int(vista.turn_to(peak))),
+    -overhang,
+    vista.frame.width + overhang,
+  )
+  label_room = longest(vista.peaks.map(peak => label(peak)), text_size)
+  angles = skyline.layers.map(layers => layers.skyline()) + vista.peaks.map(peak => peak.angle)
+  plot = Plot {
+    left: (margin + across(overhang)).ceil(),
+    top: margin + F64(notes.size + 1) * line_height + label_room + fan_height,
+    highest: whole_degrees(angles.max_by(angle => angle)) + 1,
+    lowest: whole_degrees(angles.min_by(angle => angle)) - 1,
+  }
+
+  heading_width = max(longest([title], title_size), longest(notes, text_size))
+  width = (max(plot.x(vista.frame.width + overhang), margin + heading_width) + margin).ceil()
+  height = plot.y(F64(plot.lowest)) + margin
+  page: Html = """
+    <svg xmlns="http://www.w3.org/2000/svg" width="{width}" height="{height}" viewBox="0 0 {width} {height}" font-family="sans-serif" font-size="{text_size}">
+    <g id="heading">
+    {heading(title, notes)}</g>
+    <g id="angles" font-size="10" text-anchor="end">
+    {plot.angle_scale()}</g>
+    <g id="bearings" font-size="10" text-anchor="middle">
+    {plot.bearing_scale(vista)}</g>
+    <g id="skyline" fill="none" stroke="black" stroke-width="1.5" stroke-linejoin="round">
+    {plot.skyline(skyline)}</g>
+    <g id="peaks">
+    {List.filled_by(places.size, i => plot.peak(vista, vista.peaks[i], places[i]))}</g>
+    </svg>
+
+    """
+  `<?xml version="1.0" encoding="UTF-8"?>` + "\n" + page.xml()
+}
+
+fn notes_for(vista: Vista, skyline: Skyline) -> List<Text> {
+  var notes: List<Text> = ["{wording.frame(vista.frame)} · {wording.settings(vista.settings)}"]
+  if vista.has_stars() { notes.push(wording.star_note) }
+  if skyline.is_doubtful.has(true) {
+    notes.push(
+      "Where the skyline is dashed it's doubtful, because heights are missing in that direction."
+    )
+  }
+
+  notes
+}
+
+fn label(peak: Peak) -> Text { "{peak.name}{peak.star()} · {wording.height(peak.height)}" }
+
+// The drawing program chooses the font, so this allows for one in which every letter is a wide W.
+fn longest(texts: [Text], size: F64) -> F64 {
+  columns = texts.map(text => max(unicode.display_width(text), text.char_count())).max() else 0
+  (1.1 * size * F64(columns)).ceil()
+}
+
+fn whole_degrees(angle: F64?) -> Int { angle?.round().to_int() else panic("a skyline has points") }
+
+// Moves labels apart, keeping their order. A crowd of them is centered over its peaks, since each
+// place is halfway between where pushing to the right and pushing to the left would put it.
+fn spread(wanted: [Int], first: Int, last: Int) -> List<Int> {
+  rightward = push_right(wanted, first, last)
+  mirrored = push_right(wanted.reversed().map(place => -place), -last, -first)
+  List.filled_by(wanted.size, i => (rightward[i] - mirrored[wanted.size - 1 - i]).floor_div(2))
+}
+
+// Each label leaves room for those that follow it.
+fn push_right(wanted: [Int], first: Int, last: Int) -> List<Int> {
+  var places = List<Int>(), free = first
+  for i, place in wanted {
+    chosen = min(max(place, free), last - (wanted.size - 1 - i) * label_pitch)
+    places.push(chosen)
+    free = chosen + label_pitch
+  }
+
+  places
+}
+
+// It's rounded as a whole number, so that equal steps stay equal.
+fn across(turn: Int) -> F64 { F64((turn + 25).floor_div(50)) / 1000.0 }
+
+fn rounded(length: F64) -> F64 { (length * 1000.0).round() / 1000.0 }
+
+fn Plot.x(self, turn: Int) -> F64 { rounded(@left + across(turn)) }
+
+fn Plot.y(self, angle: F64) -> F64 { rounded(@top + (F64(@highest) - angle) * units_per_degree) }
+
+fn heading(title: Str, notes: [Text]) -> List<Html> {
+  var lines: List<Html> = [
+    "<text x=\"{margin}\" y=\"{margin}\" font-size=\"{title_size}\">{title}</text>\n",
+  ]
+
+  for i, note in notes {
+    lines.push("<text x=\"{margin}\" y=\"{margin + F64(i + 1) * line_height}\">{note}</text>\n")
+  }
+
+  lines
+}
+
+fn line(from: (F64, F64), to: (F64, F64)) -> Html {
+  "<line x1=\"{rounded(from.0)}\" y1=\"{rounded(from.1)}\" x2=\"{rounded(to.0)}\" y2=\"{rounded(to.1)}\" stroke=\"gray\" stroke-width=\"0.5\"/>\n"
+}
+
+fn Plot.angle_scale(self) -> List<Html> {
+  // It stands clear of the line to a peak on the frame's left edge.
+  x = @left - 8.0
+  var parts: List<Html> = [line((x, @top), (x, @y(F64(@lowest))))]
+  for angle in @lowest..=@highest {
+    (y, sign) = (@y(F64(angle)), if angle > 0 { "+" } else { "" })
+    parts.push(line((x - 4.0, y), (x, y)))
+    parts.push("<text x=\"{x - 7.0}\" y=\"{y + 3.5}\">{sign}{angle}°</text>\n")
+  }
+
+  parts
+}
+
+// Edges that fall between the numbers get a row of their own, so the narrowest frame has a scale.
+fn Plot.bearing_scale(self, vista: Vista) -> List<Html> {
+  (frame, y) = (vista.frame, @y(F64(@lowest)))
+  var parts: List<Html> = [line((@left, y), (@x(frame.width), y))]
+  for turn in (-frame.left).floor_mod(per_degree)..=frame.width by per_degree {
+    (x, bearing) = (@x(turn), frame.bearing_at(turn))
+    is_numbered = bearing % numbering_step == 0
+    parts.push(line((x, y), (x, y + if is_numbered { 8.0 } else { 4.0 })))
+    if is_numbered {
+      parts.push("<text x=\"{x}\" y=\"{y + 20.0}\">{wording.degrees(bearing)}</text>\n")
+    }
+  }
+
+  for (turn, anchor) in [(0, "end"), (frame.width, "start")] {
+    if frame.bearing_at(turn) % numbering_step == 0 { continue }
+    edge = wording.degrees(frame.bearing_at(turn))
+    parts.push("<text x=\"{@x(turn)}\" y=\"{y + 34.0}\" text-anchor=\"{anchor}\">{edge}</text>\n")
+  }
+
+  parts
+}
+
+// Dashes begin with a gap, or a short doubtful stretch would be one dash and look certain.
+fn Plot.skyline(self, skyline: Skyline) -> List<Html> {
+  var parts = List<Html>(), first = 0
+  for i, is_doubtful in skyline.is_doubtful {
+    if skyline.is_doubtful.get(i + 1) == is_doubtful { continue }
+    points = List
+      .filled_by(i + 2 - first, step => {
+        "{@x(skyline.turns[first + step])},{@y(skyline.layers[first + step].skyline())}"
+      })
+      .join(" ")
+    parts.push(
+      if is_doubtful {
+        "<polyline points=\"{points}\" stroke=\"darkorange\" stroke-dasharray=\"4 3\" stroke-dashoffset=\"4\"/>\n"
+      } else {
+        "<polyline points=\"{points}\"/>\n"
+      }
+    )
+    first = i + 1
+  }
+
+  parts
+}
+
+// The label reads upward from the end of its line. `place` is its turn from the frame's left edge.
+fn Plot.peak(self, vista: Vista, peak: Peak, place: Int) -> Html {
+  mark = (@x(vista.turn_to(peak)), @y(peak.angle))
+  foot = (@x(place), @top - fan_height)
+  (x, y) = (rounded(foot.0 + text_size / 3.0), foot.1 - 3.0)
+  """
+    <g>
+    <circle cx="{mark.0}" cy="{mark.1}" r="2.5"/>
+    {line(mark, foot)}<text x="{x}" y="{y}" transform="rotate(-90 {x} {y})" xml:space="preserve">{label(peak)}</text>
+    </g>
+
+    """
+}

@@ -1,0 +1,188 @@
+import random
+import ./atlas { Atlas }
+import ./fixtures { cow, moor, vista_of }
+import ./places { Viewpoint }
+import ./survey { Settings }
+
+// `group` is the id of the last group that was opened, and `text` is what follows the tag.
+data Element { name: Text, group: Text, tag: Text, text: Text }
+
+fn Element.attribute(self, name: Str) -> Str? { (try @tag.cut_text(" {name}=\"").1).cut('"').0 }
+
+fn Element.number(self, name: Str) -> F64 {
+  @attribute(name)?.to_float() else panic("{@tag} has a number for {name}")
+}
+
+// Reads a drawing back, and fails the test unless its tags match and its text is escaped.
+fn read_back(drawing: Str) -> List<Element> {
+  var elements = List<Element>(), open = List<Text>(), group = ""
+  for piece in drawing.split('<').list()[2..] {
+    (tag, some(text)) = piece.cut('>') else panic("every tag ends")
+    expect text.count("&")
+      == ["&amp;", "&lt;", "&gt;", "&quot;", "&#"].sum(escape => text.count(escape))
+    expect text.chars.all(c => c >= ' ' or c is '\n' | '\t' | '\r')
+    if tag.strip_prefix("/") is some(name) {
+      expect open.pop() == name
+      continue
+    }
+
+    element = Element {
+      name: tag.cut(' ').0,
+      group,
+      tag,
+      text: text
+        .replace("&lt;", "<")
+        .replace("&gt;", ">")
+        .replace("&#39;", "'")
+        .replace("&amp;", "&"),
+    }
+
+    if element.attribute("id") is some(id) { group = id }
+    if not tag.ends_with("/") { open.push(element.name) }
+    elements.push(element)
+  }
+
+  expect open.is_empty() and elements[0].name == "svg"
+  elements
+}
+
+fn drawn(atlas: Atlas, frame: Str, settings: Settings = Settings {}) -> List<Element> {
+  read_back(svg(atlas.grid, vista_of(atlas, frame, settings)))
+}
+
+fn those(elements: [Element], group: Str, name: Str) -> List<Element> {
+  elements.filter(element => element.group == group and element.name == name)
+}
+
+// Each point of the skyline, and whether the line to it is dashed.
+fn skyline_of(elements: [Element]) -> List<(F64, F64, Bool)> {
+  var points = List<(F64, F64, Bool)>()
+  for polyline in those(elements, "skyline", "polyline") {
+    for i, point in (polyline.attribute("points") else "").words().list() {
+      (some(x), some(y)) = (point.cut(',').0.to_float(), point.cut(',').1?.to_float())
+        else panic("a point is two numbers")
+      if i == 0 and points.last() is some(joint) {
+        expect (joint.0, joint.1) == (x, y)
+      } else {
+        points.push((x, y, polyline.attribute("stroke-dasharray") is not none))
+      }
+    }
+  }
+
+  points
+}
+
+// Reads an angle off the drawing's own scale.
+fn angle_at(elements: [Element], y: F64) -> F64 {
+  top = those(elements, "angles", "text").last()?.text.trim_suffix("°").to_float()
+    else panic("it has a scale")
+  top - (y - those(elements, "angles", "line")[0].number("y1")) / 20.0
+}
+
+test "a drawing has 20 units to a degree both ways, and only its frame's peaks" {
+  elements = drawn(moor(), "315 0")
+  points = skyline_of(elements)
+  (left, right) = (points[0].0, points[points.size - 1].0)
+  expect right - left == 900.0 and not points.any(point => point.2)
+
+  marks = those(elements, "peaks", "circle")
+  expect marks.map(mark => mark.number("cx")) == [left, right, right]
+  expect (marks[1].number("cy") - marks[2].number("cy") - 163.7).abs() < 0.2
+  expect those(elements, "peaks", "text").map(text => copy text.text)
+    == ["{cow} · 600 m", "Knoll · 280 m", "Horn · 1,200 m"]
+  expect those(elements, "heading", "text").map(text => copy text.text)
+    == ["Panorama from Bench", "From 315° to 0° · eye 1.7 m · range 100 km"]
+
+  numbered = those(elements, "bearings", "text").first_where(text => text.text == "340°")
+  expect numbered?.number("x") == left + 500.0
+}
+
+test "the skyline is at its angles, and is dashed where it's doubtful" {
+  elements = drawn(moor(), "0 0")
+  points = skyline_of(elements)
+  for (degrees, angle) in [
+    (0, 16.66),
+    (90, 8.47),
+    (135, -0.04),
+    (180, 5.67),
+    (270, 7.08),
+    (360, 16.66),
+  ] {
+    point = points.first_where(found => found.0 == points[0].0 + 20.0 * F64(degrees))
+      else panic("it has a point at each degree")
+    expect (angle_at(elements, point.1) - angle).abs() < 0.01
+  }
+
+  for (x, _, is_dashed) in points {
+    expect is_dashed == (243.41 < (x - points[0].0) / 20.0 < 296.61)
+  }
+}
+
+test "a frame that's too narrow for the scale's numbers has its edges numbered" {
+  expect those(drawn(moor(), "26.5 26.75"), "bearings", "text").map(text => copy text.text)
+    == ["26.5°", "26.75°"]
+}
+
+test "a star and dashes are explained just when they're there" {
+  (frame, has_star, has_dashes) =
+    each(("170 190", true, false), ("240 250", false, true), ("0 0", true, true))
+  notes = those(drawn(moor(), frame), "heading", "text")
+  expect notes.any(note => note.text.starts_with("* The summit's own slope")) == has_star
+  expect notes.any(note => note.text.contains("dashed it's doubtful")) == has_dashes
+}
+
+test "any name is whole in a drawing that's well formed" (name: Text) {
+  odd = "<b>&amp; {name}\u{1}"
+  atlas = Atlas {
+    ..fixtures.hillside([(odd, 4500.0, 1500.0)]),
+    viewpoints: [Viewpoint { name: odd, position: fixtures.at(500.0, 500.0) }],
+  }
+
+  labels = those(drawn(atlas, "89 91"), "peaks", "text")
+  expect labels.size == 1 and labels[0].text.starts_with("<b>&amp; ")
+  if name.chars.all(c => unicode.is_letter(c)) {
+    expect labels[0].text == "<b>&amp; {name}\u{fffd} · 1,500 m"
+  }
+}
+
+test "however many peaks there are, each has a mark, a line and a label that's apart and on the page" {
+  set_time_limit(120s)
+  var rng = random.new(16), overfull = 0
+  for round in 0..60 {
+    atlas = fixtures.crowded_moor(edit rng, if round % 4 == 0 { 3000 } else { rng.below(60) })
+    frame = fixtures.random_frame(edit rng)
+    (vista, elements) = (vista_of(atlas, frame), drawn(atlas, frame))
+    (width, height) = (elements[0].number("width"), elements[0].number("height"))
+    points = skyline_of(elements)
+    expect points.all(((x, y, _)) => 0.0 < x < width and 0.0 < y < height)
+    for i in 1..points.size { expect 0.0 <= points[i].0 - points[i - 1].0 < 2.0001 }
+
+    marks = those(elements, "peaks", "circle")
+    (lines, labels) = (those(elements, "peaks", "line"), those(elements, "peaks", "text"))
+    expect [marks.size, lines.size, labels.size] == [vista.peaks.size; 3]
+    notes_end = those(elements, "heading", "text").last()?.number("y") else panic("it has a title")
+    level = angle_at(elements, 0.0)
+    for i, peak in vista.peaks {
+      (x, y) = (marks[i].number("cx"), marks[i].number("cy"))
+      turn = F64((peak.seen.bearing - vista.frame.left).floor_mod(360_000_000)) / 1e6
+      expect (x - points[0].0 - 20.0 * turn).abs() < 0.001
+        and (level - y / 20.0 - peak.angle).abs() < 0.001
+      expect points[points.partition_point(point => point.0 < x)].0 == x
+      expect (lines[i].number("x1"), lines[i].number("y1")) == (x, y)
+
+      // An upright label reaches 12 units to the left of its baseline, and 3 to the right.
+      (baseline, foot) = (labels[i].number("x"), labels[i].number("y"))
+      expect labels[i].text.starts_with(peak.name)
+        and labels[i].text.contains("*") == peak.seen.is_starred()
+      expect baseline - 12.0 < lines[i].number("x2") < baseline
+        and lines[i].number("y2") - foot == 3.0
+      expect 12.0 < baseline < width - 3.0
+        and foot - 12.0 * F64(labels[i].text.char_count()) > notes_end + 3.0
+      expect i == 0 or baseline - labels[i - 1].number("x") > 15.0
+    }
+
+    if 16 * vista.peaks.size > 20 * vista.frame.width / per_degree { overfull += 1 }
+  }
+
+  expect overfull > 5
+}
