@@ -9,5 +9,6 @@ limits src/main.stet
 // The script writes its own map, and runs the built program on it.
 limits test/large_map.stet
   may edit ground.asc, summits.csv, viewpoints.csv
+  may read panoramas
   may run $PROGRAM *
   only test/large_map may use files

@@ -468,3 +468,59 @@ test "a frame with no peaks has a skyline, and stays when the eye height changes
 test "a frame can be as narrow as a millionth of a degree" {
   expect panorama_after(["f359.999999 0", enter, right]).contains(bench_peaks[3])
 }
+
+const panorama_keys: List<Text> = [
+  left,
+  right,
+  right,
+  up,
+  down,
+  enter,
+  enter,
+  escape,
+  "p",
+  "p",
+  "t",
+  "e1000\r",
+  "e0\r",
+  "r3\r",
+  "r0.001\r",
+  "r999\r",
+  "f315 0\r",
+  "f170 170\r",
+  "f\r",
+  "f",
+  "/y\r",
+  "sa.csv\r",
+  "s",
+]
+
+test "no keys, at any size, leave a panorama whose peaks aren't the visible list's in its frame" (
+  choices: List<u8>,
+  columns: u8,
+  rows: u8,
+) {
+  set_time_limit(120s)
+  var app = App.new(moor(), Settings {})
+  var session = ui.Session.new((Int(columns) / 2, Int(rows) / 6))
+  for key in ["\rp"[..]]
+      + choices.first_items(20).map(choice => panorama_keys[choice % panorama_keys.size][..]) {
+    session.send_keys(key, uses_alt: false)
+    _ = render(edit session, edit app)
+    results = app.results else continue
+    panorama = results.panorama else continue
+    expect app.side is :viewpoints and (panorama.vista is none) == (app.place == 1)
+    vista = panorama.vista else continue
+    visible = survey.from_viewpoint(moor(), app.place, app.settings).visible
+    frame = results.frame else results.survey.whole_circle()
+    expected = visible.filter(
+      seen => seen.distance > 0.0
+        and (seen.bearing - frame.left).floor_mod(360_000_000) <= frame.width
+    )
+    expect vista.frame == frame and vista.settings == app.settings
+    expect vista.peaks.map(peak => peak.seen) == expected.sorted_by(
+      seen => ((seen.bearing - frame.left).floor_mod(360_000_000), seen.distance)
+    )
+    expect panorama.selected() is not none or expected.is_empty()
+  }
+}

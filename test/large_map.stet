@@ -59,6 +59,12 @@ fn total_listed(screen: tui.Pane) -> Int {
   tabs.words().filter_map(word => word.to_int()).sum()
 }
 
+// Reads the second number of "9 of 34 named".
+fn peak_count(screen: tui.Pane) -> Int {
+  text = screen.frame(0).text()
+  text.cut_text(" named").0.words().last()?.to_int() else panic("there's no count")
+}
+
 fn main() {
   write_grid()
   write_list("summits.csv", "Peak", summit_count)
@@ -84,7 +90,25 @@ fn main() {
   wait_for(terminal, edit screen, "Bearing")
   if total_listed(screen) != summit_count { panic("some summits aren't listed") }
 
-  terminal.add("/Peak 0\rt".bytes)
+  // From an aircraft, thousands of peaks are visible.
+  terminal.add("pe9000\r".bytes)
+  wait_for(terminal, edit screen, "eye 9000 m")
+  wait_for(terminal, edit screen, " named")
+  peaks = peak_count(screen)
+  if peaks < 1000 { panic("only {peaks} peaks are visible") }
+
+  // If each of these keys took as long as working the panorama out, they'd take minutes.
+  start = Clock.monotonic()
+  terminal.add("{"\x1b[C".repeat(500)}\r".bytes)
+  wait_for(terminal, edit screen, "Bench 0 → Peak")
+  if Clock.monotonic() - start > 30s { panic("the arrows are slow") }
+
+  terminal.add("\x1bsall.svg\rsall.csv\r".bytes)
+  wait_for(terminal, edit screen, "Saved panoramas/all.csv with {peaks.with_commas()} peaks.")
+  if io.read_text("panoramas/all.svg").count("<circle") != peaks { panic("some marks are lost") }
+  if io.read_text("panoramas/all.csv").lines().size != peaks + 1 { panic("some rows are lost") }
+
+  terminal.add("\x1be1.7\r/Peak 0\rt".bytes)
   wait_for(terminal, edit screen, "Look to")
   if total_listed(screen) != viewpoint_count { panic("some viewpoints aren't listed") }
 
