@@ -90,9 +90,19 @@ fn longest(texts: [Text], size: F64) -> F64 {
 
 fn whole_degrees(angle: F64?) -> Int { angle?.round().to_int() else panic("a skyline has points") }
 
+spec fn are_apart(places: [Int], first: Int, last: Int) -> Bool {
+  every j in 0..places.size {
+    first <= places[j] <= last and (j == 0 or places[j] - places[j - 1] >= 800_000)
+  }
+}
+
 // Moves labels apart, keeping their order. A crowd of them is centered over its peaks, since each
 // place is halfway between where pushing to the right and pushing to the left would put it.
 fn spread(wanted: [Int], first: Int, last: Int) -> List<Int> {
+  proved require (wanted.size - 1) * label_pitch <= last - first
+
+  claim result.size == wanted.size and are_apart(result, first, last)
+
   rightward = push_right(wanted, first, last)
   mirrored = push_right(wanted.reversed().map(place => -place), -last, -first)
   List.filled_by(wanted.size, i => (rightward[i] - mirrored[wanted.size - 1 - i]).floor_div(2))
@@ -100,8 +110,16 @@ fn spread(wanted: [Int], first: Int, last: Int) -> List<Int> {
 
 // Each label leaves room for those that follow it.
 fn push_right(wanted: [Int], first: Int, last: Int) -> List<Int> {
+  proved require (wanted.size - 1) * label_pitch <= last - first
+
+  claim result.size == wanted.size and are_apart(result, first, last)
+
   var places = List<Int>(), free = first
   for i, place in wanted {
+    invariant places.size == i and are_apart(places, first, last)
+    invariant free == if i == 0 { first } else { places[i - 1] + label_pitch }
+    invariant first <= free <= last - (wanted.size - 1 - i) * label_pitch
+
     chosen = min(max(place, free), last - (wanted.size - 1 - i) * label_pitch)
     places.push(chosen)
     free = chosen + label_pitch

@@ -31,6 +31,10 @@ Options is cli.Cli {
   grid as "GRID", summits as "SUMMITS", viewpoints as "VIEWPOINTS"
 }
 
+// No file that's already there is changed. `save_new` writes a whole file under a free name, or
+// none.
+claim never uses files except [files.read, io.make_folders, io.save_new, io.remove_folder_if_empty]
+
 type LoadFailure { message: LogLine }
 
 // How long the program has to finish after a signal such as SIGTERM.

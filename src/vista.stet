@@ -29,6 +29,19 @@ pub fn Vista.new(
   survey: Survey,
   frame: Arc,
 ) -> Vista? {
+  claim (result is none)
+    == (atlas.grid.ground(atlas.grid.spot(atlas.viewpoints[viewpoint].position).in_cells()) is none)
+  claim if result is some(vista) {
+    listed = survey.peaks_in(frame, atlas)
+    vista.frame == frame
+      and vista.skyline.frame == frame
+      and vista.peaks.size == listed.size
+      and every i in 0..listed.size {
+        identical(vista.peaks[i].seen, listed[i])
+          and vista.peaks[i].name == atlas.summits[listed[i].summit].name
+      }
+  }
+
   lookout = try Lookout.new(atlas.grid, atlas.viewpoints[viewpoint], settings)
   peaks = survey.peaks_in(frame, atlas).map(seen => Peak.new(atlas, settings, seen))
   Vista {

@@ -64,10 +64,34 @@ fn slice_up(skyline: Skyline, columns: Int) -> List<Slice> {
   slices
 }
 
+// Whether some of a stretch of the skyline is in one of so many equal parts of its frame.
+spec fn is_in_column(skyline: Skyline, stretch: Int, column: Int, columns: Int) -> Bool {
+  skyline.turns.get(stretch) is some(from)
+    and skyline.turns.get(stretch + 1) is some(to)
+    and from * columns < (column + 1) * skyline.frame.width
+    and column * skyline.frame.width < to * columns
+}
+
 // A column is doubtful if any part of a doubtful stretch is in it.
 fn doubtful_columns(skyline: Skyline, columns: Int) -> List<Bool> {
+  claim result.size == columns
+  claim every column in 0..columns {
+    every i in 0..skyline.is_doubtful.size {
+      if skyline.is_doubtful[i] and is_in_column(skyline, i, column, columns) { result[column] }
+    }
+  }
+
   var found = List.filled(columns, false)
   for i, is_doubtful in skyline.is_doubtful {
+    invariant found.size == columns
+    invariant every column in 0..columns {
+      every done in 0..i {
+        if skyline.is_doubtful[done] and is_in_column(skyline, done, column, columns) {
+          found[column]
+        }
+      }
+    }
+
     if not is_doubtful { continue }
     first = column_of(skyline.turns[i], skyline.frame, columns)
     end = (skyline.turns[i + 1] * columns).ceil_div(skyline.frame.width)
