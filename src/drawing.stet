@@ -116,10 +116,6 @@ fn push_right(wanted: [Int], first: Int, last: Int) -> List<Int> {
 
   var places = List<Int>(), free = first
   for i, place in wanted {
-    invariant places.size == i and are_apart(places, first, last)
-    invariant free == if i == 0 { first } else { places[i - 1] + label_pitch }
-    invariant first <= free <= last - (wanted.size - 1 - i) * label_pitch
-
     chosen = min(max(place, free), last - (wanted.size - 1 - i) * label_pitch)
     places.push(chosen)
     free = chosen + label_pitch

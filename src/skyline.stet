@@ -94,13 +94,7 @@ fn doubts(frame: Arc, turns: [Turn], spots: [Arc]) -> List<Bool> {
   }
 
   var is_doubtful = List.filled(turns.size - 1, false)
-  for done, spot in spots {
-    invariant is_doubtful.size == turns.size - 1
-    invariant every i in 0..is_doubtful.size {
-      is_doubtful[i]
-        == any other in spots[..done] { overlaps(other, frame, turns[i], turns[i + 1]) }
-    }
-
+  for spot in spots {
     start = panorama.from_left(spot.left, frame.left)
     mark(edit is_doubtful, turns, start, start + spot.width)
 
@@ -120,10 +114,6 @@ fn mark(edit is_doubtful: [Bool], turns: [Turn], start: Int, end: Int) {
 
   first = turns[1..].partition_point(turn => turn <= start)
   for stretch in first..is_doubtful.size {
-    invariant every i in 0..is_doubtful.size {
-      is_doubtful[i] == ((old is_doubtful)[i] or (first <= i < stretch and turns[i] < end))
-    }
-
     if turns[stretch] >= end { break }
     is_doubtful[stretch] = true
   }

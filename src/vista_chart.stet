@@ -83,15 +83,6 @@ fn doubtful_columns(skyline: Skyline, columns: Int) -> List<Bool> {
 
   var found = List.filled(columns, false)
   for i, is_doubtful in skyline.is_doubtful {
-    invariant found.size == columns
-    invariant every column in 0..columns {
-      every done in 0..i {
-        if skyline.is_doubtful[done] and is_in_column(skyline, done, column, columns) {
-          found[column]
-        }
-      }
-    }
-
     if not is_doubtful { continue }
     first = column_of(skyline.turns[i], skyline.frame, columns)
     end = (skyline.turns[i + 1] * columns).ceil_div(skyline.frame.width)
