@@ -2,7 +2,8 @@
 
 A full-screen terminal program for labeling a panorama. Choose a viewpoint, and it sorts the map's
 summits into visible, hidden and unknown, from left to right. Open one to see the ground along the
-line of sight, or turn the question around and list the viewpoints for a summit.
+line of sight, draw the labeled panorama and save it, or turn the question around and list the
+viewpoints for a summit.
 
 ```
 ╭ Sawback Cairn → Grey Friar (1 of 1 hidden) ──────────────────────────────────╮
@@ -27,21 +28,54 @@ This builds it, and opens the made-up map in example/. It's best at 80 by 24 or 
     tmp/main example/ground.asc example/summits.csv example/viewpoints.csv
 
 Add `--eye 12` for an eye 12 m above the ground, or `--range 30` to look no farther than 30 km.
-Otherwise they're 1.7 m and 100 km.
+Otherwise they're 1.7 m and 100 km. Add `--out maps` to save in that folder, and not in `panoramas`.
 
 | Key | What it does |
 |-|-|
 | ↑ ↓ | Move through a list, or from one profile to the next |
-| ← → | Switch between viewpoints and summits, or between visible, hidden and unknown |
+| ← → | Switch between viewpoints and summits, between visible, hidden and unknown, or between a panorama's peaks |
 | Enter, Esc | Choose a place or open a profile, and go back |
 | t | Turn around: ask from the other end of the selected line |
 | / | Find a name |
+| p | Open the panorama, from a viewpoint's lists |
+| f, s | In the panorama, choose its frame or save it |
 | e, r | Change the eye height or the range |
 | q | Quit |
 
 Bearings are from the viewpoint toward the summit, clockwise from the grid's north. The angle is how
 far above the level the summit appears. A `*` ends a visible row if the summit's own slope stands
 above its line.
+
+## The panorama
+```
+│ From 290° to 20°                                                4 of 4 named │
+│         │                    Great Horn                                      │
+│    +15° ┤                        │         Little Horn         The Organ     │
+│         │                       ░◆░             │                  │         │
+│         │      Shepherd's Seat░░░░░░           ░▲                  ▲         │
+│         │             │      ░░░░░░░░░        ░░░░               ░░░░        │
+│    +10° ┤           ▓▓▲▓▓▓ ░░░░░░░░░░░░░    ░░░░░░░░           ░░░░░░░░      │
+│         │        ▓▓▓▓▓▓▓▓▓▓░░░░░░░░░░░░░░░░░░░░░░░░░░         ░░░░░░░░░░     │
+│         │      ▓▓▓▓▓▓▓▓▓▓▓▓▓▓▓▒▒▒▒▒▒▒▒▒▒▒▒▒▒▒▒▒▒▒▒▒▒░░░     ░░░░░░░░░░░░░░   │
+```
+
+The skyline is the greatest angle of any known ground within the range, and nearer ground has a more
+solid shade. **The grid's edge only ends the ground, so the real skyline may lie beyond it.** A `?`,
+on the skyline and on the scale under it, means that a direction there passes within half a cell of
+a missing one, so the skyline is doubtful.
+
+Its peaks are the visible summits in the frame, but for one that's "here". `◆` is the selected one.
+A name is joined to its mark by a line, or shares a letter with it if there's no room for that. To
+select a peak by its name, find it in the list with `/`, and then press `p`.
+
+`f` takes a left and a right bearing, such as `300 42.5`. The frame runs clockwise and includes both.
+The same direction twice, or a blank answer, is the whole circle.
+
+`s` takes a file's name, and never replaces a file:
+- **`.svg`** is a drawing at 20 units to a degree both ways, with every peak's name and height as
+  text. The skyline is dashed where it's doubtful.
+- **`.csv`** is the peaks from left to right, under `name,bearing,angle,distance_km,height_m,note`.
+  The note is `own slope` in place of a `*`.
 
 ## The files
 All three have to be in meters, in one projection that keeps distances, such as UTM or a national
@@ -110,6 +144,22 @@ These proofs stop at the geometry, which is only tested:
 column. It marks the column of a gap that the verdict names on the way. Choosing a place's column,
 and turning those marks into characters on the screen, are only tested.
 
+**A panorama:**
+- It has something to draw exactly when the viewpoint's ground is known.
+- Its peaks are exactly the rows of the visible list that it's given which are in its frame, edges
+  included, and aren't "here". Each is there once, under its own name. They run from the frame's
+  left edge, nearest first in one direction. Showing them on the screen and writing them in the two
+  files are only tested.
+- A stretch of the skyline is doubtful exactly when it has some of the directions that were found to
+  pass missing heights, however few. A column of the screen is doubtful if it has any part of such a
+  stretch. Finding those directions, and drawing the `?` and the dashes, are only tested.
+- A drawing's labels are given places at least 16 units apart, in their peaks' order. That their
+  text fits there, and on the page, is only tested.
+
+**Saving.** The compiler checks that the program changes the disk only by making folders, removing
+an empty one and saving a file under a free name. That such a save is whole or isn't there is the
+library's promise, and is tested. A crash during one can leave a hidden temporary file.
+
 **A grid that's loaded** has as many heights as its header says, and each is missing or from -11,000
 to 9,000 m. That a good file is accepted and read right, and what's said of a bad one, is only
 tested.
@@ -124,12 +174,19 @@ tested.
   read back and compared with the model.
 - What a profile says of the summit's own slope, and which rows are marked from either end, against
   the same model.
+- The skyline's angles, to within 0.01°, and which directions pass missing heights, against the
+  model on the same kinds of map.
+- That on the screen each name is whole and leads to its own mark, and that the selected and the
+  highest peaks are the ones named. Some hundreds of pictures are read back.
+- That a saved table has the list's numbers, and that a drawing has its scale, marks and labels.
+- Saving with a full or failing disk, a power cut, and several saves under one name at once.
 - That the first screen says so just when no height column is read, that a list's refusals are in
   plain words, and that distances are shown whole.
-- Reading the lists, the screens and the keys, and that the lists on the screen are never out of
-  date.
+- Reading the lists, the screens and the keys, and that the lists and the panorama on the screen are
+  never out of date.
 - A map of 3,601 by 3,601 cells with 5,000 summits. It loaded in a quarter of a second and 55 MB, and
-  a viewpoint took under a second.
+  a viewpoint took under a second. Its panorama took under half a second more. With 85,000 visible
+  peaks, an arrow key took 5 ms, and saving a drawing 8 s.
 
 ## The code
 | In src/ | What it has |
@@ -138,9 +195,13 @@ tested.
 | units, grid, atlas | The map, and the ground between its heights |
 | gaps, sight | One line: whether it crosses missing heights, and whether it's blocked |
 | proofs/gaps | The lemmas that show a gap to be really under its line |
-| panorama, survey | The three lists, and their order |
+| panorama, survey | Directions and frames, the three lists, and their order |
+| lookout, blind_spots, skyline | The ground's angle in a direction, the doubtful directions, and both across a frame |
+| vista | All that one panorama shows |
+| saving, drawing | What's in a saved table or drawing |
 | app | The state of the interface |
 | view, chart, wording | The screens and their keys |
-| main | The command line, loading and the terminal |
+| vista_chart, name_layout | The panorama on the screen, and room for its names |
+| main | The command line, loading, saving and the terminal |
 
 The slow model is in src/model.tests.
