@@ -92,8 +92,8 @@ There are none.
   `/` work in that profile, and not in the panorama itself.
 - On the screen, the selected peak is named first, and then the others by their row's Height,
   highest first, or from the left if they tie. That stops at the first that has no room, so no peak
-  is named before a higher one. A name that's wider than the picture is cut short, and keeps
-  its `*`.
+  is named before a higher one. A name that's wider than the picture is cut short, and keeps its
+  `*`.
 - A name is joined to its mark by a line. If there's no room for that, the mark becomes a letter,
   and the name stands in the sky after that letter, as in "a: Horn". Peaks in one cell share a mark.
 - A file's name has to end in `.svg` or `.csv`, in small letters. One with a slash is refused, and
