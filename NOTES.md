@@ -1,14 +1,16 @@
 # Notes
 
 ## Open questions about the spec
-There are none.
+- Should missing heights that are nearer than `--near` still count? Its ticket says that nothing
+  nearer counts against a summit, but doesn't name rules 1 and 10, so they're kept. Such a gap still
+  makes a line unknown, and the skyline doubtful.
 
 ## Rules that must always hold
 1. A sight line that crosses missing heights is never called visible.
 2. Every summit in range is in exactly one of the visible, hidden and unknown lists.
-3. A peak is never called visible when ground other than its own slope stands in the way, allowing
-   for my eye height and the curve of the Earth, and never called hidden unless there's known
-   ground to show for it.
+3. A peak is never called visible when ground other than its own slope, and at least `--near` from
+   the viewpoint, stands in the way, allowing for my eye height and the curve of the Earth. It's
+   never called hidden unless there's known ground that far away to show for it.
 4. Visible peaks are listed from left to right.
 5. I get the same answer whether I ask from the viewpoint or from the summit.
 6. A file that doesn't make sense, such as a grid with too few, too many or impossible heights, is
@@ -19,6 +21,9 @@ There are none.
    but for "here", each once, from left to right.
 10. The skyline is never drawn as certain across missing heights.
 11. Saving never changes a file that's already there, or leaves half of one.
+12. With no near distance, or one of 0, every screen and saved file is as if there were no `--near`.
+13. A larger `--near` never takes a peak out of the visible list.
+14. Every peak that only `--near` makes visible is marked, whichever end I ask from.
 
 ## Other rules
 - The files are an Esri ASCII grid and two CSV lists, all in one projected coordinate system, in
@@ -38,10 +43,17 @@ There are none.
   that a view to the north isn't cut in two.
 - The range is 100 km unless I choose another.
 - Ground that only grazes the line doesn't hide a summit.
-- A visible row ends with `*` exactly when its profile says that the summit's own slope stands above
-  the line. A line that explains the mark is shown under any list that has one, even if that row is
-  scrolled out of sight. Hidden and unknown rows are never marked.
-- The ridge that's named is the ground that stands highest above the line. It may not be the nearest.
+- A visible row ends with `*` exactly when its profile says that near ground or the summit's own
+  slope stands above the line. A line that explains the mark is shown under any list that has one,
+  even if that row is scrolled out of sight. Hidden and unknown rows are never marked.
+- With a near distance above 0, the line that explains `*` gives both reasons, whichever the marked
+  peaks have.
+- The near distance is measured from the viewpoint, even in a summit's lists. Ground at exactly that
+  distance counts. It lasts for the whole run, and no key changes it.
+- Ground within a cell of the summit is its own slope, however near it is. If near ground runs into
+  that slope above the line, the profile gives both amounts, which may be the same.
+- The ridge that's named is the ground that stands highest above the line, from the near distance
+  on. It may not be the nearest. A profile draws nearer ground, but never marks it as in the way.
 - A summit that's off the grid, or in a missing cell, is never visible. It's hidden if its height is
   listed and known ground blocks the line, and otherwise unknown.
 - Places are put on the grid to the nearest 1/1024 of a cell, which decides one that's that close to
@@ -75,11 +87,13 @@ There are none.
   130 after Ctrl-C.
 
 ## The panorama
-- The skyline in a direction is the greatest angle of any known ground within the range, by the same
-  ground, eye and curve as a sight line. If there's none but the ground underfoot, as when I look
-  out from the grid's very edge, it's at -90°.
+- The skyline in a direction is the greatest angle of any known ground from the near distance to the
+  range, by the same ground, eye and curve as a sight line. If there's none but the ground
+  underfoot, it's at -90°. That happens when I look out from the grid's very edge, or when the grid
+  or the range ends short of the near distance.
 - A direction is doubtful if it passes within half a cell of a missing one, within the range, even
-  behind a ridge or just off the grid. The grid's edge only ends the ground.
+  behind a ridge, short of the near distance or just off the grid. The grid's edge only ends the
+  ground.
 - A column on the screen, or a step of up to 0.1° in a drawing, is doubtful if any direction in it
   is. So a gap is shown however narrow it is.
 - A frame runs clockwise and includes both edges. It goes by a peak's bearing to a millionth of a
