@@ -23,6 +23,8 @@ pub data Scene {
   to: (F64, F64),
   eye_height: F64,
   listed: F64?,
+  // In meters. The line and the skyline go only by ground that's at least this far away.
+  near: F64 = 0.0,
 }
 
 // The scene as the program would have loaded it.
@@ -119,21 +121,27 @@ pub fn Scene.shares(self, steps: Size) -> List<F64> {
   shares.sorted_by(share => share)
 }
 
-// Returns how far known ground rises above the line at most, and whether any ground is missing.
+// Returns how far known ground that counts rises above the line at most, and whether any ground at
+// all is missing.
 pub fn Scene.walk(self, eye: F64, top: F64, steps: Size) -> (F64, Bool) {
   length = @length()
   var highest = -F64.infinity(), has_gap = false
-  for share in @shares(steps) {
+  for share in @shares(steps) + @near_share(length) {
     ground = @ground(@point(share)) else {
       has_gap = true
       continue
     }
 
-    if (1.0 - share) * length < @cell_size { continue }
+    if (1.0 - share) * length < @cell_size or share < @near / length { continue }
     highest = max(highest, ground - @chord(eye, top, share))
   }
 
   (highest, has_gap)
+}
+
+// The place where the near distance ends, if a line of this length has one.
+fn Scene.near_share(self, length: F64) -> List<F64> {
+  if 0.0 < @near <= length { [@near / length] } else { [] }
 }
 
 // How far ground rises above a visible line at most, including the summit's own slope.
@@ -237,6 +245,14 @@ pub fn random_scene(edit rng: random.Rng) -> Scene {
   // It may be in a pit, or high enough to be seen over the horizon.
   highest = 3.0 * F64(relief) + scene.length() * scene.length() / radius
   Scene { ..scene, listed: min(F64(base - relief / 2) + rng.float() * highest, 9000.0) }
+}
+
+// A scene with a near distance, which often ends on the line, or a whole number of cells away.
+pub fn random_near_scene(edit rng: random.Rng) -> Scene {
+  scene = random_scene(edit rng)
+  cells = F64(rng.between(1, 4)) * scene.cell_size
+  near = pick(edit rng, [cells, rng.float() * scene.length(), rng.float() * 1000.0])
+  Scene { ..scene, near: min(near, 1000.0) }
 }
 
 // It's up to `margin` cells off the map, and on one of the 1,024 steps that a cell is divided into.

@@ -12,6 +12,9 @@ const earth_radius = 6_371_000.0
 // In meters above the ground. It may be a tower's or an aircraft's.
 pub type EyeHeight = F64 where 0.0 <= it <= 10_000.0, "has to be from 0 to 10000 m"
 
+// In meters from the viewpoint, on the map. Ground that's nearer can't hide a summit.
+pub type Near = F64 where 0.0 <= it <= 1000.0, "has to be from 0 to 1000 m"
+
 pub data Line {
   from: Spot,
   to: Spot,
@@ -32,8 +35,10 @@ pub data Ridge { along: F64, ground: F64, rise: F64 }
 // Where a height is missing.
 pub type Doubt = at_viewpoint | at_summit | on_the_way(along: F64)
 
-// `own_slope_rise` is how far the summit's own slope stands above a visible line, if it does.
-pub type Verdict = visible(own_slope_rise: F64?) | hidden(Ridge) | unknown(Doubt)
+// How far the ground that can't hide a summit stands above its line at most, if it does.
+pub data Rises { near_ground: F64? = none, own_slope: F64? = none }
+
+pub type Verdict = visible(Rises) | hidden(Ridge) | unknown(Doubt)
 
 pub fn Line.new(grid: Grid, viewpoint: Viewpoint, summit: Summit, eye_height: EyeHeight) -> Line {
   claim result.from == grid.spot(viewpoint.position) and result.to == grid.spot(summit.position)
@@ -86,38 +91,73 @@ pub spec fn Line.runs_under(self, grid: Grid, ridge: Ridge) -> Bool {
     and ridge.ground + @bulge(ridge.along) - height > 0.0
 }
 
-pub fn Line.verdict(self, grid: Grid) -> Verdict {
+// Whether a place on the line is too near the viewpoint to hide the summit.
+pub spec fn Line.is_too_near(self, along: F64, near: Near) -> Bool {
+  near > 0.0 and along < @along_at(near)
+}
+
+// Whether the line is judged by this sample. The ground at just the near distance is one more,
+// which only matters if some other is in the way.
+pub spec fn Line.is_judged_by(self, grid: Grid, near: Near, sample: Sample) -> Bool {
+  (@samples(grid).any(other => identical(other, sample)) and not @is_too_near(sample.along, near))
+    or (near > 0.0 and @is_blocked(grid) and identical(sample, @sample(grid, @along_at(near))))
+}
+
+// Whether any ground but the summit's own slope is in the way, however near it is.
+pub spec fn Line.is_blocked(self, grid: Grid) -> Bool {
+  @samples(grid).any(sample => @ridge_at(sample) is not none)
+}
+
+pub fn Line.verdict(self, grid: Grid, near: Near = 0.0) -> Verdict {
   claim if result is :visible(_) { gaps.is_covered(grid, @from, @to) }
-  claim (result is :hidden(_)) == @samples(grid).any(sample => @ridge_at(sample) is not none)
+  claim (result is :hidden(_)) == any sample: Sample {
+    @is_judged_by(grid, near, sample) and @ridge_at(sample) is not none
+  }
+
   claim (result is :unknown(_)) == (not (result is :hidden(_)) and @lacks_a_height(grid))
 
   // There's known ground to show for a hidden summit, and no sample stands higher above the line.
-  claim if result is :hidden(ridge) { @runs_under(grid, ridge) }
   claim if result is :hidden(ridge) {
-    any sample in @samples(grid) { identical(@ridge_at(sample), some(ridge)) }
+    @runs_under(grid, ridge) and not @is_too_near(ridge.along, near)
   }
 
   claim if result is :hidden(ridge) {
-    every sample in @samples(grid) {
-      if @ridge_at(sample) is some(other) { other.rise <= ridge.rise }
+    any sample: Sample {
+      @is_judged_by(grid, near, sample) and identical(@ridge_at(sample), some(ridge))
     }
   }
 
-  // A visible line with no rise is under none of its samples, by more than a micrometer. If it has
-  // one, that's the most that any sample stands above it.
-  claim if result is :visible(reported) {
-    every sample in @samples(grid) {
-      if sample.ground is some(ground) and @height(sample.along) is some(height) {
-        not (ground + @bulge(sample.along) - height > (reported else 1e-6))
+  claim if result is :hidden(ridge) {
+    every sample: Sample {
+      if @is_judged_by(grid, near, sample) and @ridge_at(sample) is some(other) {
+        other.rise <= ridge.rise
       }
     }
   }
 
-  claim if result is :visible(some(rise)) {
+  // A visible line with no rise is under none of its samples, by more than a micrometer. If it has
+  // one, that's the most that any sample of that kind of ground stands above it.
+  claim if result is :visible(rises) {
+    every sample in @samples(grid) {
+      if sample.ground is some(ground) and @height(sample.along) is some(height) {
+        above = ground + @bulge(sample.along) - height
+        not (sample.along <= @own_slope and above > (rises.near_ground else 0.0))
+          and not (not (sample.along < @own_slope) and above > (rises.own_slope else 1e-6))
+      }
+    }
+  }
+
+  claim if result is :visible(rises) and rises.near_ground is some(rise) {
     rise > 0.0 and any sample in @samples(grid) {
-      sample.ground is some(ground)
-        and @height(sample.along) is some(height)
-        and identical(rise, ground + @bulge(sample.along) - height)
+      @stands_above(sample, rise)
+        and sample.along <= @own_slope
+        and @is_too_near(sample.along, near)
+    }
+  }
+
+  claim if result is :visible(rises) and rises.own_slope is some(rise) {
+    rise > 0.0 and any sample in @samples(grid) {
+      @stands_above(sample, rise) and not (sample.along < @own_slope)
     }
   }
 
@@ -126,14 +166,42 @@ pub fn Line.verdict(self, grid: Grid) -> Verdict {
 
   // Known ground in the way settles it, whatever is missing elsewhere.
   samples = @samples(grid)
-  ridges = samples.filter_map(sample => @ridge_at(sample))
-  if ridges.max_by(ridge => ridge.rise) is some(ridge) { return :hidden(ridge) }
+  if @ridges(grid, samples, near).max_by(ridge => ridge.rise) is some(ridge) {
+    return :hidden(ridge)
+  }
 
-  gap = gaps.find_gap(grid, @from, @to) else return :visible(@own_slope_rise(samples))
+  // A line that crosses missing heights is never visible, however near they are.
+  gap = gaps.find_gap(grid, @from, @to) else return :visible(@rises(samples))
   :unknown(if gap == @to.cell() { :at_summit } else { :on_the_way(@nearest_to(gap)) })
 }
 
-// Returns the ground at this sample if it's in the way. Ground that only grazes the line isn't.
+spec fn Line.stands_above(self, sample: Sample, rise: F64) -> Bool {
+  sample.ground is some(ground)
+    and @height(sample.along) is some(height)
+    and identical(rise, ground + @bulge(sample.along) - height)
+}
+
+// Returns the ground that hides the summit, given the line's samples.
+pub fn Line.ridges(self, grid: Grid, samples: [Sample], near: Near) -> List<Ridge> {
+  // A line that's clear isn't sampled again, so that rounding can't hide its summit.
+  var ridges = samples.filter_map(sample => @ridge_at(sample))
+  if near == 0.0 or ridges.is_empty() { return ridges }
+
+  // What's left of a ridge may be highest just where it's cut off.
+  start = @along_at(near)
+  ridges.retain(ridge => not (ridge.along < start))
+  if @ridge_at(@sample(grid, start)) is some(ridge) { ridges.push(ridge) }
+  ridges
+}
+
+// It's worked out as `own_slope` is, so that the two are equal a cell from the summit. A distance
+// that the line doesn't reach is at its end.
+fn Line.along_at(self, distance: F64) -> F64 {
+  if @length > distance { 1.0 - (@length - distance) / @length } else { 1.0 }
+}
+
+// Returns the ground at this sample if it's in the way, however near it is. Ground that only grazes
+// the line isn't.
 pub fn Line.ridge_at(self, sample: Sample) -> Ridge? {
   claim if sample.ground is some(ground) and @height(sample.along) is some(height) {
     above = ground + @bulge(sample.along) - height
@@ -156,12 +224,17 @@ pub fn Line.ridge_at(self, sample: Sample) -> Ridge? {
 // In meters. Rounding can put a line that ends on the ground a hair below it.
 const negligible_rise = 1e-6
 
-// On a line that isn't hidden, any ground that stands above it is the summit's own slope.
-fn Line.own_slope_rise(self, samples: [Sample]) -> F64? {
-  samples
-    .filter_map(sample => @rise(sample))
-    .filter(rise => rise > negligible_rise)
-    .max_by(rise => rise)
+// On a line that isn't hidden, any ground that's in the way is near ground. The place where the
+// summit's own slope begins is part of that slope too.
+fn Line.rises(self, samples: [Sample]) -> Rises {
+  Rises {
+    near_ground: samples.filter_map(sample => @ridge_at(sample)?.rise).max_by(rise => rise),
+    own_slope: samples
+      .filter(sample => not (sample.along < @own_slope))
+      .filter_map(sample => @rise(sample))
+      .filter(rise => rise > negligible_rise)
+      .max_by(rise => rise),
+  }
 }
 
 fn Line.rise(self, sample: Sample) -> F64? {

@@ -9,9 +9,14 @@ fn line(grid: Grid, from: Position, to: Position, eye: EyeHeight, listed: F64? =
 }
 
 // Looks from the middle of the first cell of a row of 10 m cells to the middle of the last.
-fn look_along(heights: [F64], eye: EyeHeight = 2.0, listed: F64? = none) -> Verdict {
+fn look_along(
+  heights: [F64],
+  eye: EyeHeight = 2.0,
+  listed: F64? = none,
+  near: Near = 0.0,
+) -> Verdict {
   grid = strip(10.0, heights)
-  line(grid, at(5.0, 5.0), at(F64(heights.size) * 10.0 - 5.0, 5.0), eye, listed).verdict(grid)
+  line(grid, at(5.0, 5.0), at(F64(heights.size) * 10.0 - 5.0, 5.0), eye, listed).verdict(grid, near)
 }
 
 test "a ridge hides a summit until the eye is high enough" {
@@ -161,7 +166,7 @@ test "verdicts agree with a slow walk over a sphere" {
 // Checks all that a verdict says against the model, and returns it.
 fn checked_verdict(scene: Scene) -> Verdict {
   grid = scene.grid()
-  verdict = scene.line(grid).verdict(grid)
+  verdict = scene.line(grid).verdict(grid, scene.near)
   (some(eye), some(top)) = (scene.eye(), scene.top()) else {
     expect verdict == :unknown(if scene.eye() is none { :at_viewpoint } else { :at_summit })
     return verdict
@@ -177,6 +182,7 @@ fn checked_verdict(scene: Scene) -> Verdict {
         and (ground - ridge.ground).abs() < 0.001
       expect (ridge.ground - scene.chord(eye, top, ridge.along) - ridge.rise).abs() < error
       expect (1.0 - ridge.along) * scene.length() > scene.cell_size - 0.001
+      expect ridge.along * scene.length() > scene.near - 0.001
       expect ridge.rise > 0.0 and ridge.rise > rise - error
     }
     :unknown(doubt) => {
@@ -249,4 +255,85 @@ test "no height that's put in a gap changes a visible or a hidden verdict" {
     if verdicts[0] is :visible(_) { expect verdicts.all(verdict => verdict is :visible(_)) }
     if verdicts[0] is :hidden(_) { expect verdicts.all(verdict => verdict is :hidden(_)) }
   }
+}
+
+test "a ridge counts from just the near distance on" {
+  heights = [0.0, 0.0, 30.0, 0.0, 0.0, 2.0]
+  expect look_along(heights, near: each(0.0, 12.0, 20.0)) is :hidden(whole)
+    and whole.rise.is_near(28.0, 0.001)
+  expect look_along(heights, near: 25.0) is :hidden(foot)
+    and foot.along == 0.5
+    and foot.ground == 15.0
+  expect look_along(heights, near: 29.4) is :visible(rises)
+    and rises.near_ground is some(rise)
+    and rise.is_near(28.0, 0.001)
+    and rises.own_slope is none
+}
+
+test "ground that's just the near distance away and just a cell from the summit counts" {
+  cells = each(3..=100)
+  heights = List.filled_by(cells, i => if i == cells - 2 { 30.0 } else { 0.0 })
+  near = F64(cells - 2) * 10.0
+  expect look_along(heights, near: near) is :hidden(_)
+  expect look_along(heights, near: near + 0.001) is :visible(_)
+}
+
+test "ground within a cell of the summit is its own slope, however near it is" {
+  grid = strip(10.0, [0.0, 0.0, 0.0, 50.0, 0.0])
+  behind_its_top = line(grid, at(5.0, 5.0), at(41.0, 5.0), 2.0)
+  expect behind_its_top.verdict(grid, 1000.0) is :visible(rises)
+    and rises.near_ground is some(near)
+    and rises.own_slope is some(own)
+    and near.is_near(15.0, 0.05)
+    and own.is_near(33.0, 0.05)
+
+  beside_it = line(grid, at(31.0, 5.0), at(39.0, 5.0), 2.0)
+  expect beside_it.verdict(grid, 1000.0) == beside_it.verdict(grid)
+  expect look_along([70.0], eye: each(0.0, 2.0), near: 40.0) == :visible(Rises {})
+}
+
+test "missing heights keep a line from being visible, however near they are" {
+  expect look_along([0.0, missing, 0.0, 0.0, 50.0], near: 30.0) == :unknown(:on_the_way(0.25))
+  expect look_along([0.0, missing, 90.0, 0.0, 50.0], near: 30.0) == :unknown(:on_the_way(0.25))
+  expect look_along([missing, 0.0, 50.0], near: 1000.0) == :unknown(:at_viewpoint)
+}
+
+test "verdicts agree with the slow walk from any near distance" {
+  set_time_limit(120s)
+  var rng = random.new(6), uncovered = 0, cut_off = 0
+  for _ in 0..20_000 {
+    scene = model.random_near_scene(edit rng)
+    match checked_verdict(scene) {
+      :visible(rises) => if rises.near_ground is not none { uncovered += 1 }
+      :hidden(ridge) => if (ridge.along * scene.length()).is_near(scene.near, 0.001) {
+        cut_off += 1
+      }
+      :unknown(_) => {}
+    }
+  }
+
+  expect uncovered > 200 and cut_off > 100
+}
+
+test "a larger near distance never loses a visible peak, and gives the rise that hid one it gains" {
+  set_time_limit(120s)
+  var rng = random.new(7), gained = 0
+  for _ in 0..10_000 {
+    scene = model.random_near_scene(edit rng)
+    grid = scene.grid()
+    without = scene.line(grid).verdict(grid)
+    nears = [1e-13, 1e-9, 1000.0].list() + List.filled_by(9, i => scene.near * (F64(i) / 8.0))
+    var last_visible: Verdict? = if without is :visible(_) { without } else { none }
+    for near in nears.sorted_by(meters => meters) {
+      verdict = scene.line(grid).verdict(grid, near)
+      expect last_visible is none or last_visible == verdict
+      :visible(rises) = verdict else continue
+      expect rises.near_ground == if without is :hidden(ridge) { some(ridge.rise) } else { none }
+      last_visible = verdict
+    }
+
+    if without is :hidden(_) and last_visible is not none { gained += 1 }
+  }
+
+  expect gained > 500
 }

@@ -324,7 +324,9 @@ pub fn Sight.line(self, atlas: Atlas, settings: Settings) -> Line {
 }
 
 // Whether its row ends with `*`.
-pub fn Sight.is_starred(self) -> Bool { @verdict is :visible(some(_)) }
+pub fn Sight.is_starred(self) -> Bool {
+  @verdict is :visible(rises) and (rises.near_ground is not none or rises.own_slope is not none)
+}
 
 fn Sight.squared_distance(self, atlas: Atlas) -> i128 {
   claim result == span(atlas, self)

@@ -3,6 +3,7 @@ import extra/term_ui as ui
 import ./fixtures { at, grid_by, missing, moor }
 import ./atlas { Atlas }
 import ./places { Viewpoint }
+import ./sight
 
 fn picture(atlas: Atlas, bearings: Str, size: (Int, Int) = (79, 20), selected: Size = 0) -> Frame {
   var frame = Frame.new(size)
@@ -142,7 +143,7 @@ test "every name is whole and leads to its own mark, and the selected and highes
         continue
       }
 
-      name = "{peak.name}{if peak.seen.verdict is :visible(some(_)) { " *" } else { "" }}"
+      name = "{peak.name}{if peak.seen.verdict != :visible(sight.Rises {}) { " *" } else { "" }}"
       (before, some(after)) = text.lines()[row].cut_text(name) else panic("it keeps its star")
       expect text.count(peak.name) == 1 and not after.starts_with(" *")
       expect marks_of(lines, before.char_count(), before.char_count() + name.size, row) == [mark]

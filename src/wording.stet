@@ -74,8 +74,13 @@ pub fn reason(verdict: Verdict, length: F64) -> Text {
 // A sentence for a profile.
 pub fn explanation(line: Line, verdict: Verdict) -> Text {
   match verdict {
-    :visible(none) => "Visible. The line clears the ground all the way."
-    :visible(some(rise)) => "Visible, but the summit's own slope {stands_above(rise)}."
+    :visible(rises) => match (rises.near_ground, rises.own_slope) {
+      (none, none) => "Visible. The line clears the ground all the way."
+      (some(near), none) => "Visible, but near ground {stands_above(near)}."
+      (none, some(own)) => "Visible, but the summit's own slope {stands_above(own)}."
+      (some(near), some(own)) => "Visible, but near ground {stands_above(near)},\n"
+        + "and the summit's own slope {stands_above(own)}."
+    }
     :hidden(ridge) =>
       "Hidden. Ground at {distance(ridge.along * line.length)}, {height(ridge.ground)} high, "
         + "{stands_above(ridge.rise)}."
