@@ -2,7 +2,7 @@
 // right.
 import extra/tui { Color, Frame, Style }
 import ./grid { Grid }
-import ./sight { Line, Sample, Verdict }
+import ./sight { Line, Near, Sample, Verdict }
 import ./wording
 
 const ground_color: Color = :green
@@ -28,11 +28,11 @@ data Slice { ground: F64? = none, is_in_the_way: Bool = false, has_gap: Bool = f
 // The plot's size in cells, and the heights at its bottom and its top.
 data Plot { columns: Int, rows: Int, low: F64, high: F64 }
 
-pub fn draw(edit frame: Frame, grid: Grid, line: Line, verdict: Verdict) {
+pub fn draw(edit frame: Frame, grid: Grid, line: Line, verdict: Verdict, near: Near = 0.0) {
   (columns, rows) = (frame.columns - left_margin - 1, frame.rows - top_margin - bottom_margin)
   if columns < 8 or rows < 2 { return frame.put(0, 0, "No room to draw", axis_style) }
 
-  slices = slice_up(grid, line, verdict, columns)
+  slices = slice_up(grid, line, verdict, near, columns)
   plot = fit(slices, line, columns, rows)
   plot.draw_heights(edit frame)
   plot.draw_distances(edit frame, line.length)
@@ -58,14 +58,14 @@ fn column_of(along: F64, columns: Int) -> Int {
 
 // A column shows the ground at its middle. A crest, a gap or ground that's in the way takes over
 // its column, so that it's seen however narrow it is.
-fn slice_up(grid: Grid, line: Line, verdict: Verdict, columns: Int) -> List<Slice> {
+fn slice_up(grid: Grid, line: Line, verdict: Verdict, near: Near, columns: Int) -> List<Slice> {
   require columns > 0
 
   claim result.size == columns
 
   // Ground is only marked as in the way if the summit is hidden, and then its ridge is.
-  claim if result.any(slice => slice.is_in_the_way) { line.verdict(grid) is :hidden(_) }
-  claim if line.verdict(grid) is :hidden(ridge) {
+  claim if result.any(slice => slice.is_in_the_way) { line.verdict(grid, near) is :hidden(_) }
+  claim if line.verdict(grid, near) is :hidden(ridge) {
     slice = result[column_of(ridge.along, columns)]
     slice.is_in_the_way and slice.ground is not none
   }
@@ -79,20 +79,16 @@ fn slice_up(grid: Grid, line: Line, verdict: Verdict, columns: Int) -> List<Slic
 
   samples = line.samples(grid)
   for i, sample in samples {
-    invariant every done in samples[..i] {
-      if line.ridge_at(done) is not none {
-        slice = slices[column_of(done.along, columns)]
-        slice.is_in_the_way and slice.ground is not none
-      }
+    if line.ridge_at(sample) is not none or sample.ground is none or is_crest(samples, i) {
+      slices[column_of(sample.along, columns)].include(line, sample)
     }
+  }
 
-    edit slice = slices[column_of(sample.along, columns)]
-    is_in_the_way = line.ridge_at(sample) is not none
-    if is_in_the_way or sample.ground is none or is_crest(samples, i) {
-      slice.include(line, sample)
-    }
-
-    if is_in_the_way { slice.is_in_the_way = true }
+  // Near ground is drawn like any other, but isn't marked.
+  for ridge in line.ridges(grid, samples, near) {
+    edit slice = slices[column_of(ridge.along, columns)]
+    slice.include(line, Sample { along: ridge.along, ground: ridge.ground })
+    slice.is_in_the_way = true
   }
 
   if verdict is :unknown(:on_the_way(along)) { slices[column_of(along, columns)].has_gap = true }

@@ -141,6 +141,11 @@ fn check_verdict_is_drawn(scene: Scene, verdict: Verdict, seen: Reading) {
     :visible(_) => expect not has_red and gaps.is_empty()
     :hidden(ridge) => {
       expect seen.all_of('▼').size == 1
+      expect seen.marks.all(mark => {
+        mark.style != ridge_style
+          or F64(mark.column + 1) / F64(seen.columns) * scene.length() > scene.near - 0.001
+      })
+
       arrow = seen.all_of('▼')[0]
       expect seen.is_in(arrow.column, ridge.along)
       top = seen.surface(arrow.column) else return
@@ -201,9 +206,9 @@ fn check_ground_is_drawn(scene: Scene, seen: Reading) {
 fn checked_picture(scene: Scene, size: (Int, Int)) -> Verdict {
   grid = scene.grid()
   line = scene.line(grid)
-  verdict = line.verdict(grid)
+  verdict = line.verdict(grid, scene.near)
   var frame = Frame.new(size)
-  draw(edit frame, grid, line, verdict)
+  draw(edit frame, grid, line, verdict, scene.near)
   seen = read_picture(frame)
   check_verdict_is_drawn(scene, verdict, seen)
   check_only_gaps_are_shaded(scene, verdict, seen)
@@ -224,6 +229,18 @@ test "a profile shows its verdict, its two ends and the model's ground" {
   expect verdicts.count(verdict => verdict is :visible(_)) > 500
   expect verdicts.count(verdict => verdict is :hidden(_)) > 500
   expect verdicts.count(verdict => verdict is :unknown(:on_the_way(_))) > 50
+}
+
+test "a profile draws all of its ground at any near distance, and doesn't mark what's nearer" {
+  set_time_limit(120s)
+  var rng = random.new(2), uncovered = 0
+  for _ in 0..2000 {
+    size = (rng.between(19, 80), rng.between(5, 24))
+    verdict = checked_picture(model.random_near_scene(edit rng), size)
+    if verdict is :visible(rises) and rises.near_ground is not none { uncovered += 1 }
+  }
+
+  expect uncovered > 50
 }
 
 test "the arrow isn't buried in higher ground, and doesn't cover an end of the line" {

@@ -70,7 +70,7 @@ pub fn svg(grid: Grid, vista: Vista) -> Text {
 
 fn notes_for(vista: Vista, skyline: Skyline) -> List<Text> {
   var notes: List<Text> = ["{wording.frame(vista.frame)} · {wording.settings(vista.settings)}"]
-  if vista.has_stars() { notes.push(wording.star_note) }
+  if vista.has_stars() { notes.push(wording.star_note(vista.settings)) }
   if skyline.is_doubtful.has(true) {
     notes.push(
       "Where the skyline is dashed it's doubtful, because heights are missing in that direction."

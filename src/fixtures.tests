@@ -104,6 +104,30 @@ pub fn moor() -> Atlas {
   }
 }
 
+// Eleven by eleven cells of 100 m. Bench is in the middle, with rises to its north, east and south.
+pub fn hollow() -> Atlas {
+  Atlas {
+    grid: grid_by(11, 11, 100.0, (column, row) => match (column, row) {
+      (5, 10) | (5, 1) => 100.0
+      (10, 5) => 80.0
+      (8, 5) => 70.0
+      (6, 5) => 60.0
+      (0, 5) => 50.0
+      (5, 6) | (5, 4) => 40.0
+      else => 0.0
+    }),
+    summits: [
+      Summit { name: "Horn", position: at(550.0, 1050.0), height: 100.0 },
+      Summit { name: "Tor", position: at(550.0, 650.0), height: 40.0 },
+      Summit { name: "Shy", position: at(1050.0, 550.0), height: 80.0 },
+      Summit { name: "Nub", position: at(550.0, 90.0), height: 90.0 },
+      Summit { name: "Pike", position: at(50.0, 550.0), height: 50.0 },
+    ],
+    viewpoints: [Viewpoint { name: "Bench", position: at(550.0, 550.0) }],
+    has_height_column: true,
+  }
+}
+
 pub const cow = "Cow & Calf, West"
 
 pub fn arc(text: Str) -> Arc { Arc.read(text) else panic("it's two bearings") }

@@ -20,8 +20,13 @@ pub fn render(edit session: ui.Session, edit app: App) -> Frame {
   })
 }
 
-pub fn frame_after(keys: [Str], atlas: Atlas = valley(), size: (Int, Int) = (80, 24)) -> Frame {
-  var app = App.new(atlas, Settings {}), session = ui.Session.new(size)
+pub fn frame_after(
+  keys: [Str],
+  atlas: Atlas = valley(),
+  size: (Int, Int) = (80, 24),
+  settings: Settings = Settings {},
+) -> Frame {
+  var app = App.new(atlas, settings), session = ui.Session.new(size)
   for key in keys {
     session.send_keys(key)
     _ = render(edit session, edit app)
@@ -31,6 +36,15 @@ pub fn frame_after(keys: [Str], atlas: Atlas = valley(), size: (Int, Int) = (80,
 }
 
 // The screen's words, without its borders and padding.
-pub fn screen_after(keys: [Str], atlas: Atlas = valley()) -> Text {
-  frame_after(keys, atlas).text().replace("│", " ").words().map(word => copy word).join(" ")
+pub fn screen_after(
+  keys: [Str],
+  atlas: Atlas = valley(),
+  settings: Settings = Settings {},
+) -> Text {
+  frame_after(keys, atlas, settings: settings)
+    .text()
+    .replace("│", " ")
+    .words()
+    .map(word => copy word)
+    .join(" ")
 }

@@ -2,7 +2,7 @@
 import ./atlas { Atlas }
 import ./gaps
 import ./panorama { Arc, Bearing }
-import ./sight { EyeHeight, Line, Verdict }
+import ./sight { EyeHeight, Line, Near, Verdict }
 import ./units
 
 // In kilometers, up to the far side of the Earth.
@@ -12,7 +12,11 @@ pub type Range = Kilometers where 0.001 <= it <= 20_000, "has to be from 0.001 t
 pub const usual_eye_height: EyeHeight = 1.7
 pub const usual_range: Range = 100
 
-pub data Settings { eye_height: EyeHeight = usual_eye_height, range: Range = usual_range }
+pub data Settings {
+  eye_height: EyeHeight = usual_eye_height,
+  range: Range = usual_range,
+  near: Near = 0.0,
+}
 
 // `viewpoint` and `summit` are positions in the atlas's lists. The bearing is from the viewpoint.
 pub data Sight { viewpoint: Size, summit: Size, distance: F64, bearing: Bearing, verdict: Verdict }
@@ -49,11 +53,12 @@ spec fn has_ground_all_the_way(atlas: Atlas, seen: Sight) -> Bool {
 }
 
 // Whether a row has the verdict, the bearing and the distance of the line between its own two
-// places, at this eye height.
-spec fn is_true_to_its_line(atlas: Atlas, eye_height: EyeHeight, seen: Sight) -> Bool {
+// places, at this eye height and near distance.
+spec fn is_true_to_its_line(atlas: Atlas, settings: Settings, seen: Sight) -> Bool {
   viewpoint = atlas.viewpoints.get(seen.viewpoint) else return false
   summit = atlas.summits.get(seen.summit) else return false
-  identical(seen.verdict, Line.new(atlas.grid, viewpoint, summit, eye_height).verdict(atlas.grid))
+  line = Line.new(atlas.grid, viewpoint, summit, settings.eye_height)
+  identical(seen.verdict, line.verdict(atlas.grid, settings.near))
     and seen.bearing == panorama.bearing(viewpoint.position, summit.position)
     and identical(seen.distance, units.distance(viewpoint.position, summit.position))
 }
@@ -135,7 +140,7 @@ pub fn from_viewpoint(atlas: Atlas, viewpoint: Size, settings: Settings) -> Surv
     seen.viewpoint == viewpoint and seen.summit < atlas.summits.size
   }
 
-  claim every seen in result.everything() { is_true_to_its_line(atlas, settings.eye_height, seen) }
+  claim every seen in result.everything() { is_true_to_its_line(atlas, settings, seen) }
   claim result.is_split_by_verdict()
   claim every seen in result.visible { has_ground_all_the_way(atlas, seen) }
   claim any edge: Bearing {
@@ -154,13 +159,13 @@ pub fn from_viewpoint(atlas: Atlas, viewpoint: Size, settings: Settings) -> Surv
     }
 
     invariant every seen in sights { seen.viewpoint == viewpoint and seen.summit < summit }
-    invariant every seen in sights { is_true_to_its_line(atlas, settings.eye_height, seen) }
+    invariant every seen in sights { is_true_to_its_line(atlas, settings, seen) }
     invariant every seen in sights {
       if seen.verdict is :visible(_) { has_ground_all_the_way(atlas, seen) }
     }
 
     if is_in_range(atlas, viewpoint, summit, settings.range) {
-      sights.push(look(atlas, viewpoint, summit, settings.eye_height))
+      sights.push(look(atlas, viewpoint, summit, settings))
     }
   }
 
@@ -187,7 +192,7 @@ pub fn to_summit(atlas: Atlas, summit: Size, settings: Settings) -> Survey {
     seen.summit == summit and seen.viewpoint < atlas.viewpoints.size
   }
 
-  claim every seen in result.everything() { is_true_to_its_line(atlas, settings.eye_height, seen) }
+  claim every seen in result.everything() { is_true_to_its_line(atlas, settings, seen) }
   claim result.is_split_by_verdict()
   claim every seen in result.visible { has_ground_all_the_way(atlas, seen) }
   claim result.is_nearest_first(atlas)
@@ -204,13 +209,13 @@ pub fn to_summit(atlas: Atlas, summit: Size, settings: Settings) -> Survey {
     }
 
     invariant every seen in sights { seen.summit == summit and seen.viewpoint < viewpoint }
-    invariant every seen in sights { is_true_to_its_line(atlas, settings.eye_height, seen) }
+    invariant every seen in sights { is_true_to_its_line(atlas, settings, seen) }
     invariant every seen in sights {
       if seen.verdict is :visible(_) { has_ground_all_the_way(atlas, seen) }
     }
 
     if is_in_range(atlas, viewpoint, summit, settings.range) {
-      sights.push(look(atlas, viewpoint, summit, settings.eye_height))
+      sights.push(look(atlas, viewpoint, summit, settings))
     }
   }
 
@@ -316,8 +321,8 @@ fn by_verdict(sights: [Sight]) -> Survey {
 
 pub fn Sight.line(self, atlas: Atlas, settings: Settings) -> Line {
   // A profile is drawn from the line that was judged.
-  claim if is_true_to_its_line(atlas, settings.eye_height, self) {
-    identical(result.verdict(atlas.grid), @verdict)
+  claim if is_true_to_its_line(atlas, settings, self) {
+    identical(result.verdict(atlas.grid, settings.near), @verdict)
   }
 
   Line.new(atlas.grid, atlas.viewpoints[@viewpoint], atlas.summits[@summit], settings.eye_height)
@@ -349,18 +354,18 @@ fn is_in_range(atlas: Atlas, viewpoint: Size, summit: Size, range: Range) -> Boo
   units.squared_distance(from, to) <= limit * limit
 }
 
-fn look(atlas: Atlas, viewpoint: Size, summit: Size, eye_height: EyeHeight) -> Sight {
+fn look(atlas: Atlas, viewpoint: Size, summit: Size, settings: Settings) -> Sight {
   claim result.viewpoint == viewpoint and result.summit == summit
-  claim is_true_to_its_line(atlas, eye_height, result)
+  claim is_true_to_its_line(atlas, settings, result)
   claim if result.verdict is :visible(_) { has_ground_all_the_way(atlas, result) }
 
   (from, to) = (atlas.viewpoints[viewpoint], atlas.summits[summit])
-  line = Line.new(atlas.grid, from, to, eye_height)
+  line = Line.new(atlas.grid, from, to, settings.eye_height)
   Sight {
     viewpoint,
     summit,
     distance: line.length,
     bearing: panorama.bearing(from.position, to.position),
-    verdict: line.verdict(atlas.grid),
+    verdict: line.verdict(atlas.grid, settings.near),
   }
 }

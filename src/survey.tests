@@ -87,9 +87,9 @@ fn all_listed(surveys: [Survey]) -> List<(Int, Sight)> {
   listed.sorted_by(((_, seen)) => (seen.viewpoint, seen.summit))
 }
 
-test "the answers are the same from either end" (seed: u64, eye_height: u8) {
+test "the answers are the same from either end" (seed: u64, eye_height: u8, near: u8) {
   atlas = random_atlas(seed)
-  settings = Settings { eye_height: F64(eye_height), range: 1 }
+  settings = Settings { eye_height: F64(eye_height), range: 1, near: F64(near) }
   outward =
     List.filled_by(atlas.viewpoints.size, viewpoint => from_viewpoint(atlas, viewpoint, settings))
   inward = List.filled_by(atlas.summits.size, summit => to_summit(atlas, summit, settings))

@@ -35,7 +35,10 @@ pub fn show(edit app: App, store: fn(Str, Str) -> Stored) {
         sight_lists(app.atlas.value, app.settings, app.side.opposite(), edit results)
       })
 
-      if has_marks(results.list(results.group)) { ui.text(wording.star_note, caution) }
+      if has_marks(results.list(results.group)) {
+        ui.text(wording.star_note(app.settings), caution)
+      }
+
       if ui.is_pressed(:enter, help: "open") { results.open() }
       if app.side is :viewpoints and ui.is_pressed(:char('p')) { app.open_panorama() }
     }
@@ -253,7 +256,7 @@ fn panorama_screen(edit app: App) {
     }
   })
 
-  if vista.has_stars() { ui.text(wording.star_note, caution) }
+  if vista.has_stars() { ui.text(wording.star_note(app.settings), caution) }
   if panorama.last_save is some(:saved(path)) {
     ui.text("Saved {path} with {vista.peaks.size.with_noun("peak", "peaks")}.", Style {
       color: :green,
@@ -288,7 +291,7 @@ fn profile(atlas: Atlas, settings: Settings, edit results: Results) {
   ui.panel("{ends} ({place})", height: :fill, padding: (1, 0), () => {
     ui.text(wording.explanation(line, seen.verdict), style: verdict_style(seen.verdict))
     ui.text(profile_facts(seen, line), style: muted)
-    ui.canvas((edit frame) => chart.draw(edit frame, atlas.grid, line, seen.verdict))
+    ui.canvas((edit frame) => chart.draw(edit frame, atlas.grid, line, seen.verdict, settings.near))
     legend(line)
   })
 

@@ -1,5 +1,5 @@
 import random
-import ./fixtures { at, hillside, missing, moor, strip, valley }
+import ./fixtures { at, hillside, hollow, missing, moor, strip, valley }
 import ./model
 import ./places { Summit, Viewpoint }
 import ./screens { down, enter, escape, frame_after, left, render, right, screen_after, up }
@@ -523,4 +523,113 @@ test "no keys, at any size, leave a panorama whose peaks aren't the visible list
     )
     expect panorama.selected() is not none or expected.is_empty()
   }
+}
+
+fn hollow_after(near: sight.Near, keys: [Str]) -> Text {
+  screen_after([enter[..]] + keys, hollow(), Settings { near })
+}
+
+fn profile_in_hollow(near: sight.Near, name: Str) -> Text {
+  hollow_after(near, ["/", name, enter, enter])
+}
+
+const both_reasons = "* Near ground or the summit's own slope stands above the line."
+
+test "with no near distance, the ground beside the viewpoint hides three peaks" {
+  screen = hollow_after(0.0, [])
+  expect screen.contains("Pike 270.0° W 0.50 km 50 m +5.52° Tor 0.0° N 0.10 km 40 m +20.96° ╰")
+  expect screen.contains("Visible 2 Hidden 3 Unknown 0") and not screen.contains("near")
+  (name, ground, rise) = each(("Nub", 40, "19.1"), ("Horn", 40, "18.6"), ("Shy", 60, "42.6"))
+  expect profile_in_hollow(0.0, name)
+    .contains("Hidden. Ground at 0.10 km, {ground} m high, stands {rise} m above the line.")
+}
+
+test "what's left of a ridge past the near distance still hides a peak" {
+  screen = hollow_after(120.0, [right])
+  expect screen.contains("Visible 2 Hidden 3 Unknown 0") and screen.count("ground at 0.12 km") == 3
+  expect profile_in_hollow(120.0, "Horn")
+    .contains("Hidden. Ground at 0.12 km, 32 m high, stands 6.7 m above the line.")
+}
+
+test "the peaks that a near distance uncovers are marked, from either end" {
+  screen = hollow_after(150.0, [])
+  expect screen.contains("eye 1.7 m · range 100 km · near 150 m") and screen.contains(both_reasons)
+  expect screen.contains(
+    "Angle Nub 180.0° S 0.46 km 90 m +10.86° * Pike 270.0° W 0.50 km 50 m +5.52° "
+      + "Tor 0.0° N 0.10 km 40 m +20.96° Horn 0.0° N 0.50 km 100 m +11.12° * ╰"
+  )
+
+  turned = hollow_after(150.0, ["/Horn", enter, "t"])
+  expect turned.contains("Viewpoints for Horn") and turned.contains("Visible 1 Hidden 0")
+  expect turned.contains("Bench 0.0° N 0.50 km 0 m +11.12° *") and turned.contains(both_reasons)
+}
+
+test "a profile says how far near ground stands above the line, and the own slope if it does too" {
+  expect profile_in_hollow(150.0, "Horn")
+    .contains("Visible, but near ground stands 18.6 m above the line. 0.50 km")
+  expect profile_in_hollow(150.0, "Nub").contains(
+    "Visible, but near ground stands 19.1 m above the line, "
+      + "and the summit's own slope stands 21.5 m above the line."
+  )
+  expect profile_in_hollow(150.0, "Shy")
+    .contains("Hidden. Ground at 0.30 km, 70 m high, stands 21.3 m above the line.")
+}
+
+test "a profile draws near ground just as it did, but for the arrow" {
+  keys: List<Str> = [enter, "/Horn", enter, enter]
+  pictures = [0.0, 150.0].map(near => {
+    frame_after(keys, hollow(), settings: Settings { near }).text().lines()[4..21].join("\n")
+  })
+
+  expect pictures[0].contains("▼") and pictures[0].replace("▼", " ") == pictures[1]
+}
+
+test "the near distance stays when the eye height changes" {
+  screen = hollow_after(150.0, ["e30", enter])
+  expect screen.contains("eye 30 m · range 100 km · near 150 m")
+  expect screen.contains("Nub 180.0° S 0.46 km 90 m +7.43° * Pike")
+  expect screen.contains("Horn 0.0° N 0.50 km 100 m +7.97° ╰")
+  expect hollow_after(150.0, ["e30", enter, enter])
+    .contains("Visible, but the summit's own slope stands 17.8 m above the line.")
+  expect hollow_after(150.0, ["e30", enter, right, enter])
+    .contains("Hidden. Ground at 0.30 km, 70 m high, stands 10.0 m above the line.")
+}
+
+test "a near distance past every ridge uncovers every peak, and lists those that are nearer" {
+  near = each(350.0, 1000.0)
+  lines = frame_after([enter], hollow(), settings: Settings { near }).text()
+  expect lines.contains("Visible 5")
+  marked = lines.lines().filter(row => is_marked(row)).map(row => row.cut(' ').0)
+  expect marked.sorted() == ["│Horn", "│Nub", "│Shy"]
+  expect profile_in_hollow(near, "Shy").contains("near ground stands 42.6 m above the line.")
+}
+
+test "the longest settings fit beside the title at 80 columns" {
+  settings = Settings { eye_height: 9999.999, range: 19_999.999, near: 999.999 }
+  expect screen_after([], hollow(), settings)
+    .starts_with("Peaks Seen From Here eye 9999.999 m · range 19999.999 km · near 999.999 m ╭")
+}
+
+test "from either end, a peak is marked if the model has it hidden with no near distance" {
+  set_time_limit(120s)
+  side = each(Side.all)
+  var rng = random.new(8), uncovered = 0
+  for _ in 0..2000 {
+    scene = model.random_near_scene(edit rng)
+    settings = Settings { eye_height: scene.eye_height, range: 1000, near: scene.near }
+    var app = App { ..App.new(scene.atlas(), settings), side }, session = ui.Session.new((80, 12))
+    session.send_keys("\r")
+    list = render(edit session, edit app).text()
+    if scene.length() == 0.0 or not list.contains("Visible 1") { continue }
+
+    (some(eye), some(top)) = (scene.eye(), scene.top()) else panic("a visible line has both ends")
+    (rise, _) = model.Scene { ..scene, near: 0.0 }.walk(eye, top, 600)
+    if rise < model.curve_error(scene.length(), eye, top) { continue }
+    expect list.lines().any(row => is_marked(row)) and list.contains(both_reasons)
+    session.send_keys(enter)
+    expect render(edit session, edit app).text().contains("but near ground stands")
+    uncovered += 1
+  }
+
+  expect uncovered > 50
 }

@@ -8,7 +8,13 @@ const compass_points = [
   "NNW",
 ]
 
-pub const star_note = "* The summit's own slope stands above the line."
+pub fn star_note(chosen: Settings) -> Str {
+  if chosen.near > 0.0 {
+    "* Near ground or the summit's own slope stands above the line."
+  } else {
+    "* The summit's own slope stands above the line."
+  }
+}
 
 // Distances are always in kilometers and heights in meters, so that neither passes for the other.
 pub fn distance(meters: F64) -> Text { "{kilometers(meters)} km" }
@@ -57,7 +63,8 @@ pub fn angle_number(above_level: F64) -> Text {
 }
 
 pub fn settings(chosen: Settings) -> Text {
-  "eye {chosen.eye_height} m · range {chosen.range.text().without_trailing_zeros()} km"
+  near = if chosen.near > 0.0 { " · near {chosen.near} m" } else { "" }
+  "eye {chosen.eye_height} m · range {chosen.range.text().without_trailing_zeros()} km{near}"
 }
 
 // A few words for a table's cell, about a line of this length.
@@ -101,3 +108,4 @@ expect bearing(90_000_000) == "90.0° E  "
 expect height(-0.2) == "0 m" and height(4109.6) == "4,110 m"
 expect angle(-1.234) == "-1.23°"
 expect settings(Settings {}) == "eye 1.7 m · range 100 km"
+expect settings(Settings { near: 12.5 }) == "eye 1.7 m · range 100 km · near 12.5 m"
