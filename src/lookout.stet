@@ -6,8 +6,11 @@ import ./places { Viewpoint }
 import ./sight
 import ./survey { Settings }
 
-// An eye over known ground. `eye` is its height above the sea.
-pub data Lookout { spot: Spot, eye: F64, range: F64 }
+// An eye over known ground. `eye` is its height above the sea. It sees from `near` to `range`.
+pub data Lookout { spot: Spot, eye: F64, near: F64, range: F64 }
+
+// In meters. The angle of ground that's any nearer would be mostly rounding error.
+const negligible_distance = 1e-6
 
 // The distances that divide the ground into layers, out past the longest range.
 pub const depths: List<F64> = [1e1, 1e2, 1e3, 1e4, 1e5, 1e6, 1e7].flat_map(
@@ -26,6 +29,7 @@ pub fn Lookout.new(grid: Grid, viewpoint: Viewpoint, settings: Settings) -> Look
   Lookout {
     spot,
     eye: (try grid.ground(spot.in_cells())) + settings.eye_height,
+    near: if settings.near < negligible_distance { 0.0 } else { settings.near },
     range: F64(settings.range.units),
   }
 }
@@ -42,14 +46,17 @@ pub fn Lookout.layers(self, grid: Grid, direction: Bearing) -> Layers {
   ray = Ray { start: @spot.in_cells(), pace, eye: @eye }
 
   // The ground underfoot is straight down.
-  var steepest = -F64.infinity(), near = ray.stop(grid, 0.0), angles = List<F64>()
-  for distance in ray.folds(grid, @range) {
-    if distance == near.distance { continue }
+  var steepest = -F64.infinity(), previous = ray.stop(grid, 0.0), angles = List<F64>()
+  for distance in ray.folds(grid, @near, @range) {
+    if distance == previous.distance { continue }
     if distance > depths[angles.size] { angles.push(steepest.atan().to_degrees()) }
-    far = ray.stop(grid, distance)
-    if far.rise is some(rise) { steepest = max(steepest, rise / distance) }
-    if ray.slope_of_brow(grid, near, far) is some(slope) { steepest = max(steepest, slope) }
-    near = far
+    next = ray.stop(grid, distance)
+    if distance >= @near and next.rise is some(rise) { steepest = max(steepest, rise / distance) }
+    if previous.distance >= @near and ray.slope_of_brow(grid, previous, next) is some(slope) {
+      steepest = max(steepest, slope)
+    }
+
+    previous = next
   }
 
   angles.push(steepest.atan().to_degrees())
@@ -67,13 +74,15 @@ fn Ray.stop(self, grid: Grid, distance: F64) -> Stop {
   }
 }
 
-// Returns the distances at which the ground can fold, a layer ends or the ray does, in order.
-fn Ray.folds(self, grid: Grid, range: F64) -> List<F64> {
+// Returns the distances at which the ground can fold, or the near ground, a layer or the ray ends,
+// in order.
+fn Ray.folds(self, grid: Grid, near: F64, range: F64) -> List<F64> {
   length =
     min(range, min(exit(@start.0, @pace.0, grid.columns), exit(@start.1, @pace.1, grid.rows)))
   (x, y) = @point(length)
   crossings = sight.crossings(@start.0, x, grid.columns) + sight.crossings(@start.1, y, grid.rows)
   var folds = crossings.map(along => along * length) + depths.filter(depth => depth < length)
+  if 0.0 < near < length { folds.push(near) }
   folds.push(length)
   folds.sort_by(distance => distance)
   folds

@@ -1,5 +1,5 @@
 import random
-import ./fixtures { at, moor, strip }
+import ./fixtures { at, hollow, moor, strip }
 import ./model
 import ./survey { Range }
 
@@ -47,15 +47,52 @@ test "an eye that's on the ground looks along it" {
   expect layers.skyline().to_fixed(3) == "4.045"
 }
 
+test "the skyline goes only by ground that's at least the near distance away" {
+  (near, degrees, angle) = each(
+    (0.0, 0, 20.96),
+    (120.0, 0, 14.17),
+    (150.0, 0, 11.12),
+    (150.0, 90, 12.82),
+    (150.0, 270, 5.52),
+    (1000.0, 0, -90.0),
+  )
+  layers = layers_from(hollow().grid, 550.0, 550.0, degrees, Settings { near })
+  expect (layers.skyline() - angle).abs() < 0.01
+}
+
+test "no layer has ground that's too near, and ground at just the near distance counts" {
+  angles = layers_from(hollow().grid, 550.0, 550.0, 0, Settings { near: 150.0 }).angles
+  expect angles[..depths.count(depth => depth < 150.0)].all(angle => angle == -90.0)
+  expect angles[depths.count(depth => depth < 150.0)].to_fixed(2) == "6.96"
+
+  (range, angle) = each((Range.units(150), "6.96"), (Range.units(149), "-90.00"))
+  expect layers_from(hollow().grid, 550.0, 550.0, 0, Settings { range, near: 150.0 })
+      .skyline()
+      .to_fixed(2)
+    == angle
+}
+
+test "a tiny near distance doesn't make a skyline out of rounding" {
+  grid = fixtures.grid_by(3, 3, 30.0, (column, row) => F64(4000 - 7 * column - 3 * row))
+  (near, degrees) = (each(1e-300, 1e-13, 1e-11, 1e-6), each(10, 45, 100))
+  angles = [0.0, near].map(meters => {
+    layers_from(grid, 40.0, 50.0, degrees, Settings { eye_height: 0.0, near: meters }).skyline()
+  })
+
+  expect (angles[0] - angles[1]).abs() < 0.01
+}
+
 test "the skyline is the slow model's, on any map" {
   set_time_limit(120s)
+  has_near = each(false, true)
   var rng = random.new(11), compared = 0
   for _ in 0..1500 {
-    scene = model.random_scene(edit rng)
+    scene = if has_near { model.random_near_scene(edit rng) } else { model.random_scene(edit rng) }
     direction = model.random_direction(edit rng)
     range = model.random_range(edit rng, scene)
     (grid, viewpoint) = (scene.grid(), scene.atlas().viewpoints[0])
-    found = Lookout.new(grid, viewpoint, Settings { eye_height: scene.eye_height, range })
+    settings = Settings { eye_height: scene.eye_height, range, near: scene.near }
+    found = Lookout.new(grid, viewpoint, settings)
     expect (found is none) == (scene.eye() is none)
     lookout = found else continue
     expected = scene.skyline(direction, F64(range.units))

@@ -160,8 +160,8 @@ fn Scene.toward(self, direction: Int, length: F64) -> Scene {
   Scene { ..self, to: (@from.0 + east * cells, @from.1 + north * cells) }
 }
 
-// The greatest angle of any known ground in a direction, in degrees. Like a sight line's angle, it
-// takes the Earth's curve for a parabola.
+// The greatest angle of any known ground that counts in a direction, in degrees. Like a sight
+// line's angle, it takes the Earth's curve for a parabola.
 pub fn Scene.skyline(self, direction: Int, range: F64) -> F64 {
   eye = @eye() else panic("the viewpoint's ground is known")
   length = min(range, F64(@columns + @rows) * @cell_size)
@@ -171,8 +171,11 @@ pub fn Scene.skyline(self, direction: Int, range: F64) -> F64 {
   edges = [0.0, F64(@columns)].map(x => (x - @from.0) / (ray.to.0 - @from.0) * (1.0 - 1e-9))
     + [0.0, F64(@rows)].map(y => (y - @from.1) / (ray.to.1 - @from.1) * (1.0 - 1e-9))
   var highest = -90.0
-  for share in ray.shares(2000) + edges + List.filled_by(3000, i => 0.994.powi(i)) {
-    if not (0.0 < share <= 1.0) { continue }
+  for share in ray.shares(2000)
+      + edges
+      + @near_share(length)
+      + List.filled_by(3000, i => 0.994.powi(i)) {
+    if not (0.0 < share <= 1.0) or share < @near / length { continue }
     ground = ray.ground(ray.point(share)) else continue
     distance = share * length
     rise = ground - distance * distance / (2.0 * radius) - eye

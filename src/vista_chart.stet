@@ -2,7 +2,7 @@
 import extra/tui { Frame, Run, Style }
 import ./chart { axis_style, ground_style }
 import ./grid { Cell }
-import ./lookout { depths }
+import ./lookout { Lookout, depths }
 import ./name_layout { Layout, Place }
 import ./panorama { Arc, Turn, per_degree }
 import ./skyline { Skyline }
@@ -38,7 +38,7 @@ pub fn draw(edit frame: Frame, vista: Vista, selected: Size) {
   frame.put(0, 0, wording.frame(vista.frame), axis_style)
   plot.draw_angles(edit frame)
   plot.draw_bearings(edit frame)
-  plot.draw_ground(edit frame, slices, vista.lookout.range)
+  plot.draw_ground(edit frame, slices, vista.lookout)
   if not vista.peaks.is_empty() { plot.draw_peaks(edit frame, vista, selected, slices) }
 }
 
@@ -121,11 +121,15 @@ fn Plot.put(self, edit frame: Frame, column: Int, row: Int, text: Str, style: St
   frame.put(left_margin + column, top_margin + @rows - 1 - row, text, style)
 }
 
-// Returns the layer that's seen in the middle of each of a column's cells, from the bottom up.
-fn Plot.layers_seen(self, slice: Slice) -> List<Size> {
+// Returns the layer that's seen in the middle of each of a column's cells, from the bottom up. The
+// layers that end short of the near distance have no ground, even for a cell that's straight down.
+fn Plot.layers_seen(self, slice: Slice, near: F64) -> List<Size> {
+  nearest = depths.count(depth => depth < near)
   List.filled_by(@row_of(slice.skyline()) + 1, row => {
     middle = min(@low + (F64(row) + 0.5) / F64(@rows) * (@high - @low), slice.skyline())
-    slice.angles.find_where(angle => angle >= middle) else panic("the last layer is the skyline")
+    layer =
+      slice.angles.find_where(angle => angle >= middle) else panic("the last layer is the skyline")
+    max(layer, nearest)
   })
 }
 
@@ -144,8 +148,8 @@ fn share_shades(cells: [Size]) -> List<Size> {
   groups.map(((last, _)) => last)
 }
 
-fn Plot.draw_ground(self, edit frame: Frame, slices: [Slice], range: F64) {
-  seen = slices.map(slice => @layers_seen(slice))
+fn Plot.draw_ground(self, edit frame: Frame, slices: [Slice], lookout: Lookout) {
+  seen = slices.map(slice => @layers_seen(slice, lookout.near))
   last_layers = share_shades(seen.flatten())
   for column, slice in slices {
     for row, layer in seen[column] {
@@ -159,7 +163,7 @@ fn Plot.draw_ground(self, edit frame: Frame, slices: [Slice], range: F64) {
     }
   }
 
-  limits = last_layers.map(layer => min(depths[layer], range))
+  limits = last_layers.map(layer => min(depths[layer], lookout.range))
   draw_legend(edit frame, limits, slices.any(slice => slice.is_doubtful))
 }
 

@@ -4,6 +4,7 @@ import ./fixtures { at, grid_by, missing, moor }
 import ./atlas { Atlas }
 import ./places { Viewpoint }
 import ./sight
+import ./survey { Settings }
 
 fn picture(atlas: Atlas, bearings: Str, size: (Int, Int) = (79, 20), selected: Size = 0) -> Frame {
   var frame = Frame.new(size)
@@ -163,4 +164,25 @@ test "the selected peak's name stands out, and is cut short only if it's wider t
   (name, shown) = each(("Nub", "Nub *"), ("山".repeat(50), "{"山".repeat(32)}… *"))
   frame = picture(fixtures.hillside([(name, 4100.0, 260.0)]), "0 0")
   expect ui.highlighted_text(frame).lines() == [shown[..], "◆"]
+}
+
+fn hollow_picture(bearings: Str, near: sight.Near) -> Frame {
+  var frame = Frame.new((79, 20))
+  draw(edit frame, fixtures.vista_of(fixtures.hollow(), bearings, Settings { near }), 0)
+  frame
+}
+
+test "a peak that's nearer than the near distance is marked above the skyline" {
+  frame = hollow_picture("325 35", 150.0)
+  north = column_text(frame, 35).char_list()
+  (some(tor), some(horn)) = (north.find('◆'), north.find('▲')) else panic("both are due north")
+  expect tor + 2 < horn and not north[..horn].any(shown => shades.any(shade => shade == "{shown}"))
+  expect frame.text().contains("Horn *") and not frame.text().contains("Tor *")
+}
+
+test "no shade ends short of the near distance, even where the grid does" {
+  near = each(120.0, 150.0, 600.0, 1000.0)
+  legend = hollow_picture("0 0", near).text().lines().last() else panic("it has a legend")
+  limits = legend.words().filter_map(word => word.to_float())
+  expect not limits.is_empty() and limits.all(kilometers => kilometers >= near / 1000.0)
 }
