@@ -131,6 +131,23 @@ test "a star and dashes are explained just when they're there" {
   expect notes.any(note => note.text.contains("dashed it's doubtful")) == has_dashes
 }
 
+test "a drawing gives the near distance and both reasons for a star, and its skyline goes by it" {
+  elements = drawn(fixtures.hollow(), "0 0", Settings { near: 150.0 })
+  expect those(elements, "heading", "text")[1..].map(text => copy text.text) == [
+    "The whole circle from 0.0° · eye 1.7 m · range 100 km · near 150 m",
+    "* Near ground or the summit's own slope stands above the line.",
+  ]
+  expect those(elements, "peaks", "text").map(text => copy text.text)
+    == ["Tor · 40 m", "Horn * · 100 m", "Nub * · 90 m", "Pike · 50 m"]
+
+  points = skyline_of(elements)
+  for (degrees, angle) in [(0, 11.12), (90, 12.82), (270, 5.52)] {
+    point = points.first_where(found => found.0 == points[0].0 + 20.0 * F64(degrees))
+      else panic("it has a point at each degree")
+    expect (angle_at(elements, point.1) - angle).abs() < 0.01
+  }
+}
+
 test "any name is whole in a drawing that's well formed" (name: Text) {
   odd = "<b>&amp; {name}\u{1}"
   atlas = Atlas {

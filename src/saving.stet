@@ -29,6 +29,14 @@ fn cells(peak: Peak) -> List<Text> {
     wording.angle_number(peak.angle),
     wording.kilometers(peak.seen.distance),
     "{wording.whole_meters(peak.height)}",
-    if peak.seen.is_starred() { "own slope" } else { "" },
+    note(peak),
   ]
+}
+
+fn note(peak: Peak) -> Text {
+  :visible(rises) = peak.seen.verdict else panic("a panorama's peaks are visible")
+  var reasons = List<Text>()
+  if rises.near_ground is not none { reasons.push("near ground") }
+  if rises.own_slope is not none { reasons.push("own slope") }
+  reasons.join("; ")
 }

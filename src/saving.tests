@@ -1,7 +1,7 @@
 import random
 import extra/term_ui as ui
 import ./app { App }
-import ./fixtures { moor, vista_of }
+import ./fixtures { hollow, moor, vista_of }
 import ./screens { enter, render }
 import ./survey { Settings }
 
@@ -11,6 +11,21 @@ test "a table has the frame's peaks, or only its headings" {
   expect contents("a.csv", moor().grid, vista_of(moor(), "60 120")) == headings
   expect contents("a.csv", moor().grid, vista_of(moor(), "60 120", Settings { eye_height: 1000.0 }))
     == "{headings}Shy,90.0,-8.55,4.00,400,\n"
+}
+
+test "a note has each reason for its peak's star" {
+  expect peak_table(vista_of(hollow(), "90 90", Settings { near: 150.0 })) == """
+    name,bearing,angle,distance_km,height_m,note
+    Nub,180.0,10.86,0.46,90,near ground; own slope
+    Pike,270.0,5.52,0.50,50,
+    Tor,0.0,20.96,0.10,40,
+    Horn,0.0,11.12,0.50,100,near ground
+
+    """
+
+  higher = peak_table(vista_of(hollow(), "90 90", Settings { eye_height: 30.0, near: 150.0 }))
+  expect csv.rows(higher, ',')[1..].map(row => "{row[0]}:{row[5]}")
+    == ["Nub:own slope", "Pike:", "Tor:", "Horn:"]
 }
 
 test "any name is read back as it's listed" (name: Text) {
