@@ -13,7 +13,7 @@ import ./atlas { Atlas }
 import ./grid { Grid }
 import ./places { SummitList }
 import ./saving { Stored }
-import ./sight { EyeHeight }
+import ./sight { EyeHeight, Near }
 import ./survey { Range, Settings }
 import ./view
 
@@ -24,6 +24,7 @@ data Options {
   viewpoints: cli.File,  // a CSV file with the columns name, x and y
   eye: EyeHeight = survey.usual_eye_height,  // the eye's height above the ground, in meters
   range: Range = survey.usual_range,  // leave out summits that are farther than this, in kilometers
+  near: Near = 0.0,  // look past ground that's nearer than this to the viewpoint, in meters
   out: cli.File?,  // the folder to save panoramas in, which is otherwise panoramas
 }
 
@@ -109,7 +110,8 @@ fn main() -> u8 {
   options = cli.read<Options>("peaks") catch e { return cli.report(e) }
   atlas = load(options) catch e { return io.report(1, "peaks: {e.message}") }
 
-  var app = App.new(atlas, Settings { eye_height: options.eye, range: options.range })
+  settings = Settings { eye_height: options.eye, range: options.range, near: options.near }
+  var app = App.new(atlas, settings)
   folder: Path = if options.out is some(out) { out.path() } else { "panoramas" }
   ending = run_on_screen(edit app, folder) catch e {
     return io.report(1, "peaks: can't use the terminal: {e}")

@@ -78,6 +78,28 @@ test "a setting that's out of range is refused" {
   expect main() == 2
 }
 
+test "a near distance can be given, and is shown if it's above 0" {
+  run_as_written()
+  (meters, is_shown) = each(("12.5", true), ("1000", true), ("0", false), ("-0", false))
+  Env.arguments = Env.arguments + ["--near", meters]
+  Stdin.after(1s, "q")
+  expect main() == 0 and Stdout.out.contains("near") == is_shown
+  expect Stdout.out.contains("range 100 km · near {meters} m") == is_shown
+}
+
+test "any other near distance is a wrong command line, and I'm told why" {
+  (meters, problem) = each(
+    ("-1", "has to be from 0 to 1000 m"),
+    ("1001", "has to be from 0 to 1000 m"),
+    ("1000.001", "has to be from 0 to 1000 m"),
+    ("far", "number"),
+    ("nan", "number"),
+    ("", "number"),
+  )
+  Env.arguments = Env.arguments + ["--near={meters}"]
+  expect main() == 2 and Log.lines[0].contains("--near") and Log.lines[0].contains(problem)
+}
+
 test "Esc and a key that's typed right after it are two keys" {
   run_as_written()
   Stdin.after(1s, "\r\x1bq")
