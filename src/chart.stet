@@ -85,7 +85,13 @@ fn slice_up(grid: Grid, line: Line, verdict: Verdict, near: Near, columns: Int) 
   }
 
   // Near ground is drawn like any other, but isn't marked.
-  for ridge in line.ridges(grid, samples, near) {
+  ridges = line.ridges(grid, samples, near)
+  for i, ridge in ridges {
+    invariant every done in ridges[..i] {
+      slice = slices[column_of(done.along, columns)]
+      slice.is_in_the_way and slice.ground is not none
+    }
+
     edit slice = slices[column_of(ridge.along, columns)]
     slice.include(line, Sample { along: ridge.along, ground: ridge.ground })
     slice.is_in_the_way = true

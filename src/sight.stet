@@ -175,6 +175,19 @@ pub fn Line.verdict(self, grid: Grid, near: Near = 0.0) -> Verdict {
   :unknown(if gap == @to.cell() { :at_summit } else { :on_the_way(@nearest_to(gap)) })
 }
 
+// A line that's visible with no near distance is visible with any. One that's only visible with it
+// would be hidden, by a ridge whose rise it gives.
+pub proof fn near_only_uncovers(line: Line, grid: Grid, near: Near) {
+  claim if line.verdict(grid, 0.0) returns plain and line.verdict(grid, near) returns verdict {
+    match (plain, verdict) {
+      (:visible(_), :visible(rises)) => rises.near_ground is none
+      (:hidden(ridge), :visible(rises)) => rises.near_ground == ridge.rise
+      (:visible(_), _) | (_, :visible(_)) => false
+      else => true
+    }
+  }
+}
+
 spec fn Line.stands_above(self, sample: Sample, rise: F64) -> Bool {
   sample.ground is some(ground)
     and @height(sample.along) is some(height)
@@ -183,6 +196,24 @@ spec fn Line.stands_above(self, sample: Sample, rise: F64) -> Bool {
 
 // Returns the ground that hides the summit, given the line's samples.
 pub fn Line.ridges(self, grid: Grid, samples: [Sample], near: Near) -> List<Ridge> {
+  spec edge = @ridge_at(@sample(grid, @along_at(near)))
+  spec has_edge = near > 0.0 and samples.any(sample => @ridge_at(sample) is not none)
+  claim every ridge in result {
+    (has_edge and identical(edge, some(ridge))) or any sample in samples {
+      identical(@ridge_at(sample), some(ridge)) and not @is_too_near(sample.along, near)
+    }
+  }
+
+  claim every sample in samples {
+    if @ridge_at(sample) is some(ridge) and not @is_too_near(sample.along, near) {
+      any found in result { identical(found, ridge) }
+    }
+  }
+
+  claim if has_edge and edge is some(ridge) {
+    any found in result { identical(found, ridge) }
+  }
+
   // A line that's clear isn't sampled again, so that rounding can't hide its summit.
   var ridges = samples.filter_map(sample => @ridge_at(sample))
   if near == 0.0 or ridges.is_empty() { return ridges }

@@ -238,6 +238,25 @@ pub proof fn ends_agree(atlas: Atlas, viewpoint: Size, summit: Size, settings: S
   }
 }
 
+// A peak that's only visible with a near distance is marked. Both ends get their rows from `look`.
+pub proof fn uncovered_peaks_are_marked(
+  atlas: Atlas,
+  viewpoint: Size,
+  summit: Size,
+  settings: Settings,
+) {
+  require viewpoint < atlas.viewpoints.size, summit < atlas.summits.size
+
+  claim if look(atlas, viewpoint, summit, settings) returns seen
+      and look(atlas, viewpoint, summit, Settings { ..settings, near: 0.0 }) returns plain {
+    if seen.verdict is :visible(_) and plain.verdict is not :visible(_) { seen.is_starred() }
+  }
+
+  line =
+    Line.new(atlas.grid, atlas.viewpoints[viewpoint], atlas.summits[summit], settings.eye_height)
+  sight.near_only_uncovers(line, atlas.grid, settings.near)
+}
+
 // The whole circle, beginning where a viewpoint's lists do.
 pub fn Survey.whole_circle(self) -> Arc {
   claim is_emptiest(result.left, @visible) and result.width == 360_000_000
