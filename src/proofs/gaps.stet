@@ -73,6 +73,8 @@ proof fn line_passes(from: Spot, to: Spot, cell: Cell, stretch: Stretch) {
 
   if from.y == to.y {
     middle = Fraction { part: stretch.enter + stretch.leave, whole: 2 * stretch.whole }
+
+    // The middle of the stretch is within the column's reach.
     inner_point_is_within(from.x, to.x, cell.column, stretch, middle)
 
     // A line that runs along the row is within its reach everywhere.
