@@ -4,7 +4,6 @@ import exec
 import io
 import net
 import random
-import settings
 import tasks
 import extra/tui
 
@@ -69,8 +68,11 @@ fn main() {
   write_grid()
   write_list("summits.csv", "Peak", summit_count)
   write_list("viewpoints.csv", "Bench", viewpoint_count)
+  for near in [0, 1000] { explore(near) }
+}
 
-  program = settings.program("PROGRAM") else panic("PROGRAM isn't set")
+fn explore(near: Int) {
+  program = Env.get("PROGRAM") else panic("PROGRAM isn't set")
   options = exec.Start {
     input: :terminal,
     output: :terminal,
@@ -79,12 +81,15 @@ fn main() {
     input_permit: exec.any_input(),
   }
 
-  :started(child) = exec.start("{program} ground.asc summits.csv viewpoints.csv", options)
-    else panic("it didn't start")
+  :started(child) = exec.start(
+    "{program} ground.asc summits.csv viewpoints.csv --near {near}",
+    options,
+  ) else panic("it didn't start")
   terminal = Exec.stream(child, :input) else panic("it has no terminal")
   var screen = tui.Pane.new(80, 24, 0)
   wait_for(terminal, edit screen, "Choose a viewpoint")
   wait_for(terminal, edit screen, "the list has no column called height.")
+  if near > 0 { wait_for(terminal, edit screen, "near {near} m") }
 
   terminal.add("\r".bytes)
   wait_for(terminal, edit screen, "Bearing")
@@ -103,10 +108,10 @@ fn main() {
   wait_for(terminal, edit screen, "Bench 0 → Peak")
   if Clock.monotonic() - start > 30s { panic("the arrows are slow") }
 
-  terminal.add("\x1bsall.svg\rsall.csv\r".bytes)
-  wait_for(terminal, edit screen, "Saved panoramas/all.csv with {peaks.with_commas()} peaks.")
-  if io.read_text("panoramas/all.svg").count("<circle") != peaks { panic("some marks are lost") }
-  if io.read_text("panoramas/all.csv").lines().size != peaks + 1 { panic("some rows are lost") }
+  terminal.add("\x1bs{near}.svg\rs{near}.csv\r".bytes)
+  wait_for(terminal, edit screen, "Saved panoramas/{near}.csv with {peaks.with_commas()} peaks.")
+  if io.read_text("panoramas/{near}.svg").count("<circle") != peaks { panic("some marks are lost") }
+  if io.read_text("panoramas/{near}.csv").lines().size != peaks + 1 { panic("some rows are lost") }
 
   terminal.add("\x1be1.7\r/Peak 0\rt".bytes)
   wait_for(terminal, edit screen, "Look to")
