@@ -30,6 +30,10 @@ This builds it, and opens the made-up map in example/. It's best at 80 by 24 or 
 Add `--eye 12` for an eye 12 m above the ground, or `--range 30` to look no farther than 30 km.
 Otherwise they're 1.7 m and 100 km. Add `--out maps` to save in that folder, and not in `panoramas`.
 
+Add `--near 40` to step past the ground at your feet. Lines and the skyline then go only by ground
+that's at least 40 m from the viewpoint, though the eye stays where it is. It can be from 0 to
+1000, and is otherwise 0. **Missing heights still count, however near they are.**
+
 | Key | What it does |
 |-|-|
 | ↑ ↓ | Move through a list, or from one profile to the next |
@@ -44,7 +48,7 @@ Otherwise they're 1.7 m and 100 km. Add `--out maps` to save in that folder, and
 
 Bearings are from the viewpoint toward the summit, clockwise from the grid's north. The angle is how
 far above the level the summit appears. A `*` ends a visible row if the summit's own slope stands
-above its line.
+above its line, or if it would be hidden without `--near`.
 
 ## The panorama
 ```
@@ -59,10 +63,10 @@ above its line.
 │         │      ▓▓▓▓▓▓▓▓▓▓▓▓▓▓▓▒▒▒▒▒▒▒▒▒▒▒▒▒▒▒▒▒▒▒▒▒▒░░░     ░░░░░░░░░░░░░░   │
 ```
 
-The skyline is the greatest angle of any known ground within the range, and nearer ground has a more
-solid shade. **The grid's edge only ends the ground, so the real skyline may lie beyond it.** A `?`,
-on the skyline and on the scale under it, means that a direction there passes within half a cell of
-a missing one, so the skyline is doubtful.
+The skyline is the greatest angle of any known ground from the near distance to the range, and
+nearer ground has a more solid shade. **The grid's edge only ends the ground, so the real skyline
+may lie beyond it.** A `?`, on the skyline and on the scale under it, means that a direction there
+passes within half a cell of a missing one, so the skyline is doubtful.
 
 Its peaks are the visible summits in the frame, but for one that's "here". `◆` is the selected one.
 A name is joined to its mark by a line, or shares a letter with it if there's no room for that. To
@@ -75,7 +79,7 @@ The same direction twice, or a blank answer, is the whole circle.
 - **`.svg`** is a drawing at 20 units to a degree both ways, with every peak's name and height as
   text. The skyline is dashed where it's doubtful.
 - **`.csv`** is the peaks from left to right, under `name,bearing,angle,distance_km,height_m,note`.
-  The note is `own slope` in place of a `*`.
+  In place of a `*`, the note is `near ground`, `own slope` or `near ground; own slope`.
 
 ## The files
 All three have to be in meters, in one projection that keeps distances, such as UTM or a national
@@ -102,8 +106,9 @@ point, put commas between the columns.
 - The line runs from the eye to the summit's top. That's its listed height, its cell's or the
   ground's at that spot, whichever is highest.
 - The summit is **hidden** if known ground stands above the line. Ground within one cell's width of
-  the summit is its own slope, and doesn't count. If that stands above a visible line, the row ends
-  with `*`, and the profile says by how much.
+  the summit is its own slope, and doesn't count. Nor does ground that's nearer to the viewpoint
+  than `--near`. If either stands above a visible line, the row ends with `*`, and the profile says
+  by how much.
 - Otherwise it's **unknown** if the line leaves the grid or passes within half a cell of a missing
   one, and **visible** if it doesn't.
 
@@ -112,8 +117,8 @@ These hold for every map, whenever the program gives an answer. That it never pa
 
 **The lists,** both a viewpoint's summits and a summit's viewpoints:
 - Everything in range is in exactly one of the three lists, once, and nothing out of range is.
-- Each row has the verdict of the line between its own two places, at the chosen eye height, and is
-  in that verdict's list. Its bearing and its distance are that line's too.
+- Each row has the verdict of the line between its own two places, at the chosen eye height and near
+  distance, and is in that verdict's list. Its bearing and its distance are that line's too.
 - A line is in the same list, with the same verdict, whichever end it's asked from.
 - A viewpoint's three lists all run clockwise from one direction, and summits with the same bearing
   come nearest first. No direction is farther from its nearest visible peak than that one is.
@@ -124,25 +129,30 @@ The formulas for a bearing, and for the distance that's shown, are only tested.
 **A verdict:**
 - A visible line has both ends on the grid, and no point of it is in a missing cell or within half a
   cell of one.
-- A line is hidden exactly when it runs under one of its samples of the ground, short of the
-  summit's own slope. The ridge that's named is the sample that stands highest above the line, and
-  is the grid's known ground at that place.
+- A line is hidden exactly when it runs under one of its samples of the ground, from the near
+  distance on and short of the summit's own slope. The ridge that's named is the one of those that
+  stands highest above the line, and is the grid's known ground at that place.
 - Any other line is unknown if an end's height isn't known, or if it leaves the grid or passes
   within half a cell of a missing one. Otherwise it's visible.
 - If a sample of the ground stands more than a micrometer above a visible line, the verdict says
-  how far the highest does. If no sample is above the line, it says that it's clear. That's the same
-  from either end. Turning it into a row's `*` is only tested.
+  how far the highest does, for the near ground and for the summit's own slope. If no sample is
+  above the line, it says that it's clear. That's the same from either end. Turning it into a row's
+  `*` is only tested.
+- A line that's visible without `--near` is visible with any. One that's only visible with it is
+  chosen for a `*`, and its near ground's rise is that of the ridge that would hide it. That a peak
+  also stays visible from one near distance to a larger one is only tested.
 - A line doesn't end underground, if the grid has the summit's cell and the ground at that spot.
 
 These proofs stop at the geometry, which is only tested:
 - that the samples include the highest ground
 - the heights of the ground between cells, of the Earth's curve and of the line between its ends
 - which height is taken for the summit's top, and the width of its own slope
+- where on the line the near distance ends
 - looking up a cell, and placing the ends on the grid, to 1/1024 of a cell
 
 **A profile** marks ground as in the way only if the peak is hidden, and then marks the ridge's
 column. It marks the column of a gap that the verdict names on the way. Choosing a place's column,
-and turning those marks into characters on the screen, are only tested.
+leaving near ground unmarked, and turning the marks into characters on the screen are only tested.
 
 **A panorama:**
 - It has something to draw exactly when the viewpoint's ground is known.
@@ -166,8 +176,9 @@ tested.
 
 ## What's only tested
 - The geometry, against known horizons and a slow model on a true sphere. The model tries maps of
-  many shapes with cells from 2 m to 5 km, lines of up to 300 km, ends off the grid, and summits
-  whose height is listed or the grid's. It allows for the error of the curve that's described above.
+  many shapes with cells from 2 m to 5 km, lines of up to 300 km, ends off the grid, near
+  distances, and summits whose height is listed or the grid's. It allows for the error of the curve
+  that's described above.
 - That no height in a gap could change a visible or hidden verdict, as long as the summit's own
   height stays the same.
 - That a profile shows its verdict, its two ends and the ground. 4,000 pictures of many sizes are
