@@ -115,64 +115,63 @@ point, put commas between the columns.
 ## What's proved
 These hold for every map, whenever the program gives an answer. That it never panics isn't proved.
 
+Two things that the rules share are only tested:
+- **The geometry.** A line is judged at a series of points, called its samples. That they include
+  the highest ground is only tested, so it isn't proved that a visible peak is really in the clear.
+  Nor are these:
+  - bearings, angles and the distances that are shown
+  - the heights of the ground between cells, of the Earth's curve, of the line and of a summit's top
+  - where the near ground ends and the summit's own slope begins
+  - the size of the half-cell margin around a missing cell
+  - looking up a cell, and placing a line's ends on the grid
+- **What goes in and comes out.** The proofs are about the answers that are worked out. Reading the
+  files and the settings, keeping the answers up to date, showing them and writing them in a saved
+  file are only tested.
+
 **The lists,** both a viewpoint's summits and a summit's viewpoints:
 - Everything in range is in exactly one of the three lists, once, and nothing out of range is.
-- Each row has the verdict of the line between its own two places, at the chosen eye height and near
-  distance, and is in that verdict's list. Its bearing and its distance are that line's too.
+- Each row has the verdict, bearing and distance of the line between its own two places, at the
+  chosen eye height and near distance. It's in that verdict's list.
 - A line is in the same list, with the same verdict, whichever end it's asked from.
-- A viewpoint's three lists all run clockwise from one direction, and summits with the same bearing
-  come nearest first. No direction is farther from its nearest visible peak than that one is.
+- A viewpoint's three lists all run clockwise, from the direction that's farthest from any visible
+  peak. Summits with the same bearing come nearest first.
 - A summit's three lists each come nearest first.
 
-The formulas for a bearing, and for the distance that's shown, are only tested.
-
 **A verdict:**
-- A visible line has both ends on the grid, and no point of it is in a missing cell or within half a
-  cell of one.
-- A line is hidden exactly when it runs under one of its samples of the ground, from the near
-  distance on and short of the summit's own slope. The ridge that's named is the one of those that
-  stands highest above the line, and is the grid's known ground at that place.
-- Any other line is unknown if an end's height isn't known, or if it leaves the grid or passes
-  within half a cell of a missing one. Otherwise it's visible.
-- If a sample of the ground stands more than a micrometer above a visible line, the verdict says
-  how far the highest does, for the near ground and for the summit's own slope. If no sample is
-  above the line, it says that it's clear. That's the same from either end. Turning it into a row's
-  `*` is only tested.
-- A line that's visible without `--near` is visible with any. One that's only visible with it is
-  chosen for a `*`, and its near ground's rise is that of the ridge that would hide it. That a peak
-  also stays visible from one near distance to a larger one is only tested.
-- A line doesn't end underground, if the grid has the summit's cell and the ground at that spot.
+- A summit is hidden exactly when a sample of known ground stands above its line, leaving out near
+  ground and its own slope. The ridge that's named is the one of those that stands highest above it.
+- Any other summit is unknown if the height of either end isn't known, or if the line leaves the
+  grid or passes within half a cell of a missing one. Otherwise it's visible.
+- If samples of near ground or of the summit's own slope stand above a visible line, by more than a
+  micrometer, the verdict gives the greatest amount for each. A line with no sample above it has no
+  such amount.
+- A peak that's visible without `--near` is visible with any. That it also stays visible from one
+  near distance to a larger one is only tested.
+- A peak that only `--near` makes visible is chosen for a `*`. The amount that's given for its near
+  ground is that of the ridge that would hide it.
+- A line doesn't end underground, where the ground at the summit is known.
 
-These proofs stop at the geometry, which is only tested:
-- that the samples include the highest ground
-- the heights of the ground between cells, of the Earth's curve and of the line between its ends
-- which height is taken for the summit's top, and the width of its own slope
-- where on the line the near distance ends
-- looking up a cell, and placing the ends on the grid, to 1/1024 of a cell
-
-**A profile** marks ground as in the way only if the peak is hidden, and then marks the ridge's
-column. It marks the column of a gap that the verdict names on the way. Choosing a place's column,
-leaving near ground unmarked, and turning the marks into characters on the screen are only tested.
+**A profile** marks ground as in the way only if the peak is hidden, and then always marks the ridge
+that's named. If the verdict names a gap on the way, that's marked too. That the marks are in the
+right columns, and that near ground has none, are only tested.
 
 **A panorama:**
 - It has something to draw exactly when the viewpoint's ground is known.
-- Its peaks are exactly the rows of the visible list that it's given which are in its frame, edges
-  included, and aren't "here". Each is there once, under its own name. They run from the frame's
-  left edge, nearest first in one direction. Showing them on the screen and writing them in the two
-  files are only tested.
-- A stretch of the skyline is doubtful exactly when it has some of the directions that were found to
-  pass missing heights, however few. A column of the screen is doubtful if it has any part of such a
-  stretch. Finding those directions, and drawing the `?` and the dashes, are only tested.
-- A drawing's labels are given places at least 16 units apart, in their peaks' order. That their
-  text fits there, and on the page, is only tested.
+- Its peaks are exactly the visible ones in its frame, edges included, but for any that's "here".
+  Each is there once, under its own name. They run from left to right, and those with the same
+  bearing come nearest first.
+- A stretch of the skyline is doubtful exactly when any direction in it was found to pass missing
+  heights. A column on the screen is doubtful if it has any part of such a stretch. Finding those
+  directions is only tested, and so are the skyline's heights.
+- A drawing's labels are given places at least 0.8° apart, in their peaks' order. That their text
+  then doesn't overlap or leave the page is only tested.
 
 **Saving.** The compiler checks that the program changes the disk only by making folders, removing
-an empty one and saving a file under a free name. That such a save is whole or isn't there is the
-library's promise, and is tested. A crash during one can leave a hidden temporary file.
+an empty one and saving a new file. That such a save replaces nothing, and is whole or isn't there,
+is the library's promise, and is tested. A crash during one can leave a hidden temporary file.
 
-**A grid that's loaded** has as many heights as its header says, and each is missing or from -11,000
-to 9,000 m. That a good file is accepted and read right, and what's said of a bad one, is only
-tested.
+**A grid that's loaded** has as many heights in all as its header says, and each is missing or from
+-11,000 to 9,000 m. That a good file is accepted, and what's said of a bad one, are only tested.
 
 ## What's only tested
 - The geometry, against known horizons and a slow model on a true sphere. The model tries maps of
