@@ -1,9 +1,7 @@
 # Notes
 
 ## Open questions about the spec
-- Should missing heights that are nearer than `--near` still count? Its ticket says that nothing
-  nearer counts against a summit, but doesn't name rules 1 and 10, so they're kept. Such a gap still
-  makes a line unknown, and the skyline doubtful.
+None.
 
 ## Rules that must always hold
 1. A sight line that crosses missing heights is never called visible.
@@ -24,6 +22,8 @@
 12. With no near distance, or one of 0, every screen and saved file is as if there were no `--near`.
 13. A larger `--near` never takes a peak out of the visible list.
 14. Every peak that only `--near` makes visible is marked, whichever end I ask from.
+15. Missing heights count however near they are. A gap that's nearer than `--near` still makes a
+    line unknown, and the skyline doubtful.
 
 ## Other rules
 - The files are an Esri ASCII grid and two CSV lists, all in one projected coordinate system, in
