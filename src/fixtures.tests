@@ -1,5 +1,6 @@
 // Small maps for the tests.
 import random
+import ./ascii_grid
 import ./atlas { Atlas }
 import ./grid { CellSize, Extent, Grid }
 import ./panorama { Arc }
@@ -124,6 +125,22 @@ pub fn hollow() -> Atlas {
       Summit { name: "Pike", position: at(50.0, 550.0), height: 50.0 },
     ],
     viewpoints: [Viewpoint { name: "Bench", position: at(550.0, 550.0) }],
+    has_height_column: true,
+  }
+}
+
+const example_ground: [u8] = embed "../example/ground.asc"
+const example_summits: [u8] = embed "../example/summits.csv"
+const example_viewpoints: [u8] = embed "../example/viewpoints.csv"
+
+// The map in example/.
+pub fn example() -> Atlas {
+  var parser = ascii_grid.Parser.new()
+  for line in example_ground.utf8_lossy().lines() { parser.add_line(line) }
+  Atlas {
+    grid: parser.finish(),
+    summits: places.read_summits(example_summits.utf8_lossy()).summits,
+    viewpoints: places.read_viewpoints(example_viewpoints.utf8_lossy()),
     has_height_column: true,
   }
 }

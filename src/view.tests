@@ -633,3 +633,56 @@ test "from either end, a peak is marked if the model has it hidden with no near 
 
   expect uncovered > 50
 }
+
+// The row of the first screen that asks me to check some heights, which both tabs have to agree on.
+fn heights_notice(atlas: Atlas) -> Text? {
+  notices = ["", right].map(key => {
+    frame_after([key], atlas)
+      .text()
+      .lines()
+      .first_where(row => row.starts_with("Check"))
+      .map(row => copy row)
+  })
+
+  expect notices[0] == notices[1]
+  notices[0]
+}
+
+test "heights in feet bring a notice, and are still used as they're listed" {
+  map = fixtures.example()
+  expect heights_notice(map) is none
+
+  summits = map.summits.filter(summit => summit.name != "Border Peak").map(summit => {
+    Summit { ..summit, height: summit.height.map(meters => (meters / 0.3048).round()) }
+  })
+
+  in_feet = Atlas { ..map, summits }
+  expect heights_notice(in_feet)
+    == "Check 12 listed heights, over 300 m from the grid's. Worst: Great Horn"
+  expect List.filled_by(7, i => survey.from_viewpoint(in_feet, i, Settings {}).visible.size).sum()
+    == 88
+}
+
+test "a listed height is counted if it's over 300 m above or below known ground" {
+  atlas = Atlas {
+    ..hillside([
+      ("Ash", 1500.0, 700.0),
+      ("Birch", 2000.0, 900.0),
+      ("Cedar", 2000.0, 901.0),
+      ("Damson", 1500.0, 2.629),
+      ("Elm", 3500.0, 5000.0),
+      ("Fir", 9000.0, 5000.0),
+      ("Gean", 1500.0, none),
+    ]),
+    grid: strip(1000.0, [0.0, 400.0, 800.0, missing, 0.0]),
+  }
+
+  notices = ["", "Damson", "Damson Cedar"].map(left_out => {
+    summits = atlas.summits.filter(summit => not left_out.contains(summit.name))
+    heights_notice(Atlas { ..atlas, summits })
+  })
+
+  expect notices[0] == "Check 2 listed heights, over 300 m from the grid's. Worst: Damson"
+  expect notices[1] == "Check 1 listed height, over 300 m from the grid's. Worst: Cedar"
+  expect notices[2] is none
+}
