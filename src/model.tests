@@ -41,7 +41,7 @@ pub fn Scene.line(self, grid: Grid) -> Line { Line.new(grid, @viewpoint(), @summ
 
 fn Scene.viewpoint(self) -> Viewpoint { Viewpoint { name: "Bench", position: @position(@from) } }
 
-fn Scene.summit(self) -> Summit {
+pub fn Scene.summit(self) -> Summit {
   Summit { name: "Tor", position: @position(@to), height: @listed }
 }
 
@@ -260,7 +260,7 @@ pub fn random_near_scene(edit rng: random.Rng) -> Scene {
 
 // It's up to `margin` cells off the map, and on one of the 1,024 steps that a cell is divided into.
 // Centers and borders are common, so that lines run exactly along rows and through corners.
-fn random_point(edit rng: random.Rng, columns: Int, rows: Int, margin: Int) -> (F64, F64) {
+pub fn random_point(edit rng: random.Rng, columns: Int, rows: Int, margin: Int) -> (F64, F64) {
   point = [columns, rows].map(count => {
     step = rng.below(1024)
     F64(rng.between(-margin, count + margin - 1))

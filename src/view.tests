@@ -686,3 +686,42 @@ test "a listed height is counted if it's over 300 m above or below known ground"
   expect notices[1] == "Check 1 listed height, over 300 m from the grid's. Worst: Cedar"
   expect notices[2] is none
 }
+
+test "on any map, I'm told how many listed heights are far from the ground, and the first worst" {
+  set_time_limit(120s)
+  var rng = random.new(17), noticed = 0
+  for _ in 0..1000 {
+    // A grid can't keep a height such as 400.3 exactly.
+    whole = model.random_scene(edit rng)
+    scene = model.Scene { ..whole, heights: whole.heights.map(height => height + 0.3) }
+
+    // Each summit's error is in millimeters.
+    var summits = List<Summit>(), wrong = List<(Text, Int)>()
+    for i in 0..rng.below(8) {
+      to = model.random_point(edit rng, scene.columns, scene.rows, 1)
+      error = [0, 299_999, 300_000, 300_001, 450_000, 2_000_000][rng.below(6)]
+      height = (scene.ground(to) else 0.0) + F64(if rng.chance(0.5) { error } else { -error }) / 1e3
+      listed: F64? = if rng.chance(0.1) { none } else { height }
+      summits.push(Summit { ..model.Scene { ..scene, to, listed }.summit(), name: "P{i}" })
+      if error > 300_000 and listed is not none and scene.ground(to) is not none {
+        wrong.push(("P{i}", error))
+      }
+    }
+
+    notice = heights_notice(Atlas { ..scene.atlas(), summits })
+    expect (notice is none) == wrong.is_empty()
+    (worst, _) = wrong.first_where(one => wrong.all(other => other.1 <= one.1)) else continue
+    expect notice is some(words)
+      and words.starts_with("Check {wrong.size} listed height")
+      and words.ends_with("Worst: {worst}")
+    noticed += 1
+  }
+
+  expect 300 < noticed < 700
+}
+
+test "at 80 columns, only the name in the notice is cut short" {
+  atlas = hillside(List.filled(1200, ("Tor\n".repeat(30)[..], 500.0, some(301.0))))
+  expect heights_notice(atlas)
+    == "Check 1,200 listed heights, over 300 m from the grid's. Worst: Tor?Tor?Tor?Tor?…"
+}
