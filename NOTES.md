@@ -24,6 +24,7 @@ None.
 14. Every peak that only `--near` makes visible is marked, whichever end I ask from.
 15. Missing heights count however near they are. A gap that's nearer than `--near` still makes a
     line unknown, and the skyline doubtful.
+16. I'm always told when a listed height is more than 300 m from the known ground at its spot.
 
 ## Other rules
 - The files are an Esri ASCII grid and two CSV lists, all in one projected coordinate system, in
@@ -67,6 +68,9 @@ None.
   none is listed, it shows the top that the line uses. A viewpoint's height is the ground at its
   spot.
 - Two places may have the same name, and both are listed. A blank name is refused.
+- The notice about listed heights compares them with the ground to the nearest millimeter, whatever
+  the range. The worst is the one that differs most, or the first in the file if they tie. At 80
+  columns, only its name may be cut short.
 - A viewpoint stands on the grid's ground, so a height column in that list is ignored.
 - Headings aren't guessed at, so a column that's headed `z` or `Height (m)` isn't a height column.
   One that's headed `height` is, even if it's blank or the list is empty.

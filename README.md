@@ -83,8 +83,13 @@ The same direction twice, or a blank answer, is the whole circle.
 
 ## The files
 All three have to be in meters, in one projection that keeps distances, such as UTM or a national
-grid. The program can't tell if heights are in feet, or if the projection is Web Mercator. A grid
-in degrees is only noticed, and refused, when its cells are under 0.1.
+grid. The program can't tell if the projection is Web Mercator. A grid in degrees is only noticed,
+and refused, when its cells are under 0.1.
+
+Nor does it guess at units. If any summits' listed heights are more than 300 m above or below the
+known ground at their spots, the screen for choosing a place counts them and names the worst. They're
+still used as they're listed. **A smaller error isn't noticed, and nor is one that the grid shares,**
+as when both are in feet.
 
 - **The ground** is an Esri ASCII grid. A height is missing if it's the `NODATA_value`, -9999 or NaN.
 - **The summits** are a UTF-8 CSV file with the columns `name`, `x`, `y` and, if you like, `height`.
@@ -192,6 +197,7 @@ is the library's promise, and is tested. A crash during one can leave a hidden t
 - Saving with a full or failing disk, a power cut, and several saves under one name at once.
 - That the first screen says so just when no height column is read, that a list's refusals are in
   plain words, and that distances are shown whole.
+- The count of listed heights that are far from the grid's, and the worst, on 1,000 maps.
 - Reading the lists, the screens and the keys, and that the lists and the panorama on the screen are
   never out of date.
 - A map of 3,601 by 3,601 cells with 5,000 summits. It loaded in a quarter of a second and 55 MB, and
@@ -203,6 +209,7 @@ is the library's promise, and is tested. A crash during one can leave a hidden t
 |-|-|
 | ascii_grid, places | The file formats |
 | units, grid, atlas | The map, and the ground between its heights |
+| height_check | Listed heights that are far from the grid's |
 | gaps, sight | One line: whether it crosses missing heights, and whether it's blocked |
 | proofs/gaps | The lemmas that show a gap to be really under its line |
 | panorama, survey | Directions and frames, the three lists, and their order |

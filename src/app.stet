@@ -2,6 +2,7 @@
 // screen.
 import unicode
 import ./atlas { Atlas }
+import ./height_check { Suspects }
 import ./panorama { Arc }
 import ./saving { Stored }
 import ./sight { EyeHeight }
@@ -48,6 +49,7 @@ pub data Prompt { question: Question, typed: Text = "", refusal: Refusal? = none
 
 pub data App {
   atlas: Frozen<Atlas>,
+  suspects: Suspects?,
   settings: Settings,
   side: Side = :viewpoints,
   // A position in the atlas's list for that side.
@@ -59,7 +61,8 @@ pub data App {
 }
 
 pub fn App.new(take atlas: Atlas, settings: Settings) -> App {
-  App { atlas: Frozen.of(atlas), settings }
+  suspects = height_check.suspects(atlas)
+  App { atlas: Frozen.of(atlas), suspects, settings }
 }
 
 pub fn App.choose_place(edit self) {

@@ -7,6 +7,7 @@ import extra/tui { Run, Style }
 import ./app { App, Group, Panorama, Prompt, Question, Results, Side }
 import ./atlas { Atlas }
 import ./chart
+import ./height_check { Suspects }
 import ./saving { Stored }
 import ./sight { Line, Verdict }
 import ./survey { Settings, Sight }
@@ -139,6 +140,10 @@ fn place_list(edit app: App) {
     ui.text("Summit heights come from the grid: the list has no column called height.", caution)
   }
 
+  if app.suspects is some(suspects) {
+    ui.label(suspects_notice(app.atlas.value, suspects), caution)
+  }
+
   ui.panel("Choose a {app.side.noun}", height: :fill, () => {
     titles = Side.all.map(side => "{side.title} {side.count(app.atlas.value)}")
     app.show_side(Side.all[tabs("sides", titles, Int(app.side))])
@@ -149,6 +154,12 @@ fn place_list(edit app: App) {
   })
 
   if ui.is_pressed(:enter, help: "choose") { app.choose_place() }
+}
+
+// The name comes last, since it's what may be cut short.
+fn suspects_notice(atlas: Atlas, suspects: Suspects) -> Text {
+  "Check {suspects.count.with_noun("listed height")}, over {height_check.limit_meters} m "
+    + "from the grid's. Worst: {atlas.summits[suspects.worst].name}"
 }
 
 // Returns the tab that's selected.
