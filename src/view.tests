@@ -725,3 +725,18 @@ test "at 80 columns, only the name in the notice is cut short" {
   expect heights_notice(atlas)
     == "Check 1,200 listed heights, over 300 m from the grid's. Worst: Tor?Tor?Tor?Tor?…"
 }
+
+test "from the grid's edge, flat ground below sea level neither hides nor marks a summit" {
+  atlas = Atlas {
+    grid: fixtures.grid_by(3, 4, 100.0, (_, _) => -400.0),
+    summits: [Summit { name: "Tower", position: at(100.0, 300.0), height: -365.0 }],
+    viewpoints: [Viewpoint { name: "Shore", position: at(50.0, 0.0) }],
+    has_height_column: true,
+  }
+
+  settings = Settings { eye_height: 0.0, near: each(0.0, 50.0) }
+  expect screen_after([enter], atlas, settings)
+    .contains("Angle Tower 9.5° N 0.30 km -365 m +6.56° ╰")
+  expect screen_after([right, enter], atlas, settings)
+    .contains("Angle Shore 9.5° N 0.30 km -400 m +6.56° ╰")
+}
