@@ -32,3 +32,9 @@ test "the ground is unknown as soon as it slopes toward a missing height" {
     and height.is_near(80.0, 1e-9)
   expect grid.ground((each(0.501, 1.01), 0.5)) is none
 }
+
+test "ground between equal heights is exactly that high" (x: u16, y: u16) {
+  (height, hair) = (each(-11_000.0, -400.0, 8848.5), each(0.0, 1e-10, 1e-8, 0.1))
+  point = (F64(x % 4) / 2.0 + hair, F64(y) / 32_768.0)
+  expect grid_by(2, 2, 10.0, (_, _) => height).ground(point) == height
+}

@@ -152,6 +152,19 @@ pub fn Scene.highest_rise(self, eye: F64, top: F64) -> F64 {
     else panic("a visible line has ground")
 }
 
+// The lowest top whose line clears all known ground. It goes by slopes from the eye, so it's as
+// strict beside an eye that's on the ground as it is far away. It takes the curve for a parabola.
+pub fn Scene.lowest_clear_top(self, eye: F64) -> F64 {
+  drop = @length().powi(2) / (2.0 * radius)
+  (@shares(600) + List.filled_by(20, i => 0.5.powi(i)))
+      .filter(share => share > 0.0)
+      .filter_map(share => {
+        eye + ((try @ground(@point(share))) - eye) / share + drop * (1.0 - share)
+      })
+      .max_by(top => top)
+    else eye
+}
+
 // The same scene, with its line running so many meters in a direction, in millionths of a degree.
 fn Scene.toward(self, direction: Int, length: F64) -> Scene {
   angle = (F64(direction) / 1e6).to_radians()
@@ -256,6 +269,26 @@ pub fn random_near_scene(edit rng: random.Rng) -> Scene {
   cells = F64(rng.between(1, 4)) * scene.cell_size
   near = pick(edit rng, [cells, rng.float() * scene.length(), rng.float() * 1000.0])
   Scene { ..scene, near: min(near, 1000.0) }
+}
+
+// A scene at any height on Earth, with the eye on the ground. Either end is often on the grid's
+// very edge, and the ground is often flat.
+pub fn random_low_scene(edit rng: random.Rng) -> Scene {
+  scene = random_near_scene(edit rng)
+  lowest = scene.heights.filter(height => not height.is_nan()).min_by(height => height) else 0.0
+  (base, relief) = (pick(edit rng, [-11_000.0, -400.25, 0.0, 8000.0]), F64(rng.below(2)))
+  ends = [scene.from, scene.to].map(((x, y)) => {
+    pick(edit rng, [(x, y), (0.0, y), (x, 0.0), (0.0, y.floor() + 0.5), (x.floor() + 0.5, 0.0)])
+  })
+
+  Scene {
+    ..scene,
+    heights: scene.heights.map(height => base + (height - lowest) * relief),
+    from: ends[0],
+    to: ends[1],
+    eye_height: 0.0,
+    near: pick(edit rng, [0.0, scene.near]),
+  }
 }
 
 // It's up to `margin` cells off the map, and on one of the 1,024 steps that a cell is divided into.

@@ -337,3 +337,43 @@ test "a larger near distance never loses a visible peak, and gives the rise that
 
   expect gained > 500
 }
+
+test "a line that clears the ground is never hidden or marked, from any spot and at any height" {
+  set_time_limit(120s)
+  var rng = random.new(18), clear = 0, unknown = 0
+  for _ in 0..20_000 {
+    low = model.random_low_scene(edit rng)
+    eye = low.eye() else continue
+    scene = Scene { ..low, listed: low.lowest_clear_top(eye) + 0.5 }
+    if not (scene.listed is some(top) and units.is_height_on_earth(top)) { continue }
+    grid = scene.grid()
+    verdict = scene.line(grid).verdict(grid, scene.near)
+    expect verdict == :visible(Rises {}) or verdict is :unknown(_)
+    if verdict is :visible(_) { clear += 1 } else { unknown += 1 }
+  }
+
+  expect clear > 5000 and unknown > 1000
+}
+
+test "a summit that's a cell away isn't hidden by the ground underfoot, however its distance rounds" {
+  var rng = random.new(19)
+  for _ in 0..20_000 {
+    fifth = F64(rng.between(2, 200_000)) / 1000.0
+    (east, north) = [(3.0 * fifth, 4.0 * fifth), (5.0 * fifth, 0.001)][rng.below(2)]
+    (base, tilt) = (F64(rng.between(-10_000, 8000)), F64(rng.between(-50, 50)))
+    cell_size = (5000.0 * fifth).round() / 1000.0
+    grid = grid_by(4, 4, cell_size, (column, row) => base + tilt * F64(column + row))
+    (x, y) = (cell_size * (1.0 + rng.float() / 2.0), cell_size * (1.0 + rng.float() / 2.0))
+    from = at(x, y)
+    offset = at(east, north)
+    to = Position { x: from.x + offset.x, y: from.y + offset.y }
+    top = (grid.ground(grid.spot(to).in_cells()) else panic("it's on the grid")) + 0.5
+    expect line(grid, from, to, 0.0, top).verdict(grid) == :visible(Rises {})
+  }
+}
+
+test "ground that does stand above a line hides its summit, however little that is" {
+  // The Earth's curve lifts the middle of this line by under 2 nanometers.
+  grid = strip(0.1, [each(-11_000.0, -400.0, 0.0, 9000.0); 4])
+  expect line(grid, at(each(0.0, 0.05), 0.05), at(0.35, 0.05), 0.0).verdict(grid) is :hidden(_)
+}
