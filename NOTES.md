@@ -8,7 +8,8 @@ None.
 2. Every summit in range is in exactly one of the visible, hidden and unknown lists.
 3. A peak is never called visible when ground other than its own slope, and at least `--near` from
    the viewpoint, stands in the way, allowing for my eye height and the curve of the Earth. It's
-   never called hidden unless there's known ground that far away to show for it.
+   never called hidden unless there's known ground that far away to show for it. Nor is it hidden or
+   marked unless ground really stands above its line, wherever I stand and however high the land is.
 4. Visible peaks are listed from left to right.
 5. I get the same answer whether I ask from the viewpoint or from the summit.
 6. A file that doesn't make sense, such as a grid with too few, too many or impossible heights, is

@@ -183,6 +183,9 @@ is the library's promise, and is tested. A crash during one can leave a hidden t
   many shapes with cells from 2 m to 5 km, lines of up to 300 km, ends off the grid, near
   distances, and summits whose height is listed or the grid's. It allows for the error of the curve
   that's described above.
+- That a line that clears the ground isn't hidden or marked, even from an eye that's on the ground
+  at the grid's edge, at heights from -11,000 m up. Rounding still decides for ground that just
+  touches the line, to well within a micrometer.
 - That no height in a gap could change a visible or hidden verdict, as long as the summit's own
   height stays the same.
 - That a profile shows its verdict, its two ends and the ground. 4,000 pictures of many sizes are

@@ -69,7 +69,7 @@ pub fn Spot.in_cells(self) -> (F64, F64) {
 }
 
 // Rounding can put a point a hair to the wrong side of a row of centers, which mustn't make it
-// depend on the cells there.
+// depend on a missing height there.
 const negligible_weight = 1e-9
 
 // Returns the height of the ground at a point that's measured in cells. It's none if the point is
@@ -83,15 +83,25 @@ pub fn Grid.ground(self, point: (F64, F64)) -> F64? {
   (west, east_share) = center_before(x.clamp(0.5, F64(@columns) - 0.5))
   (south, north_share) = center_before(y.clamp(0.5, F64(@rows) - 0.5))
 
-  var total = 0.0
+  // Adding up differences from the point's own cell keeps flat ground exactly flat, at any height.
+  own = try @height(Cell {
+    column: if east_share < 0.5 { west } else { west + 1 },
+    row: if north_share < 0.5 { south } else { south + 1 },
+  })
+
+  var above_own = 0.0
   for (row, row_weight) in [(south, 1.0 - north_share), (south + 1, north_share)] {
     for (column, column_weight) in [(west, 1.0 - east_share), (west + 1, east_share)] {
       weight = row_weight * column_weight
-      if weight > negligible_weight { total += weight * (try @height(Cell { column, row })) }
+      if @height(Cell { column, row }) is some(height) {
+        above_own += weight * (height - own)
+      } else if weight > negligible_weight {
+        return none
+      }
     }
   }
 
-  total
+  own + above_own
 }
 
 // Returns the last cell whose center isn't past `at`, and how far `at` is toward the next center.

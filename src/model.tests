@@ -139,6 +139,12 @@ pub fn Scene.walk(self, eye: F64, top: F64, steps: Size) -> (F64, Bool) {
   (highest, has_gap)
 }
 
+// The places just short of each of the map's edges, which may be before or past the line's ends.
+fn Scene.edge_shares(self) -> List<F64> {
+  [0.0, F64(@columns)].map(x => (x - @from.0) / (@to.0 - @from.0) * (1.0 - 1e-9))
+    + [0.0, F64(@rows)].map(y => (y - @from.1) / (@to.1 - @from.1) * (1.0 - 1e-9))
+}
+
 // The place where the near distance ends, if a line of this length has one.
 fn Scene.near_share(self, length: F64) -> List<F64> {
   if 0.0 < @near <= length { [@near / length] } else { [] }
@@ -156,8 +162,8 @@ pub fn Scene.highest_rise(self, eye: F64, top: F64) -> F64 {
 // strict beside an eye that's on the ground as it is far away. It takes the curve for a parabola.
 pub fn Scene.lowest_clear_top(self, eye: F64) -> F64 {
   drop = @length().powi(2) / (2.0 * radius)
-  (@shares(600) + List.filled_by(20, i => 0.5.powi(i)))
-      .filter(share => share > 0.0)
+  (@shares(600) + @edge_shares() + List.filled_by(20, i => 0.5.powi(i)))
+      .filter(share => 0.0 < share <= 1.0)
       .filter_map(share => {
         eye + ((try @ground(@point(share))) - eye) / share + drop * (1.0 - share)
       })
@@ -181,11 +187,9 @@ pub fn Scene.skyline(self, direction: Int, range: F64) -> F64 {
   ray = @toward(direction, length)
 
   // Angles change quickly near the eye, and the ground may be highest just where the map ends.
-  edges = [0.0, F64(@columns)].map(x => (x - @from.0) / (ray.to.0 - @from.0) * (1.0 - 1e-9))
-    + [0.0, F64(@rows)].map(y => (y - @from.1) / (ray.to.1 - @from.1) * (1.0 - 1e-9))
   var highest = -90.0
   for share in ray.shares(2000)
-      + edges
+      + ray.edge_shares()
       + @near_share(length)
       + List.filled_by(3000, i => 0.994.powi(i)) {
     if not (0.0 < share <= 1.0) or share < @near / length { continue }

@@ -63,8 +63,14 @@ pub fn Line.new(grid: Grid, viewpoint: Viewpoint, summit: Summit, eye_height: Ey
     length,
     eye: grid.ground(from.in_cells()).map(ground => ground + eye_height),
     top: top_of(grid, summit),
-    own_slope: if length > grid.cell_size { 1.0 - grid.cell_size / length } else { 0.0 },
+    own_slope: start_of_own_slope(length, grid.cell_size),
   }
+}
+
+// A line that's only a hair longer than a cell is all own slope. So close to an eye that's on the
+// ground, rounding would decide whether the ground is in the way.
+fn start_of_own_slope(length: F64, cell_size: F64) -> F64 {
+  if length > cell_size * (1.0 + 1e-10) { 1.0 - cell_size / length } else { 0.0 }
 }
 
 // A grid tends to blunt a sharp peak, and a height that's below the grid's would bury it, so this
@@ -347,9 +353,10 @@ pub fn crossings(from: F64, to: F64, count: Size) -> List<F64> {
 // In cells. The edge itself may be off the grid, or be rounded off it.
 pub const inside_edge = 1e-8
 
-// Returns where a line crosses the two outer edges of `count` columns, or rows.
+// Returns where a line crosses the two outer edges of `count` columns, or rows. One that starts at
+// 0 is already on the grid, and mustn't be judged by ground that's a hair from the eye.
 fn edges(from: F64, to: F64, count: Size) -> List<F64> {
-  [inside_edge, F64(count) - inside_edge]
+  [if from == 0.0 { 0.0 } else { inside_edge }, F64(count) - inside_edge]
     .filter(edge => min(from, to) < edge < max(from, to))
     .map(edge => (edge - from) / (to - from))
 }
