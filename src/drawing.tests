@@ -1,7 +1,7 @@
 import random
 import ./atlas { Atlas }
 import ./fixtures { cow, moor, vista_of }
-import ./places { Viewpoint }
+import ./places { Summit, Viewpoint }
 import ./survey { Settings }
 
 // `group` is the id of the last group that was opened, and `text` is what follows the tag.
@@ -54,13 +54,57 @@ fn those(elements: [Element], group: Str, name: Str) -> List<Element> {
   elements.filter(element => element.group == group and element.name == name)
 }
 
+// The points of a line or a polyline.
+fn Element.points(self) -> List<(F64, F64)> {
+  listed = @attribute("points")
+    else return [(@number("x1"), @number("y1")), (@number("x2"), @number("y2"))]
+  listed.words().map(point => {
+    (some(x), some(y)) = (point.cut(',').0.to_float(), point.cut(',').1?.to_float())
+      else panic("a point is two numbers")
+    (x, y)
+  })
+}
+
+fn Element.is_orange(self) -> Bool { @attribute("stroke") == "darkorange" }
+
+// The middle of each quarter of a unit that's painted orange, leaving out the gaps between dashes.
+fn orange_paint(elements: [Element]) -> List<(F64, F64)> {
+  var paint = List<(F64, F64)>()
+  for element in elements.filter(element => element.is_orange()) {
+    pattern =
+      (element.attribute("stroke-dasharray") else "1 0").words().filter_map(n => n.to_float())
+    offset = element.attribute("stroke-dashoffset")?.to_float() else 0.0
+    var start = 0.0, next = 0.125
+    points = element.points()
+    for i in 1..points.size {
+      (from, to) = (points[i - 1], points[i])
+      length = (to.0 - from.0).hypot(to.1 - from.1)
+      while next < start + length {
+        share = (next - start) / length
+        if (next + offset) % (pattern[0] + pattern[1]) < pattern[0] {
+          paint.push((from.0 + (to.0 - from.0) * share, from.1 + (to.1 - from.1) * share))
+        }
+
+        next += 0.25
+      }
+
+      start += length
+    }
+  }
+
+  paint
+}
+
+// Where the frame's left edge is across the page, and where the plot's foot is down it.
+fn corner_of(elements: [Element]) -> (F64, F64) {
+  those(elements, "bearings", "line")[0].points()[0]
+}
+
 // Each point of the skyline, and whether the line to it is dashed.
 fn skyline_of(elements: [Element]) -> List<(F64, F64, Bool)> {
   var points = List<(F64, F64, Bool)>()
   for polyline in those(elements, "skyline", "polyline") {
-    for i, point in (polyline.attribute("points") else "").words().list() {
-      (some(x), some(y)) = (point.cut(',').0.to_float(), point.cut(',').1?.to_float())
-        else panic("a point is two numbers")
+    for i, (x, y) in polyline.points() {
       if i == 0 and points.last() is some(joint) {
         expect (joint.0, joint.1) == (x, y)
       } else {
@@ -202,4 +246,22 @@ test "however many peaks there are, each has a mark, a line and a label that's a
   }
 
   expect overfull > 5
+}
+
+test "one missing cell at 60 km has 4 units of orange, and the rest of the skyline is black" {
+  atlas = Atlas {
+    grid: fixtures.grid_by(2001, 5, 30.0, (column, row) => {
+      if (column, row) == (2000, 0) { fixtures.missing } else { 0.0 }
+    }),
+    summits: [Summit { name: "Mast", position: fixtures.at(3015.0, 75.0), height: 100.0 }],
+    viewpoints: [Viewpoint { name: "Eye", position: fixtures.at(15.0, 75.0) }],
+    has_height_column: true,
+  }
+
+  elements = drawn(atlas, "80 100")
+  (left, paint) = (corner_of(elements).0, orange_paint(elements))
+  expect paint.size >= 16 and paint.all(((x, _)) => 200.0 <= x - left <= 202.0)
+  black = those(elements, "skyline", "polyline").filter(line => not line.is_orange())
+  expect black.map(line => (line.points()[0].0 - left, (line.points().last()?.0 else 0.0) - left))
+    == [(0.0, 200.0), (202.0, 400.0)]
 }
