@@ -1,6 +1,7 @@
 import random
 import ./atlas { Atlas }
 import ./fixtures { cow, moor, vista_of }
+import ./model
 import ./places { Summit, Viewpoint }
 import ./survey { Settings }
 
@@ -67,10 +68,17 @@ fn Element.points(self) -> List<(F64, F64)> {
 
 fn Element.is_orange(self) -> Bool { @attribute("stroke") == "darkorange" }
 
-// The middle of each quarter of a unit that's painted orange, leaving out the gaps between dashes.
+// The middle of each quarter of a unit that's painted orange, leaving out the gaps between dashes
+// and whatever a peak's mark covers.
 fn orange_paint(elements: [Element]) -> List<(F64, F64)> {
   var paint = List<(F64, F64)>()
-  for element in elements.filter(element => element.is_orange()) {
+  for element in elements {
+    if element.name == "circle" {
+      (x, y, radius) = (element.number("cx"), element.number("cy"), element.number("r"))
+      paint.retain(point => (point.0 - x).hypot(point.1 - y) > radius)
+    }
+
+    if not element.is_orange() { continue }
     pattern =
       (element.attribute("stroke-dasharray") else "1 0").words().filter_map(n => n.to_float())
     offset = element.attribute("stroke-dashoffset")?.to_float() else 0.0
@@ -248,8 +256,9 @@ test "however many peaks there are, each has a mark, a line and a label that's a
   expect overfull > 5
 }
 
-test "one missing cell at 60 km has 4 units of orange, and the rest of the skyline is black" {
-  atlas = Atlas {
+// From Eye, its one missing cell is 60 km away, between 90.0° and 90.1°.
+fn long_plain() -> Atlas {
+  Atlas {
     grid: fixtures.grid_by(2001, 5, 30.0, (column, row) => {
       if (column, row) == (2000, 0) { fixtures.missing } else { 0.0 }
     }),
@@ -257,11 +266,59 @@ test "one missing cell at 60 km has 4 units of orange, and the rest of the skyli
     viewpoints: [Viewpoint { name: "Eye", position: fixtures.at(15.0, 75.0) }],
     has_height_column: true,
   }
+}
 
-  elements = drawn(atlas, "80 100")
+test "one missing cell at 60 km has 4 units of orange, and the rest of the skyline is black" {
+  elements = drawn(long_plain(), "80 100")
   (left, paint) = (corner_of(elements).0, orange_paint(elements))
   expect paint.size >= 16 and paint.all(((x, _)) => 200.0 <= x - left <= 202.0)
   black = those(elements, "skyline", "polyline").filter(line => not line.is_orange())
   expect black.map(line => (line.points()[0].0 - left, (line.points().last()?.0 else 0.0) - left))
     == [(0.0, 200.0), (202.0, 400.0)]
+}
+
+test "peaks' marks don't cover the orange" {
+  summits = List.filled_by(20, i => {
+    Summit { name: "Mast", position: fixtures.at(3015.0, 72.4), height: F64(i) }
+  })
+
+  expect orange_paint(drawn(Atlas { ..long_plain(), summits }, "80 100")).size >= 16
+}
+
+// Where each run of doubtful steps begins and ends, in units from the frame's left edge.
+fn doubtful_spans(skyline: Skyline) -> List<(F64, F64)> {
+  var spans = List<(F64, F64)>()
+  for i, is_doubtful in skyline.is_doubtful {
+    if not is_doubtful { continue }
+    (from, to) = (F64(skyline.turns[i]) / 50_000.0, F64(skyline.turns[i + 1]) / 50_000.0)
+    if spans.last()?.1 == from { spans[spans.size - 1].1 = to } else { spans.push((from, to)) }
+  }
+
+  spans
+}
+
+test "on any map, every doubtful stretch has 4 units of orange and a note, and nothing else has" {
+  set_time_limit(120s)
+  var rng = random.new(20), narrow = 0, wide = 0
+  for _ in 0..1500 {
+    scene = model.random_near_scene(edit rng)
+    (atlas, frame) = (Atlas { ..scene.atlas(), summits: [] }, model.random_narrow_frame(edit rng))
+    settings = Settings { range: model.random_range(edit rng, scene), near: scene.near }
+    vista =
+      Vista.new(atlas, 0, settings, survey.from_viewpoint(atlas, 0, settings), frame) else continue
+    elements = read_back(svg(atlas.grid, vista))
+    left = corner_of(elements).0
+    paint = orange_paint(elements).map(((x, _)) => x - left)
+    spans = doubtful_spans(Skyline.trace(atlas.grid, vista.lookout, frame, 100_000))
+    for (from, to) in spans {
+      expect paint.count(x => from - 0.001 <= x <= to + 0.001) >= 16
+      if to - from < 7.0 { narrow += 1 } else { wide += 1 }
+    }
+
+    expect paint.all(x => spans.any(((from, to)) => from - 0.001 <= x <= to + 0.001))
+    expect those(elements, "heading", "text").any(note => note.text.contains("orange"))
+      == not spans.is_empty()
+  }
+
+  expect narrow > 30 and wide > 30
 }

@@ -4,6 +4,7 @@ import random
 import ./atlas { Atlas }
 import ./fixtures { at, missing }
 import ./grid { Grid }
+import ./panorama { Arc }
 import ./places { Summit, Viewpoint }
 import ./sight { Line }
 import ./survey { Range }
@@ -310,6 +311,12 @@ pub fn random_point(edit rng: random.Rng, columns: Int, rows: Int, margin: Int) 
 // Directions along the rows, the columns and the diagonals are common.
 pub fn random_direction(edit rng: random.Rng) -> Int {
   if rng.chance(0.4) { rng.below(8) * 45_000_000 } else { rng.below(360_000_000) }
+}
+
+// It's from a millionth of a degree to 40° wide.
+pub fn random_narrow_frame(edit rng: random.Rng) -> Arc {
+  width = rng.between(1, pick(edit rng, [100, 500_000, 2_000_000, 40_000_000]))
+  Arc { left: (random_direction(edit rng) - rng.below(width)).floor_mod(360_000_000), width }
 }
 
 // It often ends on the map.
