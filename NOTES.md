@@ -18,7 +18,8 @@ None.
 8. A visible row is unmarked only if its line clears all of the ground, whichever end I ask from.
 9. On the screen and in both files, a panorama's peaks are exactly the visible list's in that frame,
    but for "here", each once, from left to right.
-10. The skyline is never drawn as certain across missing heights.
+10. The skyline is never drawn as certain across missing heights. Every doubtful direction in the
+    frame can be seen to be doubtful, on the screen and in a drawing.
 11. Saving never changes a file that's already there, or leaves half of one.
 12. With no near distance, or one of 0, every screen and saved file is as if there were no `--near`.
 13. A larger `--near` never takes a peak out of the visible list.
@@ -100,7 +101,8 @@ None.
   behind a ridge, short of the near distance or just off the grid. The grid's edge only ends the
   ground.
 - A column on the screen, or a step of up to 0.1° in a drawing, is doubtful if any direction in it
-  is. So a gap is shown however narrow it is.
+  is. So a gap is shown however narrow it is. In a drawing, each doubtful stretch has at least 4
+  units of orange, which no peak's mark covers.
 - A frame runs clockwise and includes both edges. It goes by a peak's bearing to a millionth of a
   degree, so a peak at 26.57°, which is listed as 26.6°, isn't in the frame `26.6 90`.
 - The frame lasts until I leave the viewpoint, by Esc from its lists or by `t`. Until I choose one,

@@ -77,7 +77,8 @@ The same direction twice, or a blank answer, is the whole circle.
 
 `s` takes a file's name, and never replaces a file:
 - **`.svg`** is a drawing at 20 units to a degree both ways, with every peak's name and height as
-  text. The skyline is dashed where it's doubtful.
+  text. The skyline is in orange dashes where it's doubtful, and a stretch that's under 1° wide has
+  an orange tick across it too.
 - **`.csv`** is the peaks from left to right, under `name,bearing,angle,distance_km,height_m,note`.
   In place of a `*`, the note is `near ground`, `own slope` or `near ground; own slope`.
 
@@ -197,6 +198,7 @@ is the library's promise, and is tested. A crash during one can leave a hidden t
 - That on the screen each name is whole and leads to its own mark, and that the selected and the
   highest peaks are the ones named. Some hundreds of pictures are read back.
 - That a saved table has the list's numbers, and that a drawing has its scale, marks and labels.
+- That every doubtful stretch of a drawing has at least 4 units of orange paint, however narrow.
 - Saving with a full or failing disk, a power cut, and several saves under one name at once.
 - That the first screen says so just when no height column is read, that a list's refusals are in
   plain words, and that distances are shown whole.

@@ -19,6 +19,10 @@ const fan_height = 40.0
 // From one upright label to the next, in millionths of a degree. It's 16 units.
 const label_pitch = 800_000
 
+// A doubtful stretch that's narrower than this may show too little of its dashes, and gets a tick.
+const least_dashed_width = 20.0
+const tick_length = 12.0
+
 const numbering_step = 5 * per_degree
 
 // Where the plot's left edge and its top are on the page, and the whole degrees that it spans.
@@ -50,6 +54,8 @@ pub fn svg(grid: Grid, vista: Vista) -> Text {
   heading_width = max(longest([title], title_size), longest(notes, text_size))
   width = (max(plot.x(vista.frame.width + overhang), margin + heading_width) + margin).ceil()
   height = plot.y(F64(plot.lowest)) + margin
+
+  // The skyline comes last, so that no peak's mark covers its orange.
   page: Html = """
     <svg xmlns="http://www.w3.org/2000/svg" width="{width}" height="{height}" viewBox="0 0 {width} {height}" font-family="sans-serif" font-size="{text_size}">
     <g id="heading">
@@ -58,10 +64,10 @@ pub fn svg(grid: Grid, vista: Vista) -> Text {
     {plot.angle_scale()}</g>
     <g id="bearings" font-size="10" text-anchor="middle">
     {plot.bearing_scale(vista)}</g>
-    <g id="skyline" fill="none" stroke="black" stroke-width="1.5" stroke-linejoin="round">
-    {plot.skyline(skyline)}</g>
     <g id="peaks">
     {List.filled_by(places.size, i => plot.peak(vista, vista.peaks[i], places[i]))}</g>
+    <g id="skyline" fill="none" stroke="black" stroke-width="1.5" stroke-linejoin="round">
+    {plot.skyline(skyline)}</g>
     </svg>
 
     """
@@ -72,9 +78,7 @@ fn notes_for(vista: Vista, skyline: Skyline) -> List<Text> {
   var notes: List<Text> = ["{wording.frame(vista.frame)} · {wording.settings(vista.settings)}"]
   if vista.has_stars() { notes.push(wording.star_note(vista.settings)) }
   if skyline.is_doubtful.has(true) {
-    notes.push(
-      "Where the skyline is dashed it's doubtful, because heights are missing in that direction."
-    )
+    notes.push("Where there's orange it's doubtful, because heights are missing in that direction.")
   }
 
   notes
@@ -186,25 +190,35 @@ fn Plot.bearing_scale(self, vista: Vista) -> List<Html> {
 
 // Dashes begin with a gap, or a short doubtful stretch would be one dash and look certain.
 fn Plot.skyline(self, skyline: Skyline) -> List<Html> {
-  var parts = List<Html>(), first = 0
+  var lines = List<Html>(), ticks = List<Html>(), first = 0
   for i, is_doubtful in skyline.is_doubtful {
     if skyline.is_doubtful.get(i + 1) == is_doubtful { continue }
-    points = List
-      .filled_by(i + 2 - first, step => {
-        "{@x(skyline.turns[first + step])},{@y(skyline.layers[first + step].skyline())}"
-      })
-      .join(" ")
-    parts.push(
+    points = List.filled_by(i + 2 - first, step => {
+      (@x(skyline.turns[first + step]), @y(skyline.layers[first + step].skyline()))
+    })
+
+    listed = points.map(((x, y)) => "{x},{y}").join(" ")
+    lines.push(
       if is_doubtful {
-        "<polyline points=\"{points}\" stroke=\"darkorange\" stroke-dasharray=\"4 3\" stroke-dashoffset=\"4\"/>\n"
+        "<polyline points=\"{listed}\" stroke=\"darkorange\" stroke-dasharray=\"4 3\" stroke-dashoffset=\"4\"/>\n"
       } else {
-        "<polyline points=\"{points}\"/>\n"
+        "<polyline points=\"{listed}\"/>\n"
       }
     )
+    if is_doubtful and tick_if_narrow(points) is some(tick) { ticks.push(tick) }
     first = i + 1
   }
 
-  parts
+  lines + ticks
+}
+
+// It stands upright across the middle of a doubtful stretch.
+fn tick_if_narrow(points: [(F64, F64)]) -> Html? {
+  if points[points.size - 1].0 - points[0].0 >= least_dashed_width { return none }
+  (before, after) = (points[(points.size - 1) / 2], points[points.size / 2])
+  (x, y) = (rounded((before.0 + after.0) / 2.0), (before.1 + after.1) / 2.0)
+  (top, bottom) = (rounded(y - tick_length / 2.0), rounded(y + tick_length / 2.0))
+  "<line x1=\"{x}\" y1=\"{top}\" x2=\"{x}\" y2=\"{bottom}\" stroke=\"darkorange\"/>\n"
 }
 
 // The label reads upward from the end of its line. `place` is its turn from the frame's left edge.

@@ -180,7 +180,7 @@ test "a star and dashes are explained just when they're there" {
     each(("170 190", true, false), ("240 250", false, true), ("0 0", true, true))
   notes = those(drawn(moor(), frame), "heading", "text")
   expect notes.any(note => note.text.starts_with("* The summit's own slope")) == has_star
-  expect notes.any(note => note.text.contains("dashed it's doubtful")) == has_dashes
+  expect notes.any(note => note.text.contains("orange it's doubtful")) == has_dashes
 }
 
 test "a drawing gives the near distance and both reasons for a star, and its skyline goes by it" {
@@ -300,7 +300,7 @@ fn doubtful_spans(skyline: Skyline) -> List<(F64, F64)> {
 test "on any map, every doubtful stretch has 4 units of orange and a note, and nothing else has" {
   set_time_limit(120s)
   var rng = random.new(20), narrow = 0, wide = 0
-  for _ in 0..1500 {
+  for _ in 0..3000 {
     scene = model.random_near_scene(edit rng)
     (atlas, frame) = (Atlas { ..scene.atlas(), summits: [] }, model.random_narrow_frame(edit rng))
     settings = Settings { range: model.random_range(edit rng, scene), near: scene.near }
