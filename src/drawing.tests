@@ -322,3 +322,46 @@ test "on any map, every doubtful stretch has 4 units of orange and a note, and n
 
   expect narrow > 30 and wide > 30
 }
+
+fn says_blank(elements: [Element]) -> Bool {
+  those(elements, "heading", "text").any(note => note.text == "Blank: no known ground")
+}
+
+fn lowest_on_scale(elements: [Element]) -> F64 {
+  those(elements, "angles", "text")[0].text.trim_suffix("°").to_float() else panic("it's a number")
+}
+
+// The first and the last bearing of each piece of a skyline whose frame begins at north.
+fn pieces_of(elements: [Element]) -> List<(F64, F64)> {
+  left = corner_of(elements).0
+  those(elements, "skyline", "polyline").map(line => {
+    points = line.points()
+    ((points[0].0 - left) / 20.0, (points[points.size - 1].0 - left) / 20.0)
+  })
+}
+
+test "the skyline breaks where there's no ground, and the scale goes by the rest" {
+  (inside, near, from, to) = each((500.0, 1000.0, 210.0, 330.0), (0.0, 0.0, 180.0, 360.0))
+  (atlas, settings) = (fixtures.near_the_edge(inside), Settings { near })
+  elements = drawn(atlas, "0 0", settings)
+  pieces = pieces_of(elements)
+  expect pieces.all(((first, last)) => last <= from or first >= to)
+  expect pieces.sum(((first, last)) => last - first) > 359.7 - (to - from)
+  expect says_blank(elements) and lowest_on_scale(elements) >= -30.0
+  expect not says_blank(drawn(atlas, "0 90", settings))
+}
+
+test "a drawing with no ground has its peaks, and its doubts along the foot" {
+  elements = drawn(fixtures.islet(), "0 0", Settings { near: 1000.0 })
+  (left, foot) = corner_of(elements)
+  expect says_blank(elements) and pieces_of(elements).is_empty()
+  expect those(elements, "peaks", "circle") is [tor]
+    and tor.number("cx") == left + 1800.0
+    and angle_at(elements, tor.number("cy")).to_fixed(2) == "13.58"
+  expect elements.filter(element => element.is_orange()).map(line => line.points())
+    == [[(left + 4500.0, foot), (left + 6300.0, foot)]]
+
+  empty = drawn(fixtures.islet(), "0 10", Settings { near: 1000.0 })
+  expect says_blank(empty)
+    and empty.all(element => element.group != "skyline" or element.name == "g")
+}

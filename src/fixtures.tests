@@ -145,6 +145,22 @@ pub fn example() -> Atlas {
   }
 }
 
+// The example's map, from a viewpoint that's so many meters inside its west edge.
+pub fn near_the_edge(meters: F64) -> Atlas {
+  stile = Viewpoint { name: "Stile", position: at(410_000.0 + meters, 5_157_700.0) }
+  Atlas { ..example(), viewpoints: [stile] }
+}
+
+// A row of five 100 m cells, with a gap to the west of Bench and Tor to its east.
+pub fn islet() -> Atlas {
+  Atlas {
+    grid: strip(100.0, [missing, 0.0, 0.0, 0.0, 50.0]),
+    summits: [Summit { name: "Tor", position: at(450.0, 50.0), height: 50.0 }],
+    viewpoints: [Viewpoint { name: "Bench", position: at(250.0, 50.0) }],
+    has_height_column: true,
+  }
+}
+
 pub const cow = "Cow & Calf, West"
 
 pub fn arc(text: Str) -> Arc { Arc.read(text) else panic("it's two bearings") }

@@ -740,3 +740,27 @@ test "from the grid's edge, flat ground below sea level neither hides nor marks 
   expect screen_after([right, enter], atlas, settings)
     .contains("Angle Shore 9.5° N 0.30 km -400 m +6.56° ╰")
 }
+
+const blank_note = "Blank: no known ground"
+
+test "a panorama says so if its frame has a direction with no ground, and keeps its peaks" {
+  (atlas, settings) = (fixtures.near_the_edge(500.0), Settings { near: 1000.0 })
+  friar = screen_after([enter, "/Friar", enter, "p"], atlas, settings)
+  expect friar.contains(blank_note) and friar.contains("2,318 m · +7.18°")
+  horn = screen_after([enter, "/Great", enter, "pf0 90", enter], atlas, settings)
+  expect not horn.contains("Blank")
+  expect horn.contains("Great Horn * · ") and horn.contains("2,629 m · +8.90°")
+
+  edge = screen_after([enter, "p"], fixtures.near_the_edge(0.0))
+  expect [blank_note, "3 of 3 named", "Grey Friar", "Great Horn", "Cloudcap"].all(
+    words => edge.contains(words)
+  )
+}
+
+test "a panorama with no ground at all still opens" {
+  whole = screen_after([enter, "p"], fixtures.islet(), Settings { near: 1000.0 })
+  expect whole.contains(blank_note) and whole.contains("Tor · 90.0° E · 0.20 km · 50 m · +13.58°")
+  empty = screen_after([enter, "pf0 10", enter], fixtures.islet(), Settings { near: 1000.0 })
+  expect empty.contains(blank_note) and empty.contains("No peak in this frame is visible.")
+  expect not ["?", "█", "▲", "◆"].any(mark => empty.contains(mark))
+}

@@ -186,3 +186,33 @@ test "no shade ends short of the near distance, even where the grid does" {
   limits = legend.words().filter_map(word => word.to_float())
   expect not limits.is_empty() and limits.all(kilometers => kilometers >= near / 1000.0)
 }
+
+fn has_ground(frame: Frame, column: Int) -> Bool {
+  shades.any(shade => column_text(frame, column).contains(shade))
+}
+
+// The whole circle from north, with 5° to a column.
+fn circle_picture(atlas: Atlas, near: sight.Near) -> Frame {
+  var frame = Frame.new((left_margin + 72, 18))
+  draw(edit frame, fixtures.vista_of(atlas, "0 0", Settings { near }), 0)
+  frame
+}
+
+test "past the grid's edge there's no ground, and the scale goes by the rest" {
+  (inside, near, from, to) = each((500.0, 1000.0, 210, 330), (0.0, 0.0, 185, 355))
+  frame = circle_picture(Atlas { ..fixtures.near_the_edge(inside), summits: [] }, near)
+  for column in 0..72 {
+    expect has_ground(frame, column) != (from <= 5 * column < to)
+  }
+
+  scale = frame.text().lines().filter_map(line => line.cut_text("° ┤").0.trim().to_float())
+  expect scale.size > 1 and scale.all(degrees => degrees >= -30.0)
+}
+
+test "a doubtful direction with no ground has its ? on the scale alone" {
+  frame = circle_picture(fixtures.islet(), 1000.0)
+  for column in 0..72 {
+    expect not has_ground(frame, column)
+    expect column_text(frame, column).count("?") == if 225 <= 5 * column < 315 { 1 } else { 0 }
+  }
+}
