@@ -2,6 +2,7 @@ import random
 import ./atlas { Atlas }
 import ./fixtures { cow, moor, vista_of }
 import ./model
+import ./panorama { Arc }
 import ./places { Summit, Viewpoint }
 import ./survey { Settings }
 
@@ -364,4 +365,40 @@ test "a drawing with no ground has its peaks, and its doubts along the foot" {
   empty = drawn(fixtures.islet(), "0 10", Settings { near: 1000.0 })
   expect says_blank(empty)
     and empty.all(element => element.group != "skyline" or element.name == "g")
+}
+
+test "on any map, the skyline is drawn just where the model has ground, and sets the scale" {
+  set_time_limit(120s)
+  var rng = random.new(21), mixed = 0, bare = 0
+  for _ in 0..500 {
+    scene = model.random_low_scene(edit rng)
+    (atlas, range) = (Atlas { ..scene.atlas(), summits: [] }, model.random_range(edit rng, scene))
+    settings = Settings { eye_height: scene.eye_height, range, near: scene.near }
+    frame = Arc {
+      left: (rng.below(8) * 45_000_000 - 200_000).floor_mod(360_000_000),
+      width: 400_000,
+    }
+
+    vista =
+      Vista.new(atlas, 0, settings, survey.from_viewpoint(atlas, 0, settings), frame) else continue
+    elements = read_back(svg(atlas.grid, vista))
+    (left, foot) = corner_of(elements)
+    lines = those(elements, "skyline", "polyline").map(line => line.points())
+    angles = List.filled_by(5, i => scene.skyline(frame.bearing_at(i * 100_000), F64(range.units)))
+    for i, angle in angles {
+      x = left + 2.0 * F64(i)
+      expect lines.any(line => line[0].0 <= x <= line[line.size - 1].0) == (angle is not none)
+    }
+
+    if angles.has(none) { expect says_blank(elements) }
+    lowest = angles.filter_map(angle => angle).min_by(angle => angle) else {
+      bare += 1
+      continue
+    }
+
+    expect 0.49 < lowest - angle_at(elements, foot) < 1.51
+    if angles.has(none) { mixed += 1 }
+  }
+
+  expect mixed > 20 and bare > 20
 }

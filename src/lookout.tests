@@ -9,6 +9,14 @@ fn layers_from(grid: Grid, x: F64, y: F64, degrees: Int, settings: Settings) -> 
   lookout.layers(grid, degrees * panorama.per_degree)
 }
 
+// Whether two angles are within 0.01°, or neither has any ground.
+fn is_about(angle: F64?, expected: F64?) -> Bool {
+  match (angle, expected) {
+    (some(one), some(other)) => (one - other).abs() < 0.01
+    else => angle == expected
+  }
+}
+
 test "the skyline is the greatest angle of any known ground in range" {
   (degrees, meters, angle) = each(
     (0, 100_000, 16.66),
@@ -85,7 +93,7 @@ test "a tiny near distance doesn't make a skyline out of rounding" {
 test "the skyline is the slow model's, on any map" {
   set_time_limit(120s)
   has_near = each(false, true)
-  var rng = random.new(11), compared = 0
+  var rng = random.new(11), compared = 0, blank = 0
   for _ in 0..1500 {
     scene = if has_near { model.random_near_scene(edit rng) } else { model.random_scene(edit rng) }
     direction = model.random_direction(edit rng)
@@ -96,9 +104,10 @@ test "the skyline is the slow model's, on any map" {
     expect (found is none) == (scene.eye() is none)
     lookout = found else continue
     expected = scene.skyline(direction, F64(range.units))
-    expect (lookout.layers(grid, direction).skyline() - expected).abs() < 0.01
+    expect is_about(lookout.layers(grid, direction).skyline(), expected)
     compared += 1
+    if expected is none { blank += 1 }
   }
 
-  expect compared > 1000
+  expect compared > 1000 and blank > 50
 }

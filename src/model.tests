@@ -180,15 +180,15 @@ fn Scene.toward(self, direction: Int, length: F64) -> Scene {
   Scene { ..self, to: (@from.0 + east * cells, @from.1 + north * cells) }
 }
 
-// The greatest angle of any known ground that counts in a direction, in degrees. Like a sight
-// line's angle, it takes the Earth's curve for a parabola.
-pub fn Scene.skyline(self, direction: Int, range: F64) -> F64 {
+// The greatest angle of any known ground that counts in a direction, in degrees, if there's any
+// but the spot underfoot. Like a sight line's angle, it takes the Earth's curve for a parabola.
+pub fn Scene.skyline(self, direction: Int, range: F64) -> F64? {
   eye = @eye() else panic("the viewpoint's ground is known")
   length = min(range, F64(@columns + @rows) * @cell_size)
   ray = @toward(direction, length)
 
   // Angles change quickly near the eye, and the ground may be highest just where the map ends.
-  var highest = -90.0
+  var angles = List<F64>()
   for share in ray.shares(2000)
       + ray.edge_shares()
       + @near_share(length)
@@ -197,10 +197,10 @@ pub fn Scene.skyline(self, direction: Int, range: F64) -> F64 {
     ground = ray.ground(ray.point(share)) else continue
     distance = share * length
     rise = ground - distance * distance / (2.0 * radius) - eye
-    highest = max(highest, rise.atan2(distance).to_degrees())
+    angles.push(rise.atan2(distance).to_degrees())
   }
 
-  highest
+  angles.max_by(angle => angle)
 }
 
 // Whether a direction passes within half a cell of a missing one, within the range.

@@ -2,6 +2,7 @@ import random
 import extra/term_ui as ui
 import ./fixtures { at, grid_by, missing, moor }
 import ./atlas { Atlas }
+import ./model
 import ./places { Viewpoint }
 import ./sight
 import ./survey { Settings }
@@ -215,4 +216,30 @@ test "a doubtful direction with no ground has its ? on the scale alone" {
     expect not has_ground(frame, column)
     expect column_text(frame, column).count("?") == if 225 <= 5 * column < 315 { 1 } else { 0 }
   }
+}
+
+test "on any map, a column has ground just if the model has some in its directions" {
+  set_time_limit(120s)
+  var rng = random.new(22), blank = 0, drawn = 0
+  for _ in 0..100 {
+    scene = model.random_near_scene(edit rng)
+    (atlas, range) = (Atlas { ..scene.atlas(), summits: [] }, model.random_range(edit rng, scene))
+    if scene.eye() is none { continue }
+    var frame = Frame.new((left_margin + 12, rng.between(8, 24)))
+    draw(edit frame, fixtures.vista_of(atlas, "0 0", Settings { range, near: scene.near }), 0)
+    for column in 0..12 {
+      // Each column has 300 tenths of a degree, and the last has north again. A ? may hide one
+      // cell.
+      tenths = List.filled_by(301, i => (300 * column + (i + 150) % 301) * 100_000)
+      if has_ground(frame, column) {
+        expect tenths.any(direction => scene.skyline(direction, F64(range.units)) is not none)
+        drawn += 1
+      } else if column_text(frame, column).count("?") < 2 {
+        expect scene.skyline(tenths[rng.below(150)], F64(range.units)) is none
+        blank += 1
+      }
+    }
+  }
+
+  expect blank > 100 and drawn > 100
 }
