@@ -94,9 +94,15 @@ None.
 
 ## The panorama
 - The skyline in a direction is the greatest angle of any known ground from the near distance to the
-  range, by the same ground, eye and curve as a sight line. If there's none but the ground
-  underfoot, it's at -90°. That happens when I look out from the grid's very edge, or when the grid
-  or the range ends short of the near distance.
+  range, by the same ground, eye and curve as a sight line. If there's none but the spot underfoot,
+  that direction is blank. That happens when I look out from the grid's very edge, when the grid or
+  the range ends short of the near distance, or when all the rest is missing. A grid that ends at just
+  the near distance leaves a blank too.
+- A column on the screen has ground if any of its directions has. A drawing joins two neighboring
+  points only if both have ground, and ground with a blank on each side is a dot.
+- The scale of angles goes by the skyline and the peaks, or by the level if the frame has neither.
+- Blanks are looked for at the frame's edges and at least every 0.1°. That finds every one that the
+  grid's edge makes. A narrower one among missing heights may be shown only as doubtful.
 - A direction is doubtful if it passes within half a cell of a missing one, within the range, even
   behind a ridge, short of the near distance or just off the grid. The grid's edge only ends the
   ground.

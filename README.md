@@ -68,6 +68,10 @@ nearer ground has a more solid shade. **The grid's edge only ends the ground, so
 may lie beyond it.** A `?`, on the skyline and on the scale under it, means that a direction there
 passes within half a cell of a missing one, so the skyline is doubtful.
 
+A direction with no such ground, but for the spot underfoot, has no skyline. Nothing is drawn there,
+and the screen and a drawing both say "Blank: no known ground". If it's doubtful too, it keeps its `?`
+on the scale, and a drawing has orange along the foot of the plot.
+
 Its peaks are the visible summits in the frame, but for one that's "here". `◆` is the selected one.
 A name is joined to its mark by a line, or shares a letter with it if there's no room for that. To
 select a peak by its name, find it in the list with `/`, and then press `p`.
@@ -193,8 +197,8 @@ is the library's promise, and is tested. A crash during one can leave a hidden t
   read back and compared with the model.
 - What a profile says of the summit's own slope, and which rows are marked from either end, against
   the same model.
-- The skyline's angles, to within 0.01°, and which directions pass missing heights, against the
-  model on the same kinds of map.
+- The skyline's angles, to within 0.01°, and which directions are blank or pass missing heights,
+  against the model on the same kinds of map. The blanks are read back from both pictures too.
 - That on the screen each name is whole and leads to its own mark, and that the selected and the
   highest peaks are the ones named. Some hundreds of pictures are read back.
 - That a saved table has the list's numbers, and that a drawing has its scale, marks and labels.

@@ -19,8 +19,8 @@ const fan_height = 40.0
 // From one upright label to the next, in millionths of a degree. It's 16 units.
 const label_pitch = 800_000
 
-// A doubtful stretch that's narrower than this may show too little of its dashes, and gets a tick.
-const least_dashed_width = 20.0
+// A doubtful stretch that's narrower than this may show too little orange, and gets a tick.
+const narrow_width = 20.0
 const tick_length = 12.0
 
 const numbering_step = 5 * per_degree
@@ -28,8 +28,12 @@ const numbering_step = 5 * per_degree
 // Where the plot's left edge and its top are on the page, and the whole degrees that it spans.
 data Plot { left: F64, top: F64, highest: Int, lowest: Int }
 
+// What lies between two points of the skyline. It has ground if both of them have.
+data Step { has_ground: Bool, is_doubtful: Bool }
+
 pub fn svg(grid: Grid, vista: Vista) -> Text {
-  bearings = vista.peaks.map(peak => peak.seen.bearing)
+  // A narrow frame on the screen has finer steps, which may find a blank between the drawing's.
+  bearings = vista.peaks.map(peak => peak.seen.bearing) + vista.skyline.blanks()
   skyline = Skyline.trace(grid, vista.lookout, vista.frame, per_degree / 10, bearings)
   title = "Panorama from {vista.viewpoint_name}"
   notes = notes_for(vista, skyline)
@@ -43,12 +47,12 @@ pub fn svg(grid: Grid, vista: Vista) -> Text {
     vista.frame.width + overhang,
   )
   label_room = longest(vista.peaks.map(peak => label(peak)), text_size)
-  angles = skyline.layers.map(layers => layers.skyline()) + vista.peaks.map(peak => peak.angle)
+  (lowest, highest) = vista.span_with(skyline.layers.map(layers => layers.skyline()))
   plot = Plot {
     left: (margin + across(overhang)).ceil(),
     top: margin + F64(notes.size + 1) * line_height + label_room + fan_height,
-    highest: whole_degrees(angles.max_by(angle => angle)) + 1,
-    lowest: whole_degrees(angles.min_by(angle => angle)) - 1,
+    highest: whole_degrees(highest) + 1,
+    lowest: whole_degrees(lowest) - 1,
   }
 
   heading_width = max(longest([title], title_size), longest(notes, text_size))
@@ -81,6 +85,7 @@ fn notes_for(vista: Vista, skyline: Skyline) -> List<Text> {
     notes.push("Where there's orange it's doubtful, because heights are missing in that direction.")
   }
 
+  if not skyline.blanks().is_empty() { notes.push(wording.blank_note) }
   notes
 }
 
@@ -92,7 +97,7 @@ fn longest(texts: [Text], size: F64) -> F64 {
   (1.1 * size * F64(columns)).ceil()
 }
 
-fn whole_degrees(angle: F64?) -> Int { angle?.round().to_int() else panic("a skyline has points") }
+fn whole_degrees(angle: F64) -> Int { angle.round().to_int() else panic("an angle is finite") }
 
 spec fn are_apart(places: [Int], first: Int, last: Int) -> Bool {
   every j in 0..places.size {
@@ -188,37 +193,67 @@ fn Plot.bearing_scale(self, vista: Vista) -> List<Html> {
   parts
 }
 
-// Dashes begin with a gap, or a short doubtful stretch would be one dash and look certain.
+// Where there's no ground the line breaks, and any doubt is marked along the plot's foot.
 fn Plot.skyline(self, skyline: Skyline) -> List<Html> {
-  var lines = List<Html>(), ticks = List<Html>(), first = 0
-  for i, is_doubtful in skyline.is_doubtful {
-    if skyline.is_doubtful.get(i + 1) == is_doubtful { continue }
-    points = List.filled_by(i + 2 - first, step => {
-      (@x(skyline.turns[first + step]), @y(skyline.layers[first + step].skyline()))
-    })
+  xs = skyline.turns.map(turn => @x(turn))
+  tops = List.filled_by(xs.size, i => skyline.layers[i].skyline().map(angle => (xs[i], @y(angle))))
+  steps = List.filled_by(xs.size - 1, i => Step {
+    has_ground: tops[i] is not none and tops[i + 1] is not none,
+    is_doubtful: skyline.is_doubtful[i],
+  })
 
-    listed = points.map(((x, y)) => "{x},{y}").join(" ")
-    lines.push(
-      if is_doubtful {
-        "<polyline points=\"{listed}\" stroke=\"darkorange\" stroke-dasharray=\"4 3\" stroke-dashoffset=\"4\"/>\n"
-      } else {
-        "<polyline points=\"{listed}\"/>\n"
-      }
-    )
-    if is_doubtful and tick_if_narrow(points) is some(tick) { ticks.push(tick) }
+  var lines = List<Html>(), ticks = List<Html>(), first = 0
+  for i, step in steps {
+    if steps.get(i + 1) == step { continue }
+    if step.has_ground {
+      points = tops[first..i + 2].filter_map(top => top)
+      lines.push(ground_line(points, step.is_doubtful))
+      if step.is_doubtful { ticks.extend(tick_if_narrow(points)) }
+    } else if step.is_doubtful {
+      ends = [xs[first], xs[i + 1]].map(x => (x, @y(F64(@lowest))))
+      lines.push(orange_line(ends[0], ends[1]))
+      ticks.extend(tick_if_narrow(ends))
+    }
+
     first = i + 1
+  }
+
+  // Ground with a blank on each side has no line, so it's a dot.
+  for i, top in tops {
+    beside = [i - 1, i].filter_map(other => steps.get(other))
+    if top is some(point) and not beside.any(step => step.has_ground) {
+      lines.push(dot(point, is_doubtful: beside.any(step => step.is_doubtful)))
+    }
   }
 
   lines + ticks
 }
 
+// Dashes begin with a gap, or a short doubtful stretch would be one dash and look certain.
+fn ground_line(points: [(F64, F64)], is_doubtful: Bool) -> Html {
+  listed = points.map(((x, y)) => "{x},{y}").join(" ")
+  if is_doubtful {
+    "<polyline points=\"{listed}\" stroke=\"darkorange\" stroke-dasharray=\"4 3\" stroke-dashoffset=\"4\"/>\n"
+  } else {
+    "<polyline points=\"{listed}\"/>\n"
+  }
+}
+
+fn dot(point: (F64, F64), is_doubtful: Bool) -> Html {
+  (at, color) = ("{point.0},{point.1}", if is_doubtful { "darkorange" } else { "black" })
+  "<polyline points=\"{at} {at}\" stroke=\"{color}\" stroke-linecap=\"round\"/>\n"
+}
+
 // It stands upright across the middle of a doubtful stretch.
-fn tick_if_narrow(points: [(F64, F64)]) -> Html? {
-  if points[points.size - 1].0 - points[0].0 >= least_dashed_width { return none }
+fn tick_if_narrow(points: [(F64, F64)]) -> List<Html> {
+  if points[points.size - 1].0 - points[0].0 >= narrow_width { return [] }
   (before, after) = (points[(points.size - 1) / 2], points[points.size / 2])
-  (x, y) = (rounded((before.0 + after.0) / 2.0), (before.1 + after.1) / 2.0)
-  (top, bottom) = (rounded(y - tick_length / 2.0), rounded(y + tick_length / 2.0))
-  "<line x1=\"{x}\" y1=\"{top}\" x2=\"{x}\" y2=\"{bottom}\" stroke=\"darkorange\"/>\n"
+  (x, y) = ((before.0 + after.0) / 2.0, (before.1 + after.1) / 2.0)
+  [orange_line((x, y - tick_length / 2.0), (x, y + tick_length / 2.0))]
+}
+
+fn orange_line(from: (F64, F64), to: (F64, F64)) -> Html {
+  "<line x1=\"{rounded(from.0)}\" y1=\"{rounded(from.1)}\" x2=\"{rounded(to.0)}\" y2=\"{rounded(to.1)}\" stroke=\"darkorange\"/>\n"
 }
 
 // The label reads upward from the end of its line. `place` is its turn from the frame's left edge.

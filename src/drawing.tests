@@ -402,3 +402,19 @@ test "on any map, the skyline is drawn just where the model has ground, and sets
 
   expect mixed > 20 and bare > 20
 }
+
+test "a blank that's narrower than a drawing's step is in the drawing if it's on the screen" {
+  // Only ground at 1,000 m counts, and a gap cuts that from 90.04° to 90.07°.
+  atlas = Atlas {
+    ..long_plain(),
+    grid: fixtures.grid_by(4010, 8, 0.25, (column, row) => {
+      if (column, row) == (4000, 1) { fixtures.missing } else { 0.0 }
+    }),
+    summits: [],
+    viewpoints: [Viewpoint { name: "Eye", position: fixtures.at(0.125, 1.375) }],
+  }
+
+  settings = Settings { range: 1, near: 1000.0 }
+  expect not vista_of(atlas, "89 91", settings).skyline.blanks().is_empty()
+  expect says_blank(drawn(atlas, "89 91", settings))
+}

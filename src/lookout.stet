@@ -18,10 +18,10 @@ pub const depths: List<F64> = [1e1, 1e2, 1e3, 1e4, 1e5, 1e6, 1e7].flat_map(
 )
 
 // The greatest angle of any known ground within each of the depths, up to the one in which the
-// grid or the range ends.
-pub data Layers { angles: List<F64> } where not angles.is_empty()
+// grid or the range ends. It's none if there's no such ground but the spot underfoot.
+pub data Layers { angles: List<F64?> } where not angles.is_empty()
 
-pub fn Layers.skyline(self) -> F64 { @angles[@angles.size - 1] }
+pub fn Layers.skyline(self) -> F64? { @angles[@angles.size - 1] }
 
 // Returns none if the viewpoint's ground isn't known.
 pub fn Lookout.new(grid: Grid, viewpoint: Viewpoint, settings: Settings) -> Lookout? {
@@ -45,22 +45,32 @@ pub fn Lookout.layers(self, grid: Grid, direction: Bearing) -> Layers {
   pace = (east / grid.cell_size, north / grid.cell_size)
   ray = Ray { start: @spot.in_cells(), pace, eye: @eye }
 
-  // The ground underfoot is straight down.
-  var steepest = -F64.infinity(), previous = ray.stop(grid, 0.0), angles = List<F64>()
+  var steepest: F64? = none, previous = ray.stop(grid, 0.0), angles = List<F64?>()
   for distance in ray.folds(grid, @near, @range) {
     if distance == previous.distance { continue }
-    if distance > depths[angles.size] { angles.push(steepest.atan().to_degrees()) }
+    if distance > depths[angles.size] {
+      angles.push(steepest.map(slope => slope.atan().to_degrees()))
+    }
+
     next = ray.stop(grid, distance)
-    if distance >= @near and next.rise is some(rise) { steepest = max(steepest, rise / distance) }
+    if distance >= @near and next.rise is some(rise) {
+      steepest = higher(steepest, rise / distance)
+    }
+
     if previous.distance >= @near and ray.slope_of_brow(grid, previous, next) is some(slope) {
-      steepest = max(steepest, slope)
+      steepest = higher(steepest, slope)
     }
 
     previous = next
   }
 
-  angles.push(steepest.atan().to_degrees())
+  angles.push(steepest.map(slope => slope.atan().to_degrees()))
   Layers { angles }
+}
+
+// Of two slopes or angles. Any ground is higher than none.
+pub fn higher(one: F64?, other: F64?) -> F64? {
+  if one is some(first) and other is some(second) { max(first, second) } else { one else other }
 }
 
 fn Ray.point(self, distance: F64) -> (F64, F64) {

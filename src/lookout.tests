@@ -29,30 +29,30 @@ test "the skyline is the greatest angle of any known ground in range" {
   )
   layers =
     layers_from(moor().grid, 4500.0, 4500.0, degrees, Settings { range: Range.units(meters) })
-  expect (layers.skyline() - angle).abs() < 0.01
+  expect is_about(layers.skyline(), angle)
 }
 
 test "a near ridge is in a nearer layer than the one behind it" {
   angles = layers_from(moor().grid, 4500.0, 4500.0, 0, Settings {}).angles
   within = [1000.0, 2000.0, 3000.0, 5000.0].map(depth => angles[depths.count(less => less < depth)])
-  expect within.map(angle => angle.to_fixed(2)) == ["-0.10", "8.47", "8.47", "16.66"]
+  expect within.filter_map(angle => angle?.to_fixed(2)) == ["-0.10", "8.47", "8.47", "16.66"]
 }
 
 test "a viewpoint in a missing cell has no lookout" {
   expect Lookout.new(moor().grid, moor().viewpoints[1], Settings {}) is none
 }
 
-test "from the grid's edge, there's ground along it, and only the ground underfoot beyond it" {
+test "from the grid's edge, there's ground along it, and no skyline beyond it" {
   grid = strip(1000.0, [100.0, 0.0])
-  expect layers_from(grid, 1500.0, 0.0, 180, Settings {}).skyline() == -90.0
-  expect layers_from(grid, 1500.0, 0.0, 270, Settings {}).skyline().to_fixed(2) == "5.61"
+  expect layers_from(grid, 1500.0, 0.0, 180, Settings {}).skyline() is none
+  expect layers_from(grid, 1500.0, 0.0, 270, Settings {}).skyline()?.to_fixed(2) == "5.61"
 }
 
 test "an eye that's on the ground looks along it" {
   // To the north-east, the ground sets off at 1 in 14.14, and then rounds over.
   grid = fixtures.grid_by(2, 2, 1000.0, (column, row) => if column == row { 0.0 } else { 50.0 })
   layers = layers_from(grid, 500.0, 500.0, 45, Settings { eye_height: 0.0 })
-  expect layers.skyline().to_fixed(3) == "4.045"
+  expect layers.skyline()?.to_fixed(3) == "4.045"
 }
 
 test "the skyline goes only by ground that's at least the near distance away" {
@@ -62,22 +62,22 @@ test "the skyline goes only by ground that's at least the near distance away" {
     (150.0, 0, 11.12),
     (150.0, 90, 12.82),
     (150.0, 270, 5.52),
-    (1000.0, 0, -90.0),
   )
   layers = layers_from(hollow().grid, 550.0, 550.0, degrees, Settings { near })
-  expect (layers.skyline() - angle).abs() < 0.01
+  expect is_about(layers.skyline(), angle)
+  expect layers_from(hollow().grid, 550.0, 550.0, 0, Settings { near: 1000.0 }).skyline() is none
 }
 
 test "no layer has ground that's too near, and ground at just the near distance counts" {
   angles = layers_from(hollow().grid, 550.0, 550.0, 0, Settings { near: 150.0 }).angles
-  expect angles[..depths.count(depth => depth < 150.0)].all(angle => angle == -90.0)
-  expect angles[depths.count(depth => depth < 150.0)].to_fixed(2) == "6.96"
+  expect angles[..depths.count(depth => depth < 150.0)].all(angle => angle is none)
+  expect angles[depths.count(depth => depth < 150.0)]?.to_fixed(2) == "6.96"
 
-  (range, angle) = each((Range.units(150), "6.96"), (Range.units(149), "-90.00"))
-  expect layers_from(hollow().grid, 550.0, 550.0, 0, Settings { range, near: 150.0 })
-      .skyline()
-      .to_fixed(2)
-    == angle
+  skylines = [Range.units(150), Range.units(149)].map(range => {
+    layers_from(hollow().grid, 550.0, 550.0, 0, Settings { range, near: 150.0 }).skyline()
+  })
+
+  expect skylines[0]?.to_fixed(2) == "6.96" and skylines[1] is none
 }
 
 test "a tiny near distance doesn't make a skyline out of rounding" {
@@ -87,7 +87,7 @@ test "a tiny near distance doesn't make a skyline out of rounding" {
     layers_from(grid, 40.0, 50.0, degrees, Settings { eye_height: 0.0, near: meters }).skyline()
   })
 
-  expect (angles[0] - angles[1]).abs() < 0.01
+  expect angles[0] is not none and is_about(angles[0], angles[1])
 }
 
 test "the skyline is the slow model's, on any map" {

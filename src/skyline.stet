@@ -64,6 +64,16 @@ pub fn Skyline.trace(
   Skyline { frame, turns, layers, is_doubtful }
 }
 
+// The directions of the points that have no ground.
+pub fn Skyline.blanks(self) -> List<Bearing> {
+  var blanks = List<Bearing>()
+  for i, layers in @layers {
+    if layers.skyline() is none { blanks.push(@frame.bearing_at(@turns[i])) }
+  }
+
+  blanks
+}
+
 fn turns_across(frame: Arc, step: Step, bearings: [Bearing]) -> List<Turn> {
   claim is_rising(result)
 

@@ -267,6 +267,7 @@ fn panorama_screen(edit app: App) {
     }
   })
 
+  if not vista.skyline.blanks().is_empty() { ui.text(wording.blank_note, caution) }
   if vista.has_stars() { ui.text(wording.star_note(app.settings), caution) }
   if panorama.last_save is some(:saved(path)) {
     ui.text("Saved {path} with {vista.peaks.size.with_noun("peak", "peaks")}.", Style {

@@ -74,6 +74,13 @@ pub fn Vista.turn_to(self, peak: Peak) -> Turn {
   panorama.from_left(peak.seen.bearing, @frame.left)
 }
 
+// The least and the greatest angle of the peaks and of a skyline's ground. If there's neither, a
+// scale goes by the level.
+pub fn Vista.span_with(self, skyline: [F64?]) -> (F64, F64) {
+  angles = skyline.filter_map(angle => angle) + @peaks.map(peak => peak.angle)
+  (angles.min_by(angle => angle) else 0.0, angles.max_by(angle => angle) else 0.0)
+}
+
 pub fn Vista.has_stars(self) -> Bool { @peaks.any(peak => peak.seen.is_starred()) }
 
 // It's 0.1°, or less if a narrow frame needs that to fill a wide screen.

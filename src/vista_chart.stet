@@ -2,7 +2,7 @@
 import extra/tui { Frame, Run, Style }
 import ./chart { axis_style, ground_style }
 import ./grid { Cell }
-import ./lookout { Lookout, depths }
+import ./lookout { depths }
 import ./name_layout { Layout, Place }
 import ./panorama { Arc, Turn, per_degree }
 import ./skyline { Skyline }
@@ -23,7 +23,7 @@ const selected_mark = "◆"
 const selected_style = Style { bold: true, reverse: true }
 
 // One column of the plot. It has the greatest angle of each layer, in any of its directions.
-data Slice { angles: List<F64> = [], is_doubtful: Bool = false }
+data Slice { angles: List<F64?> = [none], is_doubtful: Bool = false }
 
 // The plot's size in cells, and the angles at its bottom and its top.
 data Plot { arc: Arc, columns: Int, rows: Int, low: F64, high: F64 }
@@ -38,7 +38,7 @@ pub fn draw(edit frame: Frame, vista: Vista, selected: Size) {
   frame.put(0, 0, wording.frame(vista.frame), axis_style)
   plot.draw_angles(edit frame)
   plot.draw_bearings(edit frame)
-  plot.draw_ground(edit frame, slices, vista.lookout)
+  plot.draw_ground(edit frame, slices, vista.lookout.range)
   if not vista.peaks.is_empty() { plot.draw_peaks(edit frame, vista, selected, slices) }
 }
 
@@ -93,19 +93,19 @@ fn doubtful_columns(skyline: Skyline, columns: Int) -> List<Bool> {
 }
 
 // Past the end of the ground, a direction's layers are all as high as its last.
-fn Slice.include(edit self, angles: [F64]) {
-  @angles.grow_to(max(@angles.size, angles.size), @angles.last() else -90.0)
-  for layer, edit angle in @angles { angle = max(angle, angles[min(layer, angles.size - 1)]) }
+fn Slice.include(edit self, angles: [F64?]) {
+  @angles.grow_to(max(@angles.size, angles.size), @skyline())
+  for layer, edit angle in @angles {
+    angle = lookout.higher(angle, angles[min(layer, angles.size - 1)])
+  }
 }
 
-fn Slice.skyline(self) -> F64 { @angles.last() else panic("every column has a direction") }
+fn Slice.skyline(self) -> F64? { @angles[@angles.size - 1] }
 
 // Reaches down to the level at least, to show the ridges in front of a high skyline, and doesn't
 // blow a plain up into mountains. With two rows of sky, the selected peak can always be named.
 fn fit(vista: Vista, slices: [Slice], rows: Int) -> Plot {
-  angles = slices.map(slice => slice.skyline()) + vista.peaks.map(peak => peak.angle)
-  (some(lowest), some(highest)) =
-    (angles.min_by(angle => angle), angles.max_by(angle => angle)) else panic("there are columns")
+  (lowest, highest) = vista.span_with(slices.map(slice => slice.skyline()))
   low = min(lowest - max(0.1 * (highest - lowest), 0.5), 0.0)
   sky_rows = if vista.peaks.is_empty() { 1 } else { max(rows / 4, 2) }
   high = low + (highest - low) * F64(rows) / (F64(rows - sky_rows) - 0.5)
@@ -121,15 +121,15 @@ fn Plot.put(self, edit frame: Frame, column: Int, row: Int, text: Str, style: St
   frame.put(left_margin + column, top_margin + @rows - 1 - row, text, style)
 }
 
-// Returns the layer that's seen in the middle of each of a column's cells, from the bottom up. The
-// layers that end short of the near distance have no ground, even for a cell that's straight down.
-fn Plot.layers_seen(self, slice: Slice, near: F64) -> List<Size> {
-  nearest = depths.count(depth => depth < near)
-  List.filled_by(@row_of(slice.skyline()) + 1, row => {
-    middle = min(@low + (F64(row) + 0.5) / F64(@rows) * (@high - @low), slice.skyline())
-    layer =
-      slice.angles.find_where(angle => angle >= middle) else panic("the last layer is the skyline")
-    max(layer, nearest)
+fn Plot.rows_of_ground(self, slice: Slice) -> Int { @row_of(slice.skyline() else return 0) + 1 }
+
+// Returns the layer that's seen in the middle of each of a column's cells, from the bottom up.
+fn Plot.layers_seen(self, slice: Slice) -> List<Size> {
+  top = slice.skyline() else return []
+  List.filled_by(@rows_of_ground(slice), row => {
+    middle = min(@low + (F64(row) + 0.5) / F64(@rows) * (@high - @low), top)
+    slice.angles.find_where(layer => layer is some(angle) and angle >= middle)
+      else panic("the last layer is the skyline")
   })
 }
 
@@ -148,8 +148,8 @@ fn share_shades(cells: [Size]) -> List<Size> {
   groups.map(((last, _)) => last)
 }
 
-fn Plot.draw_ground(self, edit frame: Frame, slices: [Slice], lookout: Lookout) {
-  seen = slices.map(slice => @layers_seen(slice, lookout.near))
+fn Plot.draw_ground(self, edit frame: Frame, slices: [Slice], range: F64) {
+  seen = slices.map(slice => @layers_seen(slice))
   last_layers = share_shades(seen.flatten())
   for column, slice in slices {
     for row, layer in seen[column] {
@@ -158,12 +158,15 @@ fn Plot.draw_ground(self, edit frame: Frame, slices: [Slice], lookout: Lookout) 
 
     // It's on the scale too, where nothing can cover it.
     if slice.is_doubtful {
-      @put(edit frame, column, @row_of(slice.skyline()), doubt_mark, doubt_style)
+      if slice.skyline() is some(top) {
+        @put(edit frame, column, @row_of(top), doubt_mark, doubt_style)
+      }
+
       @put(edit frame, column, -1, doubt_mark, doubt_style)
     }
   }
 
-  limits = last_layers.map(layer => min(depths[layer], lookout.range))
+  limits = last_layers.map(layer => min(depths[layer], range))
   draw_legend(edit frame, limits, slices.any(slice => slice.is_doubtful))
 }
 
@@ -192,7 +195,7 @@ fn Plot.draw_peaks(self, edit frame: Frame, vista: Vista, selected: Size, slices
   for mark in marks { @put(edit frame, mark.column, mark.row, "▲", peak_style) }
 
   // It stops at the first name that has no room, so that no peak is named before a higher one.
-  var layout = Layout.new(slices.map(slice => @row_of(slice.skyline()) + 1), @rows, marks)
+  var layout = Layout.new(slices.map(slice => @rows_of_ground(slice)), @rows, marks)
   var named = 0
   for peak in [selected] + vista.highest_first.filter(other => other != selected) {
     name = name_within(vista.peaks[peak], @columns - name_layout.key_width)

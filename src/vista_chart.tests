@@ -185,7 +185,10 @@ test "no shade ends short of the near distance, even where the grid does" {
   near = each(120.0, 150.0, 600.0, 1000.0)
   legend = hollow_picture("0 0", near).text().lines().last() else panic("it has a legend")
   limits = legend.words().filter_map(word => word.to_float())
-  expect not limits.is_empty() and limits.all(kilometers => kilometers >= near / 1000.0)
+
+  // The hollow's corners are 778 m away, so past that it has no ground to shade.
+  expect limits.is_empty() == (near > 778.0)
+  expect limits.all(kilometers => kilometers >= near / 1000.0)
 }
 
 fn has_ground(frame: Frame, column: Int) -> Bool {

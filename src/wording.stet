@@ -8,6 +8,8 @@ const compass_points = [
   "NNW",
 ]
 
+pub const blank_note = "Blank: no known ground"
+
 pub fn star_note(chosen: Settings) -> Str {
   if chosen.near > 0.0 {
     "* Near ground or the summit's own slope stands above the line."
