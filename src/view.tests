@@ -764,3 +764,18 @@ test "a panorama with no ground at all still opens" {
   expect empty.contains(blank_note) and empty.contains("No peak in this frame is visible.")
   expect not ["?", "█", "▲", "◆"].any(mark => empty.contains(mark))
 }
+
+test "at 80 columns, the panorama's legend has its last distance whole" {
+  settings = Settings { range: 16.093, near: each(0.0, 12.5) }
+  screen = frame_after(["/Horn Saddle", enter, enter, "p"], fixtures.example(), settings: settings)
+  legend =
+    screen.text().lines().first_where(row => row.contains("█ to ")) else panic("it has a legend")
+  expect legend.contains("? doubtful (no data)") and legend.contains("░ to 16.093 km ")
+  expect legend.count(" to ") == 4 and legend.count(" km ") == 4
+}
+
+test "at 80 columns, a list has a height of -10,500 m whole" {
+  deep = Summit { name: "Deep", position: at(416_100.0, 5_164_500.0), height: -10_500.0 }
+  expect screen_after([enter], Atlas { ..fixtures.example(), summits: [deep] })
+    .contains("Deep 322.6° NW 8.56 km -10,500 m ")
+}
