@@ -779,3 +779,76 @@ test "at 80 columns, a list has a height of -10,500 m whole" {
   expect screen_after([enter], Atlas { ..fixtures.example(), summits: [deep] })
     .contains("Deep 322.6° NW 8.56 km -10,500 m ")
 }
+
+// Each number in a row that has its unit after it, such as "-10,500 m".
+fn quantities(row: Str) -> List<Text> {
+  words = row.replace("│", " ").words().map(word => word.trim_chars(ascii_set("(),.")).text())
+  List
+    .filled_by(max(words.size - 1, 0), i => i)
+    .filter(i => words[i + 1] is "m" | "km" and words[i].replace(",", "").to_float() is not none)
+    .map(i => "{words[i]} {words[i + 1]}")
+}
+
+// A picture's scales and its shades depend on its width, so they're checked by themselves. This
+// returns the distances and heights in the rest of the screen.
+fn checked_quantities(screen: tui.Frame) -> List<Text> {
+  rows = screen.text().lines().map(row => copy row)
+  foot = rows.find_where(row => row.contains("└")) else return rows.flat_map(row => quantities(row))
+  axis = rows[foot].cut_text("└").0.char_count()
+  var found = List<Text>()
+  for i, row in rows {
+    if row.contains("█ to ") {
+      expect quantities(row).size == row.count(" to ")
+    } else if row.contains("┤")
+        or (i < foot and row.char_list().get(axis) is some('m' | '0'..='9')) {
+      expect row.char_list()[axis] == '┤'
+      expect row.contains("° ┤") or quantities(row.cut_text("┤").0).size == 1
+    } else if i != foot + 1 {
+      found.extend(quantities(row))
+    }
+  }
+
+  found
+}
+
+test "on every screen, 80 columns show each distance and height as whole as 200 do" {
+  set_time_limit(120s)
+  heights = [-11_000.0, -9999.5, -9999.0, 0.0, 9000.0]
+  lengths = [0.0, 1.7, 12.5, 999.999, 1.2345678901234567e-6]
+  var rng = random.new(23), compared = 0
+  for _ in 0..150 {
+    cell = [2.0, 7000.0, 400_000.0, 3_000_000.0, 7_000_000.0][rng.below(5)]
+    (base, listed) = (heights[rng.below(5)], heights[rng.below(5)])
+    atlas = Atlas {
+      grid: fixtures.grid_by(3, 3, cell, (_, _) => {
+        if rng.chance(0.1) { missing } else if rng.chance(0.2) { listed } else { base }
+      }),
+      summits: [
+        Summit {
+          name: "Tor".repeat(50),
+          position: at(cell * 3.0 * rng.float(), cell * 3.0 * rng.float()),
+          height: if rng.chance(0.3) { none } else { listed },
+        },
+      ],
+      viewpoints: [Viewpoint { name: "Bench".repeat(30), position: at(cell * 2.5, cell * 0.5) }],
+      has_height_column: true,
+    }
+
+    settings = Settings {
+      eye_height: lengths[rng.below(5)],
+      range: if rng.chance(0.2) { 16.093 } else { 19_999.999 },
+      near: lengths[rng.below(5)],
+    }
+
+    for keys in ["", right, "\r/\r", "\r/\r\r", "\r/\rt", "\rp"] {
+      found = [80, 200].map(columns => {
+        checked_quantities(frame_after([keys], atlas, (columns, 24), settings))
+      })
+
+      expect found[0] == found[1]
+      compared += found[0].size
+    }
+  }
+
+  expect compared > 3000
+}

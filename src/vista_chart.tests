@@ -246,3 +246,11 @@ test "on any map, a column has ground just if the model has some in its directio
 
   expect blank > 100 and drawn > 100
 }
+
+test "the longest legend is whole in the 76 columns that a screen of 80 leaves" {
+  var frame = Frame.new((76, 1))
+  draw_legend(edit frame, [15.0, 1e7, 1.5e7, 19_999_999.0], true)
+  expect ["? doubtful", "to 0.015 km", "to 10000 km", "to 15000 km", "to 19999.999 km"].all(
+    words => frame.text().contains(words)
+  )
+}
