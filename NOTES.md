@@ -83,8 +83,9 @@ None.
   square and at least 1 cm wide. Eye height is from 0 to 10,000 m, and range from 1 m to 20,000 km.
 - A grid whose cells are under 0.1 and whose corner could be a longitude and a latitude is taken to
   be in degrees, and refused.
-- At 80 columns or more, every distance that the range allows is shown whole, with its unit. Under a
-  profile, a tick has no label if that would run into the one before it.
+- At 80 columns or more, every distance and height that's allowed is shown whole, with its unit, on
+  every screen. Names and the program's title give way to them, and then the words "(no data)" in a
+  panorama's legend. Under a profile, a tick has no label if that would run into the one before it.
 - In a profile, a gap's shading rises above all the ground, and the ridge's arrow stands on top of
   its column. The arrow never covers the eye or the summit.
 - After a new eye height or range, an open profile follows its line into whichever list it's now in,

@@ -205,7 +205,7 @@ is the library's promise, and is tested. A crash during one can leave a hidden t
 - That every doubtful stretch of a drawing has at least 4 units of orange paint, however narrow.
 - Saving with a full or failing disk, a power cut, and several saves under one name at once.
 - That the first screen says so just when no height column is read, that a list's refusals are in
-  plain words, and that distances are shown whole.
+  plain words, and that every screen shows its distances and heights whole at 80 columns.
 - The count of listed heights that are far from the grid's, and the worst, on 1,000 maps.
 - Reading the lists, the screens and the keys, and that the lists and the panorama on the screen are
   never out of date.

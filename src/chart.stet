@@ -13,9 +13,10 @@ pub const line_style = Style { color: :cyan, bold: true }
 pub const axis_style = Style { dim: true }
 
 // The room around the plot: heights at the left, a ridge's mark above, and distances below.
-const left_margin = 10
+const least_left_margin = 10
 const top_margin = 1
 const bottom_margin = 2
+const least_columns = 8
 
 const eighths = ["▁", "▂", "▃", "▄", "▅", "▆", "▇", "█"]
 
@@ -25,15 +26,26 @@ const braille_dots = [[0x40, 0x04, 0x02, 0x01], [0x80, 0x20, 0x10, 0x08]]
 // One column of the plot. `ground` includes the Earth's curve.
 data Slice { ground: F64? = none, is_in_the_way: Bool = false, has_gap: Bool = false }
 
-// The plot's size in cells, and the heights at its bottom and its top.
-data Plot { columns: Int, rows: Int, low: F64, high: F64 }
+// The plot's left margin and its size in cells, and the heights at its bottom and its top.
+data Plot { left: Int, columns: Int, rows: Int, low: F64, high: F64 }
 
 pub fn draw(edit frame: Frame, grid: Grid, line: Line, verdict: Verdict, near: Near = 0.0) {
-  (columns, rows) = (frame.columns - left_margin - 1, frame.rows - top_margin - bottom_margin)
-  if columns < 8 or rows < 2 { return frame.put(0, 0, "No room to draw", axis_style) }
+  draw_from(least_left_margin, edit frame, grid, line, verdict, near)
+}
+
+fn draw_from(left: Int, edit frame: Frame, grid: Grid, line: Line, verdict: Verdict, near: Near) {
+  (columns, rows) = (frame.columns - left - 1, frame.rows - top_margin - bottom_margin)
+  if columns < least_columns or rows < 2 { return frame.put(0, 0, "No room to draw", axis_style) }
 
   slices = slice_up(grid, line, verdict, near, columns)
-  plot = fit(slices, line, columns, rows)
+  plot = fit(slices, line, left, columns, rows)
+
+  // The heights on the scale depend on the columns, so a wider margin means starting again.
+  is_cramped = plot.marked_heights().any(height => height_label(height).char_count() > left)
+  if is_cramped and columns > least_columns {
+    return draw_from(left + 1, edit frame, grid, line, verdict, near)
+  }
+
   plot.draw_heights(edit frame)
   plot.draw_distances(edit frame, line.length)
   for column, slice in slices {
@@ -116,11 +128,11 @@ fn Slice.include(edit self, line: Line, sample: Sample) {
 }
 
 // Leaves some ground under the lowest point, and doesn't blow a few meters up into mountains.
-fn fit(slices: [Slice], line: Line, columns: Int, rows: Int) -> Plot {
+fn fit(slices: [Slice], line: Line, left: Int, columns: Int, rows: Int) -> Plot {
   heights = slices.filter_map(slice => slice.ground) + [line.eye, line.top].filter_map(end => end)
   lowest = heights.min_by(height => height) else 0.0
   span = max((heights.max_by(height => height) else lowest) - lowest, 10.0)
-  Plot { columns, rows, low: lowest - 0.08 * span, high: lowest + 1.02 * span }
+  Plot { left, columns, rows, low: lowest - 0.08 * span, high: lowest + 1.02 * span }
 }
 
 // How many rows above the bottom of the plot a height is.
@@ -130,7 +142,7 @@ fn Plot.row_of(self, height: F64) -> Int { @level(height).to_int_clamped(0, @row
 
 // Rows count up from the bottom of the plot.
 fn Plot.put(self, edit frame: Frame, column: Int, row: Int, text: Str, style: Style) {
-  frame.put(left_margin + column, top_margin + @rows - 1 - row, text, style)
+  frame.put(@left + column, top_margin + @rows - 1 - row, text, style)
 }
 
 fn Plot.line_row(self, line: Line, column: Int) -> Int? {
@@ -183,11 +195,14 @@ fn Plot.draw_arrow(self, edit frame: Frame, line: Line, column: Int, slice: Slic
   @put(edit frame, column, if is_taken { above + 1 } else { above }, "▼", ridge_style)
 }
 
+fn Plot.marked_heights(self) -> List<F64> { ticks(@low, @high, min(max(@rows / 2, 2), 8)) }
+
+fn height_label(height: F64) -> Text { "{wording.height(height)} ┤" }
+
 fn Plot.draw_heights(self, edit frame: Frame) {
   for row in 0..@rows { @put(edit frame, -1, row, "│", axis_style) }
-  for height in ticks(@low, @high, min(max(@rows / 2, 2), 8)) {
-    label = "{wording.height(height)} ┤".pad_start(left_margin)
-    @put(edit frame, -left_margin, @row_of(height), label, axis_style)
+  for height in @marked_heights() {
+    @put(edit frame, -@left, @row_of(height), height_label(height).pad_start(@left), axis_style)
   }
 }
 
@@ -195,7 +210,7 @@ fn Plot.draw_distances(self, edit frame: Frame, length: F64) {
   @put(edit frame, -1, -1, "└{"─".repeat(@columns)}", axis_style)
   if length == 0.0 { return }
 
-  var first_free = -left_margin
+  var first_free = -@left
   for distance in ticks(0.0, length, max(@columns / 9, 1)) {
     column = column_of(distance / length, @columns)
     label = "{distance / 1000.0} km"

@@ -21,10 +21,7 @@ const caution = Style { color: :yellow }
 
 // `store` is given a new file's name and its contents.
 pub fn show(edit app: App, store: fn(Str, Str) -> Stored) {
-  ui.row(gap: 2, padding: (1, 0), () => {
-    ui.label("Peaks Seen From Here", style: Style { bold: true }, width: :fill)
-    ui.label(wording.settings(app.settings), style: muted)
-  })
+  ui.with_size(height: :auto, (columns, _) => top_row(app.settings, columns))
 
   if edit app.results is some(results) {
     if results.is_open {
@@ -72,6 +69,29 @@ pub fn show(edit app: App, store: fn(Str, Str) -> Stored) {
   })
 
   prompt_dialog(edit app, store)
+}
+
+// The title gives way to the settings, which may have all but the padding and the gap.
+fn top_row(settings: Settings, columns: Size) {
+  ui.row(gap: 2, padding: (1, 0), () => {
+    ui.label("Peaks Seen From Here", style: Style { bold: true }, width: :fill)
+    ui.column(width: :fit, () => {
+      for line in facts_within(wording.settings(settings), columns - 4).lines() {
+        ui.label(line, style: muted)
+      }
+    })
+  })
+}
+
+// Gives the last fact a row of its own, if that keeps a number from being parted from its unit.
+fn facts_within(facts: Str, columns: Int) -> Text {
+  parts = facts.split_text(" · ").list()
+  others = parts[..parts.size - 1].join(" · ")
+  if others.char_count() <= columns < facts.char_count() {
+    "{others}\n{parts[parts.size - 1]}"
+  } else {
+    facts
+  }
 }
 
 const frame_hint =
@@ -196,13 +216,15 @@ fn place_cell(atlas: Atlas, side: Side, place: Size, column: Size) -> Text {
   }
 }
 
-fn height_text(atlas: Atlas, side: Side, place: Size) -> Text? {
-  height = match side {
+fn height_of(atlas: Atlas, side: Side, place: Size) -> F64? {
+  match side {
     :viewpoints => atlas.grid.ground(atlas.grid.spot(atlas.viewpoints[place].position).in_cells())
     :summits => sight.shown_height(atlas.grid, atlas.summits[place])
   }
+}
 
-  wording.height(try height)
+fn height_text(atlas: Atlas, side: Side, place: Size) -> Text? {
+  wording.height(try height_of(atlas, side, place))
 }
 
 // `listed` is the kind of place that the rows name.
@@ -216,11 +238,17 @@ fn sight_lists(atlas: Atlas, settings: Settings, listed: Side, edit results: Res
 
   // Distances only take room from the names in a list that has a line of 1,000 km or more.
   distance_width = max(wording.distance(farthest.distance).size, "999.99 km".size)
+
+  // And heights only do in one that goes down to -10,000 m.
+  lowest = sights
+    .filter_map(seen => height_of(atlas, listed, listed.end_of(seen)))
+    .min_by(height => height)
+  height_width = max(wording.height(lowest else 0.0).size, "-9,999 m".size)
   var columns: List<ui.TableColumn> = [
     ui.TableColumn { title: "Name" },
     number_column(if listed is :summits { "Bearing" } else { "Look to" }, 10),
     number_column("Distance", distance_width),
-    number_column("Height", 8),
+    number_column("Height", height_width),
     if results.group is :visible {
       number_column("Angle", 8)
     } else {
@@ -302,7 +330,10 @@ fn profile(atlas: Atlas, settings: Settings, edit results: Results) {
   place = "{results.row + 1} of {results.list(results.group).size} {results.group.name}"
   ui.panel("{ends} ({place})", height: :fill, padding: (1, 0), () => {
     ui.text(wording.explanation(line, seen.verdict), style: verdict_style(seen.verdict))
-    ui.text(profile_facts(seen, line), style: muted)
+    ui.with_size(height: :auto, (columns, _) => {
+      ui.text(facts_within(profile_facts(seen, line), columns), style: muted)
+    })
+
     ui.canvas((edit frame) => chart.draw(edit frame, atlas.grid, line, seen.verdict, settings.near))
     legend(line)
   })

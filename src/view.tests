@@ -799,10 +799,12 @@ fn checked_quantities(screen: tui.Frame) -> List<Text> {
   for i, row in rows {
     if row.contains("█ to ") {
       expect quantities(row).size == row.count(" to ")
-    } else if row.contains("┤")
-        or (i < foot and row.char_list().get(axis) is some('m' | '0'..='9')) {
+    } else if row.contains("┤") {
       expect row.char_list()[axis] == '┤'
       expect row.contains("° ┤") or quantities(row.cut_text("┤").0).size == 1
+    } else if foot - 12 <= i < foot {
+      // The plot has 12 rows at least, and no label of its scale runs into it.
+      expect row.char_list()[axis] == '│'
     } else if i != foot + 1 {
       found.extend(quantities(row))
     }
@@ -851,4 +853,11 @@ test "on every screen, 80 columns show each distance and height as whole as 200 
   }
 
   expect compared > 3000
+}
+
+test "settings that are too long for one row take two" {
+  tiny = 1.2345678901234567e-6
+  settings = Settings { eye_height: tiny, range: 19_999.999, near: tiny }
+  screen = screen_after([], hollow(), settings)
+  expect screen.contains("eye {tiny} m · range 19999.999 km near {tiny} m ╭")
 }

@@ -170,17 +170,29 @@ fn Plot.draw_ground(self, edit frame: Frame, slices: [Slice], range: F64) {
   draw_legend(edit frame, limits, slices.any(slice => slice.is_doubtful))
 }
 
-// `limits` has the distance at which each shade ends.
+// What a legend says of `?`, and the gap between its entries, from the roomiest to the tightest.
+const legend_forms: List<(Text, Text)> = [
+  ("doubtful (no data)", "  "),
+  ("doubtful (no data)", " "),
+  ("doubtful", " "),
+]
+
+// `limits` has the distance at which each shade ends. The words give way to those distances.
 fn draw_legend(edit frame: Frame, limits: [F64], has_doubts: Bool) {
   var runs = List<Run>()
-  if has_doubts {
-    runs.push(Run { text: doubt_mark, style: doubt_style })
-    runs.push(Run { text: " doubtful (no data)  ", style: axis_style })
-  }
+  for (doubt, gap) in legend_forms {
+    runs.clear()
+    if has_doubts {
+      runs.push(Run { text: doubt_mark, style: doubt_style })
+      runs.push(Run { text: " {doubt}{gap}", style: axis_style })
+    }
 
-  for shade, limit in limits {
-    runs.push(Run { text: shades[shade], style: ground_style })
-    runs.push(Run { text: " to {limit / 1000.0} km  ", style: axis_style })
+    for shade, limit in limits {
+      runs.push(Run { text: shades[shade], style: ground_style })
+      runs.push(Run { text: " to {limit / 1000.0} km{gap}", style: axis_style })
+    }
+
+    if runs.sum(run => run.text.char_count()) - gap.size <= frame.columns { break }
   }
 
   frame.put_row(0, frame.rows - 1, runs)
