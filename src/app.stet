@@ -25,6 +25,8 @@ pub table Group | title: Str {
 // each key, so what's large is Frozen.
 pub data Results {
   survey: Frozen<Survey>,
+  // The least height that any of the lists shows.
+  lowest: F64?,
   group: Group = :visible,
   row: Size = 0,
   // Whether the selected sight line is opened into its profile.
@@ -75,7 +77,11 @@ fn App.survey_place(self) -> Results {
     :summits => survey.to_summit(@atlas.value, @place, @settings)
   }
 
-  Results { survey: Frozen.of(found) }
+  listed = @side.opposite()
+  lowest = (found.visible + found.hidden + found.unknown)
+    .filter_map(seen => listed.height(@atlas.value, listed.end_of(seen)))
+    .min_by(height => height)
+  Results { survey: Frozen.of(found), lowest }
 }
 
 pub fn App.open_panorama(edit self) { @work_out_panorama(@results?.selected()) }
@@ -292,6 +298,14 @@ pub fn Side.count(self, atlas: Atlas) -> Size {
 
 pub fn Side.place_name(self, atlas: Atlas, place: Size) -> Str {
   if self is :viewpoints { atlas.viewpoints[place].name } else { atlas.summits[place].name }
+}
+
+// The height that a list shows for a place.
+pub fn Side.height(self, atlas: Atlas, place: Size) -> F64? {
+  match self {
+    :viewpoints => atlas.grid.ground(atlas.grid.spot(atlas.viewpoints[place].position).in_cells())
+    :summits => sight.shown_height(atlas.grid, atlas.summits[place])
+  }
 }
 
 // The place at this side's end of a sight line.

@@ -216,15 +216,8 @@ fn place_cell(atlas: Atlas, side: Side, place: Size, column: Size) -> Text {
   }
 }
 
-fn height_of(atlas: Atlas, side: Side, place: Size) -> F64? {
-  match side {
-    :viewpoints => atlas.grid.ground(atlas.grid.spot(atlas.viewpoints[place].position).in_cells())
-    :summits => sight.shown_height(atlas.grid, atlas.summits[place])
-  }
-}
-
 fn height_text(atlas: Atlas, side: Side, place: Size) -> Text? {
-  wording.height(try height_of(atlas, side, place))
+  wording.height(try side.height(atlas, place))
 }
 
 // `listed` is the kind of place that the rows name.
@@ -239,11 +232,8 @@ fn sight_lists(atlas: Atlas, settings: Settings, listed: Side, edit results: Res
   // Distances only take room from the names in a list that has a line of 1,000 km or more.
   distance_width = max(wording.distance(farthest.distance).size, "999.99 km".size)
 
-  // And heights only do in one that goes down to -10,000 m.
-  lowest = sights
-    .filter_map(seen => height_of(atlas, listed, listed.end_of(seen)))
-    .min_by(height => height)
-  height_width = max(wording.height(lowest else 0.0).size, "-9,999 m".size)
+  // And heights only do in lists that go down to -10,000 m.
+  height_width = max(wording.height(results.lowest else 0.0).size, "-9,999 m".size)
   var columns: List<ui.TableColumn> = [
     ui.TableColumn { title: "Name" },
     number_column(if listed is :summits { "Bearing" } else { "Look to" }, 10),
