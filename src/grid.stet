@@ -43,8 +43,12 @@ pub fn Grid.contains(self, cell: Cell) -> Bool {
 // Returns none if the cell's height is missing, or the cell is outside the grid.
 pub fn Grid.height(self, cell: Cell) -> F64? {
   if not @contains(cell) { return none }
-  height = @heights[(@rows - 1 - cell.row) * @columns + cell.column]
-  if height.is_nan() { none } else { F64(height) }
+  height = @stored(cell.column, cell.row)
+  if height.is_nan() { none } else { height }
+}
+
+fn Grid.stored(self, column: Int, row: Int) -> F64 {
+  F64(@heights[(@rows - 1 - row) * @columns + column])
 }
 
 pub fn Grid.is_missing(self, cell: Cell) -> Bool { @contains(cell) and @height(cell) is none }
@@ -83,25 +87,23 @@ pub fn Grid.ground(self, point: (F64, F64)) -> F64? {
   (west, east_share) = center_before(x.clamp(0.5, F64(@columns) - 0.5))
   (south, north_share) = center_before(y.clamp(0.5, F64(@rows) - 0.5))
 
-  // Adding up differences from the point's own cell keeps flat ground exactly flat, at any height.
-  own = try @height(Cell {
-    column: if east_share < 0.5 { west } else { west + 1 },
-    row: if north_share < 0.5 { south } else { south + 1 },
-  })
+  // From the last center, the next one has no share, so that one stands in for it.
+  (east, north) = (min(west + 1, @columns - 1), min(south + 1, @rows - 1))
+  height = blend(
+    blend(@stored(west, south), @stored(east, south), east_share),
+    blend(@stored(west, north), @stored(east, north), east_share),
+    north_share,
+  )
 
-  var above_own = 0.0
-  for (row, row_weight) in [(south, 1.0 - north_share), (south + 1, north_share)] {
-    for (column, column_weight) in [(west, 1.0 - east_share), (west + 1, east_share)] {
-      weight = row_weight * column_weight
-      if @height(Cell { column, row }) is some(height) {
-        above_own += weight * (height - own)
-      } else if weight > negligible_weight {
-        return none
-      }
-    }
-  }
+  if height.is_nan() { none } else { height }
+}
 
-  own + above_own
+// Returns the height that's a share of the way from one to the other, or NaN if it's missing. Going
+// by their difference keeps flat ground exactly flat, however high or low it is.
+fn blend(from: F64, to: F64, share: F64) -> F64 {
+  if to.is_nan() and share <= negligible_weight { return from }
+  if from.is_nan() and 1.0 - share <= negligible_weight { return to }
+  from + (to - from) * share
 }
 
 // Returns the last cell whose center isn't past `at`, and how far `at` is toward the next center.
