@@ -29,7 +29,7 @@ const numbering_step = 5 * per_degree
 data Plot { left: F64, top: F64, highest: Int, lowest: Int }
 
 // What lies between two points of the skyline. It has ground if both of them have.
-data Step { has_ground: Bool, is_doubtful: Bool }
+data Stretch { has_ground: Bool, is_doubtful: Bool }
 
 pub fn svg(grid: Grid, vista: Vista) -> Text {
   // A narrow frame on the screen has finer steps, which may find a blank between the drawing's.
@@ -197,19 +197,19 @@ fn Plot.bearing_scale(self, vista: Vista) -> List<Html> {
 fn Plot.skyline(self, skyline: Skyline) -> List<Html> {
   xs = skyline.turns.map(turn => @x(turn))
   tops = List.filled_by(xs.size, i => skyline.layers[i].skyline().map(angle => (xs[i], @y(angle))))
-  steps = List.filled_by(xs.size - 1, i => Step {
+  stretches = List.filled_by(xs.size - 1, i => Stretch {
     has_ground: tops[i] is not none and tops[i + 1] is not none,
     is_doubtful: skyline.is_doubtful[i],
   })
 
   var lines = List<Html>(), ticks = List<Html>(), first = 0
-  for i, step in steps {
-    if steps.get(i + 1) == step { continue }
-    if step.has_ground {
+  for i, stretch in stretches {
+    if stretches.get(i + 1) == stretch { continue }
+    if stretch.has_ground {
       points = tops[first..i + 2].filter_map(top => top)
-      lines.push(ground_line(points, step.is_doubtful))
-      if step.is_doubtful { ticks.extend(tick_if_narrow(points)) }
-    } else if step.is_doubtful {
+      lines.push(ground_line(points, stretch.is_doubtful))
+      if stretch.is_doubtful { ticks.extend(tick_if_narrow(points)) }
+    } else if stretch.is_doubtful {
       ends = [xs[first], xs[i + 1]].map(x => (x, @y(F64(@lowest))))
       lines.push(orange_line(ends[0], ends[1]))
       ticks.extend(tick_if_narrow(ends))
@@ -220,9 +220,9 @@ fn Plot.skyline(self, skyline: Skyline) -> List<Html> {
 
   // Ground with a blank on each side has no line, so it's a dot.
   for i, top in tops {
-    beside = [i - 1, i].filter_map(other => steps.get(other))
-    if top is some(point) and not beside.any(step => step.has_ground) {
-      lines.push(dot(point, is_doubtful: beside.any(step => step.is_doubtful)))
+    beside = [i - 1, i].filter_map(other => stretches.get(other))
+    if top is some(point) and not beside.any(stretch => stretch.has_ground) {
+      lines.push(dot(point, is_doubtful: beside.any(stretch => stretch.is_doubtful)))
     }
   }
 
