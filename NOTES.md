@@ -97,8 +97,8 @@ None.
 - The skyline in a direction is the greatest angle of any known ground from the near distance to the
   range, by the same ground, eye and curve as a sight line. If there's none but the spot underfoot,
   that direction is blank. That happens when I look out from the grid's very edge, when the grid or
-  the range ends short of the near distance, or when all the rest is missing. A grid that ends at just
-  the near distance leaves a blank too.
+  the range ends short of the near distance, or when all the rest is missing. A grid that ends at
+  just the near distance leaves a blank too.
 - A column on the screen has ground if any of its directions has. A drawing joins two neighboring
   points only if both have ground, and ground with a blank on each side is a dot.
 - The scale of angles goes by the skyline and the peaks, or by the level if the frame has neither.

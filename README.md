@@ -69,8 +69,8 @@ may lie beyond it.** A `?`, on the skyline and on the scale under it, means that
 passes within half a cell of a missing one, so the skyline is doubtful.
 
 A direction with no such ground, but for the spot underfoot, has no skyline. Nothing is drawn there,
-and the screen and a drawing both say "Blank: no known ground". If it's doubtful too, it keeps its `?`
-on the scale, and a drawing has orange along the foot of the plot.
+and the screen and a drawing both say "Blank: no known ground". If it's doubtful too, it keeps its
+`?` on the scale, and a drawing has orange along the foot of the plot.
 
 Its peaks are the visible summits in the frame, but for one that's "here". `◆` is the selected one.
 A name is joined to its mark by a line, or shares a letter with it if there's no room for that. To
@@ -92,11 +92,12 @@ grid. The program can't tell if the projection is Web Mercator. A grid in degree
 and refused, when its cells are under 0.1.
 
 Nor does it guess at units. If any summits' listed heights are more than 300 m above or below the
-known ground at their spots, the screen for choosing a place counts them and names the worst. They're
-still used as they're listed. **A smaller error isn't noticed, and nor is one that the grid shares,**
-as when both are in feet.
+known ground at their spots, the screen for choosing a place counts them and names the worst.
+They're still used as they're listed. **A smaller error isn't noticed, and nor is one that the grid
+shares,** as when both are in feet.
 
-- **The ground** is an Esri ASCII grid. A height is missing if it's the `NODATA_value`, -9999 or NaN.
+- **The ground** is an Esri ASCII grid. A height is missing if it's the `NODATA_value`, -9999 or
+  NaN.
 - **The summits** are a UTF-8 CSV file with the columns `name`, `x`, `y` and, if you like, `height`.
   A height that's blank or -9999 is left to the grid. If there's no height column, they all are, and
   the screen for choosing a place says so.
@@ -209,9 +210,9 @@ is the library's promise, and is tested. A crash during one can leave a hidden t
 - The count of listed heights that are far from the grid's, and the worst, on 1,000 maps.
 - Reading the lists, the screens and the keys, and that the lists and the panorama on the screen are
   never out of date.
-- A map of 3,601 by 3,601 cells with 5,000 summits. It loaded in a quarter of a second and 55 MB, and
-  a viewpoint took under a second. Its panorama took under half a second more. With 85,000 visible
-  peaks, an arrow key took 5 ms, and saving a drawing 8 s.
+- A map of 3,601 by 3,601 cells with 5,000 summits. It loaded in a quarter of a second and 55 MB,
+  and a viewpoint took under a second. Its panorama took under half a second more. With 85,000
+  visible peaks, an arrow key took 5 ms, and saving a drawing 8 s.
 
 ## The code
 | In src/ | What it has |

@@ -1,4 +1,7 @@
 # Reviews
+Nothing here is still open. Both bugs are fixed, heights in feet bring a notice, a narrow doubtful
+stretch has a tick, and a direction with no ground is blank. The owner has settled that the other
+points stand as built.
 
 ## 2027-01-09, a second look after `--near` (56da606)
 One small bug was found, on rare input. Nothing panicked, and no data was lost. The code hasn't
