@@ -32,7 +32,7 @@ Otherwise they're 1.7 m and 100 km. Add `--out maps` to save in that folder, and
 
 Add `--near 40` to step past the ground at your feet. Lines and the skyline then go only by ground
 that's at least 40 m from the viewpoint, though the eye stays where it is. It can be from 0 to
-1000, and is otherwise 0. **Missing heights still count, however near they are.**
+1000, and is otherwise 0. No key changes it. **Missing heights still count, however near they are.**
 
 | Key | What it does |
 |-|-|
@@ -46,9 +46,10 @@ that's at least 40 m from the viewpoint, though the eye stays where it is. It ca
 | e, r | Change the eye height or the range |
 | q | Quit |
 
-Bearings are from the viewpoint toward the summit, clockwise from the grid's north. The angle is how
-far above the level the summit appears. A `*` ends a visible row if the summit's own slope stands
-above its line, or if it would be hidden without `--near`.
+Bearings are from the viewpoint toward the summit, clockwise from the grid's north. A summit at the
+viewpoint's own position has the bearing "here". The angle is how far above the level the summit
+appears. A `*` ends a visible row if the summit's own slope stands above its line, or if it would be
+hidden without `--near`.
 
 ## The panorama
 ```
@@ -89,7 +90,7 @@ The same direction twice, or a blank answer, is the whole circle.
 ## The files
 All three have to be in meters, in one projection that keeps distances, such as UTM or a national
 grid. The program can't tell if the projection is Web Mercator. A grid in degrees is only noticed,
-and refused, when its cells are under 0.1.
+and refused, when its cells are under 0.1 and its corner could be a longitude and a latitude.
 
 Nor does it guess at units. If any summits' listed heights are more than 300 m above or below the
 known ground at their spots, the screen for choosing a place counts them and names the worst.
@@ -111,9 +112,12 @@ point, put commas between the columns.
 
 ## How a line is judged
 - The ground slopes evenly between the centers of the cells, on an Earth with a radius of 6,371 km.
-  Refraction is left out.
+  The air's bending of light is left out. It would lift a summit by about 1 m at 10 km and 25 m at
+  50 km, so a far summit that's only just hidden may be seen on some days.
 - The curve is the usual parabola. For a line of up to 100 km, between ends from 0 to 4,000 m high,
-  that's within 1 m of a true sphere. It's less exact for longer lines, and for higher ends.
+  that's within 1 m of a true sphere. It's less exact for longer lines, and for higher ends. It's a
+  little too kind to a steep line, so a summit 4,000 m above the eye and 100 km away may be called
+  visible with ground 0.8 m in the way.
 - The line runs from the eye to the summit's top. That's its listed height, its cell's or the
   ground's at that spot, whichever is highest.
 - The summit is **hidden** if known ground stands above the line. Ground within one cell's width of
