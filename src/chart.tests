@@ -1,14 +1,12 @@
 import random
-import ./fixtures { at, grid_by, missing, strip }
+import ./fixtures { grid_by, missing, strip, summit_at, viewpoint_at }
 import ./model { Scene }
-import ./places { Summit, Viewpoint }
 
 // Draws the line from the middle of a strip's first cell to the middle of its last.
 fn picture(grid: Grid, size: (Int, Int) = (41, 11), listed: F64? = none) -> Frame {
   half = grid.cell_size / 2.0
-  far = at(F64(grid.columns) * grid.cell_size - half, half)
-  summit = Summit { name: "Tor", position: far, height: listed }
-  line = Line.new(grid, Viewpoint { name: "Bench", position: at(half, half) }, summit, 2.0)
+  summit = summit_at("Tor", F64(grid.columns) * grid.cell_size - half, half, listed)
+  line = Line.new(grid, viewpoint_at("Bench", half, half), summit, 2.0)
   var frame = Frame.new(size)
   draw(edit frame, grid, line, line.verdict(grid))
   frame

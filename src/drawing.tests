@@ -1,9 +1,8 @@
 import random
 import ./atlas { Atlas }
-import ./fixtures { cow, moor, vista_of }
+import ./fixtures { atlas_of, cow, moor, summit_at, viewpoint_at, vista_of }
 import ./model
 import ./panorama { Arc }
-import ./places { Summit, Viewpoint }
 import ./survey { Settings }
 
 // `group` is the id of the last group that was opened, and `text` is what follows the tag.
@@ -205,7 +204,7 @@ test "any name is whole in a drawing that's well formed" (name: Text) {
   odd = "<b>&amp; {name}\u{1}"
   atlas = Atlas {
     ..fixtures.hillside([(odd, 4500.0, 1500.0)]),
-    viewpoints: [Viewpoint { name: odd, position: fixtures.at(500.0, 500.0) }],
+    viewpoints: [viewpoint_at(odd, 500.0, 500.0)],
   }
 
   labels = those(drawn(atlas, "89 91"), "peaks", "text")
@@ -259,14 +258,13 @@ test "however many peaks there are, each has a mark, a line and a label that's a
 
 // From Eye, its one missing cell is 60 km away, between 90.0° and 90.1°.
 fn long_plain() -> Atlas {
-  Atlas {
-    grid: fixtures.grid_by(2001, 5, 30.0, (column, row) => {
+  atlas_of(
+    fixtures.grid_by(2001, 5, 30.0, (column, row) => {
       if (column, row) == (2000, 0) { fixtures.missing } else { 0.0 }
     }),
-    summits: [Summit { name: "Mast", position: fixtures.at(3015.0, 75.0), height: 100.0 }],
-    viewpoints: [Viewpoint { name: "Eye", position: fixtures.at(15.0, 75.0) }],
-    has_height_column: true,
-  }
+    [summit_at("Mast", 3015.0, 75.0, 100.0)],
+    [viewpoint_at("Eye", 15.0, 75.0)],
+  )
 }
 
 test "one missing cell at 60 km has 4 units of orange, and the rest of the skyline is black" {
@@ -279,10 +277,7 @@ test "one missing cell at 60 km has 4 units of orange, and the rest of the skyli
 }
 
 test "peaks' marks don't cover the orange" {
-  summits = List.filled_by(20, i => {
-    Summit { name: "Mast", position: fixtures.at(3015.0, 72.4), height: F64(i) }
-  })
-
+  summits = List.filled_by(20, i => summit_at("Mast", 3015.0, 72.4, F64(i)))
   expect orange_paint(drawn(Atlas { ..long_plain(), summits }, "80 100")).size >= 16
 }
 
@@ -411,7 +406,7 @@ test "a blank that's narrower than a drawing's step is in the drawing if it's on
       if (column, row) == (4000, 1) { fixtures.missing } else { 0.0 }
     }),
     summits: [],
-    viewpoints: [Viewpoint { name: "Eye", position: fixtures.at(0.125, 1.375) }],
+    viewpoints: [viewpoint_at("Eye", 0.125, 1.375)],
   }
 
   settings = Settings { range: 1, near: 1000.0 }

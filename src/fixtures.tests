@@ -35,50 +35,58 @@ pub fn strip(cell_size: CellSize, heights: [F64]) -> Grid {
   grid_by(heights.size, 1, cell_size, (column, _) => heights[column])
 }
 
+pub fn summit_at(name: Str, x: F64, y: F64, height: F64? = none) -> Summit {
+  Summit { name, position: at(x, y), height }
+}
+
+pub fn viewpoint_at(name: Str, x: F64, y: F64) -> Viewpoint {
+  Viewpoint { name, position: at(x, y) }
+}
+
+// A map whose summits' file has a height column.
+pub fn atlas_of(grid: Grid, summits: [Summit], viewpoints: [Viewpoint]) -> Atlas {
+  Atlas { grid, summits, viewpoints, has_height_column: true }
+}
+
 // A plain at 100 m that's 2.1 km square. Bench is in the middle, with a wall to its east and a
 // hole in the grid to its west. Cairn is beyond the wall.
 pub fn valley() -> Atlas {
-  Atlas {
-    grid: grid_by(21, 21, 100.0, (column, row) => match (column, row) {
+  atlas_of(
+    grid_by(21, 21, 100.0, (column, row) => match (column, row) {
       (14, 8..=12) => 300.0
       (6, 10) => missing
       else => 100.0
     }),
-    summits: [
-      Summit { name: "Right Horn", position: at(1250.0, 1950.0), height: 420.0 },
-      Summit { name: "Shy Tor", position: at(1950.0, 1050.0), height: 350.0 },
-      Summit { name: "Left Horn", position: at(850.0, 1950.0), height: 400.0 },
-      Summit { name: "Misty Fell", position: at(150.0, 1050.0), height: 250.0 },
-      Summit { name: "Far Pike", position: at(1050.0, -9000.0) },
-      Summit { name: "Mönch", position: at(1050.0, 500_000.0), height: 4110.0 },
+    [
+      summit_at("Right Horn", 1250.0, 1950.0, 420.0),
+      summit_at("Shy Tor", 1950.0, 1050.0, 350.0),
+      summit_at("Left Horn", 850.0, 1950.0, 400.0),
+      summit_at("Misty Fell", 150.0, 1050.0, 250.0),
+      summit_at("Far Pike", 1050.0, -9000.0),
+      summit_at("Mönch", 1050.0, 500_000.0, 4110.0),
     ],
-    viewpoints: [
-      Viewpoint { name: "Bench", position: at(1050.0, 1050.0) },
-      Viewpoint { name: "Cairn", position: at(1750.0, 1050.0) },
-      Viewpoint { name: "Car park", position: at(-500.0, 50.0) },
+    [
+      viewpoint_at("Bench", 1050.0, 1050.0),
+      viewpoint_at("Cairn", 1750.0, 1050.0),
+      viewpoint_at("Car park", -500.0, 50.0),
     ],
-    has_height_column: true,
-  }
+  )
 }
 
 // A row of five 1,000 m cells, with a 300 m hill in the fourth. Each summit has a name, an x and a
 // listed height.
 pub fn hillside(summits: [(Str, F64, F64?)]) -> Atlas {
-  Atlas {
-    grid: strip(1000.0, [0.0, 0.0, 0.0, 300.0, 100.0]),
-    summits: summits.map(((name, x, height)) => Summit { name, position: at(x, 500.0), height }),
-    viewpoints: [
-      Viewpoint { name: "Bench", position: at(500.0, 500.0) },
-      Viewpoint { name: "Bend", position: at(2900.0, 500.0) },
-    ],
-    has_height_column: true,
-  }
+  atlas_of(
+    strip(1000.0, [0.0, 0.0, 0.0, 300.0, 100.0]),
+    summits.map(((name, x, height)) => summit_at(name, x, 500.0, height)),
+    [viewpoint_at("Bench", 500.0, 500.0), viewpoint_at("Bend", 2900.0, 500.0)],
+  )
 }
 
 // Nine by nine cells of 1,000 m. Bench is in the middle, and Bog is in the one missing cell.
 pub fn moor() -> Atlas {
-  Atlas {
-    grid: grid_by(9, 9, 1000.0, (column, row) => match (column, row) {
+  atlas_of(
+    grid_by(9, 9, 1000.0, (column, row) => match (column, row) {
       (4, 8) => 1200.0
       (1, 7) => 600.0
       (6, 8) | (0, 4) => 500.0
@@ -87,28 +95,24 @@ pub fn moor() -> Atlas {
       (1, 4) => missing
       else => 0.0
     }),
-    summits: [
-      Summit { name: "Horn", position: at(4500.0, 8500.0), height: 1200.0 },
-      Summit { name: "Knoll", position: at(4500.0, 6500.0), height: 280.0 },
-      Summit { name: "Pike", position: at(6500.0, 8500.0) },
-      Summit { name: "Shy", position: at(8500.0, 4500.0), height: 400.0 },
-      Summit { name: "Nub", position: at(4500.0, 900.0), height: 260.0 },
-      Summit { name: "Veil", position: at(500.0, 4500.0), height: 500.0 },
-      Summit { name: cow, position: at(1500.0, 7500.0), height: 600.0 },
-      Summit { name: "Cairn", position: at(4500.0, 4500.0), height: 2.0 },
+    [
+      summit_at("Horn", 4500.0, 8500.0, 1200.0),
+      summit_at("Knoll", 4500.0, 6500.0, 280.0),
+      summit_at("Pike", 6500.0, 8500.0),
+      summit_at("Shy", 8500.0, 4500.0, 400.0),
+      summit_at("Nub", 4500.0, 900.0, 260.0),
+      summit_at("Veil", 500.0, 4500.0, 500.0),
+      summit_at(cow, 1500.0, 7500.0, 600.0),
+      summit_at("Cairn", 4500.0, 4500.0, 2.0),
     ],
-    viewpoints: [
-      Viewpoint { name: "Bench", position: at(4500.0, 4500.0) },
-      Viewpoint { name: "Bog", position: at(1500.0, 4500.0) },
-    ],
-    has_height_column: true,
-  }
+    [viewpoint_at("Bench", 4500.0, 4500.0), viewpoint_at("Bog", 1500.0, 4500.0)],
+  )
 }
 
 // Eleven by eleven cells of 100 m. Bench is in the middle, with rises to its north, east and south.
 pub fn hollow() -> Atlas {
-  Atlas {
-    grid: grid_by(11, 11, 100.0, (column, row) => match (column, row) {
+  atlas_of(
+    grid_by(11, 11, 100.0, (column, row) => match (column, row) {
       (5, 10) | (5, 1) => 100.0
       (10, 5) => 80.0
       (8, 5) => 70.0
@@ -117,16 +121,15 @@ pub fn hollow() -> Atlas {
       (5, 6) | (5, 4) => 40.0
       else => 0.0
     }),
-    summits: [
-      Summit { name: "Horn", position: at(550.0, 1050.0), height: 100.0 },
-      Summit { name: "Tor", position: at(550.0, 650.0), height: 40.0 },
-      Summit { name: "Shy", position: at(1050.0, 550.0), height: 80.0 },
-      Summit { name: "Nub", position: at(550.0, 90.0), height: 90.0 },
-      Summit { name: "Pike", position: at(50.0, 550.0), height: 50.0 },
+    [
+      summit_at("Horn", 550.0, 1050.0, 100.0),
+      summit_at("Tor", 550.0, 650.0, 40.0),
+      summit_at("Shy", 1050.0, 550.0, 80.0),
+      summit_at("Nub", 550.0, 90.0, 90.0),
+      summit_at("Pike", 50.0, 550.0, 50.0),
     ],
-    viewpoints: [Viewpoint { name: "Bench", position: at(550.0, 550.0) }],
-    has_height_column: true,
-  }
+    [viewpoint_at("Bench", 550.0, 550.0)],
+  )
 }
 
 const example_ground: [u8] = embed "../example/ground.asc"
@@ -137,28 +140,25 @@ const example_viewpoints: [u8] = embed "../example/viewpoints.csv"
 pub fn example() -> Atlas {
   var parser = ascii_grid.Parser.new()
   for line in example_ground.utf8_lossy().lines() { parser.add_line(line) }
-  Atlas {
-    grid: parser.finish(),
-    summits: places.read_summits(example_summits.utf8_lossy()).summits,
-    viewpoints: places.read_viewpoints(example_viewpoints.utf8_lossy()),
-    has_height_column: true,
-  }
+  atlas_of(
+    parser.finish(),
+    places.read_summits(example_summits.utf8_lossy()).summits,
+    places.read_viewpoints(example_viewpoints.utf8_lossy()),
+  )
 }
 
 // The example's map, from a viewpoint that's so many meters inside its west edge.
 pub fn near_the_edge(meters: F64) -> Atlas {
-  stile = Viewpoint { name: "Stile", position: at(410_000.0 + meters, 5_157_700.0) }
-  Atlas { ..example(), viewpoints: [stile] }
+  Atlas { ..example(), viewpoints: [viewpoint_at("Stile", 410_000.0 + meters, 5_157_700.0)] }
 }
 
 // A row of five 100 m cells, with a gap to the west of Bench and Tor to its east.
 pub fn islet() -> Atlas {
-  Atlas {
-    grid: strip(100.0, [missing, 0.0, 0.0, 0.0, 50.0]),
-    summits: [Summit { name: "Tor", position: at(450.0, 50.0), height: 50.0 }],
-    viewpoints: [Viewpoint { name: "Bench", position: at(250.0, 50.0) }],
-    has_height_column: true,
-  }
+  atlas_of(
+    strip(100.0, [missing, 0.0, 0.0, 0.0, 50.0]),
+    [summit_at("Tor", 450.0, 50.0, 50.0)],
+    [viewpoint_at("Bench", 250.0, 50.0)],
+  )
 }
 
 pub const cow = "Cow & Calf, West"
@@ -175,14 +175,15 @@ pub fn vista_of(atlas: Atlas, frame: Str, settings: Settings = Settings {}) -> V
 // such as "P7mmZ", so that none is a part of another.
 pub fn crowded_moor(edit rng: random.Rng, count: Size) -> Atlas {
   spacing = if rng.chance(0.5) { 500 } else { 1 }
-  summits = List.filled_by(count, i => Summit {
-    name: "P{i}{"m".repeat(rng.below(12))}Z",
-    position: at(
+  summits = List.filled_by(
+    count,
+    i => summit_at(
+      "P{i}{"m".repeat(rng.below(12))}Z",
       F64(rng.below(9000 / spacing) * spacing),
       F64(rng.below(9000 / spacing) * spacing),
+      if rng.chance(0.2) { none } else { F64(rng.below(15) * 100) },
     ),
-    height: if rng.chance(0.2) { none } else { F64(rng.below(15) * 100) },
-  })
+  )
 
   Atlas { ..moor(), summits }
 }

@@ -1,11 +1,11 @@
 import random
-import ./fixtures { at, hollow, moor, strip }
+import ./fixtures { hollow, moor, strip, viewpoint_at }
 import ./model
 import ./survey { Range }
 
 fn layers_from(grid: Grid, x: F64, y: F64, degrees: Int, settings: Settings) -> Layers {
-  lookout = Lookout.new(grid, Viewpoint { name: "Bench", position: at(x, y) }, settings)
-    else panic("its ground is known")
+  lookout =
+    Lookout.new(grid, viewpoint_at("Bench", x, y), settings) else panic("its ground is known")
   lookout.layers(grid, degrees * panorama.per_degree)
 }
 

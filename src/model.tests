@@ -2,7 +2,7 @@
 // sphere, and walks the line in small steps.
 import random
 import ./atlas { Atlas }
-import ./fixtures { at, missing }
+import ./fixtures { at, atlas_of, missing }
 import ./grid { Grid }
 import ./panorama { Arc }
 import ./places { Summit, Viewpoint }
@@ -34,9 +34,7 @@ pub fn Scene.grid(self) -> Grid {
   Grid.new(@columns, @rows, @cell_size, at(@corner.0, @corner.1), from_north)
 }
 
-pub fn Scene.atlas(self) -> Atlas {
-  Atlas { grid: @grid(), summits: [@summit()], viewpoints: [@viewpoint()], has_height_column: true }
-}
+pub fn Scene.atlas(self) -> Atlas { atlas_of(@grid(), [@summit()], [@viewpoint()]) }
 
 pub fn Scene.line(self, grid: Grid) -> Line { Line.new(grid, @viewpoint(), @summit(), @eye_height) }
 

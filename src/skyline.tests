@@ -1,5 +1,5 @@
 import random
-import ./fixtures { arc, at, grid_by, missing, moor }
+import ./fixtures { arc, grid_by, missing, moor, viewpoint_at }
 import ./model
 import ./places { Viewpoint }
 import ./survey { Settings }
@@ -35,7 +35,7 @@ test "a gap that lies between two points of the skyline makes that stretch doubt
   // It's 0.04° wide, around 90.04°.
   grid =
     grid_by(3000, 5, 10.0, (column, row) => if (column, row) == (2900, 1) { missing } else { 0.0 })
-  skyline = traced(grid, Viewpoint { name: "Bench", position: at(5.0, 35.0) }, arc("89 91"))
+  skyline = traced(grid, viewpoint_at("Bench", 5.0, 35.0), arc("89 91"))
   expect skyline.doubtful_tenths() == [900]
 }
 

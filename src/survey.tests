@@ -1,5 +1,5 @@
 import random
-import ./fixtures { at, grid_by, missing, valley }
+import ./fixtures { at, atlas_of, grid_by, missing, summit_at, valley }
 import ./places { Summit, Viewpoint }
 
 // The names in the visible, hidden and unknown lists.
@@ -30,12 +30,8 @@ test "from off the grid, every summit in range is unknown" {
 
 test "summits in one direction come nearest first, and twins are both listed" {
   var atlas = valley()
-  atlas.summits = [("Far", 1950.0), ("Twin", 1550.0), ("Twin", 1550.0)].map(((name, y)) => Summit {
-    name,
-    position: at(1050.0, y),
-    height: 500.0,
-  })
-
+  places = [("Far", 1950.0), ("Twin", 1550.0), ("Twin", 1550.0)]
+  atlas.summits = places.map(((name, y)) => summit_at(name, 1050.0, y, 500.0))
   expect peaks(atlas, 0)[0] == "Twin, Twin, Far"
 }
 
@@ -47,7 +43,7 @@ test "a summit that's underfoot is sorted as if due north, and doesn't move the 
     ("E", 1350.0, 1150.0),
     ("Here", 1050.0, 1050.0),
   ]
-  atlas.summits = places.map(((name, x, y)) => Summit { name, position: at(x, y), height: 500.0 })
+  atlas.summits = places.map(((name, x, y)) => summit_at(name, x, y, 500.0))
 
   // A peak to the north would split the widest stretch, and the list would begin with S.
   expect peaks(atlas, 0)[0] == "Here, E, S, W"
@@ -67,12 +63,11 @@ fn random_atlas(seed: u64) -> Atlas {
     grid_by(12, 12, 100.0, (_, _) => if rng.below(50) == 0 { missing } else { F64(rng.below(30)) })
   positions =
     List.filled_by(16, _ => at(F64(rng.below(27) * 50 - 50), F64(rng.below(27) * 50 - 50)))
-  Atlas {
+  atlas_of(
     grid,
-    summits: positions[..10].map(position => Summit { name: "Tor", position, height: 60.0 }),
-    viewpoints: positions[9..].map(position => Viewpoint { name: "Bench", position }),
-    has_height_column: true,
-  }
+    positions[..10].map(position => Summit { name: "Tor", position, height: 60.0 }),
+    positions[9..].map(position => Viewpoint { name: "Bench", position }),
+  )
 }
 
 // Each sight in some surveys, with the number of the list that it's in.

@@ -1,5 +1,7 @@
 import random
-import ./fixtures { at, hillside, hollow, missing, moor, strip, valley }
+import ./fixtures {
+  atlas_of, hillside, hollow, missing, moor, strip, summit_at, valley, viewpoint_at,
+}
 import ./model
 import ./places { Summit, Viewpoint }
 import ./screens { down, enter, escape, frame_after, left, render, right, screen_after, up }
@@ -46,12 +48,11 @@ test "opening a hidden peak draws the ridge that hides it" {
 }
 
 test "a profile says so if the line runs through the summit's own slope" {
-  atlas = Atlas {
-    grid: strip(1000.0, [0.0, 500.0, 0.0]),
-    summits: [Summit { name: "Tor", position: at(2000.0, 500.0) }],
-    viewpoints: [Viewpoint { name: "Bench", position: at(1000.0, 500.0) }],
-    has_height_column: true,
-  }
+  atlas = atlas_of(
+    strip(1000.0, [0.0, 500.0, 0.0]),
+    [summit_at("Tor", 2000.0, 500.0)],
+    [viewpoint_at("Bench", 1000.0, 500.0)],
+  )
 
   expect screen_after([enter, enter], atlas)
     .contains("Visible, but the summit's own slope stands 249.2 m above the line.")
@@ -140,10 +141,7 @@ test "the angles and the profile are worked out from the chosen eye height" {
 }
 
 test "a summit that's underfoot has no direction, and keeps its listed height in the list" {
-  atlas = Atlas {
-    ..valley(),
-    summits: [Summit { name: "Tor", position: at(1050.0, 1050.0), height: 90.0 }],
-  }
+  atlas = Atlas { ..valley(), summits: [summit_at("Tor", 1050.0, 1050.0, 90.0)] }
 
   expect screen_after([enter], atlas).contains("Tor here 0.00 km 90 m")
   expect screen_after([enter, enter], atlas).contains("0.00 km · eye at 102 m · top at 100 m")
@@ -325,12 +323,11 @@ test "at 80 columns or more, a list shows any distance whole, in the Why column 
   )
   (middle, why) = each((9000.0, "ground"), (missing, "no data"))
   cell = kilometers * 500.0
-  atlas = Atlas {
-    grid: strip(cell, [0.0, middle, 0.0]),
-    summits: [Summit { name: "Tor".repeat(50), position: at(cell * 2.5, 1.0) }],
-    viewpoints: [Viewpoint { name: "Bench".repeat(30), position: at(cell * 0.5, 1.0) }],
-    has_height_column: true,
-  }
+  atlas = atlas_of(
+    strip(cell, [0.0, middle, 0.0]),
+    [summit_at("Tor".repeat(50), cell * 2.5, 1.0)],
+    [viewpoint_at("Bench".repeat(30), cell * 0.5, 1.0)],
+  )
 
   keys = ["r20000", enter, each("", "t"), enter, "/", enter]
   expect frame_after(keys, atlas, (each(80, 81, 200), 24)).text().lines().any(row => {
@@ -727,12 +724,11 @@ test "at 80 columns, only the name in the notice is cut short" {
 }
 
 test "from the grid's edge, flat ground below sea level neither hides nor marks a summit" {
-  atlas = Atlas {
-    grid: fixtures.grid_by(3, 4, 100.0, (_, _) => -400.0),
-    summits: [Summit { name: "Tower", position: at(100.0, 300.0), height: -365.0 }],
-    viewpoints: [Viewpoint { name: "Shore", position: at(50.0, 0.0) }],
-    has_height_column: true,
-  }
+  atlas = atlas_of(
+    fixtures.grid_by(3, 4, 100.0, (_, _) => -400.0),
+    [summit_at("Tower", 100.0, 300.0, -365.0)],
+    [viewpoint_at("Shore", 50.0, 0.0)],
+  )
 
   settings = Settings { eye_height: 0.0, near: each(0.0, 50.0) }
   expect screen_after([enter], atlas, settings)
@@ -775,7 +771,7 @@ test "at 80 columns, the panorama's legend has its last distance whole" {
 }
 
 test "at 80 columns, a list has a height of -10,500 m whole" {
-  deep = Summit { name: "Deep", position: at(416_100.0, 5_164_500.0), height: -10_500.0 }
+  deep = summit_at("Deep", 416_100.0, 5_164_500.0, -10_500.0)
   expect screen_after([enter], Atlas { ..fixtures.example(), summits: [deep] })
     .contains("Deep 322.6° NW 8.56 km -10,500 m ")
 }
@@ -821,20 +817,20 @@ test "on every screen, 80 columns show each distance and height as whole as 200 
   for _ in 0..150 {
     cell = [2.0, 7000.0, 400_000.0, 3_000_000.0, 7_000_000.0][rng.below(5)]
     (base, listed) = (heights[rng.below(5)], heights[rng.below(5)])
-    atlas = Atlas {
-      grid: fixtures.grid_by(3, 3, cell, (_, _) => {
+    atlas = atlas_of(
+      fixtures.grid_by(3, 3, cell, (_, _) => {
         if rng.chance(0.1) { missing } else if rng.chance(0.2) { listed } else { base }
       }),
-      summits: [
-        Summit {
-          name: "Tor".repeat(50),
-          position: at(cell * 3.0 * rng.float(), cell * 3.0 * rng.float()),
-          height: if rng.chance(0.3) { none } else { listed },
-        },
+      [
+        summit_at(
+          "Tor".repeat(50),
+          cell * 3.0 * rng.float(),
+          cell * 3.0 * rng.float(),
+          if rng.chance(0.3) { none } else { listed },
+        ),
       ],
-      viewpoints: [Viewpoint { name: "Bench".repeat(30), position: at(cell * 2.5, cell * 0.5) }],
-      has_height_column: true,
-    }
+      [viewpoint_at("Bench".repeat(30), cell * 2.5, cell * 0.5)],
+    )
 
     settings = Settings {
       eye_height: lengths[rng.below(5)],

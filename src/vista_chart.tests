@@ -1,9 +1,8 @@
 import random
 import extra/term_ui as ui
-import ./fixtures { at, grid_by, missing, moor }
+import ./fixtures { atlas_of, grid_by, missing, moor, viewpoint_at }
 import ./atlas { Atlas }
 import ./model
-import ./places { Viewpoint }
 import ./sight
 import ./survey { Settings }
 
@@ -47,17 +46,9 @@ test "a column is doubtful just if one of its directions is" {
 }
 
 test "a gap that's far narrower than a column is shown, at any width" {
-  atlas = Atlas {
-    grid: grid_by(900, 5, 10.0, (column, row) => if (column, row) == (890, 1) {
-      missing
-    } else {
-      0.0
-    }),
-    summits: [],
-    viewpoints: [Viewpoint { name: "Bench", position: at(5.0, 35.0) }],
-    has_height_column: true,
-  }
-
+  grid =
+    grid_by(900, 5, 10.0, (column, row) => if (column, row) == (890, 1) { missing } else { 0.0 })
+  atlas = atlas_of(grid, [], [viewpoint_at("Bench", 5.0, 35.0)])
   columns = each(8, 70, 191, 5000)
   frame = picture(atlas, "0 0", (left_margin + columns, 10))
   expect column_text(frame, 9013 * columns / 36_000).count("?") == 2
