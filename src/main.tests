@@ -172,17 +172,7 @@ test "a point that could mark thousands is refused, with advice that I can follo
 
 // Types these keys at the moor, saving to the fake disk, and returns what the screen then shows.
 fn saving_screen(keys: [Str], folder: Path = "panoramas", size: (Int, Int) = (80, 24)) -> Text {
-  var app = App.new(moor(), Settings {}), session = ui.Session.new(size), screen = ""
-  for key in keys + [""] {
-    session.send_keys(key)
-    screen = session
-      .render((edit provider) => with ui.View = edit provider {
-        view.show(edit app, (name, contents) => store(folder, name, contents))
-      })
-      .text()
-  }
-
-  screen
+  frame_after(keys, moor(), size, store: (name, contents) => store(folder, name, contents)).text()
 }
 
 const bench_table = """

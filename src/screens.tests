@@ -4,6 +4,7 @@ import extra/tui { Frame }
 import ./app { App }
 import ./atlas { Atlas }
 import ./fixtures { valley }
+import ./saving { Stored }
 import ./survey { Settings }
 import ./view
 
@@ -14,10 +15,14 @@ pub const left = "\x1b[D"
 pub const enter = "\r"
 pub const escape = "\x1b"
 
-pub fn render(edit session: ui.Session, edit app: App) -> Frame {
-  session.render((edit provider) => with ui.View = edit provider {
-    view.show(edit app, (_, _) => :failed("without a disk"))
-  })
+pub fn no_disk(_name: Str, _contents: Str) -> Stored { :failed("without a disk") }
+
+pub fn render(
+  edit session: ui.Session,
+  edit app: App,
+  store: fn(Str, Str) -> Stored = no_disk,
+) -> Frame {
+  session.render((edit provider) => with ui.View = edit provider { view.show(edit app, store) })
 }
 
 pub fn frame_after(
@@ -25,14 +30,15 @@ pub fn frame_after(
   atlas: Atlas = valley(),
   size: (Int, Int) = (80, 24),
   settings: Settings = Settings {},
+  store: fn(Str, Str) -> Stored = no_disk,
 ) -> Frame {
   var app = App.new(atlas, settings), session = ui.Session.new(size)
   for key in keys {
     session.send_keys(key)
-    _ = render(edit session, edit app)
+    _ = render(edit session, edit app, store)
   }
 
-  render(edit session, edit app)
+  render(edit session, edit app, store)
 }
 
 // The screen's words, without its borders and padding.

@@ -247,6 +247,19 @@ test "no keys, at any size, leave lists on the screen that are out of date" (
 
 fn is_marked(row: Str) -> Bool { row.contains(" *") }
 
+// Asks about a scene's one line from this side. Returns the list that has it, and its profile if
+// it's visible.
+fn ask_from(side: Side, scene: model.Scene) -> (Text, Text?) {
+  settings = Settings { eye_height: scene.eye_height, range: 1000, near: scene.near }
+  var app = App { ..App.new(scene.atlas(), settings), side }, session = ui.Session.new((80, 12))
+  session.send_keys("\r/\r")  // An empty search goes to whichever list has the line.
+  list = render(edit session, edit app).text()
+  if app.results?.group != :visible { return (list, none) }
+  expect list.contains("Visible 1")
+  session.send_keys(enter)
+  (list, render(edit session, edit app).text())
+}
+
 test "from either end, a row is marked as its profile says, and unmarked only if it's all clear" {
   set_time_limit(120s)
   side = each(Side.all)
@@ -254,17 +267,13 @@ test "from either end, a row is marked as its profile says, and unmarked only if
   for _ in 0..2000 {
     scene = model.random_scene(edit rng)
     if scene.length() == 0.0 { continue }
-    settings = Settings { eye_height: scene.eye_height, range: 1000 }
-    var app = App { ..App.new(scene.atlas(), settings), side }, session = ui.Session.new((80, 12))
-    session.send_keys("\r/\r")  // An empty search goes to whichever list has the line.
-    list = render(edit session, edit app).text()
-    if app.results?.group != :visible {
+    (list, if_visible) = ask_from(side, scene)
+    opened = if_visible else {
       expect not list.contains("*")
       continue
     }
 
-    session.send_keys(enter)
-    has_mark = render(edit session, edit app).text().contains("own slope stands")
+    has_mark = opened.contains("own slope stands")
     expect list.lines().any(row => is_marked(row)) == has_mark
     expect list.contains(mark_note) == has_mark
     if has_mark {
@@ -613,18 +622,13 @@ test "from either end, a peak is marked if the model has it hidden with no near 
   var rng = random.new(8), uncovered = 0
   for _ in 0..2000 {
     scene = model.random_near_scene(edit rng)
-    settings = Settings { eye_height: scene.eye_height, range: 1000, near: scene.near }
-    var app = App { ..App.new(scene.atlas(), settings), side }, session = ui.Session.new((80, 12))
-    session.send_keys("\r")
-    list = render(edit session, edit app).text()
-    if scene.length() == 0.0 or not list.contains("Visible 1") { continue }
-
+    if scene.length() == 0.0 { continue }
+    (list, some(opened)) = ask_from(side, scene) else continue
     (some(eye), some(top)) = (scene.eye(), scene.top()) else panic("a visible line has both ends")
     (rise, _) = model.Scene { ..scene, near: 0.0 }.walk(eye, top, 600)
     if rise < model.curve_error(scene.length(), eye, top) { continue }
     expect list.lines().any(row => is_marked(row)) and list.contains(both_reasons)
-    session.send_keys(enter)
-    expect render(edit session, edit app).text().contains("but near ground stands")
+    expect opened.contains("but near ground stands")
     uncovered += 1
   }
 

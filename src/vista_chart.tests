@@ -1,14 +1,20 @@
 import random
 import extra/term_ui as ui
-import ./fixtures { atlas_of, grid_by, missing, moor, viewpoint_at }
+import ./fixtures { atlas_of, grid_by, hollow, missing, moor, viewpoint_at }
 import ./atlas { Atlas }
 import ./model
 import ./sight
 import ./survey { Settings }
 
-fn picture(atlas: Atlas, bearings: Str, size: (Int, Int) = (79, 20), selected: Size = 0) -> Frame {
+fn picture(
+  atlas: Atlas,
+  bearings: Str,
+  size: (Int, Int) = (79, 20),
+  selected: Size = 0,
+  settings: Settings = Settings {},
+) -> Frame {
   var frame = Frame.new(size)
-  draw(edit frame, fixtures.vista_of(atlas, bearings), selected)
+  draw(edit frame, fixtures.vista_of(atlas, bearings, settings), selected)
   frame
 }
 
@@ -158,14 +164,8 @@ test "the selected peak's name stands out, and is cut short only if it's wider t
   expect ui.highlighted_text(frame).lines() == [shown[..], "◆"]
 }
 
-fn hollow_picture(bearings: Str, near: sight.Near) -> Frame {
-  var frame = Frame.new((79, 20))
-  draw(edit frame, fixtures.vista_of(fixtures.hollow(), bearings, Settings { near }), 0)
-  frame
-}
-
 test "a peak that's nearer than the near distance is marked above the skyline" {
-  frame = hollow_picture("325 35", 150.0)
+  frame = picture(hollow(), "325 35", settings: Settings { near: 150.0 })
   north = column_text(frame, 35).char_list()
   (some(tor), some(horn)) = (north.find('◆'), north.find('▲')) else panic("both are due north")
   expect tor + 2 < horn and not north[..horn].any(shown => shades.any(shade => shade == "{shown}"))
@@ -174,7 +174,8 @@ test "a peak that's nearer than the near distance is marked above the skyline" {
 
 test "no shade ends short of the near distance, even where the grid does" {
   near = each(120.0, 150.0, 600.0, 1000.0)
-  legend = hollow_picture("0 0", near).text().lines().last() else panic("it has a legend")
+  frame = picture(hollow(), "0 0", settings: Settings { near })
+  legend = frame.text().lines().last() else panic("it has a legend")
   limits = legend.words().filter_map(word => word.to_float())
 
   // The hollow's corners are 778 m away, so past that it has no ground to shade.
@@ -186,16 +187,13 @@ fn has_ground(frame: Frame, column: Int) -> Bool {
   shades.any(shade => column_text(frame, column).contains(shade))
 }
 
-// The whole circle from north, with 5° to a column.
-fn circle_picture(atlas: Atlas, near: sight.Near) -> Frame {
-  var frame = Frame.new((left_margin + 72, 18))
-  draw(edit frame, fixtures.vista_of(atlas, "0 0", Settings { near }), 0)
-  frame
-}
+// With this size, the whole circle has 5° to a column.
+const circle_size = (left_margin + 72, 18)
 
 test "past the grid's edge there's no ground, and the scale goes by the rest" {
   (inside, near, from, to) = each((500.0, 1000.0, 210, 330), (0.0, 0.0, 185, 355))
-  frame = circle_picture(Atlas { ..fixtures.near_the_edge(inside), summits: [] }, near)
+  atlas = Atlas { ..fixtures.near_the_edge(inside), summits: [] }
+  frame = picture(atlas, "0 0", circle_size, settings: Settings { near })
   for column in 0..72 {
     expect has_ground(frame, column) != (from <= 5 * column < to)
   }
@@ -205,7 +203,7 @@ test "past the grid's edge there's no ground, and the scale goes by the rest" {
 }
 
 test "a doubtful direction with no ground has its ? on the scale alone" {
-  frame = circle_picture(fixtures.islet(), 1000.0)
+  frame = picture(fixtures.islet(), "0 0", circle_size, settings: Settings { near: 1000.0 })
   for column in 0..72 {
     expect not has_ground(frame, column)
     expect column_text(frame, column).count("?") == if 225 <= 5 * column < 315 { 1 } else { 0 }
@@ -219,8 +217,8 @@ test "on any map, a column has ground just if the model has some in its directio
     scene = model.random_near_scene(edit rng)
     (atlas, range) = (Atlas { ..scene.atlas(), summits: [] }, model.random_range(edit rng, scene))
     if scene.eye() is none { continue }
-    var frame = Frame.new((left_margin + 12, rng.between(8, 24)))
-    draw(edit frame, fixtures.vista_of(atlas, "0 0", Settings { range, near: scene.near }), 0)
+    size = (left_margin + 12, rng.between(8, 24))
+    frame = picture(atlas, "0 0", size, settings: Settings { range, near: scene.near })
     for column in 0..12 {
       // Each column has 300 tenths of a degree, and the last has north again. A ? may hide one
       // cell.
