@@ -108,54 +108,12 @@ test "Esc and a key that's typed right after it are two keys" {
 }
 
 // Loads this file of summits with a row of five 1,000 m cells, as main would.
-fn load_with_summits(text: Str) -> Atlas {
+pub fn load_with_summits(text: Str) -> Atlas {
   Fs.files["summits.csv"] = copy text.bytes
   Fs.files["viewpoints.csv"] = copy "name,x,y\nBench,500,500\nBend,2900,500\n".bytes
   Fs.files["ground.asc"] =
     copy "ncols 5\nnrows 1\nxllcorner 0\nyllcorner 0\ncellsize 1000\n0 0 0 300 100\n".bytes
   load(cli.read<Options>("peaks"))
-}
-
-const height_notice = "Summit heights come from the grid: the list has no column called height."
-
-test "summits with no height column are judged by the grid, and both tabs say so" {
-  atlas =
-    load_with_summits(each("name,x,y,Height (m)\nTor,4500,500,500\n", "name,x,y\nTor,4500,500\n"))
-  expect screen_after([enter, right], atlas).contains("Tor 90.0° E 4.00 km 100 m ground at 3.00 km")
-  expect screen_after([], atlas).contains(height_notice)
-  expect screen_after([right], atlas).contains(height_notice)
-}
-
-test "a height column brings no notice" {
-  atlas = load_with_summits("name,x,y,{each("height", "Ele")}\nTor,4500,500,500\n")
-  expect not screen_after([each("", right)], atlas).contains("Summit heights")
-  expect screen_after([enter], atlas).contains("Tor 90.0° E 4.00 km 500 m +7.08° ╰")
-}
-
-test "a height column that's blank brings no notice" {
-  atlas = load_with_summits("name,x,y,height\nTor,4500,500,\n")
-  expect not screen_after([each("", right)], atlas).contains("Summit heights")
-  expect screen_after([enter], atlas).contains("Visible 0 Hidden 1 Unknown 0")
-}
-
-// Whether the heading is read is found out from what its column does to a summit's height.
-test "I'm told just when a column's heights aren't used, however many summits there are" (
-  count: u8,
-  extra_columns: u8,
-  extra_rows: u8,
-) {
-  heading = each("height", " ELEVATION ", "\"Ele\"", "Height (m)", "heights", "z", "Höhe", "")
-  separator = each(",", ";")
-  header = "{["name", heading, "x", "y"].join(separator)}\n"
-  row = "{["Tor", "777", "4500", "500"].join(separator)}\n"
-  is_used = screen_after([right], load_with_summits(header + row)).contains("Tor 4500 500 777 m")
-
-  atlas = load_with_summits(header + row.repeat(count % 40))
-  size = (80 + extra_columns % 40, 4 + extra_rows % 40)
-  tabs: List<List<Str>> = [[], [right], [enter, escape], [right, "\x1b[F"]]
-  for keys in tabs {
-    expect frame_after(keys, atlas, size).text().contains(height_notice) == not is_used
-  }
 }
 
 test "a point that could mark thousands is refused, with advice that I can follow" {
