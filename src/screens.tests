@@ -54,3 +54,5 @@ pub fn screen_after(
     .map(word => copy word)
     .join(" ")
 }
+
+pub const mark_note = "* The summit's own slope stands above the line."
