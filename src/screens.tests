@@ -3,8 +3,9 @@ import extra/term_ui as ui
 import extra/tui { Frame }
 import ./app { App }
 import ./atlas { Atlas }
-import ./fixtures { valley }
+import ./fixtures { hollow, valley }
 import ./saving { Stored }
+import ./sight { Near }
 import ./survey { Settings }
 import ./view
 
@@ -56,3 +57,12 @@ pub fn screen_after(
 }
 
 pub const mark_note = "* The summit's own slope stands above the line."
+
+// Chooses Bench in the hollow, and then types these keys.
+pub fn hollow_after(near: Near, keys: [Str]) -> Text {
+  screen_after([enter[..]] + keys, hollow(), Settings { near })
+}
+
+pub fn profile_in_hollow(near: Near, name: Str) -> Text {
+  hollow_after(near, ["/", name, enter, enter])
+}
