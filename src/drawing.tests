@@ -276,6 +276,23 @@ test "one missing cell at 60 km has 4 units of orange, and the rest of the skyli
     == [(0.0, 200.0), (202.0, 400.0)]
 }
 
+test "a doubtful stretch gets a tick across its middle just if it's under 20 units wide" {
+  (frame, width, has_tick) = each(("295.7 310", 18.0, true), ("295.6 310", 20.0, false))
+  elements = drawn(moor(), frame)
+  left = corner_of(elements).0
+  [dashes] = those(elements, "skyline", "polyline").filter(line => line.is_orange())
+    else panic("one stretch is doubtful")
+  expect dashes.attribute("stroke-dasharray") is not none
+  expect dashes.points()[0].0 == left and dashes.points().last()?.0 == left + width
+
+  ticks = those(elements, "skyline", "line")
+  expect ticks.size == if has_tick { 1 } else { 0 }
+  for tick in ticks {
+    expect tick.is_orange() and tick.points().all(((x, _)) => x == left + 9.0)
+    expect (tick.number("y2") - tick.number("y1")).is_near(12.0, 1e-9)
+  }
+}
+
 test "peaks' marks don't cover the orange" {
   summits = List.filled_by(20, i => summit_at("Mast", 3015.0, 72.4, F64(i)))
   expect orange_paint(drawn(Atlas { ..long_plain(), summits }, "80 100")).size >= 16
@@ -360,6 +377,22 @@ test "a drawing with no ground has its peaks, and its doubts along the foot" {
   empty = drawn(fixtures.islet(), "0 10", Settings { near: 1000.0 })
   expect says_blank(empty)
     and empty.all(element => element.group != "skyline" or element.name == "g")
+}
+
+test "ground with a blank on each side is a dot, which is orange if it's doubtful" {
+  (has_gap, color) = each((false, "black"), (true, "darkorange"))
+  grid = fixtures.grid_by(1200, 1, 1.0, (column, _) => {
+    if has_gap and column == 500 { fixtures.missing } else { 0.0 }
+  })
+
+  atlas = atlas_of(grid, [], [viewpoint_at("Eye", 0.5, 0.5)])
+  elements = drawn(atlas, "80 100", Settings { near: 1000.0 })
+  [spot] = those(elements, "skyline", "polyline") else panic("there's no other ground")
+  expect spot.attribute("stroke") == color and spot.attribute("stroke-linecap") == "round"
+  expect spot.points() is [from, to]
+    and from == to
+    and from.0 == corner_of(elements).0 + 200.0
+    and angle_at(elements, from.1).to_fixed(2) == "-0.09"
 }
 
 test "on any map, the skyline is drawn just where the model has ground, and sets the scale" {

@@ -80,6 +80,14 @@ test "no layer has ground that's too near, and ground at just the near distance 
   expect skylines[0]?.to_fixed(2) == "6.96" and skylines[1] is none
 }
 
+test "a brow that's just short of the near distance doesn't count" {
+  lookout = Lookout.new(hollow().grid, hollow().viewpoints[0], Settings { near: 290.0 })
+    else panic("Bench's ground is known")
+
+  // That brow is at +0.48°.
+  expect lookout.layers(hollow().grid, 70_200_000).skyline()?.to_fixed(2) == "-0.16"
+}
+
 test "a tiny near distance doesn't make a skyline out of rounding" {
   grid = fixtures.grid_by(3, 3, 30.0, (column, row) => F64(4000 - 7 * column - 3 * row))
   (near, degrees) = (each(1e-300, 1e-13, 1e-11, 1e-6), each(10, 45, 100))

@@ -12,6 +12,10 @@ test "the viewpoints are listed with the ground under them" {
     .contains("Bench 1050 1050 100 m Cairn 1750 1050 100 m Car park -500 50 off the grid")
 }
 
+test "a viewpoint in a missing cell has no height, which isn't the same as 0 m" {
+  expect screen_after([], fixtures.moor()).contains("Bench 4500 4500 0 m Bog 1500 4500 no data")
+}
+
 test "with no viewpoints, there's nothing to choose" {
   expect screen_after([enter], Atlas { ..valley(), viewpoints: [] }).contains("Choose a viewpoint")
 }

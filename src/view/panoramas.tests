@@ -1,8 +1,11 @@
 // The panorama's screen: opening it, its peaks, its frame and its blanks.
 import extra/term_ui as ui
 import ../app { App }
-import ../fixtures { moor }
-import ../screens { down, enter, escape, left, mark_note, render, right, screen_after, up }
+import ../atlas { Atlas }
+import ../fixtures { moor, summit_at }
+import ../screens {
+  down, enter, escape, frame_after, left, mark_note, render, right, screen_after, up,
+}
 import ../survey { Settings }
 
 fn panorama_after(keys: [Str]) -> Text { screen_after([enter[..], "p"] + keys, moor()) }
@@ -47,6 +50,24 @@ test "the arrows go through the panorama's peaks from left to right, and stop at
   expect not ["Shy", "Veil", "Cairn"].any(name => screen.contains(name))
   expect panorama_after([right.repeat(9), left.repeat(steps)])
     .contains(bench_peaks[max(4 - steps, 0)])
+}
+
+test "peaks of one height are named from the left, after the selected one" {
+  summits = List.filled_by(30, i => {
+    summit_at("T{i.zero_pad(2)} {"m".repeat(56)}", 4100.0 + 20.0 * F64(i), 8500.0, 1300.0)
+  })
+
+  screen = screen_after([enter, "p"], Atlas { ..moor(), summits })
+  expect screen.contains("2 of 30 named")
+  expect summits.filter(summit => screen.contains(summit.name)) == summits[..2]
+  expect ui.highlighted_text(frame_after([enter, "p"], Atlas { ..moor(), summits })).contains("T00")
+}
+
+test "a panorama that has no room to be drawn still has its selected peak's row" {
+  (rows, has_room) = each((13, false), (14, true))
+  screen = frame_after([enter, "p"], moor(), (80, rows)).text()
+  expect screen.contains("No room to draw") != has_room and screen.contains("◆") == has_room
+  expect screen.lines().any(row => row.starts_with("│ Nub * · 180.0° S"))
 }
 
 test "the panorama follows the range, and has a legend for any doubt" {

@@ -1,5 +1,6 @@
 // A profile's screen: what it says and draws, and moving between profiles.
 import extra/term_ui as ui
+import ../chart
 import ../fixtures { atlas_of, hollow, strip, summit_at, viewpoint_at }
 import ../screens { down, enter, escape, frame_after, profile_in_hollow, right, screen_after, up }
 import ../survey { Settings }
@@ -9,6 +10,18 @@ test "opening a hidden peak draws the ridge that hides it" {
   expect screen.contains("Bench → Shy Tor (1 of 1 hidden)")
   expect screen.contains("Hidden. Ground at 0.40 km, 300 m high, stands 88.0 m above the line.")
   expect screen.count("▼") == 2  // One is in the legend.
+}
+
+test "ground that's under 10 cm above the line stands just above it" {
+  (bump, amount) = each((1.75, "just"), (1.9, "0.2 m"))
+  atlas = atlas_of(
+    strip(10.0, [0.0, 0.0, bump, 0.0, 0.0]),
+    [summit_at("Post", 45.0, 5.0, 1.7)],
+    [viewpoint_at("Bench", 5.0, 5.0)],
+  )
+
+  expect screen_after([enter, right, enter], atlas)
+    .contains("Hidden. Ground at 0.02 km, 2 m high, stands {amount} above the line.")
 }
 
 test "opening an unknown peak shows where the heights are missing" {
@@ -53,6 +66,15 @@ test "a profile draws near ground just as it did, but for the arrow" {
   })
 
   expect pictures[0].contains("▼") and pictures[0].replace("▼", " ") == pictures[1]
+}
+
+test "near ground isn't red in a profile, though it is if it hides the peak" {
+  (near, is_hidden) = each((150.0, false), (0.0, true))
+  screen = frame_after([enter, "/Horn", enter, enter], hollow(), settings: Settings { near })
+  expect screen.text().contains(if is_hidden { "hidden)" } else { "visible)" })
+
+  red = screen.runs().flatten().filter(run => run.style == chart.ridge_style)
+  expect red.any(run => run.text.chars.any(shape => shape is '▁'..='█')) == is_hidden
 }
 
 test "the angles and the profile are worked out from the chosen eye height" {
