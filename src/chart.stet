@@ -2,7 +2,7 @@
 // right.
 import extra/tui { Color, Frame, Style }
 import ./grid { Grid }
-import ./sight { Line, Near, Sample, Verdict }
+import ./sight { Line, Sample, Verdict }
 import ./wording
 
 const ground_color: Color = :green
@@ -29,21 +29,21 @@ data Slice { ground: F64? = none, is_in_the_way: Bool = false, has_gap: Bool = f
 // The plot's left margin and its size in cells, and the heights at its bottom and its top.
 data Plot { left: Int, columns: Int, rows: Int, low: F64, high: F64 }
 
-pub fn draw(edit frame: Frame, grid: Grid, line: Line, verdict: Verdict, near: Near = 0.0) {
-  draw_from(least_left_margin, edit frame, grid, line, verdict, near)
+pub fn draw(edit frame: Frame, grid: Grid, line: Line, verdict: Verdict) {
+  draw_from(least_left_margin, edit frame, grid, line, verdict)
 }
 
-fn draw_from(left: Int, edit frame: Frame, grid: Grid, line: Line, verdict: Verdict, near: Near) {
+fn draw_from(left: Int, edit frame: Frame, grid: Grid, line: Line, verdict: Verdict) {
   (columns, rows) = (frame.columns - left - 1, frame.rows - top_margin - bottom_margin)
   if columns < least_columns or rows < 2 { return frame.put(0, 0, "No room to draw", axis_style) }
 
-  slices = slice_up(grid, line, verdict, near, columns)
+  slices = slice_up(grid, line, verdict, columns)
   plot = fit(slices, line, left, columns, rows)
 
   // The heights on the scale depend on the columns, so a wider margin means starting again.
   is_cramped = plot.marked_heights().any(height => height_label(height).char_count() > left)
   if is_cramped and columns > least_columns {
-    return draw_from(left + 1, edit frame, grid, line, verdict, near)
+    return draw_from(left + 1, edit frame, grid, line, verdict)
   }
 
   plot.draw_heights(edit frame)
@@ -70,14 +70,14 @@ fn column_of(along: F64, columns: Int) -> Int {
 
 // A column shows the ground at its middle. A crest, a gap or ground that's in the way takes over
 // its column, so that it's seen however narrow it is.
-fn slice_up(grid: Grid, line: Line, verdict: Verdict, near: Near, columns: Int) -> List<Slice> {
+fn slice_up(grid: Grid, line: Line, verdict: Verdict, columns: Int) -> List<Slice> {
   require columns > 0
 
   claim result.size == columns
 
   // Ground is only marked as in the way if the summit is hidden, and then its ridge is.
-  claim if result.any(slice => slice.is_in_the_way) { line.verdict(grid, near) is :hidden(_) }
-  claim if line.verdict(grid, near) is :hidden(ridge) {
+  claim if result.any(slice => slice.is_in_the_way) { line.verdict(grid) is :hidden(_) }
+  claim if line.verdict(grid) is :hidden(ridge) {
     slice = result[column_of(ridge.along, columns)]
     slice.is_in_the_way and slice.ground is not none
   }
@@ -97,7 +97,7 @@ fn slice_up(grid: Grid, line: Line, verdict: Verdict, near: Near, columns: Int) 
   }
 
   // Near ground is drawn like any other, but isn't marked.
-  ridges = line.ridges(grid, samples, near)
+  ridges = line.ridges(grid, samples)
   for i, ridge in ridges {
     invariant every done in ridges[..i] {
       slice = slices[column_of(done.along, columns)]

@@ -6,7 +6,7 @@ import ./model { Scene }
 fn picture(grid: Grid, size: (Int, Int) = (41, 11), listed: F64? = none) -> Frame {
   half = grid.cell_size / 2.0
   summit = summit_at("Tor", F64(grid.columns) * grid.cell_size - half, half, listed)
-  line = Line.new(grid, viewpoint_at("Bench", half, half), summit, 2.0)
+  line = Line.new(grid, viewpoint_at("Bench", half, half), summit, 2.0, near: 0.0)
   var frame = Frame.new(size)
   draw(edit frame, grid, line, line.verdict(grid))
   frame
@@ -204,9 +204,9 @@ fn check_ground_is_drawn(scene: Scene, seen: Reading) {
 fn checked_picture(scene: Scene, size: (Int, Int)) -> Verdict {
   grid = scene.grid()
   line = scene.line(grid)
-  verdict = line.verdict(grid, scene.near)
+  verdict = line.verdict(grid)
   var frame = Frame.new(size)
-  draw(edit frame, grid, line, verdict, scene.near)
+  draw(edit frame, grid, line, verdict)
   seen = read_picture(frame)
   check_verdict_is_drawn(scene, verdict, seen)
   check_only_gaps_are_shaded(scene, verdict, seen)

@@ -107,16 +107,18 @@ fn exit(start: F64, pace: F64, count: Size) -> F64 {
 
 // Between two folds, the ground's rise is a parabola. If a line from the eye grazes its brow there,
 // this returns that line's slope.
-fn Ray.slope_of_brow(self, grid: Grid, near: Stop, far: Stop) -> F64? {
-  (first, last, span) = (try near.rise, try far.rise, far.distance - near.distance)
-  middle = try @stop(grid, near.distance + span / 2.0).rise
+fn Ray.slope_of_brow(self, grid: Grid, before: Stop, after: Stop) -> F64? {
+  (first, last, span) = (try before.rise, try after.rise, after.distance - before.distance)
+  middle = try @stop(grid, before.distance + span / 2.0).rise
   bend = (2.0 * (first + last) - 4.0 * middle) / (span * span)
   slope = (last - first) / span - bend * span
-  squared = near.distance * near.distance + (first - slope * near.distance) / bend
-  if not (bend < 0.0 and near.distance.powi(2) <= squared < far.distance.powi(2)) { return none }
+  squared = before.distance * before.distance + (first - slope * before.distance) / bend
+  if not (bend < 0.0 and before.distance.powi(2) <= squared < after.distance.powi(2)) {
+    return none
+  }
 
   // An eye that's on the ground looks along it.
   if squared == 0.0 { return slope }
-  past_near = squared.sqrt() - near.distance
-  (first + (slope + bend * past_near) * past_near) / squared.sqrt()
+  ahead = squared.sqrt() - before.distance
+  (first + (slope + bend * ahead) * ahead) / squared.sqrt()
 }

@@ -36,7 +36,9 @@ pub fn Scene.grid(self) -> Grid {
 
 pub fn Scene.atlas(self) -> Atlas { atlas_of(@grid(), [@summit()], [@viewpoint()]) }
 
-pub fn Scene.line(self, grid: Grid) -> Line { Line.new(grid, @viewpoint(), @summit(), @eye_height) }
+pub fn Scene.line(self, grid: Grid) -> Line {
+  Line.new(grid, @viewpoint(), @summit(), @eye_height, @near)
+}
 
 fn Scene.viewpoint(self) -> Viewpoint { Viewpoint { name: "Bench", position: @position(@from) } }
 

@@ -12,7 +12,7 @@ const earth_radius = 6_371_000.0
 // In meters above the ground. It may be a tower's or an aircraft's.
 pub type EyeHeight = F64 where 0.0 <= it <= 10_000.0, "has to be from 0 to 10000 m"
 
-// In meters from the viewpoint, on the map. Ground that's nearer can't hide a summit.
+// The near distance, in meters from the viewpoint, on the map.
 pub type Near = F64 where 0.0 <= it <= 1000.0, "has to be from 0 to 1000 m"
 
 pub data Line {
@@ -22,9 +22,11 @@ pub data Line {
   // The heights of the two ends, if they're known.
   eye: F64?,
   top: F64?,
-  // Past here the ground is the summit's own, and can't hide it. A listed position is seldom just
-  // where the grid is highest, so without this many summits would hide behind themselves.
-  own_slope: F64,
+  // Ground that's nearer than this to the viewpoint can't hide the summit.
+  near: Near,
+  // Past this place the ground is the summit's own, and can't hide it. A listed position is seldom
+  // just where the grid is highest, so without this many summits would hide behind themselves.
+  own_slope_start: F64,
 }
 
 pub data Sample { along: F64, ground: F64? }
@@ -40,7 +42,14 @@ pub data Rises { near_ground: F64? = none, own_slope: F64? = none }
 
 pub type Verdict = visible(Rises) | hidden(Ridge) | unknown(Doubt)
 
-pub fn Line.new(grid: Grid, viewpoint: Viewpoint, summit: Summit, eye_height: EyeHeight) -> Line {
+pub fn Line.new(
+  grid: Grid,
+  viewpoint: Viewpoint,
+  summit: Summit,
+  eye_height: EyeHeight,
+  near: Near,
+) -> Line {
+  claim identical(result.near, near)
   claim result.from == grid.spot(viewpoint.position) and result.to == grid.spot(summit.position)
   claim match grid.ground(result.from.in_cells()) {
     some(ground) => identical(result.eye, some(ground + eye_height))
@@ -63,7 +72,8 @@ pub fn Line.new(grid: Grid, viewpoint: Viewpoint, summit: Summit, eye_height: Ey
     length,
     eye: grid.ground(from.in_cells()).map(ground => ground + eye_height),
     top: top_of(grid, summit),
-    own_slope: start_of_own_slope(length, grid.cell_size),
+    near,
+    own_slope_start: start_of_own_slope(length, grid.cell_size),
   }
 }
 
@@ -92,21 +102,19 @@ pub spec fn Line.lacks_a_height(self, grid: Grid) -> Bool {
 // Whether the grid has this ground at this place, and the line is below it there.
 pub spec fn Line.runs_under(self, grid: Grid, ridge: Ridge) -> Bool {
   identical(@sample(grid, ridge.along).ground, some(ridge.ground))
-    and ridge.along <= @own_slope
+    and ridge.along <= @own_slope_start
     and @height(ridge.along) is some(height)
     and ridge.ground + @bulge(ridge.along) - height > 0.0
 }
 
 // Whether a place on the line is too near the viewpoint to hide the summit.
-pub spec fn Line.is_too_near(self, along: F64, near: Near) -> Bool {
-  near > 0.0 and along < @along_at(near)
-}
+pub spec fn Line.is_too_near(self, along: F64) -> Bool { @near > 0.0 and along < @along_at(@near) }
 
 // Whether the line is judged by this sample. The ground at just the near distance is one more,
 // which only matters if some other is in the way.
-pub spec fn Line.is_judged_by(self, grid: Grid, near: Near, sample: Sample) -> Bool {
-  (@samples(grid).any(other => identical(other, sample)) and not @is_too_near(sample.along, near))
-    or (near > 0.0 and @is_blocked(grid) and identical(sample, @sample(grid, @along_at(near))))
+pub spec fn Line.is_judged_by(self, grid: Grid, sample: Sample) -> Bool {
+  (@samples(grid).any(other => identical(other, sample)) and not @is_too_near(sample.along))
+    or (@near > 0.0 and @is_blocked(grid) and identical(sample, @sample(grid, @along_at(@near))))
 }
 
 // Whether any ground but the summit's own slope is in the way, however near it is.
@@ -114,28 +122,26 @@ pub spec fn Line.is_blocked(self, grid: Grid) -> Bool {
   @samples(grid).any(sample => @ridge_at(sample) is not none)
 }
 
-pub fn Line.verdict(self, grid: Grid, near: Near = 0.0) -> Verdict {
+pub fn Line.verdict(self, grid: Grid) -> Verdict {
   claim if result is :visible(_) { gaps.is_covered(grid, @from, @to) }
   claim (result is :hidden(_)) == any sample: Sample {
-    @is_judged_by(grid, near, sample) and @ridge_at(sample) is not none
+    @is_judged_by(grid, sample) and @ridge_at(sample) is not none
   }
 
   claim (result is :unknown(_)) == (not (result is :hidden(_)) and @lacks_a_height(grid))
 
   // There's known ground to show for a hidden summit, and no sample stands higher above the line.
-  claim if result is :hidden(ridge) {
-    @runs_under(grid, ridge) and not @is_too_near(ridge.along, near)
-  }
+  claim if result is :hidden(ridge) { @runs_under(grid, ridge) and not @is_too_near(ridge.along) }
 
   claim if result is :hidden(ridge) {
     any sample: Sample {
-      @is_judged_by(grid, near, sample) and identical(@ridge_at(sample), some(ridge))
+      @is_judged_by(grid, sample) and identical(@ridge_at(sample), some(ridge))
     }
   }
 
   claim if result is :hidden(ridge) {
     every sample: Sample {
-      if @is_judged_by(grid, near, sample) and @ridge_at(sample) is some(other) {
+      if @is_judged_by(grid, sample) and @ridge_at(sample) is some(other) {
         other.rise <= ridge.rise
       }
     }
@@ -147,8 +153,8 @@ pub fn Line.verdict(self, grid: Grid, near: Near = 0.0) -> Verdict {
     every sample in @samples(grid) {
       if sample.ground is some(ground) and @height(sample.along) is some(height) {
         above = ground + @bulge(sample.along) - height
-        not (sample.along <= @own_slope and above > (rises.near_ground else 0.0))
-          and not (not (sample.along < @own_slope) and above > (rises.own_slope else 1e-6))
+        not (sample.along <= @own_slope_start and above > (rises.near_ground else 0.0))
+          and not (not (sample.along < @own_slope_start) and above > (rises.own_slope else 1e-6))
       }
     }
   }
@@ -156,14 +162,14 @@ pub fn Line.verdict(self, grid: Grid, near: Near = 0.0) -> Verdict {
   claim if result is :visible(rises) and rises.near_ground is some(rise) {
     rise > 0.0 and any sample in @samples(grid) {
       @stands_above(sample, rise)
-        and sample.along <= @own_slope
-        and @is_too_near(sample.along, near)
+        and sample.along <= @own_slope_start
+        and @is_too_near(sample.along)
     }
   }
 
   claim if result is :visible(rises) and rises.own_slope is some(rise) {
     rise > 0.0 and any sample in @samples(grid) {
-      @stands_above(sample, rise) and not (sample.along < @own_slope)
+      @stands_above(sample, rise) and not (sample.along < @own_slope_start)
     }
   }
 
@@ -172,9 +178,7 @@ pub fn Line.verdict(self, grid: Grid, near: Near = 0.0) -> Verdict {
 
   // Known ground in the way settles it, whatever is missing elsewhere.
   samples = @samples(grid)
-  if @ridges(grid, samples, near).max_by(ridge => ridge.rise) is some(ridge) {
-    return :hidden(ridge)
-  }
+  if @ridges(grid, samples).max_by(ridge => ridge.rise) is some(ridge) { return :hidden(ridge) }
 
   // A line that crosses missing heights is never visible, however near they are.
   gap = gaps.find_gap(grid, @from, @to) else return :visible(@rises(samples))
@@ -183,8 +187,9 @@ pub fn Line.verdict(self, grid: Grid, near: Near = 0.0) -> Verdict {
 
 // A line that's visible with no near distance is visible with any. One that's only visible with it
 // would be hidden, by a ridge whose rise it gives.
-pub proof fn near_only_uncovers(line: Line, grid: Grid, near: Near) {
-  claim if line.verdict(grid, 0.0) returns plain and line.verdict(grid, near) returns verdict {
+pub proof fn near_only_uncovers(line: Line, grid: Grid) {
+  claim if (Line { ..line, near: 0.0 }).verdict(grid) returns plain
+      and line.verdict(grid) returns verdict {
     match (plain, verdict) {
       (:visible(_), :visible(rises)) => rises.near_ground is none
       (:hidden(ridge), :visible(rises)) => rises.near_ground == ridge.rise
@@ -201,17 +206,17 @@ spec fn Line.stands_above(self, sample: Sample, rise: F64) -> Bool {
 }
 
 // Returns the ground that hides the summit, given the line's samples.
-pub fn Line.ridges(self, grid: Grid, samples: [Sample], near: Near) -> List<Ridge> {
-  spec edge = @ridge_at(@sample(grid, @along_at(near)))
-  spec has_edge = near > 0.0 and samples.any(sample => @ridge_at(sample) is not none)
+pub fn Line.ridges(self, grid: Grid, samples: [Sample]) -> List<Ridge> {
+  spec edge = @ridge_at(@sample(grid, @along_at(@near)))
+  spec has_edge = @near > 0.0 and samples.any(sample => @ridge_at(sample) is not none)
   claim every ridge in result {
     (has_edge and identical(edge, some(ridge))) or any sample in samples {
-      identical(@ridge_at(sample), some(ridge)) and not @is_too_near(sample.along, near)
+      identical(@ridge_at(sample), some(ridge)) and not @is_too_near(sample.along)
     }
   }
 
   claim every sample in samples {
-    if @ridge_at(sample) is some(ridge) and not @is_too_near(sample.along, near) {
+    if @ridge_at(sample) is some(ridge) and not @is_too_near(sample.along) {
       any found in result { identical(found, ridge) }
     }
   }
@@ -222,17 +227,17 @@ pub fn Line.ridges(self, grid: Grid, samples: [Sample], near: Near) -> List<Ridg
 
   // A line that's clear isn't sampled again, so that rounding can't hide its summit.
   var ridges = samples.filter_map(sample => @ridge_at(sample))
-  if near == 0.0 or ridges.is_empty() { return ridges }
+  if @near == 0.0 or ridges.is_empty() { return ridges }
 
   // What's left of a ridge may be highest just where it's cut off.
-  start = @along_at(near)
+  start = @along_at(@near)
   ridges.retain(ridge => not (ridge.along < start))
   if @ridge_at(@sample(grid, start)) is some(ridge) { ridges.push(ridge) }
   ridges
 }
 
-// It's worked out as `own_slope` is, so that the two are equal a cell from the summit. A distance
-// that the line doesn't reach is at its end.
+// It's worked out as `own_slope_start` is, so that the two are equal a cell from the summit. A
+// distance that the line doesn't reach is at its end.
 fn Line.along_at(self, distance: F64) -> F64 {
   if @length > distance { 1.0 - (@length - distance) / @length } else { 1.0 }
 }
@@ -244,14 +249,14 @@ pub fn Line.ridge_at(self, sample: Sample) -> Ridge? {
     above = ground + @bulge(sample.along) - height
     match result {
       some(ridge) => above > 0.0 and identical(ridge.rise, above)
-      none => not (above > 0.0 and sample.along <= @own_slope)
+      none => not (above > 0.0 and sample.along <= @own_slope_start)
     }
   } else {
     result is none
   }
 
   rise = try @rise(sample)
-  if rise > 0.0 and sample.along <= @own_slope {
+  if rise > 0.0 and sample.along <= @own_slope_start {
     Ridge { along: sample.along, ground: try sample.ground, rise }
   } else {
     none
@@ -267,7 +272,7 @@ fn Line.rises(self, samples: [Sample]) -> Rises {
   Rises {
     near_ground: samples.filter_map(sample => @ridge_at(sample)?.rise).max_by(rise => rise),
     own_slope: samples
-      .filter(sample => not (sample.along < @own_slope))
+      .filter(sample => not (sample.along < @own_slope_start))
       .filter_map(sample => @rise(sample))
       .filter(rise => rise > negligible_rise)
       .max_by(rise => rise),
@@ -313,7 +318,7 @@ pub fn Line.samples(self, grid: Grid) -> List<Sample> {
   ((from_x, from_y), (to_x, to_y)) = (@from.in_cells(), @to.in_cells())
   var stops = crossings(from_x, to_x, grid.columns) + crossings(from_y, to_y, grid.rows)
   stops.extend(edges(from_x, to_x, grid.columns) + edges(from_y, to_y, grid.rows))
-  stops.extend([@own_slope, 1.0])
+  stops.extend([@own_slope_start, 1.0])
   stops.sort_by(along => along)
 
   var previous = @sample(grid, 0.0)
@@ -331,12 +336,12 @@ pub fn Line.samples(self, grid: Grid) -> List<Sample> {
 
 // Fits a parabola to the ground's rise between two samples, and returns its top if that's between
 // them.
-fn Line.crest(self, grid: Grid, near: Sample, far: Sample) -> F64? {
-  (first, last) = (try @rise(near), try @rise(far))
-  middle = try @rise(@sample(grid, between(near.along, far.along, 0.5)))
+fn Line.crest(self, grid: Grid, before: Sample, after: Sample) -> F64? {
+  (first, last) = (try @rise(before), try @rise(after))
+  middle = try @rise(@sample(grid, between(before.along, after.along, 0.5)))
   hump = 4.0 * middle - 2.0 * (first + last)
   if (last - first).abs() >= hump { return none }
-  between(near.along, far.along, 0.5 + (last - first) / (2.0 * hump))
+  between(before.along, after.along, 0.5 + (last - first) / (2.0 * hump))
 }
 
 // Returns where a line crosses the centers of `count` columns, or rows, in order.

@@ -3,9 +3,16 @@ import ./fixtures { at, grid_by, missing, strip }
 import ./model { Scene }
 import ./units { Position }
 
-fn line(grid: Grid, from: Position, to: Position, eye: EyeHeight, listed: F64? = none) -> Line {
+fn line(
+  grid: Grid,
+  from: Position,
+  to: Position,
+  eye: EyeHeight,
+  listed: F64? = none,
+  near: Near = 0.0,
+) -> Line {
   summit = Summit { name: "Tor", position: to, height: listed }
-  Line.new(grid, Viewpoint { name: "Bench", position: from }, summit, eye)
+  Line.new(grid, Viewpoint { name: "Bench", position: from }, summit, eye, near)
 }
 
 // Looks from the middle of the first cell of a row of 10 m cells to the middle of the last.
@@ -16,7 +23,7 @@ fn look_along(
   near: Near = 0.0,
 ) -> Verdict {
   grid = strip(10.0, heights)
-  line(grid, at(5.0, 5.0), at(F64(heights.size) * 10.0 - 5.0, 5.0), eye, listed).verdict(grid, near)
+  line(grid, at(5.0, 5.0), at(F64(heights.size) * 10.0 - 5.0, 5.0), eye, listed, near).verdict(grid)
 }
 
 test "a ridge hides a summit until the eye is high enough" {
@@ -166,7 +173,7 @@ test "verdicts agree with a slow walk over a sphere" {
 // Checks all that a verdict says against the model, and returns it.
 fn checked_verdict(scene: Scene) -> Verdict {
   grid = scene.grid()
-  verdict = scene.line(grid).verdict(grid, scene.near)
+  verdict = scene.line(grid).verdict(grid)
   (some(eye), some(top)) = (scene.eye(), scene.top()) else {
     expect verdict == :unknown(if scene.eye() is none { :at_viewpoint } else { :at_summit })
     return verdict
@@ -280,15 +287,15 @@ test "ground that's just the near distance away and just a cell from the summit 
 
 test "ground within a cell of the summit is its own slope, however near it is" {
   grid = strip(10.0, [0.0, 0.0, 0.0, 50.0, 0.0])
-  behind_its_top = line(grid, at(5.0, 5.0), at(41.0, 5.0), 2.0)
-  expect behind_its_top.verdict(grid, 1000.0) is :visible(rises)
+  behind_its_top = line(grid, at(5.0, 5.0), at(41.0, 5.0), 2.0, near: 1000.0)
+  expect behind_its_top.verdict(grid) is :visible(rises)
     and rises.near_ground is some(near)
     and rises.own_slope is some(own)
     and near.is_near(15.0, 0.05)
     and own.is_near(33.0, 0.05)
 
   beside_it = line(grid, at(31.0, 5.0), at(39.0, 5.0), 2.0)
-  expect beside_it.verdict(grid, 1000.0) == beside_it.verdict(grid)
+  expect Line { ..beside_it, near: 1000.0 }.verdict(grid) == beside_it.verdict(grid)
   expect look_along([70.0], eye: each(0.0, 2.0), near: 40.0) == :visible(Rises {})
 }
 
@@ -321,11 +328,11 @@ test "a larger near distance never loses a visible peak, and gives the rise that
   for _ in 0..10_000 {
     scene = model.random_near_scene(edit rng)
     grid = scene.grid()
-    without = scene.line(grid).verdict(grid)
+    without = Scene { ..scene, near: 0.0 }.line(grid).verdict(grid)
     nears = [1e-13, 1e-9, 1000.0].list() + List.filled_by(9, i => scene.near * (F64(i) / 8.0))
     var last_visible: Verdict? = if without is :visible(_) { without } else { none }
     for near in nears.sorted_by(meters => meters) {
-      verdict = scene.line(grid).verdict(grid, near)
+      verdict = Scene { ..scene, near }.line(grid).verdict(grid)
       expect last_visible is none or last_visible == verdict
       :visible(rises) = verdict else continue
       expect rises.near_ground == if without is :hidden(ridge) { some(ridge.rise) } else { none }
@@ -347,7 +354,7 @@ test "a line that clears the ground is never hidden or marked, from any spot and
     scene = Scene { ..low, listed: low.lowest_clear_top(eye) + 0.5 }
     if not (scene.listed is some(top) and units.is_height_on_earth(top)) { continue }
     grid = scene.grid()
-    verdict = scene.line(grid).verdict(grid, scene.near)
+    verdict = scene.line(grid).verdict(grid)
     expect verdict == :visible(Rises {}) or verdict is :unknown(_)
     if verdict is :visible(_) { clear += 1 } else { unknown += 1 }
   }

@@ -57,8 +57,8 @@ spec fn has_ground_all_the_way(atlas: Atlas, seen: Sight) -> Bool {
 spec fn is_true_to_its_line(atlas: Atlas, settings: Settings, seen: Sight) -> Bool {
   viewpoint = atlas.viewpoints.get(seen.viewpoint) else return false
   summit = atlas.summits.get(seen.summit) else return false
-  line = Line.new(atlas.grid, viewpoint, summit, settings.eye_height)
-  identical(seen.verdict, line.verdict(atlas.grid, settings.near))
+  line = Line.new(atlas.grid, viewpoint, summit, settings.eye_height, settings.near)
+  identical(seen.verdict, line.verdict(atlas.grid))
     and seen.bearing == panorama.bearing(viewpoint.position, summit.position)
     and identical(seen.distance, units.distance(viewpoint.position, summit.position))
 }
@@ -252,9 +252,14 @@ pub proof fn uncovered_peaks_are_marked(
     if seen.verdict is :visible(_) and plain.verdict is not :visible(_) { seen.is_starred() }
   }
 
-  line =
-    Line.new(atlas.grid, atlas.viewpoints[viewpoint], atlas.summits[summit], settings.eye_height)
-  sight.near_only_uncovers(line, atlas.grid, settings.near)
+  line = Line.new(
+    atlas.grid,
+    atlas.viewpoints[viewpoint],
+    atlas.summits[summit],
+    settings.eye_height,
+    settings.near,
+  )
+  sight.near_only_uncovers(line, atlas.grid)
 }
 
 // The whole circle, beginning where a viewpoint's lists do.
@@ -341,10 +346,16 @@ fn by_verdict(sights: [Sight]) -> Survey {
 pub fn Sight.line(self, atlas: Atlas, settings: Settings) -> Line {
   // A profile is drawn from the line that was judged.
   claim if is_true_to_its_line(atlas, settings, self) {
-    identical(result.verdict(atlas.grid, settings.near), @verdict)
+    identical(result.verdict(atlas.grid), @verdict)
   }
 
-  Line.new(atlas.grid, atlas.viewpoints[@viewpoint], atlas.summits[@summit], settings.eye_height)
+  Line.new(
+    atlas.grid,
+    atlas.viewpoints[@viewpoint],
+    atlas.summits[@summit],
+    settings.eye_height,
+    settings.near,
+  )
 }
 
 // Whether its row ends with `*`.
@@ -379,12 +390,12 @@ fn look(atlas: Atlas, viewpoint: Size, summit: Size, settings: Settings) -> Sigh
   claim if result.verdict is :visible(_) { has_ground_all_the_way(atlas, result) }
 
   (from, to) = (atlas.viewpoints[viewpoint], atlas.summits[summit])
-  line = Line.new(atlas.grid, from, to, settings.eye_height)
+  line = Line.new(atlas.grid, from, to, settings.eye_height, settings.near)
   Sight {
     viewpoint,
     summit,
     distance: line.length,
     bearing: panorama.bearing(from.position, to.position),
-    verdict: line.verdict(atlas.grid, settings.near),
+    verdict: line.verdict(atlas.grid),
   }
 }

@@ -324,7 +324,7 @@ fn profile(atlas: Atlas, settings: Settings, edit results: Results) {
       ui.text(facts_within(profile_facts(seen, line), columns), style: muted)
     })
 
-    ui.canvas((edit frame) => chart.draw(edit frame, atlas.grid, line, seen.verdict, settings.near))
+    ui.canvas((edit frame) => chart.draw(edit frame, atlas.grid, line, seen.verdict))
     legend(line)
   })
 

@@ -85,10 +85,10 @@ pub fn explanation(line: Line, verdict: Verdict) -> Text {
   match verdict {
     :visible(rises) => match (rises.near_ground, rises.own_slope) {
       (none, none) => "Visible. The line clears the ground all the way."
-      (some(near), none) => "Visible, but near ground {stands_above(near)}."
-      (none, some(own)) => "Visible, but the summit's own slope {stands_above(own)}."
-      (some(near), some(own)) => "Visible, but near ground {stands_above(near)},\n"
-        + "and the summit's own slope {stands_above(own)}."
+      (some(near_rise), none) => "Visible, but near ground {stands_above(near_rise)}."
+      (none, some(own_rise)) => "Visible, but the summit's own slope {stands_above(own_rise)}."
+      (some(near_rise), some(own_rise)) => "Visible, but near ground {stands_above(near_rise)},\n"
+        + "and the summit's own slope {stands_above(own_rise)}."
     }
     :hidden(ridge) =>
       "Hidden. Ground at {distance(ridge.along * line.length)}, {height(ridge.ground)} high, "
