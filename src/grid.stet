@@ -111,3 +111,18 @@ fn center_before(at: F64) -> (Int, F64) {
   cell = (at - 0.5).floor()
   (cell.to_int() else panic("the point is on the grid"), at - 0.5 - cell)
 }
+
+// Returns where a line crosses the centers of `count` columns, or rows, in order. Its ends are in
+// cells, and each crossing is a share of the way between them.
+pub fn crossings(from: F64, to: F64, count: Size) -> List<F64> {
+  // Clamping leaves out the part of the line that's off the grid.
+  first = (min(from, to) + 0.5).floor().to_int_clamped(0, count)
+  end = (max(from, to) - 0.5).ceil().to_int_clamped(0, count)
+  var found = List<F64>()
+  for band in first..end { found.push((F64(band) + 0.5 - from) / (to - from)) }
+  if to < from { found.reverse() }
+  found
+}
+
+// In cells. The edge itself may be off the grid, or be rounded off it.
+pub const inside_edge = 1e-8

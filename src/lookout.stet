@@ -1,9 +1,9 @@
 // How high the ground appears from a viewpoint, in one direction. It has the same ground, eye and
 // curve as a sight line. Distances and heights are in meters, and angles in degrees.
-import ./grid { Grid, Spot }
+import ./earth
+import ./grid { Grid, Spot, crossings, inside_edge }
 import ./panorama { Bearing }
 import ./places { Viewpoint }
-import ./sight
 import ./survey { Settings }
 
 // An eye over known ground. `eye` is its height above the sea. It sees from `near` to `range`.
@@ -80,7 +80,7 @@ fn Ray.point(self, distance: F64) -> (F64, F64) {
 fn Ray.stop(self, grid: Grid, distance: F64) -> Stop {
   Stop {
     distance,
-    rise: grid.ground(@point(distance)).map(ground => ground - sight.drop(distance) - @eye),
+    rise: grid.ground(@point(distance)).map(ground => ground - earth.drop(distance) - @eye),
   }
 }
 
@@ -90,8 +90,8 @@ fn Ray.folds(self, grid: Grid, near: F64, range: F64) -> List<F64> {
   length =
     min(range, min(exit(@start.0, @pace.0, grid.columns), exit(@start.1, @pace.1, grid.rows)))
   (x, y) = @point(length)
-  crossings = sight.crossings(@start.0, x, grid.columns) + sight.crossings(@start.1, y, grid.rows)
-  var folds = crossings.map(along => along * length) + depths.filter(depth => depth < length)
+  centers = crossings(@start.0, x, grid.columns) + crossings(@start.1, y, grid.rows)
+  var folds = centers.map(along => along * length) + depths.filter(depth => depth < length)
   if 0.0 < near < length { folds.push(near) }
   folds.push(length)
   folds.sort_by(distance => distance)
@@ -101,7 +101,7 @@ fn Ray.folds(self, grid: Grid, near: F64, range: F64) -> List<F64> {
 // Returns the distance at which a ray leaves `count` columns, or rows.
 fn exit(start: F64, pace: F64, count: Size) -> F64 {
   if pace == 0.0 { return F64.infinity() }
-  edge = if pace > 0.0 { F64(count) - sight.inside_edge } else { sight.inside_edge }
+  edge = if pace > 0.0 { F64(count) - inside_edge } else { inside_edge }
   max((edge - start) / pace, 0.0)
 }
 

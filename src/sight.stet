@@ -2,12 +2,11 @@
 //
 // The line is straight, and the Earth's curve lifts the ground between its ends. A place on it is
 // given as `along`, which runs from 0 at the viewpoint to 1 at the summit. Heights are in meters.
+import ./earth
 import ./gaps
-import ./grid { Cell, Grid, Spot }
+import ./grid { Cell, Grid, Spot, crossings, inside_edge }
 import ./places { Summit, Viewpoint }
 import ./units
-
-const earth_radius = 6_371_000.0
 
 // In meters above the ground. It may be a tower's or an aircraft's.
 pub type EyeHeight = F64 where 0.0 <= it <= 10_000.0, "has to be from 0 to 10000 m"
@@ -284,20 +283,15 @@ fn Line.rise(self, sample: Sample) -> F64? {
 }
 
 // How far the Earth's curve lifts the ground here, compared with the two ends.
-pub fn Line.bulge(self, along: F64) -> F64 {
-  along * (1.0 - along) * @length * @length / (2.0 * earth_radius)
-}
+pub fn Line.bulge(self, along: F64) -> F64 { earth.bulge(@length, along) }
 
 pub fn Line.height(self, along: F64) -> F64? { between(try @eye, try @top, along) }
 
 // How far above the level the summit appears, in degrees. It's none for one that's underfoot.
 pub fn Line.angle(self) -> F64? {
   if @length == 0.0 { return none }
-  ((try @top) - drop(@length) - (try @eye)).atan2(@length).to_degrees()
+  ((try @top) - earth.drop(@length) - (try @eye)).atan2(@length).to_degrees()
 }
-
-// How far the Earth has curved away below the level, at this distance.
-pub fn drop(distance: F64) -> F64 { distance * distance / (2.0 * earth_radius) }
 
 pub fn Line.sample(self, grid: Grid, along: F64) -> Sample {
   ((from_x, from_y), (to_x, to_y)) = (@from.in_cells(), @to.in_cells())
@@ -343,20 +337,6 @@ fn Line.crest(self, grid: Grid, before: Sample, after: Sample) -> F64? {
   if (last - first).abs() >= hump { return none }
   between(before.along, after.along, 0.5 + (last - first) / (2.0 * hump))
 }
-
-// Returns where a line crosses the centers of `count` columns, or rows, in order.
-pub fn crossings(from: F64, to: F64, count: Size) -> List<F64> {
-  // Clamping leaves out the part of the line that's off the grid.
-  first = (min(from, to) + 0.5).floor().to_int_clamped(0, count)
-  end = (max(from, to) - 0.5).ceil().to_int_clamped(0, count)
-  var found = List<F64>()
-  for band in first..end { found.push((F64(band) + 0.5 - from) / (to - from)) }
-  if to < from { found.reverse() }
-  found
-}
-
-// In cells. The edge itself may be off the grid, or be rounded off it.
-pub const inside_edge = 1e-8
 
 // Returns where a line crosses the two outer edges of `count` columns, or rows. One that starts at
 // 0 is already on the grid, and mustn't be judged by ground that's a hair from the eye.
