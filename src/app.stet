@@ -3,7 +3,7 @@
 import unicode
 import ./atlas { Atlas }
 import ./height_check { Suspects }
-import ./panorama { Arc }
+import ./directions { Arc }
 import ./saving { Stored }
 import ./sight { EyeHeight }
 import ./survey { Kilometers, Range, Settings, Sight, Survey }

@@ -3,7 +3,7 @@
 import ./gaps
 import ./grid { Cell, Grid, steps_per_cell }
 import ./lookout { Lookout }
-import ./panorama { Arc, full_circle, per_degree }
+import ./directions { Arc, full_circle, per_degree }
 
 // The ground that some missing cells shape, in steps from the viewpoint. It leaves out its borders.
 data Patch { west: F64, east: F64, south: F64, north: F64 }

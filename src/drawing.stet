@@ -2,7 +2,7 @@
 import markup
 import unicode
 import ./grid { Grid }
-import ./panorama { per_degree }
+import ./directions { per_degree }
 import ./skyline { Skyline }
 import ./vista { Peak, Vista }
 import ./wording

@@ -2,7 +2,7 @@ import random
 import ./atlas { Atlas }
 import ./fixtures { atlas_of, cow, moor, summit_at, viewpoint_at, vista_of }
 import ./model
-import ./panorama { Arc }
+import ./directions { Arc }
 import ./survey { Settings }
 
 // `group` is the id of the last group that was opened, and `text` is what follows the tag.

@@ -3,7 +3,7 @@ import random
 import ./ascii_grid
 import ./atlas { Atlas }
 import ./grid { CellSize, Extent, Grid }
-import ./panorama { Arc }
+import ./directions { Arc }
 import ./places { Summit, Viewpoint }
 import ./survey { Settings }
 import ./units { Position }

@@ -2,7 +2,7 @@
 // curve as a sight line. Distances and heights are in meters, and angles in degrees.
 import ./earth
 import ./grid { Grid, Spot, crossings, inside_edge }
-import ./panorama { Bearing }
+import ./directions { Bearing }
 import ./places { Viewpoint }
 import ./survey { Settings }
 
@@ -41,7 +41,7 @@ data Ray { start: (F64, F64), pace: (F64, F64), eye: F64 }
 data Stop { distance: F64, rise: F64? }
 
 pub fn Lookout.layers(self, grid: Grid, direction: Bearing) -> Layers {
-  (east, north) = panorama.heading(direction)
+  (east, north) = directions.heading(direction)
   pace = (east / grid.cell_size, north / grid.cell_size)
   ray = Ray { start: @spot.in_cells(), pace, eye: @eye }
 

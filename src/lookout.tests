@@ -6,7 +6,7 @@ import ./survey { Range }
 fn layers_from(grid: Grid, x: F64, y: F64, degrees: Int, settings: Settings) -> Layers {
   lookout =
     Lookout.new(grid, viewpoint_at("Bench", x, y), settings) else panic("its ground is known")
-  lookout.layers(grid, degrees * panorama.per_degree)
+  lookout.layers(grid, degrees * directions.per_degree)
 }
 
 // Whether two angles are within 0.01°, or neither has any ground.

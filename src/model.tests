@@ -4,7 +4,7 @@ import random
 import ./atlas { Atlas }
 import ./fixtures { at, atlas_of, missing }
 import ./grid { Grid }
-import ./panorama { Arc }
+import ./directions { Arc }
 import ./places { Summit, Viewpoint }
 import ./sight { Line }
 import ./survey { Range }

@@ -2,7 +2,7 @@
 import ./blind_spots
 import ./grid { Grid }
 import ./lookout { Layers, Lookout }
-import ./panorama { Arc, Bearing, Turn, full_circle }
+import ./directions { Arc, Bearing, Turn, full_circle }
 
 pub type Skyline {
   pub readonly frame: Arc,
@@ -80,7 +80,7 @@ fn turns_across(frame: Arc, step: Step, bearings: [Bearing]) -> List<Turn> {
   var turns: List<Turn> = [0, frame.width]
   for turn in (-frame.left).floor_mod(step)..frame.width by step { turns.push(turn) }
   for bearing in bearings {
-    if frame.has(bearing) { turns.push(panorama.from_left(bearing, frame.left)) }
+    if frame.has(bearing) { turns.push(directions.from_left(bearing, frame.left)) }
   }
 
   turns.sort()
@@ -105,7 +105,7 @@ fn doubts(frame: Arc, turns: [Turn], spots: [Arc]) -> List<Bool> {
 
   var is_doubtful = List.filled(turns.size - 1, false)
   for spot in spots {
-    start = panorama.from_left(spot.left, frame.left)
+    start = directions.from_left(spot.left, frame.left)
     mark(edit is_doubtful, turns, start, start + spot.width)
 
     // It may run on past the frame's left edge.

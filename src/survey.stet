@@ -1,7 +1,7 @@
 // Sorts the sight lines from one viewpoint, or to one summit, into visible, hidden and unknown.
 import ./atlas { Atlas }
 import ./gaps
-import ./panorama { Arc, Bearing }
+import ./directions { Arc, Bearing }
 import ./sight { EyeHeight, Line, Near, Verdict }
 import ./units
 
@@ -59,7 +59,7 @@ spec fn is_true_to_its_line(atlas: Atlas, settings: Settings, seen: Sight) -> Bo
   summit = atlas.summits.get(seen.summit) else return false
   line = Line.new(atlas.grid, viewpoint, summit, settings.eye_height, settings.near)
   identical(seen.verdict, line.verdict(atlas.grid))
-    and seen.bearing == panorama.bearing(viewpoint.position, summit.position)
+    and seen.bearing == directions.bearing(viewpoint.position, summit.position)
     and identical(seen.distance, units.distance(viewpoint.position, summit.position))
 }
 
@@ -107,7 +107,7 @@ spec fn Survey.is_clockwise_from(self, edge: Bearing, atlas: Atlas) -> Bool {
 spec fn is_clear_of_peaks(direction: Bearing, margin: Int, sights: [Sight]) -> Bool {
   every seen in sights {
     if seen.verdict is :visible(_) and seen.distance > 0.0 {
-      panorama.apart(direction, seen.bearing) >= margin
+      directions.apart(direction, seen.bearing) >= margin
     }
   }
 }
@@ -288,7 +288,7 @@ pub fn Survey.peaks_in(self, frame: Arc, atlas: Atlas) -> List<Sight> {
 fn left_edge(sights: [Sight]) -> Bearing {
   claim is_emptiest(result, sights)
 
-  panorama.left_edge(sights.filter_map(seen => seen.place_on_horizon()))
+  directions.left_edge(sights.filter_map(seen => seen.place_on_horizon()))
 }
 
 // The edge is chosen before the lists are sorted and split, which leaves the visible peaks the
@@ -308,7 +308,7 @@ proof fn same_peaks_same_edge(edge: Bearing, sights: [Sight], visible: [Sight]) 
 fn sort_clockwise(edit sights: List<Sight>, edge: Bearing, atlas: Atlas) {
   claim is_permutation(sights, old sights) and is_clockwise_from(edge, atlas, sights)
 
-  sights.sort_by(seen => (panorama.from_left(seen.bearing, edge), seen.squared_distance(atlas)))
+  sights.sort_by(seen => (directions.from_left(seen.bearing, edge), seen.squared_distance(atlas)))
 }
 
 fn sort_nearest_first(edit sights: List<Sight>, atlas: Atlas) {
@@ -395,7 +395,7 @@ fn look(atlas: Atlas, viewpoint: Size, summit: Size, settings: Settings) -> Sigh
     viewpoint,
     summit,
     distance: line.length,
-    bearing: panorama.bearing(from.position, to.position),
+    bearing: directions.bearing(from.position, to.position),
     verdict: line.verdict(atlas.grid),
   }
 }

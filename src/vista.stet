@@ -1,7 +1,7 @@
 // All that a viewpoint's panorama shows in one frame. It's worked out once, and not for each key.
 import ./atlas { Atlas }
 import ./lookout { Lookout }
-import ./panorama { Arc, Turn, per_degree }
+import ./directions { Arc, Turn, per_degree }
 import ./sight
 import ./skyline { Skyline, Step }
 import ./survey { Settings, Sight, Survey }
@@ -71,7 +71,7 @@ pub fn Peak.star(self) -> Str {
 }
 
 pub fn Vista.turn_to(self, peak: Peak) -> Turn {
-  panorama.from_left(peak.seen.bearing, @frame.left)
+  directions.from_left(peak.seen.bearing, @frame.left)
 }
 
 // The least and the greatest angle of the peaks and of a skyline's ground. If there's neither, a

@@ -4,7 +4,7 @@ import ./chart { axis_style, ground_style }
 import ./grid { Cell }
 import ./lookout { depths }
 import ./name_layout { Layout, Place }
-import ./panorama { Arc, Turn, per_degree }
+import ./directions { Arc, Turn, per_degree }
 import ./skyline { Skyline }
 import ./vista { Peak, Vista }
 import ./wording

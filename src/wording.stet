@@ -1,5 +1,5 @@
 // How numbers and verdicts are written on the screen.
-import ./panorama { Arc, Bearing }
+import ./directions { Arc, Bearing }
 import ./sight { Line, Verdict }
 import ./survey { Settings }
 
@@ -38,7 +38,7 @@ pub fn bearing_number(direction: Bearing) -> Text {
 }
 
 fn tenths(direction: Bearing) -> Int {
-  (direction * 10 + panorama.per_degree / 2) / panorama.per_degree % 3600
+  (direction * 10 + directions.per_degree / 2) / directions.per_degree % 3600
 }
 
 type ExactDegrees = Decimal(6)
