@@ -33,13 +33,19 @@ pub data Results {
   is_open: Bool = false,
   // The panorama's frame, if one has been chosen.
   frame: Arc? = none,
-  // It's shown in place of the lists, unless a profile is open.
-  panorama: Panorama? = none,
+  // The panorama, if it's open. It's shown in place of the lists, unless a profile is open too.
+  in_panorama: PanoramaSelection? = none,
 }
 
-// `vista` is none if the viewpoint's ground isn't known. `peak` is the one that's selected.
-// `last_save` is kept for as long as the panorama is the one that was saved.
-pub data Panorama { vista: Frozen<Vista>?, peak: Size = 0, last_save: Stored? = none }
+// An open panorama, and where the user is in it.
+pub data PanoramaSelection {
+  // None if the viewpoint's ground isn't known.
+  vista: Frozen<Vista>?,
+  // A position among its peaks.
+  peak: Size = 0,
+  // It's kept for as long as the panorama is the one that was saved.
+  last_save: Stored? = none,
+}
 
 pub type Question = eye_height | range | name_to_find | frame | file_name
 
@@ -93,9 +99,9 @@ fn App.work_out_panorama(edit self, wanted: Sight?) {
   edit results = @results else return
   frame = results.frame else results.survey.whole_circle()
   found = Vista.new(@atlas.value, @place, @settings, results.survey.value, frame)
-  var panorama = Panorama { vista: found.map(vista => Frozen.of(vista)) }
-  if wanted is some(seen) { panorama.select(seen) }
-  results.panorama = panorama
+  var selection = PanoramaSelection { vista: found.map(vista => Frozen.of(vista)) }
+  if wanted is some(seen) { selection.select(seen) }
+  results.in_panorama = selection
 }
 
 pub fn App.show_side(edit self, side: Side) {
@@ -148,13 +154,13 @@ fn App.answer(
 
 fn App.save_panorama(edit self, name: Str, store: fn(Str, Str) -> Stored) -> Refusal? {
   edit results = @results else panic("a file's name is asked for in a panorama")
-  edit panorama = results.panorama else panic("a file's name is asked for in a panorama")
-  vista = panorama.vista else panic("a panorama with nothing drawn can't be saved")
-  panorama.last_save = none
+  edit selection = results.in_panorama else panic("a file's name is asked for in a panorama")
+  vista = selection.vista else panic("a panorama with nothing drawn can't be saved")
+  selection.last_save = none
   if name.has('/') { return :has_slash }
   stored = store(name, saving.contents(name, @atlas.grid, vista.value) else return :unusable)
   if stored is :name_taken { return :name_taken }
-  panorama.last_save = stored
+  selection.last_save = stored
   none
 }
 
@@ -164,7 +170,7 @@ fn App.choose_frame(edit self, typed: Str) -> Bool {
   if frame is none and not typed.is_empty() { return false }
   edit results = @results else panic("a frame is asked for in a panorama")
   results.frame = frame
-  @work_out_panorama(results.panorama?.selected()?.seen)
+  @work_out_panorama(results.in_panorama?.selected()?.seen)
   true
 }
 
@@ -205,7 +211,7 @@ fn App.refresh(edit self) {
   if before.selected() is some(seen) and after.select(seen) { after.is_open = before.is_open }
   if not after.is_open { after.show_group(before.group) }
   @results = after
-  if before.panorama is some(panorama) { @work_out_panorama(panorama.selected()?.seen) }
+  if before.in_panorama is some(selection) { @work_out_panorama(selection.selected()?.seen) }
 }
 
 // Closes the profile if it's open, or else the panorama, or else the lists.
@@ -214,8 +220,8 @@ pub fn App.go_back(edit self) {
   if results.is_open {
     results.is_open = false
     results.follow_profile()
-  } else if results.panorama is not none {
-    results.panorama = none
+  } else if results.in_panorama is not none {
+    results.in_panorama = none
   } else {
     @results = none
   }
@@ -251,8 +257,8 @@ fn Results.select(edit self, wanted: Sight) -> Bool {
 
 // Opens the selected peak of the panorama, if that's shown, and otherwise the selected row.
 pub fn Results.open(edit self) {
-  if @panorama is some(panorama) {
-    peak = panorama.selected() else return
+  if @in_panorama is some(selection) {
+    peak = selection.selected() else return
     if not @select(peak.seen) { panic("a panorama's peaks are in the visible list") }
   }
 
@@ -262,8 +268,8 @@ pub fn Results.open(edit self) {
 // Goes to the profile that's so many after this one, in the panorama or the list, if there is one.
 pub fn Results.move_by(edit self, rows: Int) {
   @follow_profile()
-  if edit @panorama is some(panorama) {
-    panorama.move_by(rows)
+  if edit @in_panorama is some(selection) {
+    selection.move_by(rows)
     @open()
   } else if 0 <= @row + rows < @list(@group).size {
     @row += rows
@@ -272,18 +278,18 @@ pub fn Results.move_by(edit self, rows: Int) {
 
 // A search can take an open profile to another of the panorama's peaks.
 fn Results.follow_profile(edit self) {
-  if @selected() is some(seen) and edit @panorama is some(panorama) { panorama.select(seen) }
+  if @selected() is some(seen) and edit @in_panorama is some(selection) { selection.select(seen) }
 }
 
-pub fn Panorama.selected(self) -> Peak? { (try @vista).peaks.get(@peak) }
+pub fn PanoramaSelection.selected(self) -> Peak? { (try @vista).peaks.get(@peak) }
 
 // Selects the peak that's so many to the right of this one, if there is one.
-pub fn Panorama.move_by(edit self, peaks: Int) {
+pub fn PanoramaSelection.move_by(edit self, peaks: Int) {
   vista = @vista else return
   if 0 <= @peak + peaks < vista.peaks.size { @peak += peaks }
 }
 
-fn Panorama.select(edit self, wanted: Sight) {
+fn PanoramaSelection.select(edit self, wanted: Sight) {
   vista = @vista else return
   @peak = vista.peaks.find_where(peak => peak.seen.summit == wanted.summit) else return
 }

@@ -67,7 +67,7 @@ test "a table of the whole circle is the visible list, but for a summit that's h
     var app = App.new(fixtures.crowded_moor(edit rng, rng.below(90)), Settings {})
     rows = rows_on_screen(edit app)
     app.open_panorama()
-    vista = app.results?.panorama?.vista else panic("Bench's ground is known")
+    vista = app.results?.in_panorama?.vista else panic("Bench's ground is known")
     expect csv.rows(peak_table(vista.value), ',')[1..] == rows
     compared += rows.size
   }

@@ -4,7 +4,7 @@
 // a list's selection.
 import extra/term_ui as ui
 import extra/tui { Run, Style }
-import ./app { App, Group, Panorama, Prompt, Question, Results, Side }
+import ./app { App, Group, PanoramaSelection, Prompt, Question, Results, Side }
 import ./atlas { Atlas }
 import ./chart
 import ./height_check { Suspects }
@@ -26,7 +26,7 @@ pub fn show(edit app: App, store: fn(Str, Str) -> Stored) {
   if edit app.results is some(results) {
     if results.is_open {
       profile(app.atlas.value, app.settings, edit results)
-    } else if results.panorama is not none {
+    } else if results.in_panorama is not none {
       panorama_screen(edit app)
     } else {
       ui.panel(lists_title(app.atlas.value, app.side, app.place), height: :fill, () => {
@@ -47,7 +47,7 @@ pub fn show(edit app: App, store: fn(Str, Str) -> Stored) {
   }
 
   shows_panorama =
-    app.results is some(results) and results.panorama is not none and not results.is_open
+    app.results is some(results) and results.in_panorama is not none and not results.is_open
   if not shows_panorama {
     if ui.is_pressed(:char('t'), help: "turn around") { app.turn_around() }
     if ui.is_pressed(:char('/'), help: "find") { app.prompt = Prompt { question: :name_to_find } }
@@ -61,7 +61,7 @@ pub fn show(edit app: App, store: fn(Str, Str) -> Stored) {
       key_hint("↑↓", "next")
     } else if not shows_panorama {
       key_hint("←→", "lists")
-    } else if app.results?.panorama?.vista is not none {
+    } else if app.results?.in_panorama?.vista is not none {
       key_hint("←→", "peaks")
     }
 
@@ -270,15 +270,15 @@ fn has_marks(sights: [Sight]) -> Bool { sights.any(seen => seen.is_starred()) }
 
 fn panorama_screen(edit app: App) {
   edit results = app.results else return
-  edit panorama = results.panorama else return
+  edit selection = results.in_panorama else return
   title = "Panorama from {app.atlas.viewpoints[app.place].name}"
-  vista = panorama.vista else return ui.panel(title, height: :fill, padding: (1, 0), () => {
+  vista = selection.vista else return ui.panel(title, height: :fill, padding: (1, 0), () => {
     ui.text("The grid has no height for the ground at the viewpoint.", caution)
   })
 
   ui.panel(title, height: :fill, padding: (1, 0), () => {
-    ui.canvas((edit frame) => vista_chart.draw(edit frame, vista.value, panorama.peak))
-    if panorama.selected() is some(peak) {
+    ui.canvas((edit frame) => vista_chart.draw(edit frame, vista.value, selection.peak))
+    if selection.selected() is some(peak) {
       ui.with_size(height: :fixed(1), (columns, _) => peak_facts(peak, columns))
     } else {
       ui.label("No peak in this frame is visible.", style: muted)
@@ -287,16 +287,16 @@ fn panorama_screen(edit app: App) {
 
   if not vista.skyline.blanks().is_empty() { ui.text(wording.blank_note, caution) }
   if vista.has_stars() { ui.text(wording.star_note(app.settings), caution) }
-  if panorama.last_save is some(:saved(path)) {
+  if selection.last_save is some(:saved(path)) {
     ui.text("Saved {path} with {vista.peaks.size.with_noun("peak", "peaks")}.", Style {
       color: :green,
     })
-  } else if panorama.last_save is some(:failed(reason)) {
+  } else if selection.last_save is some(:failed(reason)) {
     ui.text("Couldn't save it. {reason}.", ui.theme().error)
   }
 
-  if ui.is_pressed(:left) { panorama.move_by(-1) }
-  if ui.is_pressed(:right) { panorama.move_by(1) }
+  if ui.is_pressed(:left) { selection.move_by(-1) }
+  if ui.is_pressed(:right) { selection.move_by(1) }
   if ui.is_pressed(:enter, help: "open") { results.open() }
   if ui.is_pressed(:char('f'), help: "frame") { app.prompt = Prompt { question: :frame } }
   if ui.is_pressed(:char('s'), help: "save") { app.prompt = Prompt { question: :file_name } }

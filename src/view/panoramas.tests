@@ -208,9 +208,9 @@ test "no keys, at any size, leave a panorama whose peaks aren't the visible list
     session.send_keys(key, uses_alt: false)
     _ = render(edit session, edit app)
     results = app.results else continue
-    panorama = results.panorama else continue
-    expect app.side is :viewpoints and (panorama.vista is none) == (app.place == 1)
-    vista = panorama.vista else continue
+    selection = results.in_panorama else continue
+    expect app.side is :viewpoints and (selection.vista is none) == (app.place == 1)
+    vista = selection.vista else continue
     visible = survey.from_viewpoint(moor(), app.place, app.settings).visible
     frame = results.frame else results.survey.whole_circle()
     expected = visible.filter(
@@ -221,6 +221,6 @@ test "no keys, at any size, leave a panorama whose peaks aren't the visible list
     expect vista.peaks.map(peak => peak.seen) == expected.sorted_by(
       seen => ((seen.bearing - frame.left).floor_mod(360_000_000), seen.distance)
     )
-    expect panorama.selected() is not none or expected.is_empty()
+    expect selection.selected() is not none or expected.is_empty()
   }
 }
