@@ -2,12 +2,12 @@
 // screen.
 import unicode
 import ./atlas { Atlas }
-import ./height_check { Suspects }
 import ./directions { Arc }
+import ./height_check { Suspects }
+import ./panorama { Peak, Panorama }
 import ./saving { Stored }
 import ./sight { EyeHeight }
 import ./survey { Kilometers, Range, Settings, Sight, Survey }
-import ./vista { Peak, Vista }
 
 // The kind of place that the user starts from. The lists hold the other kind.
 pub table Side | noun: Str   | title: Str {
@@ -40,7 +40,7 @@ pub data Results {
 // An open panorama, and where the user is in it.
 pub data PanoramaSelection {
   // None if the viewpoint's ground isn't known.
-  vista: Frozen<Vista>?,
+  panorama: Frozen<Panorama>?,
   // A position among its peaks.
   peak: Size = 0,
   // It's kept for as long as the panorama is the one that was saved.
@@ -98,8 +98,8 @@ fn App.work_out_panorama(edit self, wanted: Sight?) {
 
   edit results = @results else return
   frame = results.frame else results.survey.whole_circle()
-  found = Vista.new(@atlas.value, @place, @settings, results.survey.value, frame)
-  var selection = PanoramaSelection { vista: found.map(vista => Frozen.of(vista)) }
+  found = Panorama.new(@atlas.value, @place, @settings, results.survey.value, frame)
+  var selection = PanoramaSelection { panorama: found.map(panorama => Frozen.of(panorama)) }
   if wanted is some(seen) { selection.select(seen) }
   results.in_panorama = selection
 }
@@ -155,10 +155,10 @@ fn App.answer(
 fn App.save_panorama(edit self, name: Str, store: fn(Str, Str) -> Stored) -> Refusal? {
   edit results = @results else panic("a file's name is asked for in a panorama")
   edit selection = results.in_panorama else panic("a file's name is asked for in a panorama")
-  vista = selection.vista else panic("a panorama with nothing drawn can't be saved")
+  panorama = selection.panorama else panic("a panorama with nothing drawn can't be saved")
   selection.last_save = none
   if name.has('/') { return :has_slash }
-  stored = store(name, saving.contents(name, @atlas.grid, vista.value) else return :unusable)
+  stored = store(name, saving.contents(name, @atlas.grid, panorama.value) else return :unusable)
   if stored is :name_taken { return :name_taken }
   selection.last_save = stored
   none
@@ -281,17 +281,17 @@ fn Results.follow_profile(edit self) {
   if @selected() is some(seen) and edit @in_panorama is some(selection) { selection.select(seen) }
 }
 
-pub fn PanoramaSelection.selected(self) -> Peak? { (try @vista).peaks.get(@peak) }
+pub fn PanoramaSelection.selected(self) -> Peak? { (try @panorama).peaks.get(@peak) }
 
 // Selects the peak that's so many to the right of this one, if there is one.
 pub fn PanoramaSelection.move_by(edit self, peaks: Int) {
-  vista = @vista else return
-  if 0 <= @peak + peaks < vista.peaks.size { @peak += peaks }
+  panorama = @panorama else return
+  if 0 <= @peak + peaks < panorama.peaks.size { @peak += peaks }
 }
 
 fn PanoramaSelection.select(edit self, wanted: Sight) {
-  vista = @vista else return
-  @peak = vista.peaks.find_where(peak => peak.seen.summit == wanted.summit) else return
+  panorama = @panorama else return
+  @peak = panorama.peaks.find_where(peak => peak.seen.summit == wanted.summit) else return
 }
 
 pub fn Side.opposite(self) -> Side {

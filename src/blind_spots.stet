@@ -1,9 +1,9 @@
 // Finds the directions that pass within half a cell of a missing one. It goes by the cells, and
 // doesn't sample the directions, so it can't step over a gap that's narrow or far away.
+import ./directions { Arc, full_circle, per_degree }
 import ./gaps
 import ./grid { Cell, Grid, steps_per_cell }
 import ./lookout { Lookout }
-import ./directions { Arc, full_circle, per_degree }
 
 // The ground that some missing cells shape, in steps from the viewpoint. It leaves out its borders.
 data Patch { west: F64, east: F64, south: F64, north: F64 }

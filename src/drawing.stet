@@ -1,10 +1,10 @@
 // A panorama as an SVG drawing. Lengths are in the drawing's units, and y grows downward.
 import markup
 import unicode
-import ./grid { Grid }
 import ./directions { per_degree }
+import ./grid { Grid }
+import ./panorama { Peak, Panorama }
 import ./skyline { Skyline }
-import ./vista { Peak, Vista }
 import ./wording
 
 const units_per_degree = 20.0
@@ -31,23 +31,23 @@ data Plot { left: F64, top: F64, highest: Int, lowest: Int }
 // What lies between two points of the skyline. It has ground if both of them have.
 data Stretch { has_ground: Bool, is_doubtful: Bool }
 
-pub fn svg(grid: Grid, vista: Vista) -> Text {
+pub fn svg(grid: Grid, panorama: Panorama) -> Text {
   // A narrow frame on the screen has finer steps, which may find a blank between the drawing's.
-  bearings = vista.peaks.map(peak => peak.seen.bearing) + vista.skyline.blanks()
-  skyline = Skyline.trace(grid, vista.lookout, vista.frame, per_degree / 10, bearings)
-  title = "Panorama from {vista.viewpoint_name}"
-  notes = notes_for(vista, skyline)
+  bearings = panorama.peaks.map(peak => peak.seen.bearing) + panorama.skyline.blanks()
+  skyline = Skyline.trace(grid, panorama.lookout, panorama.frame, per_degree / 10, bearings)
+  title = "Panorama from {panorama.viewpoint_name}"
+  notes = notes_for(panorama, skyline)
 
   // If the labels don't fit over the frame, they hang over both of its edges.
   overhang =
-    max(((vista.peaks.size - 1) * label_pitch - vista.frame.width).ceil_div(2), label_pitch)
+    max(((panorama.peaks.size - 1) * label_pitch - panorama.frame.width).ceil_div(2), label_pitch)
   places = spread(
-    vista.peaks.map(peak => Int(vista.turn_to(peak))),
+    panorama.peaks.map(peak => Int(panorama.turn_to(peak))),
     -overhang,
-    vista.frame.width + overhang,
+    panorama.frame.width + overhang,
   )
-  label_room = longest(vista.peaks.map(peak => label(peak)), text_size)
-  (lowest, highest) = vista.span_with(skyline.layers.map(layers => layers.skyline()))
+  label_room = longest(panorama.peaks.map(peak => label(peak)), text_size)
+  (lowest, highest) = panorama.span_with(skyline.layers.map(layers => layers.skyline()))
   plot = Plot {
     left: (margin + across(overhang)).ceil(),
     top: margin + F64(notes.size + 1) * line_height + label_room + fan_height,
@@ -56,7 +56,7 @@ pub fn svg(grid: Grid, vista: Vista) -> Text {
   }
 
   heading_width = max(longest([title], title_size), longest(notes, text_size))
-  width = (max(plot.x(vista.frame.width + overhang), margin + heading_width) + margin).ceil()
+  width = (max(plot.x(panorama.frame.width + overhang), margin + heading_width) + margin).ceil()
   height = plot.y(F64(plot.lowest)) + margin
 
   // The skyline comes last, so that no peak's mark covers its orange.
@@ -67,9 +67,9 @@ pub fn svg(grid: Grid, vista: Vista) -> Text {
     <g id="angles" font-size="10" text-anchor="end">
     {plot.angle_scale()}</g>
     <g id="bearings" font-size="10" text-anchor="middle">
-    {plot.bearing_scale(vista)}</g>
+    {plot.bearing_scale(panorama)}</g>
     <g id="peaks">
-    {List.filled_by(places.size, i => plot.peak(vista, vista.peaks[i], places[i]))}</g>
+    {List.filled_by(places.size, i => plot.peak(panorama, panorama.peaks[i], places[i]))}</g>
     <g id="skyline" fill="none" stroke="black" stroke-width="1.5" stroke-linejoin="round">
     {plot.skyline(skyline)}</g>
     </svg>
@@ -78,9 +78,11 @@ pub fn svg(grid: Grid, vista: Vista) -> Text {
   `<?xml version="1.0" encoding="UTF-8"?>` + "\n" + page.xml()
 }
 
-fn notes_for(vista: Vista, skyline: Skyline) -> List<Text> {
-  var notes: List<Text> = ["{wording.frame(vista.frame)} · {wording.settings(vista.settings)}"]
-  if vista.has_stars() { notes.push(wording.star_note(vista.settings)) }
+fn notes_for(panorama: Panorama, skyline: Skyline) -> List<Text> {
+  var notes: List<Text> = [
+    "{wording.frame(panorama.frame)} · {wording.settings(panorama.settings)}",
+  ]
+  if panorama.has_stars() { notes.push(wording.star_note(panorama.settings)) }
   if skyline.is_doubtful.has(true) {
     notes.push("Where there's orange it's doubtful, because heights are missing in that direction.")
   }
@@ -172,8 +174,8 @@ fn Plot.angle_scale(self) -> List<Html> {
 }
 
 // Edges that fall between the numbers get a row of their own, so the narrowest frame has a scale.
-fn Plot.bearing_scale(self, vista: Vista) -> List<Html> {
-  (frame, y) = (vista.frame, @y(F64(@lowest)))
+fn Plot.bearing_scale(self, panorama: Panorama) -> List<Html> {
+  (frame, y) = (panorama.frame, @y(F64(@lowest)))
   var parts: List<Html> = [line((@left, y), (@x(frame.width), y))]
   for turn in (-frame.left).floor_mod(per_degree)..=frame.width by per_degree {
     (x, bearing) = (@x(turn), frame.bearing_at(turn))
@@ -257,8 +259,8 @@ fn orange_line(from: (F64, F64), to: (F64, F64)) -> Html {
 }
 
 // The label reads upward from the end of its line. `place` is its turn from the frame's left edge.
-fn Plot.peak(self, vista: Vista, peak: Peak, place: Int) -> Html {
-  mark = (@x(vista.turn_to(peak)), @y(peak.angle))
+fn Plot.peak(self, panorama: Panorama, peak: Peak, place: Int) -> Html {
+  mark = (@x(panorama.turn_to(peak)), @y(peak.angle))
   foot = (@x(place), @top - fan_height)
   (x, y) = (rounded(foot.0 + text_size / 3.0), foot.1 - 3.0)
   """

@@ -1,8 +1,8 @@
 import random
 import ./atlas { Atlas }
-import ./fixtures { atlas_of, cow, moor, summit_at, viewpoint_at, vista_of }
-import ./model
 import ./directions { Arc }
+import ./fixtures { atlas_of, cow, moor, summit_at, viewpoint_at, panorama_of }
+import ./model
 import ./survey { Settings }
 
 // `group` is the id of the last group that was opened, and `text` is what follows the tag.
@@ -48,7 +48,7 @@ fn read_back(drawing: Str) -> List<Element> {
 }
 
 fn drawn(atlas: Atlas, frame: Str, settings: Settings = Settings {}) -> List<Element> {
-  read_back(svg(atlas.grid, vista_of(atlas, frame, settings)))
+  read_back(svg(atlas.grid, panorama_of(atlas, frame, settings)))
 }
 
 fn those(elements: [Element], group: Str, name: Str) -> List<Element> {
@@ -220,7 +220,7 @@ test "however many peaks there are, each has a mark, a line and a label that's a
   for round in 0..60 {
     atlas = fixtures.crowded_moor(edit rng, if round % 4 == 0 { 3000 } else { rng.below(60) })
     frame = fixtures.random_frame(edit rng)
-    (vista, elements) = (vista_of(atlas, frame), drawn(atlas, frame))
+    (panorama, elements) = (panorama_of(atlas, frame), drawn(atlas, frame))
     (width, height) = (elements[0].number("width"), elements[0].number("height"))
     points = skyline_of(elements)
     expect points.all(((x, y, _)) => 0.0 < x < width and 0.0 < y < height)
@@ -228,12 +228,12 @@ test "however many peaks there are, each has a mark, a line and a label that's a
 
     marks = those(elements, "peaks", "circle")
     (lines, labels) = (those(elements, "peaks", "line"), those(elements, "peaks", "text"))
-    expect [marks.size, lines.size, labels.size] == [vista.peaks.size; 3]
+    expect [marks.size, lines.size, labels.size] == [panorama.peaks.size; 3]
     notes_end = those(elements, "heading", "text").last()?.number("y") else panic("it has a title")
     level = angle_at(elements, 0.0)
-    for i, peak in vista.peaks {
+    for i, peak in panorama.peaks {
       (x, y) = (marks[i].number("cx"), marks[i].number("cy"))
-      turn = F64((peak.seen.bearing - vista.frame.left).floor_mod(360_000_000)) / 1e6
+      turn = F64((peak.seen.bearing - panorama.frame.left).floor_mod(360_000_000)) / 1e6
       expect (x - points[0].0 - 20.0 * turn).abs() < 0.001
         and (level - y / 20.0 - peak.angle).abs() < 0.001
       expect points[points.partition_point(point => point.0 < x)].0 == x
@@ -250,7 +250,7 @@ test "however many peaks there are, each has a mark, a line and a label that's a
       expect i == 0 or baseline - labels[i - 1].number("x") > 15.0
     }
 
-    if 16 * vista.peaks.size > 20 * vista.frame.width / per_degree { overfull += 1 }
+    if 16 * panorama.peaks.size > 20 * panorama.frame.width / per_degree { overfull += 1 }
   }
 
   expect overfull > 5
@@ -317,12 +317,12 @@ test "on any map, every doubtful stretch has 4 units of orange and a note, and n
     scene = model.random_near_scene(edit rng)
     (atlas, frame) = (Atlas { ..scene.atlas(), summits: [] }, model.random_narrow_frame(edit rng))
     settings = Settings { range: model.random_range(edit rng, scene), near: scene.near }
-    vista =
-      Vista.new(atlas, 0, settings, survey.from_viewpoint(atlas, 0, settings), frame) else continue
-    elements = read_back(svg(atlas.grid, vista))
+    panorama = Panorama.new(atlas, 0, settings, survey.from_viewpoint(atlas, 0, settings), frame)
+      else continue
+    elements = read_back(svg(atlas.grid, panorama))
     left = corner_of(elements).0
     paint = orange_paint(elements).map(((x, _)) => x - left)
-    spans = doubtful_spans(Skyline.trace(atlas.grid, vista.lookout, frame, 100_000))
+    spans = doubtful_spans(Skyline.trace(atlas.grid, panorama.lookout, frame, 100_000))
     for (from, to) in spans {
       expect paint.count(x => from - 0.001 <= x <= to + 0.001) >= 16
       if to - from < 7.0 { narrow += 1 } else { wide += 1 }
@@ -407,9 +407,9 @@ test "on any map, the skyline is drawn just where the model has ground, and sets
       width: 400_000,
     }
 
-    vista =
-      Vista.new(atlas, 0, settings, survey.from_viewpoint(atlas, 0, settings), frame) else continue
-    elements = read_back(svg(atlas.grid, vista))
+    panorama = Panorama.new(atlas, 0, settings, survey.from_viewpoint(atlas, 0, settings), frame)
+      else continue
+    elements = read_back(svg(atlas.grid, panorama))
     (left, foot) = corner_of(elements)
     lines = those(elements, "skyline", "polyline").map(line => line.points())
     angles = List.filled_by(5, i => scene.skyline(frame.bearing_at(i * 100_000), F64(range.units)))
@@ -443,6 +443,6 @@ test "a blank that's narrower than a drawing's step is in the drawing if it's on
   }
 
   settings = Settings { range: 1, near: 1000.0 }
-  expect not vista_of(atlas, "89 91", settings).skyline.blanks().is_empty()
+  expect not panorama_of(atlas, "89 91", settings).skyline.blanks().is_empty()
   expect says_blank(drawn(atlas, "89 91", settings))
 }

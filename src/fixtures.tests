@@ -2,12 +2,12 @@
 import random
 import ./ascii_grid
 import ./atlas { Atlas }
-import ./grid { CellSize, Extent, Grid }
 import ./directions { Arc }
+import ./grid { CellSize, Extent, Grid }
+import ./panorama { Panorama }
 import ./places { Summit, Viewpoint }
 import ./survey { Settings }
 import ./units { Position }
-import ./vista { Vista }
 
 pub const missing = F64.nan()
 
@@ -166,8 +166,8 @@ pub const cow = "Cow & Calf, West"
 pub fn arc(text: Str) -> Arc { Arc.read(text) else panic("it's two bearings") }
 
 // The first viewpoint's panorama.
-pub fn vista_of(atlas: Atlas, frame: Str, settings: Settings = Settings {}) -> Vista {
-  Vista.new(atlas, 0, settings, survey.from_viewpoint(atlas, 0, settings), arc(frame))
+pub fn panorama_of(atlas: Atlas, frame: Str, settings: Settings = Settings {}) -> Panorama {
+  Panorama.new(atlas, 0, settings, survey.from_viewpoint(atlas, 0, settings), arc(frame))
     else panic("its ground is known")
 }
 

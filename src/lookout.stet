@@ -1,8 +1,8 @@
 // How high the ground appears from a viewpoint, in one direction. It has the same ground, eye and
 // curve as a sight line. Distances and heights are in meters, and angles in degrees.
+import ./directions { Bearing }
 import ./earth
 import ./grid { Grid, Spot, crossings, inside_edge }
-import ./directions { Bearing }
 import ./places { Viewpoint }
 import ./survey { Settings }
 

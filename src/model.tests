@@ -2,9 +2,9 @@
 // sphere, and walks the line in small steps.
 import random
 import ./atlas { Atlas }
+import ./directions { Arc }
 import ./fixtures { at, atlas_of, missing }
 import ./grid { Grid }
-import ./directions { Arc }
 import ./places { Summit, Viewpoint }
 import ./sight { Line }
 import ./survey { Range }

@@ -2,23 +2,23 @@
 import csv
 import ./drawing
 import ./grid { Grid }
-import ./vista { Peak, Vista }
+import ./panorama { Peak, Panorama }
 import ./wording
 
 // What came of writing a new file. `path` says where it is.
 pub type Stored = saved(path: Text) | name_taken | failed(reason: Text)
 
 // Returns none if the name's ending isn't one that can be saved.
-pub fn contents(name: Str, grid: Grid, vista: Vista) -> Text? {
-  if name.ends_with(".svg") { return drawing.svg(grid, vista) }
-  if name.ends_with(".csv") { return peak_table(vista) }
+pub fn contents(name: Str, grid: Grid, panorama: Panorama) -> Text? {
+  if name.ends_with(".svg") { return drawing.svg(grid, panorama) }
+  if name.ends_with(".csv") { return peak_table(panorama) }
   none
 }
 
-fn peak_table(vista: Vista) -> Text {
+fn peak_table(panorama: Panorama) -> Text {
   var writer = csv.Writer.for_programs(',', line_ending: :lf)
   writer.write_row(["name", "bearing", "angle", "distance_km", "height_m", "note"])
-  for peak in vista.peaks { writer.write_row(cells(peak)) }
+  for peak in panorama.peaks { writer.write_row(cells(peak)) }
   writer.take_text()
 }
 

@@ -1,8 +1,8 @@
 // The skyline across a frame, and which stretches of it are doubtful.
 import ./blind_spots
+import ./directions { Arc, Bearing, Turn, full_circle }
 import ./grid { Grid }
 import ./lookout { Layers, Lookout }
-import ./directions { Arc, Bearing, Turn, full_circle }
 
 pub type Skyline {
   pub readonly frame: Arc,

@@ -65,7 +65,7 @@ test "no certain stretch has a direction that the slow model says passes a gap" 
 test "missing heights make the skyline doubtful, however near they are" {
   atlas = fixtures.valley()
   doubtful = [0.0, 1000.0].map(near => {
-    fixtures.vista_of(atlas, "0 0", Settings { near }).skyline.doubtful_tenths()
+    fixtures.panorama_of(atlas, "0 0", Settings { near }).skyline.doubtful_tenths()
   })
 
   expect doubtful[0].has(2700) and doubtful[1] == doubtful[0]

@@ -1,7 +1,7 @@
 // Sorts the sight lines from one viewpoint, or to one summit, into visible, hidden and unknown.
 import ./atlas { Atlas }
-import ./gaps
 import ./directions { Arc, Bearing }
+import ./gaps
 import ./sight { EyeHeight, Line, Near, Verdict }
 import ./units
 

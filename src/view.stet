@@ -8,12 +8,12 @@ import ./app { App, Group, PanoramaSelection, Prompt, Question, Results, Side }
 import ./atlas { Atlas }
 import ./chart
 import ./height_check { Suspects }
+import ./panorama { Peak }
+import ./panorama_chart
 import ./saving { Stored }
 import ./sight { Line, Verdict }
 import ./survey { Settings, Sight }
 import ./units
-import ./vista { Peak }
-import ./vista_chart
 import ./wording
 
 const muted = Style { dim: true }
@@ -61,7 +61,7 @@ pub fn show(edit app: App, store: fn(Str, Str) -> Stored) {
       key_hint("↑↓", "next")
     } else if not shows_panorama {
       key_hint("←→", "lists")
-    } else if app.results?.in_panorama?.vista is not none {
+    } else if app.results?.in_panorama?.panorama is not none {
       key_hint("←→", "peaks")
     }
 
@@ -272,12 +272,12 @@ fn panorama_screen(edit app: App) {
   edit results = app.results else return
   edit selection = results.in_panorama else return
   title = "Panorama from {app.atlas.viewpoints[app.place].name}"
-  vista = selection.vista else return ui.panel(title, height: :fill, padding: (1, 0), () => {
+  panorama = selection.panorama else return ui.panel(title, height: :fill, padding: (1, 0), () => {
     ui.text("The grid has no height for the ground at the viewpoint.", caution)
   })
 
   ui.panel(title, height: :fill, padding: (1, 0), () => {
-    ui.canvas((edit frame) => vista_chart.draw(edit frame, vista.value, selection.peak))
+    ui.canvas((edit frame) => panorama_chart.draw(edit frame, panorama.value, selection.peak))
     if selection.selected() is some(peak) {
       ui.with_size(height: :fixed(1), (columns, _) => peak_facts(peak, columns))
     } else {
@@ -285,10 +285,10 @@ fn panorama_screen(edit app: App) {
     }
   })
 
-  if not vista.skyline.blanks().is_empty() { ui.text(wording.blank_note, caution) }
-  if vista.has_stars() { ui.text(wording.star_note(app.settings), caution) }
+  if not panorama.skyline.blanks().is_empty() { ui.text(wording.blank_note, caution) }
+  if panorama.has_stars() { ui.text(wording.star_note(app.settings), caution) }
   if selection.last_save is some(:saved(path)) {
-    ui.text("Saved {path} with {vista.peaks.size.with_noun("peak", "peaks")}.", Style {
+    ui.text("Saved {path} with {panorama.peaks.size.with_noun("peak", "peaks")}.", Style {
       color: :green,
     })
   } else if selection.last_save is some(:failed(reason)) {
@@ -306,7 +306,7 @@ fn panorama_screen(edit app: App) {
 fn peak_facts(peak: Peak, columns: Size) {
   facts = " · {wording.bearing(peak.seen.bearing).trim()} · {wording.distance(peak.seen.distance)}"
     + " · {wording.height(peak.height)} · {wording.angle(peak.angle)}"
-  name = vista_chart.name_within(peak, columns - facts.char_count())
+  name = panorama_chart.name_within(peak, columns - facts.char_count())
   ui.styled_text(
     [Run { text: name, style: Style { bold: true } }, Run { text: facts }],
     wraps: false,

@@ -209,16 +209,16 @@ test "no keys, at any size, leave a panorama whose peaks aren't the visible list
     _ = render(edit session, edit app)
     results = app.results else continue
     selection = results.in_panorama else continue
-    expect app.side is :viewpoints and (selection.vista is none) == (app.place == 1)
-    vista = selection.vista else continue
+    expect app.side is :viewpoints and (selection.panorama is none) == (app.place == 1)
+    panorama = selection.panorama else continue
     visible = survey.from_viewpoint(moor(), app.place, app.settings).visible
     frame = results.frame else results.survey.whole_circle()
     expected = visible.filter(
       seen => seen.distance > 0.0
         and (seen.bearing - frame.left).floor_mod(360_000_000) <= frame.width
     )
-    expect vista.frame == frame and vista.settings == app.settings
-    expect vista.peaks.map(peak => peak.seen) == expected.sorted_by(
+    expect panorama.frame == frame and panorama.settings == app.settings
+    expect panorama.peaks.map(peak => peak.seen) == expected.sorted_by(
       seen => ((seen.bearing - frame.left).floor_mod(360_000_000), seen.distance)
     )
     expect selection.selected() is not none or expected.is_empty()

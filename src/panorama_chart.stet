@@ -1,12 +1,12 @@
 // Draws a panorama on the screen, with bearings across and angles up.
 import extra/tui { Frame, Run, Style }
 import ./chart { axis_style, ground_style }
+import ./directions { Arc, Turn, per_degree }
 import ./grid { Cell }
 import ./lookout { depths }
 import ./name_layout { Layout, Place }
-import ./directions { Arc, Turn, per_degree }
+import ./panorama { Peak, Panorama }
 import ./skyline { Skyline }
-import ./vista { Peak, Vista }
 import ./wording
 
 // The room around the plot: angles at the left, a caption above, and bearings and a legend below.
@@ -29,17 +29,17 @@ data Slice { angles: List<F64?> = [none], is_doubtful: Bool = false }
 data Plot { arc: Arc, columns: Int, rows: Int, low: F64, high: F64 }
 
 // `selected` is a position among the peaks, if there are any.
-pub fn draw(edit frame: Frame, vista: Vista, selected: Size) {
+pub fn draw(edit frame: Frame, panorama: Panorama, selected: Size) {
   (columns, rows) = (frame.columns - left_margin, frame.rows - top_margin - bottom_margin)
   if columns < 8 or rows < 4 { return frame.put(0, 0, "No room to draw", axis_style) }
 
-  slices = slice_up(vista.skyline, columns)
-  plot = fit(vista, slices, rows)
-  frame.put(0, 0, wording.frame(vista.frame), axis_style)
+  slices = slice_up(panorama.skyline, columns)
+  plot = fit(panorama, slices, rows)
+  frame.put(0, 0, wording.frame(panorama.frame), axis_style)
   plot.draw_angles(edit frame)
   plot.draw_bearings(edit frame)
-  plot.draw_ground(edit frame, slices, vista.lookout.range)
-  if not vista.peaks.is_empty() { plot.draw_peaks(edit frame, vista, selected, slices) }
+  plot.draw_ground(edit frame, slices, panorama.lookout.range)
+  if not panorama.peaks.is_empty() { plot.draw_peaks(edit frame, panorama, selected, slices) }
 }
 
 // The peak's name, cut short if need be, but never without its `*`.
@@ -104,12 +104,12 @@ fn Slice.skyline(self) -> F64? { @angles[@angles.size - 1] }
 
 // Reaches down to the level at least, to show the ridges in front of a high skyline, and doesn't
 // blow a plain up into mountains. With two rows of sky, the selected peak can always be named.
-fn fit(vista: Vista, slices: [Slice], rows: Int) -> Plot {
-  (lowest, highest) = vista.span_with(slices.map(slice => slice.skyline()))
+fn fit(panorama: Panorama, slices: [Slice], rows: Int) -> Plot {
+  (lowest, highest) = panorama.span_with(slices.map(slice => slice.skyline()))
   low = min(lowest - max(0.1 * (highest - lowest), 0.5), 0.0)
-  sky_rows = if vista.peaks.is_empty() { 1 } else { max(rows / 4, 2) }
+  sky_rows = if panorama.peaks.is_empty() { 1 } else { max(rows / 4, 2) }
   high = low + (highest - low) * F64(rows) / (F64(rows - sky_rows) - 0.5)
-  Plot { arc: vista.frame, columns: slices.size, rows, low, high }
+  Plot { arc: panorama.frame, columns: slices.size, rows, low, high }
 }
 
 // Rows count up from the bottom of the plot.
@@ -198,9 +198,9 @@ fn draw_legend(edit frame: Frame, limits: [F64], has_doubts: Bool) {
   frame.put_row(0, frame.rows - 1, runs)
 }
 
-fn Plot.draw_peaks(self, edit frame: Frame, vista: Vista, selected: Size, slices: [Slice]) {
-  marks = vista.peaks.map(peak => Cell {
-    column: column_of(vista.turn_to(peak), @arc, @columns),
+fn Plot.draw_peaks(self, edit frame: Frame, panorama: Panorama, selected: Size, slices: [Slice]) {
+  marks = panorama.peaks.map(peak => Cell {
+    column: column_of(panorama.turn_to(peak), @arc, @columns),
     row: @row_of(peak.angle),
   })
 
@@ -209,8 +209,8 @@ fn Plot.draw_peaks(self, edit frame: Frame, vista: Vista, selected: Size, slices
   // It stops at the first name that has no room, so that no peak is named before a higher one.
   var layout = Layout.new(slices.map(slice => @rows_of_ground(slice)), @rows, marks)
   var named = 0
-  for peak in [selected] + vista.highest_first.filter(other => other != selected) {
-    name = name_within(vista.peaks[peak], @columns - name_layout.key_width)
+  for peak in [selected] + panorama.highest_first.filter(other => other != selected) {
+    name = name_within(panorama.peaks[peak], @columns - name_layout.key_width)
     place = layout.place(marks[peak], max(tui.display_width(name), 1)) else break
     @draw_name(
       edit frame,

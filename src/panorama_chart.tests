@@ -1,7 +1,7 @@
 import random
 import extra/term_ui as ui
-import ./fixtures { atlas_of, grid_by, hollow, missing, moor, viewpoint_at }
 import ./atlas { Atlas }
+import ./fixtures { atlas_of, grid_by, hollow, missing, moor, viewpoint_at }
 import ./model
 import ./sight
 import ./survey { Settings }
@@ -14,7 +14,7 @@ fn picture(
   settings: Settings = Settings {},
 ) -> Frame {
   var frame = Frame.new(size)
-  draw(edit frame, fixtures.vista_of(atlas, bearings, settings), selected)
+  draw(edit frame, fixtures.panorama_of(atlas, bearings, settings), selected)
   frame
 }
 
@@ -113,24 +113,24 @@ test "every name is whole and leads to its own mark, and the selected and highes
   set_time_limit(120s)
   var rng = random.new(14), all_named = 0, some_named = 0
   for _ in 0..300 {
-    vista = fixtures.vista_of(
+    panorama = fixtures.panorama_of(
       fixtures.crowded_moor(edit rng, rng.below(90)),
       fixtures.random_frame(edit rng),
     )
-    if vista.peaks.is_empty() { continue }
+    if panorama.peaks.is_empty() { continue }
     (columns, rows, selected) =
-      (rng.between(25, 110), rng.between(4, 20), rng.below(vista.peaks.size))
+      (rng.between(25, 110), rng.between(4, 20), rng.below(panorama.peaks.size))
     var frame = Frame.new((left_margin + columns, top_margin + rows + bottom_margin))
-    draw(edit frame, vista, selected)
+    draw(edit frame, panorama, selected)
     text = frame.text()
     lines = text.lines().map(line => line.char_list())
-    plot = fit(vista, slice_up(vista.skyline, columns), rows)
+    plot = fit(panorama, slice_up(panorama.skyline, columns), rows)
 
     var named = List<Peak>(), unnamed = List<Peak>(), marks = Set<(Int, Int)>()
-    for i, peak in vista.peaks {
-      turn = (peak.seen.bearing - vista.frame.left).floor_mod(360_000_000)
+    for i, peak in panorama.peaks {
+      turn = (peak.seen.bearing - panorama.frame.left).floor_mod(360_000_000)
       mark = (
-        left_margin + min(turn * columns / vista.frame.width, columns - 1),
+        left_margin + min(turn * columns / panorama.frame.width, columns - 1),
         top_margin + rows - 1 - plot.row_of(peak.angle),
       )
       marks.add(mark)
@@ -150,7 +150,7 @@ test "every name is whole and leads to its own mark, and the selected and highes
     }
 
     expect text.count("▲") <= marks.size - 1
-    expect text.contains(" {named.size + 1} of {vista.peaks.size} named")
+    expect text.contains(" {named.size + 1} of {panorama.peaks.size} named")
     expect named.all(peak => unnamed.all(other => other.height <= peak.height))
     if unnamed.is_empty() { all_named += 1 } else { some_named += 1 }
   }

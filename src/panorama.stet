@@ -1,7 +1,7 @@
 // All that a viewpoint's panorama shows in one frame. It's worked out once, and not for each key.
 import ./atlas { Atlas }
-import ./lookout { Lookout }
 import ./directions { Arc, Turn, per_degree }
+import ./lookout { Lookout }
 import ./sight
 import ./skyline { Skyline, Step }
 import ./survey { Settings, Sight, Survey }
@@ -9,7 +9,7 @@ import ./survey { Settings, Sight, Survey }
 // A visible summit, with its row's facts.
 pub data Peak { seen: Sight, name: Text, height: F64, angle: F64 }
 
-pub type Vista {
+pub type Panorama {
   pub readonly viewpoint_name: Text,
   pub readonly settings: Settings,
   pub readonly frame: Arc,
@@ -22,29 +22,29 @@ pub type Vista {
 }
 
 // `survey` has the viewpoint's lists. Returns none if its ground isn't known.
-pub fn Vista.new(
+pub fn Panorama.new(
   atlas: Atlas,
   viewpoint: Size,
   settings: Settings,
   survey: Survey,
   frame: Arc,
-) -> Vista? {
+) -> Panorama? {
   claim (result is none)
     == (atlas.grid.ground(atlas.grid.spot(atlas.viewpoints[viewpoint].position).in_cells()) is none)
-  claim if result is some(vista) {
+  claim if result is some(panorama) {
     listed = survey.peaks_in(frame, atlas)
-    vista.frame == frame
-      and vista.skyline.frame == frame
-      and vista.peaks.size == listed.size
+    panorama.frame == frame
+      and panorama.skyline.frame == frame
+      and panorama.peaks.size == listed.size
       and every i in 0..listed.size {
-        identical(vista.peaks[i].seen, listed[i])
-          and vista.peaks[i].name == atlas.summits[listed[i].summit].name
+        identical(panorama.peaks[i].seen, listed[i])
+          and panorama.peaks[i].name == atlas.summits[listed[i].summit].name
       }
   }
 
   lookout = try Lookout.new(atlas.grid, atlas.viewpoints[viewpoint], settings)
   peaks = survey.peaks_in(frame, atlas).map(seen => Peak.new(atlas, settings, seen))
-  Vista {
+  Panorama {
     viewpoint_name: atlas.viewpoints[viewpoint].name,
     settings,
     frame,
@@ -70,18 +70,18 @@ pub fn Peak.star(self) -> Str {
   if @seen.is_starred() { " *" } else { "" }
 }
 
-pub fn Vista.turn_to(self, peak: Peak) -> Turn {
+pub fn Panorama.turn_to(self, peak: Peak) -> Turn {
   directions.from_left(peak.seen.bearing, @frame.left)
 }
 
 // The least and the greatest angle of the peaks and of a skyline's ground. If there's neither, a
 // scale goes by the level.
-pub fn Vista.span_with(self, skyline: [F64?]) -> (F64, F64) {
+pub fn Panorama.span_with(self, skyline: [F64?]) -> (F64, F64) {
   angles = skyline.filter_map(angle => angle) + @peaks.map(peak => peak.angle)
   (angles.min_by(angle => angle) else 0.0, angles.max_by(angle => angle) else 0.0)
 }
 
-pub fn Vista.has_stars(self) -> Bool { @peaks.any(peak => peak.seen.is_starred()) }
+pub fn Panorama.has_stars(self) -> Bool { @peaks.any(peak => peak.seen.is_starred()) }
 
 // It's 0.1°, or less if a narrow frame needs that to fill a wide screen.
 fn step_across(frame: Arc) -> Step {
