@@ -4,7 +4,7 @@ import unicode
 import ./atlas { Atlas }
 import ./directions { Arc }
 import ./height_check { Suspects }
-import ./panorama { Peak, Panorama }
+import ./panorama { Panorama, Peak }
 import ./saving { Stored }
 import ./sight { EyeHeight }
 import ./survey { Kilometers, Range, Settings, Sight, Survey }

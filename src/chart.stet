@@ -29,13 +29,13 @@ data Slice { ground: F64? = none, is_in_the_way: Bool = false, has_gap: Bool = f
 // The plot's left margin and its size in cells, and the heights at its bottom and its top.
 data Plot { left: Int, columns: Int, rows: Int, low: F64, high: F64 }
 
-pub fn draw(edit frame: Frame, grid: Grid, line: Line, verdict: Verdict) {
-  draw_from(least_left_margin, edit frame, grid, line, verdict)
+pub fn draw(edit canvas: Frame, grid: Grid, line: Line, verdict: Verdict) {
+  draw_from(least_left_margin, edit canvas, grid, line, verdict)
 }
 
-fn draw_from(left: Int, edit frame: Frame, grid: Grid, line: Line, verdict: Verdict) {
-  (columns, rows) = (frame.columns - left - 1, frame.rows - top_margin - bottom_margin)
-  if columns < least_columns or rows < 2 { return frame.put(0, 0, "No room to draw", axis_style) }
+fn draw_from(left: Int, edit canvas: Frame, grid: Grid, line: Line, verdict: Verdict) {
+  (columns, rows) = (canvas.columns - left - 1, canvas.rows - top_margin - bottom_margin)
+  if columns < least_columns or rows < 2 { return canvas.put(0, 0, "No room to draw", axis_style) }
 
   slices = slice_up(grid, line, verdict, columns)
   plot = fit(slices, line, left, columns, rows)
@@ -43,24 +43,24 @@ fn draw_from(left: Int, edit frame: Frame, grid: Grid, line: Line, verdict: Verd
   // The heights on the scale depend on the columns, so a wider margin means starting again.
   is_cramped = plot.marked_heights().any(height => height_label(height).char_count() > left)
   if is_cramped and columns > least_columns {
-    return draw_from(left + 1, edit frame, grid, line, verdict)
+    return draw_from(left + 1, edit canvas, grid, line, verdict)
   }
 
-  plot.draw_heights(edit frame)
-  plot.draw_distances(edit frame, line.length)
+  plot.draw_heights(edit canvas)
+  plot.draw_distances(edit canvas, line.length)
   for column, slice in slices {
-    plot.draw_ground(edit frame, line, column, slice)
-    plot.draw_line(edit frame, line, column, slice)
+    plot.draw_ground(edit canvas, line, column, slice)
+    plot.draw_line(edit canvas, line, column, slice)
   }
 
-  if line.eye is some(eye) { plot.put(edit frame, 0, plot.row_of(eye), "●", line_style) }
+  if line.eye is some(eye) { plot.put(edit canvas, 0, plot.row_of(eye), "●", line_style) }
   if line.top is some(top) {
-    plot.put(edit frame, columns - 1, plot.row_of(top), "▲", line_style)
+    plot.put(edit canvas, columns - 1, plot.row_of(top), "▲", line_style)
   }
 
   if verdict is :hidden(ridge) {
     column = column_of(ridge.along, columns)
-    plot.draw_arrow(edit frame, line, column, slices[column])
+    plot.draw_arrow(edit canvas, line, column, slices[column])
   }
 }
 
@@ -141,18 +141,18 @@ fn Plot.level(self, height: F64) -> F64 { (height - @low) / (@high - @low) * F64
 fn Plot.row_of(self, height: F64) -> Int { @level(height).to_int_clamped(0, @rows - 1) }
 
 // Rows count up from the bottom of the plot.
-fn Plot.put(self, edit frame: Frame, column: Int, row: Int, text: Str, style: Style) {
-  frame.put(@left + column, top_margin + @rows - 1 - row, text, style)
+fn Plot.put(self, edit canvas: Frame, column: Int, row: Int, text: Str, style: Style) {
+  canvas.put(@left + column, top_margin + @rows - 1 - row, text, style)
 }
 
 fn Plot.line_row(self, line: Line, column: Int) -> Int? {
   @row_of(try line.height((F64(column) + 0.5) / F64(@columns)))
 }
 
-fn Plot.draw_ground(self, edit frame: Frame, line: Line, column: Int, slice: Slice) {
+fn Plot.draw_ground(self, edit canvas: Frame, line: Line, column: Int, slice: Slice) {
   // It reaches into the margin, since ground in the same column may cover all the rest.
   if slice.has_gap {
-    for row in 0..@rows + top_margin { @put(edit frame, column, row, "░", gap_style) }
+    for row in 0..@rows + top_margin { @put(edit canvas, column, row, "░", gap_style) }
   }
 
   ground = slice.ground else return
@@ -166,12 +166,12 @@ fn Plot.draw_ground(self, edit frame: Frame, line: Line, column: Int, slice: Sli
       ground_style
     }
 
-    @put(edit frame, column, row, eighths[if is_surface { surface % 8 } else { 7 }], style)
+    @put(edit canvas, column, row, eighths[if is_surface { surface % 8 } else { 7 }], style)
   }
 }
 
 // The line is dotted, with two dots to a column. It gives way to the ground's surface.
-fn Plot.draw_line(self, edit frame: Frame, line: Line, column: Int, slice: Slice) {
+fn Plot.draw_line(self, edit canvas: Frame, line: Line, column: Int, slice: Slice) {
   row = @line_row(line, column) else return
   surface_row = slice.ground.map(ground => @row_of(ground)) else -1
   if row == surface_row { return }
@@ -184,42 +184,42 @@ fn Plot.draw_line(self, edit frame: Frame, line: Line, column: Int, slice: Slice
 
   character = Char.of(u32(0x2800 + dots)) else panic("it's in the braille block")
   style = if row < surface_row { Style { color: ground_color, reverse: true } } else { line_style }
-  @put(edit frame, column, row, "{character}", style)
+  @put(edit canvas, column, row, "{character}", style)
 }
 
 // The arrow stands on the ridge's column, or on an end of the line if that's in its place.
-fn Plot.draw_arrow(self, edit frame: Frame, line: Line, column: Int, slice: Slice) {
+fn Plot.draw_arrow(self, edit canvas: Frame, line: Line, column: Int, slice: Slice) {
   above = @row_of(slice.ground else panic("a ridge is known ground")) + 1
   end = if column == 0 { line.eye } else if column == @columns - 1 { line.top } else { none }
   is_taken = end is some(height) and @row_of(height) == above
-  @put(edit frame, column, if is_taken { above + 1 } else { above }, "▼", ridge_style)
+  @put(edit canvas, column, if is_taken { above + 1 } else { above }, "▼", ridge_style)
 }
 
 fn Plot.marked_heights(self) -> List<F64> { ticks(@low, @high, min(max(@rows / 2, 2), 8)) }
 
 fn height_label(height: F64) -> Text { "{wording.height(height)} ┤" }
 
-fn Plot.draw_heights(self, edit frame: Frame) {
-  for row in 0..@rows { @put(edit frame, -1, row, "│", axis_style) }
+fn Plot.draw_heights(self, edit canvas: Frame) {
+  for row in 0..@rows { @put(edit canvas, -1, row, "│", axis_style) }
   for height in @marked_heights() {
-    @put(edit frame, -@left, @row_of(height), height_label(height).pad_start(@left), axis_style)
+    @put(edit canvas, -@left, @row_of(height), height_label(height).pad_start(@left), axis_style)
   }
 }
 
-fn Plot.draw_distances(self, edit frame: Frame, length: F64) {
-  @put(edit frame, -1, -1, "└{"─".repeat(@columns)}", axis_style)
+fn Plot.draw_distances(self, edit canvas: Frame, length: F64) {
+  @put(edit canvas, -1, -1, "└{"─".repeat(@columns)}", axis_style)
   if length == 0.0 { return }
 
   var first_free = -@left
   for distance in ticks(0.0, length, max(@columns / 9, 1)) {
     column = column_of(distance / length, @columns)
     label = "{distance / 1000.0} km"
-    @put(edit frame, column, -1, "┬", axis_style)
+    @put(edit canvas, column, -1, "┬", axis_style)
 
     // The last label is moved left to fit, and is left out if it would run into the one before.
     start = min(column - label.size / 2, @columns + 1 - label.size)
     if start < first_free { continue }
-    @put(edit frame, start, -2, label, axis_style)
+    @put(edit canvas, start, -2, label, axis_style)
     first_free = start + label.size + 1
   }
 }

@@ -7,13 +7,13 @@ fn picture(grid: Grid, size: (Int, Int) = (41, 11), listed: F64? = none) -> Fram
   half = grid.cell_size / 2.0
   summit = summit_at("Tor", F64(grid.columns) * grid.cell_size - half, half, listed)
   line = Line.new(grid, viewpoint_at("Bench", half, half), summit, 2.0, near: 0.0)
-  var frame = Frame.new(size)
-  draw(edit frame, grid, line, line.verdict(grid))
-  frame
+  var canvas = Frame.new(size)
+  draw(edit canvas, grid, line, line.verdict(grid))
+  canvas
 }
 
-fn text_in(frame: Frame, style: Style) -> Text {
-  frame.runs().flat_map(row => row.filter(run => run.style == style).map(run => run.text)).join("")
+fn text_in(canvas: Frame, style: Style) -> Text {
+  canvas.runs().flat_map(row => row.filter(run => run.style == style).map(run => run.text)).join("")
 }
 
 test "a ridge is drawn with the line running through it" {
@@ -33,8 +33,8 @@ test "a ridge is drawn with the line running through it" {
 }
 
 test "a clear line has no ridge and no gap" {
-  frame = picture(strip(500.0, [100.0, 50.0, 150.0, 100.0, 400.0]))
-  expect text_in(frame, ridge_style).is_empty() and text_in(frame, gap_style).is_empty()
+  canvas = picture(strip(500.0, [100.0, 50.0, 150.0, 100.0, 400.0]))
+  expect text_in(canvas, ridge_style).is_empty() and text_in(canvas, gap_style).is_empty()
 }
 
 test "one cell in 2,000 shows, whether it's a ridge or a gap" {
@@ -51,8 +51,8 @@ test "a gap shows even if it shares a column with the highest ground" {
 }
 
 test "a level sea is drawn as a hump" {
-  frame = picture(grid_by(101, 1, 1000.0, (_, _) => 0.0), listed: 10.0)
-  expect frame.text().lines()[0].find_bytes("▼") is some(column) and 24 <= column <= 25
+  canvas = picture(grid_by(101, 1, 1000.0, (_, _) => 0.0), listed: 10.0)
+  expect canvas.text().lines()[0].find_bytes("▼") is some(column) and 24 <= column <= 25
 }
 
 test "any ground can be drawn at any size" (
@@ -84,10 +84,10 @@ data Mark { column: Int, row: Int, shape: Char, style: Style }
 // A picture as its reader sees it. `scale` has the row and the height of each label at the left.
 data Reading { columns: Int, marks: List<Mark>, scale: List<(Int, F64)> }
 
-fn read_picture(frame: Frame) -> Reading {
+fn read_picture(canvas: Frame) -> Reading {
   var marks = List<Mark>(), scale = List<(Int, F64)>()
-  for from_top, runs in frame.runs()[..frame.rows - 2] {
-    row = frame.rows - 3 - from_top
+  for from_top, runs in canvas.runs()[..canvas.rows - 2] {
+    row = canvas.rows - 3 - from_top
     var column = -10
     for run in runs {
       for shape in run.text.chars {
@@ -103,7 +103,7 @@ fn read_picture(frame: Frame) -> Reading {
     scale.push((row, label.trim().replace(",", "").to_float() else panic("it's a height")))
   }
 
-  Reading { columns: frame.columns - 11, marks, scale }
+  Reading { columns: canvas.columns - 11, marks, scale }
 }
 
 fn Reading.all_of(self, shape: Char) -> List<Mark> { @marks.filter(mark => mark.shape == shape) }
@@ -205,9 +205,9 @@ fn checked_picture(scene: Scene, size: (Int, Int)) -> Verdict {
   grid = scene.grid()
   line = scene.line(grid)
   verdict = line.verdict(grid)
-  var frame = Frame.new(size)
-  draw(edit frame, grid, line, verdict)
-  seen = read_picture(frame)
+  var canvas = Frame.new(size)
+  draw(edit canvas, grid, line, verdict)
+  seen = read_picture(canvas)
   check_verdict_is_drawn(scene, verdict, seen)
   check_only_gaps_are_shaded(scene, verdict, seen)
   check_end_is_drawn(seen, '●', 0, scene.eye())

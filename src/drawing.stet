@@ -3,7 +3,7 @@ import markup
 import unicode
 import ./directions { per_degree }
 import ./grid { Grid }
-import ./panorama { Peak, Panorama }
+import ./panorama { Panorama, Peak }
 import ./skyline { Skyline }
 import ./wording
 

@@ -1,7 +1,7 @@
 import random
 import ./atlas { Atlas }
 import ./directions { Arc }
-import ./fixtures { atlas_of, cow, moor, summit_at, viewpoint_at, panorama_of }
+import ./fixtures { atlas_of, cow, moor, panorama_of, summit_at, viewpoint_at }
 import ./model
 import ./survey { Settings }
 

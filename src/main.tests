@@ -5,7 +5,7 @@ import system { FakeDisk, FakeEnv, FakeLog, FakeStdin, FakeStdout }
 import tasks
 import unix { FakeTerminal }
 import ./fixtures { moor }
-import ./screens { down, enter, escape, frame_after, right, screen_after }
+import ./screens { canvas_after, down, enter, escape, right, screen_after }
 
 fn disk_with_map() -> FakeDisk {
   var disk = FakeDisk.new()
@@ -130,7 +130,7 @@ test "a point that could mark thousands is refused, with advice that I can follo
 
 // Types these keys at the moor, saving to the fake disk, and returns what the screen then shows.
 fn saving_screen(keys: [Str], folder: Path = "panoramas", size: (Int, Int) = (80, 24)) -> Text {
-  frame_after(keys, moor(), size, store: (name, contents) => store(folder, name, contents)).text()
+  canvas_after(keys, moor(), size, store: (name, contents) => store(folder, name, contents)).text()
 }
 
 const bench_table = """

@@ -1,11 +1,12 @@
-// Draws a panorama on the screen, with bearings across and angles up.
+// Draws a panorama on the screen, with bearings across and angles up. The `canvas` is the
+// terminal's picture, and the `frame` is the stretch of the horizon that it shows.
 import extra/tui { Frame, Run, Style }
 import ./chart { axis_style, ground_style }
 import ./directions { Arc, Turn, per_degree }
 import ./grid { Cell }
 import ./lookout { depths }
 import ./name_layout { Layout, Place }
-import ./panorama { Peak, Panorama }
+import ./panorama { Panorama, Peak }
 import ./skyline { Skyline }
 import ./wording
 
@@ -26,20 +27,20 @@ const selected_style = Style { bold: true, reverse: true }
 data Slice { angles: List<F64?> = [none], is_doubtful: Bool = false }
 
 // The plot's size in cells, and the angles at its bottom and its top.
-data Plot { arc: Arc, columns: Int, rows: Int, low: F64, high: F64 }
+data Plot { frame: Arc, columns: Int, rows: Int, low: F64, high: F64 }
 
 // `selected` is a position among the peaks, if there are any.
-pub fn draw(edit frame: Frame, panorama: Panorama, selected: Size) {
-  (columns, rows) = (frame.columns - left_margin, frame.rows - top_margin - bottom_margin)
-  if columns < 8 or rows < 4 { return frame.put(0, 0, "No room to draw", axis_style) }
+pub fn draw(edit canvas: Frame, panorama: Panorama, selected: Size) {
+  (columns, rows) = (canvas.columns - left_margin, canvas.rows - top_margin - bottom_margin)
+  if columns < 8 or rows < 4 { return canvas.put(0, 0, "No room to draw", axis_style) }
 
   slices = slice_up(panorama.skyline, columns)
   plot = fit(panorama, slices, rows)
-  frame.put(0, 0, wording.frame(panorama.frame), axis_style)
-  plot.draw_angles(edit frame)
-  plot.draw_bearings(edit frame)
-  plot.draw_ground(edit frame, slices, panorama.lookout.range)
-  if not panorama.peaks.is_empty() { plot.draw_peaks(edit frame, panorama, selected, slices) }
+  canvas.put(0, 0, wording.frame(panorama.frame), axis_style)
+  plot.draw_angles(edit canvas)
+  plot.draw_bearings(edit canvas)
+  plot.draw_ground(edit canvas, slices, panorama.lookout.range)
+  if not panorama.peaks.is_empty() { plot.draw_peaks(edit canvas, panorama, selected, slices) }
 }
 
 // The peak's name, cut short if need be, but never without its `*`.
@@ -48,8 +49,8 @@ pub fn name_within(peak: Peak, columns: Int) -> Text {
 }
 
 // The right edge is in the last column.
-fn column_of(turn: Turn, arc: Arc, columns: Int) -> Int {
-  min(turn * columns / arc.width, columns - 1)
+fn column_of(turn: Turn, frame: Arc, columns: Int) -> Int {
+  min(turn * columns / frame.width, columns - 1)
 }
 
 fn slice_up(skyline: Skyline, columns: Int) -> List<Slice> {
@@ -109,7 +110,7 @@ fn fit(panorama: Panorama, slices: [Slice], rows: Int) -> Plot {
   low = min(lowest - max(0.1 * (highest - lowest), 0.5), 0.0)
   sky_rows = if panorama.peaks.is_empty() { 1 } else { max(rows / 4, 2) }
   high = low + (highest - low) * F64(rows) / (F64(rows - sky_rows) - 0.5)
-  Plot { arc: panorama.frame, columns: slices.size, rows, low, high }
+  Plot { frame: panorama.frame, columns: slices.size, rows, low, high }
 }
 
 // Rows count up from the bottom of the plot.
@@ -117,8 +118,8 @@ fn Plot.row_of(self, angle: F64) -> Int {
   ((angle - @low) / (@high - @low) * F64(@rows)).to_int_clamped(0, @rows - 1)
 }
 
-fn Plot.put(self, edit frame: Frame, column: Int, row: Int, text: Str, style: Style) {
-  frame.put(left_margin + column, top_margin + @rows - 1 - row, text, style)
+fn Plot.put(self, edit canvas: Frame, column: Int, row: Int, text: Str, style: Style) {
+  canvas.put(left_margin + column, top_margin + @rows - 1 - row, text, style)
 }
 
 fn Plot.rows_of_ground(self, slice: Slice) -> Int { @row_of(slice.skyline() else return 0) + 1 }
@@ -148,26 +149,26 @@ fn share_shades(cells: [Size]) -> List<Size> {
   groups.map(((last, _)) => last)
 }
 
-fn Plot.draw_ground(self, edit frame: Frame, slices: [Slice], range: F64) {
+fn Plot.draw_ground(self, edit canvas: Frame, slices: [Slice], range: F64) {
   seen = slices.map(slice => @layers_seen(slice))
   last_layers = share_shades(seen.flatten())
   for column, slice in slices {
     for row, layer in seen[column] {
-      @put(edit frame, column, row, shades[last_layers.count(last => last < layer)], ground_style)
+      @put(edit canvas, column, row, shades[last_layers.count(last => last < layer)], ground_style)
     }
 
     // It's on the scale too, where nothing can cover it.
     if slice.is_doubtful {
       if slice.skyline() is some(top) {
-        @put(edit frame, column, @row_of(top), doubt_mark, doubt_style)
+        @put(edit canvas, column, @row_of(top), doubt_mark, doubt_style)
       }
 
-      @put(edit frame, column, -1, doubt_mark, doubt_style)
+      @put(edit canvas, column, -1, doubt_mark, doubt_style)
     }
   }
 
   limits = last_layers.map(layer => min(depths[layer], range))
-  draw_legend(edit frame, limits, slices.any(slice => slice.is_doubtful))
+  draw_legend(edit canvas, limits, slices.any(slice => slice.is_doubtful))
 }
 
 // What a legend says of `?`, and the gap between its entries, from the roomiest to the tightest.
@@ -178,7 +179,7 @@ const legend_forms: List<(Text, Text)> = [
 ]
 
 // `limits` has the distance at which each shade ends. The words give way to those distances.
-fn draw_legend(edit frame: Frame, limits: [F64], has_doubts: Bool) {
+fn draw_legend(edit canvas: Frame, limits: [F64], has_doubts: Bool) {
   var runs = List<Run>()
   for (doubt, gap) in legend_forms {
     runs.clear()
@@ -192,19 +193,19 @@ fn draw_legend(edit frame: Frame, limits: [F64], has_doubts: Bool) {
       runs.push(Run { text: " to {limit / 1000.0} km{gap}", style: axis_style })
     }
 
-    if runs.sum(run => run.text.char_count()) - gap.size <= frame.columns { break }
+    if runs.sum(run => run.text.char_count()) - gap.size <= canvas.columns { break }
   }
 
-  frame.put_row(0, frame.rows - 1, runs)
+  canvas.put_row(0, canvas.rows - 1, runs)
 }
 
-fn Plot.draw_peaks(self, edit frame: Frame, panorama: Panorama, selected: Size, slices: [Slice]) {
+fn Plot.draw_peaks(self, edit canvas: Frame, panorama: Panorama, selected: Size, slices: [Slice]) {
   marks = panorama.peaks.map(peak => Cell {
-    column: column_of(panorama.turn_to(peak), @arc, @columns),
+    column: column_of(panorama.turn_to(peak), @frame, @columns),
     row: @row_of(peak.angle),
   })
 
-  for mark in marks { @put(edit frame, mark.column, mark.row, "▲", peak_style) }
+  for mark in marks { @put(edit canvas, mark.column, mark.row, "▲", peak_style) }
 
   // It stops at the first name that has no room, so that no peak is named before a higher one.
   var layout = Layout.new(slices.map(slice => @rows_of_ground(slice)), @rows, marks)
@@ -213,7 +214,7 @@ fn Plot.draw_peaks(self, edit frame: Frame, panorama: Panorama, selected: Size, 
     name = name_within(panorama.peaks[peak], @columns - name_layout.key_width)
     place = layout.place(marks[peak], max(tui.display_width(name), 1)) else break
     @draw_name(
-      edit frame,
+      edit canvas,
       name,
       place,
       is_selected: peak == selected,
@@ -222,14 +223,14 @@ fn Plot.draw_peaks(self, edit frame: Frame, panorama: Panorama, selected: Size, 
     named += 1
   }
 
-  @put(edit frame, marks[selected].column, marks[selected].row, selected_mark, selected_style)
+  @put(edit canvas, marks[selected].column, marks[selected].row, selected_mark, selected_style)
   count = " {named} of {marks.size} named"
-  frame.put(frame.columns - count.size, 0, count, axis_style)
+  canvas.put(canvas.columns - count.size, 0, count, axis_style)
 }
 
 fn Plot.draw_name(
   self,
-  edit frame: Frame,
+  edit canvas: Frame,
   name: Str,
   place: Place,
   is_selected: Bool,
@@ -239,23 +240,28 @@ fn Plot.draw_name(
   var column = start.column
   match tie {
     :from_below => for row in mark.row + 1..start.row {
-      @put(edit frame, mark.column, row, "│", peak_style)
+      @put(edit canvas, mark.column, row, "│", peak_style)
     }
-    :from_side =>
-      @put(edit frame, mark.column + (start.column - mark.column).sign(), mark.row, "─", peak_style)
+    :from_side => @put(
+      edit canvas,
+      mark.column + (start.column - mark.column).sign(),
+      mark.row,
+      "─",
+      peak_style,
+    )
     :by_key(letter) => {
       key = if shares_selected_mark { "{selected_mark}" } else { "{letter}" }
-      @put(edit frame, mark.column, mark.row, key, peak_style)
-      @put(edit frame, column, start.row, "{key}:", peak_style)
+      @put(edit canvas, mark.column, mark.row, key, peak_style)
+      @put(edit canvas, column, start.row, "{key}:", peak_style)
       column += name_layout.key_width
     }
   }
 
-  @put(edit frame, column, start.row, name, if is_selected { selected_style } else { Style {} })
+  @put(edit canvas, column, start.row, name, if is_selected { selected_style } else { Style {} })
 }
 
-fn Plot.draw_angles(self, edit frame: Frame) {
-  for row in 0..@rows { @put(edit frame, -1, row, "│", axis_style) }
+fn Plot.draw_angles(self, edit canvas: Frame) {
+  for row in 0..@rows { @put(edit canvas, -1, row, "│", axis_style) }
   for hundredths in chart.ticks(
     max(@low, -90.0) * 100.0,
     min(@high, 90.0) * 100.0,
@@ -263,7 +269,7 @@ fn Plot.draw_angles(self, edit frame: Frame) {
   ) {
     label = "{if hundredths > 0.0 { "+" } else { "" }}{hundredths / 100.0}° ┤"
     @put(
-      edit frame,
+      edit canvas,
       -left_margin,
       @row_of(hundredths / 100.0),
       label.pad_start(left_margin),
@@ -277,21 +283,21 @@ const bearing_steps: List<Int> = [1, 10, 100, 1000, 10_000, 100_000, per_degree]
   power => [1, 2, 5].map(factor => factor * power)
 ) + [10, 15, 30, 45, 90, 180, 360].map(degrees => degrees * per_degree)
 
-fn Plot.draw_bearings(self, edit frame: Frame) {
-  @put(edit frame, -1, -1, "└{"─".repeat(@columns)}", axis_style)
-  step = bearing_steps.first_where(size => size * @columns >= 7 * @arc.width)
+fn Plot.draw_bearings(self, edit canvas: Frame) {
+  @put(edit canvas, -1, -1, "└{"─".repeat(@columns)}", axis_style)
+  step = bearing_steps.first_where(size => size * @columns >= 7 * @frame.width)
     else panic("a plot is 8 columns wide at least")
 
   var first_free = -left_margin
-  for turn in (-@arc.left).floor_mod(step)..=@arc.width by step {
-    column = column_of(turn, @arc, @columns)
-    label = wording.degrees(@arc.bearing_at(turn))
-    @put(edit frame, column, -1, "┬", axis_style)
+  for turn in (-@frame.left).floor_mod(step)..=@frame.width by step {
+    column = column_of(turn, @frame, @columns)
+    label = wording.degrees(@frame.bearing_at(turn))
+    @put(edit canvas, column, -1, "┬", axis_style)
 
     // A label is left out if it would run into the one before.
     start = min(column - (label.char_count() - 1) / 2, @columns - label.char_count())
     if start < first_free { continue }
-    @put(edit frame, start, -2, label, axis_style)
+    @put(edit canvas, start, -2, label, axis_style)
     first_free = start + label.char_count() + 1
   }
 }

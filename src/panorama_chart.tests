@@ -8,22 +8,22 @@ import ./survey { Settings }
 
 fn picture(
   atlas: Atlas,
-  bearings: Str,
+  frame: Str,
   size: (Int, Int) = (79, 20),
   selected: Size = 0,
   settings: Settings = Settings {},
 ) -> Frame {
-  var frame = Frame.new(size)
-  draw(edit frame, fixtures.panorama_of(atlas, bearings, settings), selected)
-  frame
+  var canvas = Frame.new(size)
+  draw(edit canvas, fixtures.panorama_of(atlas, frame, settings), selected)
+  canvas
 }
 
 fn bare_moor() -> Atlas { Atlas { ..moor(), summits: [] } }
 
 // One column of the plot, from its top down to its scale.
-fn column_text(frame: Frame, column: Int) -> Text {
+fn column_text(canvas: Frame, column: Int) -> Text {
   var text = ""
-  for line in frame.text().lines()[top_margin..frame.rows - bottom_margin + 1] {
+  for line in canvas.text().lines()[top_margin..canvas.rows - bottom_margin + 1] {
     text.push_char(line.char_list().get(left_margin + column) else ' ')
   }
 
@@ -31,10 +31,10 @@ fn column_text(frame: Frame, column: Int) -> Text {
 }
 
 test "a near ridge has a darker shade than the far one behind it" {
-  frame = picture(bare_moor(), "325 35")
-  north = column_text(frame, 35).trim()
+  canvas = picture(bare_moor(), "325 35")
+  north = column_text(canvas, 35).trim()
   expect north.starts_with("░") and north.contains("▒") and not north.contains("▒░")
-  expect frame.text().lines().last() == "█ to 0.5 km  ▓ to 1.5 km  ▒ to 3 km  ░ to 5 km"
+  expect canvas.text().lines().last() == "█ to 0.5 km  ▓ to 1.5 km  ▒ to 3 km  ░ to 5 km"
 }
 
 test "the scales have round bearings and angles" {
@@ -45,9 +45,9 @@ test "the scales have round bearings and angles" {
 
 test "a column is doubtful just if one of its directions is" {
   // Each column is one degree.
-  frame = picture(bare_moor(), "235 305")
+  canvas = picture(bare_moor(), "235 305")
   for column in 0..70 {
-    expect column_text(frame, column).count("?") == if 243 <= 235 + column <= 296 { 2 } else { 0 }
+    expect column_text(canvas, column).count("?") == if 243 <= 235 + column <= 296 { 2 } else { 0 }
   }
 }
 
@@ -56,17 +56,17 @@ test "a gap that's far narrower than a column is shown, at any width" {
     grid_by(900, 5, 10.0, (column, row) => if (column, row) == (890, 1) { missing } else { 0.0 })
   atlas = atlas_of(grid, [], [viewpoint_at("Bench", 5.0, 35.0)])
   columns = each(8, 70, 191, 5000)
-  frame = picture(atlas, "0 0", (left_margin + columns, 10))
-  expect column_text(frame, 9013 * columns / 36_000).count("?") == 2
+  canvas = picture(atlas, "0 0", (left_margin + columns, 10))
+  expect column_text(canvas, 9013 * columns / 36_000).count("?") == 2
 }
 
 test "each peak is marked at its bearing and its angle, and the selected one differently" {
   // Each column is one degree, and Horn is selected.
-  frame = picture(moor(), "325 35", selected: 1)
-  expect frame.text().count("▲") == 2 and frame.text().count("◆") == 1
-  (north, pike) = (column_text(frame, 35).char_list(), column_text(frame, 61).char_list())
+  canvas = picture(moor(), "325 35", selected: 1)
+  expect canvas.text().count("▲") == 2 and canvas.text().count("◆") == 1
+  (north, pike) = (column_text(canvas, 35).char_list(), column_text(canvas, 61).char_list())
   (some(horn), some(knoll)) = (north.find('◆'), north.find('▲')) else panic("both are due north")
-  labels = frame.text().lines()[top_margin..]
+  labels = canvas.text().lines()[top_margin..]
   (some(fifteen), some(ten), some(five)) = (
     labels.find_where(line => line.contains("+15° ┤")),
     labels.find_where(line => line.contains("+10° ┤")),
@@ -120,9 +120,9 @@ test "every name is whole and leads to its own mark, and the selected and highes
     if panorama.peaks.is_empty() { continue }
     (columns, rows, selected) =
       (rng.between(25, 110), rng.between(4, 20), rng.below(panorama.peaks.size))
-    var frame = Frame.new((left_margin + columns, top_margin + rows + bottom_margin))
-    draw(edit frame, panorama, selected)
-    text = frame.text()
+    var canvas = Frame.new((left_margin + columns, top_margin + rows + bottom_margin))
+    draw(edit canvas, panorama, selected)
+    text = canvas.text()
     lines = text.lines().map(line => line.char_list())
     plot = fit(panorama, slice_up(panorama.skyline, columns), rows)
 
@@ -160,22 +160,22 @@ test "every name is whole and leads to its own mark, and the selected and highes
 
 test "the selected peak's name stands out, and is cut short only if it's wider than the picture" {
   (name, shown) = each(("Nub", "Nub *"), ("山".repeat(50), "{"山".repeat(32)}… *"))
-  frame = picture(fixtures.hillside([(name, 4100.0, 260.0)]), "0 0")
-  expect ui.highlighted_text(frame).lines() == [shown[..], "◆"]
+  canvas = picture(fixtures.hillside([(name, 4100.0, 260.0)]), "0 0")
+  expect ui.highlighted_text(canvas).lines() == [shown[..], "◆"]
 }
 
 test "a peak that's nearer than the near distance is marked above the skyline" {
-  frame = picture(hollow(), "325 35", settings: Settings { near: 150.0 })
-  north = column_text(frame, 35).char_list()
+  canvas = picture(hollow(), "325 35", settings: Settings { near: 150.0 })
+  north = column_text(canvas, 35).char_list()
   (some(tor), some(horn)) = (north.find('◆'), north.find('▲')) else panic("both are due north")
   expect tor + 2 < horn and not north[..horn].any(shown => shades.any(shade => shade == "{shown}"))
-  expect frame.text().contains("Horn *") and not frame.text().contains("Tor *")
+  expect canvas.text().contains("Horn *") and not canvas.text().contains("Tor *")
 }
 
 test "no shade ends short of the near distance, even where the grid does" {
   near = each(120.0, 150.0, 600.0, 1000.0)
-  frame = picture(hollow(), "0 0", settings: Settings { near })
-  legend = frame.text().lines().last() else panic("it has a legend")
+  canvas = picture(hollow(), "0 0", settings: Settings { near })
+  legend = canvas.text().lines().last() else panic("it has a legend")
   limits = legend.words().filter_map(word => word.to_float())
 
   // The hollow's corners are 778 m away, so past that it has no ground to shade.
@@ -183,8 +183,8 @@ test "no shade ends short of the near distance, even where the grid does" {
   expect limits.all(kilometers => kilometers >= near / 1000.0)
 }
 
-fn has_ground(frame: Frame, column: Int) -> Bool {
-  shades.any(shade => column_text(frame, column).contains(shade))
+fn has_ground(canvas: Frame, column: Int) -> Bool {
+  shades.any(shade => column_text(canvas, column).contains(shade))
 }
 
 // With this size, the whole circle has 5° to a column.
@@ -193,20 +193,20 @@ const circle_size = (left_margin + 72, 18)
 test "past the grid's edge there's no ground, and the scale goes by the rest" {
   (inside, near, from, to) = each((500.0, 1000.0, 210, 330), (0.0, 0.0, 185, 355))
   atlas = Atlas { ..fixtures.near_the_edge(inside), summits: [] }
-  frame = picture(atlas, "0 0", circle_size, settings: Settings { near })
+  canvas = picture(atlas, "0 0", circle_size, settings: Settings { near })
   for column in 0..72 {
-    expect has_ground(frame, column) != (from <= 5 * column < to)
+    expect has_ground(canvas, column) != (from <= 5 * column < to)
   }
 
-  scale = frame.text().lines().filter_map(line => line.cut_text("° ┤").0.trim().to_float())
+  scale = canvas.text().lines().filter_map(line => line.cut_text("° ┤").0.trim().to_float())
   expect scale.size > 1 and scale.all(degrees => degrees >= -30.0)
 }
 
 test "a doubtful direction with no ground has its ? on the scale alone" {
-  frame = picture(fixtures.islet(), "0 0", circle_size, settings: Settings { near: 1000.0 })
+  canvas = picture(fixtures.islet(), "0 0", circle_size, settings: Settings { near: 1000.0 })
   for column in 0..72 {
-    expect not has_ground(frame, column)
-    expect column_text(frame, column).count("?") == if 225 <= 5 * column < 315 { 1 } else { 0 }
+    expect not has_ground(canvas, column)
+    expect column_text(canvas, column).count("?") == if 225 <= 5 * column < 315 { 1 } else { 0 }
   }
 }
 
@@ -218,15 +218,15 @@ test "on any map, a column has ground just if the model has some in its directio
     (atlas, range) = (Atlas { ..scene.atlas(), summits: [] }, model.random_range(edit rng, scene))
     if scene.eye() is none { continue }
     size = (left_margin + 12, rng.between(8, 24))
-    frame = picture(atlas, "0 0", size, settings: Settings { range, near: scene.near })
+    canvas = picture(atlas, "0 0", size, settings: Settings { range, near: scene.near })
     for column in 0..12 {
       // Each column has 300 tenths of a degree, and the last has north again. A ? may hide one
       // cell.
       tenths = List.filled_by(301, i => (300 * column + (i + 150) % 301) * 100_000)
-      if has_ground(frame, column) {
+      if has_ground(canvas, column) {
         expect tenths.any(direction => scene.skyline(direction, F64(range.units)) is not none)
         drawn += 1
-      } else if column_text(frame, column).count("?") < 2 {
+      } else if column_text(canvas, column).count("?") < 2 {
         expect scene.skyline(tenths[rng.below(150)], F64(range.units)) is none
         blank += 1
       }
@@ -237,9 +237,9 @@ test "on any map, a column has ground just if the model has some in its directio
 }
 
 test "the longest legend is whole in the 76 columns that a screen of 80 leaves" {
-  var frame = Frame.new((76, 1))
-  draw_legend(edit frame, [15.0, 1e7, 1.5e7, 19_999_999.0], true)
+  var canvas = Frame.new((76, 1))
+  draw_legend(edit canvas, [15.0, 1e7, 1.5e7, 19_999_999.0], true)
   expect ["? doubtful", "to 0.015 km", "to 10000 km", "to 15000 km", "to 19999.999 km"].all(
-    words => frame.text().contains(words)
+    words => canvas.text().contains(words)
   )
 }

@@ -2,7 +2,7 @@
 import csv
 import ./drawing
 import ./grid { Grid }
-import ./panorama { Peak, Panorama }
+import ./panorama { Panorama, Peak }
 import ./wording
 
 // What came of writing a new file. `path` says where it is.

@@ -26,7 +26,7 @@ pub fn render(
   session.render((edit provider) => with ui.View = edit provider { view.show(edit app, store) })
 }
 
-pub fn frame_after(
+pub fn canvas_after(
   keys: [Str],
   atlas: Atlas = valley(),
   size: (Int, Int) = (80, 24),
@@ -48,7 +48,7 @@ pub fn screen_after(
   atlas: Atlas = valley(),
   settings: Settings = Settings {},
 ) -> Text {
-  frame_after(keys, atlas, settings: settings)
+  canvas_after(keys, atlas, settings: settings)
     .text()
     .replace("│", " ")
     .words()

@@ -277,7 +277,7 @@ fn panorama_screen(edit app: App) {
   })
 
   ui.panel(title, height: :fill, padding: (1, 0), () => {
-    ui.canvas((edit frame) => panorama_chart.draw(edit frame, panorama.value, selection.peak))
+    ui.canvas((edit canvas) => panorama_chart.draw(edit canvas, panorama.value, selection.peak))
     if selection.selected() is some(peak) {
       ui.with_size(height: :fixed(1), (columns, _) => peak_facts(peak, columns))
     } else {
@@ -324,7 +324,7 @@ fn profile(atlas: Atlas, settings: Settings, edit results: Results) {
       ui.text(facts_within(profile_facts(seen, line), columns), style: muted)
     })
 
-    ui.canvas((edit frame) => chart.draw(edit frame, atlas.grid, line, seen.verdict))
+    ui.canvas((edit canvas) => chart.draw(edit canvas, atlas.grid, line, seen.verdict))
     legend(line)
   })
 

@@ -3,7 +3,7 @@ import extra/term_ui as ui
 import ../app { App }
 import ../fixtures { valley }
 import ../screens {
-  down, enter, escape, frame_after, hollow_after, render, right, screen_after, up,
+  canvas_after, down, enter, escape, hollow_after, render, right, screen_after, up,
 }
 import ../survey { Settings }
 
@@ -12,14 +12,14 @@ test "t turns the selected line around, and back again" {
   expect screen_after(turned).contains("Viewpoints for Shy Tor")
   expect screen_after(turned).contains("Bench 90.0° E 0.90 km 100 m ground at 0.40 km")
   expect screen_after([enter, down, "t", "t"]) == screen_after([enter, down])
-  expect ui.highlighted_text(frame_after([enter, down, "t", "t"])).contains("Right Horn")
+  expect ui.highlighted_text(canvas_after([enter, down, "t", "t"])).contains("Right Horn")
 }
 
 test "an empty list has no line to turn around" {
   expect screen_after([down, down, enter, "t"]) == screen_after([down, down, enter])
 }
 
-fn selection_after(keys: [Str]) -> Text { ui.highlighted_text(frame_after(keys)) }
+fn selection_after(keys: [Str]) -> Text { ui.highlighted_text(canvas_after(keys)) }
 
 test "/ finds a place by part of its name, in any case, and then the next" {
   expect selection_after(["t/MÖN", enter]).contains("Mönch")

@@ -4,7 +4,7 @@ import ../atlas { Atlas }
 import ../fixtures { hillside, summit_at, valley }
 import ../places
 import ../screens {
-  down, enter, escape, frame_after, hollow_after, profile_in_hollow, right, screen_after,
+  canvas_after, down, enter, escape, hollow_after, profile_in_hollow, right, screen_after,
 }
 
 test "the viewpoints are listed with the ground under them" {
@@ -21,7 +21,7 @@ test "with no viewpoints, there's nothing to choose" {
 }
 
 test "Esc goes back to the viewpoint that was chosen" {
-  expect ui.highlighted_text(frame_after([down, enter, escape])).contains("Cairn")
+  expect ui.highlighted_text(canvas_after([down, enter, escape])).contains("Cairn")
 }
 
 test "choosing a viewpoint lists its visible peaks from left to right" {

@@ -6,7 +6,7 @@ import ../atlas { Atlas }
 import ../fixtures { atlas_of, hillside, hollow, summit_at, viewpoint_at }
 import ../model
 import ../screens {
-  down, enter, escape, frame_after, hollow_after, mark_note, profile_in_hollow, render, right,
+  canvas_after, down, enter, escape, hollow_after, mark_note, profile_in_hollow, render, right,
   screen_after, up,
 }
 import ../survey { Settings }
@@ -18,7 +18,7 @@ fn nub_and_tor() -> Atlas { hillside([("Nub", 4100.0, 260.0), ("Tor", 4500.0, 50
 fn is_marked(row: Str) -> Bool { row.contains(" *") }
 
 test "a peak is marked if its own slope stands above the line, and the numbers still line up" {
-  lines = frame_after([enter], nub_and_tor()).text().lines().map(line => copy line)
+  lines = canvas_after([enter], nub_and_tor()).text().lines().map(line => copy line)
   expect lines[4..7] == [
     "│Name                                    Bearing  Distance   Height    Angle   │",
     "│Nub                                   90.0° E     3.60 km    260 m   +4.09° * │",
@@ -58,7 +58,7 @@ test "the peaks that a near distance uncovers are marked, from either end" {
 
 test "a near distance past every ridge uncovers every peak, and lists those that are nearer" {
   near = each(350.0, 1000.0)
-  lines = frame_after([enter], hollow(), settings: Settings { near }).text()
+  lines = canvas_after([enter], hollow(), settings: Settings { near }).text()
   expect lines.contains("Visible 5")
   marked = lines.lines().filter(row => is_marked(row)).map(row => row.cut(' ').0)
   expect marked.sorted() == ["│Horn", "│Nub", "│Shy"]

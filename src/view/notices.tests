@@ -6,7 +6,7 @@ import ../fixtures { hillside, missing, strip }
 import ../main { load_with_summits }
 import ../model
 import ../places { Summit }
-import ../screens { enter, escape, frame_after, right, screen_after }
+import ../screens { canvas_after, enter, escape, right, screen_after }
 import ../survey { Settings }
 
 with Env = FakeEnv { arguments: ["ground.asc", "summits.csv", "viewpoints.csv"] },
@@ -50,14 +50,14 @@ test "I'm told just when a column's heights aren't used, however many summits th
   size = (80 + extra_columns % 40, 4 + extra_rows % 40)
   tabs: List<List<Str>> = [[], [right], [enter, escape], [right, "\x1b[F"]]
   for keys in tabs {
-    expect frame_after(keys, atlas, size).text().contains(height_notice) == not is_used
+    expect canvas_after(keys, atlas, size).text().contains(height_notice) == not is_used
   }
 }
 
 // The row of the first screen that asks me to check some heights, which both tabs have to agree on.
 fn heights_notice(atlas: Atlas) -> Text? {
   notices = ["", right].map(key => {
-    frame_after([key], atlas)
+    canvas_after([key], atlas)
       .text()
       .lines()
       .first_where(row => row.starts_with("Check"))

@@ -4,7 +4,7 @@ import ../app { App }
 import ../atlas { Atlas }
 import ../fixtures { moor, summit_at }
 import ../screens {
-  down, enter, escape, frame_after, left, mark_note, render, right, screen_after, up,
+  canvas_after, down, enter, escape, left, mark_note, render, right, screen_after, up,
 }
 import ../survey { Settings }
 
@@ -60,12 +60,13 @@ test "peaks of one height are named from the left, after the selected one" {
   screen = screen_after([enter, "p"], Atlas { ..moor(), summits })
   expect screen.contains("2 of 30 named")
   expect summits.filter(summit => screen.contains(summit.name)) == summits[..2]
-  expect ui.highlighted_text(frame_after([enter, "p"], Atlas { ..moor(), summits })).contains("T00")
+  expect ui.highlighted_text(canvas_after([enter, "p"], Atlas { ..moor(), summits }))
+    .contains("T00")
 }
 
 test "a panorama that has no room to be drawn still has its selected peak's row" {
   (rows, has_room) = each((13, false), (14, true))
-  screen = frame_after([enter, "p"], moor(), (80, rows)).text()
+  screen = canvas_after([enter, "p"], moor(), (80, rows)).text()
   expect screen.contains("No room to draw") != has_room and screen.contains("◆") == has_room
   expect screen.lines().any(row => row.starts_with("│ Nub * · 180.0° S"))
 }

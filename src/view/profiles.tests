@@ -2,7 +2,7 @@
 import extra/term_ui as ui
 import ../chart
 import ../fixtures { atlas_of, hollow, strip, summit_at, viewpoint_at }
-import ../screens { down, enter, escape, frame_after, profile_in_hollow, right, screen_after, up }
+import ../screens { canvas_after, down, enter, escape, profile_in_hollow, right, screen_after, up }
 import ../survey { Settings }
 
 test "opening a hidden peak draws the ridge that hides it" {
@@ -62,7 +62,7 @@ test "a profile says how far near ground stands above the line, and the own slop
 test "a profile draws near ground just as it did, but for the arrow" {
   keys: List<Str> = [enter, "/Horn", enter, enter]
   pictures = [0.0, 150.0].map(near => {
-    frame_after(keys, hollow(), settings: Settings { near }).text().lines()[4..21].join("\n")
+    canvas_after(keys, hollow(), settings: Settings { near }).text().lines()[4..21].join("\n")
   })
 
   expect pictures[0].contains("▼") and pictures[0].replace("▼", " ") == pictures[1]
@@ -70,7 +70,7 @@ test "a profile draws near ground just as it did, but for the arrow" {
 
 test "near ground isn't red in a profile, though it is if it hides the peak" {
   (near, is_hidden) = each((150.0, false), (0.0, true))
-  screen = frame_after([enter, "/Horn", enter, enter], hollow(), settings: Settings { near })
+  screen = canvas_after([enter, "/Horn", enter, enter], hollow(), settings: Settings { near })
   expect screen.text().contains(if is_hidden { "hidden)" } else { "visible)" })
 
   red = screen.runs().flatten().filter(run => run.style == chart.ridge_style)
@@ -92,7 +92,7 @@ test "an empty list has nothing to open" {
 test "the arrows step through a list's profiles, and Esc closes on the last one shown" {
   expect screen_after([enter, enter, up]).contains("Bench → Left Horn (1 of 2 visible)")
   expect screen_after([enter, enter, down, down]).contains("Bench → Right Horn (2 of 2 visible)")
-  expect ui.highlighted_text(frame_after([enter, enter, down, escape])).contains("Right Horn")
+  expect ui.highlighted_text(canvas_after([enter, enter, down, escape])).contains("Right Horn")
 }
 
 test "an open profile follows its peak, until that's out of range" {

@@ -3,7 +3,7 @@ import random
 import extra/tui
 import ../atlas { Atlas }
 import ../fixtures { atlas_of, hillside, hollow, missing, strip, summit_at, viewpoint_at }
-import ../screens { enter, frame_after, right, screen_after }
+import ../screens { canvas_after, enter, right, screen_after }
 import ../survey { Settings }
 
 test "all the keys' help fits in 80 columns" { expect screen_after([enter]).ends_with("q quit") }
@@ -46,7 +46,7 @@ test "at 80 columns or more, a list shows any distance whole, in the Why column 
   )
 
   keys = ["r20000", enter, each("", "t"), enter, "/", enter]
-  expect frame_after(keys, atlas, (each(80, 81, 200), 24)).text().lines().any(row => {
+  expect canvas_after(keys, atlas, (each(80, 81, 200), 24)).text().lines().any(row => {
     row.contains(" {shown} km ") and row.contains(" {why} at {half} km ")
   })
 }
@@ -71,7 +71,7 @@ test "a long name leaves room for its star and its facts" {
 
 test "at 80 columns, the panorama's legend has its last distance whole" {
   settings = Settings { range: 16.093, near: each(0.0, 12.5) }
-  screen = frame_after(["/Horn Saddle", enter, enter, "p"], fixtures.example(), settings: settings)
+  screen = canvas_after(["/Horn Saddle", enter, enter, "p"], fixtures.example(), settings: settings)
   legend =
     screen.text().lines().first_where(row => row.contains("█ to ")) else panic("it has a legend")
   expect legend.contains("? doubtful (no data)") and legend.contains("░ to 16.093 km ")
@@ -142,7 +142,7 @@ test "on every screen, 80 columns show each distance and height as whole as 200 
 
     for keys in ["", right, "\r/\r", "\r/\r\r", "\r/\rt", "\rp"] {
       found = [80, 200].map(columns => {
-        checked_quantities(frame_after([keys], atlas, (columns, 24), settings))
+        checked_quantities(canvas_after([keys], atlas, (columns, 24), settings))
       })
 
       expect found[0] == found[1]
