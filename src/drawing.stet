@@ -47,7 +47,7 @@ pub fn svg(grid: Grid, panorama: Panorama) -> Text {
     panorama.frame.width + overhang,
   )
   label_room = longest(panorama.peaks.map(peak => label(peak)), text_size)
-  (lowest, highest) = panorama.span_with(skyline.layers.map(layers => layers.skyline()))
+  (lowest, highest) = panorama.span_with(skyline.layers.map(layers => layers.top_angle()))
   plot = Plot {
     left: (margin + across(overhang)).ceil(),
     top: margin + F64(notes.size + 1) * line_height + label_room + fan_height,
@@ -71,7 +71,7 @@ pub fn svg(grid: Grid, panorama: Panorama) -> Text {
     <g id="peaks">
     {List.filled_by(places.size, i => plot.peak(panorama, panorama.peaks[i], places[i]))}</g>
     <g id="skyline" fill="none" stroke="black" stroke-width="1.5" stroke-linejoin="round">
-    {plot.skyline(skyline)}</g>
+    {plot.draw_skyline(skyline)}</g>
     </svg>
 
     """
@@ -196,9 +196,10 @@ fn Plot.bearing_scale(self, panorama: Panorama) -> List<Html> {
 }
 
 // Where there's no ground the line breaks, and any doubt is marked along the plot's foot.
-fn Plot.skyline(self, skyline: Skyline) -> List<Html> {
+fn Plot.draw_skyline(self, skyline: Skyline) -> List<Html> {
   xs = skyline.turns.map(turn => @x(turn))
-  tops = List.filled_by(xs.size, i => skyline.layers[i].skyline().map(angle => (xs[i], @y(angle))))
+  tops =
+    List.filled_by(xs.size, i => skyline.layers[i].top_angle().map(angle => (xs[i], @y(angle))))
   stretches = List.filled_by(xs.size - 1, i => Stretch {
     has_ground: tops[i] is not none and tops[i + 1] is not none,
     is_doubtful: skyline.is_doubtful[i],

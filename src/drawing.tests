@@ -412,7 +412,8 @@ test "on any map, the skyline is drawn just where the model has ground, and sets
     elements = read_back(svg(atlas.grid, panorama))
     (left, foot) = corner_of(elements)
     lines = those(elements, "skyline", "polyline").map(line => line.points())
-    angles = List.filled_by(5, i => scene.skyline(frame.bearing_at(i * 100_000), F64(range.units)))
+    angles =
+      List.filled_by(5, i => scene.top_angle(frame.bearing_at(i * 100_000), F64(range.units)))
     for i, angle in angles {
       x = left + 2.0 * F64(i)
       expect lines.any(line => line[0].0 <= x <= line[line.size - 1].0) == (angle is not none)

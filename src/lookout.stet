@@ -21,7 +21,17 @@ pub const depths: List<F64> = [1e1, 1e2, 1e3, 1e4, 1e5, 1e6, 1e7].flat_map(
 // grid or the range ends. It's none if there's no such ground but the spot underfoot.
 pub data Layers { angles: List<F64?> } where not angles.is_empty()
 
-pub fn Layers.skyline(self) -> F64? { @angles[@angles.size - 1] }
+// The angle of the highest ground at any depth, which is where the skyline is.
+pub fn Layers.top_angle(self) -> F64? { @angles[@angles.size - 1] }
+
+// Raises each layer to another direction's, where that's higher. Past the end of the ground, a
+// direction's layers are all as high as its last.
+pub fn Layers.include(edit self, other: Layers) {
+  @angles.grow_to(max(@angles.size, other.angles.size), @top_angle())
+  for layer, edit angle in @angles {
+    angle = higher(angle, other.angles[min(layer, other.angles.size - 1)])
+  }
+}
 
 // Returns none if the viewpoint's ground isn't known.
 pub fn Lookout.new(grid: Grid, viewpoint: Viewpoint, settings: Settings) -> Lookout? {
@@ -69,7 +79,7 @@ pub fn Lookout.layers(self, grid: Grid, direction: Bearing) -> Layers {
 }
 
 // Of two slopes or angles. Any ground is higher than none.
-pub fn higher(one: F64?, other: F64?) -> F64? {
+fn higher(one: F64?, other: F64?) -> F64? {
   if one is some(first) and other is some(second) { max(first, second) } else { one else other }
 }
 

@@ -29,7 +29,7 @@ test "the skyline is the greatest angle of any known ground in range" {
   )
   layers =
     layers_from(moor().grid, 4500.0, 4500.0, degrees, Settings { range: Range.units(meters) })
-  expect is_about(layers.skyline(), angle)
+  expect is_about(layers.top_angle(), angle)
 }
 
 test "a near ridge is in a nearer layer than the one behind it" {
@@ -44,15 +44,15 @@ test "a viewpoint in a missing cell has no lookout" {
 
 test "from the grid's edge, there's ground along it, and no skyline beyond it" {
   grid = strip(1000.0, [100.0, 0.0])
-  expect layers_from(grid, 1500.0, 0.0, 180, Settings {}).skyline() is none
-  expect layers_from(grid, 1500.0, 0.0, 270, Settings {}).skyline()?.to_fixed(2) == "5.61"
+  expect layers_from(grid, 1500.0, 0.0, 180, Settings {}).top_angle() is none
+  expect layers_from(grid, 1500.0, 0.0, 270, Settings {}).top_angle()?.to_fixed(2) == "5.61"
 }
 
 test "an eye that's on the ground looks along it" {
   // To the north-east, the ground sets off at 1 in 14.14, and then rounds over.
   grid = fixtures.grid_by(2, 2, 1000.0, (column, row) => if column == row { 0.0 } else { 50.0 })
   layers = layers_from(grid, 500.0, 500.0, 45, Settings { eye_height: 0.0 })
-  expect layers.skyline()?.to_fixed(3) == "4.045"
+  expect layers.top_angle()?.to_fixed(3) == "4.045"
 }
 
 test "the skyline goes only by ground that's at least the near distance away" {
@@ -64,8 +64,8 @@ test "the skyline goes only by ground that's at least the near distance away" {
     (150.0, 270, 5.52),
   )
   layers = layers_from(hollow().grid, 550.0, 550.0, degrees, Settings { near })
-  expect is_about(layers.skyline(), angle)
-  expect layers_from(hollow().grid, 550.0, 550.0, 0, Settings { near: 1000.0 }).skyline() is none
+  expect is_about(layers.top_angle(), angle)
+  expect layers_from(hollow().grid, 550.0, 550.0, 0, Settings { near: 1000.0 }).top_angle() is none
 }
 
 test "no layer has ground that's too near, and ground at just the near distance counts" {
@@ -73,11 +73,11 @@ test "no layer has ground that's too near, and ground at just the near distance 
   expect angles[..depths.count(depth => depth < 150.0)].all(angle => angle is none)
   expect angles[depths.count(depth => depth < 150.0)]?.to_fixed(2) == "6.96"
 
-  skylines = [Range.units(150), Range.units(149)].map(range => {
-    layers_from(hollow().grid, 550.0, 550.0, 0, Settings { range, near: 150.0 }).skyline()
+  tops = [Range.units(150), Range.units(149)].map(range => {
+    layers_from(hollow().grid, 550.0, 550.0, 0, Settings { range, near: 150.0 }).top_angle()
   })
 
-  expect skylines[0]?.to_fixed(2) == "6.96" and skylines[1] is none
+  expect tops[0]?.to_fixed(2) == "6.96" and tops[1] is none
 }
 
 test "a brow that's just short of the near distance doesn't count" {
@@ -85,14 +85,14 @@ test "a brow that's just short of the near distance doesn't count" {
     else panic("Bench's ground is known")
 
   // That brow is at +0.48°.
-  expect lookout.layers(hollow().grid, 70_200_000).skyline()?.to_fixed(2) == "-0.16"
+  expect lookout.layers(hollow().grid, 70_200_000).top_angle()?.to_fixed(2) == "-0.16"
 }
 
 test "a tiny near distance doesn't make a skyline out of rounding" {
   grid = fixtures.grid_by(3, 3, 30.0, (column, row) => F64(4000 - 7 * column - 3 * row))
   (near, degrees) = (each(1e-300, 1e-13, 1e-11, 1e-6), each(10, 45, 100))
   angles = [0.0, near].map(meters => {
-    layers_from(grid, 40.0, 50.0, degrees, Settings { eye_height: 0.0, near: meters }).skyline()
+    layers_from(grid, 40.0, 50.0, degrees, Settings { eye_height: 0.0, near: meters }).top_angle()
   })
 
   expect angles[0] is not none and is_about(angles[0], angles[1])
@@ -111,8 +111,8 @@ test "the skyline is the slow model's, on any map" {
     found = Lookout.new(grid, viewpoint, settings)
     expect (found is none) == (scene.eye() is none)
     lookout = found else continue
-    expected = scene.skyline(direction, F64(range.units))
-    expect is_about(lookout.layers(grid, direction).skyline(), expected)
+    expected = scene.top_angle(direction, F64(range.units))
+    expect is_about(lookout.layers(grid, direction).top_angle(), expected)
     compared += 1
     if expected is none { blank += 1 }
   }

@@ -182,7 +182,7 @@ fn Scene.toward(self, direction: Int, length: F64) -> Scene {
 
 // The greatest angle of any known ground that counts in a direction, in degrees, if there's any
 // but the spot underfoot. Like a sight line's angle, it takes the Earth's curve for a parabola.
-pub fn Scene.skyline(self, direction: Int, range: F64) -> F64? {
+pub fn Scene.top_angle(self, direction: Int, range: F64) -> F64? {
   eye = @eye() else panic("the viewpoint's ground is known")
   length = min(range, F64(@columns + @rows) * @cell_size)
   ray = @toward(direction, length)

@@ -74,10 +74,10 @@ pub fn Panorama.turn_to(self, peak: Peak) -> Turn {
   directions.from_left(peak.seen.bearing, @frame.left)
 }
 
-// The least and the greatest angle of the peaks and of a skyline's ground. If there's neither, a
-// scale goes by the level.
-pub fn Panorama.span_with(self, skyline: [F64?]) -> (F64, F64) {
-  angles = skyline.filter_map(angle => angle) + @peaks.map(peak => peak.angle)
+// The least and the greatest angle of the peaks and of some ground. If there's neither, a scale
+// goes by the level.
+pub fn Panorama.span_with(self, top_angles: [F64?]) -> (F64, F64) {
+  angles = top_angles.filter_map(angle => angle) + @peaks.map(peak => peak.angle)
   (angles.min_by(angle => angle) else 0.0, angles.max_by(angle => angle) else 0.0)
 }
 

@@ -4,7 +4,7 @@ import extra/tui { Frame, Run, Style }
 import ./chart { axis_style, ground_style }
 import ./directions { Arc, Turn, per_degree }
 import ./grid { Cell }
-import ./lookout { depths }
+import ./lookout { Layers, depths }
 import ./name_layout { Layout, Place }
 import ./panorama { Panorama, Peak }
 import ./skyline { Skyline }
@@ -23,8 +23,8 @@ const peak_style = Style { color: :cyan, bold: true }
 const selected_mark = "◆"
 const selected_style = Style { bold: true, reverse: true }
 
-// One column of the plot. It has the greatest angle of each layer, in any of its directions.
-data Slice { angles: List<F64?> = [none], is_doubtful: Bool = false }
+// One column of the plot, with the ground in all of its directions.
+data Slice { layers: Layers = Layers { angles: [none] }, is_doubtful: Bool = false }
 
 // The plot's size in cells, and the angles at its bottom and its top.
 data Plot { frame: Arc, columns: Int, rows: Int, low: F64, high: F64 }
@@ -59,7 +59,7 @@ fn slice_up(skyline: Skyline, columns: Int) -> List<Slice> {
     // A column that has no point of its own takes the one before.
     first = column_of(turn, skyline.frame, columns)
     end = column_of(skyline.turns.get(i + 1) else turn, skyline.frame, columns)
-    for column in first..max(end, first + 1) { slices[column].include(skyline.layers[i].angles) }
+    for column in first..max(end, first + 1) { slices[column].layers.include(skyline.layers[i]) }
   }
 
   slices
@@ -93,20 +93,10 @@ fn doubtful_columns(skyline: Skyline, columns: Int) -> List<Bool> {
   found
 }
 
-// Past the end of the ground, a direction's layers are all as high as its last.
-fn Slice.include(edit self, angles: [F64?]) {
-  @angles.grow_to(max(@angles.size, angles.size), @skyline())
-  for layer, edit angle in @angles {
-    angle = lookout.higher(angle, angles[min(layer, angles.size - 1)])
-  }
-}
-
-fn Slice.skyline(self) -> F64? { @angles[@angles.size - 1] }
-
 // Reaches down to the level at least, to show the ridges in front of a high skyline, and doesn't
 // blow a plain up into mountains. With two rows of sky, the selected peak can always be named.
 fn fit(panorama: Panorama, slices: [Slice], rows: Int) -> Plot {
-  (lowest, highest) = panorama.span_with(slices.map(slice => slice.skyline()))
+  (lowest, highest) = panorama.span_with(slices.map(slice => slice.layers.top_angle()))
   low = min(lowest - max(0.1 * (highest - lowest), 0.5), 0.0)
   sky_rows = if panorama.peaks.is_empty() { 1 } else { max(rows / 4, 2) }
   high = low + (highest - low) * F64(rows) / (F64(rows - sky_rows) - 0.5)
@@ -122,15 +112,17 @@ fn Plot.put(self, edit canvas: Frame, column: Int, row: Int, text: Str, style: S
   canvas.put(left_margin + column, top_margin + @rows - 1 - row, text, style)
 }
 
-fn Plot.rows_of_ground(self, slice: Slice) -> Int { @row_of(slice.skyline() else return 0) + 1 }
+fn Plot.rows_of_ground(self, slice: Slice) -> Int {
+  @row_of(slice.layers.top_angle() else return 0) + 1
+}
 
 // Returns the layer that's seen in the middle of each of a column's cells, from the bottom up.
 fn Plot.layers_seen(self, slice: Slice) -> List<Size> {
-  top = slice.skyline() else return []
+  top = slice.layers.top_angle() else return []
   List.filled_by(@rows_of_ground(slice), row => {
     middle = min(@low + (F64(row) + 0.5) / F64(@rows) * (@high - @low), top)
-    slice.angles.find_where(layer => layer is some(angle) and angle >= middle)
-      else panic("the last layer is the skyline")
+    slice.layers.angles.find_where(layer => layer is some(angle) and angle >= middle)
+      else panic("the last layer has the top angle")
   })
 }
 
@@ -159,7 +151,7 @@ fn Plot.draw_ground(self, edit canvas: Frame, slices: [Slice], range: F64) {
 
     // It's on the scale too, where nothing can cover it.
     if slice.is_doubtful {
-      if slice.skyline() is some(top) {
+      if slice.layers.top_angle() is some(top) {
         @put(edit canvas, column, @row_of(top), doubt_mark, doubt_style)
       }
 

@@ -224,10 +224,10 @@ test "on any map, a column has ground just if the model has some in its directio
       // cell.
       tenths = List.filled_by(301, i => (300 * column + (i + 150) % 301) * 100_000)
       if has_ground(canvas, column) {
-        expect tenths.any(direction => scene.skyline(direction, F64(range.units)) is not none)
+        expect tenths.any(direction => scene.top_angle(direction, F64(range.units)) is not none)
         drawn += 1
       } else if column_text(canvas, column).count("?") < 2 {
-        expect scene.skyline(tenths[rng.below(150)], F64(range.units)) is none
+        expect scene.top_angle(tenths[rng.below(150)], F64(range.units)) is none
         blank += 1
       }
     }

@@ -68,7 +68,7 @@ pub fn Skyline.trace(
 pub fn Skyline.blanks(self) -> List<Bearing> {
   var blanks = List<Bearing>()
   for i, layers in @layers {
-    if layers.skyline() is none { blanks.push(@frame.bearing_at(@turns[i])) }
+    if layers.top_angle() is none { blanks.push(@frame.bearing_at(@turns[i])) }
   }
 
   blanks

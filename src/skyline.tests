@@ -22,7 +22,7 @@ fn Skyline.doubtful_tenths(self) -> List<Int> {
 test "a skyline has a point at each edge, each step and each bearing that's asked for" {
   skyline = traced(moor().grid, moor().viewpoints[0], arc("359.85 0.12"), [0, 70_000, 200_000])
   expect skyline.turns == [0, 50_000, 150_000, 220_000, 250_000, 270_000]
-  expect skyline.layers[2].skyline()?.to_fixed(2) == "16.66"
+  expect skyline.layers[2].top_angle()?.to_fixed(2) == "16.66"
 }
 
 test "the same stretches are doubtful wherever the whole circle begins" {
