@@ -1,12 +1,12 @@
 // Draws a panorama on the screen, with bearings across and angles up. The `canvas` is the
 // terminal's picture, and the `frame` is the stretch of the horizon that it shows.
 import extra/tui { Frame, Run, Style }
-import ./chart { axis_style, ground_style }
 import ./directions { Arc, Turn, per_degree }
 import ./grid { Cell }
 import ./lookout { Layers, depths }
 import ./name_layout { Layout, Place }
 import ./panorama { Panorama, Peak }
+import ./profile_chart { axis_style, ground_style }
 import ./skyline { Skyline }
 import ./wording
 
@@ -254,7 +254,7 @@ fn Plot.draw_name(
 
 fn Plot.draw_angles(self, edit canvas: Frame) {
   for row in 0..@rows { @put(edit canvas, -1, row, "│", axis_style) }
-  for hundredths in chart.ticks(
+  for hundredths in profile_chart.ticks(
     max(@low, -90.0) * 100.0,
     min(@high, 90.0) * 100.0,
     max(@rows / 2, 3),

@@ -6,10 +6,10 @@ import extra/term_ui as ui
 import extra/tui { Run, Style }
 import ./app { App, Group, PanoramaSelection, Prompt, Question, Results, Side }
 import ./atlas { Atlas }
-import ./chart
 import ./height_check { Suspects }
 import ./panorama { Peak }
 import ./panorama_chart
+import ./profile_chart
 import ./saving { Stored }
 import ./sight { Line, Verdict }
 import ./survey { Settings, Sight }
@@ -324,7 +324,7 @@ fn profile(atlas: Atlas, settings: Settings, edit results: Results) {
       ui.text(facts_within(profile_facts(seen, line), columns), style: muted)
     })
 
-    ui.canvas((edit canvas) => chart.draw(edit canvas, atlas.grid, line, seen.verdict))
+    ui.canvas((edit canvas) => profile_chart.draw(edit canvas, atlas.grid, line, seen.verdict))
     legend(line)
   })
 
@@ -349,11 +349,11 @@ fn profile_facts(seen: Sight, line: Line) -> Text {
 
 fn legend(line: Line) {
   marks: List<(Str, Style, Text)> = [
-    ("●", chart.line_style, "eye"),
-    ("▲", chart.line_style, "summit"),
-    ("▼", chart.ridge_style, "in the way"),
-    ("░", chart.gap_style, "no data"),
-    ("█", chart.ground_style, "ground + curve ({wording.height(line.bulge(0.5))})"),
+    ("●", profile_chart.line_style, "eye"),
+    ("▲", profile_chart.line_style, "summit"),
+    ("▼", profile_chart.ridge_style, "in the way"),
+    ("░", profile_chart.gap_style, "no data"),
+    ("█", profile_chart.ground_style, "ground + curve ({wording.height(line.bulge(0.5))})"),
   ]
 
   var runs = List<Run>()

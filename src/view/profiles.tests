@@ -1,7 +1,7 @@
 // A profile's screen: what it says and draws, and moving between profiles.
 import extra/term_ui as ui
-import ../chart
 import ../fixtures { atlas_of, hollow, strip, summit_at, viewpoint_at }
+import ../profile_chart
 import ../screens { canvas_after, down, enter, escape, profile_in_hollow, right, screen_after, up }
 import ../survey { Settings }
 
@@ -73,7 +73,7 @@ test "near ground isn't red in a profile, though it is if it hides the peak" {
   screen = canvas_after([enter, "/Horn", enter, enter], hollow(), settings: Settings { near })
   expect screen.text().contains(if is_hidden { "hidden)" } else { "visible)" })
 
-  red = screen.runs().flatten().filter(run => run.style == chart.ridge_style)
+  red = screen.runs().flatten().filter(run => run.style == profile_chart.ridge_style)
   expect red.any(run => run.text.chars.any(shape => shape is '▁'..='█')) == is_hidden
 }
 
