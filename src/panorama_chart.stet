@@ -1,12 +1,12 @@
 // Draws a panorama on the screen, with bearings across and angles up. The `canvas` is the
 // terminal's picture, and the `frame` is the stretch of the horizon that it shows.
 import extra/tui { Frame, Run, Style }
+import ./charts { Tick, axis_style, ground_style }
 import ./directions { Arc, Turn, per_degree }
 import ./grid { Cell }
 import ./lookout { Layers, depths }
 import ./name_layout { Layout, Place }
 import ./panorama { Panorama, Peak }
-import ./profile_chart { axis_style, ground_style }
 import ./skyline { Skyline }
 import ./wording
 
@@ -38,7 +38,8 @@ pub fn draw(edit canvas: Frame, panorama: Panorama, selected: Size) {
   plot = fit(panorama, slices, rows)
   canvas.put(0, 0, wording.frame(panorama.frame), axis_style)
   plot.draw_angles(edit canvas)
-  plot.draw_bearings(edit canvas)
+  ticks = plot.bearing_ticks()
+  charts.draw_bottom_scale(edit canvas, left_margin, top_margin + rows, columns, ticks)
   plot.draw_ground(edit canvas, slices, panorama.lookout.range)
   if not panorama.peaks.is_empty() { plot.draw_peaks(edit canvas, panorama, selected, slices) }
 }
@@ -254,11 +255,8 @@ fn Plot.draw_name(
 
 fn Plot.draw_angles(self, edit canvas: Frame) {
   for row in 0..@rows { @put(edit canvas, -1, row, "│", axis_style) }
-  for hundredths in profile_chart.ticks(
-    max(@low, -90.0) * 100.0,
-    min(@high, 90.0) * 100.0,
-    max(@rows / 2, 3),
-  ) {
+  (low, high) = (max(@low, -90.0) * 100.0, min(@high, 90.0) * 100.0)
+  for hundredths in charts.round_numbers(low, high, max(@rows / 2, 3)) {
     label = "{if hundredths > 0.0 { "+" } else { "" }}{hundredths / 100.0}° ┤"
     @put(
       edit canvas,
@@ -275,21 +273,16 @@ const bearing_steps: List<Int> = [1, 10, 100, 1000, 10_000, 100_000, per_degree]
   power => [1, 2, 5].map(factor => factor * power)
 ) + [10, 15, 30, 45, 90, 180, 360].map(degrees => degrees * per_degree)
 
-fn Plot.draw_bearings(self, edit canvas: Frame) {
-  @put(edit canvas, -1, -1, "└{"─".repeat(@columns)}", axis_style)
+fn Plot.bearing_ticks(self) -> List<Tick> {
   step = bearing_steps.first_where(size => size * @columns >= 7 * @frame.width)
     else panic("a plot is 8 columns wide at least")
 
-  var first_free = -left_margin
+  var ticks = List<Tick>()
   for turn in (-@frame.left).floor_mod(step)..=@frame.width by step {
-    column = column_of(turn, @frame, @columns)
     label = wording.degrees(@frame.bearing_at(turn))
-    @put(edit canvas, column, -1, "┬", axis_style)
-
-    // A label is left out if it would run into the one before.
-    start = min(column - (label.char_count() - 1) / 2, @columns - label.char_count())
-    if start < first_free { continue }
-    @put(edit canvas, start, -2, label, axis_style)
-    first_free = start + label.char_count() + 1
+    column = column_of(turn, @frame, @columns)
+    ticks.push(Tick { column, lead: (label.char_count() - 1) / 2, label })
   }
+
+  ticks
 }

@@ -1,16 +1,14 @@
 // Draws the ground under a line of sight, from the viewpoint at the left to the summit at the
 // right.
-import extra/tui { Color, Frame, Style }
+import extra/tui { Frame, Style }
+import ./charts { Tick, axis_style, ground_color, ground_style }
 import ./grid { Grid }
 import ./sight { Line, Sample, Verdict }
 import ./wording
 
-const ground_color: Color = :green
-pub const ground_style = Style { color: ground_color }
 pub const ridge_style = Style { color: :red }
 pub const gap_style = Style { color: :yellow, dim: true }
 pub const line_style = Style { color: :cyan, bold: true }
-pub const axis_style = Style { dim: true }
 
 // The room around the plot: heights at the left, a ridge's mark above, and distances below.
 const least_left_margin = 10
@@ -47,7 +45,8 @@ fn draw_from(left: Int, edit canvas: Frame, grid: Grid, line: Line, verdict: Ver
   }
 
   plot.draw_heights(edit canvas)
-  plot.draw_distances(edit canvas, line.length)
+  ticks = plot.distance_ticks(line.length)
+  charts.draw_bottom_scale(edit canvas, left, top_margin + rows, columns, ticks)
   for column, slice in slices {
     plot.draw_ground(edit canvas, line, column, slice)
     plot.draw_line(edit canvas, line, column, slice)
@@ -195,7 +194,9 @@ fn Plot.draw_arrow(self, edit canvas: Frame, line: Line, column: Int, slice: Sli
   @put(edit canvas, column, if is_taken { above + 1 } else { above }, "▼", ridge_style)
 }
 
-fn Plot.marked_heights(self) -> List<F64> { ticks(@low, @high, min(max(@rows / 2, 2), 8)) }
+fn Plot.marked_heights(self) -> List<F64> {
+  charts.round_numbers(@low, @high, min(max(@rows / 2, 2), 8))
+}
 
 fn height_label(height: F64) -> Text { "{wording.height(height)} ┤" }
 
@@ -206,29 +207,10 @@ fn Plot.draw_heights(self, edit canvas: Frame) {
   }
 }
 
-fn Plot.draw_distances(self, edit canvas: Frame, length: F64) {
-  @put(edit canvas, -1, -1, "└{"─".repeat(@columns)}", axis_style)
-  if length == 0.0 { return }
-
-  var first_free = -@left
-  for distance in ticks(0.0, length, max(@columns / 9, 1)) {
-    column = column_of(distance / length, @columns)
+fn Plot.distance_ticks(self, length: F64) -> List<Tick> {
+  if length == 0.0 { return [] }
+  charts.round_numbers(0.0, length, max(@columns / 9, 1)).map(distance => {
     label = "{distance / 1000.0} km"
-    @put(edit canvas, column, -1, "┬", axis_style)
-
-    // The last label is moved left to fit, and is left out if it would run into the one before.
-    start = min(column - label.size / 2, @columns + 1 - label.size)
-    if start < first_free { continue }
-    @put(edit canvas, start, -2, label, axis_style)
-    first_free = start + label.size + 1
-  }
-}
-
-// Returns round whole numbers from `low` to `high`, with no more than `steps` between them.
-pub fn ticks(low: F64, high: F64, steps: Int) -> List<F64> {
-  least = max((high - low) / F64(steps), 1.0)
-  power = 10.0.pow(least.log10().floor()).round()
-  step = [power, 2.0 * power, 5.0 * power].first_where(size => size >= least) else (10.0 * power)
-  first = (low / step).ceil()
-  List.filled_by(steps + 1, i => (first + F64(i)) * step).filter(tick => tick <= high)
+    Tick { column: column_of(distance / length, @columns), lead: label.size / 2, label }
+  })
 }

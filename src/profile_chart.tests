@@ -262,6 +262,3 @@ test "the arrow isn't buried in higher ground, and doesn't cover an end of the l
 
   expect checked_picture(scene, (19, 24)) is :hidden(_)
 }
-
-expect ticks(92.0, 508.0, 4) == [200.0, 400.0]
-expect ticks(0.0, 0.004, 7) == [0.0]

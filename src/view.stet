@@ -6,6 +6,7 @@ import extra/term_ui as ui
 import extra/tui { Run, Style }
 import ./app { App, Group, PanoramaSelection, Prompt, Question, Results, Side }
 import ./atlas { Atlas }
+import ./charts
 import ./height_check { Suspects }
 import ./panorama { Peak }
 import ./panorama_chart
@@ -353,7 +354,7 @@ fn legend(line: Line) {
     ("▲", profile_chart.line_style, "summit"),
     ("▼", profile_chart.ridge_style, "in the way"),
     ("░", profile_chart.gap_style, "no data"),
-    ("█", profile_chart.ground_style, "ground + curve ({wording.height(line.bulge(0.5))})"),
+    ("█", charts.ground_style, "ground + curve ({wording.height(line.bulge(0.5))})"),
   ]
 
   var runs = List<Run>()
