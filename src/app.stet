@@ -1,5 +1,5 @@
-// The state of the interface, and what the user can do to it. This module knows nothing about the
-// screen.
+// The state of the interface, and what the user can do to it. This module knows nothing about how
+// that's laid out or drawn.
 import unicode
 import ./atlas { Atlas }
 import ./directions { Arc }
@@ -47,6 +47,9 @@ pub data PanoramaSelection {
   last_save: Stored? = none,
 }
 
+// What the user is looking at. There's `no_panorama` from a viewpoint whose ground isn't known.
+pub type Screen = places | lists | profile | panorama | no_panorama
+
 pub type Question = eye_height | range | name_to_find | frame | file_name
 
 // Only a file's name is refused for more than one reason.
@@ -71,6 +74,13 @@ pub data App {
 pub fn App.new(take atlas: Atlas, settings: Settings) -> App {
   suspects = height_check.suspects(atlas)
   App { atlas: Frozen.of(atlas), suspects, settings }
+}
+
+pub fn App.screen(self) -> Screen {
+  results = @results else return :places
+  if results.is_open { return :profile }
+  selection = results.in_panorama else return :lists
+  if selection.panorama is none { :no_panorama } else { :panorama }
 }
 
 pub fn App.choose_place(edit self) {
@@ -216,14 +226,15 @@ fn App.refresh(edit self) {
 
 // Closes the profile if it's open, or else the panorama, or else the lists.
 pub fn App.go_back(edit self) {
+  screen = @screen()
   edit results = @results else return
-  if results.is_open {
-    results.is_open = false
-    results.follow_profile()
-  } else if results.in_panorama is not none {
-    results.in_panorama = none
-  } else {
-    @results = none
+  match screen {
+    :profile => {
+      results.is_open = false
+      results.follow_profile()
+    }
+    :panorama | :no_panorama => results.in_panorama = none
+    :places | :lists => @results = none
   }
 }
 

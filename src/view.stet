@@ -4,7 +4,7 @@
 // a list's selection.
 import extra/term_ui as ui
 import extra/tui { Run, Style }
-import ./app { App, Group, PanoramaSelection, Prompt, Question, Results, Side }
+import ./app { App, Group, Prompt, Question, Results, Screen, Side }
 import ./atlas { Atlas }
 import ./charts
 import ./height_check { Suspects }
@@ -24,32 +24,35 @@ const caution = Style { color: :yellow }
 pub fn show(edit app: App, store: fn(Str, Str) -> Stored) {
   ui.with_size(height: :auto, (columns, _) => top_row(app.settings, columns))
 
-  if edit app.results is some(results) {
-    if results.is_open {
-      profile(app.atlas.value, app.settings, edit results)
-    } else if results.in_panorama is not none {
-      panorama_screen(edit app)
-    } else {
-      ui.panel(lists_title(app.atlas.value, app.side, app.place), height: :fill, () => {
-        sight_lists(app.atlas.value, app.settings, app.side.opposite(), edit results)
-      })
-
-      if has_marks(results.list(results.group)) {
-        ui.text(wording.star_note(app.settings), caution)
-      }
-
-      if ui.is_pressed(:enter, help: "open") { results.open() }
-      if app.side is :viewpoints and ui.is_pressed(:char('p')) { app.open_panorama() }
-    }
-
-    if ui.is_pressed(:escape, help: "back") { app.go_back() }
-  } else {
-    place_list(edit app)
+  screen = app.screen()
+  match screen {
+    :places => places_screen(edit app)
+    :lists => lists_screen(edit app)
+    :profile => profile_screen(edit app)
+    :panorama => panorama_screen(edit app)
+    :no_panorama => no_panorama_screen(app)
   }
 
-  shows_panorama =
-    app.results is some(results) and results.in_panorama is not none and not results.is_open
-  if not shows_panorama {
+  last_row(edit app, shared_keys(screen))
+  prompt_dialog(edit app, store)
+}
+
+// Which of the keys that several screens share work on one of them. `arrows` has the arrow keys to
+// mention, and what they do.
+data SharedKeys { arrows: (Str, Str)?, goes_back: Bool = true, turns_and_finds: Bool = true }
+
+table shared_keys(screen: Screen) -> SharedKeys {
+  :places      => SharedKeys { arrows: ("←→", "lists"), goes_back: false }
+  :lists       => SharedKeys { arrows: ("←→", "lists") }
+  :profile     => SharedKeys { arrows: ("↑↓", "next") }
+  :panorama    => SharedKeys { arrows: ("←→", "peaks"), turns_and_finds: false }
+  :no_panorama => SharedKeys { arrows: none, turns_and_finds: false }
+}
+
+// Handles the shared keys, and lists them after the screen's own.
+fn last_row(edit app: App, keys: SharedKeys) {
+  if keys.goes_back and ui.is_pressed(:escape, help: "back") { app.go_back() }
+  if keys.turns_and_finds {
     if ui.is_pressed(:char('t'), help: "turn around") { app.turn_around() }
     if ui.is_pressed(:char('/'), help: "find") { app.prompt = Prompt { question: :name_to_find } }
   }
@@ -58,18 +61,9 @@ pub fn show(edit app: App, store: fn(Str, Str) -> Stored) {
   if ui.is_pressed(:char('r'), help: "range") { app.prompt = Prompt { question: :range } }
   if ui.is_pressed(:char('q'), help: "quit") { ui.quit() }
   ui.row(gap: 2, () => {
-    if app.results?.is_open == true {
-      key_hint("↑↓", "next")
-    } else if not shows_panorama {
-      key_hint("←→", "lists")
-    } else if app.results?.in_panorama?.panorama is not none {
-      key_hint("←→", "peaks")
-    }
-
+    if keys.arrows is some((arrows, help)) { key_hint(arrows, help) }
     ui.key_help()
   })
-
-  prompt_dialog(edit app, store)
 }
 
 // The title gives way to the settings, which may have all but the padding and the gap.
@@ -130,13 +124,6 @@ fn prompt_dialog(edit app: App, store: fn(Str, Str) -> Stored) {
   if is_canceled { app.prompt = none }
 }
 
-fn lists_title(atlas: Atlas, side: Side, place: Size) -> Text {
-  match side {
-    :viewpoints => "Peaks from {side.place_name(atlas, place)}, left to right"
-    :summits => "Viewpoints for {side.place_name(atlas, place)}, nearest first"
-  }
-}
-
 // For a key that `key_help` leaves out, as it does the widgets' own.
 fn key_hint(key: Str, help: Str) {
   ui.styled_text(
@@ -149,7 +136,7 @@ fn number_column(title: Str, width: Size) -> ui.TableColumn {
   ui.TableColumn { title, width: :fixed(width), align: :right }
 }
 
-fn place_list(edit app: App) {
+fn places_screen(edit app: App) {
   columns = [
     ui.TableColumn { title: "Name" },
     number_column("x", 10),
@@ -221,6 +208,24 @@ fn height_text(atlas: Atlas, side: Side, place: Size) -> Text? {
   wording.height(try side.height(atlas, place))
 }
 
+fn lists_screen(edit app: App) {
+  edit results = app.results else panic("a place is chosen")
+  ui.panel(lists_title(app.atlas.value, app.side, app.place), height: :fill, () => {
+    sight_lists(app.atlas.value, app.settings, app.side.opposite(), edit results)
+  })
+
+  if has_marks(results.list(results.group)) { ui.text(wording.star_note(app.settings), caution) }
+  if ui.is_pressed(:enter, help: "open") { results.open() }
+  if app.side is :viewpoints and ui.is_pressed(:char('p')) { app.open_panorama() }
+}
+
+fn lists_title(atlas: Atlas, side: Side, place: Size) -> Text {
+  match side {
+    :viewpoints => "Peaks from {side.place_name(atlas, place)}, left to right"
+    :summits => "Viewpoints for {side.place_name(atlas, place)}, nearest first"
+  }
+}
+
 // `listed` is the kind of place that the rows name.
 fn sight_lists(atlas: Atlas, settings: Settings, listed: Side, edit results: Results) {
   titles = Group.all.map(group => "{group.title} {results.list(group).size}")
@@ -269,14 +274,19 @@ fn sight_cell(atlas: Atlas, settings: Settings, listed: Side, seen: Sight, colum
 
 fn has_marks(sights: [Sight]) -> Bool { sights.any(seen => seen.is_starred()) }
 
-fn panorama_screen(edit app: App) {
-  edit results = app.results else return
-  edit selection = results.in_panorama else return
-  title = "Panorama from {app.atlas.viewpoints[app.place].name}"
-  panorama = selection.panorama else return ui.panel(title, height: :fill, padding: (1, 0), () => {
+fn panorama_title(app: App) -> Text { "Panorama from {app.atlas.viewpoints[app.place].name}" }
+
+fn no_panorama_screen(app: App) {
+  ui.panel(panorama_title(app), height: :fill, padding: (1, 0), () => {
     ui.text("The grid has no height for the ground at the viewpoint.", caution)
   })
+}
 
+fn panorama_screen(edit app: App) {
+  title = panorama_title(app)
+  edit results = app.results else panic("a place is chosen")
+  edit selection = results.in_panorama else panic("a panorama is open")
+  panorama = selection.panorama else panic("the viewpoint's ground is known")
   ui.panel(title, height: :fill, padding: (1, 0), () => {
     ui.canvas((edit canvas) => panorama_chart.draw(edit canvas, panorama.value, selection.peak))
     if selection.selected() is some(peak) {
@@ -314,10 +324,11 @@ fn peak_facts(peak: Peak, columns: Size) {
   )
 }
 
-fn profile(atlas: Atlas, settings: Settings, edit results: Results) {
+fn profile_screen(edit app: App) {
+  edit results = app.results else panic("a place is chosen")
   seen = results.selected() else panic("only a selected row is opened")
-  line = seen.line(atlas, settings)
-  ends = "{atlas.viewpoints[seen.viewpoint].name} → {atlas.summits[seen.summit].name}"
+  line = seen.line(app.atlas.value, app.settings)
+  ends = "{app.atlas.viewpoints[seen.viewpoint].name} → {app.atlas.summits[seen.summit].name}"
   place = "{results.row + 1} of {results.list(results.group).size} {results.group.name}"
   ui.panel("{ends} ({place})", height: :fill, padding: (1, 0), () => {
     ui.text(wording.explanation(line, seen.verdict), style: verdict_style(seen.verdict))
@@ -325,7 +336,7 @@ fn profile(atlas: Atlas, settings: Settings, edit results: Results) {
       ui.text(facts_within(profile_facts(seen, line), columns), style: muted)
     })
 
-    ui.canvas((edit canvas) => profile_chart.draw(edit canvas, atlas.grid, line, seen.verdict))
+    ui.canvas((edit canvas) => profile_chart.draw(edit canvas, app.atlas.grid, line, seen.verdict))
     legend(line)
   })
 
