@@ -79,9 +79,8 @@ pub fn svg(grid: Grid, panorama: Panorama) -> Text {
 }
 
 fn notes_for(panorama: Panorama, skyline: Skyline) -> List<Text> {
-  var notes: List<Text> = [
-    "{wording.frame(panorama.frame)} · {wording.settings(panorama.settings)}",
-  ]
+  facts = [wording.frame(panorama.frame)].list() + wording.settings(panorama.settings)
+  var notes: List<Text> = [wording.in_a_row(facts)]
   if panorama.has_stars() { notes.push(wording.star_note(panorama.settings)) }
   if skyline.is_doubtful.has(true) {
     notes.push("Where there's orange it's doubtful, because heights are missing in that direction.")

@@ -71,21 +71,20 @@ fn top_row(settings: Settings, columns: Size) {
   ui.row(gap: 2, padding: (1, 0), () => {
     ui.label("Peaks Seen From Here", style: Style { bold: true }, width: :fill)
     ui.column(width: :fit, () => {
-      for line in facts_within(wording.settings(settings), columns - 4).lines() {
-        ui.label(line, style: muted)
+      for row in rows_of_facts(wording.settings(settings), columns - 4) {
+        ui.label(row, style: muted)
       }
     })
   })
 }
 
 // Gives the last fact a row of its own, if that keeps a number from being parted from its unit.
-fn facts_within(facts: Str, columns: Int) -> Text {
-  parts = facts.split_text(" · ").list()
-  others = parts[..parts.size - 1].join(" · ")
-  if others.char_count() <= columns < facts.char_count() {
-    "{others}\n{parts[parts.size - 1]}"
+fn rows_of_facts(facts: [Text], columns: Int) -> List<Text> {
+  (whole, others) = (wording.in_a_row(facts), wording.in_a_row(facts[..facts.size - 1]))
+  if others.char_count() <= columns < whole.char_count() {
+    [others, facts[facts.size - 1]]
   } else {
-    facts
+    [whole]
   }
 }
 
@@ -333,7 +332,7 @@ fn profile_screen(edit app: App) {
   ui.panel("{ends} ({place})", height: :fill, padding: (1, 0), () => {
     ui.text(wording.explanation(line, seen.verdict), style: verdict_style(seen.verdict))
     ui.with_size(height: :auto, (columns, _) => {
-      ui.text(facts_within(profile_facts(seen, line), columns), style: muted)
+      ui.text(rows_of_facts(profile_facts(seen, line), columns).join("\n"), style: muted)
     })
 
     ui.canvas((edit canvas) => profile_chart.draw(edit canvas, app.atlas.grid, line, seen.verdict))
@@ -350,13 +349,13 @@ table verdict_style(verdict: Verdict) -> Style {
   :unknown(_) => Style { color: :yellow, bold: true }
 }
 
-fn profile_facts(seen: Sight, line: Line) -> Text {
+fn profile_facts(seen: Sight, line: Line) -> List<Text> {
   var facts: List<Text> = [wording.distance(seen.distance)]
   if seen.distance > 0.0 { facts.push(wording.bearing(seen.bearing).trim()) }
   if line.angle() is some(angle) { facts.push("angle {wording.angle(angle)}") }
   if line.eye is some(eye) { facts.push("eye at {wording.height(eye)}") }
   if line.top is some(top) { facts.push("top at {wording.height(top)}") }
-  facts.join(" · ")
+  facts
 }
 
 fn legend(line: Line) {

@@ -64,9 +64,17 @@ pub fn angle_number(above_level: F64) -> Text {
   "{if above_level < 0.0 { "-" } else { "" }}{above_level.abs().to_fixed(2)}"
 }
 
-pub fn settings(chosen: Settings) -> Text {
-  near = if chosen.near > 0.0 { " · near {chosen.near} m" } else { "" }
-  "eye {chosen.eye_height} m · range {chosen.range.text().without_trailing_zeros()} km{near}"
+// Facts that share a row.
+pub fn in_a_row(facts: [Text]) -> Text { facts.join(" · ") }
+
+pub fn settings(chosen: Settings) -> List<Text> {
+  var facts: List<Text> = [
+    "eye {chosen.eye_height} m",
+    "range {chosen.range.text().without_trailing_zeros()} km",
+  ]
+
+  if chosen.near > 0.0 { facts.push("near {chosen.near} m") }
+  facts
 }
 
 // A few words for a table's cell, about a line of this length.
@@ -109,5 +117,5 @@ expect bearing(347_540_000) == "347.5° NNW"
 expect bearing(90_000_000) == "90.0° E  "
 expect height(-0.2) == "0 m" and height(4109.6) == "4,110 m"
 expect angle(-1.234) == "-1.23°"
-expect settings(Settings {}) == "eye 1.7 m · range 100 km"
-expect settings(Settings { near: 12.5 }) == "eye 1.7 m · range 100 km · near 12.5 m"
+expect in_a_row(settings(Settings {})) == "eye 1.7 m · range 100 km"
+expect in_a_row(settings(Settings { near: 12.5 })) == "eye 1.7 m · range 100 km · near 12.5 m"
