@@ -8,6 +8,7 @@ import ./panorama { Panorama, Peak }
 import ./saving { Stored }
 import ./sight { EyeHeight }
 import ./survey { Kilometers, Range, Settings, Sight, Survey }
+import ./units { Position }
 
 // The kind of place that the user starts from. The lists hold the other kind.
 pub table Side | noun: Str   | title: Str {
@@ -315,6 +316,10 @@ pub fn Side.count(self, atlas: Atlas) -> Size {
 
 pub fn Side.place_name(self, atlas: Atlas, place: Size) -> Str {
   if self is :viewpoints { atlas.viewpoints[place].name } else { atlas.summits[place].name }
+}
+
+pub fn Side.position(self, atlas: Atlas, place: Size) -> Position {
+  if self is :viewpoints { atlas.viewpoints[place].position } else { atlas.summits[place].position }
 }
 
 // The height that a list shows for a place.

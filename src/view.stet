@@ -131,18 +131,27 @@ fn key_hint(key: Str, help: Str) {
   )
 }
 
+// Returns the tab that's selected.
+fn tabs(name: Str, titles: [Text], selected: Size) -> Size {
+  var tab = selected
+  ui.tabs(name, titles.map(title => title[..]), edit tab, takes_focus: false)
+  tab
+}
+
 fn number_column(title: Str, width: Size) -> ui.TableColumn {
   ui.TableColumn { title, width: :fixed(width), align: :right }
 }
 
-fn places_screen(edit app: App) {
-  columns = [
-    ui.TableColumn { title: "Name" },
-    number_column("x", 10),
-    number_column("y", 10),
-    number_column("Height", 12),
-  ]
+type PlaceColumn = place_name | x | y | height
 
+table place_heading(column: PlaceColumn) -> ui.TableColumn {
+  :place_name => ui.TableColumn { title: "Name" }
+  :x          => number_column("x", 10)
+  :y          => number_column("y", 10)
+  :height     => number_column("Height", 12)
+}
+
+fn places_screen(edit app: App) {
   if not app.atlas.has_height_column {
     ui.text("Summit heights come from the grid: the list has no column called height.", caution)
   }
@@ -153,10 +162,14 @@ fn places_screen(edit app: App) {
 
   ui.panel("Choose a {app.side.noun}", height: :fill, () => {
     titles = Side.all.map(side => "{side.title} {side.count(app.atlas.value)}")
-    app.show_side(Side.all[tabs("sides", titles, Int(app.side))])
+    ui.row(() => app.show_side(Side.all[tabs("sides", titles, Int(app.side))]))
+    ui.separator()
+
+    headings = PlaceColumn.all.map(column => place_heading(column))
     count = app.side.count(app.atlas.value)
-    app.place = ui.table_list(app.side.name, columns, count, app.place, (row, column) => {
-      ui.label(place_cell(app.atlas.value, app.side, row, column), align: columns[column].align)
+    app.place = ui.table_list(app.side.name, headings, count, app.place, (row, i) => {
+      cell = place_cell(app.atlas.value, app.side, row, PlaceColumn.all[i])
+      ui.label(cell, align: headings[i].align)
     })
   })
 
@@ -169,37 +182,15 @@ fn suspects_notice(atlas: Atlas, suspects: Suspects) -> Text {
     + "from the grid's. Worst: {atlas.summits[suspects.worst].name}"
 }
 
-// Returns the tab that's selected.
-fn tabs(name: Str, titles: [Text], selected: Size, offers_panorama: Bool = false) -> Size {
-  var tab = selected
-  ui.row(() => {
-    ui.tabs(name, titles.map(title => title[..]), edit tab, takes_focus: false)
-
-    // At 80 columns, the last row has no room for another key.
-    if offers_panorama {
-      ui.spacer()
-      key_hint("p", "panorama ")
-    }
-  })
-
-  ui.separator()
-  tab
-}
-
-fn place_cell(atlas: Atlas, side: Side, place: Size, column: Size) -> Text {
-  position = if side is :viewpoints {
-    atlas.viewpoints[place].position
-  } else {
-    atlas.summits[place].position
-  }
-
+fn place_cell(atlas: Atlas, side: Side, place: Size, column: PlaceColumn) -> Text {
+  position = side.position(atlas, place)
   match column {
-    0 => side.place_name(atlas, place)
-    1 => units.meters(position.x).to_fixed(0)
-    2 => units.meters(position.y).to_fixed(0)
+    :place_name => side.place_name(atlas, place)
+    :x => units.meters(position.x).to_fixed(0)
+    :y => units.meters(position.y).to_fixed(0)
     // If a list and the grid have different coordinate systems, this is where the user finds out.
-    _ if not atlas.grid.contains(atlas.grid.spot(position).cell()) => "off the grid"
-    else => height_text(atlas, side, place) else "no data"
+    :height if not atlas.grid.contains(atlas.grid.spot(position).cell()) => "off the grid"
+    :height => height_text(atlas, side, place) else "no data"
   }
 }
 
@@ -210,7 +201,8 @@ fn height_text(atlas: Atlas, side: Side, place: Size) -> Text? {
 fn lists_screen(edit app: App) {
   edit results = app.results else panic("a place is chosen")
   ui.panel(lists_title(app.atlas.value, app.side, app.place), height: :fill, () => {
-    sight_lists(app.atlas.value, app.settings, app.side.opposite(), edit results)
+    group_tabs(edit results, app.side)
+    sight_list(app.atlas.value, app.settings, app.side.opposite(), edit results)
   })
 
   if has_marks(results.list(results.group)) { ui.text(wording.star_note(app.settings), caution) }
@@ -225,49 +217,68 @@ fn lists_title(atlas: Atlas, side: Side, place: Size) -> Text {
   }
 }
 
-// `listed` is the kind of place that the rows name.
-fn sight_lists(atlas: Atlas, settings: Settings, listed: Side, edit results: Results) {
+fn group_tabs(edit results: Results, side: Side) {
   titles = Group.all.map(group => "{group.title} {results.list(group).size}")
-  results.show_group(Group.all[tabs("groups", titles, Int(results.group), listed is :summits)])
+  ui.row(() => {
+    results.show_group(Group.all[tabs("groups", titles, Int(results.group))])
 
+    // At 80 columns, the last row has no room for another key.
+    if side is :viewpoints {
+      ui.spacer()
+      key_hint("p", "panorama ")
+    }
+  })
+
+  ui.separator()
+}
+
+type SightColumn = place_name | bearing | distance | height | angle | why | mark
+
+// `listed` is the kind of place that the rows name.
+fn sight_list(atlas: Atlas, settings: Settings, listed: Side, edit results: Results) {
   sights = results.list(results.group)
   farthest = sights.max_by(seen => seen.distance)
     else return ui.text("Nothing in range is {results.group.name}.", style: muted)
+
+  var columns: List<SightColumn> = [:place_name, :bearing, :distance, :height]
+  columns.push(if results.group is :visible { :angle } else { :why })
+  if has_marks(sights) { columns.push(:mark) }
 
   // Distances only take room from the names in a list that has a line of 1,000 km or more.
   distance_width = max(wording.distance(farthest.distance).size, "999.99 km".size)
 
   // And heights only do in lists that go down to -10,000 m.
   height_width = max(wording.height(results.lowest else 0.0).size, "-9,999 m".size)
-  var columns: List<ui.TableColumn> = [
-    ui.TableColumn { title: "Name" },
-    number_column(if listed is :summits { "Bearing" } else { "Look to" }, 10),
-    number_column("Distance", distance_width),
-    number_column("Height", height_width),
-    if results.group is :visible {
-      number_column("Angle", 8)
-    } else {
-      number_column("Why", 12 + distance_width)
-    },
-  ]
+  headings = columns.map(column => match column {
+    :place_name => ui.TableColumn { title: "Name" }
+    :bearing => number_column(if listed is :summits { "Bearing" } else { "Look to" }, 10)
+    :distance => number_column("Distance", distance_width)
+    :height => number_column("Height", height_width)
+    :angle => number_column("Angle", 8)
+    :why => number_column("Why", 12 + distance_width)
+    :mark => ui.TableColumn { title: "", width: :fixed(1) }
+  })
 
-  if has_marks(sights) { columns.push(ui.TableColumn { title: "", width: :fixed(1) }) }
-
-  results.row = ui.table_list("sights", columns, sights.size, results.row, (row, column) => {
-    ui.label(sight_cell(atlas, settings, listed, sights[row], column), align: columns[column].align)
+  results.row = ui.table_list("sights", headings, sights.size, results.row, (row, i) => {
+    ui.label(sight_cell(atlas, settings, listed, sights[row], columns[i]), align: headings[i].align)
   })
 }
 
-fn sight_cell(atlas: Atlas, settings: Settings, listed: Side, seen: Sight, column: Size) -> Text {
+fn sight_cell(
+  atlas: Atlas,
+  settings: Settings,
+  listed: Side,
+  seen: Sight,
+  column: SightColumn,
+) -> Text {
   match column {
-    0 => listed.place_name(atlas, listed.end_of(seen))
-    1 => if seen.distance == 0.0 { "here" } else { wording.bearing(seen.bearing) }
-    2 => wording.distance(seen.distance)
-    3 => height_text(atlas, listed, listed.end_of(seen)) else "?"
-    4 if seen.verdict is :visible(_) =>
-      seen.line(atlas, settings).angle().map(angle => wording.angle(angle)) else ""
-    4 => wording.reason(seen.verdict, seen.distance)
-    else => if seen.is_starred() { "*" } else { "" }
+    :place_name => listed.place_name(atlas, listed.end_of(seen))
+    :bearing => if seen.distance == 0.0 { "here" } else { wording.bearing(seen.bearing) }
+    :distance => wording.distance(seen.distance)
+    :height => height_text(atlas, listed, listed.end_of(seen)) else "?"
+    :angle => seen.line(atlas, settings).angle().map(angle => wording.angle(angle)) else ""
+    :why => wording.reason(seen.verdict, seen.distance)
+    :mark => if seen.is_starred() { "*" } else { "" }
   }
 }
 
