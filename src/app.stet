@@ -26,8 +26,6 @@ pub table Group | title: Str {
 // each key, so what's large is Frozen.
 pub data Results {
   survey: Frozen<Survey>,
-  // The least height that any of the lists shows.
-  lowest: F64?,
   group: Group = :visible,
   row: Size = 0,
   // Whether the selected sight line is opened into its profile.
@@ -94,11 +92,7 @@ fn App.survey_place(self) -> Results {
     :summits => survey.to_summit(@atlas.value, @place, @settings)
   }
 
-  listed = @side.opposite()
-  lowest = (found.visible + found.hidden + found.unknown)
-    .filter_map(seen => listed.height(@atlas.value, listed.end_of(seen)))
-    .min_by(height => height)
-  Results { survey: Frozen.of(found), lowest }
+  Results { survey: Frozen.of(found) }
 }
 
 pub fn App.open_panorama(edit self) { @work_out_panorama(@results?.selected()) }

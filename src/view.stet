@@ -2,6 +2,7 @@
 //
 // The view runs again after every key, so it changes the state only inside a handler, or to follow
 // a list's selection.
+import bytes
 import extra/term_ui as ui
 import extra/tui { Run, Style }
 import ./app { App, Group, Prompt, Question, Results, Screen, Side }
@@ -24,10 +25,11 @@ const caution = Style { color: :yellow }
 pub fn show(edit app: App, store: fn(Str, Str) -> Stored) {
   ui.with_size(height: :auto, (columns, _) => top_row(app.settings, columns))
 
+  height_width = height_column_width(app)
   screen = app.screen()
   match screen {
     :places => places_screen(edit app)
-    :lists => lists_screen(edit app)
+    :lists => lists_screen(edit app, height_width)
     :profile => profile_screen(edit app)
     :panorama => panorama_screen(edit app)
     :no_panorama => no_panorama_screen(app)
@@ -198,11 +200,11 @@ fn height_text(atlas: Atlas, side: Side, place: Size) -> Text? {
   wording.height(try side.height(atlas, place))
 }
 
-fn lists_screen(edit app: App) {
+fn lists_screen(edit app: App, height_width: Size) {
   edit results = app.results else panic("a place is chosen")
   ui.panel(lists_title(app.atlas.value, app.side, app.place), height: :fill, () => {
     group_tabs(edit results, app.side)
-    sight_list(app.atlas.value, app.settings, app.side.opposite(), edit results)
+    sight_list(app.atlas.value, app.settings, app.side.opposite(), height_width, edit results)
   })
 
   if has_marks(results.list(results.group)) { ui.text(wording.star_note(app.settings), caution) }
@@ -232,10 +234,49 @@ fn group_tabs(edit results: Results, side: Side) {
   ui.separator()
 }
 
+type Measured { width: Size? = none }
+Measured is bytes.Bytes
+
+// Measuring is too slow to repeat for each key, so the width is kept under a name that has all that
+// decides which places are listed. It's only kept while it's asked for, so `show` always asks.
+fn height_column_width(app: App) -> Size {
+  results = app.results else return 0
+  name = "{app.side.name} {app.place} {app.settings.range}"
+  var width = 0
+  ui.with_state(
+    "heights",
+    name,
+    Measured {},
+    bytes.try_decode<Measured>,
+    bytes.encode_to<Measured>,
+    (edit kept) => {
+      width = kept.width else measure_heights(app.atlas.value, app.side.opposite(), results)
+      kept.width = width
+    },
+  )
+
+  width
+}
+
+// Heights only take room from the names if one of the three lists goes down to -10,000 m.
+fn measure_heights(atlas: Atlas, listed: Side, results: Results) -> Size {
+  heights = Group.all.flat_map(group => {
+    results.list(group).filter_map(seen => listed.height(atlas, listed.end_of(seen)))
+  })
+
+  max(wording.height(heights.min_by(height => height) else 0.0).size, "-9,999 m".size)
+}
+
 type SightColumn = place_name | bearing | distance | height | angle | why | mark
 
 // `listed` is the kind of place that the rows name.
-fn sight_list(atlas: Atlas, settings: Settings, listed: Side, edit results: Results) {
+fn sight_list(
+  atlas: Atlas,
+  settings: Settings,
+  listed: Side,
+  height_width: Size,
+  edit results: Results,
+) {
   sights = results.list(results.group)
   farthest = sights.max_by(seen => seen.distance)
     else return ui.text("Nothing in range is {results.group.name}.", style: muted)
@@ -246,9 +287,6 @@ fn sight_list(atlas: Atlas, settings: Settings, listed: Side, edit results: Resu
 
   // Distances only take room from the names in a list that has a line of 1,000 km or more.
   distance_width = max(wording.distance(farthest.distance).size, "999.99 km".size)
-
-  // And heights only do in lists that go down to -10,000 m.
-  height_width = max(wording.height(results.lowest else 0.0).size, "-9,999 m".size)
   headings = columns.map(column => match column {
     :place_name => ui.TableColumn { title: "Name" }
     :bearing => number_column(if listed is :summits { "Bearing" } else { "Look to" }, 10)

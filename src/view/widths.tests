@@ -63,6 +63,23 @@ test "at 80 columns, a list has a height of -10,500 m whole" {
     .contains("Deep 322.6° NW 8.56 km -10,500 m ")
 }
 
+test "the Height column is wider just while one of the three lists goes down to -10,000 m" {
+  // Deep is hidden from Bench, which is 4 km from it. Bend is 1.6 km from it.
+  atlas = hillside([("Tor", 2500.0, 900.0), ("Deep", 4500.0, -10_500.0)])
+  (keys, is_wide) = each(
+    ("\r", true),
+    ("\rr3\r", false),
+    ("\rr3\rr100\r", true),
+    ("\r\rr3\r\x1b", false),
+    ("\rt", false),
+    ("\rtt", true),
+    ("r3\r\rt/Bend\rt", true),
+  )
+
+  headings = if is_wide { "Distance    Height" } else { "Distance   Height" }
+  expect canvas_after([keys], atlas).text().contains(headings)
+}
+
 test "a long name leaves room for its star and its facts" {
   name = "Nub".repeat(40)
   expect screen_after([enter, "p"], hillside([(name, 4100.0, 260.0)]))
