@@ -7,7 +7,11 @@ import ./panorama { Panorama, Peak }
 import ./skyline { Skyline }
 import ./wording
 
-const units_per_degree = 20.0
+const units_per_degree = 20
+
+// Every length is rounded to a whole number of these.
+const parts_per_unit = 1000
+
 const margin = 60.0
 const title_size = 18.0
 const text_size = 12.0
@@ -17,13 +21,21 @@ const line_height = 18.0
 const fan_height = 40.0
 
 // From one upright label to the next, in millionths of a degree. It's 16 units.
-const label_pitch = 800_000
+const label_pitch = 16 * per_degree / units_per_degree
 
 // A doubtful stretch that's narrower than this may show too little orange, and gets a tick.
 const narrow_width = 20.0
 const tick_length = 12.0
 
 const numbering_step = 5 * per_degree
+
+// A line with no width has that of the group that it's in.
+data Pen { color: Str, width: F64? = none }
+
+const thin_pen = Pen { color: "gray", width: 0.5 }
+const ground_color: Str = "black"
+const doubt_color: Str = "darkorange"
+const doubt_pen = Pen { color: doubt_color }
 
 // Where the plot's left edge and its top are on the page, and the whole degrees that it spans.
 data Plot { left: F64, top: F64, highest: Int, lowest: Int }
@@ -70,7 +82,7 @@ pub fn svg(grid: Grid, panorama: Panorama) -> Text {
     {plot.bearing_scale(panorama)}</g>
     <g id="peaks">
     {List.filled_by(places.size, i => plot.peak(panorama, panorama.peaks[i], places[i]))}</g>
-    <g id="skyline" fill="none" stroke="black" stroke-width="1.5" stroke-linejoin="round">
+    <g id="skyline" fill="none" stroke="{ground_color}" stroke-width="1.5" stroke-linejoin="round">
     {plot.draw_skyline(skyline)}</g>
     </svg>
 
@@ -134,14 +146,19 @@ fn push_right(wanted: [Int], first: Int, last: Int) -> List<Int> {
   places
 }
 
-// It's rounded as a whole number, so that equal steps stay equal.
-fn across(turn: Int) -> F64 { F64((turn + 25).floor_div(50)) / 1000.0 }
+// How wide a turn is. It's rounded as a whole number, so that equal steps stay equal.
+fn across(turn: Int) -> F64 {
+  parts = (turn * units_per_degree * parts_per_unit + per_degree / 2).floor_div(per_degree)
+  F64(parts) / F64(parts_per_unit)
+}
 
-fn rounded(length: F64) -> F64 { (length * 1000.0).round() / 1000.0 }
+fn rounded(length: F64) -> F64 { (length * F64(parts_per_unit)).round() / F64(parts_per_unit) }
 
 fn Plot.x(self, turn: Int) -> F64 { rounded(@left + across(turn)) }
 
-fn Plot.y(self, angle: F64) -> F64 { rounded(@top + (F64(@highest) - angle) * units_per_degree) }
+fn Plot.y(self, angle: F64) -> F64 {
+  rounded(@top + (F64(@highest) - angle) * F64(units_per_degree))
+}
 
 fn heading(title: Str, notes: [Text]) -> List<Html> {
   var lines: List<Html> = [
@@ -155,8 +172,9 @@ fn heading(title: Str, notes: [Text]) -> List<Html> {
   lines
 }
 
-fn line(from: (F64, F64), to: (F64, F64)) -> Html {
-  "<line x1=\"{rounded(from.0)}\" y1=\"{rounded(from.1)}\" x2=\"{rounded(to.0)}\" y2=\"{rounded(to.1)}\" stroke=\"gray\" stroke-width=\"0.5\"/>\n"
+fn line(from: (F64, F64), to: (F64, F64), pen: Pen = thin_pen) -> Html {
+  (x1, y1, x2, y2) = (rounded(from.0), rounded(from.1), rounded(to.0), rounded(to.1))
+  "<line x1=\"{x1}\" y1=\"{y1}\" x2=\"{x2}\" y2=\"{y2}\" stroke=\"{pen.color}\" stroke-width=\"{pen.width}\"/>\n"
 }
 
 fn Plot.angle_scale(self) -> List<Html> {
@@ -213,7 +231,7 @@ fn Plot.draw_skyline(self, skyline: Skyline) -> List<Html> {
       if stretch.is_doubtful { ticks.extend(tick_if_narrow(points)) }
     } else if stretch.is_doubtful {
       ends = [xs[first], xs[i + 1]].map(x => (x, @y(F64(@lowest))))
-      lines.push(orange_line(ends[0], ends[1]))
+      lines.push(line(ends[0], ends[1], doubt_pen))
       ticks.extend(tick_if_narrow(ends))
     }
 
@@ -235,14 +253,14 @@ fn Plot.draw_skyline(self, skyline: Skyline) -> List<Html> {
 fn ground_line(points: [(F64, F64)], is_doubtful: Bool) -> Html {
   listed = points.map(((x, y)) => "{x},{y}").join(" ")
   if is_doubtful {
-    "<polyline points=\"{listed}\" stroke=\"darkorange\" stroke-dasharray=\"4 3\" stroke-dashoffset=\"4\"/>\n"
+    "<polyline points=\"{listed}\" stroke=\"{doubt_color}\" stroke-dasharray=\"4 3\" stroke-dashoffset=\"4\"/>\n"
   } else {
     "<polyline points=\"{listed}\"/>\n"
   }
 }
 
 fn dot(point: (F64, F64), is_doubtful: Bool) -> Html {
-  (at, color) = ("{point.0},{point.1}", if is_doubtful { "darkorange" } else { "black" })
+  (at, color) = ("{point.0},{point.1}", if is_doubtful { doubt_color } else { ground_color })
   "<polyline points=\"{at} {at}\" stroke=\"{color}\" stroke-linecap=\"round\"/>\n"
 }
 
@@ -251,11 +269,7 @@ fn tick_if_narrow(points: [(F64, F64)]) -> List<Html> {
   if points[points.size - 1].0 - points[0].0 >= narrow_width { return [] }
   (before, after) = (points[(points.size - 1) / 2], points[points.size / 2])
   (x, y) = ((before.0 + after.0) / 2.0, (before.1 + after.1) / 2.0)
-  [orange_line((x, y - tick_length / 2.0), (x, y + tick_length / 2.0))]
-}
-
-fn orange_line(from: (F64, F64), to: (F64, F64)) -> Html {
-  "<line x1=\"{rounded(from.0)}\" y1=\"{rounded(from.1)}\" x2=\"{rounded(to.0)}\" y2=\"{rounded(to.1)}\" stroke=\"darkorange\"/>\n"
+  [line((x, y - tick_length / 2.0), (x, y + tick_length / 2.0), doubt_pen)]
 }
 
 // The label reads upward from the end of its line. `place` is its turn from the frame's left edge.
