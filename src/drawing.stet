@@ -1,7 +1,7 @@
 // A panorama as an SVG drawing. Lengths are in the drawing's units, and y grows downward.
 import markup
 import unicode
-import ./directions { per_degree }
+import ./directions { Arc, per_degree }
 import ./grid { Grid }
 import ./panorama { Panorama, Peak }
 import ./skyline { Skyline }
@@ -37,60 +37,69 @@ const ground_color: Str = "black"
 const doubt_color: Str = "darkorange"
 const doubt_pen = Pen { color: doubt_color }
 
+data Heading { title: Text, notes: List<Text> }
+
+// Where the peaks' labels stand, as turns from the frame's left edge, and how tall they may be.
+// They may hang over each of the frame's edges by the turn `overhang`.
+data Labels { places: List<Int>, overhang: Int, height: F64 }
+
 // Where the plot's left edge and its top are on the page, and the whole degrees that it spans.
 data Plot { left: F64, top: F64, highest: Int, lowest: Int }
+
+// From the top down, it has the heading, the labels and the plot.
+data Page { heading: Heading, labels: Labels, plot: Plot, width: F64, height: F64 }
 
 // What lies between two points of the skyline. It has ground if both of them have.
 data Stretch { has_ground: Bool, is_doubtful: Bool }
 
 pub fn svg(grid: Grid, panorama: Panorama) -> Text {
-  // A narrow frame on the screen has finer steps, which may find a blank between the drawing's.
-  bearings = panorama.peaks.map(peak => peak.seen.bearing) + panorama.skyline.blanks()
-  skyline = Skyline.trace(grid, panorama.lookout, panorama.frame, per_degree / 10, bearings)
-  title = "Panorama from {panorama.viewpoint_name}"
-  notes = notes_for(panorama, skyline)
+  skyline = trace_for_drawing(grid, panorama)
+  page = Page.new(panorama, skyline)
+  `<?xml version="1.0" encoding="UTF-8"?>` + "\n" + page.draw(panorama, skyline).xml()
+}
 
-  // If the labels don't fit over the frame, they hang over both of its edges.
-  overhang =
-    max(((panorama.peaks.size - 1) * label_pitch - panorama.frame.width).ceil_div(2), label_pitch)
-  places = spread(
-    panorama.peaks.map(peak => Int(panorama.turn_to(peak))),
-    -overhang,
-    panorama.frame.width + overhang,
-  )
-  label_room = longest(panorama.peaks.map(peak => label(peak)), text_size)
+// A drawing's skyline has steps of 0.1°, and a point at each peak. A narrow frame on the screen has
+// finer steps, so it also has a point at each blank that those found.
+fn trace_for_drawing(grid: Grid, panorama: Panorama) -> Skyline {
+  bearings = panorama.peaks.map(peak => peak.seen.bearing) + panorama.skyline.blanks()
+  Skyline.trace(grid, panorama.lookout, panorama.frame, per_degree / 10, bearings)
+}
+
+fn Page.new(panorama: Panorama, skyline: Skyline) -> Page {
+  heading = Heading.new(panorama, skyline)
+  labels = Labels.new(panorama)
   (lowest, highest) = panorama.span_with(skyline.layers.map(layers => layers.top_angle()))
   plot = Plot {
-    left: (margin + across(overhang)).ceil(),
-    top: margin + F64(notes.size + 1) * line_height + label_room + fan_height,
+    left: (margin + across(labels.overhang)).ceil(),
+    top: margin + heading.height() + labels.height + fan_height,
     highest: whole_degrees(highest) + 1,
     lowest: whole_degrees(lowest) - 1,
   }
 
-  heading_width = max(longest([title], title_size), longest(notes, text_size))
-  width = (max(plot.x(panorama.frame.width + overhang), margin + heading_width) + margin).ceil()
-  height = plot.y(F64(plot.lowest)) + margin
+  right = max(plot.x(panorama.frame.width + labels.overhang), margin + heading.width())
+  Page { heading, labels, plot, width: (right + margin).ceil(), height: plot.foot() + margin }
+}
 
-  // The skyline comes last, so that no peak's mark covers its orange.
-  page: Html = """
-    <svg xmlns="http://www.w3.org/2000/svg" width="{width}" height="{height}" viewBox="0 0 {width} {height}" font-family="sans-serif" font-size="{text_size}">
+// The skyline comes last, so that no peak's mark covers its orange.
+fn Page.draw(self, panorama: Panorama, skyline: Skyline) -> Html {
+  """
+    <svg xmlns="http://www.w3.org/2000/svg" width="{@width}" height="{@height}" viewBox="0 0 {@width} {@height}" font-family="sans-serif" font-size="{text_size}">
     <g id="heading">
-    {heading(title, notes)}</g>
+    {@heading.draw()}</g>
     <g id="angles" font-size="10" text-anchor="end">
-    {plot.angle_scale()}</g>
+    {@plot.draw_angles()}</g>
     <g id="bearings" font-size="10" text-anchor="middle">
-    {plot.bearing_scale(panorama)}</g>
+    {@plot.draw_bearings(panorama.frame)}</g>
     <g id="peaks">
-    {List.filled_by(places.size, i => plot.peak(panorama, panorama.peaks[i], places[i]))}</g>
+    {@plot.draw_peaks(panorama, @labels)}</g>
     <g id="skyline" fill="none" stroke="{ground_color}" stroke-width="1.5" stroke-linejoin="round">
-    {plot.draw_skyline(skyline)}</g>
+    {@plot.draw_skyline(skyline)}</g>
     </svg>
 
     """
-  `<?xml version="1.0" encoding="UTF-8"?>` + "\n" + page.xml()
 }
 
-fn notes_for(panorama: Panorama, skyline: Skyline) -> List<Text> {
+fn Heading.new(panorama: Panorama, skyline: Skyline) -> Heading {
   facts = [wording.frame(panorama.frame)].list() + wording.settings(panorama.settings)
   var notes: List<Text> = [wording.in_a_row(facts)]
   if panorama.has_stars() { notes.push(wording.star_note(panorama.settings)) }
@@ -99,7 +108,36 @@ fn notes_for(panorama: Panorama, skyline: Skyline) -> List<Text> {
   }
 
   if not skyline.blanks().is_empty() { notes.push(wording.blank_note) }
-  notes
+  Heading { title: "Panorama from {panorama.viewpoint_name}", notes }
+}
+
+fn Heading.width(self) -> F64 {
+  max(longest([@title], title_size), longest(@notes, text_size))
+}
+
+fn Heading.height(self) -> F64 { F64(@notes.size + 1) * line_height }
+
+fn Heading.draw(self) -> List<Html> {
+  var lines: List<Html> = [
+    "<text x=\"{margin}\" y=\"{margin}\" font-size=\"{title_size}\">{@title}</text>\n",
+  ]
+
+  for i, note in @notes {
+    lines.push("<text x=\"{margin}\" y=\"{margin + F64(i + 1) * line_height}\">{note}</text>\n")
+  }
+
+  lines
+}
+
+// If the labels don't fit over the frame, they hang over both of its edges.
+fn Labels.new(panorama: Panorama) -> Labels {
+  (peaks, width) = (panorama.peaks, panorama.frame.width)
+  overhang = max(((peaks.size - 1) * label_pitch - width).ceil_div(2), label_pitch)
+  Labels {
+    places: spread(peaks.map(peak => Int(panorama.turn_to(peak))), -overhang, width + overhang),
+    overhang,
+    height: longest(peaks.map(peak => label(peak)), text_size),
+  }
 }
 
 fn label(peak: Peak) -> Text { "{peak.name}{peak.star()} · {wording.height(peak.height)}" }
@@ -160,27 +198,17 @@ fn Plot.y(self, angle: F64) -> F64 {
   rounded(@top + (F64(@highest) - angle) * F64(units_per_degree))
 }
 
-fn heading(title: Str, notes: [Text]) -> List<Html> {
-  var lines: List<Html> = [
-    "<text x=\"{margin}\" y=\"{margin}\" font-size=\"{title_size}\">{title}</text>\n",
-  ]
-
-  for i, note in notes {
-    lines.push("<text x=\"{margin}\" y=\"{margin + F64(i + 1) * line_height}\">{note}</text>\n")
-  }
-
-  lines
-}
+fn Plot.foot(self) -> F64 { @y(F64(@lowest)) }
 
 fn line(from: (F64, F64), to: (F64, F64), pen: Pen = thin_pen) -> Html {
   (x1, y1, x2, y2) = (rounded(from.0), rounded(from.1), rounded(to.0), rounded(to.1))
   "<line x1=\"{x1}\" y1=\"{y1}\" x2=\"{x2}\" y2=\"{y2}\" stroke=\"{pen.color}\" stroke-width=\"{pen.width}\"/>\n"
 }
 
-fn Plot.angle_scale(self) -> List<Html> {
+fn Plot.draw_angles(self) -> List<Html> {
   // It stands clear of the line to a peak on the frame's left edge.
   x = @left - 8.0
-  var parts: List<Html> = [line((x, @top), (x, @y(F64(@lowest))))]
+  var parts: List<Html> = [line((x, @top), (x, @foot()))]
   for angle in @lowest..=@highest {
     (y, sign) = (@y(F64(angle)), if angle > 0 { "+" } else { "" })
     parts.push(line((x - 4.0, y), (x, y)))
@@ -191,8 +219,8 @@ fn Plot.angle_scale(self) -> List<Html> {
 }
 
 // Edges that fall between the numbers get a row of their own, so the narrowest frame has a scale.
-fn Plot.bearing_scale(self, panorama: Panorama) -> List<Html> {
-  (frame, y) = (panorama.frame, @y(F64(@lowest)))
+fn Plot.draw_bearings(self, frame: Arc) -> List<Html> {
+  y = @foot()
   var parts: List<Html> = [line((@left, y), (@x(frame.width), y))]
   for turn in (-frame.left).floor_mod(per_degree)..=frame.width by per_degree {
     (x, bearing) = (@x(turn), frame.bearing_at(turn))
@@ -230,7 +258,7 @@ fn Plot.draw_skyline(self, skyline: Skyline) -> List<Html> {
       lines.push(ground_line(points, stretch.is_doubtful))
       if stretch.is_doubtful { ticks.extend(tick_if_narrow(points)) }
     } else if stretch.is_doubtful {
-      ends = [xs[first], xs[i + 1]].map(x => (x, @y(F64(@lowest))))
+      ends = [xs[first], xs[i + 1]].map(x => (x, @foot()))
       lines.push(line(ends[0], ends[1], doubt_pen))
       ticks.extend(tick_if_narrow(ends))
     }
@@ -272,15 +300,19 @@ fn tick_if_narrow(points: [(F64, F64)]) -> List<Html> {
   [line((x, y - tick_length / 2.0), (x, y + tick_length / 2.0), doubt_pen)]
 }
 
+fn Plot.draw_peaks(self, panorama: Panorama, labels: Labels) -> List<Html> {
+  List.filled_by(labels.places.size, i => @draw_peak(panorama, panorama.peaks[i], labels.places[i]))
+}
+
 // The label reads upward from the end of its line. `place` is its turn from the frame's left edge.
-fn Plot.peak(self, panorama: Panorama, peak: Peak, place: Int) -> Html {
+fn Plot.draw_peak(self, panorama: Panorama, peak: Peak, place: Int) -> Html {
   mark = (@x(panorama.turn_to(peak)), @y(peak.angle))
-  foot = (@x(place), @top - fan_height)
-  (x, y) = (rounded(foot.0 + text_size / 3.0), foot.1 - 3.0)
+  end = (@x(place), @top - fan_height)
+  (x, y) = (rounded(end.0 + text_size / 3.0), end.1 - 3.0)
   """
     <g>
     <circle cx="{mark.0}" cy="{mark.1}" r="2.5"/>
-    {line(mark, foot)}<text x="{x}" y="{y}" transform="rotate(-90 {x} {y})" xml:space="preserve">{label(peak)}</text>
+    {line(mark, end)}<text x="{x}" y="{y}" transform="rotate(-90 {x} {y})" xml:space="preserve">{label(peak)}</text>
     </g>
 
     """

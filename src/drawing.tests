@@ -1,6 +1,5 @@
 import random
 import ./atlas { Atlas }
-import ./directions { Arc }
 import ./fixtures { atlas_of, cow, moor, panorama_of, summit_at, viewpoint_at }
 import ./model
 import ./survey { Settings }
