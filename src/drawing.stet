@@ -23,7 +23,7 @@ const fan_height = 40.0
 // From one upright label to the next, in millionths of a degree. It's 16 units.
 const label_pitch = 16 * per_degree / units_per_degree
 
-// A doubtful stretch that's narrower than this may show too little orange, and gets a tick.
+// A doubtful run that's narrower than this may show too little orange, and gets a tick.
 const narrow_width = 20.0
 const tick_length = 12.0
 
@@ -49,8 +49,15 @@ data Plot { left: F64, top: F64, highest: Int, lowest: Int }
 // From the top down, it has the heading, the labels and the plot.
 data Page { heading: Heading, labels: Labels, plot: Plot, width: F64, height: F64 }
 
-// What lies between two points of the skyline. It has ground if both of them have.
-data Stretch { has_ground: Bool, is_doubtful: Bool }
+// A point of the skyline, on the page. It has no `y` if its direction has no ground.
+data Top { x: F64, y: F64? }
+
+// What lies between two neighboring points of the skyline.
+data Stretch { from: Top, to: Top, is_doubtful: Bool }
+
+// The points of as many stretches in a row as are drawn alike. With no ground, it has just its two
+// ends, on the plot's foot.
+data Run { points: List<(F64, F64)>, has_ground: Bool, is_doubtful: Bool }
 
 pub fn svg(grid: Grid, panorama: Panorama) -> Text {
   skyline = trace_for_drawing(grid, panorama)
@@ -240,64 +247,74 @@ fn Plot.draw_bearings(self, frame: Arc) -> List<Html> {
   parts
 }
 
-// Where there's no ground the line breaks, and any doubt is marked along the plot's foot.
 fn Plot.draw_skyline(self, skyline: Skyline) -> List<Html> {
-  xs = skyline.turns.map(turn => @x(turn))
-  tops =
-    List.filled_by(xs.size, i => skyline.layers[i].top_angle().map(angle => (xs[i], @y(angle))))
-  stretches = List.filled_by(xs.size - 1, i => Stretch {
-    has_ground: tops[i] is not none and tops[i + 1] is not none,
+  tops = List.filled_by(skyline.turns.size, i => Top {
+    x: @x(skyline.turns[i]),
+    y: skyline.layers[i].top_angle().map(angle => @y(angle)),
+  })
+
+  stretches = List.filled_by(tops.size - 1, i => Stretch {
+    from: tops[i],
+    to: tops[i + 1],
     is_doubtful: skyline.is_doubtful[i],
   })
 
-  var lines = List<Html>(), ticks = List<Html>(), first = 0
-  for i, stretch in stretches {
-    if stretches.get(i + 1) == stretch { continue }
-    if stretch.has_ground {
-      points = tops[first..i + 2].filter_map(top => top)
-      lines.push(ground_line(points, stretch.is_doubtful))
-      if stretch.is_doubtful { ticks.extend(tick_if_narrow(points)) }
-    } else if stretch.is_doubtful {
-      ends = [xs[first], xs[i + 1]].map(x => (x, @foot()))
-      lines.push(line(ends[0], ends[1], doubt_pen))
-      ticks.extend(tick_if_narrow(ends))
-    }
-
-    first = i + 1
-  }
-
-  // Ground with a blank on each side has no line, so it's a dot.
-  for i, top in tops {
-    beside = [i - 1, i].filter_map(other => stretches.get(other))
-    if top is some(point) and not beside.any(stretch => stretch.has_ground) {
-      lines.push(dot(point, is_doubtful: beside.any(stretch => stretch.is_doubtful)))
-    }
-  }
-
-  lines + ticks
+  runs = stretches
+    .chunks_by(stretch => (stretch.has_ground(), stretch.is_doubtful))
+    .map(alike => Run.new(alike, @foot()))
+  runs.filter_map(run => run.draw()) + dots(tops, stretches) + runs.filter_map(run => run.tick())
 }
 
-// Dashes begin with a gap, or a short doubtful stretch would be one dash and look certain.
-fn ground_line(points: [(F64, F64)], is_doubtful: Bool) -> Html {
-  listed = points.map(((x, y)) => "{x},{y}").join(" ")
-  if is_doubtful {
-    "<polyline points=\"{listed}\" stroke=\"{doubt_color}\" stroke-dasharray=\"4 3\" stroke-dashoffset=\"4\"/>\n"
+fn Top.point(self) -> (F64, F64)? { (@x, try @y) }
+
+fn Stretch.has_ground(self) -> Bool { @from.y is not none and @to.y is not none }
+
+fn Run.new(alike: [Stretch], foot: F64) -> Run {
+  (first, last) = (alike[0], alike[alike.size - 1])
+  points: List<(F64, F64)> = if first.has_ground() {
+    (alike.map(stretch => stretch.from) + [last.to]).filter_map(top => top.point())
   } else {
-    "<polyline points=\"{listed}\"/>\n"
+    [(first.from.x, foot), (last.to.x, foot)]
   }
+
+  Run { points, has_ground: first.has_ground(), is_doubtful: first.is_doubtful }
 }
 
-fn dot(point: (F64, F64), is_doubtful: Bool) -> Html {
-  (at, color) = ("{point.0},{point.1}", if is_doubtful { doubt_color } else { ground_color })
-  "<polyline points=\"{at} {at}\" stroke=\"{color}\" stroke-linecap=\"round\"/>\n"
+// Where there's no ground the line breaks, and any doubt is marked along the plot's foot. Dashes
+// begin with a gap, or a short doubtful run would be one dash and look certain.
+fn Run.draw(self) -> Html? {
+  listed = @points.map(((x, y)) => "{x},{y}").join(" ")
+  drawn: Html = match (@has_ground, @is_doubtful) {
+    (true, false) => "<polyline points=\"{listed}\"/>\n"
+    (true, true) => "<polyline points=\"{listed}\" stroke=\"{doubt_color}\" stroke-dasharray=\"4 3\" stroke-dashoffset=\"4\"/>\n"
+    (false, true) => line(@points[0], @points[1], doubt_pen)
+    (false, false) => return none
+  }
+
+  drawn
 }
 
-// It stands upright across the middle of a doubtful stretch.
-fn tick_if_narrow(points: [(F64, F64)]) -> List<Html> {
-  if points[points.size - 1].0 - points[0].0 >= narrow_width { return [] }
-  (before, after) = (points[(points.size - 1) / 2], points[points.size / 2])
+// It stands upright across the middle of a run that's doubtful and narrow.
+fn Run.tick(self) -> Html? {
+  if not @is_doubtful or @points[@points.size - 1].0 - @points[0].0 >= narrow_width { return none }
+  (before, after) = (@points[(@points.size - 1) / 2], @points[@points.size / 2])
   (x, y) = ((before.0 + after.0) / 2.0, (before.1 + after.1) / 2.0)
-  [line((x, y - tick_length / 2.0), (x, y + tick_length / 2.0), doubt_pen)]
+  line((x, y - tick_length / 2.0), (x, y + tick_length / 2.0), doubt_pen)
+}
+
+// Ground with a blank on each side is in no line, so it's a dot.
+fn dots(tops: [Top], stretches: [Stretch]) -> List<Html> {
+  var drawn = List<Html>()
+  for i, top in tops {
+    (x, y) = top.point() else continue
+    beside = [i - 1, i].filter_map(other => stretches.get(other))
+    if beside.any(stretch => stretch.has_ground()) { continue }
+    color = if beside.any(stretch => stretch.is_doubtful) { doubt_color } else { ground_color }
+    at = "{x},{y}"
+    drawn.push("<polyline points=\"{at} {at}\" stroke=\"{color}\" stroke-linecap=\"round\"/>\n")
+  }
+
+  drawn
 }
 
 fn Plot.draw_peaks(self, panorama: Panorama, labels: Labels) -> List<Html> {
