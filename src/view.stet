@@ -234,9 +234,6 @@ fn group_tabs(edit results: Results, side: Side) {
   ui.separator()
 }
 
-type Measured { width: Size? = none }
-Measured is bytes.Bytes
-
 // Measuring is too slow to repeat for each key, so the width is kept under a name that has all that
 // decides which places are listed. It's only kept while it's asked for, so `show` always asks.
 fn height_column_width(app: App) -> Size {
@@ -246,12 +243,12 @@ fn height_column_width(app: App) -> Size {
   ui.with_state(
     "heights",
     name,
-    Measured {},
-    bytes.try_decode<Measured>,
-    bytes.encode_to<Measured>,
+    none,
+    bytes.try_decode<Size?>,
+    bytes.encode_to<Size?>,
     (edit kept) => {
-      width = kept.width else measure_heights(app.atlas.value, app.side.opposite(), results)
-      kept.width = width
+      width = kept else measure_heights(app.atlas.value, app.side.opposite(), results)
+      kept = width
     },
   )
 
