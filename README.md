@@ -1,38 +1,105 @@
 # Peaks Seen From Here
 
-A full-screen terminal program for labeling a panorama. Choose a viewpoint, and it sorts the map's
-summits into visible, hidden and unknown, from left to right. Open one to see the ground along the
-line of sight, draw the labeled panorama and save it, or turn the question around and list the
-viewpoints for a summit.
+This program tells a trail cartographer which peaks can really be seen from a viewpoint, so that she
+can label a panorama. It reads a grid of ground heights, a list of summits and a list of viewpoints.
+It runs full-screen in a terminal, and you work it with single keys.
 
-```
-╭ Sawback Cairn → Grey Friar (1 of 1 hidden) ──────────────────────────────────╮
-│ Hidden. Ground at 8.88 km, 2,578 m high, stands 476.9 m above the line.      │
-│ 13.54 km · 289.0° WNW · angle +2.57° · eye at 1,697 m · top at 2,318 m       │
-│                                                     ▼                        │
-│  2,500 m ┤                                         ▃▆▂                       │
-│          │                                        ▃███▅                      │
-│          │                                       ▃█████▃       ⣀⣀⣀⡠⠤⠤⠤⠒⠒⠒⠊▲  │
-│          │                                      ▄⣀⣀⣀⠤⠤⠤⠔▃⠒⠒⠉⠉⠉⠉          ▂█  │
-│  2,000 m ┤                        ⣀⣀⣀⡠⠤⠤⠤⠒⠒⠒⠊⠉⠉▅█████████▂               ██  │
-│          │         ⣀⣀⣀⡠⠤⠤⠤⠔⠒⠒⠒⠉⠉⠉⠉           ▁▆███████████▂             ███  │
-│          │●⠤⠒⠒⠒⠊⠉⠉⠉                         ▄██████████████▃           ▇███  │
-│          │█▂                              ▄▇████████████████▄         ▇████  │
-│  1,500 m ┤██▃                          ▁▅████████████████████▆▁     ▂██████  │
-```
+When you choose a viewpoint, it sorts the summits into visible, hidden and unknown, from left to
+right. You can open any of them to see the ground along the line of sight, and you can draw the
+labeled panorama and save it. You can also turn the question around, and list the viewpoints for one
+summit.
 
-## Running it
-This builds it, and opens the made-up map in example/. It's best at 80 by 24 or larger.
+## An example
+Run these two commands in the project's folder. They build the program, and open the made-up map in
+example/. The pictures below are of a terminal with 80 columns and 24 rows, and it's best to have at
+least that many.
 
     stet build
     tmp/main example/ground.asc example/summits.csv example/viewpoints.csv
 
-Add `--eye 12` for an eye 12 m above the ground, or `--range 30` to look no farther than 30 km.
-Otherwise they're 1.7 m and 100 km. Add `--out maps` to save in that folder, and not in `panoramas`.
+**1. Choose a viewpoint.** Lake Bench is already selected, so press Enter. The program lists the 11
+peaks that can be seen from there.
 
-Add `--near 40` to step past the ground at your feet. Lines and the skyline then go only by ground
-that's at least 40 m from the viewpoint, though the eye stays where it is. It can be from 0 to
-1000, and is otherwise 0. No key changes it. **Missing heights still count, however near they are.**
+**2. See why a peak is hidden.** Press → for the hidden list, and then Enter to open Grey Friar.
+This picture is its profile, and `▼` points to the ridge that hides it.
+
+```
+ Peaks Seen From Here                                  eye 1.7 m · range 100 km
+╭ Lake Bench → Grey Friar (1 of 3 hidden) ─────────────────────────────────────╮
+│ Hidden. Ground at 4.52 km, 1,320 m high, stands 140.8 m above the line.      │
+│ 12.76 km · 311.2° NW · angle +7.80° · eye at 559 m · top at 2,318 m          │
+│                                                                              │
+│          │                                                             ⣀⡠⠔▲  │
+│          │                                                        ⣀⡠⠔⠒⠉  ▂█  │
+│  2,000 m ┤                                                   ⣀⠤⠔⠒⠉      ▁██  │
+│          │                                              ⣀⠤⠔⠊⠉           ███  │
+│          │                                         ⣀⠤⠔⠊⠉               ████  │
+│          │                                    ⣀⠤⠒▃▄▅▅▅▄▂             ▁█████  │
+│  1,500 m ┤                       ▼       ⣀⠤⠒⠊⠉▃▆█████████▆▃▁        ▃██████  │
+│          │                     ▁▄▅▄▁⡠⠤⠒⠉⠉  ▂▅███████████████▆▃▂  ▁▃▆███████  │
+│          │                    ▄⡠⠤⠒⠉█▇▅▄▄▄▆█████████████████████████████████  │
+│  1,000 m ┤               ⣀⡠⠔▄██████████████████████████████████████████████  │
+│          │          ⣀⡠⠔⠒⠉▁▄████████████████████████████████████████████████  │
+│          │     ⣀⠤⠔⠒⠉  ▁▃▆██████████████████████████████████████████████████  │
+│          │●▁▁▁▁▁▂▂▃▄▅▇█████████████████████████████████████████████████████  │
+│    500 m ┤█████████████████████████████████████████████████████████████████  │
+│          └┬─────────┬─────────┬─────────┬─────────┬─────────┬──────────┬───  │
+│         0 km      2 km      4 km      6 km      8 km      10 km      12 km   │
+│ ● eye  ▲ summit  ▼ in the way  ░ no data  █ ground + curve (3 m)             │
+╰──────────────────────────────────────────────────────────────────────────────╯
+↑↓ next  escape back  t turn around  / find  e eye  r range  q quit
+```
+
+**3. Draw the panorama.** Press Esc to close the profile, and `p` to see the whole horizon. To frame
+the view to the north-west, press `f`, type `290 20` and press Enter.
+
+```
+ Peaks Seen From Here                                  eye 1.7 m · range 100 km
+╭ Panorama from Lake Bench ────────────────────────────────────────────────────╮
+│ From 290° to 20°                                                4 of 4 named │
+│         │                                                                    │
+│         │                    Great Horn                                      │
+│    +15° ┤                        │         Little Horn         The Organ     │
+│         │                       ░▲░             │                  │         │
+│         │      Shepherd's Seat░░░░░░           ░▲                  ▲         │
+│         │             │      ░░░░░░░░░        ░░░░               ░░░░        │
+│    +10° ┤           ▓▓◆▓▓▓ ░░░░░░░░░░░░░    ░░░░░░░░           ░░░░░░░░      │
+│         │        ▓▓▓▓▓▓▓▓▓▓░░░░░░░░░░░░░░░░░░░░░░░░░░         ░░░░░░░░░░     │
+│         │      ▓▓▓▓▓▓▓▓▓▓▓▓▓▓▓▒▒▒▒▒▒▒▒▒▒▒▒▒▒▒▒▒▒▒▒▒▒░░░     ░░░░░░░░░░░░░░   │
+│         │   ▓▓▓▓▓▓▓▓▓▓▓▓▓▓▓▓▓▓▓▓▓▒▒▒▒▒▒▒▒▒▒▒▒▒▒▒▒▒▒▒▒▒▒░░░░░░▒▒▒▒▒▒▒▒▒▒░░░░░ │
+│     +5° ┤▓▓▓▓▓▓▓▓▓▓▓▓▓▓▓▓▓▓▓▓▓▓▓▓▓▓▓▓▓▒▒▒▒▒▒▒▒▒▒▒▒▒▒▒▒▒▒▒▒▒▒▒▒▒▒▒▒▒▒▒▒▒▒▒▒▒░ │
+│         │▓▓▓▓▓██████████████████▓▓▓▓▓▓▓▓▓▓▓▓▓▓▒▒▒▒▒▒▒▒▒▒▒▒▒▒▒▒▒▒▒▒▒▒▒▒▒▒▒▒▓▓ │
+│         │███████████████████████████████▓▓▓▓▓▓▓▓▓▓▓▓▓▓▓▓▓▓▓▒▒▒▒▒▒▓▓▓▓▓▓▓▓▓▓█ │
+│         │█████████████████████████████████████████████▓▓▓▓▓▓▓▓▓▓████████████ │
+│      0° ┤███████████████████████████████████████████████████████████████████ │
+│         └┬──────┬──────┬───────┬──────┬───────┬──────┬───────┬──────┬──────┬ │
+│         290°   300°   310°    320°   330°    340°   350°     0°    10°   20° │
+│ █ to 3 km  ▓ to 5 km  ▒ to 7 km  ░ to 10 km                                  │
+│ Shepherd's Seat · 307.9° NW · 4.56 km · 1,407 m · +10.52°                    │
+╰──────────────────────────────────────────────────────────────────────────────╯
+←→ peaks  enter open  f frame  s save  escape back  e eye  r range  q quit
+```
+
+**4. Save its peaks.** Press `s`, type `lake.csv` and press Enter, and then press `q` to quit. The
+new file panoramas/lake.csv holds this table. The name `lake.svg` would have saved a drawing.
+
+```
+name,bearing,angle,distance_km,height_m,note
+Shepherd's Seat,307.9,10.52,4.56,1407,
+Great Horn,322.6,13.56,8.56,2629,
+Little Horn,342.5,12.04,7.97,2264,
+The Organ,8.1,11.92,8.49,2355,
+```
+
+## Options and keys
+You can add these options to the command:
+- `--eye 12` puts the eye 12 m above the ground. It's otherwise at 1.7 m.
+- `--range 30` looks no farther than 30 km. The range is otherwise 100 km.
+- `--out maps` saves in that folder, and not in `panoramas`.
+- `--near 40` steps past the ground at your feet. Lines and the skyline then go only by ground
+  that's at least 40 m from the viewpoint, though the eye stays where it is. This near distance can
+  be from 0 to 1000, and is otherwise 0. No key changes it. **Missing heights still count, however
+  near they are.**
 
 | Key | What it does |
 |-|-|
@@ -52,33 +119,25 @@ appears. A `*` ends a visible row if the summit's own slope stands above its lin
 hidden without `--near`.
 
 ## The panorama
-```
-│ From 290° to 20°                                                4 of 4 named │
-│         │                    Great Horn                                      │
-│    +15° ┤                        │         Little Horn         The Organ     │
-│         │                       ░◆░             │                  │         │
-│         │      Shepherd's Seat░░░░░░           ░▲                  ▲         │
-│         │             │      ░░░░░░░░░        ░░░░               ░░░░        │
-│    +10° ┤           ▓▓▲▓▓▓ ░░░░░░░░░░░░░    ░░░░░░░░           ░░░░░░░░      │
-│         │        ▓▓▓▓▓▓▓▓▓▓░░░░░░░░░░░░░░░░░░░░░░░░░░         ░░░░░░░░░░     │
-│         │      ▓▓▓▓▓▓▓▓▓▓▓▓▓▓▓▒▒▒▒▒▒▒▒▒▒▒▒▒▒▒▒▒▒▒▒▒▒░░░     ░░░░░░░░░░░░░░   │
-```
-
 The skyline is the greatest angle of any known ground from the near distance to the range, and
 nearer ground has a more solid shade. **The grid's edge only ends the ground, so the real skyline
 may lie beyond it.** A `?`, on the skyline and on the scale under it, means that a direction there
 passes within half a cell of a missing one, so the skyline is doubtful.
 
-A direction with no such ground, but for the spot underfoot, has no skyline. Nothing is drawn there,
-and the screen and a drawing both say "Blank: no known ground". If it's doubtful too, it keeps its
-`?` on the scale, and a drawing has orange along the foot of the plot.
+A direction with no such ground, but for the spot underfoot, has no skyline. That happens if you
+look out from the grid's very edge, if the grid or the range ends short of the near distance, or if
+all the rest is missing. Nothing is drawn there, and the screen and a drawing both say "Blank: no
+known ground". If it's doubtful too, it keeps its `?` on the scale, and a drawing has orange along
+the foot of the plot.
 
-Its peaks are the visible summits in the frame, but for one that's "here". `◆` is the selected one.
-A name is joined to its mark by a line, or shares a letter with it if there's no room for that. To
-select a peak by its name, find it in the list with `/`, and then press `p`.
+The panorama's peaks are the visible summits in its frame, but for one that's "here". A name is
+joined to its mark by a line. If there's no room for that, the mark becomes a letter, and the name
+stands in the sky after that letter, as in "a: Horn". `◆` is the selected peak, which is at first
+the one that's selected in the list. So to select a peak by its name, find it there with `/`, and
+then press `p`.
 
-`f` takes a left and a right bearing, such as `300 42.5`. The frame runs clockwise and includes both.
-The same direction twice, or a blank answer, is the whole circle.
+`f` takes a left and a right bearing, such as `300 42.5`. The frame runs clockwise and includes
+both. The same direction twice, or a blank answer, is the whole circle.
 
 `s` takes a file's name, and never replaces a file:
 - **`.svg`** is a drawing at 20 units to a degree both ways, with every peak's name and height as
@@ -88,9 +147,10 @@ The same direction twice, or a blank answer, is the whole circle.
   In place of a `*`, the note is `near ground`, `own slope` or `near ground; own slope`.
 
 ## The files
-All three have to be in meters, in one projection that keeps distances, such as UTM or a national
-grid. The program can't tell if the projection is Web Mercator. A grid in degrees is only noticed,
-and refused, when its cells are under 0.1 and its corner could be a longitude and a latitude.
+All three files have to be in meters, in one projection that keeps distances, such as UTM or a
+national grid. The program can't tell if the projection is Web Mercator. A grid in degrees is only
+noticed, and refused, when its cells are under 0.1 and its corner could be a longitude and a
+latitude.
 
 Nor does it guess at units. If any summits' listed heights are more than 300 m above or below the
 known ground at their spots, the screen for choosing a place counts them and names the worst.
@@ -102,7 +162,7 @@ shares,** as when both are in feet.
 - **The summits** are a UTF-8 CSV file with the columns `name`, `x`, `y` and, if you like, `height`.
   A height that's blank or -9999 is left to the grid. If there's no height column, they all are, and
   the screen for choosing a place says so.
-- **The viewpoints** are one with `name`, `x` and `y`.
+- **The viewpoints** are a CSV file with the columns `name`, `x` and `y`.
 
 The headings `easting`, `northing`, `elevation` and `ele` work too, and other columns are ignored.
 
@@ -124,26 +184,17 @@ point, put commas between the columns.
   the summit is its own slope, and doesn't count. Nor does ground that's nearer to the viewpoint
   than `--near`. If either stands above a visible line, the row ends with `*`, and the profile says
   by how much.
-- Otherwise it's **unknown** if the line leaves the grid or passes within half a cell of a missing
-  one, and **visible** if it doesn't.
+- A profile names the ground that stands highest above a hidden line, which may not be the nearest.
+  It draws the ground within `--near` too, but never marks that as in the way.
+- A summit that isn't hidden is **unknown** if the line leaves the grid or passes within half a cell
+  of a missing one, and **visible** if it doesn't.
 
 ## What's proved
-These hold for every map, whenever the program gives an answer. That it never panics isn't proved.
+The compiler has proved these rules for every map, whenever the program gives an answer. Some of
+them speak of a line's samples, which are the points at which the line is judged. They rely on the
+geometry, which is in the next section.
 
-Two things that the rules share are only tested:
-- **The geometry.** A line is judged at a series of points, called its samples. That they include
-  the highest ground is only tested, so it isn't proved that a visible peak is really in the clear.
-  Nor are these:
-  - bearings, angles and the distances that are shown
-  - the heights of the ground between cells, of the Earth's curve, of the line and of a summit's top
-  - where the near ground ends and the summit's own slope begins
-  - the size of the half-cell margin around a missing cell
-  - looking up a cell, and placing a line's ends on the grid
-- **What goes in and comes out.** The proofs are about the answers that are worked out. Reading the
-  files and the settings, keeping the answers up to date, showing them and writing them in a saved
-  file are only tested.
-
-**The lists,** both a viewpoint's summits and a summit's viewpoints:
+**The lists** keep these rules, both for a viewpoint's summits and for a summit's viewpoints:
 - Everything in range is in exactly one of the three lists, once, and nothing out of range is.
 - Each row has the verdict, bearing and distance of the line between its own two places, at the
   chosen eye height and near distance. It's in that verdict's list.
@@ -152,7 +203,7 @@ Two things that the rules share are only tested:
   peak. Summits with the same bearing come nearest first.
 - A summit's three lists each come nearest first.
 
-**A verdict:**
+**A verdict** keeps these:
 - A summit is hidden exactly when a sample of known ground stands above its line, leaving out near
   ground and its own slope. The ridge that's named is the one of those that stands highest above it.
 - Any other summit is unknown if the height of either end isn't known, or if the line leaves the
@@ -160,79 +211,106 @@ Two things that the rules share are only tested:
 - If samples of near ground or of the summit's own slope stand above a visible line, by more than a
   micrometer, the verdict gives the greatest amount for each. A line with no sample above it has no
   such amount.
-- A peak that's visible without `--near` is visible with any. That it also stays visible from one
-  near distance to a larger one is only tested.
+- A peak that's visible without `--near` is visible with any.
 - A peak that only `--near` makes visible is chosen for a `*`. The amount that's given for its near
   ground is that of the ridge that would hide it.
 - A line doesn't end underground, where the ground at the summit is known.
 
 **A profile** marks ground as in the way only if the peak is hidden, and then always marks the ridge
-that's named. If the verdict names a gap on the way, that's marked too. That the marks are in the
-right columns, and that near ground has none, are only tested.
+that's named. If the verdict names a gap on the way, that's marked too.
 
-**A panorama:**
+**A panorama** keeps these:
 - It has something to draw exactly when the viewpoint's ground is known.
 - Its peaks are exactly the visible ones in its frame, edges included, but for any that's "here".
   Each is there once, under its own name. They run from left to right, and those with the same
   bearing come nearest first.
 - A stretch of the skyline is doubtful exactly when any direction in it was found to pass missing
-  heights. A column on the screen is doubtful if it has any part of such a stretch. Finding those
-  directions is only tested, and so are the skyline's heights.
-- A drawing's labels are given places at least 0.8° apart, in their peaks' order. That their text
-  then doesn't overlap or leave the page is only tested.
+  heights. A column on the screen is doubtful if it has any part of such a stretch.
+- A drawing's labels are given places at least 0.8° apart, in their peaks' order.
 
-**Saving.** The compiler checks that the program changes the disk only by making folders, removing
-an empty one and saving a new file. That such a save replaces nothing, and is whole or isn't there,
-is the library's promise, and is tested. A crash during one can leave a hidden temporary file.
+**The disk** is changed only by making folders, removing an empty one and saving a new file.
 
 **A grid that's loaded** has as many heights in all as its header says, and each is missing or from
--11,000 to 9,000 m. That a good file is accepted, and what's said of a bad one, are only tested.
+-11,000 to 9,000 m.
 
 ## What's only tested
-- The geometry, against known horizons and a slow model on a true sphere. The model tries maps of
-  many shapes with cells from 2 m to 5 km, lines of up to 300 km, ends off the grid, near
-  distances, and summits whose height is listed or the grid's. It allows for the error of the curve
-  that's described above.
-- That a line that clears the ground isn't hidden or marked, even from an eye that's on the ground
-  at the grid's edge, at heights from -11,000 m up. Rounding still decides for ground that just
-  touches the line, to well within a micrometer.
-- That no height in a gap could change a visible or hidden verdict, as long as the summit's own
-  height stays the same.
-- That a profile shows its verdict, its two ends and the ground. 4,000 pictures of many sizes are
-  read back and compared with the model.
-- What a profile says of the summit's own slope, and which rows are marked from either end, against
-  the same model.
-- The skyline's angles, to within 0.01°, and which directions are blank or pass missing heights,
-  against the model on the same kinds of map. The blanks are read back from both pictures too.
-- That on the screen each name is whole and leads to its own mark, and that the selected and the
-  highest peaks are the ones named. Some hundreds of pictures are read back.
-- That a saved table has the list's numbers, and that a drawing has its scale, marks and labels.
-- That every doubtful stretch of a drawing has at least 4 units of orange paint, however narrow.
-- Saving with a full or failing disk, a power cut, and several saves under one name at once.
-- That the first screen says so just when no height column is read, that a list's refusals are in
-  plain words, and that every screen shows its distances and heights whole at 80 columns.
-- The count of listed heights that are far from the grid's, and the worst, on 1,000 maps.
-- Reading the lists, the screens and the keys, and that the lists and the panorama on the screen are
-  never out of date.
-- A map of 3,601 by 3,601 cells with 5,000 summits. It loaded in a quarter of a second and 55 MB,
-  and a viewpoint took under a second. Its panorama took under half a second more. With 85,000
-  visible peaks, an arrow key took 5 ms, and saving a drawing 8 s.
+The proofs are about the answers that are worked out. Everything else is only tested, from reading
+the files to showing and saving the answers, and so is that the program never panics.
+
+- **The geometry** is tested against known horizons, and against a slow model on a true sphere. That
+  a line's samples include its highest ground is part of this, so **it isn't proved that a visible
+  peak is really in the clear.** The model tries maps of many shapes with cells from 2 m to 5 km,
+  lines of up to 300 km, ends off the grid, near distances, and summits whose height is listed or
+  the grid's. It allows for the error of the curve that's described above. The geometry also takes
+  in these:
+  - the bearings, angles and distances that are shown
+  - the heights of the ground between cells, of the Earth's curve, of the line and of a summit's top
+  - where the near ground ends and the summit's own slope begins
+  - the size of the half-cell margin around a missing cell
+  - looking up a cell, and placing a line's ends on the grid
+- **Three more rules about verdicts** are tested on random maps:
+  - A line that clears the ground isn't hidden or marked, even from an eye that's on the ground at
+    the grid's edge, at heights from -11,000 m up. Rounding still decides for ground that just
+    touches the line, to well within a micrometer.
+  - No height in a gap could change a visible or hidden verdict, as long as the summit's own height
+    stays the same.
+  - A peak stays visible from one near distance to a larger one.
+- **Profiles** are read back from 4,000 pictures of many sizes, and compared with the model. That
+  checks their ground and their two ends, that their marks are in the right columns, and that near
+  ground has none. The model also checks what a profile says of the summit's own slope, and which
+  rows have a `*` from either end.
+- **The skyline** is compared with the model for its angles, to within 0.01°, and for which
+  directions are blank or pass missing heights. The blanks are read back from the screen and from
+  drawings too.
+- **The panorama's names** are read back from some hundreds of screens. Each has to be whole and
+  lead to its own mark, and the selected and the highest peaks have to be the ones named.
+- **The saved files** are read back. A table has to have the list's numbers. A drawing has to have
+  its scale, its marks, labels that don't overlap or leave the page, and at least 4 units of orange
+  paint on every doubtful stretch, however narrow.
+- **A save** replaces nothing, and is whole or isn't there. That's the library's promise, and it's
+  tested with a full or failing disk, a power cut, and several saves under one name at once. A crash
+  during a save can leave a hidden temporary file.
+- **Reading the files and the settings** is tested with good and bad ones, and a list's refusals
+  have to be in plain words. The first screen's two notices about heights are tested too, and the
+  count and the worst of the far-off heights are checked on 1,000 maps.
+- **The screens and the keys** are tested by typing at them. The lists and the panorama must never
+  be out of date, and every screen has to show its distances and heights whole at 80 columns. One
+  test follows the example above, and compares its pictures and its table.
+- **Speed** is tried on a map of 3,601 by 3,601 cells with 5,000 summits. On one machine, that
+  loaded in a quarter of a second and 55 MB, and a viewpoint took under a second. Its panorama took
+  under half a second more. With 85,000 visible peaks, an arrow key took 5 ms, and saving a drawing
+  took 8 s.
 
 ## The code
+`stet prove` proves the claims, and `stet test --scripts` runs the tests. NOTES.md has the rules
+that must always hold.
+
 | In src/ | What it has |
 |-|-|
 | ascii_grid, places | The file formats |
-| units, grid, atlas | The map, and the ground between its heights |
+| units, grid, atlas | The map, the ground between its heights, and where a line crosses its cells |
+| earth | The Earth's curve |
 | height_check | Listed heights that are far from the grid's |
 | gaps, sight | One line: whether it crosses missing heights, and whether it's blocked |
 | proofs/gaps | The lemmas that show a gap to be really under its line |
-| panorama, survey | Directions and frames, the three lists, and their order |
+| directions | Bearings, arcs of the horizon, and where "left to right" begins |
+| survey | The settings, the three lists, and their order |
 | lookout, blind_spots, skyline | The ground's angle in a direction, the doubtful directions, and both across a frame |
-| vista | All that one panorama shows |
+| panorama | All that one panorama shows |
 | saving, drawing | What's in a saved table or drawing |
-| app | The state of the interface |
-| view, chart, wording | The screens and their keys |
-| vista_chart, name_layout | The panorama on the screen, and room for its names |
+| app | The state of the interface, and which screen is up |
+| view, wording | The screens, their keys and their words |
+| profile_chart | A profile's picture |
+| panorama_chart, name_layout | The panorama's picture, and room for its names |
+| charts | The styles and scales that those two pictures share |
 | main | The command line, loading, saving and the terminal |
 
-The slow model is in src/model.tests.
+A module's own tests are beside it, in a .tests file of the same name. These are the others:
+
+| Tests | What they have |
+|-|-|
+| src/view/ | The tests of the screens, in one file for each subject |
+| src/readme.tests | The example on this page |
+| src/fixtures.tests, src/screens.tests | Small maps, and helpers that type keys and read the screen |
+| src/model.tests | The slow model, and random maps for it |
+| test/large_map.stet | A script that runs the built program on the large map |
